@@ -1,0 +1,15 @@
+# Notes
+
+## Open questions
+- **Does padding count against the bit limit?** We say yes. A driver sends whole bytes, so a limit of 101 bits allows 12 bytes.
+- **What is "signal strength lost"?** We take the share of a stream's power that misses its ideal direction, averaged over all streams and active frequencies. The receiver gives directions and no gains, so a weak stream counts as much as a strong one.
+- **Who knows which frequencies are active?** We assume that both ends do, along with the numbers of antennas and streams, so a report spends no bits on them.
+
+## Rules that must always hold
+1. A report is never longer than my bit limit, and I'm refused only if no setting fits.
+2. Each of my active frequencies gets exactly one matrix, and shares it only with its neighbors.
+3. Whatever report arrives, the directions that I steer with are perpendicular and of unit length, within the stated tolerance.
+4. No tested setting that fits would have lost less of my signal.
+5. The matrices and the loss that I'm told of are those that the other end gets from the report.
+6. A phase that makes no difference to the steering makes none to my signal.
+7. Bad matrices and malformed reports are refused, and never crash my driver.
