@@ -1,0 +1,103 @@
+// What both ends of a link agree on before any report is sent, and which frequencies share a
+// matrix.
+
+import ./setting { Grouping }
+
+pub const max_antennas = 8
+
+pub type Antennas = Int where 2 <= it <= max_antennas
+pub type Streams = Int where 1 <= it <= max_antennas
+
+// The size of a matrix, which has a row for each antenna and a column for each stream.
+pub data Shape { antennas: Antennas, streams: Streams } where streams <= antennas
+
+pub fn Shape.entry_count(self) -> Size { @antennas * @streams }
+
+// A subcarrier's number. Neighbors differ by 1.
+pub type Frequency = i16
+
+// There can be no more active frequencies than there are numbers for them.
+pub type Frequencies = List<Frequency> where 1 <= it.size <= 1 << 16
+
+pub type BadLayout = antennas(Int) | streams(Int) | no_frequencies | out_of_order(Frequency)
+
+BadLayout is Shown {
+  fn text(self) -> Text {
+    match self {
+      :antennas(count) => "there must be 2 to {max_antennas} antennas, not {count}"
+      :streams(count) => "there must be from 1 stream to one for each antenna, not {count}"
+      :no_frequencies => "no frequency is active"
+      :out_of_order(frequency) => "frequency {frequency} isn't above the one before it"
+    }
+  }
+}
+
+pub type Layout { pub readonly shape: Shape, pub readonly frequencies: Frequencies }
+  claim is_rising(@frequencies)
+
+spec fn is_rising(frequencies: [Frequency]) -> Bool {
+  every i in 1..frequencies.size { frequencies[i - 1] < frequencies[i] }
+}
+
+// `frequencies` lists the active ones, in rising order.
+pub fn Layout.new(antennas: Int, streams: Int, frequencies: [Frequency]) -> Layout fails BadLayout {
+  claim succeeds
+    == (1 <= streams <= antennas
+      and 2 <= antennas <= 8
+      and frequencies.size > 0
+      and is_rising(frequencies))
+  claim if succeeds {
+    result.shape.antennas == antennas
+      and result.shape.streams == streams
+      and result.frequencies == frequencies
+  }
+
+  if not (2 <= antennas <= max_antennas) { fail :antennas(antennas) }
+  if not (1 <= streams <= antennas) { fail :streams(streams) }
+  if frequencies.is_empty() { fail :no_frequencies }
+  for i in 1..frequencies.size {
+    invariant frequencies[i - 1] >= frequencies[0] + i - 1
+
+    if frequencies[i] <= frequencies[i - 1] { fail :out_of_order(frequencies[i]) }
+  }
+
+  Layout { shape: Shape { antennas, streams }, frequencies }
+}
+
+// The entries in the matrices of all the active frequencies.
+pub fn Layout.entry_count(self) -> Size { @frequencies.size * @shape.entry_count() }
+
+// Frequencies that share a matrix, as the positions `start..end` in the list of active ones.
+internal data Group { start: Size, end: Size } where start < end
+
+internal fn Group.size(self) -> Size { @end - @start }
+
+// Each group begins at the first frequency that's left, and takes all that are near enough to it.
+// So a gap in the band costs no bits, and no group reaches across a wide one.
+internal fn Layout.groups(self, grouping: Grouping) -> List<Group> {
+  claim 1 <= result.size <= @frequencies.size
+  claim every group in result { group.end <= @frequencies.size }
+
+  // No frequency is left out, or is in two groups.
+  claim every position in 0..@frequencies.size {
+    result.count(group => group.start <= position < group.end) == 1
+  }
+
+  // No frequency has to share with a distant one.
+  claim every group in result {
+    every position in group.start..group.end {
+      0 <= @frequencies[position] - @frequencies[group.start] < grouping.width
+    }
+  }
+
+  var groups = List<Group>(), start: Size = 0
+  for next in 1..@frequencies.size {
+    if Int(@frequencies[next]) - @frequencies[start] >= grouping.width {
+      groups.push(Group { start, end: next })
+      start = next
+    }
+  }
+
+  groups.push(Group { start, end: @frequencies.size })
+  groups
+}
