@@ -1,0 +1,104 @@
+// Fixed-point arithmetic on many numbers side by side, one in each lane of a vector.
+//
+// The wrapping operators on lengths and parts are there so that the loops become vector
+// instructions. None of them does wrap, for the reasons given. Angles are meant to wrap.
+
+import arrays
+import math { tau }
+
+internal const lanes = 16
+
+// Numbers with 15 bits after the point. They're parts of vectors that are at most 1.1 long.
+internal type Reals = [i32; lanes]
+
+const fraction_bits = 15
+internal const working_one: i32 = 1 << fraction_bits
+
+internal data Complexes { re: Reals = [0; lanes], im: Reals = [0; lanes] }
+
+// Angles, in which a whole turn is 2^32.
+internal type Angles = [u32; lanes]
+
+internal const quarter_turn: u32 = 1 << 30
+
+// Returns the point (x, y), turned by the angle that has this cosine and sine. Turning keeps a
+// point's length, so each sum is at most 1.1 * 2^30.
+internal inline fn turn(x: i32, y: i32, cos: i32, sin: i32) -> (i32, i32) {
+  (round_product(x *% cos -% y *% sin), round_product(x *% sin +% y *% cos))
+}
+
+// Brings a product back to 15 bits after the point.
+internal inline fn round_product(product: i32) -> i32 {
+  (product +% (working_one / 2)) >> fraction_bits
+}
+
+// The table holds the middle of every step that a report can name, so those need no rounding.
+const table_bits = 12
+const table_size = 1 << table_bits
+
+const sines: [i32; table_size] = arrays.filled_by(i => {
+  i32(nearest((tau * F64(i) / F64(table_size)).sin() * F64(working_one)))
+})
+
+fn nearest(x: F64) -> Int {
+  x.round().to_int() else panic("a table's entry is out of range")
+}
+
+internal data Turns { cos: Reals, sin: Reals }
+
+// Returns the cosines and sines of the nearest 4096th of a turn.
+internal inline fn turns(angles: Angles) -> Turns {
+  var cos: Reals = [0; lanes], sin: Reals = [0; lanes]
+  for k in 0..lanes {
+    rounded = angles[k] +% (1 << (31 - table_bits))
+    cos[k] = sines[Int((rounded +% quarter_turn) >> (32 - table_bits))]
+    sin[k] = sines[Int(rounded >> (32 - table_bits))]
+  }
+
+  Turns { cos, sin }
+}
+
+// After this many steps an angle is within 2^-13 radians, a fiftieth of a report's finest step.
+const cordic_steps = 14
+
+const cordic_angles: [u32; cordic_steps] = arrays.filled_by(step => {
+  u32(nearest((1.0 / F64(1 << step)).atan() / tau * F64(1 << 32)))
+})
+
+// The steps stretch a point 1.64676 times. This is the inverse, with 16 bits after the point.
+const cordic_shrink: i32 = 39_797
+
+// The steps work with 28 bits after the point, which leaves room for the stretch.
+const cordic_scale: i32 = 1 << 13
+
+internal data Polars { length: Reals, angle: Angles }
+
+// Finds each point's length and angle by CORDIC, which turns it toward the x axis in ever smaller
+// steps that need only shifts and sums. The angle of (0, 0) is arbitrary.
+internal inline fn polars(xs: Reals, ys: Reals) -> Polars {
+  var x: Reals = [0; lanes], y: Reals = [0; lanes], angle: Angles = [0; lanes]
+  for k in 0..lanes {
+    // The steps only add up to 99 degrees, so a point on the left starts with half a turn.
+    scale = if xs[k] < 0 { -cordic_scale } else { cordic_scale }
+    x[k] = xs[k] *% scale
+    y[k] = ys[k] *% scale
+    angle[k] = if xs[k] < 0 { 2 * quarter_turn } else { 0 }
+  }
+
+  for step in 0..cordic_steps {
+    step_angle = cordic_angles[step]
+    for k in 0..lanes {
+      (dx, dy) = (y[k] >> step, x[k] >> step)
+      is_below = y[k] < 0
+      x[k] = if is_below { x[k] -% dx } else { x[k] +% dx }
+      y[k] = if is_below { y[k] +% dy } else { y[k] -% dy }
+      angle[k] = if is_below { angle[k] -% step_angle } else { angle[k] +% step_angle }
+    }
+  }
+
+  for k in 0..lanes {
+    x[k] = round_product(((x[k] +% cordic_scale) >> 14) *% cordic_shrink)
+  }
+
+  Polars { length: x, angle }
+}

@@ -1,0 +1,44 @@
+type Part = i32 where -36_000 <= it <= 36_000
+
+fn radians(angle: u32) -> F64 { F64(angle) / F64(1 << 32) * tau }
+
+// How far the length and angle that `polars` finds lead from the point that it was given.
+fn polar_error(x: i32, y: i32) -> F64 {
+  polar = polars([x; lanes], [y; lanes])
+  (length, angle) = (F64(polar.length[0]), radians(polar.angle[0]))
+  (length * angle.cos() - F64(x)).hypot(length * angle.sin() - F64(y))
+}
+
+test "a length and an angle lead back to their point" (x: Part, y: Part) {
+  if F64(x).hypot(F64(y)) <= 1.1 * F64(working_one) { expect polar_error(x, y) < 5.0 }
+}
+
+test "so they do all around the circle, from no length to the longest" {
+  for length in [0.0, 1.0, 100.0, 32_768.0, 36_045.0] {
+    for degrees in 0..360 {
+      angle = F64(degrees).to_radians()
+      (x, y) = (nearest(length * angle.cos()), nearest(length * angle.sin()))
+      expect polar_error(i32(x), i32(y)) < 5.0
+    }
+  }
+}
+
+test "every cosine and sine in the table is correctly rounded" {
+  for i in 0..table_size {
+    angle = u32(i << 20)
+    found = turns([angle; lanes])
+    expect (F64(found.cos[0]) - radians(angle).cos() * 32_768.0).abs() <= 0.5
+    expect (F64(found.sin[0]) - radians(angle).sin() * 32_768.0).abs() <= 0.5
+  }
+}
+
+test "an angle just short of a whole turn rounds to none" {
+  found = turns([u32.max_value(); lanes])
+  expect found.cos[0] == working_one and found.sin[0] == 0
+}
+
+test turn {
+  1000, 0, 0, 32_768              => (0, 1000)
+  3, -4, -32_768, 0               => (-3, 4)
+  25_487, 25_487, 23_170, -23_170 => (36_043, 0)
+}
