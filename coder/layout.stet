@@ -13,6 +13,10 @@ pub data Shape { antennas: Antennas, streams: Streams } where streams <= antenna
 
 pub fn Shape.entry_count(self) -> Size { @antennas * @streams }
 
+// The rotations that describe one matrix. The first stream needs one for each antenna but the
+// first, and each later stream needs one fewer, since it's perpendicular to those before it.
+pub fn Shape.rotation_count(self) -> Size { @streams * (2 * @antennas - @streams - 1) / 2 }
+
 // A subcarrier's number. Neighbors differ by 1.
 pub type Frequency = i16
 

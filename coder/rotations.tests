@@ -1,0 +1,83 @@
+import math { pi, tau }
+import random
+import ../tests/plain { Matrix, Number }
+
+// Takes the matrix apart, and has the plain version build it again, with no rounding of the angles.
+fn round_trip(matrix: Matrix) -> Matrix {
+  shape = Shape { antennas: matrix[0].size, streams: matrix.size }
+  var entries = matrix.flat_map(column => {
+    column.map(x => Complexes { re: [fixed(x.re); lanes], im: [fixed(x.im); lanes] })
+  })
+
+  var rotations = List.filled(shape.rotation_count(), Rotations {})
+  decompose(shape, edit entries, edit rotations)
+  angles =
+    rotations.map(r => plain.Rotation { phase: radians(r.phase[0]), tilt: radians(r.tilt[0]) })
+  plain.rebuild(shape.antennas, shape.streams, angles)
+}
+
+fn radians(angle: u32) -> F64 { F64(angle) / F64(1 << 32) * tau }
+
+fn fixed(x: F64) -> i32 {
+  i32((x * 32_768.0).round().to_int() else panic("not a number"))
+}
+
+fn same_directions(a: Matrix, b: Matrix) -> Bool {
+  every i in 0..a.size { plain.column_loss(a[i], b[i]) < 1.0e-4 }
+}
+
+test "a matrix's rotations give its directions back" (seed: u32, shape: Shape) {
+  var rng = random.new(seed)
+  matrix = plain.orthonormal(plain.noise(edit rng, shape.antennas, shape.streams))
+  expect same_directions(matrix, round_trip(matrix))
+}
+
+test "so they do when most entries are zero, and have no phase" (seed: u32, shape: Shape) {
+  var rng = random.new(seed), order = List.filled_by(shape.antennas, i => i)
+  rng.shuffle(edit order)
+  matrix = order[..shape.streams].map(chosen => {
+    List.filled_by(
+      shape.antennas,
+      i => plain.phase(F64(rng.below(8))).scaled(F64(Int(i == chosen))),
+    )
+  })
+
+  expect same_directions(matrix, round_trip(matrix))
+}
+
+test "columns that aren't perpendicular are made so" {
+  matrix: Matrix = [
+    [Number { re: 0.6 }, Number { re: 0.0, im: 0.8 }, Number { re: 0.0 }],
+    [Number { re: 0.5 }, Number { re: 0.5 }, Number { re: -0.5, im: 0.5 }],
+  ]
+
+  expect same_directions(plain.orthonormal(matrix), round_trip(matrix))
+}
+
+test "rebuilding agrees with the plain version" (seed: u32, shape: Shape, precision: Precision) {
+  var rng = random.new(seed)
+  rotations = List.filled_by(shape.rotation_count(), _ => {
+    Rotations { phase: [u32(rng.below(1 << 32)); lanes], tilt: [u32(rng.below(1 << 30)); lanes] }
+  })
+
+  var entries = List.filled(shape.entry_count(), Complexes {})
+  rebuild(shape, rotations, precision, edit entries)
+  numbers = entries.map(x => Number { re: F64(x.re[0]) / 32_768.0, im: F64(x.im[0]) / 32_768.0 })
+  built = numbers.chunks(shape.antennas).map(column => copy column)
+
+  step = pi / F64(2 << precision)
+  angles = rotations.map(r => {
+    plain.Rotation { phase: middle(r.phase[0], step), tilt: middle(r.tilt[0], step) }
+  })
+
+  expect plain.distance(built, plain.rebuild(shape.antennas, shape.streams, angles)) < 0.0003
+}
+
+fn middle(angle: u32, step: F64) -> F64 { ((radians(angle) / step).floor() + 0.5) * step }
+
+test "the number of rotations" {
+  expect Shape { antennas: 2, streams: 1 }.rotation_count() == 1
+  expect Shape { antennas: 2, streams: 2 }.rotation_count() == 1
+  expect Shape { antennas: 4, streams: 2 }.rotation_count() == 5
+  expect Shape { antennas: 8, streams: 8 }.rotation_count() == 28
+}

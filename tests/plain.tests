@@ -1,0 +1,105 @@
+// A slow, plain version of the coder's mathematics, in floating point. It uses none of the package.
+
+import random
+
+pub data Number { re: F64, im: F64 = 0.0 }
+
+pub type Column = List<Number>
+pub type Matrix = List<Column>
+
+pub fn Number.plus(self, other: Number) -> Number {
+  Number { re: @re + other.re, im: @im + other.im }
+}
+
+pub fn Number.times(self, other: Number) -> Number {
+  Number { re: @re * other.re - @im * other.im, im: @re * other.im + @im * other.re }
+}
+
+pub fn Number.scaled(self, factor: F64) -> Number { @times(Number { re: factor }) }
+pub fn Number.length(self) -> F64 { @re.hypot(@im) }
+pub fn phase(radians: F64) -> Number { Number { re: radians.cos(), im: radians.sin() } }
+
+// The inner product, with `a` conjugated.
+pub fn dot(a: Column, b: Column) -> Number {
+  var total = Number { re: 0.0 }
+  for i, x in a {
+    total = total.plus(Number { re: x.re, im: -x.im }.times(b[i]))
+  }
+
+  total
+}
+
+pub fn added(a: Column, factor: Number, b: Column) -> Column {
+  List.filled_by(a.size, i => a[i].plus(factor.times(b[i])))
+}
+
+// The Gram-Schmidt process.
+pub fn orthonormal(matrix: Matrix) -> Matrix {
+  var done = List<Column>()
+  for column in matrix {
+    var rest = copy column
+    for earlier in done { rest = added(rest, dot(earlier, rest).scaled(-1.0), earlier) }
+    length = dot(rest, rest).re.sqrt()
+    done.push(rest.map(x => x.scaled(1.0 / length)))
+  }
+
+  done
+}
+
+pub fn noise(edit rng: random.Rng, antennas: Size, streams: Size) -> Matrix {
+  List.filled_by(streams, _ => List.filled_by(antennas, _ => Number {
+    re: rng.normal(),
+    im: rng.normal(),
+  }))
+}
+
+// The share of the power that misses `ideal` if it's sent along `actual`.
+pub fn column_loss(ideal: Column, actual: Column) -> F64 {
+  1.0 - dot(ideal, actual).length().powi(2) / (dot(ideal, ideal).re * dot(actual, actual).re)
+}
+
+// The furthest that a column's squared length is from 1, or two columns' inner product from 0.
+pub fn orthonormal_error(matrix: Matrix) -> F64 {
+  var worst = 0.0
+  for i, a in matrix {
+    for j, b in matrix {
+      error = dot(a, b).plus(Number { re: if i == j { -1.0 } else { 0.0 } }).length()
+      if error > worst { worst = error }
+    }
+  }
+
+  worst
+}
+
+// In radians.
+pub data Rotation { phase: F64, tilt: F64 }
+
+// Applies the rotations, from the last to the first, to the first columns of the identity matrix.
+pub fn rebuild(antennas: Size, streams: Size, rotations: [Rotation]) -> Matrix {
+  var rows = List<(Int, Int)>()
+  for pivot in 0..streams {
+    for row in pivot + 1..antennas { rows.push((pivot, row)) }
+  }
+
+  List.filled_by(streams, stream => {
+    var column = List.filled_by(antennas, i => Number { re: F64(Int(i == stream)) })
+    for i, (pivot, row) in reverse rows {
+      (cos, sin) = (rotations[i].tilt.cos(), rotations[i].tilt.sin())
+      (upper, lower) = (column[pivot], column[row])
+      column[pivot] = upper.scaled(cos).plus(lower.scaled(-sin))
+      column[row] = upper.scaled(sin).plus(lower.scaled(cos)).times(phase(rotations[i].phase))
+    }
+
+    column
+  })
+}
+
+// The largest distance between an entry of one matrix and the same entry of the other.
+pub fn distance(a: Matrix, b: Matrix) -> F64 {
+  var worst = 0.0
+  for i, column in a {
+    for x in added(column, Number { re: -1.0 }, b[i]) { worst = max(worst, x.length()) }
+  }
+
+  worst
+}
