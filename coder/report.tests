@@ -1,0 +1,55 @@
+import random
+import ./layout { Shape }
+
+fn band(shape: Shape, count: Size) -> Layout {
+  Layout.new(shape.antennas, shape.streams, List.filled_by(count, i => i16(i)))
+}
+
+const two_by_one = Shape { antennas: 2, streams: 1 }
+
+test "the format, worked by hand" {
+  var rotations = Rotations {}
+  (rotations.phase[0], rotations.tilt[0]) = (0b1001 << 28, 0b10 << 28)
+  (rotations.phase[1], rotations.tilt[1]) = (u32.max_value(), 0b01 << 28)
+  report = pack(band(two_by_one, 8), Setting { precision: 2, grouping: :by_4 }, [rotations])
+  expect report == [0x22, 0b11_10_1001, 0b0000_01_11]
+}
+
+test "a report's size" {
+  layout = band(Shape { antennas: 4, streams: 2 }, 242)
+
+  // 61 * 5 * 10 bits
+  expect report_size(layout, Setting { precision: 4, grouping: :by_4 }) == 1 + 382
+
+  // 4 * 5 * 4 bits
+  expect report_size(layout, Setting { precision: 1, grouping: :by_64 }) == 1 + 10
+}
+
+test "unpacking undoes packing" (seed: u32, shape: Shape, setting: Setting, count: u8) {
+  layout = band(shape, Int(count) + 1)
+  group_count = layout.groups(setting.grouping).size
+  var rng = random.new(seed)
+  var rotations = List.filled(group_count.ceil_div(lanes) * shape.rotation_count(), Rotations {})
+  for group in 0..group_count {
+    for i in 0..shape.rotation_count() {
+      edit rotation = rotations[group / lanes * shape.rotation_count() + i]
+      step = 1 << (30 - setting.precision)
+      rotation.phase[group % lanes] = u32(rng.below(1 << 32).round_down(step))
+      rotation.tilt[group % lanes] = u32(rng.below(1 << 30).round_down(step))
+    }
+  }
+
+  report = pack(layout, setting, rotations)
+  expect read_header(layout, report) == setting
+  expect unpack(layout, setting, report) == rotations
+}
+
+test "a malformed report is refused" {
+  layout = band(two_by_one, 8)
+  expect read_header(layout, []) fails :empty
+  expect read_header(layout, [0x20, 0, 0]) fails :unknown_setting(0x20)
+  expect read_header(layout, [0x29, 0, 0]) fails :unknown_setting(0x29)
+  expect read_header(layout, [0x72, 0, 0]) fails :unknown_setting(0x72)
+  expect read_header(layout, [0x22, 0]) fails :wrong_size(WrongSize { expected: 3, found: 2 })
+  expect read_header(layout, [0x22, 0, 0, 0]) fails :wrong_size(WrongSize { expected: 3, found: 4 })
+}
