@@ -2,7 +2,10 @@
 
 pub module
 
+import ./coder/decoder
 import ./coder/layout
+import ./coder/matrices
+import ./coder/report
 import ./coder/setting
 
 pub type Frequencies = layout.Frequencies
@@ -19,3 +22,23 @@ pub type Frequency = layout.Frequency
 pub type Setting = setting.Setting
 pub type Precision = setting.Precision
 pub type Grouping = setting.Grouping
+pub type Complex = matrices.Complex
+pub type BadReport = report.BadReport
+pub type WrongSize = report.WrongSize
+
+// The number 1, as a part of a Complex.
+pub const one: i16 = matrices.one
+
+// A decoded column's squared length is within this of 1, and its inner product with another is
+// within this of 0.
+pub const tolerance: F64 = matrices.tolerance
+
+// The bits in a report that has this setting, with its header and its padding to whole bytes.
+pub fn report_bits(layout: Layout, setting: Setting) -> Size {
+  8 * report.report_size(layout, setting)
+}
+
+// Returns a matrix for each active frequency, in order. Each is stored a column at a time.
+pub fn decode(layout: Layout, report: [u8]) -> List<Complex> fails BadReport {
+  decoder.decode(layout, report)
+}

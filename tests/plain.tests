@@ -1,5 +1,6 @@
 // A slow, plain version of the coder's mathematics, in floating point. It uses none of the package.
 
+import math { pi }
 import random
 
 pub data Number { re: F64, im: F64 = 0.0 }
@@ -102,4 +103,47 @@ pub fn distance(a: Matrix, b: Matrix) -> F64 {
   }
 
   worst
+}
+
+// Reads a report a bit at a time, as README.md describes it, and returns each frequency's matrix.
+pub fn decode(antennas: Size, streams: Size, frequencies: [i16], report: [u8]) -> List<Matrix> {
+  var at = 0
+  precision = read_bits(report, edit at, 4)
+  width = 1 << read_bits(report, edit at, 4)
+  step = pi / F64(2 << precision)
+
+  var matrices = List<Matrix>(), group_end = Int.min_value(), shared = List<Column>()
+  for frequency in frequencies {
+    if frequency >= group_end {
+      group_end = frequency + width
+      var rotations = List<Rotation>()
+      for pivot in 0..streams {
+        for _ in pivot + 1..antennas {
+          phase_code = read_bits(report, edit at, precision + 2)
+          tilt_code = read_bits(report, edit at, precision)
+          rotations.push(Rotation {
+            phase: (F64(phase_code) + 0.5) * step,
+            tilt: (F64(tilt_code) + 0.5) * step,
+          })
+        }
+      }
+
+      shared = rebuild(antennas, streams, rotations)
+    }
+
+    matrices.push(shared)
+  }
+
+  if (at + 7) / 8 != report.size { panic("the report has bytes left over") }
+  matrices
+}
+
+fn read_bits(bytes: [u8], edit at: Int, count: Int) -> Int {
+  var number = 0
+  for i in 0..count {
+    number += Int((bytes[at / 8] >> (at % 8)) & 1) << i
+    at += 1
+  }
+
+  number
 }

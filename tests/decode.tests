@@ -1,0 +1,79 @@
+import random
+import steering { Complex, Layout, Precision, Setting, Shape, decode, report_bits, tolerance }
+import ./plain
+import ./samples { any_layout, to_plain }
+
+fn any_report(edit rng: random.Rng, layout: Layout, setting: Setting) -> List<u8> {
+  var report = rng.bytes(report_bits(layout, setting) / 8)
+  report[0] = u8(setting.precision + 16 * Int(setting.grouping))
+  report
+}
+
+fn worst_error(layout: Layout, report: [u8]) -> F64 {
+  errors = to_plain(layout, decode(layout, report)).map(matrix => plain.orthonormal_error(matrix))
+  errors.max() else panic("a layout has a frequency")
+}
+
+test "a report, worked by hand" {
+  // The phase is 2.5 eighths of a turn, and the tilt is half of one.
+  column = [Complex { re: 15_137 }, Complex { re: -2399, im: 5793 }]
+  expect decode(Layout.new(2, 1, [5, 6]), [0x11, 0b0_010])
+    == [column[0], column[1], column[0], column[1]]
+}
+
+test "any report decodes as the plain version says" (
+  seed: u32,
+  shape: Shape,
+  setting: Setting,
+  count: u8,
+) {
+  var rng = random.new(seed)
+  layout = any_layout(edit rng, shape, 1 + Int(count) % 80)
+  report = any_report(edit rng, layout, setting)
+  found = to_plain(layout, decode(layout, report))
+  expected = plain.decode(shape.antennas, shape.streams, layout.frequencies, report)
+  expect found.size == layout.frequencies.size
+  for i, matrix in found {
+    expect plain.distance(matrix, expected[i]) < 0.0003
+    expect plain.orthonormal_error(matrix) < 0.001
+  }
+}
+
+// The errors of 28 rotations are likeliest to pile up when they all have the same angles.
+test "directions stay within the tolerance when one rotation is repeated" {
+  precision: Precision = each(1..=8)
+  layout = Layout.new(8, 8, [0])
+  bits = 2 * precision + 2
+  for code in 0..1 << bits by 1 + (1 << bits) / 100 {
+    var report = List.filled(1 + 28 * bits / 8, u8(0))
+    report[0] = u8(precision)
+    for bit in 0..28 * bits {
+      report[1 + bit / 8] |= u8((code >> (bit % bits)) & 1) << (bit % 8)
+    }
+
+    expect worst_error(layout, report) < tolerance / 4.0
+  }
+}
+
+test "a search for the worst report stays within the tolerance" {
+  var rng = random.new(1)
+  layout = Layout.new(8, 8, [0])
+  var report = any_report(edit rng, layout, Setting { precision: 8, grouping: :by_1 }), worst = 0.0
+  for _ in 0..3000 {
+    var changed = copy report
+    changed[1 + rng.below(report.size - 1)] = u8(rng.below(256))
+    error = worst_error(layout, changed)
+    if error >= worst { (report, worst) = (changed, error) }
+  }
+
+  expect worst < tolerance / 4.0
+}
+
+test "a report that's cut short, or made for another layout, is refused" {
+  var rng = random.new(2)
+  layout = any_layout(edit rng, Shape { antennas: 4, streams: 2 }, 20)
+  report = any_report(edit rng, layout, Setting { precision: 3, grouping: :by_2 })
+  expect decode(layout, report).size == 20 * 8
+  for size in 1..report.size { expect decode(layout, report[..size]) fails :wrong_size(_) }
+  expect decode(Layout.new(4, 1, layout.frequencies), report) fails :wrong_size(_)
+}
