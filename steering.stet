@@ -3,6 +3,7 @@
 pub module
 
 import ./coder/decoder
+import ./coder/encoder
 import ./coder/layout
 import ./coder/matrices
 import ./coder/report
@@ -23,6 +24,10 @@ pub type Setting = setting.Setting
 pub type Precision = setting.Precision
 pub type Grouping = setting.Grouping
 pub type Complex = matrices.Complex
+pub type Feedback = encoder.Feedback
+pub type BadMatrices = encoder.BadMatrices
+pub type WrongEntryCount = encoder.WrongEntryCount
+pub type Direction = encoder.Direction
 pub type BadReport = report.BadReport
 pub type WrongSize = report.WrongSize
 
@@ -36,6 +41,12 @@ pub const tolerance: F64 = matrices.tolerance
 // The bits in a report that has this setting, with its header and its padding to whole bytes.
 pub fn report_bits(layout: Layout, setting: Setting) -> Size {
   8 * report.report_size(layout, setting)
+}
+
+// Makes a report with the given setting, however long that is.
+pub fn encode_with(layout: Layout, matrices: [Complex], setting: Setting) -> Feedback
+    fails BadMatrices {
+  encoder.encode_with(layout, matrices, setting)
 }
 
 // Returns a matrix for each active frequency, in order. Each is stored a column at a time.

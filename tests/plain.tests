@@ -147,3 +147,35 @@ fn read_bits(bytes: [u8], edit at: Int, count: Int) -> Int {
 
   number
 }
+
+// The mean loss, over every column of every matrix.
+pub fn loss(ideal: [Matrix], actual: [Matrix]) -> F64 {
+  var total = 0.0
+  for i, matrix in ideal {
+    for j, column in matrix { total += column_loss(column, actual[i][j]) }
+  }
+
+  total / F64(ideal.size * ideal[0].size)
+}
+
+// The matrix that each frequency should share with its group, before any rounding.
+pub fn shared(frequencies: [i16], matrices: [Matrix], width: Int) -> List<Matrix> {
+  var all = List<Matrix>()
+  while all.size < matrices.size {
+    start = all.size
+    size = frequencies[start..].count(frequency => Int(frequency) - frequencies[start] < width)
+    middle = matrices[start + size / 2]
+    mean = List.filled_by(middle.size, stream => {
+      var sum = middle[stream].map(_ => Number { re: 0.0 })
+      for member in matrices[start..start + size] {
+        sum = added(sum, dot(member[stream], middle[stream]), member[stream])
+      }
+
+      sum
+    })
+
+    all.grow_by(size, orthonormal(mean))
+  }
+
+  all
+}

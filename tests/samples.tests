@@ -22,3 +22,38 @@ pub fn to_plain(layout: Layout, entries: [Complex]) -> List<Matrix> {
     matrix.chunks(layout.shape.antennas).map(column => copy column)
   })
 }
+
+pub fn to_fixed(matrices: [Matrix]) -> List<Complex> {
+  numbers = matrices.flat_map(matrix => matrix.flat_map(column => copy column))
+  numbers.map(x => Complex { re: fixed(x.re), im: fixed(x.im) })
+}
+
+fn fixed(x: F64) -> i16 {
+  i16((x * 16_384.0).round().to_int() else panic("not a number"))
+}
+
+pub fn band(antennas: Int, streams: Int, count: Size) -> Layout {
+  Layout.new(antennas, streams, List.filled_by(count, i => i16(i - count / 2)))
+}
+
+// Directions that wander by about `drift` from one frequency to the next, with arbitrary phases.
+pub fn any_matrices(edit rng: random.Rng, layout: Layout, drift: F64) -> List<Complex> {
+  (antennas, streams) = (layout.shape.antennas, layout.shape.streams)
+  var current = plain.orthonormal(plain.noise(edit rng, antennas, streams)), all = List<Matrix>()
+  for _ in layout.frequencies {
+    change = plain.noise(edit rng, antennas, streams)
+    current = plain.orthonormal(
+      List.filled_by(streams, i => plain.added(current[i], Number { re: drift }, change[i]))
+    )
+    all.push(with_any_phases(edit rng, current))
+  }
+
+  to_fixed(all)
+}
+
+pub fn with_any_phases(edit rng: random.Rng, matrix: Matrix) -> Matrix {
+  matrix.map(column => {
+    phase = plain.phase(7.0 * rng.float())
+    column.map(x => x.times(phase))
+  })
+}

@@ -1,0 +1,73 @@
+// What the receiver does with its matrices.
+
+import ./decoder { decode }
+import ./layout { Frequency, Layout }
+import ./matrices { Complex, one }
+import ./report { pack }
+import ./setting { Setting }
+import ./sharing { Batch, share }
+
+pub data Feedback {
+  report: List<u8>,
+  setting: Setting,
+  // What the other end gets by decoding the report.
+  matrices: List<Complex>,
+}
+
+pub type BadMatrices = wrong_entry_count(WrongEntryCount) | not_unit_length(Direction)
+
+pub data WrongEntryCount { expected: Size, found: Size }
+
+// One column of one matrix. Streams count from 0.
+pub data Direction { frequency: Frequency, stream: Size }
+
+BadMatrices is Shown {
+  fn text(self) -> Text {
+    match self {
+      :wrong_entry_count(count) => "the layout needs {count.expected} entries, not {count.found}"
+      :not_unit_length(column) =>
+        "stream {column.stream} at frequency {column.frequency} isn't of unit length"
+    }
+  }
+}
+
+// The squared length of a unit column.
+const unit_power = Int(one) * Int(one)
+
+// Allows for a receiver that has only 8 bits for a part. A column that's further off was probably
+// given in the wrong scale, and would overflow the arithmetic or be miscounted in the loss.
+const power_margin = unit_power / 16
+
+fn check_matrices(layout: Layout, matrices: [Complex]) fails BadMatrices {
+  if matrices.size != layout.entry_count() {
+    fail :wrong_entry_count(WrongEntryCount {
+      expected: layout.entry_count(),
+      found: matrices.size,
+    })
+  }
+
+  (antennas, streams) = (layout.shape.antennas, layout.shape.streams)
+  for column in 0..layout.frequencies.size * streams {
+    var power = 0
+    for x in matrices[column * antennas..][..antennas] {
+      power += Int(x.re) * x.re + Int(x.im) * x.im
+    }
+
+    if (power - unit_power).abs() > power_margin {
+      frequency = layout.frequencies[column / streams]
+      fail :not_unit_length(Direction { frequency, stream: column % streams })
+    }
+  }
+}
+
+pub fn encode_with(layout: Layout, matrices: [Complex], setting: Setting) -> Feedback
+    fails BadMatrices {
+  check_matrices(layout, matrices)
+  feedback(layout, setting, share(layout, matrices, setting.grouping))
+}
+
+fn feedback(layout: Layout, setting: Setting, batches: [Batch]) -> Feedback {
+  report = pack(layout, setting, batches.flat_map(batch => copy batch.rotations))
+  matrices = decode(layout, report) catch _ { panic("a packed report is well formed") }
+  Feedback { report, setting, matrices }
+}

@@ -1,0 +1,111 @@
+// Finds the one matrix that stands for each group of frequencies.
+
+import ./fixed_point { Complexes, Reals, lanes, round_product, working_one }
+import ./layout { Group, Layout, Shape }
+import ./matrices { Complex, Entries }
+import ./rotations { Rotations, decompose }
+import ./setting { Grouping }
+
+// Up to 16 groups, one in each lane.
+internal data Batch {
+  // A matrix for each member of the groups, with the middle one first. A lane that has run out of
+  // members holds zeros, which add nothing to any sum.
+  members: List<Entries>,
+  // The rotations of the matrices that the groups share, before rounding.
+  rotations: List<Rotations>,
+}
+
+// No column of `matrices` may be much longer than 1, or the sums here would wrap.
+internal fn share(layout: Layout, matrices: [Complex], grouping: Grouping) -> List<Batch> {
+  shape = layout.shape
+  var batches = List<Batch>(), mean = List.filled(shape.entry_count(), Complexes {})
+  for groups in layout.groups(grouping).chunks(lanes) {
+    members = gather(shape, matrices, groups)
+    average(shape, members, groups, edit mean)
+    var rotations = List.filled(shape.rotation_count(), Rotations {})
+    decompose(shape, edit mean, edit rotations)
+    batches.push(Batch { members, rotations })
+  }
+
+  batches
+}
+
+fn gather(shape: Shape, matrices: [Complex], groups: [Group]) -> List<Entries> {
+  require groups.size <= lanes
+
+  size = shape.entry_count()
+  var most_members = 0
+  for group in groups { most_members = max(most_members, group.size()) }
+
+  var members = List.filled(most_members * size, [Complex {}; lanes])
+  for lane, group in groups {
+    middle = group.size() / 2
+    for member in 0..group.size() {
+      position = group.start
+        + if member == 0 { middle } else if member == middle { 0 } else { member }
+      edit target = members[member * size..][..size]
+      for i, entry in matrices[position * size..][..size] { target[i][lane] = entry }
+    }
+  }
+
+  members
+}
+
+// Averages each column over a group's members. Their phases are arbitrary and would cancel, so each
+// is first multiplied by its inner product with the middle member's column, which lines it up with
+// that one. This is a step of the power method, toward the direction that loses the least.
+simd fn average(shape: Shape, members: [Entries], groups: [Group], edit mean: [Complexes]) {
+  require groups.size <= lanes, mean.size == shape.entry_count()
+
+  // Dividing each term by the group's size keeps a sum within 1.1 * 2^29.
+  var portion: Reals = [0; lanes]
+  for lane, group in groups { portion[lane] = working_one / i32(group.size()) }
+
+  mean.fill(Complexes {})
+  for member in members.chunks(mean.size) {
+    for start in 0..mean.size by shape.antennas {
+      column = member[start..][..shape.antennas]
+      var weight = inner_products(column, members[start..][..shape.antennas])
+      for k in 0..lanes {
+        weight.re[k] = round_product((weight.re[k] >> 13) *% portion[k])
+        weight.im[k] = round_product((weight.im[k] >> 13) *% portion[k])
+      }
+
+      edit sums = mean[start..][..shape.antennas]
+      for i, entries in column {
+        var sum = sums[i]
+        for k in 0..lanes {
+          (re, im) = (i32(entries[k].re), i32(entries[k].im))
+          sum.re[k] = sum.re[k] +% re *% weight.re[k] -% im *% weight.im[k]
+          sum.im[k] = sum.im[k] +% re *% weight.im[k] +% im *% weight.re[k]
+        }
+
+        sums[i] = sum
+      }
+    }
+  }
+
+  // From 29 bits after the point to 15.
+  for edit sum in mean {
+    for k in 0..lanes {
+      sum.re[k] = round_product(sum.re[k] *% 2)
+      sum.im[k] = round_product(sum.im[k] *% 2)
+    }
+  }
+}
+
+// The exact inner product of two columns, with `a` conjugated. It has 28 bits after the point.
+internal inline fn inner_products(a: [Entries], b: [Entries]) -> Complexes {
+  require a.size == b.size
+
+  var re: Reals = [0; lanes], im: Reals = [0; lanes]
+  for i in 0..a.size {
+    for k in 0..lanes {
+      (x, y) = (a[i][k], b[i][k])
+      re[k] = re[k] +% (i32(x.re) * i32(y.re) +% i32(x.im) * i32(y.im))
+      im[k] = im[k] +% (i32(x.re) * i32(y.im) -% i32(x.im) * i32(y.re))
+    }
+  }
+
+  Complexes { re, im }
+}
