@@ -5,6 +5,7 @@ pub module
 import ./coder/decoder
 import ./coder/encoder
 import ./coder/layout
+import ./coder/loss
 import ./coder/matrices
 import ./coder/report
 import ./coder/setting
@@ -25,6 +26,7 @@ pub type Precision = setting.Precision
 pub type Grouping = setting.Grouping
 pub type Complex = matrices.Complex
 pub type Feedback = encoder.Feedback
+pub type Loss = loss.Loss
 pub type BadMatrices = encoder.BadMatrices
 pub type WrongEntryCount = encoder.WrongEntryCount
 pub type Direction = encoder.Direction

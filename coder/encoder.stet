@@ -2,6 +2,7 @@
 
 import ./decoder { decode }
 import ./layout { Frequency, Layout }
+import ./loss { Loss, lost_power }
 import ./matrices { Complex, one }
 import ./report { pack }
 import ./setting { Setting }
@@ -12,6 +13,8 @@ pub data Feedback {
   setting: Setting,
   // What the other end gets by decoding the report.
   matrices: List<Complex>,
+  // What steering with those matrices costs, compared with the ones that were given.
+  loss: Loss,
 }
 
 pub type BadMatrices = wrong_entry_count(WrongEntryCount) | not_unit_length(Direction)
@@ -38,7 +41,8 @@ const unit_power = Int(one) * Int(one)
 // given in the wrong scale, and would overflow the arithmetic or be miscounted in the loss.
 const power_margin = unit_power / 16
 
-fn check_matrices(layout: Layout, matrices: [Complex]) fails BadMatrices {
+// Checks the matrices, and returns the power that they'd deliver, with 32 bits after the point.
+fn possible_power(layout: Layout, matrices: [Complex]) -> Size fails BadMatrices {
   if matrices.size != layout.entry_count() {
     fail :wrong_entry_count(WrongEntryCount {
       expected: layout.entry_count(),
@@ -47,6 +51,7 @@ fn check_matrices(layout: Layout, matrices: [Complex]) fails BadMatrices {
   }
 
   (antennas, streams) = (layout.shape.antennas, layout.shape.streams)
+  var total: Size = 0
   for column in 0..layout.frequencies.size * streams {
     var power = 0
     for x in matrices[column * antennas..][..antennas] {
@@ -57,17 +62,23 @@ fn check_matrices(layout: Layout, matrices: [Complex]) fails BadMatrices {
       frequency = layout.frequencies[column / streams]
       fail :not_unit_length(Direction { frequency, stream: column % streams })
     }
+
+    total += power << 4
   }
+
+  total
 }
 
 pub fn encode_with(layout: Layout, matrices: [Complex], setting: Setting) -> Feedback
     fails BadMatrices {
-  check_matrices(layout, matrices)
-  feedback(layout, setting, share(layout, matrices, setting.grouping))
+  possible = possible_power(layout, matrices)
+  batches = share(layout, matrices, setting.grouping)
+  lost = lost_power(layout.shape, batches, setting.precision)
+  feedback(layout, setting, batches, Loss { lost, possible })
 }
 
-fn feedback(layout: Layout, setting: Setting, batches: [Batch]) -> Feedback {
+fn feedback(layout: Layout, setting: Setting, batches: [Batch], loss: Loss) -> Feedback {
   report = pack(layout, setting, batches.flat_map(batch => copy batch.rotations))
   matrices = decode(layout, report) catch _ { panic("a packed report is well formed") }
-  Feedback { report, setting, matrices }
+  Feedback { report, setting, matrices, loss }
 }
