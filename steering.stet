@@ -27,6 +27,7 @@ pub type Grouping = setting.Grouping
 pub type Complex = matrices.Complex
 pub type Feedback = encoder.Feedback
 pub type Loss = loss.Loss
+pub type NoRoom = encoder.NoRoom
 pub type BadMatrices = encoder.BadMatrices
 pub type WrongEntryCount = encoder.WrongEntryCount
 pub type Direction = encoder.Direction
@@ -43,6 +44,13 @@ pub const tolerance: F64 = matrices.tolerance
 // The bits in a report that has this setting, with its header and its padding to whole bytes.
 pub fn report_bits(layout: Layout, setting: Setting) -> Size {
   8 * report.report_size(layout, setting)
+}
+
+// Makes the report that loses the least signal, of those that fit in `bit_limit` bits. `matrices`
+// has a matrix for each active frequency, in order, and each is stored a column at a time.
+pub fn encode(layout: Layout, matrices: [Complex], bit_limit: Int) -> Feedback
+    fails BadMatrices | NoRoom {
+  encoder.encode(layout, matrices, bit_limit)
 }
 
 // Makes a report with the given setting, however long that is.

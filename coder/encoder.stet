@@ -4,7 +4,8 @@ import ./decoder { decode }
 import ./layout { Frequency, Layout }
 import ./loss { Loss, lost_power }
 import ./matrices { Complex, one }
-import ./report { pack }
+import ./report { pack, report_size }
+import ./search { choose }
 import ./setting { Setting }
 import ./sharing { Batch, share }
 
@@ -33,6 +34,17 @@ BadMatrices is Shown {
     }
   }
 }
+
+// `bits_needed` is the length of the shortest report that there is for the layout.
+pub data NoRoom { bit_limit: Int, bits_needed: Size }
+
+NoRoom is Shown {
+  fn text(self) -> Text {
+    "the shortest report takes {@bits_needed} bits, but the limit is {@bit_limit}"
+  }
+}
+
+const shortest = Setting { precision: 1, grouping: :by_64 }
 
 // The squared length of a unit column.
 const unit_power = Int(one) * Int(one)
@@ -67,6 +79,14 @@ fn possible_power(layout: Layout, matrices: [Complex]) -> Size fails BadMatrices
   }
 
   total
+}
+
+pub fn encode(layout: Layout, matrices: [Complex], bit_limit: Int) -> Feedback
+    fails BadMatrices | NoRoom {
+  possible = possible_power(layout, matrices)
+  choice = choose(layout, matrices, bit_limit)
+    else fail NoRoom { bit_limit, bits_needed: 8 * report_size(layout, shortest) }
+  feedback(layout, choice.trial.setting, choice.batches, Loss { lost: choice.trial.lost, possible })
 }
 
 pub fn encode_with(layout: Layout, matrices: [Complex], setting: Setting) -> Feedback
