@@ -93,7 +93,7 @@ pub fn encode_with(layout: Layout, matrices: [Complex], setting: Setting) -> Fee
     fails BadMatrices {
   possible = possible_power(layout, matrices)
   batches = share(layout, matrices, setting.grouping)
-  lost = lost_power(layout.shape, batches, setting.precision)
+  lost = lost_power(layout.shape, batches, setting.precision) else panic("there was no limit")
   feedback(layout, setting, batches, Loss { lost, possible })
 }
 

@@ -21,12 +21,21 @@ pub fn Loss.fraction(self) -> F64 { F64(min(@lost, @possible)) / F64(@possible) 
 // How much weaker the signal is, as a positive number.
 pub fn Loss.decibels(self) -> F64 { 10.0 * (1.0 / (1.0 - @fraction())).log10() }
 
-// The power that's lost if the batches' rotations are rounded to `precision`.
-internal fn lost_power(shape: Shape, batches: [Batch], precision: Precision) -> Size {
+// The power that's lost if the batches' rotations are rounded to `precision`. It gives up and
+// returns none as soon as that's more than `limit`.
+internal fn lost_power(
+  shape: Shape,
+  batches: [Batch],
+  precision: Precision,
+  limit: Size? = none,
+) -> Size? {
   var lost: Size = 0
   for batch in batches {
     decoded = decoded_matrices(shape, batch, precision)
-    for member in batch.members.chunks(decoded.size) { lost += member_loss(shape, member, decoded) }
+    for member in batch.members.chunks(decoded.size) {
+      lost += member_loss(shape, member, decoded)
+      if limit is some(most) and lost > most { return none }
+    }
   }
 
   lost

@@ -31,12 +31,9 @@ internal fn choose(layout: Layout, matrices: [Complex], bit_limit: Int) -> Choic
       size = report_size(layout, setting)
       if 8 * size > bit_limit { continue }
 
-      trial = Trial {
-        setting,
-        lost: lost_power(layout.shape, batches, precision),
-        report_size: size,
-      }
-
+      // Most trials fall behind the best one within a few frequencies, and stop there.
+      lost = lost_power(layout.shape, batches, precision, best?.lost) else continue
+      trial = Trial { setting, lost, report_size: size }
       if trial.beats(best) { best = trial }
     }
 
