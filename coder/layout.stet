@@ -36,7 +36,12 @@ BadLayout is Shown {
   }
 }
 
-pub type Layout { pub readonly shape: Shape, pub readonly frequencies: Frequencies }
+pub type Layout {
+  pub readonly shape: Shape,
+  pub readonly frequencies: Frequencies,
+  // The groups for each Grouping. They're found once, since every report needs them.
+  groupings: List<List<Group>>,
+}
   claim is_rising(@frequencies)
 
 spec fn is_rising(frequencies: [Frequency]) -> Bool {
@@ -65,7 +70,8 @@ pub fn Layout.new(antennas: Int, streams: Int, frequencies: [Frequency]) -> Layo
     if frequencies[i] <= frequencies[i - 1] { fail :out_of_order(frequencies[i]) }
   }
 
-  Layout { shape: Shape { antennas, streams }, frequencies }
+  groupings = Grouping.all.map(grouping => divide(frequencies, grouping))
+  Layout { shape: Shape { antennas, streams }, frequencies, groupings }
 }
 
 // The entries in the matrices of all the active frequencies.
@@ -76,32 +82,37 @@ internal data Group { start: Size, end: Size } where start < end
 
 internal fn Group.size(self) -> Size { @end - @start }
 
+internal fn Layout.groups(self, grouping: Grouping) -> [Group] { @groupings[Int(grouping)] }
+
 // Each group begins at the first frequency that's left, and takes all that are near enough to it.
 // So a gap in the band costs no bits, and no group reaches across a wide one.
-internal fn Layout.groups(self, grouping: Grouping) -> List<Group> {
-  claim 1 <= result.size <= @frequencies.size
-  claim every group in result { group.end <= @frequencies.size }
+fn divide(frequencies: [Frequency], grouping: Grouping) -> List<Group> {
+  require frequencies.size > 0
+  proved require is_rising(frequencies)
+
+  claim 1 <= result.size <= frequencies.size
+  claim every group in result { group.end <= frequencies.size }
 
   // No frequency is left out, or is in two groups.
-  claim every position in 0..@frequencies.size {
+  claim every position in 0..frequencies.size {
     result.count(group => group.start <= position < group.end) == 1
   }
 
   // No frequency has to share with a distant one.
   claim every group in result {
     every position in group.start..group.end {
-      0 <= @frequencies[position] - @frequencies[group.start] < grouping.width
+      0 <= frequencies[position] - frequencies[group.start] < grouping.width
     }
   }
 
   var groups = List<Group>(), start: Size = 0
-  for next in 1..@frequencies.size {
-    if Int(@frequencies[next]) - @frequencies[start] >= grouping.width {
+  for next in 1..frequencies.size {
+    if Int(frequencies[next]) - frequencies[start] >= grouping.width {
       groups.push(Group { start, end: next })
       start = next
     }
   }
 
-  groups.push(Group { start, end: @frequencies.size })
+  groups.push(Group { start, end: frequencies.size })
   groups
 }
