@@ -32,12 +32,16 @@ internal inline fn round_product(product: i32) -> i32 {
   (product +% (working_one / 2)) >> fraction_bits
 }
 
-// The table holds the middle of every step that a report can name, so those need no rounding.
-const table_bits = 12
+// The table covers a quarter turn. It holds the middle of every step that a report can name, so
+// those need no rounding. The lookups aren't vectorized, so one word has both the cosine, in its
+// low half, and the sine.
+const table_bits = 10
 const table_size = 1 << table_bits
 
-const sines: [i32; table_size] = arrays.filled_by(i => {
-  i32(nearest((tau * F64(i) / F64(table_size)).sin() * F64(working_one)))
+const cosines_and_sines: [u32; table_size] = arrays.filled_by(i => {
+  radians = tau / 4.0 * F64(i) / F64(table_size)
+  (cos, sin) = (radians.cos() * F64(working_one), radians.sin() * F64(working_one))
+  u32(nearest(cos) + (nearest(sin) << 16))
 })
 
 fn nearest(x: F64) -> Int {
@@ -48,11 +52,20 @@ internal data Turns { cos: Reals, sin: Reals }
 
 // Returns the cosines and sines of the nearest 4096th of a turn.
 internal inline fn turns(angles: Angles) -> Turns {
+  var steps = [u32(0); lanes], words = [u32(0); lanes]
+  for k in 0..lanes {
+    steps[k] = (angles[k] +% (1 << (29 - table_bits))) >> (30 - table_bits)
+  }
+
+  for k in 0..lanes { words[k] = cosines_and_sines[steps[k] % table_size] }
+
   var cos: Reals = [0; lanes], sin: Reals = [0; lanes]
   for k in 0..lanes {
-    rounded = angles[k] +% (1 << (31 - table_bits))
-    cos[k] = sines[Int((rounded +% quarter_turn) >> (32 - table_bits))]
-    sin[k] = sines[Int(rounded >> (32 - table_bits))]
+    (low, high) = (i32(words[k] & 0xffff), i32(words[k] >> 16))
+    (has_quarter, has_half) = ((steps[k] & table_size) != 0, (steps[k] & (2 * table_size)) != 0)
+    (x, y) = (if has_quarter { -high } else { low }, if has_quarter { low } else { high })
+    cos[k] = if has_half { -x } else { x }
+    sin[k] = if has_half { -y } else { y }
   }
 
   Turns { cos, sin }

@@ -24,7 +24,7 @@ test "so they do all around the circle, from no length to the longest" {
 }
 
 test "every cosine and sine in the table is correctly rounded" {
-  for i in 0..table_size {
+  for i in 0..4096 {
     angle = u32(i << 20)
     found = turns([angle; lanes])
     expect (F64(found.cos[0]) - radians(angle).cos() * 32_768.0).abs() <= 0.5

@@ -6,7 +6,7 @@
 
 import ./fixed_point { Complexes, lanes }
 import ./layout { Shape }
-import ./matrices { Complex, Entries, narrowed }
+import ./matrices { Entries, narrowed }
 import ./rotations { rebuild }
 import ./setting { Precision }
 import ./sharing { Batch, inner_products }

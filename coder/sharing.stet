@@ -2,7 +2,7 @@
 
 import ./fixed_point { Complexes, Reals, lanes, round_product, working_one }
 import ./layout { Group, Layout, Shape }
-import ./matrices { Complex, Entries }
+import ./matrices { Complex, Entries, packed, parts }
 import ./rotations { Rotations, decompose }
 import ./setting { Grouping }
 
@@ -37,14 +37,14 @@ fn gather(shape: Shape, matrices: [Complex], groups: [Group]) -> List<Entries> {
   var most_members = 0
   for group in groups { most_members = max(most_members, group.size()) }
 
-  var members = List.filled(most_members * size, [Complex {}; lanes])
+  var members = List.filled(most_members * size, [u32(0); lanes])
   for lane, group in groups {
     middle = group.size() / 2
     for member in 0..group.size() {
       position = group.start
         + if member == 0 { middle } else if member == middle { 0 } else { member }
       edit target = members[member * size..][..size]
-      for i, entry in matrices[position * size..][..size] { target[i][lane] = entry }
+      for i, entry in matrices[position * size..][..size] { target[i][lane] = packed(entry) }
     }
   }
 
@@ -75,7 +75,7 @@ simd fn average(shape: Shape, members: [Entries], groups: [Group], edit mean: [C
       for i, entries in column {
         var sum = sums[i]
         for k in 0..lanes {
-          (re, im) = (i32(entries[k].re), i32(entries[k].im))
+          (re, im) = parts(entries[k])
           sum.re[k] = sum.re[k] +% re *% weight.re[k] -% im *% weight.im[k]
           sum.im[k] = sum.im[k] +% re *% weight.im[k] +% im *% weight.re[k]
         }
@@ -101,9 +101,10 @@ internal inline fn inner_products(a: [Entries], b: [Entries]) -> Complexes {
   var re: Reals = [0; lanes], im: Reals = [0; lanes]
   for i in 0..a.size {
     for k in 0..lanes {
-      (x, y) = (a[i][k], b[i][k])
-      re[k] = re[k] +% (i32(x.re) * i32(y.re) +% i32(x.im) * i32(y.im))
-      im[k] = im[k] +% (i32(x.re) * i32(y.im) -% i32(x.im) * i32(y.re))
+      (a_re, a_im) = parts(a[i][k])
+      (b_re, b_im) = parts(b[i][k])
+      re[k] = re[k] +% (a_re *% b_re +% a_im *% b_im)
+      im[k] = im[k] +% (a_re *% b_im -% a_im *% b_re)
     }
   }
 
