@@ -7,7 +7,7 @@ import ./matrices { Complex, one }
 import ./report { pack, report_size }
 import ./search { choose }
 import ./setting { Setting }
-import ./sharing { Batch, share }
+import ./sharing { Batch }
 
 pub data Feedback {
   report: List<u8>,
@@ -92,8 +92,8 @@ pub fn encode(layout: Layout, matrices: [Complex], bit_limit: Int) -> Feedback
 pub fn encode_with(layout: Layout, matrices: [Complex], setting: Setting) -> Feedback
     fails BadMatrices {
   possible = possible_power(layout, matrices)
-  batches = share(layout, matrices, setting.grouping)
-  lost = lost_power(layout.shape, batches, setting.precision) else panic("there was no limit")
+  var batches = List<Batch>()
+  lost = lost_power(layout, matrices, setting, edit batches) else panic("there was no limit")
   feedback(layout, setting, batches, Loss { lost, possible })
 }
 

@@ -5,11 +5,11 @@
 // direction that's a little too long gains nothing by it.
 
 import ./fixed_point { Complexes, lanes }
-import ./layout { Shape }
-import ./matrices { Entries, narrowed }
+import ./layout { Layout, Shape }
+import ./matrices { Complex, Entries, narrowed }
 import ./rotations { rebuild }
-import ./setting { Precision }
-import ./sharing { Batch, inner_products }
+import ./setting { Precision, Setting }
+import ./sharing { Batch, batch_count, inner_products, make_batch }
 
 // Both powers are summed over every stream and active frequency, and have 32 bits after the point.
 pub data Loss { lost: Size, possible: Size } where possible > 0
@@ -21,19 +21,26 @@ pub fn Loss.fraction(self) -> F64 { F64(min(@lost, @possible)) / F64(@possible) 
 // How much weaker the signal is, as a positive number.
 pub fn Loss.decibels(self) -> F64 { 10.0 * (1.0 / (1.0 - @fraction())).log10() }
 
-// The power that's lost if the batches' rotations are rounded to `precision`. It gives up and
-// returns none as soon as that's more than `limit`.
+// The power that's lost with this setting. It gives up and returns none as soon as that's more than
+// `limit`. `batches` has those that were made so far for the setting's grouping, and gets any more
+// that are needed, so none is made twice, or made for nothing.
 internal fn lost_power(
-  shape: Shape,
-  batches: [Batch],
-  precision: Precision,
+  layout: Layout,
+  matrices: [Complex],
+  setting: Setting,
+  edit batches: List<Batch>,
   limit: Size? = none,
 ) -> Size? {
   var lost: Size = 0
-  for batch in batches {
-    decoded = decoded_matrices(shape, batch, precision)
+  for index in 0..batch_count(layout, setting.grouping) {
+    if index == batches.size {
+      batches.push(make_batch(layout, matrices, setting.grouping, index))
+    }
+
+    batch = batches[index]
+    decoded = decoded_matrices(layout.shape, batch, setting.precision)
     for member in batch.members.chunks(decoded.size) {
-      lost += member_loss(shape, member, decoded)
+      lost += member_loss(layout.shape, member, decoded)
       if limit is some(most) and lost > most { return none }
     }
   }

@@ -15,19 +15,24 @@ internal data Batch {
   rotations: List<Rotations>,
 }
 
-// No column of `matrices` may be much longer than 1, or the sums here would wrap.
-internal fn share(layout: Layout, matrices: [Complex], grouping: Grouping) -> List<Batch> {
-  shape = layout.shape
-  var batches = List<Batch>(), mean = List.filled(shape.entry_count(), Complexes {})
-  for groups in layout.groups(grouping).chunks(lanes) {
-    members = gather(shape, matrices, groups)
-    average(shape, members, groups, edit mean)
-    var rotations = List.filled(shape.rotation_count(), Rotations {})
-    decompose(shape, edit mean, edit rotations)
-    batches.push(Batch { members, rotations })
-  }
+internal fn batch_count(layout: Layout, grouping: Grouping) -> Size {
+  layout.groups(grouping).size.ceil_div(lanes)
+}
 
-  batches
+// No column of `matrices` may be much longer than 1, or the sums here would wrap.
+internal fn make_batch(
+  layout: Layout,
+  matrices: [Complex],
+  grouping: Grouping,
+  index: Size,
+) -> Batch {
+  shape = layout.shape
+  groups = layout.groups(grouping)[index * lanes..].first_items(lanes)
+  members = gather(shape, matrices, groups)
+  var mean = average(shape, members, groups)
+  var rotations = List.filled(shape.rotation_count(), Rotations {})
+  decompose(shape, edit mean, edit rotations)
+  Batch { members, rotations }
 }
 
 fn gather(shape: Shape, matrices: [Complex], groups: [Group]) -> List<Entries> {
@@ -54,14 +59,14 @@ fn gather(shape: Shape, matrices: [Complex], groups: [Group]) -> List<Entries> {
 // Averages each column over a group's members. Their phases are arbitrary and would cancel, so each
 // is first multiplied by its inner product with the middle member's column, which lines it up with
 // that one. This is a step of the power method, toward the direction that loses the least.
-simd fn average(shape: Shape, members: [Entries], groups: [Group], edit mean: [Complexes]) {
-  require groups.size <= lanes, mean.size == shape.entry_count()
+simd fn average(shape: Shape, members: [Entries], groups: [Group]) -> List<Complexes> {
+  require groups.size <= lanes
 
   // Dividing each term by the group's size keeps a sum within 1.1 * 2^29.
   var portion: Reals = [0; lanes]
   for lane, group in groups { portion[lane] = working_one / i32(group.size()) }
 
-  mean.fill(Complexes {})
+  var mean = List.filled(shape.entry_count(), Complexes {})
   for member in members.chunks(mean.size) {
     for start in 0..mean.size by shape.antennas {
       column = member[start..][..shape.antennas]
@@ -92,6 +97,8 @@ simd fn average(shape: Shape, members: [Entries], groups: [Group], edit mean: [C
       sum.im[k] = round_product(sum.im[k] *% 2)
     }
   }
+
+  mean
 }
 
 // The exact inner product of two columns, with `a` conjugated. It has 28 bits after the point.
