@@ -7,7 +7,7 @@ import ./coder/encoder
 import ./coder/layout
 import ./coder/loss
 import ./coder/matrices
-import ./coder/report
+import ./coder/report as reports
 import ./coder/setting
 
 pub type Frequencies = layout.Frequencies
@@ -31,8 +31,8 @@ pub type NoRoom = encoder.NoRoom
 pub type BadMatrices = encoder.BadMatrices
 pub type WrongEntryCount = encoder.WrongEntryCount
 pub type Direction = encoder.Direction
-pub type BadReport = report.BadReport
-pub type WrongSize = report.WrongSize
+pub type BadReport = reports.BadReport
+pub type WrongSize = reports.WrongSize
 
 // The number 1, as a part of a Complex.
 pub const one: i16 = matrices.one
@@ -43,13 +43,19 @@ pub const tolerance: F64 = matrices.tolerance
 
 // The bits in a report that has this setting, with its header and its padding to whole bytes.
 pub fn report_bits(layout: Layout, setting: Setting) -> Size {
-  8 * report.report_size(layout, setting)
+  8 * reports.report_size(layout, setting)
 }
 
 // Makes the report that loses the least signal, of those that fit in `bit_limit` bits. `matrices`
 // has a matrix for each active frequency, in order, and each is stored a column at a time.
 pub fn encode(layout: Layout, matrices: [Complex], bit_limit: Int) -> Feedback
     fails BadMatrices | NoRoom {
+  claim if succeeds { 8 * result.report.size <= bit_limit }
+  claim if succeeds { decode(layout, result.report) == result.matrices }
+  claim if fails NoRoom(_) {
+    every other: Setting { report_bits(layout, other) > bit_limit }
+  }
+
   encoder.encode(layout, matrices, bit_limit)
 }
 
@@ -61,5 +67,10 @@ pub fn encode_with(layout: Layout, matrices: [Complex], setting: Setting) -> Fee
 
 // Returns a matrix for each active frequency, in order. Each is stored a column at a time.
 pub fn decode(layout: Layout, report: [u8]) -> List<Complex> fails BadReport {
+  claim succeeds == reports.is_well_formed(layout, report)
+  claim if succeeds {
+    result.size == layout.frequencies.size * layout.shape.antennas * layout.shape.streams
+  }
+
   decoder.decode(layout, report)
 }

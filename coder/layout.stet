@@ -43,9 +43,28 @@ pub type Layout {
   groupings: List<List<Group>>,
 }
   claim is_rising(@frequencies)
+  claim @groupings.size == Grouping.all.size
+  claim every grouping: Grouping {
+    is_division(@groupings[Int(grouping)], @frequencies, grouping)
+  }
 
 spec fn is_rising(frequencies: [Frequency]) -> Bool {
   every i in 1..frequencies.size { frequencies[i - 1] < frequencies[i] }
+}
+
+spec fn is_division(groups: [Group], frequencies: [Frequency], grouping: Grouping) -> Bool {
+  1 <= groups.size <= frequencies.size
+    and every group in groups { group.end <= frequencies.size }
+    // No frequency is left out, or is in two groups.
+    and every position in 0..frequencies.size {
+      groups.count(group => group.start <= position < group.end) == 1
+    }
+    // No frequency has to share with a distant one.
+    and every group in groups {
+      every position in group.start..group.end {
+        0 <= frequencies[position] - frequencies[group.start] < grouping.width
+      }
+    }
 }
 
 // `frequencies` lists the active ones, in rising order.
@@ -82,7 +101,11 @@ internal data Group { start: Size, end: Size } where start < end
 
 internal fn Group.size(self) -> Size { @end - @start }
 
-internal fn Layout.groups(self, grouping: Grouping) -> [Group] { @groupings[Int(grouping)] }
+internal fn Layout.groups(self, grouping: Grouping) -> [Group] {
+  claim is_division(result, @frequencies, grouping)
+
+  @groupings[Int(grouping)]
+}
 
 // Each group begins at the first frequency that's left, and takes all that are near enough to it.
 // So a gap in the band costs no bits, and no group reaches across a wide one.
@@ -90,20 +113,7 @@ fn divide(frequencies: [Frequency], grouping: Grouping) -> List<Group> {
   require frequencies.size > 0
   proved require is_rising(frequencies)
 
-  claim 1 <= result.size <= frequencies.size
-  claim every group in result { group.end <= frequencies.size }
-
-  // No frequency is left out, or is in two groups.
-  claim every position in 0..frequencies.size {
-    result.count(group => group.start <= position < group.end) == 1
-  }
-
-  // No frequency has to share with a distant one.
-  claim every group in result {
-    every position in group.start..group.end {
-      0 <= frequencies[position] - frequencies[group.start] < grouping.width
-    }
-  }
+  claim is_division(result, frequencies, grouping)
 
   var groups = List<Group>(), start: Size = 0
   for next in 1..frequencies.size {

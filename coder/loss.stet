@@ -31,6 +31,8 @@ internal fn lost_power(
   edit batches: List<Batch>,
   limit: Size? = none,
 ) -> Size? {
+  claim if limit is none { result is not none }
+
   var lost: Size = 0
   for index in 0..batch_count(layout, setting.grouping) {
     if index == batches.size {

@@ -45,6 +45,8 @@ internal inline fn narrowed(working: Complexes) -> Entries {
 
 // Returns a matrix for each active frequency, which is the one that its group's rotations describe.
 internal simd fn expand(layout: Layout, setting: Setting, rotations: [Rotations]) -> List<Complex> {
+  claim result.size == layout.entry_count()
+
   shape = layout.shape
   (size, per_group) = (shape.entry_count(), shape.rotation_count())
   groups = layout.groups(setting.grouping)

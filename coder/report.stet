@@ -47,6 +47,8 @@ fn setting_of(header: u8) -> Setting? {
 // `rotations` has those of the first 16 groups, one group in each lane, then those of the next 16,
 // and so on.
 internal fn pack(layout: Layout, setting: Setting, rotations: [Rotations]) -> List<u8> {
+  claim result.size == report_size(layout, setting)
+
   size = report_size(layout, setting)
   per_group = layout.shape.rotation_count()
   precision = setting.precision
@@ -73,8 +75,19 @@ internal fn pack(layout: Layout, setting: Setting, rotations: [Rotations]) -> Li
   report
 }
 
+// Whether a report's header names a setting, and it's as long as that setting needs.
+pub spec fn is_well_formed(layout: Layout, report: [u8]) -> Bool {
+  report.size > 0 and any setting: Setting {
+    report[0] == setting.precision + 16 * Int(setting.grouping)
+      and report.size == report_size(layout, setting)
+  }
+}
+
 // Returns a report's setting, once it's known to be of the right size for it.
 internal fn read_header(layout: Layout, report: [u8]) -> Setting fails BadReport {
+  claim succeeds == is_well_formed(layout, report)
+  claim if succeeds { report.size == report_size(layout, result) }
+
   header = report.first() else fail :empty
   setting = setting_of(header) else fail :unknown_setting(header)
 

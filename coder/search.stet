@@ -22,32 +22,73 @@ fn Trial.rank(self) -> (Size, Size, Size, Precision) {
 const ample_precision = 5
 
 fn promising_first(layout: Layout, bit_limit: Int) -> List<Grouping> {
-  Grouping.all.sorted_by(
-    grouping => 8 * report_size(layout, Setting { precision: ample_precision, grouping })
-      > bit_limit
-  )
+  claim every grouping: Grouping { result.has(grouping) }
+
+  Grouping.all.sorted_by(grouping => {
+    not fits(layout, Setting { precision: ample_precision, grouping }, bit_limit)
+  })
 }
 
-// Returns none if no setting fits. A finer setting nearly always loses less, but its steps can
-// happen to miss where a coarser one's don't, so each one that fits is tried.
+// Returns none if no setting fits.
 internal fn choose(layout: Layout, matrices: [Complex], bit_limit: Int) -> Choice? {
-  var best: Trial? = none, best_batches = List<Batch>()
-  for grouping in promising_first(layout, bit_limit) {
-    var batches = List<Batch>()
-    for precision in reverse 1..max_precision + 1 {
-      setting = Setting { precision, grouping }
-      size = report_size(layout, setting)
-      if 8 * size > bit_limit { continue }
+  claim if result is some(choice) { fits(layout, choice.trial.setting, bit_limit) }
+  claim if result is none {
+    every other: Setting { not fits(layout, other, bit_limit) }
+  }
 
-      // Most trials fall behind the best one within a few frequencies, and stop there.
-      lost = lost_power(layout, matrices, setting, edit batches, best?.lost) else continue
-      trial = Trial { setting, lost, report_size: size }
-      if best is some(rival) and rival.rank() <= trial.rank() { continue }
-      best = trial
+  var best: Trial? = none, best_batches = List<Batch>()
+  order = promising_first(layout, bit_limit)
+  for done, grouping in order {
+    invariant if best is some(trial) { fits(layout, trial.setting, bit_limit) }
+    invariant every other: Setting {
+      if order[..done].has(other.grouping) and fits(layout, other, bit_limit) { best is not none }
     }
 
+    batches = try_grouping(layout, matrices, bit_limit, grouping, edit best)
     if best?.setting.grouping == grouping { best_batches = batches }
   }
 
   Choice { trial: try best, batches: best_batches }
+}
+
+// Updates `best`, and returns the batches that were made. A finer setting nearly always loses less,
+// but its steps can happen to miss where a coarser one's don't, so each one that fits is tried.
+fn try_grouping(
+  layout: Layout,
+  matrices: [Complex],
+  bit_limit: Int,
+  grouping: Grouping,
+  edit best: Trial?,
+) -> List<Batch> {
+  claim best == old best or (best is some(trial) and fits(layout, trial.setting, bit_limit))
+  claim every other: Setting {
+    if other.grouping == grouping and fits(layout, other, bit_limit) { best is not none }
+  }
+
+  var batches = List<Batch>()
+  for precision in reverse 1..max_precision + 1 {
+    invariant best == old best or (best is some(trial) and fits(layout, trial.setting, bit_limit))
+    invariant every other: Setting {
+      if other.grouping == grouping
+          and other.precision >= precision
+          and fits(layout, other, bit_limit) {
+        best is not none
+      }
+    }
+
+    setting = Setting { precision, grouping }
+    if not fits(layout, setting, bit_limit) { continue }
+
+    // Most trials fall behind the best one within a few frequencies, and stop there.
+    lost = lost_power(layout, matrices, setting, edit batches, best?.lost) else continue
+    trial = Trial { setting, lost, report_size: report_size(layout, setting) }
+    if best is some(rival) and rival.rank() <= trial.rank() { continue }
+    best = trial
+  }
+
+  batches
+}
+
+fn fits(layout: Layout, setting: Setting, bit_limit: Int) -> Bool {
+  8 * report_size(layout, setting) <= bit_limit
 }
