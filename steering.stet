@@ -52,6 +52,14 @@ pub fn encode(layout: Layout, matrices: [Complex], bit_limit: Int) -> Feedback
     fails BadMatrices | NoRoom {
   claim if succeeds { 8 * result.report.size <= bit_limit }
   claim if succeeds { decode(layout, result.report) == result.matrices }
+  claim if succeeds {
+    every other: Setting {
+      if encode_with(layout, matrices, other) returns rival {
+        if 8 * rival.report.size <= bit_limit { result.loss.lost <= rival.loss.lost }
+      }
+    }
+  }
+
   claim if fails NoRoom(_) {
     every other: Setting { report_bits(layout, other) > bit_limit }
   }
@@ -62,6 +70,11 @@ pub fn encode(layout: Layout, matrices: [Complex], bit_limit: Int) -> Feedback
 // Makes a report with the given setting, however long that is.
 pub fn encode_with(layout: Layout, matrices: [Complex], setting: Setting) -> Feedback
     fails BadMatrices {
+  claim if succeeds {
+    8 * result.report.size == report_bits(layout, setting)
+      and result.loss.lost == loss.whole_loss(layout, matrices, setting)
+  }
+
   encoder.encode_with(layout, matrices, setting)
 }
 

@@ -8,7 +8,7 @@ import ./fixed_point { Complexes, lanes }
 import ./layout { Layout, Shape }
 import ./matrices { Complex, Entries, narrowed }
 import ./rotations { rebuild }
-import ./setting { Precision, Setting }
+import ./setting { Grouping, Precision, Setting }
 import ./sharing { Batch, batch_count, inner_products, make_batch }
 
 // Both powers are summed over every stream and active frequency, and have 32 bits after the point.
@@ -31,20 +31,45 @@ internal fn lost_power(
   edit batches: List<Batch>,
   limit: Size? = none,
 ) -> Size? {
-  claim if limit is none { result is not none }
+  proved require are_first_batches(batches, layout, matrices, setting.grouping)
+
+  spec whole = whole_loss(layout, matrices, setting)
+  claim are_first_batches(batches, layout, matrices, setting.grouping)
+  claim if result is some(lost) { lost == whole } else { limit is some(most) and whole > most }
 
   var lost: Size = 0
   for index in 0..batch_count(layout, setting.grouping) {
+    invariant index <= batches.size
+      and are_first_batches(batches, layout, matrices, setting.grouping)
+    invariant lost == batches_loss(layout, matrices, setting, index)
+
     if index == batches.size {
       batches.push(make_batch(layout, matrices, setting.grouping, index))
     }
 
-    batch = batches[index]
-    decoded = decoded_matrices(layout.shape, batch, setting.precision)
-    for member in batch.members.chunks(decoded.size) {
-      lost += member_loss(layout.shape, member, decoded)
-      if limit is some(most) and lost > most { return none }
-    }
+    lost = try add_batch_loss(layout.shape, batches[index], setting.precision, lost, limit)
+  }
+
+  lost
+}
+
+fn add_batch_loss(
+  shape: Shape,
+  batch: Batch,
+  precision: Precision,
+  so_far: Size,
+  limit: Size?,
+) -> Size? {
+  spec whole = so_far + batch_loss(shape, batch, precision)
+  claim if result is some(lost) { lost == whole } else { limit is some(most) and whole > most }
+
+  decoded = decoded_matrices(shape, batch, precision)
+  var lost = so_far
+  for member in 0..batch.member_count {
+    invariant lost == so_far + members_loss(shape, batch, precision, member)
+
+    lost += member_loss(shape, batch, member, decoded)
+    if limit is some(most) and lost > most { return none }
   }
 
   lost
@@ -57,8 +82,10 @@ simd fn decoded_matrices(shape: Shape, batch: Batch, precision: Precision) -> Li
 }
 
 // The loss for one member of each of a batch's groups.
-simd fn member_loss(shape: Shape, ideal: [Entries], decoded: [Entries]) -> Size {
-  require ideal.size == shape.entry_count(), decoded.size == ideal.size
+simd fn member_loss(shape: Shape, batch: Batch, member: Size, decoded: [Entries]) -> Size {
+  require decoded.size == shape.entry_count()
+
+  ideal = batch.members[member * decoded.size..][..decoded.size]
 
   // These have 56 bits after the point, and each of up to 8 streams adds less than 1.1.
   var lost = [0; lanes]
@@ -74,4 +101,50 @@ simd fn member_loss(shape: Shape, ideal: [Entries], decoded: [Entries]) -> Size 
   var total = 0
   for k in 0..lanes { total += lost[k] >> 24 }
   total
+}
+
+// The rest of this file is only for the proofs.
+
+// What a setting loses, if every batch is made afresh and measured to its end.
+pub spec fn whole_loss(layout: Layout, matrices: [Complex], setting: Setting) -> Int {
+  batches_loss(layout, matrices, setting, batch_count(layout, setting.grouping))
+}
+
+spec fn batches_loss(layout: Layout, matrices: [Complex], setting: Setting, count: Int) -> Int {
+  range_list(0, count).sum(index => {
+    if known_batch(layout, matrices, setting.grouping, index) is some(batch) {
+      batch_loss(layout.shape, batch, setting.precision)
+    } else {
+      0
+    }
+  })
+}
+
+spec fn batch_loss(shape: Shape, batch: Batch, precision: Precision) -> Int {
+  claim result >= 0
+
+  members_loss(shape, batch, precision, batch.member_count)
+}
+
+spec fn members_loss(shape: Shape, batch: Batch, precision: Precision, count: Int) -> Int {
+  range_list(0, count).sum(member => known_loss(shape, batch, precision, member) else 0)
+}
+
+internal spec fn are_first_batches(
+  batches: [Batch],
+  layout: Layout,
+  matrices: [Complex],
+  grouping: Grouping,
+) -> Bool {
+  every index, batch in batches { known_batch(layout, matrices, grouping, index) == batch }
+}
+
+// To a proof, these are none if the call panics. The sums above then count 0, which can only make a
+// setting harder to beat.
+fn known_batch(layout: Layout, matrices: [Complex], grouping: Grouping, index: Int) -> Batch? {
+  make_batch(layout, matrices, grouping, index)
+}
+
+fn known_loss(shape: Shape, batch: Batch, precision: Precision, member: Int) -> Size? {
+  member_loss(shape, batch, member, decoded_matrices(shape, batch, precision))
 }

@@ -1,7 +1,7 @@
 // Chooses the setting that loses the least, of those that fit.
 
 import ./layout { Layout }
-import ./loss { lost_power }
+import ./loss { are_first_batches, lost_power, whole_loss }
 import ./matrices { Complex }
 import ./report { report_size }
 import ./setting { Grouping, Precision, Setting, max_precision }
@@ -31,7 +31,12 @@ fn promising_first(layout: Layout, bit_limit: Int) -> List<Grouping> {
 
 // Returns none if no setting fits.
 internal fn choose(layout: Layout, matrices: [Complex], bit_limit: Int) -> Choice? {
-  claim if result is some(choice) { fits(layout, choice.trial.setting, bit_limit) }
+  claim if result is some(choice) {
+    is_sound(choice.trial, layout, matrices, bit_limit) and every other: Setting {
+      if fits(layout, other, bit_limit) { choice.trial.lost <= whole_loss(layout, matrices, other) }
+    }
+  }
+
   claim if result is none {
     every other: Setting { not fits(layout, other, bit_limit) }
   }
@@ -39,9 +44,11 @@ internal fn choose(layout: Layout, matrices: [Complex], bit_limit: Int) -> Choic
   var best: Trial? = none, best_batches = List<Batch>()
   order = promising_first(layout, bit_limit)
   for done, grouping in order {
-    invariant if best is some(trial) { fits(layout, trial.setting, bit_limit) }
+    invariant if best is some(trial) { is_sound(trial, layout, matrices, bit_limit) }
     invariant every other: Setting {
-      if order[..done].has(other.grouping) and fits(layout, other, bit_limit) { best is not none }
+      if order[..done].has(other.grouping) and fits(layout, other, bit_limit) {
+        is_at_most(best, whole_loss(layout, matrices, other))
+      }
     }
 
     batches = try_grouping(layout, matrices, bit_limit, grouping, edit best)
@@ -60,19 +67,25 @@ fn try_grouping(
   grouping: Grouping,
   edit best: Trial?,
 ) -> List<Batch> {
-  claim best == old best or (best is some(trial) and fits(layout, trial.setting, bit_limit))
+  claim if old best is some(before) { is_at_most(best, before.lost) }
+  claim best == old best or (best is some(trial) and is_sound(trial, layout, matrices, bit_limit))
   claim every other: Setting {
-    if other.grouping == grouping and fits(layout, other, bit_limit) { best is not none }
+    if other.grouping == grouping and fits(layout, other, bit_limit) {
+      is_at_most(best, whole_loss(layout, matrices, other))
+    }
   }
 
   var batches = List<Batch>()
   for precision in reverse 1..max_precision + 1 {
-    invariant best == old best or (best is some(trial) and fits(layout, trial.setting, bit_limit))
+    invariant are_first_batches(batches, layout, matrices, grouping)
+    invariant if old best is some(before) { is_at_most(best, before.lost) }
+    invariant best == old best
+      or (best is some(trial) and is_sound(trial, layout, matrices, bit_limit))
     invariant every other: Setting {
       if other.grouping == grouping
           and other.precision >= precision
           and fits(layout, other, bit_limit) {
-        best is not none
+        is_at_most(best, whole_loss(layout, matrices, other))
       }
     }
 
@@ -92,3 +105,11 @@ fn try_grouping(
 fn fits(layout: Layout, setting: Setting, bit_limit: Int) -> Bool {
   8 * report_size(layout, setting) <= bit_limit
 }
+
+// Whether a trial's setting fits, and loses what the trial says.
+spec fn is_sound(trial: Trial, layout: Layout, matrices: [Complex], bit_limit: Int) -> Bool {
+  fits(layout, trial.setting, bit_limit)
+    and trial.lost == whole_loss(layout, matrices, trial.setting)
+}
+
+spec fn is_at_most(best: Trial?, lost: Int) -> Bool { best is some(trial) and trial.lost <= lost }

@@ -11,6 +11,7 @@ internal data Batch {
   // A matrix for each member of the groups, with the middle one first. A lane that has run out of
   // members holds zeros, which add nothing to any sum.
   members: List<Entries>,
+  member_count: Size,
   // The rotations of the matrices that the groups share, before rounding.
   rotations: List<Rotations>,
 }
@@ -32,7 +33,7 @@ internal fn make_batch(
   var mean = average(shape, members, groups)
   var rotations = List.filled(shape.rotation_count(), Rotations {})
   decompose(shape, edit mean, edit rotations)
-  Batch { members, rotations }
+  Batch { members, member_count: members.size / shape.entry_count(), rotations }
 }
 
 fn gather(shape: Shape, matrices: [Complex], groups: [Group]) -> List<Entries> {
