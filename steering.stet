@@ -60,6 +60,11 @@ pub fn encode(layout: Layout, matrices: [Complex], bit_limit: Int) -> Feedback
     }
   }
 
+  claim if succeeds {
+    if encode_with(layout, matrices, result.setting) returns same { same == result }
+  }
+
+  claim (fails BadMatrices(_)) == not encoder.are_valid(layout, matrices)
   claim if fails NoRoom(_) {
     every other: Setting { report_bits(layout, other) > bit_limit }
   }
@@ -70,6 +75,7 @@ pub fn encode(layout: Layout, matrices: [Complex], bit_limit: Int) -> Feedback
 // Makes a report with the given setting, however long that is.
 pub fn encode_with(layout: Layout, matrices: [Complex], setting: Setting) -> Feedback
     fails BadMatrices {
+  claim succeeds == encoder.are_valid(layout, matrices)
   claim if succeeds {
     8 * result.report.size == report_bits(layout, setting)
       and result.loss.lost == loss.whole_loss(layout, matrices, setting)

@@ -53,8 +53,21 @@ const unit_power = Int(one) * Int(one)
 // given in the wrong scale, and would overflow the arithmetic or be miscounted in the loss.
 const power_margin = unit_power / 16
 
+// Whether there's a whole matrix for each frequency, and each column's squared length is within
+// 1/16 of 1.
+pub spec fn are_valid(layout: Layout, matrices: [Complex]) -> Bool {
+  (antennas, columns) = (layout.shape.antennas, layout.frequencies.size * layout.shape.streams)
+  matrices.size == columns * antennas and every column in 0..columns {
+    15 << 24
+      <= matrices[column * antennas..][..antennas].sum(x => x.re * x.re + x.im * x.im)
+      <= 17 << 24
+  }
+}
+
 // Checks the matrices, and returns the power that they'd deliver, with 32 bits after the point.
 fn possible_power(layout: Layout, matrices: [Complex]) -> Size fails BadMatrices {
+  claim succeeds == are_valid(layout, matrices)
+
   if matrices.size != layout.entry_count() {
     fail :wrong_entry_count(WrongEntryCount {
       expected: layout.entry_count(),

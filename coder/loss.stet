@@ -36,11 +36,14 @@ internal fn lost_power(
   spec whole = whole_loss(layout, matrices, setting)
   claim are_first_batches(batches, layout, matrices, setting.grouping)
   claim if result is some(lost) { lost == whole } else { limit is some(most) and whole > most }
+  claim batches.size == max(old batches.size, batch_count(layout, setting.grouping))
+    or (result is none
+      and old batches.size <= batches.size <= batch_count(layout, setting.grouping))
 
   var lost: Size = 0
   for index in 0..batch_count(layout, setting.grouping) {
-    invariant index <= batches.size
-      and are_first_batches(batches, layout, matrices, setting.grouping)
+    invariant batches.size == max(old batches.size, index)
+    invariant are_first_batches(batches, layout, matrices, setting.grouping)
     invariant lost == batches_loss(layout, matrices, setting, index)
 
     if index == batches.size {

@@ -5,7 +5,7 @@ import ./loss { are_first_batches, lost_power, whole_loss }
 import ./matrices { Complex }
 import ./report { report_size }
 import ./setting { Grouping, Precision, Setting, max_precision }
-import ./sharing { Batch }
+import ./sharing { Batch, batch_count }
 
 internal data Trial { setting: Setting, lost: Size, report_size: Size }
 
@@ -37,6 +37,10 @@ internal fn choose(layout: Layout, matrices: [Complex], bit_limit: Int) -> Choic
     }
   }
 
+  claim if result is some(choice) {
+    has_all_batches(choice.batches, layout, matrices, choice.trial.setting.grouping)
+  }
+
   claim if result is none {
     every other: Setting { not fits(layout, other, bit_limit) }
   }
@@ -44,15 +48,20 @@ internal fn choose(layout: Layout, matrices: [Complex], bit_limit: Int) -> Choic
   var best: Trial? = none, best_batches = List<Batch>()
   order = promising_first(layout, bit_limit)
   for done, grouping in order {
-    invariant if best is some(trial) { is_sound(trial, layout, matrices, bit_limit) }
+    invariant if best is some(trial) {
+      is_sound(trial, layout, matrices, bit_limit)
+        and has_all_batches(best_batches, layout, matrices, trial.setting.grouping)
+    }
+
     invariant every other: Setting {
       if order[..done].has(other.grouping) and fits(layout, other, bit_limit) {
         is_at_most(best, whole_loss(layout, matrices, other))
       }
     }
 
+    before = best
     batches = try_grouping(layout, matrices, bit_limit, grouping, edit best)
-    if best?.setting.grouping == grouping { best_batches = batches }
+    if best != before { best_batches = batches }
   }
 
   Choice { trial: try best, batches: best_batches }
@@ -68,7 +77,11 @@ fn try_grouping(
   edit best: Trial?,
 ) -> List<Batch> {
   claim if old best is some(before) { is_at_most(best, before.lost) }
-  claim best == old best or (best is some(trial) and is_sound(trial, layout, matrices, bit_limit))
+  claim best == old best
+    or (best is some(trial)
+      and is_sound(trial, layout, matrices, bit_limit)
+      and trial.setting.grouping == grouping
+      and has_all_batches(result, layout, matrices, grouping))
   claim every other: Setting {
     if other.grouping == grouping and fits(layout, other, bit_limit) {
       is_at_most(best, whole_loss(layout, matrices, other))
@@ -80,7 +93,11 @@ fn try_grouping(
     invariant are_first_batches(batches, layout, matrices, grouping)
     invariant if old best is some(before) { is_at_most(best, before.lost) }
     invariant best == old best
-      or (best is some(trial) and is_sound(trial, layout, matrices, bit_limit))
+      or (best is some(trial)
+        and is_sound(trial, layout, matrices, bit_limit)
+        and trial.setting.grouping == grouping
+        and batches.size == batch_count(layout, grouping))
+    invariant batches.size <= batch_count(layout, grouping)
     invariant every other: Setting {
       if other.grouping == grouping
           and other.precision >= precision
@@ -113,3 +130,13 @@ spec fn is_sound(trial: Trial, layout: Layout, matrices: [Complex], bit_limit: I
 }
 
 spec fn is_at_most(best: Trial?, lost: Int) -> Bool { best is some(trial) and trial.lost <= lost }
+
+spec fn has_all_batches(
+  batches: [Batch],
+  layout: Layout,
+  matrices: [Complex],
+  grouping: Grouping,
+) -> Bool {
+  batches.size == batch_count(layout, grouping)
+    and are_first_batches(batches, layout, matrices, grouping)
+}
