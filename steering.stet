@@ -10,23 +10,24 @@ import ./coder/matrices
 import ./coder/report as reports
 import ./coder/setting
 
+// What both ends agree on.
+pub type Layout = layout.Layout
+pub type Shape = layout.Shape
+pub type Antennas = layout.Antennas
+pub type Streams = layout.Streams
+pub type Frequency = layout.Frequency
 pub type Frequencies = layout.Frequencies
 
-pub type Streams = layout.Streams
-
-pub type Antennas = layout.Antennas
-
-pub type Shape = layout.Shape
-
-pub type Layout = layout.Layout
-pub type BadLayout = layout.BadLayout
-pub type Frequency = layout.Frequency
-pub type Setting = setting.Setting
-pub type Precision = setting.Precision
-pub type Grouping = setting.Grouping
+// What goes in, and what comes out.
 pub type Complex = matrices.Complex
 pub type Feedback = encoder.Feedback
 pub type Loss = loss.Loss
+pub type Setting = setting.Setting
+pub type Precision = setting.Precision
+pub type Grouping = setting.Grouping
+
+// Failures, and their details.
+pub type BadLayout = layout.BadLayout
 pub type NoRoom = encoder.NoRoom
 pub type BadMatrices = encoder.BadMatrices
 pub type WrongEntryCount = encoder.WrongEntryCount
@@ -52,6 +53,8 @@ pub fn encode(layout: Layout, matrices: [Complex], bit_limit: Int) -> Feedback
     fails BadMatrices | NoRoom {
   claim if succeeds { 8 * result.report.size <= bit_limit }
   claim if succeeds { decode(layout, result.report) == result.matrices }
+
+  // No report that fits loses less.
   claim if succeeds {
     every other: Setting {
       if encode_with(layout, matrices, other) returns rival {
@@ -60,6 +63,7 @@ pub fn encode(layout: Layout, matrices: [Complex], bit_limit: Int) -> Feedback
     }
   }
 
+  // The search's shortcuts don't change the report or its loss.
   claim if succeeds {
     if encode_with(layout, matrices, result.setting) returns same { same == result }
   }

@@ -48,11 +48,6 @@ internal fn choose(layout: Layout, matrices: [Complex], bit_limit: Int) -> Choic
   var best: Trial? = none, best_batches = List<Batch>()
   order = promising_first(layout, bit_limit)
   for done, grouping in order {
-    invariant if best is some(trial) {
-      is_sound(trial, layout, matrices, bit_limit)
-        and has_all_batches(best_batches, layout, matrices, trial.setting.grouping)
-    }
-
     invariant every other: Setting {
       if order[..done].has(other.grouping) and fits(layout, other, bit_limit) {
         is_at_most(best, whole_loss(layout, matrices, other))
@@ -90,13 +85,6 @@ fn try_grouping(
 
   var batches = List<Batch>()
   for precision in reverse 1..max_precision + 1 {
-    invariant are_first_batches(batches, layout, matrices, grouping)
-    invariant if old best is some(before) { is_at_most(best, before.lost) }
-    invariant best == old best
-      or (best is some(trial)
-        and is_sound(trial, layout, matrices, bit_limit)
-        and trial.setting.grouping == grouping
-        and batches.size == batch_count(layout, grouping))
     invariant batches.size <= batch_count(layout, grouping)
     invariant every other: Setting {
       if other.grouping == grouping
@@ -122,6 +110,8 @@ fn try_grouping(
 fn fits(layout: Layout, setting: Setting, bit_limit: Int) -> Bool {
   8 * report_size(layout, setting) <= bit_limit
 }
+
+// The rest of this file is only for the proofs.
 
 // Whether a trial's setting fits, and loses what the trial says.
 spec fn is_sound(trial: Trial, layout: Layout, matrices: [Complex], bit_limit: Int) -> Bool {
