@@ -1,0 +1,15 @@
+import steering { BadLayout, BadMatrices, BadReport, Direction, WrongEntryCount, WrongSize }
+
+test "a refusal says what was wrong" {
+  expect "{BadLayout.antennas(9)}" == "there must be 2 to 8 antennas, not 9"
+  expect "{BadLayout.out_of_order(-3)}" == "frequency -3 isn't above the one before it"
+
+  count = BadMatrices.wrong_entry_count(WrongEntryCount { expected: 4, found: 2 })
+  length = BadMatrices.not_unit_length(Direction { frequency: 9, stream: 1 })
+  expect "{count}" == "the layout needs 4 entries, not 2"
+  expect "{length}" == "stream 1 at frequency 9 isn't of unit length"
+
+  size = BadReport.wrong_size(WrongSize { expected: 3, found: 2 })
+  expect "{size}" == "the report has 2 bytes, where this layout needs 3"
+  expect "{BadReport.unknown_setting(0x72)}" == "the header 0x72 names no setting"
+}
