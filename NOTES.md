@@ -13,3 +13,11 @@
 5. The matrices and the loss that I'm told of are those that the other end gets from the report.
 6. A phase that makes no difference to the steering makes none to my signal.
 7. Bad matrices and malformed reports are refused, and never crash my driver.
+
+## Other rules
+- If two settings lose the same, the shorter report wins, then the narrower groups, and then the lower precision.
+- A group's matrix is the mean of its members, after each column has been lined up in phase with the middle member's.
+- Columns that aren't perpendicular are accepted. Earlier streams keep their directions, later ones give way, and the loss counts the difference.
+- A column counts in the loss in proportion to its squared length.
+- Bad matrices are reported before a limit that's too small.
+- A report's padding bits are ignored, but a spare byte is refused. There's no checksum, so a flipped bit, or another layout whose reports are as long, gives wrong directions.

@@ -1,2 +1,89 @@
 # steering
-Turns antenna steering matrices into a few rounded rotation angles, and shares them across neighboring frequencies to fit a short feedback message.
+A reference coder for the steering feedback of an invented radio with 2 to 8 antennas. The receiver has a small complex matrix for each frequency, whose columns are the best directions to steer its streams in. This package drops each column's phase, breaks the matrices into rotations in fixed point, and picks how finely to round the angles and how many neighboring frequencies share them. It returns a packed report, the matrices that the other end will get, and the signal strength that they lose.
+
+## Using it
+Add this folder to your project with `stet add DIR radio/steering`.
+
+```stet
+import radio/steering { Complex, Layout }
+
+fn main() {
+  // Both ends know the layout. Frequency 0 isn't active here.
+  layout = Layout.new(antennas: 2, streams: 1, frequencies: [-2, -1, 1, 2])
+
+  // A matrix for each active frequency, a column at a time. 16,384 stands for 1.
+  matrices = [
+    Complex { re: 13_107 }, Complex { im: 9830 },
+    Complex { re: 13_000 }, Complex { im: 9972 },
+    Complex { im: 9830 }, Complex { re: 13_107 },
+    Complex { im: 9972 }, Complex { re: 13_000 },
+  ]
+
+  feedback = steering.encode(layout, matrices, bit_limit: 32)
+  Console.print("{feedback.report.size} bytes: {feedback.setting}")
+  Console.print("{feedback.loss.decibels().to_fixed(3)} dB lost")
+
+  // At the transmitter.
+  decoded = steering.decode(layout, feedback.report)
+  Console.print("{decoded == feedback.matrices}")
+}
+```
+```text
+4 bytes: 5-bit tilts, 7-bit phases, groups of 2
+0.002 dB lost
+true
+```
+
+| Call | What it does | It fails with |
+|-|-|-|
+| `Layout.new(antennas, streams, frequencies)` | Describes the link. List the active frequencies' numbers in rising order, and keep the layout for later reports. | `BadLayout` |
+| `encode(layout, matrices, bit_limit)` | Makes the report that loses the least, of those that fit. | `BadMatrices`, or `NoRoom` with the bits that would do |
+| `encode_with(layout, matrices, setting)` | Makes the report for one setting. | `BadMatrices` |
+| `decode(layout, report)` | Returns a matrix for each active frequency. | `BadReport` |
+| `report_bits(layout, setting)` | Says how long a setting's reports are. | |
+
+- **Settings.** There are 56: tilts of 1 to 8 bits, with phases of two bits more, in groups that are 1, 2, 4, 8, 16, 32 or 64 frequencies wide.
+- **Input.** Each column's squared length has to be within 1/16 of 1.
+- **Tolerance.** A decoded column's squared length is within `tolerance`, which is 0.006, of 1. Its inner product with another column is within 0.006 of 0.
+- **Loss.** `loss.fraction()` is the share of the power that misses the given directions, over all streams and frequencies. It counts both sharing and rounding.
+
+demo/main.stet codes a made-up room under ever tighter limits. Build it with `stet build demo/main.stet -o tmp/demo`, and run tmp/demo.
+
+## The report
+Fields are packed from the lowest bit of each byte, and the last byte is padded with zeros.
+
+| Bits | Field |
+|-|-|
+| 4 | The precision p, from 1 to 8 |
+| 4 | The base-2 logarithm of the groups' width, from 0 to 6 |
+| p + 2, then p | A phase and a tilt, for each group, each column `i`, and each row `j` below row `i` |
+
+A group begins at the lowest active frequency that's left, and takes all that are less than the width above it. The code c stands for the angle (c + ½) π / 2^(p + 1). To decode a group, start with the first columns of the identity matrix, and apply its rotations from the last to the first:
+
+    row i, row j = cos(tilt) row i − sin(tilt) row j,  e^(√−1 phase) (sin(tilt) row i + cos(tilt) row j)
+
+## What's proved
+These hold for every call that returns or fails.
+- A report fits its bit limit, padding included.
+- `encode` refuses only matrices of the wrong number or length, and limits that no setting fits.
+- Every active frequency is in exactly one group, and is less than the width from that group's first. `decode` returns as many matrices as there are active frequencies. That each is its own group's is only tested.
+- No setting that fits loses less than the chosen one, by the package's own measure, and `encode` returns just what `encode_with` would for that setting. That the measure is the true loss is only tested.
+- The matrices that `encode` returns are those that `decode` gets from its report.
+- `decode` accepts exactly the reports whose header names a setting, and whose length is right for it.
+
+## What's only tested
+- The tolerance. It comes from a worst-case sum of the rounding errors, worked by hand in coder/rotations.stet and coder/matrices.stet. Random reports, repeated rotations and a search for the worst report all stay within a quarter of it.
+- The fixed-point arithmetic, the format and the loss, against a plain version in floating point (tests/plain.tests).
+- That a column's phase makes no difference, beyond the rounding of an angle.
+- That no input causes a panic. Indexes that aren't proved are checked at run time.
+
+## Speed
+The coder works on 16 groups side by side, and drops a setting once it has lost more than the best one so far. These times are from demo/bench.stet, on one core with AVX-512. With only AVX2, encoding takes two to four times as long, and decoding up to six.
+
+| Antennas × streams | Frequencies | Bit limit | `encode` | `decode` |
+|-|-:|-:|-:|-:|
+| 2 × 1 | 52 | 256 | 6 µs | 0.2 µs |
+| 4 × 2 | 242 | 3,000 | 22 µs | 1 µs |
+| 4 × 2 | 996 | 100,000 | 120 µs | 19 µs |
+| 8 × 8 | 1,992 | 90,000 | 530 µs | 43 µs |
+| 8 × 8 | 65,536, the most | 40,000,000 | 47 ms | 10 ms |
