@@ -65,7 +65,7 @@ A group begins at the lowest active frequency that's left, and takes all that ar
 ## What's proved
 These hold for every call that returns or fails.
 - A report fits its bit limit, padding included.
-- `encode` refuses only matrices of the wrong number or length, and limits that no setting fits.
+- `encode` refuses only the wrong number of entries, a column that's too long or short, and a limit that no setting fits.
 - Every active frequency is in exactly one group, and is less than the width from that group's first. `decode` returns as many matrices as there are active frequencies. That each is its own group's is only tested.
 - No setting that fits loses less than the chosen one, by the package's own measure, and `encode` returns just what `encode_with` would for that setting. That the measure is the true loss is only tested.
 - The matrices that `encode` returns are those that `decode` gets from its report.

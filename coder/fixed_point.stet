@@ -3,7 +3,6 @@
 // The wrapping operators on lengths and parts are there so that the loops become vector
 // instructions. None of them does wrap, for the reasons given. Angles are meant to wrap.
 
-import arrays
 import math { tau }
 
 internal const lanes = 16
@@ -38,11 +37,18 @@ internal inline fn round_product(product: i32) -> i32 {
 const table_bits = 10
 const table_size = 1 << table_bits
 
-const cosines_and_sines: [u32; table_size] = arrays.filled_by(i => {
-  radians = tau / 4.0 * F64(i) / F64(table_size)
-  (cos, sin) = (radians.cos() * F64(working_one), radians.sin() * F64(working_one))
-  u32(nearest(cos) + (nearest(sin) << 16))
-})
+const cosines_and_sines = make_cosines_and_sines()
+
+fn make_cosines_and_sines() -> [u32; table_size] {
+  var words = [u32(0); table_size]
+  for i in 0..table_size {
+    radians = tau / 4.0 * F64(i) / F64(table_size)
+    (cos, sin) = (radians.cos() * F64(working_one), radians.sin() * F64(working_one))
+    words[i] = u32(nearest(cos) + (nearest(sin) << 16))
+  }
+
+  words
+}
 
 fn nearest(x: F64) -> Int {
   x.round().to_int() else panic("a table's entry is out of range")
@@ -74,9 +80,16 @@ internal inline fn turns(angles: Angles) -> Turns {
 // After this many steps an angle is within 2^-13 radians, a fiftieth of a report's finest step.
 const cordic_steps = 14
 
-const cordic_angles: [u32; cordic_steps] = arrays.filled_by(step => {
-  u32(nearest((1.0 / F64(1 << step)).atan() / tau * F64(1 << 32)))
-})
+const cordic_angles = make_cordic_angles()
+
+fn make_cordic_angles() -> [u32; cordic_steps] {
+  var angles = [u32(0); cordic_steps]
+  for step in 0..cordic_steps {
+    angles[step] = u32(nearest((1.0 / F64(1 << step)).atan() / tau * F64(1 << 32)))
+  }
+
+  angles
+}
 
 // The steps stretch a point 1.64676 times. This is the inverse, with 16 bits after the point.
 const cordic_shrink: i32 = 39_797
