@@ -1,13 +1,7 @@
 import random
-import steering { Complex, Layout, Precision, Setting, Shape, decode, report_bits, tolerance }
+import steering { Complex, Layout, Precision, Setting, Shape, decode, tolerance }
 import ./plain
-import ./samples { any_layout, to_plain }
-
-fn any_report(edit rng: random.Rng, layout: Layout, setting: Setting) -> List<u8> {
-  var report = rng.bytes(report_bits(layout, setting) / 8)
-  report[0] = u8(setting.precision + 16 * Int(setting.grouping))
-  report
-}
+import ./samples { any_layout, any_report, to_plain }
 
 fn worst_error(layout: Layout, report: [u8]) -> F64 {
   errors = to_plain(layout, decode(layout, report)).map(matrix => plain.orthonormal_error(matrix))

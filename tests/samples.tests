@@ -1,7 +1,7 @@
 // Inputs for the tests, and conversions to and from the plain version's numbers.
 
 import random
-import steering { Complex, Frequency, Layout, Shape }
+import steering { Complex, Frequency, Layout, Setting, Shape, report_bits }
 import ./plain { Matrix, Number }
 
 // Runs of neighbors, with a few gaps of up to 80 between them.
@@ -14,6 +14,12 @@ pub fn any_layout(edit rng: random.Rng, shape: Shape, count: Size) -> Layout {
   }
 
   Layout.new(shape.antennas, shape.streams, frequencies)
+}
+
+pub fn any_report(edit rng: random.Rng, layout: Layout, setting: Setting) -> List<u8> {
+  var report = rng.bytes(report_bits(layout, setting) / 8)
+  report[0] = u8(setting.precision + 16 * Int(setting.grouping))
+  report
 }
 
 pub fn to_plain(layout: Layout, entries: [Complex]) -> List<Matrix> {

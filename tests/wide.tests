@@ -1,0 +1,56 @@
+// Bands of a real radio's size. The coder works on 16 groups at a time, and these take up to 125
+// such batches, where the other tests take five at most.
+
+import random
+import steering { Grouping, Layout, Setting, Shape, decode, encode, encode_with }
+import ./plain
+import ./samples { any_layout, any_matrices, any_report, band, to_plain }
+
+data Band { shape: Shape, count: Size }
+
+const bands = [
+  Band { shape: Shape { antennas: 4, streams: 2 }, count: 242 },
+  Band { shape: Shape { antennas: 3, streams: 3 }, count: 996 },
+  Band { shape: Shape { antennas: 2, streams: 1 }, count: 1992 },
+]
+
+fn any_wide_layout(edit rng: random.Rng) -> Layout {
+  wide = bands[each(0..bands.size)]
+  any_layout(edit rng, wide.shape, wide.count)
+}
+
+test "each frequency of a wide band gets its own group's matrix" {
+  var rng = random.new(7)
+  layout = any_wide_layout(edit rng)
+  setting = Setting { precision: each(1, 8), grouping: each(Grouping.all) }
+  report = any_report(edit rng, layout, setting)
+  found = to_plain(layout, decode(layout, report))
+  expected = plain.decode(layout.shape.antennas, layout.shape.streams, layout.frequencies, report)
+  expect found.size == expected.size
+  for i, matrix in found { expect plain.distance(matrix, expected[i]) < 0.0003 }
+}
+
+test "each group of a wide band is coded from its own members, and its loss is counted" {
+  var rng = random.new(8)
+  layout = any_wide_layout(edit rng)
+  grouping = each(Grouping.all)
+  matrices = any_matrices(edit rng, layout, 0.02)
+  feedback = encode_with(layout, matrices, Setting { precision: 8, grouping })
+  (ideal, decoded) = (to_plain(layout, matrices), to_plain(layout, feedback.matrices))
+  for i, shared in plain.shared(layout.frequencies, ideal, grouping.width) {
+    expect plain.loss([shared], [decoded[i]]) < 1.0e-4
+  }
+
+  expected = plain.loss(ideal, decoded)
+  expect (feedback.loss.fraction() - expected).abs() <= expected / 1000.0
+}
+
+test "the search's loss on a wide band is what the other end suffers" {
+  var rng = random.new(9)
+  layout = band(4, 2, 242)
+  matrices = any_matrices(edit rng, layout, 0.05)
+  feedback = encode(layout, matrices, each(100, 1000, 8000, 30_000))
+  received = plain.decode(4, 2, layout.frequencies, feedback.report)
+  expected = plain.loss(to_plain(layout, matrices), received)
+  expect (feedback.loss.fraction() - expected).abs() <= expected / 1000.0 + 1.0e-8
+}
