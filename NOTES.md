@@ -4,6 +4,7 @@
 - **Does padding count against the bit limit?** We say yes. A driver sends whole bytes, so a limit of 101 bits allows 12 bytes.
 - **What is "signal strength lost"?** We take the share of a stream's power that misses its ideal direction, averaged over all streams and active frequencies. The receiver gives directions and no gains, so a weak stream counts as much as a strong one.
 - **Who knows which frequencies are active?** We assume that both ends do, along with the numbers of antennas and streams, so a report spends no bits on them.
+- **How exactly can a column's phase be removed (rule 6)?** Turning a column rounds its entries anew, so an angle that's within that rounding of a step's edge can fall on either side, and change the report and its loss. No rounding can avoid having edges. We keep them away from silent antennas and regular matrices, and accept them elsewhere, where about 1 in 100 matrices of 4 × 2 has such an angle at 1 to 3 bits.
 
 ## Rules that must always hold
 1. A report is never longer than my bit limit, and I'm refused only if no setting fits.
@@ -18,6 +19,8 @@
 - If two settings lose the same, the shorter report wins, then the narrower groups, and then the lower precision.
 - A group's matrix is the mean of its members, after each column has been lined up in phase with the middle member's.
 - Columns that aren't perpendicular are accepted. Earlier streams keep their directions, later ones give way, and the loss counts the difference.
+- An entry that's shorter than 1/256 counts as silent, and is sent with a phase of 0. Phases are measured from a column's first entry that isn't silent.
+- An angle that's within 0.09° of a multiple of 22.5° counts as that multiple. If that's the edge of a step, it takes the step above.
 - A column counts in the loss in proportion to its squared length.
 - Bad matrices are reported before a limit that's too small.
 - A report's padding bits are ignored, but a spare byte is refused. There's no checksum, so a flipped bit, or another layout whose reports are as long, gives wrong directions.

@@ -6,7 +6,7 @@
 // phase for each column, which makes no difference to the steering and is dropped.
 
 import ./fixed_point {
-  Angles, Complexes, Turns, lanes, polars, quarter_turn, turn, turns, working_one,
+  Angles, Complexes, Polars, Turns, lanes, polars, quarter_turn, turn, turns, working_one,
 }
 import ./layout { Shape }
 import ./setting { Precision, phase_bits }
@@ -22,21 +22,24 @@ internal simd fn decompose(shape: Shape, edit matrix: [Complexes], edit rotation
   var next: Size = 0
   for pivot in 0..min(shape.streams, shape.antennas - 1) {
     column = pivot * shape.antennas
-    top = polars(matrix[column + pivot].re, matrix[column + pivot].im)
-    var gathered = top.length
+    top = audible_polars(matrix[column + pivot])
+    var gathered = top.length, reference = copy top.angle
     for row in pivot + 1..shape.antennas {
-      entry = polars(matrix[column + row].re, matrix[column + row].im)
+      entry = audible_polars(matrix[column + row])
       both = polars(gathered, entry.length)
-      gathered = both.length
 
       var found = Rotations {}
       for k in 0..lanes {
-        found.phase[k] = entry.angle[k] -% top.angle[k]
+        // A silent entry has no phase, so phases are measured from the first that isn't silent.
+        reference[k] = if gathered[k] == 0 { entry.angle[k] } else { reference[k] }
+        phase = if entry.length[k] == 0 { 0 } else { entry.angle[k] -% reference[k] }
+        found.phase[k] = snapped(phase)
 
         // CORDIC may land just outside the quarter turn, or anywhere if both lengths are 0.
-        found.tilt[k] = u32.wrap(i32.wrap(both.angle[k]).clamp(0, i32(quarter_turn - 1)))
+        found.tilt[k] = u32.wrap(i32.wrap(snapped(both.angle[k])).clamp(0, i32(quarter_turn - 1)))
       }
 
+      gathered = both.length
       rotations[next] = found
       next += 1
       if pivot + 1 == shape.streams { continue }
@@ -48,6 +51,30 @@ internal simd fn decompose(shape: Shape, edit matrix: [Complexes], edit rotation
       }
     }
   }
+}
+
+// An entry that's shorter than 1/256 counts as silent. Its angle would be mostly rounding noise,
+// which changes with the column's phase.
+const faintest = working_one / 256
+
+inline fn audible_polars(entries: Complexes) -> Polars {
+  var found = polars(entries.re, entries.im)
+  for k in 0..lanes {
+    found.length[k] = if found.length[k] < faintest { 0 } else { found.length[k] }
+  }
+
+  found
+}
+
+// Regular matrices, such as real ones and Fourier's, have angles that are multiples of 22.5
+// degrees. Those are on the edge of a step, where rounding noise would choose the side. So an angle
+// that's within 0.09 degrees of one is moved onto it.
+const snap_reach: u32 = 1 << 20
+
+inline fn snapped(angle: u32) -> u32 {
+  raised = angle +% snap_reach
+  multiple = raised & ~(quarter_turn / 4 - 1)
+  if raised % (quarter_turn / 4) < 2 * snap_reach { multiple } else { angle }
 }
 
 // Rounds the rotations to `precision`, and builds the matrix that they then describe.

@@ -1,0 +1,111 @@
+// A column's phase makes no difference to the steering, so it should make none to the signal.
+
+import math { tau }
+import random
+import steering { Grouping, Layout, Precision, Setting, encode_with }
+import ./plain { Matrix, Number }
+import ./samples { any_matrices, band, to_fixed, to_plain, with_any_phases }
+
+// The different reports that a matrix gives as its columns are turned through 64 phases, each
+// column at its own speed.
+fn reports_when_turned(matrix: Matrix, precision: Precision) -> Set<List<u8>> {
+  layout = Layout.new(matrix[0].size, matrix.size, [0])
+  var reports = Set<List<u8>>()
+  for step in 0..64 {
+    turned = List.filled_by(matrix.size, stream => {
+      phase = plain.phase(tau * F64(step * (2 * stream + 1)) / 64.0)
+      matrix[stream].map(x => x.times(phase))
+    })
+
+    reports.add(
+      encode_with(layout, to_fixed([turned]), Setting { precision, grouping: :by_1 }).report
+    )
+  }
+
+  reports
+}
+
+fn column(parts: [(F64, F64)]) -> plain.Column { parts.map(((re, im)) => Number { re, im }) }
+
+test "a column whose first antenna is silent gives one report" {
+  silent = column([(0.0, 0.0), (0.5, 0.0), (0.3, 0.4), (0.7, 0.1)])
+  expect reports_when_turned([silent], each(1..=8)).size == 1
+}
+
+test "so does one with any antennas silent" {
+  (entries, heard) = (column([(0.2, -0.9), (0.5, 0.1), (-0.3, 0.4), (0.7, 0.6)]), each(1..16))
+  matrix = [List.filled_by(4, i => entries[i].scaled(F64((heard >> i) & 1)))]
+  expect reports_when_turned(plain.orthonormal(matrix), each(1..=3)).size == 1
+}
+
+test "so does a real column, whose phases are all on the edge of a step" {
+  real = column([(0.6, 0.0), (0.48, 0.0), (-0.64, 0.0)])
+  expect reports_when_turned([real], each(1..=8)).size == 1
+}
+
+// In these, the later columns have entries that are only zero once the earlier ones are undone.
+test "so does a matrix that gives each stream its own antennas" {
+  antennas = each(2..=8)
+  shift = each(0..antennas)
+  matrix = List.filled_by(antennas, stream => {
+    List.filled_by(antennas, i => Number { re: F64(Int(i == (stream + shift) % antennas)) })
+  })
+
+  expect reports_when_turned(matrix, each(1, 2, 8)).size == 1
+}
+
+test "so does a Fourier matrix" {
+  antennas = each(2..=8)
+  matrix = List.filled_by(each(1..=antennas), stream => {
+    List.filled_by(antennas, i => plain.phase(tau * F64(i * stream) / F64(antennas)))
+  })
+
+  expect reports_when_turned(plain.orthonormal(matrix), each(1..=2)).size == 1
+}
+
+test "so does a Hadamard matrix" {
+  antennas = each(2, 4, 8)
+  matrix = List.filled_by(antennas, stream => {
+    List.filled_by(antennas, i => Number { re: F64(1 - 2 * (u8(i & stream).count_ones() % 2)) })
+  })
+
+  expect reports_when_turned(plain.orthonormal(matrix), each(1..=2)).size == 1
+}
+
+// Turning a column rounds its entries anew, which can still carry an angle over the edge of a step.
+// At these precisions, that's a chance of about one in a thousand for each angle.
+test "hardly any matrix with a silent antenna changes, alone or in a group" {
+  var rng = random.new(10), changed = 0
+  layout = band(4, 2, 8)
+  setting = Setting { precision: each(1..=3), grouping: each(Grouping.by_1, :by_8) }
+  for round in 0..100 {
+    matrices = to_plain(layout, any_matrices(edit rng, layout, 0.02)).map(matrix => {
+      plain.orthonormal(matrix.map(entries => silenced(entries, round % 4)))
+    })
+
+    turned = matrices.map(matrix => with_any_phases(edit rng, matrix))
+    before = to_plain(layout, encode_with(layout, to_fixed(matrices), setting).matrices)
+    after = to_plain(layout, encode_with(layout, to_fixed(turned), setting).matrices)
+    changed += Int(before[0] != after[0])
+  }
+
+  expect changed <= 2
+}
+
+fn silenced(entries: plain.Column, antenna: Size) -> plain.Column {
+  List.filled_by(entries.size, i => if i == antenna { Number { re: 0.0 } } else { entries[i] })
+}
+
+test "a faint entry costs next to nothing, whether or not it counts as silent" {
+  (faint, antenna) = (F64(each(1..=20)) / 2000.0, each(0..3))
+  entries = List.filled_by(
+    3,
+    i => plain.phase(F64(2 * i + 1)).scaled(if i == antenna { faint } else { 0.707 }),
+  )
+  feedback = encode_with(Layout.new(3, 1, [0]), to_fixed([[entries]]), Setting {
+    precision: 8,
+    grouping: :by_1,
+  })
+
+  expect feedback.loss.fraction() < 6.0e-5
+}
