@@ -4,8 +4,11 @@
 // instructions. None of them does wrap, for the reasons given. Angles are meant to wrap.
 
 import math { tau }
+import ./model { is_turn, phased, table_error }
+import ./vectors { Number, parts_are_within, product_is_within }
 
 internal const lanes = 16
+internal type Lane = Int where 0 <= it < lanes
 
 // Numbers with 15 bits after the point. They're parts of vectors that are at most 1.1 long.
 internal type Reals = [i32; lanes]
@@ -15,6 +18,8 @@ internal const working_one: i32 = 1 << fraction_bits
 
 internal data Complexes { re: Reals = [0; lanes], im: Reals = [0; lanes] }
 
+internal spec fn Complexes.lane(self, k: Lane) -> Number { Number { re: @re[k], im: @im[k] } }
+
 // Angles, in which a whole turn is 2^32.
 internal type Angles = [u32; lanes]
 
@@ -23,8 +28,23 @@ internal const quarter_turn: u32 = 1 << 30
 // Returns the point (x, y), turned by the angle that has this cosine and sine. Turning keeps a
 // point's length, so each sum is at most 1.1 * 2^30.
 internal inline fn turn(x: i32, y: i32, cos: i32, sin: i32) -> (i32, i32) {
+  spec point = Number { re: x, im: y }
+  spec angle = Number { re: cos, im: sin }
+  claim if point.is_within(longest_turned) and is_turn(angle) {
+    Number { re: result.0, im: result.1 } == phased(point, angle)
+  }
+
+  prove if point.is_within(longest_turned) and is_turn(angle) {
+    point.times(angle).has_parts_within(longest_turned * 32_769)
+  } by {
+    product_is_within(point, angle, longest_turned, 32_769)
+    parts_are_within(point.times(angle), longest_turned * 32_769)
+  }
+
   (round_product(x *% cos -% y *% sin), round_product(x *% sin +% y *% cos))
 }
+
+internal const longest_turned = 65_000
 
 // Brings a product back to 15 bits after the point.
 internal inline fn round_product(product: i32) -> i32 {
@@ -37,10 +57,19 @@ internal inline fn round_product(product: i32) -> i32 {
 const table_bits = 10
 const table_size = 1 << table_bits
 
+// The tolerance rests on this rule. The build checks it for each entry.
+type CosineAndSine = u32 where is_nearly_unit(Int(it & 0xffff), Int(it >> 16))
+
+fn is_nearly_unit(cos: Int, sin: Int) -> Bool {
+  0 <= cos <= working_one
+    and 0 <= sin <= working_one
+    and (cos * cos + sin * sin - (1 << 30)).abs() <= table_error
+}
+
 const cosines_and_sines = make_cosines_and_sines()
 
-fn make_cosines_and_sines() -> [u32; table_size] {
-  var words = [u32(0); table_size]
+fn make_cosines_and_sines() -> [CosineAndSine; table_size] {
+  var words: [CosineAndSine; table_size] = [u32(working_one); table_size]
   for i in 0..table_size {
     radians = tau / 4.0 * F64(i) / F64(table_size)
     (cos, sin) = (radians.cos() * F64(working_one), radians.sin() * F64(working_one))
@@ -54,10 +83,32 @@ fn nearest(x: F64) -> Int {
   x.round().to_int() else panic("a table's entry is out of range")
 }
 
+// The cosine + i sine of `step` 4096ths of a turn.
+internal spec fn turn_at(step: Int) -> Number {
+  opaque
+
+  claim is_turn(result)
+
+  word = cosines_and_sines[step.floor_mod(table_size)]
+  (cos, sin) = (Int(word & 0xffff), Int(word >> 16))
+  match step.floor_div(table_size).floor_mod(4) {
+    0 => Number { re: cos, im: sin }
+    1 => Number { re: -sin, im: cos }
+    2 => Number { re: -cos, im: -sin }
+    else => Number { re: sin, im: -cos }
+  }
+}
+
+internal spec fn nearest_step(angle: u32) -> Int { (angle + (1 << 19)) / (1 << 20) % 4096 }
+
 internal data Turns { cos: Reals, sin: Reals }
+
+internal spec fn Turns.lane(self, k: Lane) -> Number { Number { re: @cos[k], im: @sin[k] } }
 
 // Returns the cosines and sines of the nearest 4096th of a turn.
 internal inline fn turns(angles: Angles) -> Turns {
+  claim every k in 0..lanes { result.lane(k) == turn_at(nearest_step(angles[k])) }
+
   var steps = [u32(0); lanes], words = [u32(0); lanes]
   for k in 0..lanes {
     steps[k] = (angles[k] +% (1 << (29 - table_bits))) >> (30 - table_bits)

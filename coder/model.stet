@@ -16,7 +16,7 @@ pub spec data Rotation { phase: Number, tilt: Number }
 // Whether a cosine and a sine have squares that add up to 1, as nearly as the table's all do.
 pub spec fn is_turn(turn: Number) -> Bool { (turn.power() - (1 << 30)).abs() <= table_error }
 
-const table_error = 44_024
+pub const table_error = 44_024
 
 pub spec fn are_rotations(rotations: [Rotation]) -> Bool {
   rotations.size <= 28

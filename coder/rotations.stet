@@ -6,10 +6,18 @@
 // phase for each column, which makes no difference to the steering and is dropped.
 
 import ./fixed_point {
-  Angles, Complexes, Polars, Turns, lanes, polars, quarter_turn, turn, turns, working_one,
+  Angles, Complexes, Lane, Polars, Turns, lanes, polars, quarter_turn, nearest_step, turn, turn_at,
+  turns, working_one,
 }
 import ./layout { Shape }
+import ./model {
+  Rotation, are_rotations, built_column, built_column_is_short, is_turn, longest, phased,
+  rotated_column, tilted, tilted_lower, tilted_upper, unit_column, with_phase,
+}
 import ./setting { Precision, phase_bits }
+import ./vectors { Number, parts_are_within, power, power_grows, product_is_within, zero }
+
+part proofs/rotations
 
 // A tilt is less than a quarter turn.
 internal data Rotations { phase: Angles = [0; lanes], tilt: Angles = [0; lanes] }
@@ -78,11 +86,6 @@ inline fn snapped(angle: u32) -> u32 {
 }
 
 // Rounds the rotations to `precision`, and builds the matrix that they then describe.
-//
-// Rounding an angle leaves a rotation a rotation, so only the arithmetic can spoil the result. In
-// units of 2^-16, a rotation moves a column from where it should be by at most 2 * 1.42 for the
-// table's two entries, and 2 + 1.42 for rounding the tilt's four parts and the phase's two. There
-// are at most 28 rotations, so that's 176 units in all.
 internal simd fn rebuild(
   shape: Shape,
   rotations: [Rotations],
@@ -91,31 +94,123 @@ internal simd fn rebuild(
 ) {
   require matrix.size == shape.entry_count(), rotations.size == shape.rotation_count()
 
-  matrix.fill(Complexes {})
+  claim every stream in 0..shape.streams {
+    every k in 0..lanes {
+      column_in(matrix, shape, stream, k)
+        == built_column(shape.antennas, stream, rotations_in(rotations, precision, k), 0, 1)
+    }
+  }
+
+  set_to_identity(shape, edit matrix)
   var next = rotations.size
   for pivot in reverse 0..shape.streams {
-    matrix[pivot * shape.antennas + pivot].re = [working_one; lanes]
+    invariant 2 * next == pivot * (2 * shape.antennas - pivot - 1) and next <= rotations.size
+    invariant is_built_from(matrix, shape, rotations[next..], precision, pivot, pivot + 1)
+
+    prove is_built_from(matrix, shape, rotations[next..], precision, pivot, shape.antennas)
     for row in reverse pivot + 1..shape.antennas {
+      invariant 2 * (next - (row - pivot - 1)) == pivot * (2 * shape.antennas - pivot - 1)
+        and next <= rotations.size
+      invariant is_built_from(matrix, shape, rotations[next..], precision, pivot, row)
+
       next -= 1
-      phase = turns(rounded(rotations[next].phase, precision))
-      tilt = turns(rounded(rotations[next].tilt, precision))
-      for stream in pivot..shape.streams {
-        (upper, lower) = (stream * shape.antennas + pivot, stream * shape.antennas + row)
-        (matrix[upper], matrix[lower]) = rotated(matrix[upper], matrix[lower], phase, tilt)
+      phase = named_turns(rotations[next].phase, precision)
+      tilt = named_turns(rotations[next].tilt, precision)
+      spec before = matrix
+      proof built_matrix_is_short(matrix, shape, rotations[next + 1..], precision, pivot, row + 1)
+      rotate_rows(shape, edit matrix, pivot, row, phase, tilt)
+      proof one_more_is_built(
+        before,
+        matrix,
+        shape,
+        rotations[next..],
+        precision,
+        pivot,
+        row,
+        phase,
+        tilt,
+      )
+    }
+  }
+}
+
+inline fn set_to_identity(shape: Shape, edit matrix: [Complexes]) {
+  require matrix.size == shape.entry_count()
+
+  claim every stream in 0..shape.streams {
+    every k in 0..lanes {
+      column_in(matrix, shape, stream, k) == unit_column(shape.antennas, stream)
+    }
+  }
+
+  matrix.fill(Complexes {})
+  for stream in 0..shape.streams {
+    invariant every s in 0..shape.streams {
+      every k in 0..lanes {
+        column_in(matrix, shape, s, k)
+          == unit_column(shape.antennas, if s < stream { s } else { -1 })
       }
     }
+
+    spec before = matrix
+    matrix[stream * shape.antennas + stream] = Complexes { re: [working_one; lanes] }
+    proof write_changes_one_column(before, matrix, shape, stream, stream)
+  }
+}
+
+// The columns before the pivot's have only zeros in these rows, so they're skipped.
+inline fn rotate_rows(
+  shape: Shape,
+  edit matrix: [Complexes],
+  pivot: Size,
+  row: Size,
+  phase: Turns,
+  tilt: Turns,
+) {
+  require matrix.size == shape.entry_count(), pivot < row < shape.antennas, pivot < shape.streams
+  proved require are_short(matrix, shape, longest) and are_turns(phase) and are_turns(tilt)
+
+  claim are_rotated(old matrix, matrix, shape, pivot, row, phase, tilt, shape.streams)
+
+  for stream in pivot..shape.streams {
+    invariant are_rotated(old matrix, matrix, shape, pivot, row, phase, tilt, stream)
+
+    (upper, lower) = (stream * shape.antennas + pivot, stream * shape.antennas + row)
+    spec before = matrix
+    prove are_short_pairs(matrix[upper], matrix[lower], longest) by {
+      pairs_are_short(matrix, shape, stream, pivot, row, longest)
+    }
+
+    (a, b) = rotated(matrix[upper], matrix[lower], phase, tilt)
+    matrix[upper] = a
+    proof write_changes_one_column(before, matrix, shape, stream, pivot)
+    spec halfway = matrix
+    matrix[lower] = b
+    proof write_changes_one_column(halfway, matrix, shape, stream, row)
   }
 }
 
 // The low bits of an angle that a report leaves out.
 internal fn dropped_bits(precision: Precision) -> Size { 32 - phase_bits(precision) }
 
-// Moves each angle to the middle of its step.
-inline fn rounded(angles: Angles, precision: Precision) -> Angles {
-  step = u32(1) << dropped_bits(precision)
+// The cosines and sines of the middles of the angles' steps.
+inline fn named_turns(angles: Angles, precision: Precision) -> Turns {
+  claim every k in 0..lanes {
+    result.lane(k) == named_turn(code_of(angles[k], precision), precision)
+  }
+
   var middles: Angles = [0; lanes]
-  for k in 0..lanes { middles[k] = (angles[k] & ~(step - 1)) | (step / 2) }
-  middles
+  for k in 0..lanes { middles[k] = middle_of_step(angles[k], precision) }
+  turns(middles)
+}
+
+inline fn middle_of_step(angle: u32, precision: Precision) -> u32 {
+  claim nearest_step(result) == (2 * code_of(angle, precision) + 1) << (9 - precision) by {
+    cases precision
+  }
+
+  step = u32(1) << dropped_bits(precision)
+  (angle & ~(step - 1)) | (step / 2)
 }
 
 inline fn rotated(
@@ -124,8 +219,23 @@ inline fn rotated(
   phase: Turns,
   tilt: Turns,
 ) -> (Complexes, Complexes) {
+  proved require are_short_pairs(upper, lower, longest) and are_turns(phase) and are_turns(tilt)
+
+  claim every k in 0..lanes {
+    result.0.lane(k) == tilted_upper(upper.lane(k), lower.lane(k), tilt.lane(k))
+      and result.1.lane(k)
+        == phased(tilted_lower(upper.lane(k), lower.lane(k), tilt.lane(k)), phase.lane(k))
+  }
+
   var a = Complexes {}, b = Complexes {}
   for k in 0..lanes {
+    invariant every j in 0..k {
+      a.lane(j) == tilted_upper(upper.lane(j), lower.lane(j), tilt.lane(j))
+        and b.lane(j)
+          == phased(tilted_lower(upper.lane(j), lower.lane(j), tilt.lane(j)), phase.lane(j))
+    }
+
+    proof tilt_can_be_turned(upper.lane(k), lower.lane(k), tilt.lane(k))
     (a.re[k], b.re[k]) = turn(upper.re[k], lower.re[k], tilt.cos[k], tilt.sin[k])
     (a.im[k], b.im[k]) = turn(upper.im[k], lower.im[k], tilt.cos[k], tilt.sin[k])
     (b.re[k], b.im[k]) = turn(b.re[k], b.im[k], phase.cos[k], phase.sin[k])
@@ -149,4 +259,31 @@ inline fn unrotated(
   }
 
   (a, b)
+}
+
+// The rest of this file is only for claims.
+
+// The bits of an angle that a report keeps.
+internal spec fn code_of(angle: u32, precision: Precision) -> Int { angle >> (30 - precision) }
+
+// The cosine + i sine of the angle that a code stands for.
+internal spec fn named_turn(code: Int, precision: Precision) -> Number {
+  turn_at((2 * code + 1) << (9 - precision))
+}
+
+// One lane's rotations, after rounding.
+internal spec fn rotations_in(rotations: [Rotations], precision: Precision, k: Lane) -> [Rotation] {
+  rotations.map(rotation => Rotation {
+    phase: named_turn(code_of(rotation.phase[k], precision), precision),
+    tilt: named_turn(code_of(rotation.tilt[k], precision), precision),
+  })
+}
+
+// A column of one lane's matrix.
+internal spec fn column_in(matrix: [Complexes], shape: Shape, stream: Int, k: Lane) -> [Number] {
+  claim result.size == shape.antennas
+
+  range_list(0, shape.antennas).map(row => {
+    if matrix.get(stream * shape.antennas + row) is some(entry) { entry.lane(k) } else { zero() }
+  })
 }

@@ -1,6 +1,6 @@
 import math { pi, tau }
 import random
-import ../tests/plain { Matrix, Number }
+import ../tests/plain { Matrix }
 
 // Takes the matrix apart, and has the plain version build it again, with no rounding of the angles.
 fn round_trip(matrix: Matrix) -> Matrix {
@@ -47,8 +47,8 @@ test "so they do when most entries are zero, and have no phase" (seed: u32, shap
 
 test "columns that aren't perpendicular are made so" {
   matrix: Matrix = [
-    [Number { re: 0.6 }, Number { re: 0.0, im: 0.8 }, Number { re: 0.0 }],
-    [Number { re: 0.5 }, Number { re: 0.5 }, Number { re: -0.5, im: 0.5 }],
+    [plain.Number { re: 0.6 }, plain.Number { re: 0.0, im: 0.8 }, plain.Number { re: 0.0 }],
+    [plain.Number { re: 0.5 }, plain.Number { re: 0.5 }, plain.Number { re: -0.5, im: 0.5 }],
   ]
 
   expect same_directions(plain.orthonormal(matrix), round_trip(matrix))
@@ -62,7 +62,8 @@ test "rebuilding agrees with the plain version" (seed: u32, shape: Shape, precis
 
   var entries = List.filled(shape.entry_count(), Complexes {})
   rebuild(shape, rotations, precision, edit entries)
-  numbers = entries.map(x => Number { re: F64(x.re[0]) / 32_768.0, im: F64(x.im[0]) / 32_768.0 })
+  numbers =
+    entries.map(x => plain.Number { re: F64(x.re[0]) / 32_768.0, im: F64(x.im[0]) / 32_768.0 })
   built = numbers.chunks(shape.antennas).map(column => copy column)
 
   step = pi / F64(2 << precision)
