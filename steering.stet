@@ -9,6 +9,9 @@ import ./coder/loss
 import ./coder/matrices
 import ./coder/report as reports
 import ./coder/setting
+import ./coder/vectors
+
+pub type Number = vectors.Number
 
 // What both ends agree on.
 pub type Layout = layout.Layout

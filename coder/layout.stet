@@ -65,6 +65,14 @@ spec fn is_division(groups: [Group], frequencies: [Frequency], grouping: Groupin
         0 <= frequencies[position] - frequencies[group.start] < grouping.width
       }
     }
+    // The groups are in order, and each takes all the frequencies that it may.
+    and groups[0].start == 0
+    and groups[groups.size - 1].end == frequencies.size
+    and every i in 1..groups.size {
+      groups[i].start == groups[i - 1].end
+        and frequencies[groups[i].start] - frequencies[groups[i - 1].start] >= grouping.width
+    }
+    and every group in groups { group.end - group.start <= grouping.width }
 }
 
 // `frequencies` lists the active ones, in rising order.
@@ -117,6 +125,11 @@ fn divide(frequencies: [Frequency], grouping: Grouping) -> List<Group> {
 
   var groups = List<Group>(), start: Size = 0
   for next in 1..frequencies.size {
+    invariant start < next and frequencies[next - 1] - frequencies[start] >= next - 1 - start
+    invariant every position in 0..frequencies.size {
+      groups.count(group => group.start <= position < group.end) == Int(position < start)
+    }
+
     if Int(frequencies[next]) - frequencies[start] >= grouping.width {
       groups.push(Group { start, end: next })
       start = next

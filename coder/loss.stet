@@ -6,8 +6,7 @@
 
 import ./fixed_point { Complexes, lanes }
 import ./layout { Layout, Shape }
-import ./matrices { Complex, Entries, narrowed }
-import ./rotations { rebuild }
+import ./matrices { Complex, Entries, build_entries }
 import ./setting { Grouping, Precision, Setting }
 import ./sharing { Batch, batch_count, inner_products, make_batch }
 
@@ -80,8 +79,9 @@ fn add_batch_loss(
 
 simd fn decoded_matrices(shape: Shape, batch: Batch, precision: Precision) -> List<Entries> {
   var working = List.filled(shape.entry_count(), Complexes {})
-  rebuild(shape, batch.rotations, precision, edit working)
-  working.map(entry => narrowed(entry))
+  var built = List.filled(shape.entry_count(), [u32(0); lanes])
+  build_entries(shape, batch.rotations, precision, edit working, edit built)
+  built
 }
 
 // The loss for one member of each of a batch's groups.
