@@ -9,9 +9,6 @@ import ./coder/loss
 import ./coder/matrices
 import ./coder/report as reports
 import ./coder/setting
-import ./coder/vectors
-
-pub type Number = vectors.Number
 
 // What both ends agree on.
 pub type Layout = layout.Layout
@@ -97,6 +94,14 @@ pub fn decode(layout: Layout, report: [u8]) -> List<Complex> fails BadReport {
   claim if succeeds {
     result.size == layout.frequencies.size * layout.shape.antennas * layout.shape.streams
   }
+
+  claim if succeeds { decoder.follows_report(layout, report, result) }
+  claim if succeeds {
+    decoder.are_within_tolerance(layout, result) and tolerance == 0.006
+  }
+
+  claim never panics
+  claim terminates
 
   decoder.decode(layout, report)
 }

@@ -1,10 +1,127 @@
 // What the transmitter does with a report.
 
-import ./layout { Layout }
-import ./matrices { Complex, expand }
-import ./report { BadReport, read_header, unpack }
+import ./layout { Group, Layout, Shape }
+import ./matrices { Complex, direction, expand, has_matrix }
+import ./model { decoded_columns_are_orthonormal, ideal_dot }
+import ./report {
+  BadReport, is_report_for, packed_rotations_are_reported, read_header, reported_rotations, unpack,
+}
+import ./setting { Precision, Setting }
+import ./vectors { dot }
 
 pub fn decode(layout: Layout, report: [u8]) -> List<Complex> fails BadReport {
+  claim if succeeds { follows_report(layout, report, result) }
+  claim if succeeds { are_within_tolerance(layout, result) }
+
   setting = read_header(layout, report)
-  expand(layout, setting, unpack(layout, setting, report))
+  rotations = unpack(layout, setting, report)
+  matrices = expand(layout, setting, rotations)
+
+  spec groups = layout.groups(setting.grouping)
+  proof packed_rotations_are_reported(
+    report, rotations, layout.shape, setting.precision, groups.size,
+  )
+  prove follow_groups(matrices, layout.shape, groups, report, setting.precision)
+  proof groups_are_within_tolerance(
+    matrices, layout.shape, groups, report, setting.precision, groups.size,
+  )
+  matrices
+}
+
+// The rest of this file is only for the proofs.
+
+// Whether each frequency has the matrix that its own group's bits in the report describe.
+pub spec fn follows_report(layout: Layout, report: [u8], matrices: [Complex]) -> Bool {
+  every setting: Setting {
+    if is_report_for(layout, setting, report) {
+      follow_groups(
+        matrices,
+        layout.shape,
+        layout.groups(setting.grouping),
+        report,
+        setting.precision,
+      )
+    }
+  }
+}
+
+internal spec fn follow_groups(
+  matrices: [Complex],
+  shape: Shape,
+  groups: [Group],
+  report: [u8],
+  precision: Precision,
+) -> Bool {
+  every index, group in groups {
+    every position in group.start..group.end {
+      has_matrix(matrices, shape, position, reported_rotations(report, shape, precision, index))
+    }
+  }
+}
+
+// Whether each direction's squared length is within 0.006 of 1, and its inner product with each
+// other direction at its frequency is within 0.006 of 0.
+pub spec fn are_within_tolerance(layout: Layout, matrices: [Complex]) -> Bool {
+  every position in 0..layout.frequencies.size {
+    is_within_tolerance(matrices, layout.shape, position)
+  }
+}
+
+// Inner products have 28 bits after the point.
+spec fn is_within_tolerance(matrices: [Complex], shape: Shape, position: Int) -> Bool {
+  every a in 0..shape.streams {
+    every b in 0..shape.streams {
+      dot(direction(matrices, shape, position, a), direction(matrices, shape, position, b))
+        .minus(ideal_dot(a, b, 28))
+        .is_within((1 << 28) * 6 / 1000)
+    }
+  }
+}
+
+proof fn groups_are_within_tolerance(
+  matrices: [Complex],
+  shape: Shape,
+  groups: [Group],
+  report: [u8],
+  precision: Precision,
+  count: Int,
+) {
+  require follow_groups(matrices, shape, groups, report, precision), 1 <= count <= groups.size
+  require groups[0].start == 0, every i in 1..groups.size { groups[i].start == groups[i - 1].end }
+
+  claim every position in 0..groups[count - 1].end {
+    is_within_tolerance(matrices, shape, position)
+  }
+
+  if count > 1 {
+    groups_are_within_tolerance(matrices, shape, groups, report, precision, count - 1)
+  }
+
+  (group, rotations) = (groups[count - 1], reported_rotations(report, shape, precision, count - 1))
+  prove every position in group.start..group.end {
+    is_within_tolerance(matrices, shape, position)
+  } by {
+    matrix_is_within_tolerance(matrices, shape, position, rotations)
+  }
+}
+
+proof fn matrix_is_within_tolerance(
+  matrices: [Complex],
+  shape: Shape,
+  position: Int,
+  rotations: [model.Rotation],
+) {
+  require has_matrix(matrices, shape, position, rotations), model.are_rotations(rotations)
+
+  claim is_within_tolerance(matrices, shape, position)
+
+  prove every a in 0..shape.streams {
+    every b in 0..shape.streams {
+      dot(direction(matrices, shape, position, a), direction(matrices, shape, position, b))
+        .minus(ideal_dot(a, b, 28))
+        .is_within((1 << 28) * 6 / 1000)
+    }
+  } by {
+    decoded_columns_are_orthonormal(shape.antennas, a, b, rotations)
+  }
 }

@@ -174,7 +174,7 @@ internal fn rotations_size(layout: Layout, setting: Setting) -> Size {
 
 // The rest of this file is only for claims.
 
-pub spec fn Complex.number(self) -> Number { Number { re: @re, im: @im } }
+internal spec fn Complex.number(self) -> Number { Number { re: @re, im: @im } }
 
 // The direction of one stream, at the active frequency that has this position.
 pub spec fn direction(matrices: [Complex], shape: Shape, position: Int, stream: Int) -> [Number] {

@@ -8,10 +8,15 @@
 // Fields are packed from the lowest bit of each byte, and the last byte is padded with zeros.
 // There's no checksum, since the radio's frame has one.
 
-import ./fixed_point { lanes }
-import ./layout { Layout }
-import ./rotations { Rotations, dropped_bits }
+import cursor/low_bits { bit_at, number_at }
+import ./fixed_point { Lane, lanes }
+import ./layout { Layout, Shape }
+import ./matrices { group_rotations, rotations_size }
+import ./model { Rotation }
+import ./rotations { Rotations, code_of, dropped_bits, have_small_tilts, named_turn }
 import ./setting { Grouping, Precision, Setting, phase_bits, rotation_bits }
+
+part proofs/report
 
 pub type BadReport = empty | unknown_setting(u8) | wrong_size(WrongSize)
 
@@ -47,8 +52,20 @@ fn setting_of(header: u8) -> Setting? {
 // `rotations` has those of the first 16 groups, one group in each lane, then those of the next 16,
 // and so on.
 internal fn pack(layout: Layout, setting: Setting, rotations: [Rotations]) -> List<u8> {
-  claim result.size == report_size(layout, setting)
+  require rotations.size == rotations_size(layout, setting)
+  proved require have_small_tilts(rotations)
 
+  claim is_report_for(layout, setting, result)
+  claim are_packed(
+    result,
+    rotations,
+    layout.shape,
+    setting.precision,
+    layout.groups(setting.grouping).size,
+    0,
+  )
+
+  spec shape = layout.shape
   size = report_size(layout, setting)
   per_group = layout.shape.rotation_count()
   precision = setting.precision
@@ -57,36 +74,117 @@ internal fn pack(layout: Layout, setting: Setting, rotations: [Rotations]) -> Li
   // With spare bytes at the end, every rotation can be written by one store, with no branch.
   var report = List.filled(size + 4, u8(0))
   report[0] = header_of(setting)
-  var at: Size = header_size, pending = u32(0), pending_bits = 0
+  var bit: Size = 8 * header_size, pending = u32(0)
   for group in 0..layout.groups(setting.grouping).size {
+    invariant bit == first_bit(shape, precision, group, 0) and is_pending(report, bit, pending)
+    invariant report[0] == header_of(setting)
+      and are_packed(report, rotations, shape, precision, group, 0)
+
     (first, lane) = (group / lanes * per_group, group % lanes)
-    for rotation in rotations[first..first + per_group] {
+    for n, rotation in rotations[first..first + per_group] {
+      invariant bit == first_bit(shape, precision, group, n) and is_pending(report, bit, pending)
+      invariant report[0] == header_of(setting)
+        and are_packed(report, rotations, shape, precision, group, n)
+
+      proof rotation_is_inside(layout, setting, group, n)
+      spec before = report
       (phase, tilt) = (rotation.phase[lane] >> dropped, rotation.tilt[lane] >> dropped)
-      pending |= (phase | (tilt << phase_bits(precision))) << pending_bits
-      pending_bits += rotation_bits(precision)
-      report.store_le32(at, pending)
-      at += pending_bits / 8
-      pending >>= pending_bits / 8 * 8
-      pending_bits %= 8
+      write_codes(edit report, bit, edit pending, phase, tilt, precision)
+      proof earlier_bits_stay_packed(before, report, rotations, shape, precision, group, n)
+      bit += rotation_bits(precision)
     }
   }
 
+  spec whole = report
   report.truncate(size)
+  proof earlier_bits_stay_packed(
+    whole,
+    report,
+    rotations,
+    shape,
+    precision,
+    layout.groups(setting.grouping).size,
+    0,
+  )
   report
+}
+
+// `pending` has the bits before `bit` that are in the same byte.
+inline fn write_codes(
+  edit bytes: [u8],
+  bit: Size,
+  edit pending: u32,
+  phase: u32,
+  tilt: u32,
+  precision: Precision,
+) {
+  require bit / 8 + 4 <= bytes.size
+  proved require phase < 4 << precision
+    and tilt < 1 << precision
+    and is_pending(bytes, bit, pending)
+
+  claim number_at(bytes, bit, precision + 2) == phase
+    and number_at(bytes, bit + precision + 2, precision) == tilt
+  claim have_same_bits(old bytes, bytes, bit) and bytes[..bit / 8] == (old bytes)[..bit / 8]
+  claim is_pending(bytes, bit + rotation_bits(precision), pending)
+
+  word = joined(pending, bit % 8, phase, tilt, precision)
+  bytes.store_le32(bit / 8, word)
+  prove bytes.load_le32(bit / 8) == word
+  proof fields_are_numbers(bytes, bit / 8, bit % 8, precision + 2)
+  proof fields_are_numbers(bytes, bit / 8, bit % 8 + precision + 2, precision)
+  proof store_keeps_earlier_bits(old bytes, bytes, bit)
+  pending = word >> ((bit % 8 + rotation_bits(precision)) / 8 * 8)
+  proof last_byte_is_pending(bytes, bit / 8, bit % 8 + rotation_bits(precision))
+}
+
+inline fn joined(pending: u32, used: Size, phase: u32, tilt: u32, precision: Precision) -> u32 {
+  require used < 8
+  proved require pending < 1 << used and phase < 4 << precision and tilt < 1 << precision
+
+  claim field(result, 0, used) == pending and result >> (used + 2 * precision + 2) == 0 by bits
+  claim field(result, used, precision + 2) == phase
+    and field(result, used + precision + 2, precision) == tilt by bits
+
+  pending | ((phase | (tilt << phase_bits(precision))) << used)
 }
 
 // Whether a report's header names a setting, and it's as long as that setting needs.
 pub spec fn is_well_formed(layout: Layout, report: [u8]) -> Bool {
-  report.size > 0 and any setting: Setting {
-    report[0] == setting.precision + 16 * Int(setting.grouping)
-      and report.size == report_size(layout, setting)
-  }
+  any setting: Setting { is_report_for(layout, setting, report) }
+}
+
+pub spec fn is_report_for(layout: Layout, setting: Setting, report: [u8]) -> Bool {
+  report.size > 0
+    and report[0] == setting.precision + 16 * Int(setting.grouping)
+    and report.size == report_size(layout, setting)
+}
+
+// The rotations that a report's bits name for one group.
+pub spec fn reported_rotations(
+  report: [u8],
+  shape: Shape,
+  precision: Precision,
+  group: Int,
+) -> [Rotation] {
+  range_list(0, shape.rotation_count()).map(n => {
+    bit = first_bit(shape, precision, group, n)
+    Rotation {
+      phase: named_turn(number_at(report, bit, precision + 2), precision),
+      tilt: named_turn(number_at(report, bit + precision + 2, precision), precision),
+    }
+  })
+}
+
+// Where a group's `n`th rotation begins.
+spec fn first_bit(shape: Shape, precision: Precision, group: Int, n: Int) -> Int {
+  8 + (group * shape.rotation_count() + n) * (2 * precision + 2)
 }
 
 // Returns a report's setting, once it's known to be of the right size for it.
 internal fn read_header(layout: Layout, report: [u8]) -> Setting fails BadReport {
   claim succeeds == is_well_formed(layout, report)
-  claim if succeeds { report.size == report_size(layout, result) }
+  claim if succeeds { is_report_for(layout, result, report) }
 
   header = report.first() else fail :empty
   setting = setting_of(header) else fail :unknown_setting(header)
@@ -102,25 +200,75 @@ internal fn read_header(layout: Layout, report: [u8]) -> Setting fails BadReport
 internal fn unpack(layout: Layout, setting: Setting, report: [u8]) -> List<Rotations> {
   require report.size == report_size(layout, setting)
 
+  claim result.size == rotations_size(layout, setting)
+  claim are_packed(
+    report,
+    result,
+    layout.shape,
+    setting.precision,
+    layout.groups(setting.grouping).size,
+    0,
+  )
+
+  spec shape = layout.shape
   group_count = layout.groups(setting.grouping).size
   per_group = layout.shape.rotation_count()
   precision = setting.precision
-  dropped = dropped_bits(precision)
-  (phase_mask, tilt_mask) = ((u32(1) << phase_bits(precision)) - 1, (u32(1) << precision) - 1)
 
   // With spare bytes at the end, every rotation can be read by one load.
   padded = concat([report, [0, 0, 0]])
-  var rotations = List.filled(group_count.ceil_div(lanes) * per_group, Rotations {})
+  var rotations = List.filled(rotations_size(layout, setting), Rotations {})
   var bit: Size = 8 * header_size
   for group in 0..group_count {
+    invariant bit == first_bit(shape, precision, group, 0)
+    invariant are_packed(report, rotations, shape, precision, group, 0)
+
     (first, lane) = (group / lanes * per_group, group % lanes)
-    for edit rotation in rotations[first..first + per_group] {
-      codes = padded.load_le32(bit / 8) >> (bit % 8)
-      rotation.phase[lane] = (codes & phase_mask) << dropped
-      rotation.tilt[lane] = ((codes >> phase_bits(precision)) & tilt_mask) << dropped
+    for n in 0..per_group {
+      invariant bit == first_bit(shape, precision, group, n)
+      invariant are_packed(report, rotations, shape, precision, group, n)
+
+      proof rotation_is_inside(layout, setting, group, n)
+      (phase, tilt) = read_codes(padded, bit, precision)
+      proof padding_is_ignored(report, padded, bit, precision)
+      spec before = rotations
+      edit rotation = rotations[first + n]
+      rotation.phase[lane] = angle_of(phase, precision)
+      rotation.tilt[lane] = angle_of(tilt, precision)
+      proof one_more_is_unpacked(report, before, rotations, shape, precision, group, n)
       bit += rotation_bits(precision)
     }
   }
 
   rotations
+}
+
+// Returns the codes of the phase and the tilt that begin at `bit`.
+inline fn read_codes(bytes: [u8], bit: Size, precision: Precision) -> (u32, u32) {
+  require bit / 8 + 4 <= bytes.size
+
+  claim result.0 == number_at(bytes, bit, precision + 2) and result.0 < 4 << precision
+  claim result.1 == number_at(bytes, bit + precision + 2, precision) and result.1 < 1 << precision
+
+  word = bytes.load_le32(bit / 8)
+  proof fields_are_numbers(bytes, bit / 8, bit % 8, precision + 2)
+  proof fields_are_numbers(bytes, bit / 8, bit % 8 + precision + 2, precision)
+  (
+    field(word, bit % 8, phase_bits(precision)),
+    field(word, bit % 8 + phase_bits(precision), precision),
+  )
+}
+
+inline fn field(word: u32, start: Size, width: Size) -> u32 {
+  require start < 32, width < 32
+
+  (word >> start) & ((u32(1) << width) - 1)
+}
+
+inline fn angle_of(code: u32, precision: Precision) -> u32 {
+  proved require code < 4 << precision
+
+  claim code_of(result, precision) == code by { cases precision }
+
+  code << dropped_bits(precision)
 }

@@ -19,20 +19,33 @@ import ./vectors { Number, parts_are_within, power, power_grows, product_is_with
 
 part proofs/rotations
 
-// A tilt is less than a quarter turn.
 internal data Rotations { phase: Angles = [0; lanes], tilt: Angles = [0; lanes] }
+
+// A tilt that was any larger would spill out of its field in the report.
+internal spec fn have_small_tilts(rotations: [Rotations]) -> Bool {
+  every rotation in rotations {
+    every k in 0..lanes { rotation.tilt[k] < quarter_turn }
+  }
+}
 
 // Finds the rotations of `matrix`, which is used up. Its columns needn't be of unit length or
 // perpendicular: the rotations describe what the Gram-Schmidt process would make of them.
 internal simd fn decompose(shape: Shape, edit matrix: [Complexes], edit rotations: [Rotations]) {
   require matrix.size == shape.entry_count(), rotations.size == shape.rotation_count()
+  proved require have_small_tilts(rotations)
+
+  claim have_small_tilts(rotations)
 
   var next: Size = 0
   for pivot in 0..min(shape.streams, shape.antennas - 1) {
+    invariant 2 * next == pivot * (2 * shape.antennas - pivot - 1)
+
     column = pivot * shape.antennas
     top = audible_polars(matrix[column + pivot])
     var gathered = top.length, reference = copy top.angle
     for row in pivot + 1..shape.antennas {
+      invariant 2 * (next - (row - pivot - 1)) == pivot * (2 * shape.antennas - pivot - 1)
+
       entry = audible_polars(matrix[column + row])
       both = polars(gathered, entry.length)
 

@@ -3,18 +3,19 @@
 import ./fixed_point { Complexes, Reals, lanes, round_product, working_one }
 import ./layout { Group, Layout, Shape }
 import ./matrices { Complex, Entries, packed, parts }
-import ./rotations { Rotations, decompose }
+import ./rotations { Rotations, decompose, have_small_tilts }
 import ./setting { Grouping }
 
 // Up to 16 groups, one in each lane.
-internal data Batch {
+internal type Batch {
   // A matrix for each member of the groups, with the middle one first. A lane that has run out of
   // members holds zeros, which add nothing to any sum.
-  members: List<Entries>,
-  member_count: Size,
+  internal readonly members: List<Entries>,
+  internal readonly member_count: Size,
   // The rotations of the matrices that the groups share, before rounding.
-  rotations: List<Rotations>,
+  internal readonly rotations: List<Rotations>,
 }
+  claim have_small_tilts(@rotations)
 
 internal fn batch_count(layout: Layout, grouping: Grouping) -> Size {
   layout.groups(grouping).size.ceil_div(lanes)

@@ -8,6 +8,8 @@ fn worst_error(layout: Layout, report: [u8]) -> F64 {
   errors.max() else panic("a layout has a frequency")
 }
 
+test "the tolerance is the one that README.md states" { expect tolerance == 0.006 }
+
 test "a report, worked by hand" {
   // The phase is 2.5 eighths of a turn, and the tilt is half of one.
   column = [Complex { re: 15_137 }, Complex { re: -2399, im: 5793 }]

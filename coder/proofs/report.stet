@@ -1,0 +1,194 @@
+// Why each rotation's codes are at their place in the report.
+
+part of report
+
+// Whether the report has the codes of the first `count` groups, and the first `more` rotations of
+// the next.
+internal spec fn are_packed(
+  report: [u8],
+  rotations: [Rotations],
+  shape: Shape,
+  precision: Precision,
+  count: Int,
+  more: Int,
+) -> Bool {
+  every group in 0..count + 1 {
+    every n in 0..if group < count { shape.rotation_count() } else { more } {
+      rotations.get(group / lanes * shape.rotation_count() + n) is some(rotation)
+        and has_codes(
+          report,
+          first_bit(shape, precision, group, n),
+          rotation.phase[group % lanes],
+          rotation.tilt[group % lanes],
+          precision,
+        )
+    }
+  }
+}
+
+spec fn has_codes(report: [u8], bit: Int, phase: u32, tilt: u32, precision: Precision) -> Bool {
+  number_at(report, bit, precision + 2) == code_of(phase, precision)
+    and number_at(report, bit + precision + 2, precision) == code_of(tilt, precision)
+}
+
+spec fn is_pending(bytes: [u8], bit: Size, pending: u32) -> Bool {
+  bit / 8 < bytes.size and bytes[bit / 8] == pending and pending < 1 << (bit % 8)
+}
+
+spec fn have_same_bits(a: [u8], b: [u8], count: Int) -> Bool {
+  every i in 0..count { bit_at(a, i) == bit_at(b, i) }
+}
+
+internal proof fn packed_rotations_are_reported(
+  report: [u8],
+  rotations: [Rotations],
+  shape: Shape,
+  precision: Precision,
+  count: Int,
+) {
+  require are_packed(report, rotations, shape, precision, count, 0)
+  require rotations.size == count.ceil_div(lanes) * shape.rotation_count()
+
+  claim every group in 0..count {
+    group_rotations(rotations, shape, precision, group)
+      == reported_rotations(report, shape, precision, group)
+  } by {
+    mul_monotonic(group / lanes + 1, count.ceil_div(lanes), shape.rotation_count())
+  }
+}
+
+proof fn rotation_is_inside(layout: Layout, setting: Setting, group: Int, n: Int) {
+  require 0 <= group < layout.groups(setting.grouping).size, 0 <= n < layout.shape.rotation_count()
+
+  claim first_bit(layout.shape, setting.precision, group, n + 1) <= 8 * report_size(layout, setting)
+  claim group / lanes * layout.shape.rotation_count() + n < rotations_size(layout, setting)
+
+  (count, per_group) = (layout.groups(setting.grouping).size, layout.shape.rotation_count())
+  mul_monotonic(group + 1, count, per_group)
+  mul_monotonic(group * per_group + n + 1, count * per_group, 2 * setting.precision + 2)
+  mul_monotonic(group / lanes + 1, count.ceil_div(lanes), per_group)
+}
+
+proof fn fields_are_numbers(bytes: [u8], at: Size, start: Size, width: Size) {
+  require at + 4 <= bytes.size, start + width < 32
+
+  claim field(bytes.load_le32(at), start, width) == number_at(bytes, 8 * at + start, width)
+
+  word = bytes.load_le32(at)
+  prove low_bits.word_matches(u64(word), bytes, 8 * at, 0, 32)
+  low_bits.field_is_number(u64(word), bytes, 8 * at, start, width)
+  prove field(word, start, width) == (u64(word) >> start) & low_bits.low_mask(width) by bits
+}
+
+proof fn padding_is_ignored(report: [u8], padded: [u8], bit: Size, precision: Precision) {
+  require report.is_prefix_of(padded), bit + 2 * precision + 2 <= 8 * report.size
+
+  claim number_at(report, bit, precision + 2) == number_at(padded, bit, precision + 2)
+  claim number_at(report, bit + precision + 2, precision)
+    == number_at(padded, bit + precision + 2, precision)
+
+  low_bits.same_bits_give_same_number(report, bit, padded, bit, precision + 2)
+  low_bits.same_bits_give_same_number(
+    report,
+    bit + precision + 2,
+    padded,
+    bit + precision + 2,
+    precision,
+  )
+}
+
+proof fn store_keeps_earlier_bits(before: [u8], after: [u8], bit: Size) {
+  require bit / 8 + 4 <= after.size,
+    before.size == after.size,
+    before[..bit / 8] == after[..bit / 8]
+  require field(after.load_le32(bit / 8), 0, bit % 8) == before[bit / 8]
+
+  claim have_same_bits(before, after, bit)
+
+  prove every i in 0..bit % 8 { (before[bit / 8] >> i) % 2 == (after[bit / 8] >> i) % 2 }
+}
+
+proof fn last_byte_is_pending(bytes: [u8], at: Size, used: Size) {
+  require at + 4 <= bytes.size, used < 32, bytes.load_le32(at) >> used == 0
+
+  claim is_pending(bytes, 8 * at + used, bytes.load_le32(at) >> (used / 8 * 8)) by { cases used }
+}
+
+proof fn earlier_bits_stay_packed(
+  before: [u8],
+  after: [u8],
+  rotations: [Rotations],
+  shape: Shape,
+  precision: Precision,
+  count: Int,
+  more: Int,
+) {
+  require are_packed(before, rotations, shape, precision, count, more), 0 <= more
+  require have_same_bits(before, after, first_bit(shape, precision, count, more))
+
+  claim are_packed(after, rotations, shape, precision, count, more)
+
+  per_group = shape.rotation_count()
+  prove every group in 0..count + 1 {
+    every n in 0..if group < count { per_group } else { more } {
+      number_at(before, first_bit(shape, precision, group, n), precision + 2)
+          == number_at(after, first_bit(shape, precision, group, n), precision + 2)
+        and number_at(before, first_bit(shape, precision, group, n) + precision + 2, precision)
+          == number_at(after, first_bit(shape, precision, group, n) + precision + 2, precision)
+    }
+  } by {
+    bit = first_bit(shape, precision, group, n)
+    if group < count { mul_monotonic(group + 1, count, per_group) }
+    mul_monotonic(group * per_group + n + 1, count * per_group + more, 2 * precision + 2)
+    mul_nonnegative(group * per_group + n, 2 * precision + 2)
+    low_bits.same_bits_give_same_number(before, bit, after, bit, precision + 2)
+    low_bits.same_bits_give_same_number(
+      before,
+      bit + precision + 2,
+      after,
+      bit + precision + 2,
+      precision,
+    )
+  }
+}
+
+proof fn one_more_is_unpacked(
+  report: [u8],
+  before: [Rotations],
+  after: [Rotations],
+  shape: Shape,
+  precision: Precision,
+  count: Size,
+  more: Size,
+) {
+  spec at = count / lanes * shape.rotation_count() + more
+
+  require are_packed(report, before, shape, precision, count, more), more < shape.rotation_count()
+  require before.size == after.size, at < after.size
+  require every i in 0..after.size {
+    every k in 0..lanes {
+      (i == at and k == count % lanes)
+        or (after[i].phase[k] == before[i].phase[k] and after[i].tilt[k] == before[i].tilt[k])
+    }
+  }
+
+  require has_codes(
+    report,
+    first_bit(shape, precision, count, more),
+    after[at].phase[count % lanes],
+    after[at].tilt[count % lanes],
+    precision,
+  )
+
+  claim are_packed(report, after, shape, precision, count, more + 1)
+
+  prove every group in 0..count {
+    every n in 0..shape.rotation_count() {
+      group % lanes != count % lanes or group / lanes * shape.rotation_count() + n < at
+    }
+  } by {
+    if group % lanes == count % lanes {
+      mul_monotonic(group / lanes + 1, count / lanes, shape.rotation_count())
+    }
+  }
+}
