@@ -54,6 +54,9 @@ pub fn encode(layout: Layout, matrices: [Complex], bit_limit: Int) -> Feedback
   claim if succeeds { 8 * result.report.size <= bit_limit }
   claim if succeeds { decode(layout, result.report) == result.matrices }
 
+  // The loss is that of the returned matrices.
+  claim if succeeds { encoder.has_true_loss(layout, matrices, result) }
+
   // No report that fits loses less.
   claim if succeeds {
     every other: Setting {
@@ -73,6 +76,9 @@ pub fn encode(layout: Layout, matrices: [Complex], bit_limit: Int) -> Feedback
     every other: Setting { report_bits(layout, other) > bit_limit }
   }
 
+  claim never panics
+  claim terminates
+
   encoder.encode(layout, matrices, bit_limit)
 }
 
@@ -84,6 +90,14 @@ pub fn encode_with(layout: Layout, matrices: [Complex], setting: Setting) -> Fee
     8 * result.report.size == report_bits(layout, setting)
       and result.loss.lost == loss.whole_loss(layout, matrices, setting)
   }
+
+  claim if succeeds {
+    result.setting == setting and decode(layout, result.report) == result.matrices
+  }
+
+  claim if succeeds { encoder.has_true_loss(layout, matrices, result) }
+  claim never panics
+  claim terminates
 
   encoder.encode_with(layout, matrices, setting)
 }

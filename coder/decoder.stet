@@ -4,12 +4,14 @@ import ./layout { Group, Layout, Shape }
 import ./matrices { Complex, direction, expand, has_matrix }
 import ./model { decoded_columns_are_orthonormal, ideal_dot }
 import ./report {
-  BadReport, is_report_for, packed_rotations_are_reported, read_header, reported_rotations, unpack,
+  BadReport, is_report_for, is_well_formed, packed_rotations_are_reported, read_header,
+  reported_rotations, unpack,
 }
 import ./setting { Precision, Setting }
 import ./vectors { dot }
 
 pub fn decode(layout: Layout, report: [u8]) -> List<Complex> fails BadReport {
+  claim succeeds == is_well_formed(layout, report)
   claim if succeeds { follows_report(layout, report, result) }
   claim if succeeds { are_within_tolerance(layout, result) }
 

@@ -1,13 +1,22 @@
 // What the receiver does with its matrices.
 
-import ./decoder { decode }
-import ./layout { Frequency, Layout }
-import ./loss { Loss, lost_power }
-import ./matrices { Complex, one }
-import ./report { pack, report_size }
+import ./decoder { decode, follow_groups }
+import ./fixed_point { lanes }
+import ./layout { Frequency, Layout, Shape }
+import ./loss {
+  Loss, are_first_batches, batches_fit_layout, batches_lose_truly, follow_batches, lost_power,
+  true_loss, true_loss_is_small, whole_loss,
+}
+import ./matrices { Complex, direction, group_rotations, one }
+import ./report { is_well_formed, pack, packed_rotations_are_reported, report_size }
+import ./model
+import ./rotations { Rotations, have_small_tilts, rotations_in }
 import ./search { choose }
-import ./setting { Setting }
-import ./sharing { Batch }
+import ./setting { Precision, Setting }
+import ./sharing { Batch, are_in_range, batch_count }
+import ./vectors { dot, dot_of_first }
+
+part proofs/encoder
 
 pub data Feedback {
   report: List<u8>,
@@ -58,15 +67,23 @@ const power_margin = unit_power / 16
 pub spec fn are_valid(layout: Layout, matrices: [Complex]) -> Bool {
   (antennas, columns) = (layout.shape.antennas, layout.frequencies.size * layout.shape.streams)
   matrices.size == columns * antennas and every column in 0..columns {
-    15 << 24
-      <= matrices[column * antennas..][..antennas].sum(x => x.re * x.re + x.im * x.im)
-      <= 17 << 24
+    15 << 24 <= column_power(matrices, antennas, column) <= 17 << 24
   }
 }
+
+spec fn column_power(matrices: [Complex], antennas: Size, column: Size) -> Int {
+  require (column + 1) * antennas <= matrices.size
+
+  total_power(matrices[column * antennas..][..antennas])
+}
+
+// The sum of the entries' squared lengths, with 28 bits after the point.
+pub spec fn total_power(entries: [Complex]) -> Int { entries.sum(x => x.re * x.re + x.im * x.im) }
 
 // Checks the matrices, and returns the power that they'd deliver, with 32 bits after the point.
 fn possible_power(layout: Layout, matrices: [Complex]) -> Size fails BadMatrices {
   claim succeeds == are_valid(layout, matrices)
+  claim if succeeds { result == 16 * total_power(matrices) and result > 0 }
 
   if matrices.size != layout.entry_count() {
     fail :wrong_entry_count(WrongEntryCount {
@@ -78,11 +95,15 @@ fn possible_power(layout: Layout, matrices: [Complex]) -> Size fails BadMatrices
   (antennas, streams) = (layout.shape.antennas, layout.shape.streams)
   var total: Size = 0
   for column in 0..layout.frequencies.size * streams {
+    invariant total == 16 * total_power(matrices[..column * antennas])
+      and column << 31 <= total <= column << 33
+
     var power = 0
     for x in matrices[column * antennas..][..antennas] {
       power += Int(x.re) * x.re + Int(x.im) * x.im
     }
 
+    prove power == column_power(matrices, antennas, column)
     if (power - unit_power).abs() > power_margin {
       frequency = layout.frequencies[column / streams]
       fail :not_unit_length(Direction { frequency, stream: column % streams })
@@ -94,24 +115,79 @@ fn possible_power(layout: Layout, matrices: [Complex]) -> Size fails BadMatrices
   total
 }
 
+// Whether the loss is that of steering with the feedback's matrices in place of the given ones.
+pub spec fn has_true_loss(layout: Layout, matrices: [Complex], answer: Feedback) -> Bool {
+  answer.loss.lost == true_loss(layout.shape, matrices, answer.matrices, layout.frequencies.size)
+    and answer.loss.possible == 16 * total_power(matrices)
+}
+
 pub fn encode(layout: Layout, matrices: [Complex], bit_limit: Int) -> Feedback
     fails BadMatrices | NoRoom {
   possible = possible_power(layout, matrices)
+  proof valid_matrices_are_in_range(layout, matrices)
   choice = choose(layout, matrices, bit_limit)
     else fail NoRoom { bit_limit, bits_needed: 8 * report_size(layout, shortest) }
-  feedback(layout, choice.trial.setting, choice.batches, Loss { lost: choice.trial.lost, possible })
+  feedback(layout, matrices, choice.trial.setting, choice.batches, choice.trial.lost, possible)
 }
 
 pub fn encode_with(layout: Layout, matrices: [Complex], setting: Setting) -> Feedback
     fails BadMatrices {
   possible = possible_power(layout, matrices)
+  proof valid_matrices_are_in_range(layout, matrices)
   var batches = List<Batch>()
   lost = lost_power(layout, matrices, setting, edit batches) else panic("there was no limit")
-  feedback(layout, setting, batches, Loss { lost, possible })
+  feedback(layout, matrices, setting, batches, lost, possible)
 }
 
-fn feedback(layout: Layout, setting: Setting, batches: [Batch], loss: Loss) -> Feedback {
-  report = pack(layout, setting, batches.flat_map(batch => copy batch.rotations))
+fn feedback(
+  layout: Layout,
+  ideal: [Complex],
+  setting: Setting,
+  batches: [Batch],
+  lost: Int,
+  possible: Size,
+) -> Feedback {
+  require possible > 0
+  proved require are_in_range(layout, ideal) and lost == whole_loss(layout, ideal, setting)
+  proved require batches.size == batch_count(layout, setting.grouping)
+    and are_first_batches(batches, layout, ideal, setting.grouping)
+
+  claim result.loss.lost == true_loss(layout.shape, ideal, result.matrices, layout.frequencies.size)
+
+  proof batches_fit_layout(batches, layout, ideal, setting.grouping)
+  rotations = all_rotations(layout.shape, batches)
+  report = pack(layout, setting, rotations)
+  prove is_well_formed(layout, report)
   matrices = decode(layout, report) catch _ { panic("a packed report is well formed") }
-  Feedback { report, setting, matrices, loss }
+
+  spec groups = layout.groups(setting.grouping)
+  prove follow_groups(matrices, layout.shape, groups, report, setting.precision)
+  proof packed_rotations_are_reported(
+    report, rotations, layout.shape, setting.precision, groups.size,
+  )
+  prove follow_batches(matrices, layout.shape, groups, batches, setting.precision) by {
+    joined_rotations_are_batches(rotations, layout.shape, batches, setting.precision)
+  }
+
+  proof batches_lose_truly(layout, ideal, matrices, setting, batches, batches.size)
+  proof decoded_matrices_are_in_range(layout, matrices)
+  proof true_loss_is_small(layout, ideal, matrices)
+  Feedback { report, setting, matrices, loss: Loss { lost, possible } }
+}
+
+fn all_rotations(shape: Shape, batches: [Batch]) -> List<Rotations> {
+  proved require batches.size <= 1 << 16 and every batch in batches { batch.shape == shape }
+
+  claim are_joined(result, shape, batches) and have_small_tilts(result)
+
+  var rotations = List<Rotations>()
+  for index, batch in batches {
+    invariant are_joined(rotations, shape, batches[..index]) and have_small_tilts(rotations)
+
+    spec before = rotations
+    rotations.extend(batch.rotations)
+    proof one_more_is_joined(before, rotations, shape, batches[..index + 1])
+  }
+
+  rotations
 }

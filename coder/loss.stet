@@ -4,11 +4,19 @@
 // up the difference. It's worked out exactly from the entries, so it's never negative, and a
 // direction that's a little too long gains nothing by it.
 
-import ./fixed_point { Complexes, lanes }
-import ./layout { Layout, Shape }
-import ./matrices { Complex, Entries, build_entries }
+import ./fixed_point { Complexes, Lane, lanes }
+import ./layout { Group, Layout, Shape }
+import ./matrices { Complex, Entries, are_built, build_entries, column_of, direction, has_matrix }
+import ./model { decoded_column }
+import ./rotations { rotations_in }
 import ./setting { Grouping, Precision, Setting }
-import ./sharing { Batch, batch_count, inner_products, make_batch }
+import ./sharing {
+  Batch, are_gathered, are_in_range, batch_count, batch_groups, inner_products, is_short,
+  make_batch, member_column, member_position, most_power, numbers_in, silence, slice_is_column,
+}
+import ./vectors { Number, dot, power }
+
+part proofs/loss
 
 // Both powers are summed over every stream and active frequency, and have 32 bits after the point.
 pub data Loss { lost: Size, possible: Size } where possible > 0
@@ -28,8 +36,9 @@ internal fn lost_power(
   matrices: [Complex],
   setting: Setting,
   edit batches: List<Batch>,
-  limit: Size? = none,
-) -> Size? {
+  limit: Int? = none,
+) -> Int? {
+  proved require are_in_range(layout, matrices)
   proved require are_first_batches(batches, layout, matrices, setting.grouping)
 
   spec whole = whole_loss(layout, matrices, setting)
@@ -39,45 +48,50 @@ internal fn lost_power(
     or (result is none
       and old batches.size <= batches.size <= batch_count(layout, setting.grouping))
 
-  var lost: Size = 0
+  var lost = 0
   for index in 0..batch_count(layout, setting.grouping) {
     invariant batches.size == max(old batches.size, index)
     invariant are_first_batches(batches, layout, matrices, setting.grouping)
-    invariant lost == batches_loss(layout, matrices, setting, index)
+    invariant lost == batches_loss(layout, matrices, setting, index) and 0 <= lost <= index << 46
 
     if index == batches.size {
       batches.push(make_batch(layout, matrices, setting.grouping, index))
     }
 
-    lost = try add_batch_loss(layout.shape, batches[index], setting.precision, lost, limit)
+    lost = try add_batch_loss(batches[index], setting.precision, lost, limit)
   }
 
   lost
 }
 
-fn add_batch_loss(
-  shape: Shape,
-  batch: Batch,
-  precision: Precision,
-  so_far: Size,
-  limit: Size?,
-) -> Size? {
-  spec whole = so_far + batch_loss(shape, batch, precision)
-  claim if result is some(lost) { lost == whole } else { limit is some(most) and whole > most }
+fn add_batch_loss(batch: Batch, precision: Precision, so_far: Int, limit: Int?) -> Int? {
+  proved require 0 <= so_far <= 1 << 60
 
-  decoded = decoded_matrices(shape, batch, precision)
+  spec whole = so_far + batch_loss(batch, precision)
+  claim if result is some(lost) {
+    lost == whole and so_far <= lost <= so_far + (1 << 46)
+  } else {
+    limit is some(most) and whole > most
+  }
+
+  decoded = decoded_matrices(batch, precision)
   var lost = so_far
   for member in 0..batch.member_count {
-    invariant lost == so_far + members_loss(shape, batch, precision, member)
+    invariant lost == so_far + members_loss(batch, precision, member)
+      and so_far <= lost <= so_far + (member << 40)
 
-    lost += member_loss(shape, batch, member, decoded)
+    lost += member_loss(batch, member, decoded, precision)
     if limit is some(most) and lost > most { return none }
   }
 
   lost
 }
 
-simd fn decoded_matrices(shape: Shape, batch: Batch, precision: Precision) -> List<Entries> {
+simd fn decoded_matrices(batch: Batch, precision: Precision) -> List<Entries> {
+  claim result.size == batch.shape.entry_count()
+    and are_built(result, batch.shape, batch.rotations, precision)
+
+  shape = batch.shape
   var working = List.filled(shape.entry_count(), Complexes {})
   var built = List.filled(shape.entry_count(), [u32(0); lanes])
   build_entries(shape, batch.rotations, precision, edit working, edit built)
@@ -85,28 +99,92 @@ simd fn decoded_matrices(shape: Shape, batch: Batch, precision: Precision) -> Li
 }
 
 // The loss for one member of each of a batch's groups.
-simd fn member_loss(shape: Shape, batch: Batch, member: Size, decoded: [Entries]) -> Size {
-  require decoded.size == shape.entry_count()
+simd fn member_loss(batch: Batch, member: Size, decoded: [Entries], precision: Precision) -> Size {
+  require decoded.size == batch.shape.entry_count(), member < batch.member_count
+  proved require are_built(decoded, batch.shape, batch.rotations, precision)
 
-  ideal = batch.members[member * decoded.size..][..decoded.size]
+  claim result == lanes_loss(batch, precision, member, lanes) and result <= 1 << 40
 
-  // These have 56 bits after the point, and each of up to 8 streams adds less than 1.1.
+  (antennas, streams) = (batch.shape.antennas, batch.shape.streams)
+
+  // These have 56 bits after the point, and each of up to 8 streams adds less than 2.
   var lost = [0; lanes]
-  for start in 0..ideal.size by shape.antennas {
-    (v, w) = (ideal[start..][..shape.antennas], decoded[start..][..shape.antennas])
-    (vw, vv, ww) = (inner_products(v, w), inner_products(v, v).re, inner_products(w, w).re)
-    for k in 0..lanes {
-      delivered = Int(vw.re[k]) * vw.re[k] +% Int(vw.im[k]) * vw.im[k]
-      lost[k] = lost[k] +% Int(vv[k]) * ww[k] -% delivered
+  for stream in 0..streams {
+    invariant every k in 0..lanes {
+      lost[k] == streams_miss(batch, precision, member, k, stream) and 0 <= lost[k] <= stream << 57
     }
+
+    proof columns_are_short(batch, precision, decoded, member, stream)
+    v = batch.members[(member * streams + stream) * antennas..][..antennas]
+    missed = missed_powers(v, decoded[stream * antennas..][..antennas])
+    for k in 0..lanes { lost[k] = lost[k] +% missed[k] }
   }
 
   var total = 0
-  for k in 0..lanes { total += lost[k] >> 24 }
+  for k in 0..lanes {
+    invariant total == lanes_loss(batch, precision, member, k) and 0 <= total <= k << 36
+
+    total += lost[k] >> 24
+  }
+
   total
 }
 
-// The rest of this file is only for the proofs.
+inline fn missed_powers(v: [Entries], w: [Entries]) -> [Int; lanes] {
+  require v.size == w.size
+  proved require is_short(v) and is_short(w)
+
+  claim every k in 0..lanes {
+    result[k] == missed_power(numbers_in(v, k), numbers_in(w, k)) and 0 <= result[k] <= 1 << 57
+  }
+
+  (vw, vv, ww) = (inner_products(v, w), inner_products(v, v), inner_products(w, w))
+  var missed = [0; lanes]
+  for k in 0..lanes {
+    invariant every j in 0..k {
+      missed[j] == missed_power(numbers_in(v, j), numbers_in(w, j)) and 0 <= missed[j] <= 1 << 57
+    }
+
+    proof missed_power_is_small(numbers_in(v, k), numbers_in(w, k))
+    prove vw.lane(k) == dot(numbers_in(v, k), numbers_in(w, k))
+    prove vv.lane(k).re == power(numbers_in(v, k)) and ww.lane(k).re == power(numbers_in(w, k))
+    delivered = Int(vw.re[k]) * vw.re[k] +% Int(vw.im[k]) * vw.im[k]
+    missed[k] = Int(vv.re[k]) * ww.re[k] -% delivered
+  }
+
+  missed
+}
+
+// The rest of this file is only for claims.
+
+// The power that's missed by steering along `w` where `v` was ideal, with 56 bits after the point.
+spec fn missed_power(v: [Number], w: [Number]) -> Int { power(v) * power(w) - dot(v, w).power() }
+
+// The same, for the first `count` streams at one frequency.
+spec fn missed_at(
+  shape: Shape,
+  ideal: [Complex],
+  actual: [Complex],
+  position: Int,
+  count: Int,
+) -> Int {
+  range_list(0, count).sum(stream => {
+    missed_power(
+      direction(ideal, shape, position, stream),
+      direction(actual, shape, position, stream),
+    )
+  })
+}
+
+// What's lost at one frequency, rounded down to 32 bits after the point.
+spec fn frequency_loss(shape: Shape, ideal: [Complex], actual: [Complex], position: Int) -> Int {
+  missed_at(shape, ideal, actual, position, shape.streams) >> 24
+}
+
+// What's lost at the first `count` frequencies by steering with `actual` in place of `ideal`.
+pub spec fn true_loss(shape: Shape, ideal: [Complex], actual: [Complex], count: Int) -> Int {
+  range_list(0, count).sum(position => frequency_loss(shape, ideal, actual, position))
+}
 
 // What a setting loses, if every batch is made afresh and measured to its end.
 pub spec fn whole_loss(layout: Layout, matrices: [Complex], setting: Setting) -> Int {
@@ -116,21 +194,52 @@ pub spec fn whole_loss(layout: Layout, matrices: [Complex], setting: Setting) ->
 spec fn batches_loss(layout: Layout, matrices: [Complex], setting: Setting, count: Int) -> Int {
   range_list(0, count).sum(index => {
     if known_batch(layout, matrices, setting.grouping, index) is some(batch) {
-      batch_loss(layout.shape, batch, setting.precision)
+      batch_loss(batch, setting.precision)
     } else {
       0
     }
   })
 }
 
-spec fn batch_loss(shape: Shape, batch: Batch, precision: Precision) -> Int {
+spec fn batch_loss(batch: Batch, precision: Precision) -> Int {
   claim result >= 0
 
-  members_loss(shape, batch, precision, batch.member_count)
+  members_loss(batch, precision, batch.member_count)
 }
 
-spec fn members_loss(shape: Shape, batch: Batch, precision: Precision, count: Int) -> Int {
-  range_list(0, count).sum(member => known_loss(shape, batch, precision, member) else 0)
+spec fn members_loss(batch: Batch, precision: Precision, count: Int) -> Int {
+  range_list(0, count).sum(member => lanes_loss(batch, precision, member, lanes))
+}
+
+spec fn lanes_loss(batch: Batch, precision: Precision, member: Int, count: Int) -> Int {
+  claim result >= 0
+
+  range_list(0, count).sum(k => lane_loss(batch, precision, member, k))
+}
+
+spec fn lane_loss(batch: Batch, precision: Precision, member: Int, k: Int) -> Int {
+  claim result >= 0
+
+  if 0 <= k < lanes {
+    streams_miss(batch, precision, member, k, batch.shape.streams) >> 24
+  } else {
+    0
+  }
+}
+
+spec fn streams_miss(batch: Batch, precision: Precision, member: Int, k: Lane, count: Int) -> Int {
+  claim result >= 0
+
+  range_list(0, count).sum(stream => stream_miss(batch, precision, member, k, stream))
+}
+
+spec fn stream_miss(batch: Batch, precision: Precision, member: Int, k: Lane, stream: Int) -> Int {
+  claim result >= 0
+
+  v = member_column(batch.members, batch.shape, member, stream, k)
+  w = decoded_column(batch.shape.antennas, stream, rotations_in(batch.rotations, precision, k))
+  proof vectors.dot_is_at_most_powers(v, w)
+  missed_power(v, w)
 }
 
 internal spec fn are_first_batches(
@@ -142,12 +251,18 @@ internal spec fn are_first_batches(
   every index, batch in batches { known_batch(layout, matrices, grouping, index) == batch }
 }
 
-// To a proof, these are none if the call panics. The sums above then count 0, which can only make a
-// setting harder to beat.
-fn known_batch(layout: Layout, matrices: [Complex], grouping: Grouping, index: Int) -> Batch? {
-  make_batch(layout, matrices, grouping, index)
+spec fn known_batch(layout: Layout, matrices: [Complex], grouping: Grouping, index: Int) -> Batch? {
+  if are_in_range(layout, matrices) and 0 <= index < batch_count(layout, grouping) {
+    made_batch(layout, matrices, grouping, index)
+  } else {
+    none
+  }
 }
 
-fn known_loss(shape: Shape, batch: Batch, precision: Precision, member: Int) -> Size? {
-  member_loss(shape, batch, member, decoded_matrices(shape, batch, precision))
+// To a proof, this is none if the call doesn't return.
+fn made_batch(layout: Layout, matrices: [Complex], grouping: Grouping, index: Size) -> Batch? {
+  require index < batch_count(layout, grouping)
+  proved require are_in_range(layout, matrices)
+
+  make_batch(layout, matrices, grouping, index)
 }

@@ -5,15 +5,15 @@ import ./loss { are_first_batches, lost_power, whole_loss }
 import ./matrices { Complex }
 import ./report { report_size }
 import ./setting { Grouping, Precision, Setting, max_precision }
-import ./sharing { Batch, batch_count }
+import ./sharing { Batch, are_in_range, batch_count }
 
-internal data Trial { setting: Setting, lost: Size, report_size: Size }
+internal data Trial { setting: Setting, lost: Int, report_size: Size }
 
 // A trial, and the batches that it was made on.
 internal data Choice { trial: Trial, batches: List<Batch> }
 
 // A tie goes to the shorter report. The rest only makes the order of the trials irrelevant.
-fn Trial.rank(self) -> (Size, Size, Size, Precision) {
+fn Trial.rank(self) -> (Int, Size, Size, Precision) {
   (@lost, @report_size, @setting.grouping.width, @setting.precision)
 }
 
@@ -31,6 +31,8 @@ fn promising_first(layout: Layout, bit_limit: Int) -> List<Grouping> {
 
 // Returns none if no setting fits.
 internal fn choose(layout: Layout, matrices: [Complex], bit_limit: Int) -> Choice? {
+  proved require are_in_range(layout, matrices)
+
   claim if result is some(choice) {
     is_sound(choice.trial, layout, matrices, bit_limit) and every other: Setting {
       if fits(layout, other, bit_limit) { choice.trial.lost <= whole_loss(layout, matrices, other) }
@@ -71,6 +73,8 @@ fn try_grouping(
   grouping: Grouping,
   edit best: Trial?,
 ) -> List<Batch> {
+  proved require are_in_range(layout, matrices)
+
   claim if old best is some(before) { is_at_most(best, before.lost) }
   claim best == old best
     or (best is some(trial)

@@ -1,13 +1,17 @@
 // Finds the one matrix that stands for each group of frequencies.
 
-import ./fixed_point { Complexes, Reals, lanes, round_product, working_one }
+import ./fixed_point { Complexes, Lane, Reals, lanes, round_product, working_one }
 import ./layout { Group, Layout, Shape }
-import ./matrices { Complex, Entries, packed, parts }
+import ./matrices { Complex, Entries, column_of, direction, packed, parts, unpacked }
 import ./rotations { Rotations, decompose, have_small_tilts }
 import ./setting { Grouping }
+import ./vectors { Number, dot, dot_of_first, power, zero }
+
+part proofs/sharing
 
 // Up to 16 groups, one in each lane.
 internal type Batch {
+  internal readonly shape: Shape,
   // A matrix for each member of the groups, with the middle one first. A lane that has run out of
   // members holds zeros, which add nothing to any sum.
   internal readonly members: List<Entries>,
@@ -15,63 +19,126 @@ internal type Batch {
   // The rotations of the matrices that the groups share, before rounding.
   internal readonly rotations: List<Rotations>,
 }
-  claim have_small_tilts(@rotations)
+  claim @member_count <= 64 and @members.size == @member_count * @shape.entry_count()
+  claim have_short_columns(@members, @shape)
+  claim @rotations.size == @shape.rotation_count() and have_small_tilts(@rotations)
 
 internal fn batch_count(layout: Layout, grouping: Grouping) -> Size {
   layout.groups(grouping).size.ceil_div(lanes)
 }
 
-// No column of `matrices` may be much longer than 1, or the sums here would wrap.
+internal fn batch_groups(layout: Layout, grouping: Grouping, index: Size) -> [Group] {
+  require index < batch_count(layout, grouping)
+
+  layout.groups(grouping)[index * lanes..].first_items(lanes)
+}
+
 internal fn make_batch(
   layout: Layout,
   matrices: [Complex],
   grouping: Grouping,
   index: Size,
 ) -> Batch {
+  require index < batch_count(layout, grouping)
+  proved require are_in_range(layout, matrices)
+
+  claim result.shape == layout.shape
+  claim are_gathered(
+    result.members,
+    result.member_count,
+    layout.shape,
+    matrices,
+    batch_groups(layout, grouping, index),
+  )
+
   shape = layout.shape
-  groups = layout.groups(grouping)[index * lanes..].first_items(lanes)
-  members = gather(shape, matrices, groups)
-  var mean = average(shape, members, groups)
+  groups = batch_groups(layout, grouping, index)
+  var member_count: Size = 0
+  for lane, group in groups {
+    invariant member_count <= 64 and every k in 0..lane { groups[k].size() <= member_count }
+
+    member_count = max(member_count, group.size())
+  }
+
+  members = gather(shape, matrices, groups, member_count)
+  proof gathered_columns_are_short(members, member_count, layout, matrices, groups)
+  var mean = average(shape, members, member_count, groups)
   var rotations = List.filled(shape.rotation_count(), Rotations {})
   decompose(shape, edit mean, edit rotations)
-  Batch { members, member_count: members.size / shape.entry_count(), rotations }
+  Batch { shape, members, member_count, rotations }
 }
 
-fn gather(shape: Shape, matrices: [Complex], groups: [Group]) -> List<Entries> {
-  require groups.size <= lanes
+fn gather(shape: Shape, matrices: [Complex], groups: [Group], member_count: Size) -> List<Entries> {
+  require groups.size <= lanes, member_count <= 64
+  proved require every group in groups {
+    group.size() <= member_count and group.end * shape.entry_count() <= matrices.size
+  }
+
+  claim are_gathered(result, member_count, shape, matrices, groups)
 
   size = shape.entry_count()
-  var most_members = 0
-  for group in groups { most_members = max(most_members, group.size()) }
-
-  var members = List.filled(most_members * size, [u32(0); lanes])
+  var members = List.filled(member_count * size, [u32(0); lanes])
   for lane, group in groups {
-    middle = group.size() / 2
+    invariant are_gathered_up_to(members, member_count, shape, matrices, groups, lane, 0)
+
     for member in 0..group.size() {
-      position = group.start
-        + if member == 0 { middle } else if member == middle { 0 } else { member }
-      edit target = members[member * size..][..size]
-      for i, entry in matrices[position * size..][..size] { target[i][lane] = packed(entry) }
+      invariant are_gathered_up_to(members, member_count, shape, matrices, groups, lane, member)
+
+      spec before = members
+      position = member_position(group, member)
+      proof mul_monotonic(position + 1, group.end, size)
+      copy_to_lane(edit members, member * size, lane, matrices[position * size..][..size])
+      proof one_more_is_gathered(
+        before, members, member_count, shape, matrices, groups, lane, member,
+      )
     }
   }
 
   members
 }
 
+// The middle member and the first one change places.
+internal inline fn member_position(group: Group, member: Size) -> Size {
+  require member < group.size()
+
+  middle = group.size() / 2
+  group.start + if member == 0 { middle } else if member == middle { 0 } else { member }
+}
+
+inline fn copy_to_lane(edit members: [Entries], first: Size, lane: Lane, matrix: [Complex]) {
+  require first + matrix.size <= members.size
+
+  claim is_copied(old members, members, first, lane, matrix)
+
+  for i, entry in matrix {
+    invariant is_copied(old members, members, first, lane, matrix[..i])
+
+    members[first + i][lane] = packed(entry)
+  }
+}
+
 // Averages each column over a group's members. Their phases are arbitrary and would cancel, so each
 // is first multiplied by its inner product with the middle member's column, which lines it up with
 // that one. This is a step of the power method, toward the direction that loses the least.
-simd fn average(shape: Shape, members: [Entries], groups: [Group]) -> List<Complexes> {
-  require groups.size <= lanes
+simd fn average(
+  shape: Shape,
+  members: [Entries],
+  member_count: Size,
+  groups: [Group],
+) -> List<Complexes> {
+  require groups.size <= lanes, members.size == member_count * shape.entry_count()
+
+  claim result.size == shape.entry_count()
 
   // Dividing each term by the group's size keeps a sum within 1.1 * 2^29.
   var portion: Reals = [0; lanes]
   for lane, group in groups { portion[lane] = working_one / i32(group.size()) }
 
   var mean = List.filled(shape.entry_count(), Complexes {})
-  for member in members.chunks(mean.size) {
-    for start in 0..mean.size by shape.antennas {
-      column = member[start..][..shape.antennas]
+  for member in 0..member_count {
+    for stream in 0..shape.streams {
+      start = stream * shape.antennas
+      column = members[member * mean.size + start..][..shape.antennas]
       var weight = inner_products(column, members[start..][..shape.antennas])
       for k in 0..lanes {
         weight.re[k] = round_product((weight.re[k] >> 13) *% portion[k])
@@ -107,9 +174,27 @@ simd fn average(shape: Shape, members: [Entries], groups: [Group]) -> List<Compl
 internal inline fn inner_products(a: [Entries], b: [Entries]) -> Complexes {
   require a.size == b.size
 
+  claim if is_short(a) and is_short(b) {
+    every k in 0..lanes { result.lane(k) == dot(numbers_in(a, k), numbers_in(b, k)) }
+  }
+
   var re: Reals = [0; lanes], im: Reals = [0; lanes]
   for i in 0..a.size {
+    invariant if is_short(a) and is_short(b) {
+      every k in 0..lanes {
+        Number { re: re[k], im: im[k] } == dot_of_first(numbers_in(a, k), numbers_in(b, k), i)
+      }
+    }
+
     for k in 0..lanes {
+      invariant if is_short(a) and is_short(b) {
+        every j in 0..lanes {
+          Number { re: re[j], im: im[j] }
+            == dot_of_first(numbers_in(a, j), numbers_in(b, j), if j < k { i + 1 } else { i })
+        }
+      }
+
+      proof vectors.partial_dot_is_small(numbers_in(a, k), numbers_in(b, k), i + 1)
       (a_re, a_im) = parts(a[i][k])
       (b_re, b_im) = parts(b[i][k])
       re[k] = re[k] +% (a_re *% b_re +% a_im *% b_im)
@@ -118,4 +203,84 @@ internal inline fn inner_products(a: [Entries], b: [Entries]) -> Complexes {
   }
 
   Complexes { re, im }
+}
+
+// The rest of this file is only for claims.
+
+// The largest squared length that a column may have, with 28 bits after the point.
+internal const most_power = 17 << 24
+
+// Whether there's a matrix for each frequency, and no column is too long for the arithmetic.
+internal spec fn are_in_range(layout: Layout, matrices: [Complex]) -> Bool {
+  matrices.size == layout.entry_count() and every position in 0..layout.frequencies.size {
+    every stream in 0..layout.shape.streams {
+      power(direction(matrices, layout.shape, position, stream)) <= most_power
+    }
+  }
+}
+
+internal spec fn numbers_in(column: [Entries], k: Lane) -> [Number] {
+  column.map(words => unpacked(words[k]).number())
+}
+
+internal spec fn is_short(column: [Entries]) -> Bool {
+  every k in 0..lanes { power(numbers_in(column, k)) <= most_power }
+}
+
+internal spec fn have_short_columns(entries: [Entries], shape: Shape) -> Bool {
+  every column in 0..entries.size / shape.antennas {
+    every k in 0..lanes { power(column_of(entries, shape, column, k)) <= most_power }
+  }
+}
+
+internal spec fn silence(shape: Shape) -> [Number] {
+  range_list(0, shape.antennas).map(_ => zero())
+}
+
+// Whether each lane has its group's matrices, and then zeros.
+internal spec fn are_gathered(
+  members: [Entries],
+  member_count: Size,
+  shape: Shape,
+  matrices: [Complex],
+  groups: [Group],
+) -> Bool {
+  (every group in groups { group.size() <= member_count })
+    and are_gathered_up_to(members, member_count, shape, matrices, groups, groups.size, 0)
+}
+
+// The same, for the lanes before `lane`, and the first `more` members in that one.
+spec fn are_gathered_up_to(
+  members: [Entries],
+  member_count: Size,
+  shape: Shape,
+  matrices: [Complex],
+  groups: [Group],
+  lane: Int,
+  more: Int,
+) -> Bool {
+  members.size == member_count * shape.entry_count() and every k in 0..lanes {
+    every member in 0..member_count {
+      every stream in 0..shape.streams {
+        member_column(members, shape, member, stream, k)
+          == if (k < lane or (k == lane and member < more))
+              and k < groups.size
+              and member < groups[k].size() {
+                direction(matrices, shape, member_position(groups[k], member), stream)
+              } else {
+                silence(shape)
+              }
+      }
+    }
+  }
+}
+
+internal spec fn member_column(
+  members: [Entries],
+  shape: Shape,
+  member: Int,
+  stream: Int,
+  k: Lane,
+) -> [Number] {
+  column_of(members, shape, member * shape.streams + stream, k)
 }

@@ -42,6 +42,16 @@ pub proof fn decoded_columns_are_orthonormal(
   )
 }
 
+pub proof fn decoded_column_is_short(antennas: Size, stream: Int, rotations: [Rotation]) {
+  require antennas <= 8, 0 <= stream < antennas, are_rotations(rotations)
+
+  claim power(decoded_column(antennas, stream, rotations)) <= 17 << 24
+
+  column = decoded_column(antennas, stream, rotations)
+  decoded_columns_are_orthonormal(antennas, stream, stream, rotations)
+  parts_are_within(dot(column, column).minus(ideal_dot(stream, stream, 28)), 6 * (1 << 28) / 1000)
+}
+
 pub proof fn built_column_is_short(
   antennas: Size,
   stream: Int,

@@ -193,3 +193,33 @@ pub proof fn replacing_moves_dot(
 
   if count > 0 { replacing_moves_dot(a, b, at, x, y, count - 1) }
 }
+
+// No partial sum of an inner product is larger than the mean of the two squared lengths.
+pub proof fn partial_dot_is_small(a: [Number], b: [Number], count: Int) {
+  require 0 <= count <= a.size, a.size == b.size
+
+  claim dot_of_first(a, b, count).scaled(2).has_parts_within(power(a) + power(b))
+
+  remainder_has_power(a, b, count, 1, Number { re: 1, im: 0 })
+  remainder_has_power(a, b, count, 1, Number { re: -1, im: 0 })
+  remainder_has_power(a, b, count, 1, Number { re: 0, im: 1 })
+  remainder_has_power(a, b, count, 1, Number { re: 0, im: -1 })
+  partial_power_is_smaller(a, count, a.size)
+  partial_power_is_smaller(b, count, b.size)
+}
+
+proof fn partial_power_is_smaller(a: [Number], count: Int, more: Int) {
+  require 0 <= count <= more <= a.size
+
+  claim dot_of_first(a, a, count).re <= dot_of_first(a, a, more).re
+
+  if count < more { partial_power_is_smaller(a, count, more - 1) }
+}
+
+pub proof fn dot_with_zeros(a: [Number], b: [Number], count: Int) {
+  require every x in a { x == zero() }
+
+  claim dot_of_first(a, b, count) == zero()
+
+  if count > 0 { dot_with_zeros(a, b, count - 1) }
+}

@@ -1,0 +1,87 @@
+// How the checked input, the batches and the report fit together.
+
+part of encoder
+
+proof fn valid_matrices_are_in_range(layout: Layout, matrices: [Complex]) {
+  require are_valid(layout, matrices)
+
+  claim are_in_range(layout, matrices)
+
+  shape = layout.shape
+  prove every position in 0..layout.frequencies.size {
+    every stream in 0..shape.streams {
+      vectors.power(direction(matrices, shape, position, stream)) <= 17 << 24
+    }
+  } by {
+    column = position * shape.streams + stream
+    mul_monotonic(position + 1, layout.frequencies.size, shape.streams)
+    mul_monotonic(column + 1, layout.frequencies.size * shape.streams, shape.antennas)
+    entries = matrices[column * shape.antennas..][..shape.antennas]
+    prove column_power(matrices, shape.antennas, column) <= 17 << 24
+    powers_agree(entries, direction(matrices, shape, position, stream), shape.antennas)
+    prove entries[..shape.antennas] == entries
+  }
+}
+
+proof fn powers_agree(entries: [Complex], numbers: [vectors.Number], count: Size) {
+  require count <= entries.size,
+    entries.size == numbers.size,
+    every i, entry in entries { numbers[i] == entry.number() }
+
+  claim total_power(entries[..count]) == dot_of_first(numbers, numbers, count).re
+
+  if count > 0 { powers_agree(entries, numbers, count - 1) }
+}
+
+proof fn decoded_matrices_are_in_range(layout: Layout, matrices: [Complex]) {
+  require matrices.size == layout.entry_count(), decoder.are_within_tolerance(layout, matrices)
+
+  claim are_in_range(layout, matrices)
+
+  prove every position in 0..layout.frequencies.size {
+    every stream in 0..layout.shape.streams {
+      vectors.power(direction(matrices, layout.shape, position, stream)) <= 17 << 24
+    }
+  } by {
+    column = direction(matrices, layout.shape, position, stream)
+    vectors.parts_are_within(
+      dot(column, column).minus(model.ideal_dot(stream, stream, 28)),
+      (1 << 28) * 6 / 1000,
+    )
+  }
+}
+
+spec fn are_joined(rotations: [Rotations], shape: Shape, batches: [Batch]) -> Bool {
+  per_group = shape.rotation_count()
+  rotations.size == batches.size * per_group and every index, batch in batches {
+    (index + 1) * per_group <= rotations.size
+      and rotations[index * per_group..(index + 1) * per_group] == batch.rotations
+  }
+}
+
+proof fn one_more_is_joined(
+  before: [Rotations],
+  after: [Rotations],
+  shape: Shape,
+  batches: [Batch],
+) {
+  require batches.size > 0, are_joined(before, shape, batches[..batches.size - 1])
+  require batches[batches.size - 1].shape == shape,
+    after == before + batches[batches.size - 1].rotations
+
+  claim are_joined(after, shape, batches)
+}
+
+proof fn joined_rotations_are_batches(
+  rotations: [Rotations],
+  shape: Shape,
+  batches: [Batch],
+  precision: Precision,
+) {
+  require are_joined(rotations, shape, batches)
+
+  claim every group in 0..batches.size * lanes {
+    group_rotations(rotations, shape, precision, group)
+      == rotations_in(batches[group / lanes].rotations, precision, group % lanes)
+  }
+}
