@@ -28,6 +28,10 @@ internal spec fn have_small_tilts(rotations: [Rotations]) -> Bool {
   }
 }
 
+// The longest column that `decompose` takes, which is 1.59. A group's mean is really 1.1 at most,
+// but this is easier to prove.
+internal const longest_mean = 52_000
+
 // Finds the rotations of `matrix`, which is used up. Its columns needn't be of unit length or
 // perpendicular: the rotations describe what the Gram-Schmidt process would make of them.
 internal simd fn decompose(shape: Shape, edit matrix: [Complexes], edit rotations: [Rotations]) {

@@ -3,11 +3,12 @@
 import ./fixed_point { Complexes, Lane, Reals, lanes, round_product, working_one }
 import ./layout { Group, Layout, Shape }
 import ./matrices { Complex, Entries, column_of, direction, packed, parts, unpacked }
-import ./rotations { Rotations, decompose, have_small_tilts }
+import ./model { shortened }
+import ./rotations { Rotations, are_short, column_in, decompose, have_small_tilts, longest_mean }
 import ./setting { Grouping }
 import ./vectors { Number, dot, dot_of_first, power, zero }
 
-part proofs/sharing
+part proofs/sharing, proofs/average
 
 // Up to 16 groups, one in each lane.
 internal type Batch {
@@ -126,45 +127,192 @@ simd fn average(
   member_count: Size,
   groups: [Group],
 ) -> List<Complexes> {
-  require groups.size <= lanes, members.size == member_count * shape.entry_count()
+  require groups.size <= lanes,
+    member_count <= 64,
+    members.size == member_count * shape.entry_count()
+  proved require have_short_columns(members, shape)
+    and are_padded(members, member_count, shape, groups)
 
-  claim result.size == shape.entry_count()
+  claim result.size == shape.entry_count() and are_short(result, shape, longest_mean)
 
-  // Dividing each term by the group's size keeps a sum within 1.1 * 2^29.
+  // Each term is divided by its group's size, so that a sum stays near 1.
   var portion: Reals = [0; lanes]
-  for lane, group in groups { portion[lane] = working_one / i32(group.size()) }
+  for lane, group in groups {
+    invariant every k in 0..lanes {
+      portion[k] == if k < lane { portion_of(groups, k) } else { 0 }
+    }
+
+    portion[lane] = working_one / i32(group.size())
+  }
 
   var mean = List.filled(shape.entry_count(), Complexes {})
+  proof zeros_are_within_reach(mean, shape, groups)
   for member in 0..member_count {
+    invariant are_within_reach(mean, shape, groups, member, 0)
+
     for stream in 0..shape.streams {
-      start = stream * shape.antennas
-      column = members[member * mean.size + start..][..shape.antennas]
-      var weight = inner_products(column, members[start..][..shape.antennas])
-      for k in 0..lanes {
-        weight.re[k] = round_product((weight.re[k] >> 13) *% portion[k])
-        weight.im[k] = round_product((weight.im[k] >> 13) *% portion[k])
+      invariant are_within_reach(mean, shape, groups, member, stream)
+
+      proof member_is_short(members, member_count, shape, member, stream)
+      proof member_is_short(members, member_count, shape, 0, stream)
+      column = members[(member * shape.streams + stream) * shape.antennas..][..shape.antennas]
+      middle = members[stream * shape.antennas..][..shape.antennas]
+      weight = weights(column, middle, portion)
+
+      spec before = mean
+      prove every k in 0..lanes {
+        power(
+          plus_weighted(column_in(mean, shape, stream, k), numbers_in(column, k), weight.lane(k))
+        ) <= square(reach(groups, k, member + 1))
+      } by {
+        term_is_within_reach(
+          column_in(mean, shape, stream, k),
+          numbers_in(column, k),
+          numbers_in(middle, k),
+          groups,
+          k,
+          member,
+        )
       }
 
-      edit sums = mean[start..][..shape.antennas]
-      for i, entries in column {
-        var sum = sums[i]
-        for k in 0..lanes {
-          (re, im) = parts(entries[k])
-          sum.re[k] = sum.re[k] +% re *% weight.re[k] -% im *% weight.im[k]
-          sum.im[k] = sum.im[k] +% re *% weight.im[k] +% im *% weight.re[k]
-        }
-
-        sums[i] = sum
-      }
+      add_weighted(shape, edit mean, stream, column, weight)
     }
   }
 
-  // From 29 bits after the point to 15.
-  for edit sum in mean {
-    for k in 0..lanes {
-      sum.re[k] = round_product(sum.re[k] *% 2)
-      sum.im[k] = round_product(sum.im[k] *% 2)
+  spec sums = mean
+  proof sums_are_short(sums, shape, groups, member_count)
+  for i in 0..mean.size {
+    invariant every j in 0..mean.size {
+      if j < i {
+        every k in 0..lanes { mean[j].lane(k) == shortened(sums[j].lane(k).scaled(2), 15) }
+      } else {
+        mean[j] == sums[j]
+      }
     }
+
+    mean[i] = shortened_sum(mean[i])
+  }
+
+  proof means_are_short(sums, mean, shape)
+  mean
+}
+
+// A column's inner product with the middle member's, times `portion`, with 15 bits after the point.
+inline fn weights(column: [Entries], middle: [Entries], portion: Reals) -> Complexes {
+  require column.size == middle.size
+  proved require is_short(column)
+    and is_short(middle)
+    and every k in 0..lanes { 0 <= portion[k] <= working_one }
+
+  claim every k in 0..lanes {
+    result.lane(k) == weight_of(dot(numbers_in(column, k), numbers_in(middle, k)), portion[k])
+  }
+
+  overlap = inner_products(column, middle)
+  var weight = Complexes {}
+  for k in 0..lanes {
+    invariant every j in 0..k { weight.lane(j) == weight_of(overlap.lane(j), portion[j]) }
+
+    proof vectors.partial_dot_is_small(numbers_in(column, k), numbers_in(middle, k), column.size)
+    weight.re[k] = part_of_weight(overlap.re[k], portion[k])
+    weight.im[k] = part_of_weight(overlap.im[k], portion[k])
+  }
+
+  weight
+}
+
+inline fn part_of_weight(overlap: i32, portion: i32) -> i32 {
+  proved require -most_power <= overlap <= most_power and 0 <= portion <= working_one
+
+  claim result == ((overlap >> 13) * portion + (1 << 14)) >> 15
+
+  round_product((overlap >> 13) *% portion)
+}
+
+// Adds `weight` times `column` to one column of `sums`, which has 29 bits after the point.
+inline fn add_weighted(
+  shape: Shape,
+  edit sums: [Complexes],
+  stream: Size,
+  column: [Entries],
+  weight: Complexes,
+) {
+  require sums.size == shape.entry_count(), stream < shape.streams, column.size == shape.antennas
+  proved require every k in 0..lanes {
+    power(plus_weighted(column_in(sums, shape, stream, k), numbers_in(column, k), weight.lane(k)))
+      <= square(longest_sum)
+  }
+
+  claim every s in 0..shape.streams {
+    every k in 0..lanes {
+      column_in(sums, shape, s, k)
+        == if s == stream {
+          plus_weighted(column_in(old sums, shape, s, k), numbers_in(column, k), weight.lane(k))
+        } else {
+          column_in(old sums, shape, s, k)
+        }
+    }
+  }
+
+  start = stream * shape.antennas
+  for i, entries in column {
+    invariant are_added(old sums, sums, start, column[..i], weight)
+
+    prove every k in 0..lanes {
+      sums[start + i].lane(k)
+        .plus(unpacked(entries[k]).number().times(weight.lane(k)))
+        .has_parts_within(longest_sum)
+    } by {
+      vectors.entries_are_within(
+        plus_weighted(column_in(old sums, shape, stream, k), numbers_in(column, k), weight.lane(k)),
+        i,
+        longest_sum,
+      )
+    }
+
+    sums[start + i] = with_term(sums[start + i], entries, weight)
+  }
+
+  proof one_column_is_added(old sums, sums, shape, stream, column, weight)
+}
+
+inline fn with_term(sum: Complexes, entries: Entries, weight: Complexes) -> Complexes {
+  proved require every k in 0..lanes {
+    sum.lane(k)
+      .plus(unpacked(entries[k]).number().times(weight.lane(k)))
+      .has_parts_within(longest_sum)
+  }
+
+  claim every k in 0..lanes {
+    result.lane(k) == sum.lane(k).plus(unpacked(entries[k]).number().times(weight.lane(k)))
+  }
+
+  var total = Complexes {}
+  for k in 0..lanes {
+    invariant every j in 0..k {
+      total.lane(j) == sum.lane(j).plus(unpacked(entries[j]).number().times(weight.lane(j)))
+    }
+
+    (re, im) = parts(entries[k])
+    total.re[k] = sum.re[k] +% re *% weight.re[k] -% im *% weight.im[k]
+    total.im[k] = sum.im[k] +% re *% weight.im[k] +% im *% weight.re[k]
+  }
+
+  total
+}
+
+// From 29 bits after the point to 15.
+inline fn shortened_sum(sum: Complexes) -> Complexes {
+  proved require every k in 0..lanes { sum.lane(k).has_parts_within(longest_sum) }
+
+  claim every k in 0..lanes { result.lane(k) == shortened(sum.lane(k).scaled(2), 15) }
+
+  var mean = Complexes {}
+  for k in 0..lanes {
+    invariant every j in 0..k { mean.lane(j) == shortened(sum.lane(j).scaled(2), 15) }
+
+    mean.re[k] = round_product(sum.re[k] *% 2)
+    mean.im[k] = round_product(sum.im[k] *% 2)
   }
 
   mean
@@ -173,25 +321,20 @@ simd fn average(
 // The exact inner product of two columns, with `a` conjugated. It has 28 bits after the point.
 internal inline fn inner_products(a: [Entries], b: [Entries]) -> Complexes {
   require a.size == b.size
+  proved require is_short(a) and is_short(b)
 
-  claim if is_short(a) and is_short(b) {
-    every k in 0..lanes { result.lane(k) == dot(numbers_in(a, k), numbers_in(b, k)) }
-  }
+  claim every k in 0..lanes { result.lane(k) == dot(numbers_in(a, k), numbers_in(b, k)) }
 
   var re: Reals = [0; lanes], im: Reals = [0; lanes]
   for i in 0..a.size {
-    invariant if is_short(a) and is_short(b) {
-      every k in 0..lanes {
-        Number { re: re[k], im: im[k] } == dot_of_first(numbers_in(a, k), numbers_in(b, k), i)
-      }
+    invariant every k in 0..lanes {
+      Number { re: re[k], im: im[k] } == dot_of_first(numbers_in(a, k), numbers_in(b, k), i)
     }
 
     for k in 0..lanes {
-      invariant if is_short(a) and is_short(b) {
-        every j in 0..lanes {
-          Number { re: re[j], im: im[j] }
-            == dot_of_first(numbers_in(a, j), numbers_in(b, j), if j < k { i + 1 } else { i })
-        }
+      invariant every j in 0..lanes {
+        Number { re: re[j], im: im[j] }
+          == dot_of_first(numbers_in(a, j), numbers_in(b, j), if j < k { i + 1 } else { i })
       }
 
       proof vectors.partial_dot_is_small(numbers_in(a, k), numbers_in(b, k), i + 1)

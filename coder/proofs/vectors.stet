@@ -223,3 +223,12 @@ pub proof fn dot_with_zeros(a: [Number], b: [Number], count: Int) {
 
   if count > 0 { dot_with_zeros(a, b, count - 1) }
 }
+
+pub proof fn entries_are_within(a: [Number], at: Int, most: Int) {
+  require 0 <= at < a.size, most >= 0, power(a) <= most * most
+
+  claim a[at].has_parts_within(most)
+
+  power_grows(a, a.size)
+  parts_are_within(a[at], most)
+}
