@@ -1,16 +1,19 @@
 // Fixed-point arithmetic on many numbers side by side, one in each lane of a vector.
 //
 // The wrapping operators on lengths and parts are there so that the loops become vector
-// instructions. None of them does wrap, for the reasons given. Angles are meant to wrap.
+// instructions. Each function that uses them claims the exact answer, or is proved to stay in
+// range. Angles are meant to wrap.
 
 import math { tau }
 import ./model { is_turn, phased, table_error }
-import ./vectors { Number, parts_are_within, product_is_within }
+import ./vectors { Number, parts_are_within, product_is_within, root_is_within }
+
+part proofs/fixed_point
 
 internal const lanes = 16
 internal type Lane = Int where 0 <= it < lanes
 
-// Numbers with 15 bits after the point. They're parts of vectors that are at most 1.1 long.
+// Numbers with 15 bits after the point.
 internal type Reals = [i32; lanes]
 
 const fraction_bits = 15
@@ -25,26 +28,20 @@ internal type Angles = [u32; lanes]
 
 internal const quarter_turn: u32 = 1 << 30
 
-// Returns the point (x, y), turned by the angle that has this cosine and sine. Turning keeps a
-// point's length, so each sum is at most 1.1 * 2^30.
+// The longest point that can be turned or measured, which is 1.83.
+internal const longest_point = 60_000
+
+// Returns the point (x, y), turned by the angle that has this cosine and sine.
 internal inline fn turn(x: i32, y: i32, cos: i32, sin: i32) -> (i32, i32) {
   spec point = Number { re: x, im: y }
   spec angle = Number { re: cos, im: sin }
-  claim if point.is_within(longest_turned) and is_turn(angle) {
-    Number { re: result.0, im: result.1 } == phased(point, angle)
-  }
+  proved require point.is_within(longest_point) and is_turn(angle)
 
-  prove if point.is_within(longest_turned) and is_turn(angle) {
-    point.times(angle).has_parts_within(longest_turned * 32_769)
-  } by {
-    product_is_within(point, angle, longest_turned, 32_769)
-    parts_are_within(point.times(angle), longest_turned * 32_769)
-  }
+  claim Number { re: result.0, im: result.1 } == phased(point, angle)
 
+  proof turned_point_fits(point, angle)
   (round_product(x *% cos -% y *% sin), round_product(x *% sin +% y *% cos))
 }
-
-internal const longest_turned = 65_000
 
 // Brings a product back to 15 bits after the point.
 internal inline fn round_product(product: i32) -> i32 {
@@ -153,29 +150,73 @@ internal data Polars { length: Reals, angle: Angles }
 // Finds each point's length and angle by CORDIC, which turns it toward the x axis in ever smaller
 // steps that need only shifts and sums. The angle of (0, 0) is arbitrary.
 internal inline fn polars(xs: Reals, ys: Reals) -> Polars {
+  spec points = Complexes { re: xs, im: ys }
+  proved require every k in 0..lanes { points.lane(k).is_within(longest_point) }
+
+  claim every k in 0..lanes { is_length_for(result.length[k], points.lane(k)) }
+
   var x: Reals = [0; lanes], y: Reals = [0; lanes], angle: Angles = [0; lanes]
   for k in 0..lanes {
+    invariant every j in 0..k { is_stretched(x[j], y[j], points.lane(j), 0) }
+
     // The steps only add up to 99 degrees, so a point on the left starts with half a turn.
-    scale = if xs[k] < 0 { -cordic_scale } else { cordic_scale }
-    x[k] = xs[k] *% scale
-    y[k] = ys[k] *% scale
+    (x[k], y[k]) = cordic_start(xs[k], ys[k])
     angle[k] = if xs[k] < 0 { 2 * quarter_turn } else { 0 }
   }
 
   for step in 0..cordic_steps {
+    invariant every k in 0..lanes { is_stretched(x[k], y[k], points.lane(k), step) }
+
     step_angle = cordic_angles[step]
     for k in 0..lanes {
-      (dx, dy) = (y[k] >> step, x[k] >> step)
-      is_below = y[k] < 0
-      x[k] = if is_below { x[k] -% dx } else { x[k] +% dx }
-      y[k] = if is_below { y[k] +% dy } else { y[k] -% dy }
-      angle[k] = if is_below { angle[k] -% step_angle } else { angle[k] +% step_angle }
+      invariant every j in 0..lanes {
+        is_stretched(x[j], y[j], points.lane(j), if j < k { step + 1 } else { step })
+      }
+
+      proof step_stretches(x[k], y[k], points.lane(k), step)
+      angle[k] = if y[k] < 0 { angle[k] -% step_angle } else { angle[k] +% step_angle }
+      (x[k], y[k]) = cordic_step(x[k], y[k], step)
     }
   }
 
+  var length: Reals = [0; lanes]
   for k in 0..lanes {
-    x[k] = round_product(((x[k] +% cordic_scale) >> 14) *% cordic_shrink)
+    invariant every j in 0..k { is_length_for(length[j], points.lane(j)) }
+
+    proof shrinking_gives_length(x[k], y[k], points.lane(k))
+    length[k] = cordic_length(x[k])
   }
 
-  Polars { length: x, angle }
+  Polars { length, angle }
+}
+
+inline fn cordic_start(x: i32, y: i32) -> (i32, i32) {
+  spec point = Number { re: x, im: y }
+  proved require point.is_within(longest_point)
+
+  claim Number { re: result.0, im: result.1 }
+    == point.scaled(if x < 0 { -cordic_scale } else { cordic_scale })
+  claim is_stretched(result.0, result.1, point, 0)
+
+  proof parts_are_within(point, longest_point)
+  scale = if x < 0 { -cordic_scale } else { cordic_scale }
+  (x *% scale, y *% scale)
+}
+
+inline fn cordic_step(x: i32, y: i32, step: Size) -> (i32, i32) {
+  require step < cordic_steps
+  proved require Number { re: x, im: y }.has_parts_within(longest_stretched)
+
+  claim Number { re: result.0, im: result.1 } == stepped(x, y, step)
+
+  (dx, dy) = (y >> step, x >> step)
+  (if y < 0 { x -% dx } else { x +% dx }, if y < 0 { y +% dy } else { y -% dy })
+}
+
+inline fn cordic_length(x: i32) -> i32 {
+  proved require 0 <= x <= longest_stretched
+
+  claim result == shrunk(x)
+
+  round_product(((x +% cordic_scale) >> 14) *% cordic_shrink)
 }

@@ -6,8 +6,8 @@
 // phase for each column, which makes no difference to the steering and is dropped.
 
 import ./fixed_point {
-  Angles, Complexes, Lane, Polars, Turns, lanes, polars, quarter_turn, nearest_step, turn, turn_at,
-  turns, working_one,
+  Angles, Complexes, Lane, Polars, Turns, is_length_for, lanes, longest_point, most_added, polars,
+  quarter_turn, nearest_step, turn, turn_at, turns, working_one,
 }
 import ./layout { Shape }
 import ./model {
@@ -17,7 +17,7 @@ import ./model {
 import ./setting { Precision, phase_bits }
 import ./vectors { Number, parts_are_within, power, power_grows, product_is_within, zero }
 
-part proofs/rotations
+part proofs/rotations, proofs/decompose
 
 internal data Rotations { phase: Angles = [0; lanes], tilt: Angles = [0; lanes] }
 
@@ -36,20 +36,33 @@ internal const longest_mean = 52_000
 // perpendicular: the rotations describe what the Gram-Schmidt process would make of them.
 internal simd fn decompose(shape: Shape, edit matrix: [Complexes], edit rotations: [Rotations]) {
   require matrix.size == shape.entry_count(), rotations.size == shape.rotation_count()
-  proved require have_small_tilts(rotations)
+  proved require have_small_tilts(rotations) and are_short(matrix, shape, longest_mean)
 
   claim have_small_tilts(rotations)
 
   var next: Size = 0
   for pivot in 0..min(shape.streams, shape.antennas - 1) {
-    invariant 2 * next == pivot * (2 * shape.antennas - pivot - 1)
+    invariant 2 * next == pivot * (2 * shape.antennas - pivot - 1) and next <= 7 * pivot
+    invariant have_grown_by(matrix, shape, next)
 
     column = pivot * shape.antennas
+    proof pivot_entries_fit(matrix, shape, pivot, pivot)
     top = audible_polars(matrix[column + pivot])
     var gathered = top.length, reference = copy top.angle
+    spec first = matrix
     for row in pivot + 1..shape.antennas {
       invariant 2 * (next - (row - pivot - 1)) == pivot * (2 * shape.antennas - pivot - 1)
+        and next <= 7 * pivot + row - 1
+      invariant have_grown_by(matrix, shape, next)
+      invariant every k in 0..lanes {
+        column_in(matrix, shape, pivot, k) == column_in(first, shape, pivot, k)
+      }
 
+      invariant every k in 0..lanes {
+        is_gathered(gathered[k], column_in(first, shape, pivot, k), row)
+      }
+
+      proof pivot_entries_fit(matrix, shape, pivot, row)
       entry = audible_polars(matrix[column + row])
       both = polars(gathered, entry.length)
 
@@ -66,14 +79,74 @@ internal simd fn decompose(shape: Shape, edit matrix: [Complexes], edit rotation
 
       gathered = both.length
       rotations[next] = found
-      next += 1
-      if pivot + 1 == shape.streams { continue }
-
-      (phase, tilt) = (turns(found.phase), turns(found.tilt))
-      for stream in pivot + 1..shape.streams {
-        (upper, lower) = (stream * shape.antennas + pivot, stream * shape.antennas + row)
-        (matrix[upper], matrix[lower]) = unrotated(matrix[upper], matrix[lower], phase, tilt)
+      if pivot + 1 < shape.streams {
+        unrotate_rows(
+          shape,
+          edit matrix,
+          pivot,
+          row,
+          turns(found.phase),
+          turns(found.tilt),
+          proof_only(next),
+        )
       }
+
+      next += 1
+    }
+  }
+}
+
+// Undoes a rotation in the columns after the pivot's. `done` rotations were undone before it.
+inline fn unrotate_rows(
+  shape: Shape,
+  edit matrix: [Complexes],
+  pivot: Size,
+  row: Size,
+  phase: Turns,
+  tilt: Turns,
+  done: ProofOnly<Int>,
+) {
+  require matrix.size == shape.entry_count(), pivot < row < shape.antennas, pivot < shape.streams
+  proved require have_grown_by(matrix, shape, done)
+    and done < 56
+    and are_turns(phase)
+    and are_turns(tilt)
+
+  claim have_grown_by(matrix, shape, done + 1)
+  claim every k in 0..lanes {
+    column_in(matrix, shape, pivot, k) == column_in(old matrix, shape, pivot, k)
+  }
+
+  for stream in pivot + 1..shape.streams {
+    invariant have_grown_by(matrix, shape, done + 1)
+    invariant every s in 0..shape.streams {
+      every k in 0..lanes {
+        pivot < s < stream or column_in(matrix, shape, s, k) == column_in(old matrix, shape, s, k)
+      }
+    }
+
+    (upper, lower) = (stream * shape.antennas + pivot, stream * shape.antennas + row)
+    spec before = matrix
+    proof pairs_are_short(matrix, shape, stream, pivot, row, longest_grown)
+    (a, b) = unrotated(matrix[upper], matrix[lower], phase, tilt)
+    matrix[upper] = a
+    proof write_changes_one_column(before, matrix, shape, stream, pivot)
+    spec halfway = matrix
+    matrix[lower] = b
+    proof write_changes_one_column(halfway, matrix, shape, stream, row)
+    prove every k in 0..lanes {
+      power(column_in(matrix, shape, stream, k))
+        <= power(column_in(before, shape, stream, k)) + 3 * most_added
+    } by {
+      prove column_in(before, shape, stream, k)[pivot] == before[upper].lane(k)
+        and column_in(before, shape, stream, k)[row] == before[lower].lane(k)
+      replacing_pair_moves_power(
+        column_in(before, shape, stream, k),
+        pivot,
+        row,
+        a.lane(k),
+        b.lane(k),
+      )
     }
   }
 }
@@ -83,8 +156,14 @@ internal simd fn decompose(shape: Shape, edit matrix: [Complexes], edit rotation
 const faintest = working_one / 256
 
 inline fn audible_polars(entries: Complexes) -> Polars {
+  proved require every k in 0..lanes { entries.lane(k).is_within(longest_point) }
+
+  claim every k in 0..lanes { is_length_for(result.length[k], entries.lane(k)) }
+
   var found = polars(entries.re, entries.im)
   for k in 0..lanes {
+    invariant every j in 0..lanes { is_length_for(found.length[j], entries.lane(j)) }
+
     found.length[k] = if found.length[k] < faintest { 0 } else { found.length[k] }
   }
 
@@ -268,8 +347,23 @@ inline fn unrotated(
   phase: Turns,
   tilt: Turns,
 ) -> (Complexes, Complexes) {
+  proved require are_short_pairs(upper, lower, longest_grown)
+    and are_turns(phase)
+    and are_turns(tilt)
+
+  claim every k in 0..lanes {
+    result.0.lane(k).power() + result.1.lane(k).power()
+      <= upper.lane(k).power() + lower.lane(k).power() + 3 * most_added
+  }
+
   var a = Complexes {}, b = Complexes {}
   for k in 0..lanes {
+    invariant every j in 0..k {
+      a.lane(j).power() + b.lane(j).power()
+        <= upper.lane(j).power() + lower.lane(j).power() + 3 * most_added
+    }
+
+    proof undoing_adds_little(upper.lane(k), lower.lane(k), phase.lane(k), tilt.lane(k))
     (im, re) = turn(lower.im[k], lower.re[k], phase.cos[k], phase.sin[k])
     (b.re[k], a.re[k]) = turn(re, upper.re[k], tilt.cos[k], tilt.sin[k])
     (b.im[k], a.im[k]) = turn(im, upper.im[k], tilt.cos[k], tilt.sin[k])

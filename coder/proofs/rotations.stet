@@ -125,16 +125,16 @@ proof fn pairs_are_short(
 }
 
 proof fn tilt_can_be_turned(upper: Number, lower: Number, tilt: Number) {
-  require upper.power() + lower.power() <= 45_000 * 45_000, is_turn(tilt)
+  require upper.power() + lower.power() <= longest * longest, is_turn(tilt)
 
-  claim tilted_lower(upper, lower, tilt).is_within(65_000)
+  claim tilted_lower(upper, lower, tilt).is_within(longest_point)
 
   (re, im) = (Number { re: upper.re, im: lower.re }, Number { re: upper.im, im: lower.im })
-  product_is_within(re, tilt, 45_000, 32_769)
-  product_is_within(im, tilt, 45_000, 32_769)
-  parts_are_within(re.times(tilt), 45_000 * 32_769)
-  parts_are_within(im.times(tilt), 45_000 * 32_769)
-  prove tilted_lower(upper, lower, tilt).has_parts_within(45_002)
+  product_is_within(re, tilt, longest, 32_769)
+  product_is_within(im, tilt, longest, 32_769)
+  parts_are_within(re.times(tilt), longest * 32_769)
+  parts_are_within(im.times(tilt), longest * 32_769)
+  prove tilted_lower(upper, lower, tilt).has_parts_within(longest + 2)
 }
 
 internal proof fn lane_has_rotations(rotations: [Rotations], precision: Precision, k: Lane) {

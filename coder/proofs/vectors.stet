@@ -208,7 +208,7 @@ pub proof fn partial_dot_is_small(a: [Number], b: [Number], count: Int) {
   partial_power_is_smaller(b, count, b.size)
 }
 
-proof fn partial_power_is_smaller(a: [Number], count: Int, more: Int) {
+pub proof fn partial_power_is_smaller(a: [Number], count: Int, more: Int) {
   require 0 <= count <= more <= a.size
 
   claim dot_of_first(a, a, count).re <= dot_of_first(a, a, more).re
