@@ -2,6 +2,9 @@
 
 pub module
 
+// No call may crash a driver, so every index, sum and shift that it reaches has to be proved safe.
+must not panic
+
 import ./coder/decoder
 import ./coder/encoder
 import ./coder/layout
@@ -74,6 +77,12 @@ pub fn encode(layout: Layout, matrices: [Complex], bit_limit: Int) -> Feedback
   claim (fails BadMatrices(_)) == not encoder.are_valid(layout, matrices)
   claim if fails NoRoom(_) {
     every other: Setting { report_bits(layout, other) > bit_limit }
+  }
+
+  // The refusal says the least that would do.
+  claim if fails NoRoom(problem) {
+    problem.bits_needed == report_bits(layout, Setting { precision: 1, grouping: :by_64 })
+      and every other: Setting { report_bits(layout, other) >= problem.bits_needed }
   }
 
   claim never panics

@@ -2,7 +2,7 @@
 
 import ./decoder { decode, follow_groups }
 import ./fixed_point { lanes }
-import ./layout { Frequency, Layout, Shape }
+import ./layout { Frequency, Layout, Shape, widest_groups_are_fewest }
 import ./loss {
   Loss, are_first_batches, batches_fit_layout, batches_lose_truly, follow_batches, lost_power,
   true_loss, true_loss_is_small, whole_loss,
@@ -125,6 +125,7 @@ pub fn encode(layout: Layout, matrices: [Complex], bit_limit: Int) -> Feedback
     fails BadMatrices | NoRoom {
   possible = possible_power(layout, matrices)
   proof valid_matrices_are_in_range(layout, matrices)
+  proof shortest_is_shortest(layout)
   choice = choose(layout, matrices, bit_limit)
     else fail NoRoom { bit_limit, bits_needed: 8 * report_size(layout, shortest) }
   feedback(layout, matrices, choice.trial.setting, choice.batches, choice.trial.lost, possible)

@@ -63,22 +63,21 @@ fn is_nearly_unit(cos: Int, sin: Int) -> Bool {
     and (cos * cos + sin * sin - (1 << 30)).abs() <= table_error
 }
 
-const cosines_and_sines = make_cosines_and_sines()
+const cosines_and_sines = make_cosines_and_sines() else panic("an entry is out of range")
 
-fn make_cosines_and_sines() -> [CosineAndSine; table_size] {
+fn make_cosines_and_sines() -> [CosineAndSine; table_size]? {
   var words: [CosineAndSine; table_size] = [u32(working_one); table_size]
   for i in 0..table_size {
     radians = tau / 4.0 * F64(i) / F64(table_size)
     (cos, sin) = (radians.cos() * F64(working_one), radians.sin() * F64(working_one))
-    words[i] = u32(nearest(cos) + (nearest(sin) << 16))
+    (low, high) = (try u16.of(try nearest(cos)), try u16.of(try nearest(sin)))
+    words[i] = try CosineAndSine.of(u32(low) | (u32(high) << 16))
   }
 
   words
 }
 
-fn nearest(x: F64) -> Int {
-  x.round().to_int() else panic("a table's entry is out of range")
-}
+fn nearest(x: F64) -> Int? { x.round().to_int() }
 
 // The cosine + i sine of `step` 4096ths of a turn.
 internal spec fn turn_at(step: Int) -> Number {
@@ -128,12 +127,12 @@ internal inline fn turns(angles: Angles) -> Turns {
 // After this many steps an angle is within 2^-13 radians, a fiftieth of a report's finest step.
 const cordic_steps = 14
 
-const cordic_angles = make_cordic_angles()
+const cordic_angles = make_cordic_angles() else panic("an angle is out of range")
 
-fn make_cordic_angles() -> [u32; cordic_steps] {
+fn make_cordic_angles() -> [u32; cordic_steps]? {
   var angles = [u32(0); cordic_steps]
   for step in 0..cordic_steps {
-    angles[step] = u32(nearest((1.0 / F64(1 << step)).atan() / tau * F64(1 << 32)))
+    angles[step] = try u32.of(try nearest((1.0 / F64(1 << step)).atan() / tau * F64(1 << 32)))
   }
 
   angles

@@ -2,6 +2,8 @@ type Part = i32 where -36_000 <= it <= 36_000
 
 fn radians(angle: u32) -> F64 { F64(angle) / F64(1 << 32) * tau }
 
+fn whole(x: F64) -> Int { nearest(x) else panic("not a number") }
+
 // How far the length and angle that `polars` finds lead from the point that it was given.
 fn polar_error(x: i32, y: i32) -> F64 {
   polar = polars([x; lanes], [y; lanes])
@@ -17,7 +19,7 @@ test "so they do all around the circle, from no length to the longest" {
   for length in [0.0, 1.0, 100.0, 32_768.0, 36_045.0] {
     for degrees in 0..360 {
       angle = F64(degrees).to_radians()
-      (x, y) = (nearest(length * angle.cos()), nearest(length * angle.sin()))
+      (x, y) = (whole(length * angle.cos()), whole(length * angle.sin()))
       expect polar_error(i32(x), i32(y)) < 5.0
     }
   }

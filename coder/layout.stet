@@ -3,6 +3,8 @@
 
 import ./setting { Grouping }
 
+part proofs/layout
+
 pub const max_antennas = 8
 
 pub type Antennas = Int where 2 <= it <= max_antennas

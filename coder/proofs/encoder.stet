@@ -85,3 +85,13 @@ proof fn joined_rotations_are_batches(
       == rotations_in(batches[group / lanes].rotations, precision, group % lanes)
   }
 }
+
+proof fn shortest_is_shortest(layout: Layout) {
+  claim every other: Setting { report_size(layout, shortest) <= report_size(layout, other) } by {
+    widest_groups_are_fewest(layout, other.grouping)
+    (fewest, count) = (layout.groups(:by_64).size, layout.groups(other.grouping).size)
+    per_group = layout.shape.rotation_count()
+    mul_monotonic(fewest, count, per_group)
+    product_grows(fewest * per_group, 4, count * per_group, 2 * other.precision + 2)
+  }
+}
