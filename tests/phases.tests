@@ -43,7 +43,6 @@ test "so does a real column, whose phases are all on the edge of a step" {
   expect reports_when_turned([real], each(1..=8)).size == 1
 }
 
-// In these, the later columns have entries that are only zero once the earlier ones are undone.
 test "so does a matrix that gives each stream its own antennas" {
   antennas = each(2..=8)
   shift = each(0..antennas)
@@ -52,6 +51,14 @@ test "so does a matrix that gives each stream its own antennas" {
   })
 
   expect reports_when_turned(matrix, each(1, 2, 8)).size == 1
+}
+
+// Such an entry isn't exactly zero by then, since undoing a rotation rounds.
+test "so does a column with an entry that's only silent once the first column is undone" {
+  first: List<(F64, F64)> = [(0.4, 0.5), (2.1, 0.7), (4.4, 0.3)]
+  second: List<(F64, F64)> = [(1.0, each(0.0, tau / 4.0)), (5.0, each(0.0, 0.6))]
+  rotations = (first + second).map(((phase, tilt)) => plain.Rotation { phase, tilt })
+  expect reports_when_turned(plain.rebuild(4, 2, rotations), each(1..=3)).size == 1
 }
 
 test "so does a Fourier matrix" {
