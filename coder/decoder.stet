@@ -23,7 +23,6 @@ pub fn decode(layout: Layout, report: [u8]) -> List<Complex> fails BadReport {
   proof packed_rotations_are_reported(
     report, rotations, layout.shape, setting.precision, groups.size,
   )
-  prove follow_groups(matrices, layout.shape, groups, report, setting.precision)
   proof groups_are_within_tolerance(
     matrices, layout.shape, groups, report, setting.precision, groups.size,
   )

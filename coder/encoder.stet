@@ -4,8 +4,8 @@ import ./decoder { decode, follow_groups }
 import ./fixed_point { lanes }
 import ./layout { Frequency, Layout, Shape, widest_groups_are_fewest }
 import ./loss {
-  Loss, are_first_batches, batches_fit_layout, batches_lose_truly, follow_batches, lost_power,
-  true_loss, true_loss_is_small, whole_loss,
+  Loss, are_first_batches, batches_lose_truly, follow_batches, lost_power, true_loss,
+  true_loss_is_small, whole_loss,
 }
 import ./matrices { Complex, direction, group_rotations, one }
 import ./report { is_well_formed, pack, packed_rotations_are_reported, report_size }
@@ -155,7 +155,6 @@ fn feedback(
 
   claim result.loss.lost == true_loss(layout.shape, ideal, result.matrices, layout.frequencies.size)
 
-  proof batches_fit_layout(batches, layout, ideal, setting.grouping)
   rotations = all_rotations(layout.shape, batches)
   report = pack(layout, setting, rotations)
   prove is_well_formed(layout, report)
@@ -182,13 +181,7 @@ fn all_rotations(shape: Shape, batches: [Batch]) -> List<Rotations> {
   claim are_joined(result, shape, batches) and have_small_tilts(result)
 
   var rotations = List<Rotations>()
-  for index, batch in batches {
-    invariant are_joined(rotations, shape, batches[..index]) and have_small_tilts(rotations)
-
-    spec before = rotations
-    rotations.extend(batch.rotations)
-    proof one_more_is_joined(before, rotations, shape, batches[..index + 1])
-  }
+  for batch in batches { rotations.extend(batch.rotations) }
 
   rotations
 }

@@ -6,7 +6,7 @@
 
 import math { tau }
 import ./model { is_turn, phased, table_error }
-import ./vectors { Number, parts_are_within, product_is_within, root_is_within }
+import ./vectors { Number, product_is_within }
 
 part proofs/fixed_point
 
@@ -156,8 +156,6 @@ internal inline fn polars(xs: Reals, ys: Reals) -> Polars {
 
   var x: Reals = [0; lanes], y: Reals = [0; lanes], angle: Angles = [0; lanes]
   for k in 0..lanes {
-    invariant every j in 0..k { is_stretched(x[j], y[j], points.lane(j), 0) }
-
     // The steps only add up to 99 degrees, so a point on the left starts with half a turn.
     (x[k], y[k]) = cordic_start(xs[k], ys[k])
     angle[k] = if xs[k] < 0 { 2 * quarter_turn } else { 0 }
@@ -168,10 +166,6 @@ internal inline fn polars(xs: Reals, ys: Reals) -> Polars {
 
     step_angle = cordic_angles[step]
     for k in 0..lanes {
-      invariant every j in 0..lanes {
-        is_stretched(x[j], y[j], points.lane(j), if j < k { step + 1 } else { step })
-      }
-
       proof step_stretches(x[k], y[k], points.lane(k), step)
       angle[k] = if y[k] < 0 { angle[k] -% step_angle } else { angle[k] +% step_angle }
       (x[k], y[k]) = cordic_step(x[k], y[k], step)
@@ -197,7 +191,6 @@ inline fn cordic_start(x: i32, y: i32) -> (i32, i32) {
     == point.scaled(if x < 0 { -cordic_scale } else { cordic_scale })
   claim is_stretched(result.0, result.1, point, 0)
 
-  proof parts_are_within(point, longest_point)
   scale = if x < 0 { -cordic_scale } else { cordic_scale }
   (x *% scale, y *% scale)
 }

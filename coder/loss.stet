@@ -141,13 +141,7 @@ inline fn missed_powers(v: [Entries], w: [Entries]) -> [Int; lanes] {
   (vw, vv, ww) = (inner_products(v, w), inner_products(v, v), inner_products(w, w))
   var missed = [0; lanes]
   for k in 0..lanes {
-    invariant every j in 0..k {
-      missed[j] == missed_power(numbers_in(v, j), numbers_in(w, j)) and 0 <= missed[j] <= 1 << 57
-    }
-
     proof missed_power_is_small(numbers_in(v, k), numbers_in(w, k))
-    prove vw.lane(k) == dot(numbers_in(v, k), numbers_in(w, k))
-    prove vv.lane(k).re == power(numbers_in(v, k)) and ww.lane(k).re == power(numbers_in(w, k))
     delivered = Int(vw.re[k]) * vw.re[k] +% Int(vw.im[k]) * vw.im[k]
     missed[k] = Int(vv.re[k]) * ww.re[k] -% delivered
   }

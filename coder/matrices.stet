@@ -110,15 +110,6 @@ internal simd fn expand(layout: Layout, setting: Setting, rotations: [Rotations]
   var matrices = List.filled(layout.entry_count(), Complex {})
   var working = List.filled(size, Complexes {}), built = List.filled(size, [u32(0); lanes])
   for start in 0..groups.size by lanes {
-    invariant are_expanded(
-      matrices,
-      shape,
-      groups,
-      rotations,
-      setting.precision,
-      min(start, groups.size),
-    )
-
     first = start / lanes * per_group
     build_entries(
       shape,
@@ -128,11 +119,11 @@ internal simd fn expand(layout: Layout, setting: Setting, rotations: [Rotations]
       edit built,
     )
     for lane in 0..min(lanes, groups.size - start) {
+      // The earlier groups' frequencies have their matrices, and this group's lie after them.
       invariant are_expanded(matrices, shape, groups, rotations, setting.precision, start + lane)
 
       spec before = matrices
       share(edit matrices, groups[start + lane], built, lane)
-      proof groups_are_in_order(groups, start + lane)
       proof one_more_is_expanded(
         before,
         matrices,

@@ -9,7 +9,7 @@
 // There's no checksum, since the radio's frame has one.
 
 import cursor/low_bits { bit_at, number_at }
-import ./fixed_point { Lane, lanes }
+import ./fixed_point { lanes }
 import ./layout { Layout, Shape }
 import ./matrices { group_rotations, rotations_size }
 import ./model { Rotation }
@@ -135,7 +135,6 @@ inline fn write_codes(
   proof fields_are_numbers(bytes, bit / 8, bit % 8 + precision + 2, precision)
   proof store_keeps_earlier_bits(old bytes, bytes, bit)
   pending = word >> ((bit % 8 + rotation_bits(precision)) / 8 * 8)
-  proof last_byte_is_pending(bytes, bit / 8, bit % 8 + rotation_bits(precision))
 }
 
 inline fn joined(pending: u32, used: Size, phase: u32, tilt: u32, precision: Precision) -> u32 {
@@ -221,7 +220,6 @@ internal fn unpack(layout: Layout, setting: Setting, report: [u8]) -> List<Rotat
   var bit: Size = 8 * header_size
   for group in 0..group_count {
     invariant bit == first_bit(shape, precision, group, 0)
-    invariant are_packed(report, rotations, shape, precision, group, 0)
 
     (first, lane) = (group / lanes * per_group, group % lanes)
     for n in 0..per_group {
@@ -268,7 +266,7 @@ inline fn field(word: u32, start: Size, width: Size) -> u32 {
 inline fn angle_of(code: u32, precision: Precision) -> u32 {
   proved require code < 4 << precision
 
-  claim code_of(result, precision) == code by { cases precision }
+  claim code_of(result, precision) == code
 
   code << dropped_bits(precision)
 }

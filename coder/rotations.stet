@@ -12,7 +12,7 @@ import ./fixed_point {
 import ./layout { Shape }
 import ./model {
   Rotation, are_rotations, built_column, built_column_is_short, is_turn, longest, phased,
-  rotated_column, tilted, tilted_lower, tilted_upper, unit_column, with_phase,
+  rotated_column, tilted_lower, tilted_upper, unit_column,
 }
 import ./setting { Precision, phase_bits }
 import ./vectors { Number, parts_are_within, power, power_grows, product_is_within, zero }
@@ -43,7 +43,6 @@ internal simd fn decompose(shape: Shape, edit matrix: [Complexes], edit rotation
   var next: Size = 0
   for pivot in 0..min(shape.streams, shape.antennas - 1) {
     invariant 2 * next == pivot * (2 * shape.antennas - pivot - 1) and next <= 7 * pivot
-    invariant have_grown_by(matrix, shape, next)
 
     column = pivot * shape.antennas
     proof pivot_entries_fit(matrix, shape, pivot, pivot)
@@ -51,8 +50,7 @@ internal simd fn decompose(shape: Shape, edit matrix: [Complexes], edit rotation
     var gathered = top.length, reference = copy top.angle
     spec first = matrix
     for row in pivot + 1..shape.antennas {
-      invariant 2 * (next - (row - pivot - 1)) == pivot * (2 * shape.antennas - pivot - 1)
-        and next <= 7 * pivot + row - 1
+      // Each rotation that's undone may lengthen the later columns a little, by rounding.
       invariant have_grown_by(matrix, shape, next)
       invariant every k in 0..lanes {
         column_in(matrix, shape, pivot, k) == column_in(first, shape, pivot, k)
@@ -205,8 +203,7 @@ internal simd fn rebuild(
 
     prove is_built_from(matrix, shape, rotations[next..], precision, pivot, shape.antennas)
     for row in reverse pivot + 1..shape.antennas {
-      invariant 2 * (next - (row - pivot - 1)) == pivot * (2 * shape.antennas - pivot - 1)
-        and next <= rotations.size
+      // The matrices so far are what the model builds from the rotations that come later.
       invariant is_built_from(matrix, shape, rotations[next..], precision, pivot, row)
 
       next -= 1
@@ -301,9 +298,7 @@ inline fn named_turns(angles: Angles, precision: Precision) -> Turns {
 }
 
 inline fn middle_of_step(angle: u32, precision: Precision) -> u32 {
-  claim nearest_step(result) == (2 * code_of(angle, precision) + 1) << (9 - precision) by {
-    cases precision
-  }
+  claim nearest_step(result) == (2 * code_of(angle, precision) + 1) << (9 - precision)
 
   step = u32(1) << dropped_bits(precision)
   (angle & ~(step - 1)) | (step / 2)
@@ -358,11 +353,6 @@ inline fn unrotated(
 
   var a = Complexes {}, b = Complexes {}
   for k in 0..lanes {
-    invariant every j in 0..k {
-      a.lane(j).power() + b.lane(j).power()
-        <= upper.lane(j).power() + lower.lane(j).power() + 3 * most_added
-    }
-
     proof undoing_adds_little(upper.lane(k), lower.lane(k), phase.lane(k), tilt.lane(k))
     (im, re) = turn(lower.im[k], lower.re[k], phase.cos[k], phase.sin[k])
     (b.re[k], a.re[k]) = turn(re, upper.re[k], tilt.cos[k], tilt.sin[k])

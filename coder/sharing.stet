@@ -55,11 +55,7 @@ internal fn make_batch(
   shape = layout.shape
   groups = batch_groups(layout, grouping, index)
   var member_count: Size = 0
-  for lane, group in groups {
-    invariant member_count <= 64 and every k in 0..lane { groups[k].size() <= member_count }
-
-    member_count = max(member_count, group.size())
-  }
+  for group in groups { member_count = max(member_count, group.size()) }
 
   members = gather(shape, matrices, groups, member_count)
   proof gathered_columns_are_short(members, member_count, layout, matrices, groups)
@@ -83,11 +79,8 @@ fn gather(shape: Shape, matrices: [Complex], groups: [Group], member_count: Size
     invariant are_gathered_up_to(members, member_count, shape, matrices, groups, lane, 0)
 
     for member in 0..group.size() {
-      invariant are_gathered_up_to(members, member_count, shape, matrices, groups, lane, member)
-
       spec before = members
       position = member_position(group, member)
-      proof mul_monotonic(position + 1, group.end, size)
       copy_to_lane(edit members, member * size, lane, matrices[position * size..][..size])
       proof one_more_is_gathered(
         before, members, member_count, shape, matrices, groups, lane, member,
@@ -111,11 +104,7 @@ inline fn copy_to_lane(edit members: [Entries], first: Size, lane: Lane, matrix:
 
   claim is_copied(old members, members, first, lane, matrix)
 
-  for i, entry in matrix {
-    invariant is_copied(old members, members, first, lane, matrix[..i])
-
-    members[first + i][lane] = packed(entry)
-  }
+  for i, entry in matrix { members[first + i][lane] = packed(entry) }
 }
 
 // Averages each column over a group's members. Their phases are arbitrary and would cancel, so each
@@ -211,8 +200,6 @@ inline fn weights(column: [Entries], middle: [Entries], portion: Reals) -> Compl
   overlap = inner_products(column, middle)
   var weight = Complexes {}
   for k in 0..lanes {
-    invariant every j in 0..k { weight.lane(j) == weight_of(overlap.lane(j), portion[j]) }
-
     proof vectors.partial_dot_is_small(numbers_in(column, k), numbers_in(middle, k), column.size)
     weight.re[k] = part_of_weight(overlap.re[k], portion[k])
     weight.im[k] = part_of_weight(overlap.im[k], portion[k])
@@ -256,8 +243,6 @@ inline fn add_weighted(
 
   start = stream * shape.antennas
   for i, entries in column {
-    invariant are_added(old sums, sums, start, column[..i], weight)
-
     prove every k in 0..lanes {
       sums[start + i].lane(k)
         .plus(unpacked(entries[k]).number().times(weight.lane(k)))
@@ -289,10 +274,6 @@ inline fn with_term(sum: Complexes, entries: Entries, weight: Complexes) -> Comp
 
   var total = Complexes {}
   for k in 0..lanes {
-    invariant every j in 0..k {
-      total.lane(j) == sum.lane(j).plus(unpacked(entries[j]).number().times(weight.lane(j)))
-    }
-
     (re, im) = parts(entries[k])
     total.re[k] = sum.re[k] +% re *% weight.re[k] -% im *% weight.im[k]
     total.im[k] = sum.im[k] +% re *% weight.im[k] +% im *% weight.re[k]
@@ -309,8 +290,6 @@ inline fn shortened_sum(sum: Complexes) -> Complexes {
 
   var mean = Complexes {}
   for k in 0..lanes {
-    invariant every j in 0..k { mean.lane(j) == shortened(sum.lane(j).scaled(2), 15) }
-
     mean.re[k] = round_product(sum.re[k] *% 2)
     mean.im[k] = round_product(sum.im[k] *% 2)
   }

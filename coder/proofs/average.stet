@@ -107,10 +107,6 @@ proof fn one_column_is_added(
           column_in(before, shape, s, k)
         }
     }
-  } by {
-    mul_monotonic(s + 1, shape.streams, shape.antennas)
-    if s < stream { mul_monotonic(s + 1, stream, shape.antennas) }
-    if s > stream { mul_monotonic(stream + 1, s, shape.antennas) }
   }
 }
 
@@ -148,9 +144,6 @@ proof fn member_is_short(
       == member_column(members, shape, member, stream, k)
   }
 
-  mul_monotonic(member + 1, member_count, shape.streams)
-  mul_monotonic(column + 1, member_count * shape.streams, shape.antennas)
-  index_splits(member_count * shape.streams, 0, shape.antennas)
   slice_is_column(members, shape, column)
 }
 
@@ -176,11 +169,8 @@ proof fn term_is_within_reach(
     vectors.partial_dot_is_small(column, middle, column.size)
     weight_is_short(dot(column, middle), portion)
     weighted_sum_is_short(sum, column, weight, reach(groups, k, member), longest_weight(portion))
-    prove reach(groups, k, member + 1)
-      == reach(groups, k, member) + longest_weight(portion) * longest_member
   } else {
     prove plus_weighted(sum, column, weight) == sum
-    prove reach(groups, k, member + 1) == reach(groups, k, member)
   }
 }
 
@@ -190,13 +180,7 @@ proof fn weight_is_short(overlap: Number, portion: Int) {
   claim weight_of(overlap, portion).is_within(longest_weight(portion))
 
   (weight, most) = (weight_of(overlap, portion), 17 * portion / 16 + 2)
-  mul_monotonic(overlap.re >> 13, 34_816, portion)
-  mul_monotonic(-34_816, overlap.re >> 13, portion)
-  mul_monotonic(overlap.im >> 13, 34_816, portion)
-  mul_monotonic(-34_816, overlap.im >> 13, portion)
   prove weight.has_parts_within(most)
-  mul_nonnegative(most - weight.re, most + weight.re)
-  mul_nonnegative(most - weight.im, most + weight.im)
   product_grows(17 * most, 17 * most, 12 * longest_weight(portion), 12 * longest_weight(portion))
 }
 
@@ -217,7 +201,6 @@ proof fn weighted_sum_is_short(
   vectors.dot_is_within(sum, column, most_sum, longest_member)
   vectors.product_is_within(dot(sum, column), weight, most_sum * longest_member, most_weight)
   vectors.parts_are_within(dot(sum, column).times(weight), most_sum * longest_member * most_weight)
-  vectors.power_grows(column, column.size)
   product_grows(
     weight.power(),
     power(column),
@@ -249,20 +232,11 @@ proof fn sums_are_short(sums: [Complexes], shape: Shape, groups: [Group], count:
     every k in 0..lanes { sums[i].lane(k).has_parts_within(longest_sum) }
   }
 
-  prove every stream in 0..shape.streams {
-    every k in 0..lanes {
-      power(column_in(sums, shape, stream, k)) <= longest_sum * longest_sum
-    }
-  } by {
-    product_grows(reach(groups, k, count), reach(groups, k, count), longest_sum, longest_sum)
-  }
-
   prove every i in 0..sums.size {
     every k in 0..lanes { sums[i].lane(k).has_parts_within(longest_sum) }
   } by {
     column = column_in(sums, shape, i / shape.antennas, k)
     vectors.entries_are_within(column, i % shape.antennas, longest_sum)
-    prove column[i % shape.antennas] == sums[i].lane(k)
   }
 }
 

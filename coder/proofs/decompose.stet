@@ -33,7 +33,6 @@ proof fn pivot_entries_fit(matrix: [Complexes], shape: Shape, pivot: Size, row: 
       and before + entry.lane(k).power() <= longest_grown * longest_grown
   } by {
     entries = column_in(matrix, shape, pivot, k)
-    prove entries[row] == entry.lane(k)
     power_grows(entries, row)
     vectors.partial_power_is_smaller(entries, row + 1, shape.antennas)
   }
@@ -72,8 +71,4 @@ proof fn undoing_adds_little(upper: Number, lower: Number, phase: Number, tilt: 
     <= upper.power() + lower.power() + 3 * most_added
 
   fixed_point.turn_adds_little(swapped, phase)
-  vectors.square_is_not_negative(turned.re)
-  vectors.square_is_not_negative(turned.im)
-  fixed_point.turn_adds_little(reals, tilt)
-  fixed_point.turn_adds_little(imaginaries, tilt)
 }

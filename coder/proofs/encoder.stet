@@ -14,12 +14,9 @@ proof fn valid_matrices_are_in_range(layout: Layout, matrices: [Complex]) {
     }
   } by {
     column = position * shape.streams + stream
-    mul_monotonic(position + 1, layout.frequencies.size, shape.streams)
-    mul_monotonic(column + 1, layout.frequencies.size * shape.streams, shape.antennas)
     entries = matrices[column * shape.antennas..][..shape.antennas]
     prove column_power(matrices, shape.antennas, column) <= 17 << 24
     powers_agree(entries, direction(matrices, shape, position, stream), shape.antennas)
-    prove entries[..shape.antennas] == entries
   }
 }
 
@@ -59,19 +56,6 @@ spec fn are_joined(rotations: [Rotations], shape: Shape, batches: [Batch]) -> Bo
   }
 }
 
-proof fn one_more_is_joined(
-  before: [Rotations],
-  after: [Rotations],
-  shape: Shape,
-  batches: [Batch],
-) {
-  require batches.size > 0, are_joined(before, shape, batches[..batches.size - 1])
-  require batches[batches.size - 1].shape == shape,
-    after == before + batches[batches.size - 1].rotations
-
-  claim are_joined(after, shape, batches)
-}
-
 proof fn joined_rotations_are_batches(
   rotations: [Rotations],
   shape: Shape,
@@ -89,9 +73,5 @@ proof fn joined_rotations_are_batches(
 proof fn shortest_is_shortest(layout: Layout) {
   claim every other: Setting { report_size(layout, shortest) <= report_size(layout, other) } by {
     widest_groups_are_fewest(layout, other.grouping)
-    (fewest, count) = (layout.groups(:by_64).size, layout.groups(other.grouping).size)
-    per_group = layout.shape.rotation_count()
-    mul_monotonic(fewest, count, per_group)
-    product_grows(fewest * per_group, 4, count * per_group, 2 * other.precision + 2)
   }
 }

@@ -11,7 +11,6 @@ proof fn turned_point_fits(point: Number, angle: Number) {
   claim point.times(angle).has_parts_within(longest_point * 32_769)
 
   product_is_within(point, angle, longest_point, 32_769)
-  parts_are_within(point.times(angle), longest_point * 32_769)
 }
 
 internal proof fn turn_adds_little(point: Number, angle: Number) {
@@ -22,7 +21,6 @@ internal proof fn turn_adds_little(point: Number, angle: Number) {
   exact = point.times(angle)
   turned_point_fits(point, angle)
   prove exact.power() == point.power() * angle.power()
-  mul_monotonic(angle.power(), (1 << 30) + table_error, point.power())
   nearby_square(phased(point, angle).re << 15, exact.re, 1 << 14, longest_point * 32_769)
   nearby_square(phased(point, angle).im << 15, exact.im, 1 << 14, longest_point * 32_769)
 }
@@ -31,11 +29,6 @@ proof fn nearby_square(near: Int, x: Int, distance: Int, most: Int) {
   require -distance <= near - x <= distance, -most <= x <= most
 
   claim near * near <= x * x + 2 * distance * most + distance * distance
-
-  error = near - x
-  mul_nonnegative(distance - error, distance + error)
-  mul_nonnegative(distance - error, most + x)
-  mul_nonnegative(distance + error, most - x)
 }
 
 // Whether `length` is at most a little more than the point's.
@@ -81,10 +74,6 @@ proof fn stretched_point_fits(x: Int, y: Int, point: Number, count: Int) {
   require point.is_within(longest_point), is_stretched(x, y, point, count)
 
   claim Number { re: x, im: y }.has_parts_within(longest_stretched)
-
-  prove Number { re: x, im: y }.is_within(longest_stretched) by { cases count }
-
-  parts_are_within(Number { re: x, im: y }, longest_stretched)
 }
 
 proof fn step_stretches(x: Int, y: Int, point: Number, step: Int) {
@@ -98,26 +87,11 @@ proof fn step_stretches(x: Int, y: Int, point: Number, step: Int) {
   exact = Number { re: x, im: y }.times(Number { re: scale, im: if y < 0 { 1 } else { -1 } })
   prove exact.power() == (x * x + y * y) * (scale * scale + 1)
   prove next.re >= 0
-      and next.scaled(scale).minus(exact).has_parts_within(scale)
-      and exact.has_parts_within(2 * scale * longest_stretched) by {
-    cases step
-  }
+    and next.scaled(scale).minus(exact).has_parts_within(scale)
+    and exact.has_parts_within(2 * scale * longest_stretched)
 
   nearby_square(next.re * scale, exact.re, scale, 2 * scale * longest_stretched)
   nearby_square(next.im * scale, exact.im, scale, 2 * scale * longest_stretched)
-  stretch_adds_up(x * x + y * y, next.power(), point.power(), step)
-}
-
-proof fn stretch_adds_up(before: Int, after: Int, original: Int, step: Int) {
-  spec scale = 1 << step
-
-  require 0 <= step < cordic_steps,
-    0 <= original,
-    before <= stretches[step] * (original + 1024 * step)
-  require after * scale * scale
-    <= before * (scale * scale + 1) + scale * scale * (8 * longest_stretched + 2)
-
-  claim after <= stretches[step + 1] * (original + 1024 * (step + 1)) by { cases step }
 }
 
 proof fn shrinking_gives_length(x: Int, y: Int, point: Number) {
@@ -126,5 +100,4 @@ proof fn shrinking_gives_length(x: Int, y: Int, point: Number) {
   claim x <= longest_stretched and is_length_for(shrunk(x), point)
 
   stretched_point_fits(x, y, point, cordic_steps)
-  nearby_square(shrunk(x) << 29, x * cordic_shrink, 1 << 30, longest_stretched * cordic_shrink)
 }

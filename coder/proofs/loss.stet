@@ -9,8 +9,6 @@ proof fn missed_power_is_small(v: [Number], w: [Number]) {
 
   vectors.dot_is_at_most_powers(v, w)
   vectors.power_grows(v, v.size)
-  vectors.power_grows(w, w.size)
-  product_grows(power(v), power(w), most_power, most_power)
 }
 
 proof fn columns_are_short(
@@ -37,13 +35,9 @@ proof fn columns_are_short(
     )
   }
 
-  mul_monotonic(member + 1, batch.member_count, shape.streams)
-  mul_monotonic(column + 1, batch.member_count * shape.streams, shape.antennas)
-  index_splits(batch.member_count * shape.streams, 0, shape.antennas)
   slice_is_column(batch.members, shape, column)
   slice_is_column(decoded, shape, stream)
   prove every k in 0..lanes { power(column_of(decoded, shape, stream, k)) <= most_power } by {
-    rotations.lane_has_rotations(batch.rotations, precision, k)
     model.decoded_column_is_short(
       shape.antennas,
       stream,
@@ -65,17 +59,6 @@ internal spec fn follow_batches(
       has_matrix(actual, shape, position, rotations_in(batch.rotations, precision, index % lanes))
     }
   }
-}
-
-internal proof fn batches_fit_layout(
-  batches: [Batch],
-  layout: Layout,
-  ideal: [Complex],
-  grouping: Grouping,
-) {
-  require are_first_batches(batches, layout, ideal, grouping)
-
-  claim every batch in batches { batch.shape == layout.shape }
 }
 
 // The first `count` batches lose what their frequencies do.
@@ -100,8 +83,6 @@ internal proof fn batches_lose_truly(
     batches_lose_truly(layout, ideal, actual, setting, batches, index)
     prove known_batch(layout, ideal, setting.grouping, index) == batch
     own = batch_groups(layout, setting.grouping, index)
-    prove batch.shape == layout.shape
-      and are_gathered(batch.members, batch.member_count, batch.shape, ideal, own)
     prove every k, group in own {
       group == groups[index * lanes + k] and has_lane(actual, batch, setting.precision, group, k)
     } by {
@@ -186,8 +167,6 @@ proof fn batch_loses_truly(
 
     if k < groups.size {
       group_loses_truly(batch, precision, ideal, actual, groups[k], k, batch.member_count)
-    } else {
-      prove group_loss(batch, precision, k, batch.member_count) == 0
     }
   }
 }
@@ -215,7 +194,6 @@ proof fn member_loses_truly(
   shape = batch.shape
   if k < groups.size and member < groups[k].size() {
     position = member_position(groups[k], member)
-    prove has_matrix(actual, shape, position, rotations_in(batch.rotations, precision, k))
     prove every stream in 0..shape.streams {
       stream_miss(batch, precision, member, k, stream) == missed_power(
         direction(ideal, shape, position, stream),
@@ -227,9 +205,7 @@ proof fn member_loses_truly(
       stream_miss(batch, precision, member, k, stream) == 0
     } by {
       w = decoded_column(shape.antennas, stream, rotations_in(batch.rotations, precision, k))
-      prove member_column(batch.members, shape, member, stream, k) == silence(shape)
       vectors.dot_with_zeros(silence(shape), w, shape.antennas)
-      vectors.dot_with_zeros(silence(shape), silence(shape), shape.antennas)
     }
   }
 }

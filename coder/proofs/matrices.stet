@@ -23,7 +23,6 @@ proof fn entry_is_short(
   column = column_in(working, shape, stream, k)
   built_column_is_short(shape.antennas, stream, rotations, 0, 1)
   power_grows(column, shape.antennas)
-  prove column[row] == working[at].lane(k)
   parts_are_within(column[row], longest)
 }
 
@@ -44,15 +43,6 @@ spec fn is_shared(
         after.get(position * built.size + i) == unpacked(built[i][k])
       }
     }
-}
-
-proof fn groups_are_in_order(groups: [Group], index: Int) {
-  require 0 <= index < groups.size,
-    every i in 1..groups.size { groups[i].start == groups[i - 1].end }
-
-  claim every i in 0..index { groups[i].end <= groups[index].start }
-
-  if index > 0 { groups_are_in_order(groups, index - 1) }
 }
 
 proof fn one_more_is_expanded(
@@ -82,7 +72,6 @@ proof fn one_more_is_expanded(
       direction(after, shape, position, stream) == direction(before, shape, position, stream)
     }
   } by {
-    mul_monotonic(position + 1, group.start, built.size)
     mul_monotonic(stream + 1, shape.streams, shape.antennas)
   }
 
@@ -90,7 +79,5 @@ proof fn one_more_is_expanded(
     every stream in 0..shape.streams {
       direction(after, shape, position, stream) == column_of(built, shape, stream, index % lanes)
     }
-  } by {
-    mul_monotonic(stream + 1, shape.streams, shape.antennas)
   }
 }

@@ -62,11 +62,6 @@ proof fn rotation_is_inside(layout: Layout, setting: Setting, group: Int, n: Int
 
   claim first_bit(layout.shape, setting.precision, group, n + 1) <= 8 * report_size(layout, setting)
   claim group / lanes * layout.shape.rotation_count() + n < rotations_size(layout, setting)
-
-  (count, per_group) = (layout.groups(setting.grouping).size, layout.shape.rotation_count())
-  mul_monotonic(group + 1, count, per_group)
-  mul_monotonic(group * per_group + n + 1, count * per_group, 2 * setting.precision + 2)
-  mul_monotonic(group / lanes + 1, count.ceil_div(lanes), per_group)
 }
 
 proof fn fields_are_numbers(bytes: [u8], at: Size, start: Size, width: Size) {
@@ -75,9 +70,7 @@ proof fn fields_are_numbers(bytes: [u8], at: Size, start: Size, width: Size) {
   claim field(bytes.load_le32(at), start, width) == number_at(bytes, 8 * at + start, width)
 
   word = bytes.load_le32(at)
-  prove low_bits.word_matches(u64(word), bytes, 8 * at, 0, 32)
   low_bits.field_is_number(u64(word), bytes, 8 * at, start, width)
-  prove field(word, start, width) == (u64(word) >> start) & low_bits.low_mask(width) by bits
 }
 
 proof fn padding_is_ignored(report: [u8], padded: [u8], bit: Size, precision: Precision) {
@@ -86,15 +79,6 @@ proof fn padding_is_ignored(report: [u8], padded: [u8], bit: Size, precision: Pr
   claim number_at(report, bit, precision + 2) == number_at(padded, bit, precision + 2)
   claim number_at(report, bit + precision + 2, precision)
     == number_at(padded, bit + precision + 2, precision)
-
-  low_bits.same_bits_give_same_number(report, bit, padded, bit, precision + 2)
-  low_bits.same_bits_give_same_number(
-    report,
-    bit + precision + 2,
-    padded,
-    bit + precision + 2,
-    precision,
-  )
 }
 
 proof fn store_keeps_earlier_bits(before: [u8], after: [u8], bit: Size) {
@@ -104,14 +88,6 @@ proof fn store_keeps_earlier_bits(before: [u8], after: [u8], bit: Size) {
   require field(after.load_le32(bit / 8), 0, bit % 8) == before[bit / 8]
 
   claim have_same_bits(before, after, bit)
-
-  prove every i in 0..bit % 8 { (before[bit / 8] >> i) % 2 == (after[bit / 8] >> i) % 2 }
-}
-
-proof fn last_byte_is_pending(bytes: [u8], at: Size, used: Size) {
-  require at + 4 <= bytes.size, used < 32, bytes.load_le32(at) >> used == 0
-
-  claim is_pending(bytes, 8 * at + used, bytes.load_le32(at) >> (used / 8 * 8)) by { cases used }
 }
 
 proof fn earlier_bits_stay_packed(
@@ -137,18 +113,7 @@ proof fn earlier_bits_stay_packed(
           == number_at(after, first_bit(shape, precision, group, n) + precision + 2, precision)
     }
   } by {
-    bit = first_bit(shape, precision, group, n)
-    if group < count { mul_monotonic(group + 1, count, per_group) }
     mul_monotonic(group * per_group + n + 1, count * per_group + more, 2 * precision + 2)
-    mul_nonnegative(group * per_group + n, 2 * precision + 2)
-    low_bits.same_bits_give_same_number(before, bit, after, bit, precision + 2)
-    low_bits.same_bits_give_same_number(
-      before,
-      bit + precision + 2,
-      after,
-      bit + precision + 2,
-      precision,
-    )
   }
 }
 
@@ -181,14 +146,4 @@ proof fn one_more_is_unpacked(
   )
 
   claim are_packed(report, after, shape, precision, count, more + 1)
-
-  prove every group in 0..count {
-    every n in 0..shape.rotation_count() {
-      group % lanes != count % lanes or group / lanes * shape.rotation_count() + n < at
-    }
-  } by {
-    if group % lanes == count % lanes {
-      mul_monotonic(group / lanes + 1, count / lanes, shape.rotation_count())
-    }
-  }
 }

@@ -133,7 +133,6 @@ proof fn tilt_can_be_turned(upper: Number, lower: Number, tilt: Number) {
   product_is_within(re, tilt, longest, 32_769)
   product_is_within(im, tilt, longest, 32_769)
   parts_are_within(re.times(tilt), longest * 32_769)
-  parts_are_within(im.times(tilt), longest * 32_769)
   prove tilted_lower(upper, lower, tilt).has_parts_within(longest + 2)
 }
 
@@ -160,15 +159,7 @@ proof fn built_matrix_is_short(
       power(column_in(matrix, shape, stream, k)) <= longest * longest
     }
   } by {
-    lane_has_rotations(rest, precision, k)
     built_column_is_short(shape.antennas, stream, rotations_in(rest, precision, k), pivot, row)
-    built_column_is_short(
-      shape.antennas,
-      stream,
-      rotations_in(rest, precision, k),
-      pivot + 1,
-      pivot + 2,
-    )
   }
 }
 
@@ -204,8 +195,6 @@ proof fn one_more_is_built(
     prove all[0] == Rotation { phase: phase.lane(k), tilt: tilt.lane(k) }
     if stream < pivot {
       earlier_column_is_untouched(shape.antennas, stream, all, pivot, row)
-      earlier_column_is_untouched(shape.antennas, stream, all[1..], pivot, row + 1)
-      earlier_column_is_untouched(shape.antennas, stream, all[1..], pivot + 1, pivot + 2)
     }
   }
 }
@@ -225,8 +214,5 @@ proof fn earlier_column_is_untouched(
   if rotations.size > 0 {
     earlier_column_is_untouched(antennas, stream, rotations[1..], pivot, row + 1)
     earlier_column_is_untouched(antennas, stream, rotations[1..], pivot + 1, pivot + 2)
-    unit = unit_column(antennas, stream)
-    prove tilted(unit, pivot, row, rotations[0].tilt) == unit
-    prove with_phase(unit, row, rotations[0].phase) == unit
   }
 }

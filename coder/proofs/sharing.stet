@@ -79,12 +79,10 @@ proof fn gathered_columns_are_short(
 
   shape = layout.shape
   vectors.dot_with_zeros(silence(shape), silence(shape), shape.antennas)
-  index_splits(member_count * shape.streams, 0, shape.antennas)
   prove every column in 0..member_count * shape.streams {
     every k in 0..lanes { power(column_of(members, shape, column, k)) <= most_power }
   } by {
     (member, stream) = (column / shape.streams, column % shape.streams)
-    prove 0 <= member < member_count
     prove column_of(members, shape, column, k) == member_column(members, shape, member, stream, k)
   }
 }

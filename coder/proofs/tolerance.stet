@@ -30,7 +30,6 @@ pub proof fn decoded_columns_are_orthonormal(
   (x, y) = (built_column(antennas, a, rotations, 0, 1), built_column(antennas, b, rotations, 0, 1))
   (v, w) = (decoded_column(antennas, a, rotations), decoded_column(antennas, b, rotations))
   built_column_is_short(antennas, a, rotations, 0, 1)
-  built_column_is_short(antennas, b, rotations, 0, 1)
   built_columns_drift(antennas, a, b, rotations, 0, 1)
   rounding_moves_dot(x, y, v, w, 2, longest, 4)
   drift = rotations.size * (tilt_drift + phase_drift)
@@ -47,9 +46,7 @@ pub proof fn decoded_column_is_short(antennas: Size, stream: Int, rotations: [Ro
 
   claim power(decoded_column(antennas, stream, rotations)) <= 17 << 24
 
-  column = decoded_column(antennas, stream, rotations)
   decoded_columns_are_orthonormal(antennas, stream, stream, rotations)
-  parts_are_within(dot(column, column).minus(ideal_dot(stream, stream, 28)), 6 * (1 << 28) / 1000)
 }
 
 pub proof fn built_column_is_short(
@@ -64,11 +61,6 @@ pub proof fn built_column_is_short(
   claim power(built_column(antennas, stream, rotations, pivot, row)) <= longest * longest
 
   built_columns_drift(antennas, stream, stream, rotations, pivot, row)
-  column = built_column(antennas, stream, rotations, pivot, row)
-  parts_are_within(
-    dot(column, column).minus(ideal_dot(stream, stream, 30)),
-    rotations.size * (tilt_drift + phase_drift),
-  )
 }
 
 proof fn built_columns_drift(
@@ -166,8 +158,6 @@ proof fn tilt_drifts(x: [Number], y: [Number], pivot: Int, row: Int, tilt: Numbe
       f[1],
       x.size,
     )
-    prove dot(tilted(x, pivot, row, tilt), tilted(y, pivot, row, tilt)).minus(dot(x, y))
-      == dot(e, f).minus(dot(a, b))
   }
 }
 
@@ -212,12 +202,9 @@ proof fn phase_drifts(x: [Number], y: [Number], row: Int, phase: Number) {
     phase_scales_dot(x[row], y[row], phase)
     dot_of_singles(x[row], x[row])
     dot_of_singles(y[row], y[row])
-    dot_of_singles(x[row], y[row])
     dot_of_singles(e[0], f[0])
     turn_drifts(a, b, c, d, e, f, phase.power(), 23_171, phase_drift)
     replacing_moves_dot(x, y, row, e[0], f[0], x.size)
-    prove dot(with_phase(x, row, phase), with_phase(y, row, phase)).minus(dot(x, y))
-      == dot(e, f).minus(dot(a, b))
   }
 }
 
@@ -230,7 +217,6 @@ proof fn phase_scales_dot(a: Number, b: Number, phase: Number) {
     == dot(single(a), single(b)).scaled(phase.power())
 
   dot_of_singles(a.times(phase), b.times(phase))
-  dot_of_singles(a, b)
 }
 
 // A turn takes a and b to c and d, and multiplies every inner product by `gain`, which is nearly
@@ -258,24 +244,17 @@ proof fn turn_drifts(
   claim dot(e, f).minus(dot(a, b)).is_within(drift)
 
   length = longest * 32_769
-  power_grows(a, a.size)
-  power_grows(b, b.size)
-  product_grows(power(a), gain, longest * longest, 32_769 * 32_769)
-  product_grows(power(b), gain, longest * longest, 32_769 * 32_769)
   rounding_moves_dot(c, d, e, f, 1 << 15, length, error)
   dot_is_within(a, b, longest, longest)
   excess = Number { re: gain - (1 << 30), im: 0 }
-  prove excess.is_within(table_error) by {
-    mul_nonnegative(table_error - excess.re, table_error + excess.re)
-  }
 
   vectors.product_is_within(dot(a, b), excess, longest * longest, table_error)
   (before, after) = (dot(a, b).scaled(1 << 30), dot(e, f).scaled(1 << 30))
+
+  // The table's error scales the inner product, and rounding moves it further.
   prove dot(c, d).minus(before) == dot(a, b).times(excess)
   (by_table, by_rounding) = (longest * longest * table_error, 2 * length * error + error * error)
   errors_add_up(before, dot(c, d), after, by_table, by_rounding)
-  widen(after.minus(before), by_table + by_rounding, drift * (1 << 30))
-  prove after.minus(before).power() == dot(e, f).minus(dot(a, b)).power() * (1 << 60)
 }
 
 proof fn errors_add_up(a: Number, b: Number, c: Number, first: Int, second: Int) {
@@ -290,6 +269,4 @@ proof fn widen(x: Number, most: Int, wider: Int) {
   require x.is_within(most), most <= wider
 
   claim x.is_within(wider)
-
-  product_grows(most, most, wider, wider)
 }

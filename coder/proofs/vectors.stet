@@ -4,19 +4,10 @@ part of vectors
 
 pub proof fn square_is_not_negative(x: Int) { claim x * x >= 0 }
 
-pub proof fn root_is_within(x: Int, most: Int) {
-  require most >= 0, x * x <= most * most
-
-  claim -most <= x <= most
-}
-
 pub proof fn parts_are_within(a: Number, most: Int) {
   require a.is_within(most)
 
   claim a.has_parts_within(most)
-
-  root_is_within(a.re, most)
-  root_is_within(a.im, most)
 }
 
 pub proof fn product_is_within(a: Number, b: Number, most_a: Int, most_b: Int) {
@@ -26,8 +17,6 @@ pub proof fn product_is_within(a: Number, b: Number, most_a: Int, most_b: Int) {
 
   prove a.overlap(b).power() == a.power() * b.power()
   prove a.times(b).power() == a.power() * b.power()
-
-  product_grows(a.power(), b.power(), most_a * most_a, most_b * most_b)
 }
 
 // The triangle inequality.
@@ -64,12 +53,12 @@ pub proof fn dot_is_at_most_powers(a: [Number], b: [Number]) {
   (p, q, g) = (power(a), power(b), dot(a, b).power())
   if q > 0 {
     remainder_has_power(a, b, a.size, q, dot(a, b))
+
+    // That's the inequality, multiplied by `q`.
     prove q * g <= q * (p * q)
-    if g > p * q { mul_monotonic(p * q + 1, g, q) }
   } else {
     remainder_has_power(a, b, a.size, 1, dot(a, b).scaled(p + 1))
     prove p >= 2 * (p + 1) * g
-    if g >= 1 { mul_monotonic(1, g, 2 * (p + 1)) }
   }
 }
 
@@ -96,8 +85,6 @@ pub proof fn dot_is_within(a: [Number], b: [Number], most_a: Int, most_b: Int) {
 
   dot_is_at_most_powers(a, b)
   power_grows(a, a.size)
-  power_grows(b, b.size)
-  product_grows(power(a), power(b), most_a * most_a, most_b * most_b)
 }
 
 // Whether `rounded` is `exact` divided by `scale`, and rounded to a nearest whole number.
@@ -133,8 +120,6 @@ pub proof fn rounding_moves_dot(
   dot_of_sums(a, b, e, f, rounded_a, rounded_b, scale, a.size)
   dot_is_within(a, f, length, error)
   dot_is_within(e, b, error, length)
-  dot_is_within(e, f, error, error)
-  sum_is_within(dot(a, f), dot(e, b), length * error, error * length)
   sum_is_within(dot(a, f).plus(dot(e, b)), dot(e, f), 2 * length * error, error * error)
 }
 
@@ -143,12 +128,7 @@ proof fn power_of_small_parts(a: [Number], count: Int, most: Int) {
 
   claim dot_of_first(a, a, count).re <= count * 2 * most * most
 
-  if count > 0 {
-    power_of_small_parts(a, count - 1, most)
-    last = a[count - 1]
-    mul_nonnegative(most - last.re, most + last.re)
-    mul_nonnegative(most - last.im, most + last.im)
-  }
+  if count > 0 { power_of_small_parts(a, count - 1, most) }
 }
 
 // The inner product of a + e and b + f, which are `scale` times c and d.
@@ -230,5 +210,4 @@ pub proof fn entries_are_within(a: [Number], at: Int, most: Int) {
   claim a[at].has_parts_within(most)
 
   power_grows(a, a.size)
-  parts_are_within(a[at], most)
 }
