@@ -63,19 +63,22 @@ A group begins at the lowest active frequency that's left, and takes all that ar
     row i, row j = cos(tilt) row i − sin(tilt) row j,  e^(√−1 phase) (sin(tilt) row i + cos(tilt) row j)
 
 ## What's proved
-These hold for every call that returns or fails.
-- A report fits its bit limit, padding included.
-- `encode` refuses only the wrong number of entries, a column that's too long or short, and a limit that no setting fits.
-- Every active frequency is in exactly one group, and is less than the width from that group's first. `decode` returns as many matrices as there are active frequencies. That each is its own group's is only tested.
-- No setting that fits loses less than the chosen one, by the package's own measure, and `encode` returns just what `encode_with` would for that setting. That the measure is the true loss is only tested.
-- The matrices that `encode` returns are those that `decode` gets from its report.
-- `decode` accepts exactly the reports whose header names a setting, and whose length is right for it.
+These hold for every layout, matrix and report, unless memory runs out. The claims are in steering.stet and coder/layout.stet, and their lemmas in coder/proofs/.
+- **The limit.** A report fits its bit limit, padding included. `encode` refuses only the wrong number of entries, a column that's too long or short, and a limit that no setting fits. `NoRoom` gives the least limit that would do.
+- **Groups.** Every active frequency is in exactly one group, and the groups are as described above. `decode` gives each frequency the matrix that its own group's bits describe, by the whole-number arithmetic in coder/model.stet.
+- **The tolerance.** Whatever report `decode` accepts, each column's squared length is within 0.006 of 1, and its inner product with another is within 0.006 of 0. This rests on each cosine and sine in the table having squares that add up to nearly 1, which the build checks.
+- **The loss.** The matrices that `encode` and `encode_with` return are those that `decode` gets from the report. `loss.lost` is the sum of |v|² |w|² − |v·w|² over each given column v and its returned column w, rounded down to 2^-32 at each frequency. `loss.possible` is the sum of |v|².
+- **The choice.** No setting that fits has a smaller `loss.lost` than the chosen one, and `encode` returns just what `encode_with` would for that setting.
+- **Reports.** `decode` accepts exactly those whose header names a setting, and whose length is what `report_bits` gives for it.
+- **No crashes.** No call panics, and `encode`, `encode_with` and `decode` always end. Some indexes are still checked at run time, but those checks are proved to pass.
+- **No overflow.** The wrapping operators on entries, lengths and powers give the answers that exact arithmetic would. Angles are meant to wrap.
 
 ## What's only tested
-- The tolerance. It comes from a worst-case sum of the rounding errors, worked by hand in coder/rotations.stet and coder/matrices.stet. Random reports, repeated rotations and a search for the worst report all stay within a quarter of it.
-- The fixed-point arithmetic, the format and the loss, against a plain version in floating point (tests/plain.tests).
-- That a column's phase makes no difference, beyond the rounding of an angle.
-- That no input causes a panic. Indexes that aren't proved are checked at run time.
+Most of these are compared with a plain version in floating point (tests/plain.tests), on bands of up to 1,992 frequencies.
+- That the encoder finds good angles: that a group's matrix is its members' mean, and that its rotations describe it. A slip there would cost signal, though the loss would still be told truly.
+- That the model is the formula above. Each of the table's cosines and sines is tested, and decoded entries are within 0.0003 of the formula's.
+- That a column's phase makes no difference. At 1-bit and 2-bit tilts, and some finer ones, samples with silent antennas, and real, Fourier and Hadamard matrices, give one report through 64 phases (tests/phases.tests). Other matrices can have an angle so near the edge of a step that rounding the turned entries carries it over. NOTES.md says how often.
+- That a report has no spare bytes and is padded with zeros, which setting wins a tie, and the floating-point division in `fraction` and `decibels`.
 
 ## Speed
 The coder works on 16 groups side by side, and drops a setting once it has lost more than the best one so far. These times are from demo/bench.stet, on one core with AVX-512. With only AVX2, encoding takes two to four times as long, and decoding up to six.

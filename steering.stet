@@ -118,6 +118,7 @@ pub fn decode(layout: Layout, report: [u8]) -> List<Complex> fails BadReport {
     result.size == layout.frequencies.size * layout.shape.antennas * layout.shape.streams
   }
 
+  // Each frequency gets the matrix that its own group's bits describe.
   claim if succeeds { decoder.follows_report(layout, report, result) }
   claim if succeeds {
     decoder.are_within_tolerance(layout, result) and tolerance == 0.006
