@@ -1,7 +1,9 @@
 // A group's matrix should serve the whole group, wherever its odd members are.
 
-import steering { Complex, Setting, encode, encode_with, one }
-import ./samples { band }
+import random
+import steering { Complex, Grouping, Setting, Shape, encode, encode_with, one }
+import ./plain { Matrix, Number }
+import ./samples { band, to_fixed, to_plain, with_any_phases }
 
 test "one odd frequency costs only its own share of the signal" {
   (usual, odd) =
@@ -21,4 +23,47 @@ test "so does one whose streams have changed places, under a tight limit" {
   })
 
   expect encode(band(4, 2, 64), matrices, bit_limit: 64).loss.decibels().to_fixed(2) == "0.10"
+}
+
+// Each is one of a few kinds, in no order, with some noise. Half of the kinds take their columns
+// from the same perpendicular set, as when streams change places.
+fn mixed_matrices(edit rng: random.Rng, shape: Shape, count: Size) -> List<Matrix> {
+  (antennas, streams) = (shape.antennas, shape.streams)
+  var columns = plain.orthonormal(plain.noise(edit rng, antennas, antennas))
+  kinds = List.filled_by(2 + rng.below(3), _ => {
+    rng.shuffle(edit columns)
+    if rng.chance(0.5) {
+      copy columns[..streams]
+    } else {
+      plain.orthonormal(plain.noise(edit rng, antennas, streams))
+    }
+  })
+
+  (odd_share, scatter) = (rng.float(), Number { re: [0.0, 0.01, 0.1][rng.below(3)] })
+  List.filled_by(count, _ => {
+    kind = kinds[if rng.chance(odd_share) { rng.below(kinds.size) } else { 0 }]
+    change = plain.noise(edit rng, antennas, streams)
+    noisy = List.filled_by(streams, i => plain.added(kind[i], scatter, change[i]))
+    with_any_phases(edit rng, plain.orthonormal(noisy))
+  })
+}
+
+test "a group does about as well as with any member's own matrix, or better" (
+  seed: u32,
+  shape: Shape,
+  grouping: Grouping,
+  count: u8,
+) {
+  var rng = random.new(seed)
+  layout = band(shape.antennas, shape.streams, 1 + Int(count) % 80)
+  matrices = to_fixed(mixed_matrices(edit rng, shape, layout.frequencies.size))
+  feedback = encode_with(layout, matrices, Setting { precision: 8, grouping })
+  (ideal, decoded) = (to_plain(layout, matrices), to_plain(layout, feedback.matrices))
+  for start in 0..ideal.size by grouping.width {
+    members = ideal[start..].first_items(grouping.width)
+    lost = plain.loss(members, decoded[start..])
+    for member in members {
+      expect lost < plain.loss(members, List.filled(members.size, member)) + 0.06
+    }
+  }
 }
