@@ -17,7 +17,8 @@
 
 ## Other rules
 - If two settings lose the same, the shorter report wins, then the narrower groups, and then the lower precision.
-- A group's matrix is the mean of its members, after each column has been lined up in phase with the middle member's.
+- A group's matrix is a mean of its members. Each column is lined up in phase with a typical member's, and counts in proportion to its overlap with that one.
+- The typical member is the middle one, or the upper of two. But if the group has three members or more, and that one would deliver under 59% of some stream, it's the member that would deliver the most in all. A near tie goes to the one that was tried first, starting with the middle one.
 - Columns that aren't perpendicular are accepted. Earlier streams keep their directions, later ones give way, and the loss counts the difference.
 - An entry that's shorter than 1/256 counts as silent, and is sent with a phase of 0. Phases are measured from a column's first entry that isn't silent.
 - An angle that's within 0.09° of a multiple of 22.5° counts as that multiple. If that's the edge of a step, it takes the step above.

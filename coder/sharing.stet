@@ -6,6 +6,7 @@ import ./matrices { Complex, Entries, column_of, direction, packed, parts, unpac
 import ./model { shortened }
 import ./rotations { Rotations, are_short, column_in, decompose, have_small_tilts, longest_mean }
 import ./setting { Grouping }
+import ./typical { typical_matrices }
 import ./vectors { Number, dot, dot_of_first, power, zero }
 
 part proofs/sharing, proofs/average
@@ -59,7 +60,8 @@ internal fn make_batch(
 
   members = gather(shape, matrices, groups, member_count)
   proof gathered_columns_are_short(members, member_count, layout, matrices, groups)
-  var mean = average(shape, members, member_count, groups)
+  typical = typical_matrices(shape, members, member_count, groups)
+  var mean = average(shape, members, member_count, groups, typical)
   var rotations = List.filled(shape.rotation_count(), Rotations {})
   decompose(shape, edit mean, edit rotations)
   Batch { shape, members, member_count, rotations }
@@ -108,18 +110,21 @@ inline fn copy_to_lane(edit members: [Entries], first: Size, lane: Lane, matrix:
 }
 
 // Averages each column over a group's members. Their phases are arbitrary and would cancel, so each
-// is first multiplied by its inner product with the middle member's column, which lines it up with
+// is first multiplied by its inner product with the typical member's column, which lines it up with
 // that one. This is a step of the power method, toward the direction that loses the least.
 simd fn average(
   shape: Shape,
   members: [Entries],
   member_count: Size,
   groups: [Group],
+  typical: [Entries],
 ) -> List<Complexes> {
   require groups.size <= lanes,
     member_count <= 64,
-    members.size == member_count * shape.entry_count()
+    members.size == member_count * shape.entry_count(),
+    typical.size == shape.entry_count()
   proved require have_short_columns(members, shape)
+    and have_short_columns(typical, shape)
     and are_padded(members, member_count, shape, groups)
 
   claim result.size == shape.entry_count() and are_short(result, shape, longest_mean)
@@ -143,10 +148,10 @@ simd fn average(
       invariant are_within_reach(mean, shape, groups, member, stream)
 
       proof member_is_short(members, member_count, shape, member, stream)
-      proof member_is_short(members, member_count, shape, 0, stream)
+      proof member_is_short(typical, 1, shape, 0, stream)
       column = members[(member * shape.streams + stream) * shape.antennas..][..shape.antennas]
-      middle = members[stream * shape.antennas..][..shape.antennas]
-      weight = weights(column, middle, portion)
+      guide = typical[stream * shape.antennas..][..shape.antennas]
+      weight = weights(column, guide, portion)
 
       spec before = mean
       prove every k in 0..lanes {
@@ -157,7 +162,7 @@ simd fn average(
         term_is_within_reach(
           column_in(mean, shape, stream, k),
           numbers_in(column, k),
-          numbers_in(middle, k),
+          numbers_in(guide, k),
           groups,
           k,
           member,
@@ -186,21 +191,21 @@ simd fn average(
   mean
 }
 
-// A column's inner product with the middle member's, times `portion`, with 15 bits after the point.
-inline fn weights(column: [Entries], middle: [Entries], portion: Reals) -> Complexes {
-  require column.size == middle.size
+// A column's inner product with `guide`, times `portion`, with 15 bits after the point.
+inline fn weights(column: [Entries], guide: [Entries], portion: Reals) -> Complexes {
+  require column.size == guide.size
   proved require is_short(column)
-    and is_short(middle)
+    and is_short(guide)
     and every k in 0..lanes { 0 <= portion[k] <= working_one }
 
   claim every k in 0..lanes {
-    result.lane(k) == weight_of(dot(numbers_in(column, k), numbers_in(middle, k)), portion[k])
+    result.lane(k) == weight_of(dot(numbers_in(column, k), numbers_in(guide, k)), portion[k])
   }
 
-  overlap = inner_products(column, middle)
+  overlap = inner_products(column, guide)
   var weight = Complexes {}
   for k in 0..lanes {
-    proof vectors.partial_dot_is_small(numbers_in(column, k), numbers_in(middle, k), column.size)
+    proof vectors.partial_dot_is_small(numbers_in(column, k), numbers_in(guide, k), column.size)
     weight.re[k] = part_of_weight(overlap.re[k], portion[k])
     weight.im[k] = part_of_weight(overlap.im[k], portion[k])
   }

@@ -158,7 +158,8 @@ pub fn loss(ideal: [Matrix], actual: [Matrix]) -> F64 {
   total / F64(ideal.size * ideal[0].size)
 }
 
-// The matrix that each frequency should share with its group, before any rounding.
+// The matrix that each frequency should share with its group, before any rounding, as long as the
+// middle member serves the group well.
 pub fn shared(frequencies: [i16], matrices: [Matrix], width: Int) -> List<Matrix> {
   var all = List<Matrix>()
   while all.size < matrices.size {

@@ -25,6 +25,18 @@ test "so does one whose streams have changed places, under a tight limit" {
   expect encode(band(4, 2, 64), matrices, bit_limit: 64).loss.decibels().to_fixed(2) == "0.10"
 }
 
+test "if two members would serve equally well, the columns' phases don't choose between them" {
+  first = [Number { re: 0.6 }, Number { re: 0.8 }, Number { re: 0.0 }]
+  odd = [Number { re: 0.0 }, Number { re: 0.0 }, Number { re: 1.0 }]
+  last = [Number { re: 0.96 }, Number { re: -0.28 }, Number { re: 0.0 }]
+  layout = band(3, 1, 3)
+  var rng = random.new(each(0..32))
+  turned = [first, odd, last].map(column => with_any_phases(edit rng, [copy column[..]]))
+  feedback = encode_with(layout, to_fixed(turned), Setting { precision: 8, grouping: :by_4 })
+  expected = plain.added(first, plain.dot(last, first), last)
+  expect plain.column_loss(expected, to_plain(layout, feedback.matrices)[0][0]) < 1.0e-4
+}
+
 // Each is one of a few kinds, in no order, with some noise. Half of the kinds take their columns
 // from the same perpendicular set, as when streams change places.
 fn mixed_matrices(edit rng: random.Rng, shape: Shape, count: Size) -> List<Matrix> {
@@ -48,6 +60,8 @@ fn mixed_matrices(edit rng: random.Rng, shape: Shape, count: Size) -> List<Matri
   })
 }
 
+// A mean can do a little worse than a member, as its later columns give way to the earlier ones.
+// The most that we saw in 400,000 draws was 0.059, for a pair of 4 x 4 matrices.
 test "a group does about as well as with any member's own matrix, or better" (
   seed: u32,
   shape: Shape,

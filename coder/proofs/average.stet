@@ -126,7 +126,7 @@ proof fn zeros_are_within_reach(sums: [Complexes], shape: Shape, groups: [Group]
   }
 }
 
-proof fn member_is_short(
+internal proof fn member_is_short(
   members: [Entries],
   member_count: Size,
   shape: Shape,
@@ -150,24 +150,24 @@ proof fn member_is_short(
 proof fn term_is_within_reach(
   sum: [Number],
   column: [Number],
-  middle: [Number],
+  guide: [Number],
   groups: [Group],
   k: Lane,
   member: Size,
 ) {
-  require sum.size == column.size == middle.size, member < 64, size_of(groups, k) <= 64
+  require sum.size == column.size == guide.size, member < 64, size_of(groups, k) <= 64
   require power(sum) <= square(reach(groups, k, member)),
-    max(power(column), power(middle)) <= most_power
+    max(power(column), power(guide)) <= most_power
   require member < size_of(groups, k) or every x in column { x == zero() }
 
-  claim power(plus_weighted(sum, column, weight_of(dot(column, middle), portion_of(groups, k))))
+  claim power(plus_weighted(sum, column, weight_of(dot(column, guide), portion_of(groups, k))))
     <= square(reach(groups, k, member + 1))
 
   portion = portion_of(groups, k)
-  weight = weight_of(dot(column, middle), portion)
+  weight = weight_of(dot(column, guide), portion)
   if member < size_of(groups, k) {
-    vectors.partial_dot_is_small(column, middle, column.size)
-    weight_is_short(dot(column, middle), portion)
+    vectors.partial_dot_is_small(column, guide, column.size)
+    weight_is_short(dot(column, guide), portion)
     weighted_sum_is_short(sum, column, weight, reach(groups, k, member), longest_weight(portion))
   } else {
     prove plus_weighted(sum, column, weight) == sum
