@@ -43,6 +43,15 @@ test "so does a real column, whose phases are all on the edge of a step" {
   expect reports_when_turned([real], each(1..=8)).size == 1
 }
 
+test "so does a real column with a weak entry, whose angle is less certain" {
+  real = column([(0.02, 0.0), (0.6, 0.0), (0.8, 0.0)])
+  degrees = each(0..90)
+  turned = real.map(x => x.times(plain.phase(F64(degrees).to_radians())))
+  (layout, setting) = (Layout.new(3, 1, [0]), Setting { precision: 1, grouping: :by_1 })
+  expect encode_with(layout, to_fixed([[turned]]), setting).report
+    == encode_with(layout, to_fixed([[real]]), setting).report
+}
+
 test "so does a matrix that gives each stream its own antennas" {
   antennas = each(2..=8)
   shift = each(0..antennas)
