@@ -2,7 +2,7 @@
 
 import math { tau }
 import random
-import steering { Grouping, Layout, Precision, Setting, encode_with }
+import steering { Grouping, Layout, Precision, Setting, Shape, encode_with }
 import ./plain { Matrix, Number }
 import ./samples { any_matrices, band, to_fixed, to_plain, with_any_phases }
 
@@ -86,6 +86,68 @@ test "so does a Hadamard matrix" {
   })
 
   expect reports_when_turned(plain.orthonormal(matrix), each(1..=2)).size == 1
+}
+
+// A rotation in a report with 8-bit tilts, where 22.5 degrees is 64.
+data Codes { phase: Int, tilt: Int }
+
+// What's sent for a group of copies of one matrix, each with any phases of its own.
+fn codes_sent(edit rng: random.Rng, matrix: Matrix, copies: Size) -> List<Codes> {
+  layout = band(matrix[0].size, matrix.size, copies)
+  matrices = to_fixed(List.filled_by(copies, _ => with_any_phases(edit rng, matrix)))
+  report = encode_with(layout, matrices, Setting { precision: 8, grouping: :by_64 }).report
+  var at = 8
+  List.filled_by(layout.shape.rotation_count(), _ => {
+    phase = plain.read_bits(report, edit at, 10)
+    Codes { phase, tilt: plain.read_bits(report, edit at, 8) }
+  })
+}
+
+// From 1 down to 1/200, with weak ones as likely as strong ones.
+fn any_length(edit rng: random.Rng) -> F64 { 200.0.pow(-rng.float()) }
+
+test "a phase that's a multiple of 22.5 degrees takes the step above, however weak the entries" (
+  seed: u32,
+  shape: Shape,
+  count: u8,
+) {
+  var rng = random.new(seed)
+  sixteenths = List.filled_by(shape.antennas, i => if i == 0 { 0 } else { rng.below(16) })
+  var lengths = List.filled_by(shape.antennas - 1, _ => min(any_length(edit rng), 0.35))
+  rest = (1.0 - lengths.sum(length => length * length)).sqrt()
+  lengths.insert(rng.below(shape.antennas), rest)
+
+  entries = List.filled_by(
+    shape.antennas,
+    i => plain.phase(tau * F64(sixteenths[i]) / 16.0).scaled(lengths[i]),
+  )
+  sent = codes_sent(edit rng, [entries], 1 + Int(count) % 64)
+  expect sent.map(codes => codes.phase) == sixteenths[1..].map(n => 64 * n)
+}
+
+test "so does such a tilt" (seed: u32, count: u8) {
+  var rng = random.new(seed)
+  (sixteenths, length) = (rng.between(1, 3), max(any_length(edit rng), 0.012))
+  tilt = tau * F64(sixteenths) / 16.0
+  entries = [length * tilt.cos(), length * tilt.sin(), (1.0 - length * length).sqrt()].map(size => {
+    plain.phase(7.0 * rng.float()).scaled(size)
+  })
+
+  expect codes_sent(edit rng, [entries], 1 + Int(count) % 64)[0].tilt == 64 * sixteenths
+}
+
+test "every phase of a real matrix is sent as none or half a turn" (
+  seed: u32,
+  shape: Shape,
+  count: u8,
+) {
+  var rng = random.new(seed)
+  matrix = plain.orthonormal(List.filled_by(shape.streams, _ => {
+    List.filled_by(shape.antennas, _ => Number { re: rng.normal() * any_length(edit rng) })
+  }))
+
+  sent = codes_sent(edit rng, matrix, 1 + Int(count) % 64)
+  expect sent.all(codes => codes.phase == 0 or codes.phase == 512)
 }
 
 // Turning a column rounds its entries anew, which can still carry an angle over the edge of a step.

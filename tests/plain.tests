@@ -138,7 +138,7 @@ pub fn decode(antennas: Size, streams: Size, frequencies: [i16], report: [u8]) -
   matrices
 }
 
-fn read_bits(bytes: [u8], edit at: Int, count: Int) -> Int {
+pub fn read_bits(bytes: [u8], edit at: Int, count: Int) -> Int {
   var number = 0
   for i in 0..count {
     number += Int((bytes[at / 8] >> (at % 8)) & 1) << i
