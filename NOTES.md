@@ -21,7 +21,7 @@
 - The typical member is the middle one, or the upper of two. But if the group has three members or more, and that one would deliver under 59% of some stream, it's the member that would deliver the most in all. A near tie goes to the one that was tried first, starting with the middle one.
 - Columns that aren't perpendicular are accepted. Earlier streams keep their directions, later ones give way, and the loss counts the difference.
 - An entry that's shorter than 1/256 counts as silent, and is sent with a phase of 0. Phases are measured from a column's first entry that isn't silent.
-- An angle that's within 0.09° of a multiple of 22.5° counts as that multiple. If that's the edge of a step, it takes the step above.
+- An angle that's within 0.09° of a multiple of 22.5° counts as that multiple. For an entry shorter than 1/4, that reach grows as the entry shrinks, to 5.6° at 1/256. If the multiple is the edge of a step, it takes the step above.
 - A column counts in the loss in proportion to its squared length.
 - Bad matrices are reported before a limit that's too small.
 - A report's padding bits are ignored, but a spare byte is refused. There's no checksum, so a flipped bit, or another layout whose reports are as long, gives wrong directions.

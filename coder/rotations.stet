@@ -47,7 +47,7 @@ internal simd fn decompose(shape: Shape, edit matrix: [Complexes], edit rotation
     column = pivot * shape.antennas
     proof pivot_entries_fit(matrix, shape, pivot, pivot)
     top = audible_polars(matrix[column + pivot])
-    var gathered = top.length, reference = copy top.angle
+    var gathered = top.length, reference = copy top.angle, loudest = copy top.length
     spec first = matrix
     for row in pivot + 1..shape.antennas {
       // Each rotation that's undone may lengthen the later columns a little, by rounding.
@@ -67,12 +67,22 @@ internal simd fn decompose(shape: Shape, edit matrix: [Complexes], edit rotation
       var found = Rotations {}
       for k in 0..lanes {
         // A silent entry has no phase, so phases are measured from the first that isn't silent.
-        reference[k] = if gathered[k] == 0 { entry.angle[k] } else { reference[k] }
-        phase = if entry.length[k] == 0 { 0 } else { entry.angle[k] -% reference[k] }
-        found.phase[k] = snapped(phase)
+        weaker = min(entry.length[k], loudest[k])
+        phase = if weaker == 0 { 0 } else { snapped(entry.angle[k] -% reference[k], weaker) }
+        found.phase[k] = phase
+
+        // The louder side keeps its angle, and the weaker one takes the error of the snap.
+        reference[k] = if entry.length[k] > loudest[k] {
+          entry.angle[k] -% phase
+        } else {
+          reference[k]
+        }
+
+        loudest[k] = max(loudest[k], entry.length[k])
 
         // CORDIC may land just outside the quarter turn, or anywhere if both lengths are 0.
-        found.tilt[k] = u32.wrap(i32.wrap(snapped(both.angle[k])).clamp(0, i32(quarter_turn - 1)))
+        tilt = snapped(both.angle[k], both.length[k])
+        found.tilt[k] = u32.wrap(i32.wrap(tilt).clamp(0, i32(quarter_turn - 1)))
       }
 
       gathered = both.length
@@ -171,12 +181,19 @@ inline fn audible_polars(entries: Complexes) -> Polars {
 // Regular matrices, such as real ones and Fourier's, have angles that are multiples of 22.5
 // degrees. Those are on the edge of a step, where rounding noise would choose the side. So an angle
 // that's within 0.09 degrees of one is moved onto it.
-const snap_reach: u32 = 1 << 20
+const snap_reach: i32 = 1 << 20
 
-inline fn snapped(angle: u32) -> u32 {
-  raised = angle +% snap_reach
+// The same noise turns a shorter point further, so below this length the reach grows in proportion.
+// A snap then moves the point by 0.0004 at most.
+const steady_length = working_one / 4
+
+// `length` is that of the point whose angle this is.
+inline fn snapped(angle: u32, length: i32) -> u32 {
+  raised = angle +% quarter_turn / 8
   multiple = raised & ~(quarter_turn / 4 - 1)
-  if raised % (quarter_turn / 4) < 2 * snap_reach { multiple } else { angle }
+  offset = i32(raised % (quarter_turn / 4)) - i32(quarter_turn / 8)
+  moved = i32(offset.abs()) / steady_length * length.clamp(0, steady_length)
+  if moved < snap_reach { multiple } else { angle }
 }
 
 // Rounds the rotations to `precision`, and builds the matrix that they then describe.
