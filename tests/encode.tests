@@ -83,6 +83,15 @@ test "a coarse setting wins if its steps happen to be right" {
   expect encode(Layout.new(2, 1, [0]), column, 1000).setting.precision == 1
 }
 
+test "if two reports are as long and lose the same, the lower precision wins" {
+  layout = Layout.new(2, 1, [0])
+  column = [Complex { re: 15_142 }, Complex { re: 5110, im: 1822 }]
+  coarse = encode_with(layout, column, Setting { precision: 1, grouping: :by_1 })
+  fine = encode_with(layout, column, Setting { precision: 3, grouping: :by_1 })
+  expect coarse.loss == fine.loss and coarse.report.size == fine.report.size
+  expect encode(layout, column, bit_limit: 16) == coarse
+}
+
 test "a limit that nothing fits is refused, with what would do" {
   layout = Layout.new(2, 1, [0])
   column = [Complex { re: one }, Complex {}]
