@@ -37,6 +37,20 @@ test "if two members would serve equally well, the columns' phases don't choose 
   expect plain.column_loss(expected, to_plain(layout, feedback.matrices)[0][0]) < 1.0e-4
 }
 
+test "a middle member that serves well enough is kept, even beside a group whose middle doesn't" {
+  // The first group's middle member delivers 69% of the power, and the second one's 25%.
+  ideal: List<Matrix> = [0.0, 0.0, 40.0, 0.0, 0.0, 0.0, 90.0, 0.0].map(degrees => {
+    tilt = plain.phase(degrees.to_radians())
+    [[Number { re: tilt.re }, Number { re: tilt.im }]]
+  })
+
+  layout = band(2, 1, 8)
+  feedback = encode_with(layout, to_fixed(ideal), Setting { precision: 8, grouping: :by_4 })
+  decoded = to_plain(layout, feedback.matrices)
+  expect plain.loss([plain.shared(layout.frequencies, ideal, 4)[0]], decoded) < 1.0e-4
+  expect plain.loss([ideal[4]], decoded[4..]) < 1.0e-4
+}
+
 // Each is one of a few kinds, in no order, with some noise. Half of the kinds take their columns
 // from the same perpendicular set, as when streams change places.
 fn mixed_matrices(edit rng: random.Rng, shape: Shape, count: Size) -> List<Matrix> {
