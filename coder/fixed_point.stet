@@ -174,8 +174,6 @@ internal inline fn polars(xs: Reals, ys: Reals) -> Polars {
 
   var length: Reals = [0; lanes]
   for k in 0..lanes {
-    invariant every j in 0..k { is_length_for(length[j], points.lane(j)) }
-
     proof shrinking_gives_length(x[k], y[k], points.lane(k))
     length[k] = cordic_length(x[k])
   }

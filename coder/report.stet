@@ -224,6 +224,8 @@ internal fn unpack(layout: Layout, setting: Setting, report: [u8]) -> List<Rotat
     (first, lane) = (group / lanes * per_group, group % lanes)
     for n in 0..per_group {
       invariant bit == first_bit(shape, precision, group, n)
+
+      // The rotations so far are those that the report's bits name.
       invariant are_packed(report, rotations, shape, precision, group, n)
 
       proof rotation_is_inside(layout, setting, group, n)

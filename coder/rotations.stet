@@ -218,7 +218,6 @@ internal simd fn rebuild(
     invariant 2 * next == pivot * (2 * shape.antennas - pivot - 1) and next <= rotations.size
     invariant is_built_from(matrix, shape, rotations[next..], precision, pivot, pivot + 1)
 
-    prove is_built_from(matrix, shape, rotations[next..], precision, pivot, shape.antennas)
     for row in reverse pivot + 1..shape.antennas {
       // The matrices so far are what the model builds from the rotations that come later.
       invariant is_built_from(matrix, shape, rotations[next..], precision, pivot, row)

@@ -201,12 +201,6 @@ proof fn weighted_sum_is_short(
   vectors.dot_is_within(sum, column, most_sum, longest_member)
   vectors.product_is_within(dot(sum, column), weight, most_sum * longest_member, most_weight)
   vectors.parts_are_within(dot(sum, column).times(weight), most_sum * longest_member * most_weight)
-  product_grows(
-    weight.power(),
-    power(column),
-    most_weight * most_weight,
-    longest_member * longest_member,
-  )
 }
 
 proof fn power_of_weighted_sum(sum: [Number], column: [Number], weight: Number, count: Size) {

@@ -71,8 +71,6 @@ proof fn one_more_is_expanded(
     every stream in 0..shape.streams {
       direction(after, shape, position, stream) == direction(before, shape, position, stream)
     }
-  } by {
-    mul_monotonic(stream + 1, shape.streams, shape.antennas)
   }
 
   prove every position in group.start..group.end {

@@ -58,6 +58,8 @@ pub proof fn dot_is_at_most_powers(a: [Number], b: [Number]) {
     prove q * g <= q * (p * q)
   } else {
     remainder_has_power(a, b, a.size, 1, dot(a, b).scaled(p + 1))
+
+    // Only an inner product of 0 can meet this.
     prove p >= 2 * (p + 1) * g
   }
 }
