@@ -4,7 +4,7 @@
 - **Does padding count against the bit limit?** We say yes. A driver sends whole bytes, so a limit of 101 bits allows 12 bytes.
 - **What is "signal strength lost"?** We take the share of a stream's power that misses its ideal direction, averaged over all streams and active frequencies. The receiver gives directions and no gains, so a weak stream counts as much as a strong one.
 - **Who knows which frequencies are active?** We assume that both ends do, along with the numbers of antennas and streams, so a report spends no bits on them.
-- **How exactly can a column's phase be removed (rule 6)?** Turning a column rounds its entries anew, so an angle that's within that rounding of a step's edge can fall on either side, and change the report and its loss. No rounding can avoid having edges. We keep silent antennas and multiples of 22.5° clear of them, and accept the rest. At 1 to 3 bits, where a step costs most, about 1 in 100 random matrices of 4 × 2 has such an angle.
+- **How exactly can a column's phase be removed (rule 6)?** Turning a column rounds its entries anew, so an angle that's within that rounding of a step's edge can fall on either side, and change the report and its loss. No rounding can avoid having edges. We keep silent antennas and multiples of 22.5° clear of them, and accept the rest. At 1 to 3 bits, up to 2 in 100 random matrices of 4 × 2 change within 8 turns, and 10 to 35 in 100 of 8 × 8. We've seen that move one frequency's loss by 0.5 dB at 1 bit, and by 0.04 dB at 3. The length at which an entry falls silent is such an edge too, and so are the limits that pick a group's typical member.
 
 ## Rules that must always hold
 1. A report is never longer than my bit limit, and I'm refused only if no setting fits.

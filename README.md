@@ -37,7 +37,7 @@ true
 | Call | What it does | It fails with |
 |-|-|-|
 | `Layout.new(antennas, streams, frequencies)` | Describes the link. List the active frequencies' numbers in rising order, and keep the layout for later reports. | `BadLayout` |
-| `encode(layout, matrices, bit_limit)` | Makes the report that loses the least, of those that fit. | `BadMatrices`, or `NoRoom` with the bits that would do |
+| `encode(layout, matrices, bit_limit)` | Makes the report for the setting that loses the least, of those that fit. | `BadMatrices`, or `NoRoom` with the bits that would do |
 | `encode_with(layout, matrices, setting)` | Makes the report for one setting. | `BadMatrices` |
 | `decode(layout, report)` | Returns a matrix for each active frequency. | `BadReport` |
 | `report_bits(layout, setting)` | Says how long a setting's reports are. | |
@@ -66,19 +66,19 @@ A group begins at the lowest active frequency that's left, and takes all that ar
 These hold for every layout, matrix and report, unless memory runs out. The claims are in steering.stet and coder/layout.stet, and their lemmas in coder/proofs/.
 - **The limit.** A report fits its bit limit, padding included. `encode` refuses only the wrong number of entries, a column that's too long or short, and a limit that no setting fits. `NoRoom` gives the least limit that would do.
 - **Groups.** Every active frequency is in exactly one group, and the groups are as described above. `decode` gives each frequency the matrix that its own group's bits describe, by the whole-number arithmetic in coder/model.stet.
-- **The tolerance.** Whatever report `decode` accepts, each column's squared length is within 0.006 of 1, and its inner product with another is within 0.006 of 0. This rests on each cosine and sine in the table having squares that add up to nearly 1, which the build checks.
-- **The loss.** The matrices that `encode` and `encode_with` return are those that `decode` gets from the report. `loss.lost` is the sum of |v|² |w|² − |v·w|² over each given column v and its returned column w, rounded down to 2^-32 at each frequency. `loss.possible` is the sum of |v|².
-- **The choice.** No setting that fits has a smaller `loss.lost` than the chosen one, and `encode` returns just what `encode_with` would for that setting.
+- **The tolerance.** Whatever report `decode` accepts, each column's squared length is within 0.006 of 1, and its inner product with another is within 0.006 of 0.
+- **The loss.** The matrices that you're given with a report are those that `decode` gets from it, and the loss is theirs. In units of 2^-32, `loss.lost` adds up |v|² |w|² − |v·w|² for each given column v and returned column w, rounded down at each frequency. `loss.possible` adds up |v|².
+- **The choice.** `encode_with` makes one report for each of the 56 settings. Of those that fit, `encode` returns one that loses the least. Other angles, which the coder doesn't try, might lose less.
 - **Reports.** `decode` accepts exactly those whose header names a setting, and whose length is what `report_bits` gives for it.
-- **No crashes.** No call panics, and `encode`, `encode_with` and `decode` always end. Some indexes are still checked at run time, but those checks are proved to pass.
-- **No overflow.** The wrapping operators on entries, lengths and powers give the answers that exact arithmetic would. Angles are meant to wrap.
+- **No crashes.** No call panics, and `encode`, `encode_with` and `decode` always end. Your own code can still panic if it builds a `Setting` with a precision that isn't 1 to 8, so check a number from outside with `Precision.of`.
+- **No overflow.** Only angles wrap around, as they're meant to.
 
 ## What's only tested
 Most of these are compared with a plain version in floating point (tests/plain.tests), on bands of up to 1,992 frequencies.
-- That the encoder finds good angles: that a group's matrix is its members' mean, and that its rotations describe it. A slip there would cost signal, though the loss would still be told truly.
-- That the model is the formula above. Each of the table's cosines and sines is tested, and decoded entries are within 0.0003 of the formula's.
-- That a column's phase makes no difference. At 1-bit and 2-bit tilts, and some finer ones, samples with silent antennas, and real, Fourier and Hadamard matrices, give one report through 64 phases (tests/phases.tests). Other matrices can have an angle so near the edge of a step that rounding the turned entries carries it over. NOTES.md says how often.
-- That a report has no spare bytes and is padded with zeros, which setting wins a tie, and the floating-point division in `fraction` and `decibels`.
+- That the encoder finds good angles. A group's matrix is a weighted mean of its members, which does about as well as any member's own matrix or better, wherever the odd ones are (tests/sharing.tests). A slip there would cost signal, though the loss would still be told truly.
+- That the decoder's arithmetic and its table of widths follow the format above. Decoded entries are within 0.0003 of the formula's.
+- That a column's phase seldom makes a difference (tests/phases.tests). Silent antennas and multiples of 22.5°, as in real matrices, keep their codes at any phase. Another angle can be so near the edge of a step that a turn carries it over, and NOTES.md says how often.
+- That a report has no spare bytes and is padded with zeros, which setting wins a tie, which column or size a refusal names, and the floating-point division in `fraction` and `decibels`.
 
 ## Speed
 The coder works on 16 groups side by side, and drops a setting once it has lost more than the best one so far. These times are from demo/bench.stet, on one core with AVX-512. With only AVX2, encoding takes two to four times as long, and decoding up to six.
