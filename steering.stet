@@ -50,8 +50,8 @@ pub fn report_bits(layout: Layout, setting: Setting) -> Size {
   8 * reports.report_size(layout, setting)
 }
 
-// Makes the report that loses the least signal, of those that fit in `bit_limit` bits. `matrices`
-// has a matrix for each active frequency, in order, and each is stored a column at a time.
+// Makes a report with the setting that loses the least, of those that fit in `bit_limit` bits.
+// `matrices` has a matrix for each active frequency, in order, each stored a column at a time.
 pub fn encode(layout: Layout, matrices: [Complex], bit_limit: Int) -> Feedback
     fails BadMatrices | NoRoom {
   claim if succeeds { 8 * result.report.size <= bit_limit }
@@ -60,7 +60,7 @@ pub fn encode(layout: Layout, matrices: [Complex], bit_limit: Int) -> Feedback
   // The loss is that of the returned matrices.
   claim if succeeds { encoder.has_true_loss(layout, matrices, result) }
 
-  // No report that fits loses less.
+  // No setting that fits loses less.
   claim if succeeds {
     every other: Setting {
       if encode_with(layout, matrices, other) returns rival {
