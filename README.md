@@ -81,12 +81,12 @@ Most of these are compared with a plain version in floating point (tests/plain.t
 - That a report has no spare bytes and is padded with zeros, which setting wins a tie, which column or size a refusal names, and the floating-point division in `fraction` and `decibels`.
 
 ## Speed
-The coder works on 16 groups side by side, and drops a setting once it has lost more than the best one so far. These times are from demo/bench.stet, on one core with AVX-512. With only AVX2, encoding takes two to four times as long, and decoding up to six.
+The coder works on 16 groups side by side, and drops a setting once it has lost more than the best one so far. These times are from demo/bench.stet, on one core with AVX-512. With only AVX2, both take up to three times as long. A group that its middle member serves poorly costs more, as each member is then compared with every other.
 
 | Antennas × streams | Frequencies | Bit limit | `encode` | `decode` |
 |-|-:|-:|-:|-:|
-| 2 × 1 | 52 | 256 | 6 µs | 0.2 µs |
-| 4 × 2 | 242 | 3,000 | 22 µs | 1 µs |
-| 4 × 2 | 996 | 100,000 | 120 µs | 19 µs |
-| 8 × 8 | 1,992 | 90,000 | 530 µs | 43 µs |
-| 8 × 8 | 65,536, the most | 40,000,000 | 47 ms | 10 ms |
+| 2 × 1 | 52 | 256 | 10 µs | 0.3 µs |
+| 4 × 2 | 242 | 3,000 | 39 µs | 1.4 µs |
+| 4 × 2 | 996 | 100,000 | 170 µs | 29 µs |
+| 8 × 8 | 1,992 | 90,000 | 1.7 ms | 79 µs |
+| 8 × 8 | 65,536, the most | 40,000,000 | 83 ms | 20 ms |
