@@ -4,10 +4,10 @@ import ./layout { Group, Layout, Shape }
 import ./matrices { Complex, direction, expand, has_matrix }
 import ./model { decoded_columns_are_orthonormal, ideal_dot }
 import ./report {
-  BadReport, is_report_for, is_well_formed, packed_rotations_are_reported, read_header,
-  reported_rotations, unpack,
+  BadReport, Format, even_format, is_report_for, is_well_formed, packed_rotations_are_reported,
+  read_header, reported_rotations, unpack,
 }
-import ./setting { Precision, Setting }
+import ./setting { Setting }
 import ./vectors { dot }
 
 pub fn decode(layout: Layout, report: [u8]) -> List<Complex> fails BadReport {
@@ -16,16 +16,22 @@ pub fn decode(layout: Layout, report: [u8]) -> List<Complex> fails BadReport {
   claim if succeeds { are_within_tolerance(layout, result) }
 
   setting = read_header(layout, report)
-  rotations = unpack(layout, setting, report)
-  matrices = expand(layout, setting, rotations)
+  read_matrices(layout, layout.groups(setting.grouping), even_format(layout, setting), report)
+}
 
-  spec groups = layout.groups(setting.grouping)
-  proof packed_rotations_are_reported(
-    report, rotations, layout.shape, setting.precision, groups.size,
-  )
-  proof groups_are_within_tolerance(
-    matrices, layout.shape, groups, report, setting.precision, groups.size,
-  )
+fn read_matrices(layout: Layout, groups: [Group], format: Format, report: [u8]) -> List<Complex> {
+  require report.size == format.size(),
+    format.shape == layout.shape,
+    format.group_count == groups.size
+  proved require layout.is_covered_by(groups)
+
+  claim result.size == layout.entry_count()
+  claim follow_groups(result, groups, report, format) and are_within_tolerance(layout, result)
+
+  rotations = unpack(format, report)
+  matrices = expand(layout, groups, format.precision, rotations)
+  proof packed_rotations_are_reported(report, rotations, format, groups.size)
+  proof groups_are_within_tolerance(matrices, groups, report, format, groups.size)
   matrices
 }
 
@@ -35,27 +41,20 @@ pub fn decode(layout: Layout, report: [u8]) -> List<Complex> fails BadReport {
 pub spec fn follows_report(layout: Layout, report: [u8], matrices: [Complex]) -> Bool {
   every setting: Setting {
     if is_report_for(layout, setting, report) {
-      follow_groups(
-        matrices,
-        layout.shape,
-        layout.groups(setting.grouping),
-        report,
-        setting.precision,
-      )
+      follow_groups(matrices, layout.groups(setting.grouping), report, even_format(layout, setting))
     }
   }
 }
 
 internal spec fn follow_groups(
   matrices: [Complex],
-  shape: Shape,
   groups: [Group],
   report: [u8],
-  precision: Precision,
+  format: Format,
 ) -> Bool {
   every index, group in groups {
     every position in group.start..group.end {
-      has_matrix(matrices, shape, position, reported_rotations(report, shape, precision, index))
+      has_matrix(matrices, format.shape, position, reported_rotations(report, format, index))
     }
   }
 }
@@ -81,13 +80,14 @@ spec fn is_within_tolerance(matrices: [Complex], shape: Shape, position: Int) ->
 
 proof fn groups_are_within_tolerance(
   matrices: [Complex],
-  shape: Shape,
   groups: [Group],
   report: [u8],
-  precision: Precision,
+  format: Format,
   count: Int,
 ) {
-  require follow_groups(matrices, shape, groups, report, precision), 1 <= count <= groups.size
+  spec shape = format.shape
+
+  require follow_groups(matrices, groups, report, format), 1 <= count <= groups.size
   require groups[0].start == 0, every i in 1..groups.size { groups[i].start == groups[i - 1].end }
 
   claim every position in 0..groups[count - 1].end {
@@ -95,10 +95,10 @@ proof fn groups_are_within_tolerance(
   }
 
   if count > 1 {
-    groups_are_within_tolerance(matrices, shape, groups, report, precision, count - 1)
+    groups_are_within_tolerance(matrices, groups, report, format, count - 1)
   }
 
-  (group, rotations) = (groups[count - 1], reported_rotations(report, shape, precision, count - 1))
+  (group, rotations) = (groups[count - 1], reported_rotations(report, format, count - 1))
   prove every position in group.start..group.end {
     is_within_tolerance(matrices, shape, position)
   } by {

@@ -8,7 +8,7 @@ import ./loss {
   true_loss_is_small, whole_loss,
 }
 import ./matrices { Complex, direction, group_rotations, one }
-import ./report { is_well_formed, pack, packed_rotations_are_reported, report_size }
+import ./report { even_format, is_well_formed, pack, packed_rotations_are_reported, report_size }
 import ./model
 import ./rotations { Rotations, have_small_tilts, rotations_in }
 import ./search { choose }
@@ -161,10 +161,8 @@ fn feedback(
   matrices = decode(layout, report) catch _ { panic("a packed report is well formed") }
 
   spec groups = layout.groups(setting.grouping)
-  prove follow_groups(matrices, layout.shape, groups, report, setting.precision)
-  proof packed_rotations_are_reported(
-    report, rotations, layout.shape, setting.precision, groups.size,
-  )
+  prove follow_groups(matrices, groups, report, even_format(layout, setting))
+  proof packed_rotations_are_reported(report, rotations, even_format(layout, setting), groups.size)
   prove follow_batches(matrices, layout.shape, groups, batches, setting.precision) by {
     joined_rotations_are_batches(rotations, layout.shape, batches, setting.precision)
   }

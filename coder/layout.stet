@@ -23,7 +23,9 @@ pub fn Shape.rotation_count(self) -> Size { @streams * (2 * @antennas - @streams
 pub type Frequency = i16
 
 // There can be no more active frequencies than there are numbers for them.
-pub type Frequencies = List<Frequency> where 1 <= it.size <= 1 << 16
+internal const max_frequencies = 1 << 16
+
+pub type Frequencies = List<Frequency> where 1 <= it.size <= max_frequencies
 
 pub type BadLayout = antennas(Int) | streams(Int) | no_frequencies | out_of_order(Frequency)
 
@@ -115,6 +117,24 @@ internal fn Layout.groups(self, grouping: Grouping) -> [Group] {
   claim is_division(result, @frequencies, grouping)
 
   @groupings[Int(grouping)]
+}
+
+// Whether the groups follow one another from the first active frequency to the last, and none has
+// members that are 64 or more apart.
+internal spec fn Layout.is_covered_by(self, groups: [Group]) -> Bool {
+  1 <= groups.size <= @frequencies.size
+    and groups[0].start == 0
+    and groups[groups.size - 1].end == @frequencies.size
+    and (every i in 1..groups.size { groups[i].start == groups[i - 1].end })
+    and every group in groups { @has_group(group) }
+}
+
+internal spec fn Layout.has_group(self, group: Group) -> Bool {
+  group.end <= @frequencies.size
+    and group.size() <= 64
+    and every position in group.start..group.end {
+      0 <= @frequencies[position] - @frequencies[group.start] < 64
+    }
 }
 
 // Each group begins at the first frequency that's left, and takes all that are near enough to it.

@@ -55,7 +55,7 @@ internal fn lost_power(
     invariant lost == batches_loss(layout, matrices, setting, index) and 0 <= lost <= index << 46
 
     if index == batches.size {
-      batches.push(make_batch(layout, matrices, setting.grouping, index))
+      batches.push(make_batch(layout, matrices, batch_groups(layout, setting.grouping, index)))
     }
 
     lost = try add_batch_loss(batches[index], setting.precision, lost, limit)
@@ -258,5 +258,5 @@ fn made_batch(layout: Layout, matrices: [Complex], grouping: Grouping, index: Si
   require index < batch_count(layout, grouping)
   proved require are_in_range(layout, matrices)
 
-  make_batch(layout, matrices, grouping, index)
+  make_batch(layout, matrices, batch_groups(layout, grouping, index))
 }

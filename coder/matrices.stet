@@ -4,7 +4,7 @@ import ./fixed_point { Complexes, Lane, lanes }
 import ./layout { Group, Layout, Shape }
 import ./model { Rotation, built_column_is_short, decoded_column, longest, shortened }
 import ./rotations { Rotations, column_in, lane_has_rotations, rebuild, rotations_in }
-import ./setting { Precision, Setting }
+import ./setting { Precision }
 import ./vectors { Number, parts_are_within, power_grows, zero }
 
 part proofs/matrices
@@ -91,36 +91,28 @@ internal inline fn build_entries(
 }
 
 // Returns a matrix for each active frequency, which is the one that its group's rotations describe.
-internal simd fn expand(layout: Layout, setting: Setting, rotations: [Rotations]) -> List<Complex> {
-  require rotations.size == rotations_size(layout, setting)
+internal simd fn expand(
+  layout: Layout,
+  groups: [Group],
+  precision: Precision,
+  rotations: [Rotations],
+) -> List<Complex> {
+  require rotations.size == rotations_size(layout.shape, groups.size)
+  proved require layout.is_covered_by(groups)
 
   claim result.size == layout.entry_count()
-  claim are_expanded(
-    result,
-    layout.shape,
-    layout.groups(setting.grouping),
-    rotations,
-    setting.precision,
-    layout.groups(setting.grouping).size,
-  )
+  claim are_expanded(result, layout.shape, groups, rotations, precision, groups.size)
 
   shape = layout.shape
   (size, per_group) = (shape.entry_count(), shape.rotation_count())
-  groups = layout.groups(setting.grouping)
   var matrices = List.filled(layout.entry_count(), Complex {})
   var working = List.filled(size, Complexes {}), built = List.filled(size, [u32(0); lanes])
   for start in 0..groups.size by lanes {
     first = start / lanes * per_group
-    build_entries(
-      shape,
-      rotations[first..first + per_group],
-      setting.precision,
-      edit working,
-      edit built,
-    )
+    build_entries(shape, rotations[first..first + per_group], precision, edit working, edit built)
     for lane in 0..min(lanes, groups.size - start) {
       // The earlier groups' frequencies have their matrices, and this group's lie after them.
-      invariant are_expanded(matrices, shape, groups, rotations, setting.precision, start + lane)
+      invariant are_expanded(matrices, shape, groups, rotations, precision, start + lane)
 
       spec before = matrices
       share(edit matrices, groups[start + lane], built, lane)
@@ -130,7 +122,7 @@ internal simd fn expand(layout: Layout, setting: Setting, rotations: [Rotations]
         shape,
         groups,
         rotations,
-        setting.precision,
+        precision,
         built,
         start + lane,
       )
@@ -159,8 +151,8 @@ inline fn share(edit matrices: [Complex], group: Group, built: [Entries], lane: 
 
 // The length of a list that has the rotations of the first 16 groups, one group in each lane, then
 // those of the next 16, and so on.
-internal fn rotations_size(layout: Layout, setting: Setting) -> Size {
-  layout.groups(setting.grouping).size.ceil_div(lanes) * layout.shape.rotation_count()
+internal fn rotations_size(shape: Shape, group_count: Size) -> Size {
+  group_count.ceil_div(lanes) * shape.rotation_count()
 }
 
 // The rest of this file is only for claims.

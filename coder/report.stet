@@ -10,7 +10,7 @@
 
 import cursor/low_bits { bit_at, number_at }
 import ./fixed_point { lanes }
-import ./layout { Layout, Shape }
+import ./layout { Layout, Shape, max_frequencies }
 import ./matrices { group_rotations, rotations_size }
 import ./model { Rotation }
 import ./rotations { Rotations, code_of, dropped_bits, have_small_tilts, named_turn }
@@ -34,13 +34,23 @@ BadReport is Shown {
   }
 }
 
-const header_size = 1
+const header_bits = 8
+
+// All that decides where each angle is in a report.
+internal data Format { shape: Shape, precision: Precision, group_count: Size }
+  where group_count <= max_frequencies
+
+internal fn even_format(layout: Layout, setting: Setting) -> Format {
+  group_count = layout.groups(setting.grouping).size
+  Format { shape: layout.shape, precision: setting.precision, group_count }
+}
 
 // The bytes in a report, with its header and padding.
-pub fn report_size(layout: Layout, setting: Setting) -> Size {
-  rotation_count = layout.groups(setting.grouping).size * layout.shape.rotation_count()
-  header_size + (rotation_count * rotation_bits(setting.precision)).ceil_div(8)
+internal fn Format.size(self) -> Size {
+  (header_bits + @group_count * @shape.rotation_count() * rotation_bits(@precision)).ceil_div(8)
 }
+
+pub fn report_size(layout: Layout, setting: Setting) -> Size { even_format(layout, setting).size() }
 
 fn header_of(setting: Setting) -> u8 { u8(setting.precision + 16 * Int(setting.grouping)) }
 
@@ -52,60 +62,53 @@ fn setting_of(header: u8) -> Setting? {
 // `rotations` has those of the first 16 groups, one group in each lane, then those of the next 16,
 // and so on.
 internal fn pack(layout: Layout, setting: Setting, rotations: [Rotations]) -> List<u8> {
-  require rotations.size == rotations_size(layout, setting)
+  spec format = even_format(layout, setting)
+  require rotations.size == rotations_size(layout.shape, layout.groups(setting.grouping).size)
   proved require have_small_tilts(rotations)
 
   claim is_report_for(layout, setting, result)
-  claim are_packed(
-    result,
-    rotations,
-    layout.shape,
-    setting.precision,
-    layout.groups(setting.grouping).size,
-    0,
-  )
+  claim are_packed(result, rotations, format, format.group_count, 0)
 
-  spec shape = layout.shape
-  size = report_size(layout, setting)
-  per_group = layout.shape.rotation_count()
-  precision = setting.precision
+  pack_fields(even_format(layout, setting), header_of(setting), rotations)
+}
+
+fn pack_fields(format: Format, header: u8, rotations: [Rotations]) -> List<u8> {
+  require rotations.size == rotations_size(format.shape, format.group_count)
+  proved require have_small_tilts(rotations)
+
+  claim result.size == format.size() and result[0] == header
+  claim are_packed(result, rotations, format, format.group_count, 0)
+
+  size = format.size()
+  per_group = format.shape.rotation_count()
+  precision = format.precision
   dropped = dropped_bits(precision)
 
   // With spare bytes at the end, every rotation can be written by one store, with no branch.
   var report = List.filled(size + 4, u8(0))
-  report[0] = header_of(setting)
-  var bit: Size = 8 * header_size, pending = u32(0)
-  for group in 0..layout.groups(setting.grouping).size {
-    invariant bit == first_bit(shape, precision, group, 0) and is_pending(report, bit, pending)
-    invariant report[0] == header_of(setting)
-      and are_packed(report, rotations, shape, precision, group, 0)
+  report[0] = header
+  var bit: Size = header_bits, pending = u32(0)
+  for group in 0..format.group_count {
+    invariant bit == first_bit(format, group, 0) and is_pending(report, bit, pending)
+    invariant report[0] == header and are_packed(report, rotations, format, group, 0)
 
     (first, lane) = (group / lanes * per_group, group % lanes)
     for n, rotation in rotations[first..first + per_group] {
-      invariant bit == first_bit(shape, precision, group, n) and is_pending(report, bit, pending)
-      invariant report[0] == header_of(setting)
-        and are_packed(report, rotations, shape, precision, group, n)
+      invariant bit == first_bit(format, group, n) and is_pending(report, bit, pending)
+      invariant report[0] == header and are_packed(report, rotations, format, group, n)
 
-      proof rotation_is_inside(layout, setting, group, n)
+      proof rotation_is_inside(format, group, n)
       spec before = report
       (phase, tilt) = (rotation.phase[lane] >> dropped, rotation.tilt[lane] >> dropped)
       write_codes(edit report, bit, edit pending, phase, tilt, precision)
-      proof earlier_bits_stay_packed(before, report, rotations, shape, precision, group, n)
+      proof earlier_bits_stay_packed(before, report, rotations, format, group, n)
       bit += rotation_bits(precision)
     }
   }
 
   spec whole = report
   report.truncate(size)
-  proof earlier_bits_stay_packed(
-    whole,
-    report,
-    rotations,
-    shape,
-    precision,
-    layout.groups(setting.grouping).size,
-    0,
-  )
+  proof earlier_bits_stay_packed(whole, report, rotations, format, format.group_count, 0)
   report
 }
 
@@ -160,14 +163,10 @@ pub spec fn is_report_for(layout: Layout, setting: Setting, report: [u8]) -> Boo
 }
 
 // The rotations that a report's bits name for one group.
-pub spec fn reported_rotations(
-  report: [u8],
-  shape: Shape,
-  precision: Precision,
-  group: Int,
-) -> [Rotation] {
-  range_list(0, shape.rotation_count()).map(n => {
-    bit = first_bit(shape, precision, group, n)
+internal spec fn reported_rotations(report: [u8], format: Format, group: Int) -> [Rotation] {
+  precision = format.precision
+  range_list(0, format.shape.rotation_count()).map(n => {
+    bit = first_bit(format, group, n)
     Rotation {
       phase: named_turn(number_at(report, bit, precision + 2), precision),
       tilt: named_turn(number_at(report, bit + precision + 2, precision), precision),
@@ -176,8 +175,8 @@ pub spec fn reported_rotations(
 }
 
 // Where a group's `n`th rotation begins.
-spec fn first_bit(shape: Shape, precision: Precision, group: Int, n: Int) -> Int {
-  8 + (group * shape.rotation_count() + n) * (2 * precision + 2)
+spec fn first_bit(format: Format, group: Int, n: Int) -> Int {
+  8 + (group * format.shape.rotation_count() + n) * (2 * format.precision + 2)
 }
 
 // Returns a report's setting, once it's known to be of the right size for it.
@@ -196,46 +195,37 @@ internal fn read_header(layout: Layout, report: [u8]) -> Setting fails BadReport
 
 // Returns the rotations in the order that `pack` takes them, with each angle at the start of its
 // step.
-internal fn unpack(layout: Layout, setting: Setting, report: [u8]) -> List<Rotations> {
-  require report.size == report_size(layout, setting)
+internal fn unpack(format: Format, report: [u8]) -> List<Rotations> {
+  require report.size == format.size()
 
-  claim result.size == rotations_size(layout, setting)
-  claim are_packed(
-    report,
-    result,
-    layout.shape,
-    setting.precision,
-    layout.groups(setting.grouping).size,
-    0,
-  )
+  claim result.size == rotations_size(format.shape, format.group_count)
+  claim are_packed(report, result, format, format.group_count, 0)
 
-  spec shape = layout.shape
-  group_count = layout.groups(setting.grouping).size
-  per_group = layout.shape.rotation_count()
-  precision = setting.precision
+  per_group = format.shape.rotation_count()
+  precision = format.precision
 
   // With spare bytes at the end, every rotation can be read by one load.
   padded = concat([report, [0, 0, 0]])
-  var rotations = List.filled(rotations_size(layout, setting), Rotations {})
-  var bit: Size = 8 * header_size
-  for group in 0..group_count {
-    invariant bit == first_bit(shape, precision, group, 0)
+  var rotations = List.filled(rotations_size(format.shape, format.group_count), Rotations {})
+  var bit: Size = header_bits
+  for group in 0..format.group_count {
+    invariant bit == first_bit(format, group, 0)
 
     (first, lane) = (group / lanes * per_group, group % lanes)
     for n in 0..per_group {
-      invariant bit == first_bit(shape, precision, group, n)
+      invariant bit == first_bit(format, group, n)
 
       // The rotations so far are those that the report's bits name.
-      invariant are_packed(report, rotations, shape, precision, group, n)
+      invariant are_packed(report, rotations, format, group, n)
 
-      proof rotation_is_inside(layout, setting, group, n)
+      proof rotation_is_inside(format, group, n)
       (phase, tilt) = read_codes(padded, bit, precision)
       proof padding_is_ignored(report, padded, bit, precision)
       spec before = rotations
       edit rotation = rotations[first + n]
       rotation.phase[lane] = angle_of(phase, precision)
       rotation.tilt[lane] = angle_of(tilt, precision)
-      proof one_more_is_unpacked(report, before, rotations, shape, precision, group, n)
+      proof one_more_is_unpacked(report, before, rotations, format, group, n)
       bit += rotation_bits(precision)
     }
   }

@@ -41,7 +41,7 @@ test "unpacking undoes packing" (seed: u32, shape: Shape, setting: Setting, coun
 
   report = pack(layout, setting, rotations)
   expect read_header(layout, report) == setting
-  expect unpack(layout, setting, report) == rotations
+  expect unpack(even_format(layout, setting), report) == rotations
 }
 
 test "a malformed report is refused" {

@@ -35,26 +35,15 @@ internal fn batch_groups(layout: Layout, grouping: Grouping, index: Size) -> [Gr
   layout.groups(grouping)[index * lanes..].first_items(lanes)
 }
 
-internal fn make_batch(
-  layout: Layout,
-  matrices: [Complex],
-  grouping: Grouping,
-  index: Size,
-) -> Batch {
-  require index < batch_count(layout, grouping)
+internal fn make_batch(layout: Layout, matrices: [Complex], groups: [Group]) -> Batch {
+  require 1 <= groups.size <= lanes
   proved require are_in_range(layout, matrices)
+    and every group in groups { layout.has_group(group) }
 
   claim result.shape == layout.shape
-  claim are_gathered(
-    result.members,
-    result.member_count,
-    layout.shape,
-    matrices,
-    batch_groups(layout, grouping, index),
-  )
+  claim are_gathered(result.members, result.member_count, layout.shape, matrices, groups)
 
   shape = layout.shape
-  groups = batch_groups(layout, grouping, index)
   var member_count: Size = 0
   for group in groups { member_count = max(member_count, group.size()) }
 

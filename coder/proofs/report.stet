@@ -7,20 +7,19 @@ part of report
 internal spec fn are_packed(
   report: [u8],
   rotations: [Rotations],
-  shape: Shape,
-  precision: Precision,
+  format: Format,
   count: Int,
   more: Int,
 ) -> Bool {
   every group in 0..count + 1 {
-    every n in 0..if group < count { shape.rotation_count() } else { more } {
-      rotations.get(group / lanes * shape.rotation_count() + n) is some(rotation)
+    every n in 0..if group < count { format.shape.rotation_count() } else { more } {
+      rotations.get(group / lanes * format.shape.rotation_count() + n) is some(rotation)
         and has_codes(
           report,
-          first_bit(shape, precision, group, n),
+          first_bit(format, group, n),
           rotation.phase[group % lanes],
           rotation.tilt[group % lanes],
-          precision,
+          format.precision,
         )
     }
   }
@@ -42,26 +41,26 @@ spec fn have_same_bits(a: [u8], b: [u8], count: Int) -> Bool {
 internal proof fn packed_rotations_are_reported(
   report: [u8],
   rotations: [Rotations],
-  shape: Shape,
-  precision: Precision,
+  format: Format,
   count: Int,
 ) {
-  require are_packed(report, rotations, shape, precision, count, 0)
-  require rotations.size == count.ceil_div(lanes) * shape.rotation_count()
+  require are_packed(report, rotations, format, count, 0)
+  require rotations.size == count.ceil_div(lanes) * format.shape.rotation_count()
 
   claim every group in 0..count {
-    group_rotations(rotations, shape, precision, group)
-      == reported_rotations(report, shape, precision, group)
+    group_rotations(rotations, format.shape, format.precision, group)
+      == reported_rotations(report, format, group)
   } by {
-    mul_monotonic(group / lanes + 1, count.ceil_div(lanes), shape.rotation_count())
+    mul_monotonic(group / lanes + 1, count.ceil_div(lanes), format.shape.rotation_count())
   }
 }
 
-proof fn rotation_is_inside(layout: Layout, setting: Setting, group: Int, n: Int) {
-  require 0 <= group < layout.groups(setting.grouping).size, 0 <= n < layout.shape.rotation_count()
+proof fn rotation_is_inside(format: Format, group: Int, n: Int) {
+  require 0 <= group < format.group_count, 0 <= n < format.shape.rotation_count()
 
-  claim first_bit(layout.shape, setting.precision, group, n + 1) <= 8 * report_size(layout, setting)
-  claim group / lanes * layout.shape.rotation_count() + n < rotations_size(layout, setting)
+  claim first_bit(format, group, n + 1) <= 8 * format.size()
+  claim group / lanes * format.shape.rotation_count() + n
+    < rotations_size(format.shape, format.group_count)
 }
 
 proof fn fields_are_numbers(bytes: [u8], at: Size, start: Size, width: Size) {
@@ -94,23 +93,22 @@ proof fn earlier_bits_stay_packed(
   before: [u8],
   after: [u8],
   rotations: [Rotations],
-  shape: Shape,
-  precision: Precision,
+  format: Format,
   count: Int,
   more: Int,
 ) {
-  require are_packed(before, rotations, shape, precision, count, more), 0 <= more
-  require have_same_bits(before, after, first_bit(shape, precision, count, more))
+  require are_packed(before, rotations, format, count, more), 0 <= more
+  require have_same_bits(before, after, first_bit(format, count, more))
 
-  claim are_packed(after, rotations, shape, precision, count, more)
+  claim are_packed(after, rotations, format, count, more)
 
-  per_group = shape.rotation_count()
+  (per_group, precision) = (format.shape.rotation_count(), format.precision)
   prove every group in 0..count + 1 {
     every n in 0..if group < count { per_group } else { more } {
-      number_at(before, first_bit(shape, precision, group, n), precision + 2)
-          == number_at(after, first_bit(shape, precision, group, n), precision + 2)
-        and number_at(before, first_bit(shape, precision, group, n) + precision + 2, precision)
-          == number_at(after, first_bit(shape, precision, group, n) + precision + 2, precision)
+      number_at(before, first_bit(format, group, n), precision + 2)
+          == number_at(after, first_bit(format, group, n), precision + 2)
+        and number_at(before, first_bit(format, group, n) + precision + 2, precision)
+          == number_at(after, first_bit(format, group, n) + precision + 2, precision)
     }
   } by {
     mul_monotonic(group * per_group + n + 1, count * per_group + more, 2 * precision + 2)
@@ -121,14 +119,13 @@ proof fn one_more_is_unpacked(
   report: [u8],
   before: [Rotations],
   after: [Rotations],
-  shape: Shape,
-  precision: Precision,
+  format: Format,
   count: Size,
   more: Size,
 ) {
-  spec at = count / lanes * shape.rotation_count() + more
+  spec at = count / lanes * format.shape.rotation_count() + more
 
-  require are_packed(report, before, shape, precision, count, more), more < shape.rotation_count()
+  require are_packed(report, before, format, count, more), more < format.shape.rotation_count()
   require before.size == after.size, at < after.size
   require every i in 0..after.size {
     every k in 0..lanes {
@@ -139,11 +136,11 @@ proof fn one_more_is_unpacked(
 
   require has_codes(
     report,
-    first_bit(shape, precision, count, more),
+    first_bit(format, count, more),
     after[at].phase[count % lanes],
     after[at].tilt[count % lanes],
-    precision,
+    format.precision,
   )
 
-  claim are_packed(report, after, shape, precision, count, more + 1)
+  claim are_packed(report, after, format, count, more + 1)
 }
