@@ -111,7 +111,8 @@ pub fn encode_with(layout: Layout, matrices: [Complex], setting: Setting) -> Fee
   encoder.encode_with(layout, matrices, setting)
 }
 
-// Returns a matrix for each active frequency, in order. Each is stored a column at a time.
+// Takes a report of either kind, and returns a matrix for each active frequency, in order. Each is
+// stored a column at a time.
 pub fn decode(layout: Layout, report: [u8]) -> List<Complex> fails BadReport {
   claim succeeds == reports.is_well_formed(layout, report)
   claim if succeeds {

@@ -1,11 +1,13 @@
 // What the transmitter does with a report.
 
 import ./layout { Group, Layout, Shape }
+import ./maps { groups_of }
 import ./matrices { Complex, direction, expand, has_matrix }
 import ./model { decoded_columns_are_orthonormal, ideal_dot }
 import ./report {
   BadReport, Format, even_format, is_report_for, is_well_formed, packed_rotations_are_reported,
-  read_header, reported_rotations, unpack,
+  read_header, reported_rotations, unpack, bits_after_header, is_uneven_report, read_map,
+  uneven_precision,
 }
 import ./setting { Setting }
 import ./vectors { dot }
@@ -14,6 +16,11 @@ pub fn decode(layout: Layout, report: [u8]) -> List<Complex> fails BadReport {
   claim succeeds == is_well_formed(layout, report)
   claim if succeeds { follows_report(layout, report, result) }
   claim if succeeds { are_within_tolerance(layout, result) }
+
+  if uneven_precision(report) is some(precision) {
+    (groups, format) = read_map(layout, precision, report)
+    return read_matrices(layout, groups, format, report)
+  }
 
   setting = read_header(layout, report)
   read_matrices(layout, layout.groups(setting.grouping), even_format(layout, setting), report)
@@ -39,11 +46,21 @@ fn read_matrices(layout: Layout, groups: [Group], format: Format, report: [u8]) 
 
 // Whether each frequency has the matrix that its own group's bits in the report describe.
 pub spec fn follows_report(layout: Layout, report: [u8], matrices: [Complex]) -> Bool {
-  every setting: Setting {
+  (every setting: Setting {
     if is_report_for(layout, setting, report) {
       follow_groups(matrices, layout.groups(setting.grouping), report, even_format(layout, setting))
     }
-  }
+  })
+    and every format: Format {
+      if is_uneven_report(layout, format, report) {
+        follow_groups(
+          matrices,
+          groups_of(layout, bits_after_header(report, format.map_bits)),
+          report,
+          format,
+        )
+      }
+    }
 }
 
 internal spec fn follow_groups(

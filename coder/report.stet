@@ -1,7 +1,8 @@
 // The packed form of a report.
 //
 //   4 bits    the precision, from 1 to 8
-//   4 bits    the base-2 logarithm of the groups' width, from 0 to 6
+//   4 bits    the base-2 logarithm of the groups' width, from 0 to 6, or 7 in an uneven report
+//   a map     only in an uneven report. maps.stet says what its bits mean
 //   the rest  for each group, each of its rotations: a phase in precision + 2 bits, and then a tilt
 //             in precision bits. The code c stands for (c + 1/2) * pi / 2^(precision + 1) radians
 //
@@ -10,7 +11,8 @@
 
 import cursor/low_bits { bit_at, number_at }
 import ./fixed_point { lanes }
-import ./layout { Layout, Shape, max_frequencies }
+import ./layout { Frequency, Group, Layout, Shape, max_frequencies }
+import ./maps { Cutting, groups_of, is_map }
 import ./matrices { group_rotations, rotations_size }
 import ./model { Rotation }
 import ./rotations { Rotations, code_of, dropped_bits, have_small_tilts, named_turn }
@@ -18,7 +20,12 @@ import ./setting { Grouping, Precision, Setting, phase_bits, rotation_bits }
 
 part proofs/report
 
-pub type BadReport = empty | unknown_setting(u8) | wrong_size(WrongSize)
+pub type BadReport =
+  | empty
+  | unknown_setting(u8)
+  | wrong_size(WrongSize)
+  | map_runs_out
+  | cuts_single(Frequency)
 
 // Both are in bytes.
 pub data WrongSize { expected: Size, found: Size }
@@ -30,15 +37,20 @@ BadReport is Shown {
       :unknown_setting(header) => "the header 0x{header.hex(2)} names no setting"
       :wrong_size(size) =>
         "the report has {size.found} bytes, where this layout needs {size.expected}"
+      :map_runs_out => "the report ends before its map does"
+      :cuts_single(frequency) => "the map cuts a group that has only frequency {frequency}"
     }
   }
 }
 
 const header_bits = 8
 
+// What an uneven report has in the width's field.
+const uneven_code = 7
+
 // All that decides where each angle is in a report.
-internal data Format { shape: Shape, precision: Precision, group_count: Size }
-  where group_count <= max_frequencies
+internal data Format { shape: Shape, precision: Precision, group_count: Size, map_bits: Size = 0 }
+  where group_count <= max_frequencies and map_bits <= 2 * max_frequencies
 
 internal fn even_format(layout: Layout, setting: Setting) -> Format {
   group_count = layout.groups(setting.grouping).size
@@ -47,7 +59,8 @@ internal fn even_format(layout: Layout, setting: Setting) -> Format {
 
 // The bytes in a report, with its header and padding.
 internal fn Format.size(self) -> Size {
-  (header_bits + @group_count * @shape.rotation_count() * rotation_bits(@precision)).ceil_div(8)
+  angle_bits = @group_count * @shape.rotation_count() * rotation_bits(@precision)
+  (header_bits + @map_bits + angle_bits).ceil_div(8)
 }
 
 pub fn report_size(layout: Layout, setting: Setting) -> Size { even_format(layout, setting).size() }
@@ -151,9 +164,22 @@ inline fn joined(pending: u32, used: Size, phase: u32, tilt: u32, precision: Pre
   pending | ((phase | (tilt << phase_bits(precision))) << used)
 }
 
-// Whether a report's header names a setting, and it's as long as that setting needs.
+// Whether a report names a setting, or a precision and a map, and is as long as those need.
 pub spec fn is_well_formed(layout: Layout, report: [u8]) -> Bool {
-  any setting: Setting { is_report_for(layout, setting, report) }
+  (any setting: Setting { is_report_for(layout, setting, report) })
+    or any format: Format { is_uneven_report(layout, format, report) }
+}
+
+internal spec fn is_uneven_report(layout: Layout, format: Format, report: [u8]) -> Bool {
+  report.size == format.size()
+    and report[0] == format.precision + 16 * 7
+    and is_map(layout, bits_after_header(report, format.map_bits))
+    and format.group_count == groups_of(layout, bits_after_header(report, format.map_bits)).size
+    and format.shape == layout.shape
+}
+
+internal spec fn bits_after_header(report: [u8], count: Int) -> [Bool] {
+  range_list(0, count).map(i => bit_at(report, 8 + i) == 1)
 }
 
 pub spec fn is_report_for(layout: Layout, setting: Setting, report: [u8]) -> Bool {
@@ -176,21 +202,53 @@ internal spec fn reported_rotations(report: [u8], format: Format, group: Int) ->
 
 // Where a group's `n`th rotation begins.
 spec fn first_bit(format: Format, group: Int, n: Int) -> Int {
-  8 + (group * format.shape.rotation_count() + n) * (2 * format.precision + 2)
+  8 + format.map_bits + (group * format.shape.rotation_count() + n) * (2 * format.precision + 2)
 }
 
-// Returns a report's setting, once it's known to be of the right size for it.
+// Returns an even report's setting, once it's known to be of the right size for it.
 internal fn read_header(layout: Layout, report: [u8]) -> Setting fails BadReport {
-  claim succeeds == is_well_formed(layout, report)
+  claim succeeds == any setting: Setting { is_report_for(layout, setting, report) }
   claim if succeeds { is_report_for(layout, result, report) }
 
   header = report.first() else fail :empty
   setting = setting_of(header) else fail :unknown_setting(header)
-
-  // Spare bytes are refused too, as they suggest that the sender has another layout.
-  expected = report_size(layout, setting)
-  if report.size != expected { fail :wrong_size(WrongSize { expected, found: report.size }) }
+  check_size(even_format(layout, setting), report)
   setting
+}
+
+// Returns none unless the header is that of an uneven report.
+internal fn uneven_precision(report: [u8]) -> Precision? {
+  header = try report.first()
+  if header / 16 == uneven_code { Precision.of(header % 16) } else { none }
+}
+
+// Returns an uneven report's groups and format, once it's known to be of the right size for them.
+internal fn read_map(layout: Layout, precision: Precision, report: [u8]) -> (List<Group>, Format)
+    fails BadReport {
+  var cutting = Cutting.new(layout)
+  while cutting.next() is some(group) {
+    bit = header_bits + cutting.map.size
+    byte = report.get(bit / 8) else fail :map_runs_out
+    is_cut = (byte >> (bit % 8)) % 2 == 1
+    if is_cut and group.size() == 1 { fail :cuts_single(layout.frequencies[group.start]) }
+    cutting.add(is_cut)
+  }
+
+  format = Format {
+    shape: layout.shape,
+    precision,
+    group_count: cutting.kept.size,
+    map_bits: cutting.map.size,
+  }
+
+  check_size(format, report)
+  (cutting.kept, format)
+}
+
+// Spare bytes are refused too, as they suggest that the sender has another layout.
+fn check_size(format: Format, report: [u8]) fails BadReport {
+  expected = format.size()
+  if report.size != expected { fail :wrong_size(WrongSize { expected, found: report.size }) }
 }
 
 // Returns the rotations in the order that `pack` takes them, with each angle at the start of its
@@ -207,7 +265,7 @@ internal fn unpack(format: Format, report: [u8]) -> List<Rotations> {
   // With spare bytes at the end, every rotation can be read by one load.
   padded = concat([report, [0, 0, 0]])
   var rotations = List.filled(rotations_size(format.shape, format.group_count), Rotations {})
-  var bit: Size = header_bits
+  var bit: Size = header_bits + format.map_bits
   for group in 0..format.group_count {
     invariant bit == first_bit(format, group, 0)
 

@@ -49,7 +49,7 @@ test "a malformed report is refused" {
   expect read_header(layout, []) fails :empty
   expect read_header(layout, [0x20, 0, 0]) fails :unknown_setting(0x20)
   expect read_header(layout, [0x29, 0, 0]) fails :unknown_setting(0x29)
-  expect read_header(layout, [0x72, 0, 0]) fails :unknown_setting(0x72)
+  expect read_header(layout, [0x82, 0, 0]) fails :unknown_setting(0x82)
   expect read_header(layout, [0x22, 0]) fails :wrong_size(WrongSize { expected: 3, found: 2 })
   expect read_header(layout, [0x22, 0, 0, 0]) fails :wrong_size(WrongSize { expected: 3, found: 4 })
 }

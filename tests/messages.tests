@@ -11,5 +11,7 @@ test "a refusal says what was wrong" {
 
   size = BadReport.wrong_size(WrongSize { expected: 3, found: 2 })
   expect "{size}" == "the report has 2 bytes, where this layout needs 3"
-  expect "{BadReport.unknown_setting(0x72)}" == "the header 0x72 names no setting"
+  expect "{BadReport.unknown_setting(0x82)}" == "the header 0x82 names no setting"
+  expect "{BadReport.map_runs_out}" == "the report ends before its map does"
+  expect "{BadReport.cuts_single(-3)}" == "the map cuts a group that has only frequency -3"
 }

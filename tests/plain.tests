@@ -105,33 +105,61 @@ pub fn distance(a: Matrix, b: Matrix) -> F64 {
   worst
 }
 
+// The sizes of the groups that have this width, lowest first.
+pub fn even_sizes(frequencies: [i16], width: Int) -> List<Int> {
+  var sizes = List<Int>(), group_end = Int.min_value()
+  for frequency in frequencies {
+    if frequency >= group_end {
+      group_end = frequency + width
+      sizes.push(0)
+    }
+
+    sizes[sizes.size - 1] += 1
+  }
+
+  sizes
+}
+
+// Reads a report's header and any map, and returns its groups' sizes.
+pub fn read_sizes(frequencies: [i16], report: [u8], edit at: Int) -> List<Int> {
+  at = 4
+  code = read_bits(report, edit at, 4)
+  if code != 7 { return even_sizes(frequencies, 1 << code) }
+
+  var sizes = List<Int>()
+  for size in even_sizes(frequencies, 64) { sizes.append(read_cuts(size, report, edit at)) }
+  sizes
+}
+
+fn read_cuts(size: Int, report: [u8], edit at: Int) -> List<Int> {
+  if read_bits(report, edit at, 1) == 0 { return [size] }
+  if size == 1 { panic("a single frequency is cut") }
+  lower = read_cuts(size - size / 2, report, edit at)
+  lower + read_cuts(size / 2, report, edit at)
+}
+
 // Reads a report a bit at a time, as README.md describes it, and returns each frequency's matrix.
 pub fn decode(antennas: Size, streams: Size, frequencies: [i16], report: [u8]) -> List<Matrix> {
   var at = 0
   precision = read_bits(report, edit at, 4)
-  width = 1 << read_bits(report, edit at, 4)
   step = pi / F64(2 << precision)
 
-  var matrices = List<Matrix>(), group_end = Int.min_value(), shared = List<Column>()
-  for frequency in frequencies {
-    if frequency >= group_end {
-      group_end = frequency + width
-      var rotations = List<Rotation>()
-      for pivot in 0..streams {
-        for _ in pivot + 1..antennas {
-          phase_code = read_bits(report, edit at, precision + 2)
-          tilt_code = read_bits(report, edit at, precision)
-          rotations.push(Rotation {
-            phase: (F64(phase_code) + 0.5) * step,
-            tilt: (F64(tilt_code) + 0.5) * step,
-          })
-        }
+  var matrices = List<Matrix>()
+  sizes = read_sizes(frequencies, report, edit at)
+  for size in sizes {
+    var rotations = List<Rotation>()
+    for pivot in 0..streams {
+      for _ in pivot + 1..antennas {
+        phase_code = read_bits(report, edit at, precision + 2)
+        tilt_code = read_bits(report, edit at, precision)
+        rotations.push(Rotation {
+          phase: (F64(phase_code) + 0.5) * step,
+          tilt: (F64(tilt_code) + 0.5) * step,
+        })
       }
-
-      shared = rebuild(antennas, streams, rotations)
     }
 
-    matrices.push(shared)
+    matrices.grow_by(size, rebuild(antennas, streams, rotations))
   }
 
   if (at + 7) / 8 != report.size { panic("the report has bytes left over") }

@@ -1,7 +1,7 @@
 // Inputs for the tests, and conversions to and from the plain version's numbers.
 
 import random
-import steering { Complex, Frequency, Layout, Setting, Shape, report_bits }
+import steering { Complex, Frequency, Layout, Precision, Setting, Shape, report_bits }
 import ./plain { Matrix, Number }
 
 // Runs of neighbors, with a few gaps of up to 80 between them.
@@ -19,6 +19,44 @@ pub fn any_layout(edit rng: random.Rng, shape: Shape, count: Size) -> Layout {
 pub fn any_report(edit rng: random.Rng, layout: Layout, setting: Setting) -> List<u8> {
   var report = rng.bytes(report_bits(layout, setting) / 8)
   report[0] = u8(setting.precision + 16 * Int(setting.grouping))
+  report
+}
+
+// A map, and the sizes of the groups that it keeps.
+pub data Cuts { map: List<Bool> = [], sizes: List<Int> = [] }
+
+// Some maps cut nothing, and some everything.
+pub fn any_cuts(edit rng: random.Rng, layout: Layout) -> Cuts {
+  chance = [0.0, 0.5, 0.7, 0.9, 1.0][rng.below(5)]
+  var cuts = Cuts {}
+  for size in plain.even_sizes(layout.frequencies, 64) {
+    add_cuts(edit rng, chance, size, edit cuts)
+  }
+
+  cuts
+}
+
+fn add_cuts(edit rng: random.Rng, chance: F64, size: Int, edit cuts: Cuts) {
+  is_cut = size > 1 and rng.chance(chance)
+  cuts.map.push(is_cut)
+  if is_cut {
+    add_cuts(edit rng, chance, size - size / 2, edit cuts)
+    add_cuts(edit rng, chance, size / 2, edit cuts)
+  } else {
+    cuts.sizes.push(size)
+  }
+}
+
+// Its angles and padding are random.
+pub fn any_uneven_report(edit rng: random.Rng, layout: Layout, precision: Precision) -> List<u8> {
+  cuts = any_cuts(edit rng, layout)
+  angle_bits = cuts.sizes.size * layout.shape.rotation_count() * (2 * precision + 2)
+  var report = rng.bytes(1 + (cuts.map.size + angle_bits + 7) / 8)
+  report[0] = u8(0x70 + precision)
+  for i, is_cut in cuts.map {
+    report[1 + i / 8] = (report[1 + i / 8] & ~(u8(1) << (i % 8))) | (u8(is_cut) << (i % 8))
+  }
+
   report
 }
 
