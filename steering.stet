@@ -5,10 +5,12 @@ pub module
 // No call may crash a driver, so every index, sum and shift that it reaches has to be proved safe.
 must not panic
 
+import ./coder/adaptive
 import ./coder/decoder
 import ./coder/encoder
 import ./coder/layout
 import ./coder/loss
+import ./coder/maps
 import ./coder/matrices
 import ./coder/report as reports
 import ./coder/setting
@@ -24,6 +26,8 @@ pub type Frequencies = layout.Frequencies
 // What goes in, and what comes out.
 pub type Complex = matrices.Complex
 pub type Feedback = encoder.Feedback
+pub type AdaptiveFeedback = adaptive.AdaptiveFeedback
+pub type Kind = adaptive.Kind
 pub type Loss = loss.Loss
 pub type Setting = setting.Setting
 pub type Precision = setting.Precision
@@ -35,6 +39,7 @@ pub type NoRoom = encoder.NoRoom
 pub type BadMatrices = encoder.BadMatrices
 pub type WrongEntryCount = encoder.WrongEntryCount
 pub type Direction = encoder.Direction
+pub type BadSizes = maps.BadSizes
 pub type BadReport = reports.BadReport
 pub type WrongSize = reports.WrongSize
 
@@ -109,6 +114,17 @@ pub fn encode_with(layout: Layout, matrices: [Complex], setting: Setting) -> Fee
   claim terminates
 
   encoder.encode_with(layout, matrices, setting)
+}
+
+// Makes the uneven report whose groups have these numbers of active frequencies, lowest first,
+// however long that is.
+pub fn encode_groups(
+  layout: Layout,
+  matrices: [Complex],
+  precision: Precision,
+  group_sizes: [Int],
+) -> AdaptiveFeedback fails BadMatrices | BadSizes {
+  adaptive.encode_groups(layout, matrices, precision, group_sizes)
 }
 
 // Takes a report of either kind, and returns a matrix for each active frequency, in order. Each is

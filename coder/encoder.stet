@@ -81,7 +81,7 @@ spec fn column_power(matrices: [Complex], antennas: Size, column: Size) -> Int {
 pub spec fn total_power(entries: [Complex]) -> Int { entries.sum(x => x.re * x.re + x.im * x.im) }
 
 // Checks the matrices, and returns the power that they'd deliver, with 32 bits after the point.
-fn possible_power(layout: Layout, matrices: [Complex]) -> Size fails BadMatrices {
+internal fn possible_power(layout: Layout, matrices: [Complex]) -> Size fails BadMatrices {
   claim succeeds == are_valid(layout, matrices)
   claim if succeeds { result == 16 * total_power(matrices) and result > 0 }
 

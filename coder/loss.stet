@@ -87,6 +87,18 @@ fn add_batch_loss(batch: Batch, precision: Precision, so_far: Int, limit: Int?) 
   lost
 }
 
+// The power that each of a batch's groups loses.
+internal simd fn group_losses(batch: Batch, precision: Precision) -> [Size; lanes] {
+  decoded = decoded_matrices(batch, precision)
+  var lost: [Size; lanes] = [0; lanes]
+  for member in 0..batch.member_count {
+    missed = member_misses(batch, member, decoded, precision)
+    for k in 0..lanes { lost[k] += missed[k] >> 24 }
+  }
+
+  lost
+}
+
 simd fn decoded_matrices(batch: Batch, precision: Precision) -> List<Entries> {
   claim result.size == batch.shape.entry_count()
     and are_built(result, batch.shape, batch.rotations, precision)
@@ -105,9 +117,33 @@ simd fn member_loss(batch: Batch, member: Size, decoded: [Entries], precision: P
 
   claim result == lanes_loss(batch, precision, member, lanes) and result <= 1 << 40
 
-  (antennas, streams) = (batch.shape.antennas, batch.shape.streams)
+  lost = member_misses(batch, member, decoded, precision)
+  var total = 0
+  for k in 0..lanes {
+    invariant total == lanes_loss(batch, precision, member, k) and 0 <= total <= k << 36
 
-  // These have 56 bits after the point, and each of up to 8 streams adds less than 2.
+    total += lost[k] >> 24
+  }
+
+  total
+}
+
+// The same for each lane, with 56 bits after the point. Each of up to 8 streams adds less than 2.
+inline fn member_misses(
+  batch: Batch,
+  member: Size,
+  decoded: [Entries],
+  precision: Precision,
+) -> [Int; lanes] {
+  require decoded.size == batch.shape.entry_count(), member < batch.member_count
+  proved require are_built(decoded, batch.shape, batch.rotations, precision)
+
+  claim every k in 0..lanes {
+    result[k] == streams_miss(batch, precision, member, k, batch.shape.streams)
+      and 0 <= result[k] <= 1 << 60
+  }
+
+  (antennas, streams) = (batch.shape.antennas, batch.shape.streams)
   var lost = [0; lanes]
   for stream in 0..streams {
     invariant every k in 0..lanes {
@@ -120,14 +156,7 @@ simd fn member_loss(batch: Batch, member: Size, decoded: [Entries], precision: P
     for k in 0..lanes { lost[k] = lost[k] +% missed[k] }
   }
 
-  var total = 0
-  for k in 0..lanes {
-    invariant total == lanes_loss(batch, precision, member, k) and 0 <= total <= k << 36
-
-    total += lost[k] >> 24
-  }
-
-  total
+  lost
 }
 
 inline fn missed_powers(v: [Entries], w: [Entries]) -> [Int; lanes] {

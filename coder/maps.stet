@@ -41,6 +41,32 @@ internal fn Cutting.add(edit self, is_cut: Bool) {
   }
 }
 
+// `no_such_group` has the position of the first size that no map could give after those before it.
+pub type BadSizes = too_few | too_many | no_such_group(Size)
+
+BadSizes is Shown {
+  fn text(self) -> Text {
+    match self {
+      :too_few => "the sizes end before the frequencies do"
+      :too_many => "the sizes go on after the last frequency"
+      :no_such_group(position) => "no map gives the size at position {position}"
+    }
+  }
+}
+
+// Returns the map whose groups have these sizes. Halves are always smaller, so there's only one.
+internal fn map_for(layout: Layout, sizes: [Int]) -> List<Bool> fails BadSizes {
+  var cutting = Cutting.new(layout)
+  while cutting.next() is some(group) {
+    size = sizes.get(cutting.kept.size) else fail :too_few
+    if not (1 <= size <= group.size()) { fail :no_such_group(cutting.kept.size) }
+    cutting.add(is_cut: size < group.size())
+  }
+
+  if cutting.kept.size < sizes.size { fail :too_many }
+  cutting.map
+}
+
 // The rest of this file is only for claims.
 
 // Whether these bits are a whole map for the layout, with none to spare.

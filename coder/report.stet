@@ -82,10 +82,22 @@ internal fn pack(layout: Layout, setting: Setting, rotations: [Rotations]) -> Li
   claim is_report_for(layout, setting, result)
   claim are_packed(result, rotations, format, format.group_count, 0)
 
-  pack_fields(even_format(layout, setting), header_of(setting), rotations)
+  pack_fields(even_format(layout, setting), header_of(setting), [], rotations)
 }
 
-fn pack_fields(format: Format, header: u8, rotations: [Rotations]) -> List<u8> {
+internal fn pack_uneven(
+  shape: Shape,
+  precision: Precision,
+  map: [Bool],
+  group_count: Size,
+  rotations: [Rotations],
+) -> List<u8> {
+  format = Format { shape, precision, group_count, map_bits: map.size }
+  pack_fields(format, u8(precision + 16 * uneven_code), map, rotations)
+}
+
+fn pack_fields(format: Format, header: u8, map: [Bool], rotations: [Rotations]) -> List<u8> {
+  require map.size == format.map_bits
   require rotations.size == rotations_size(format.shape, format.group_count)
   proved require have_small_tilts(rotations)
 
@@ -100,7 +112,8 @@ fn pack_fields(format: Format, header: u8, rotations: [Rotations]) -> List<u8> {
   // With spare bytes at the end, every rotation can be written by one store, with no branch.
   var report = List.filled(size + 4, u8(0))
   report[0] = header
-  var bit: Size = header_bits, pending = u32(0)
+  write_map(edit report, map)
+  var bit: Size = header_bits + map.size, pending = u32(report[bit / 8])
   for group in 0..format.group_count {
     invariant bit == first_bit(format, group, 0) and is_pending(report, bit, pending)
     invariant report[0] == header and are_packed(report, rotations, format, group, 0)
@@ -123,6 +136,16 @@ fn pack_fields(format: Format, header: u8, rotations: [Rotations]) -> List<u8> {
   report.truncate(size)
   proof earlier_bits_stay_packed(whole, report, rotations, format, format.group_count, 0)
   report
+}
+
+// The bytes after the header have to be zeros.
+fn write_map(edit report: [u8], map: [Bool]) {
+  require (header_bits + map.size) / 8 < report.size
+
+  for i, is_cut in map {
+    bit = header_bits + i
+    report[bit / 8] |= u8(is_cut) << (bit % 8)
+  }
 }
 
 // `pending` has the bits before `bit` that are in the same byte.

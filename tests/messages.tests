@@ -1,4 +1,6 @@
-import steering { BadLayout, BadMatrices, BadReport, Direction, WrongEntryCount, WrongSize }
+import steering {
+  BadLayout, BadMatrices, BadReport, BadSizes, Direction, WrongEntryCount, WrongSize,
+}
 
 test "a refusal says what was wrong" {
   expect "{BadLayout.antennas(9)}" == "there must be 2 to 8 antennas, not 9"
@@ -14,4 +16,8 @@ test "a refusal says what was wrong" {
   expect "{BadReport.unknown_setting(0x82)}" == "the header 0x82 names no setting"
   expect "{BadReport.map_runs_out}" == "the report ends before its map does"
   expect "{BadReport.cuts_single(-3)}" == "the map cuts a group that has only frequency -3"
+
+  expect "{BadSizes.too_few}" == "the sizes end before the frequencies do"
+  expect "{BadSizes.too_many}" == "the sizes go on after the last frequency"
+  expect "{BadSizes.no_such_group(2)}" == "no map gives the size at position 2"
 }

@@ -47,6 +47,26 @@ fn add_cuts(edit rng: random.Rng, chance: F64, size: Int, edit cuts: Cuts) {
   }
 }
 
+// The sizes that each map gives.
+pub fn every_sizes(layout: Layout) -> List<List<Int>> {
+  var all: List<List<Int>> = [[]]
+  for size in plain.even_sizes(layout.frequencies, 64) { all = joined(all, every_cutting(size)) }
+  all
+}
+
+fn every_cutting(size: Int) -> List<List<Int>> {
+  var all: List<List<Int>> = [[size]]
+  if size > 1 {
+    all.append(joined(every_cutting(size - size / 2), every_cutting(size / 2)))
+  }
+
+  all
+}
+
+fn joined(lowers: [List<Int>], uppers: [List<Int>]) -> List<List<Int>> {
+  lowers.flat_map(lower => uppers.map(upper => lower + upper))
+}
+
 // Its angles and padding are random.
 pub fn any_uneven_report(edit rng: random.Rng, layout: Layout, precision: Precision) -> List<u8> {
   cuts = any_cuts(edit rng, layout)
@@ -93,6 +113,29 @@ pub fn any_matrices(edit rng: random.Rng, layout: Layout, drift: F64) -> List<Co
   }
 
   to_fixed(all)
+}
+
+// Each is one of a few kinds, in no order, with some noise. Half of the kinds take their columns
+// from the same perpendicular set, as when streams change places.
+pub fn mixed_matrices(edit rng: random.Rng, shape: Shape, count: Size) -> List<Matrix> {
+  (antennas, streams) = (shape.antennas, shape.streams)
+  var columns = plain.orthonormal(plain.noise(edit rng, antennas, antennas))
+  kinds = List.filled_by(2 + rng.below(3), _ => {
+    rng.shuffle(edit columns)
+    if rng.chance(0.5) {
+      copy columns[..streams]
+    } else {
+      plain.orthonormal(plain.noise(edit rng, antennas, streams))
+    }
+  })
+
+  (odd_share, scatter) = (rng.float(), Number { re: [0.0, 0.01, 0.1][rng.below(3)] })
+  List.filled_by(count, _ => {
+    kind = kinds[if rng.chance(odd_share) { rng.below(kinds.size) } else { 0 }]
+    change = plain.noise(edit rng, antennas, streams)
+    noisy = List.filled_by(streams, i => plain.added(kind[i], scatter, change[i]))
+    with_any_phases(edit rng, plain.orthonormal(noisy))
+  })
 }
 
 pub fn with_any_phases(edit rng: random.Rng, matrix: Matrix) -> Matrix {

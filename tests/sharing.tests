@@ -3,7 +3,7 @@
 import random
 import steering { Complex, Grouping, Setting, Shape, encode, encode_with, one }
 import ./plain { Matrix, Number }
-import ./samples { band, to_fixed, to_plain, with_any_phases }
+import ./samples { band, mixed_matrices, to_fixed, to_plain, with_any_phases }
 
 test "one odd frequency costs only its own share of the signal" {
   (usual, odd) =
@@ -49,29 +49,6 @@ test "a middle member that serves well enough is kept, even beside a group whose
   decoded = to_plain(layout, feedback.matrices)
   expect plain.loss([plain.shared(layout.frequencies, ideal, 4)[0]], decoded) < 1.0e-4
   expect plain.loss([ideal[4]], decoded[4..]) < 1.0e-4
-}
-
-// Each is one of a few kinds, in no order, with some noise. Half of the kinds take their columns
-// from the same perpendicular set, as when streams change places.
-fn mixed_matrices(edit rng: random.Rng, shape: Shape, count: Size) -> List<Matrix> {
-  (antennas, streams) = (shape.antennas, shape.streams)
-  var columns = plain.orthonormal(plain.noise(edit rng, antennas, antennas))
-  kinds = List.filled_by(2 + rng.below(3), _ => {
-    rng.shuffle(edit columns)
-    if rng.chance(0.5) {
-      copy columns[..streams]
-    } else {
-      plain.orthonormal(plain.noise(edit rng, antennas, streams))
-    }
-  })
-
-  (odd_share, scatter) = (rng.float(), Number { re: [0.0, 0.01, 0.1][rng.below(3)] })
-  List.filled_by(count, _ => {
-    kind = kinds[if rng.chance(odd_share) { rng.below(kinds.size) } else { 0 }]
-    change = plain.noise(edit rng, antennas, streams)
-    noisy = List.filled_by(streams, i => plain.added(kind[i], scatter, change[i]))
-    with_any_phases(edit rng, plain.orthonormal(noisy))
-  })
 }
 
 // A mean can do a little worse than a member, as its later columns give way to the earlier ones.
