@@ -116,6 +116,13 @@ pub fn encode_with(layout: Layout, matrices: [Complex], setting: Setting) -> Fee
   encoder.encode_with(layout, matrices, setting)
 }
 
+// Makes the report that loses the least, of all the even and uneven ones that fit in `bit_limit`
+// bits.
+pub fn encode_adaptive(layout: Layout, matrices: [Complex], bit_limit: Int) -> AdaptiveFeedback
+    fails BadMatrices | NoRoom {
+  adaptive.encode_adaptive(layout, matrices, bit_limit)
+}
+
 // Makes the uneven report whose groups have these numbers of active frequencies, lowest first,
 // however long that is.
 pub fn encode_groups(

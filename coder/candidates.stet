@@ -8,9 +8,20 @@ import ./layout { Layout }
 import ./loss { group_losses }
 import ./matrices { Complex, rotations_size }
 import ./rotations { Rotations }
-import ./setting { Precision }
+import ./setting { Precision, max_precision }
 import ./sharing { Batch, are_in_range, make_batch }
 import ./tree { Tree }
+
+// A list for each precision, from 1 up, with what each of the tree's groups would lose.
+internal fn all_losses(layout: Layout, matrices: [Complex], tree: Tree) -> List<List<Size>> {
+  var losses = List.filled(max_precision, List<Size>())
+  for index in 0..tree.groups.size.ceil_div(lanes) {
+    batch = tree_batch(layout, matrices, tree, index)
+    for i in 0..max_precision { losses[i].extend(group_losses(batch, i + 1)) }
+  }
+
+  losses
+}
 
 // What's needed of a batch, which is much smaller without its members.
 data Coded { rotations: List<Rotations>, losses: [Size; lanes] }

@@ -13,7 +13,7 @@ data Share { node: Size, cuts: Size }
 
 // `losses` has a loss for each of the tree's groups. A tie goes to fewer cuts, and then to lower
 // ones.
-internal fn best_map(tree: Tree, losses: [Size], most_cuts: Size) -> BestMap {
+internal fn best_map(tree: Tree, losses: [Size], most_cuts: Int) -> BestMap {
   tables = group_tables(tree, losses)
   tails = tail_tables(tree, tables, most_cuts)
   whole = tails[tree.root_count]
@@ -38,7 +38,7 @@ fn group_tables(tree: Tree, losses: [Size]) -> List<List<Int>> {
 }
 
 // Item n is the table for the highest n groups of width 64 together.
-fn tail_tables(tree: Tree, tables: [List<Int>], most_cuts: Size) -> List<List<Int>> {
+fn tail_tables(tree: Tree, tables: [List<Int>], most_cuts: Int) -> List<List<Int>> {
   var tails: List<List<Int>> = [[0]]
   for n in 0..tree.root_count {
     lower = tables[tree.root_count - 1 - n]

@@ -65,6 +65,25 @@ internal fn Format.size(self) -> Size {
 
 pub fn report_size(layout: Layout, setting: Setting) -> Size { even_format(layout, setting).size() }
 
+// The bits in an uneven report, before padding. Each cut adds a group, and two bits to the map.
+internal fn uneven_bits(layout: Layout, precision: Precision, cuts: Size) -> Int {
+  require cuts <= max_frequencies
+
+  roots = layout.groups(:by_64).size
+  header_bits + roots + 2 * cuts + (roots + cuts) * group_bits(layout.shape, precision)
+}
+
+// The most cuts that an uneven report has room for, or none if it doesn't fit even with none.
+internal fn most_cuts(layout: Layout, precision: Precision, bit_limit: Int) -> Int? {
+  uncut = uneven_bits(layout, precision, 0)
+  if uncut.round_up(8) > bit_limit { return none }
+  (bit_limit.round_down(8) - uncut) / (2 + group_bits(layout.shape, precision))
+}
+
+fn group_bits(shape: Shape, precision: Precision) -> Size {
+  shape.rotation_count() * rotation_bits(precision)
+}
+
 fn header_of(setting: Setting) -> u8 { u8(setting.precision + 16 * Int(setting.grouping)) }
 
 fn setting_of(header: u8) -> Setting? {
