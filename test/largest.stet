@@ -1,6 +1,6 @@
 // Runs the largest layout that there is: 8 antennas, 8 streams and every frequency.
 
-import steering { Complex, Layout }
+import steering { Complex, Layout, Loss }
 import ../demo/room
 
 fn main() {
@@ -11,16 +11,42 @@ fn main() {
   for (bit_limit, most_loss) in [(114_696, 2.1), (2_000_000, 0.04), (33_030_152, 0.00014)] {
     feedback = steering.encode(layout, matrices, bit_limit)
     Console.print("{bit_limit} bits: {feedback.setting}, {feedback.loss.decibels()} dB")
-    if 8 * feedback.report.size > bit_limit { panic("the report is too long") }
+    check_report(layout, matrices, feedback.report, feedback.matrices, feedback.loss, bit_limit)
     if feedback.loss.decibels() > most_loss { panic("too much is lost") }
-    if steering.decode(layout, feedback.report) != feedback.matrices {
-      panic("the two ends disagree")
-    }
+  }
 
-    measured = lost_fraction(matrices, feedback.matrices)
-    if (feedback.loss.fraction() - measured).abs() > measured / 1000.0 {
-      panic("the loss isn't that of the returned matrices")
-    }
+  // The search takes longest when there's room for every cut.
+  for (bit_limit, most_loss) in [(114_696, 2.1), (2_000_000, 0.026), (Int.max_value(), 0.00014)] {
+    feedback = steering.encode_adaptive(layout, matrices, bit_limit)
+    Console.print(
+      "{bit_limit} bits: {feedback.group_sizes.size} groups, {feedback.loss.decibels()} dB"
+    )
+    check_report(layout, matrices, feedback.report, feedback.matrices, feedback.loss, bit_limit)
+    if feedback.loss.decibels() > most_loss { panic("too much is lost") }
+  }
+
+  // The longest report of all, whose map cuts everything.
+  longest = steering.encode_groups(layout, matrices, 8, List.filled(1 << 16, 1))
+  check_report(layout, matrices, longest.report, longest.matrices, longest.loss, 33_160_200)
+  if longest.matrices != steering.encode(layout, matrices, Int.max_value()).matrices {
+    panic("the same groups have other angles in an even report")
+  }
+}
+
+fn check_report(
+  layout: Layout,
+  ideal: [Complex],
+  report: [u8],
+  told: [Complex],
+  loss: Loss,
+  bit_limit: Int,
+) {
+  if 8 * report.size > bit_limit { panic("the report is too long") }
+  if steering.decode(layout, report) != told { panic("the two ends disagree") }
+
+  measured = lost_fraction(ideal, told)
+  if (loss.fraction() - measured).abs() > measured / 1000.0 {
+    panic("the loss isn't that of the returned matrices")
   }
 }
 
