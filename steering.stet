@@ -120,7 +120,55 @@ pub fn encode_with(layout: Layout, matrices: [Complex], setting: Setting) -> Fee
 // bits.
 pub fn encode_adaptive(layout: Layout, matrices: [Complex], bit_limit: Int) -> AdaptiveFeedback
     fails BadMatrices | NoRoom {
+  claim if succeeds { 8 * result.report.size <= bit_limit }
+  claim if succeeds { decode(layout, result.report) == result.matrices }
+  claim if succeeds { adaptive.has_true_loss(layout, matrices, result) }
+
+  // The kind, the precision and the groups are those that the other end reads from the report.
+  claim if succeeds { adaptive.describes_report(layout, result) }
+
+  // No even report that fits loses less, and no uneven one does.
+  claim if succeeds {
+    every other: Setting {
+      if encode_with(layout, matrices, other) returns rival {
+        if 8 * rival.report.size <= bit_limit { result.loss.lost <= rival.loss.lost }
+      }
+    }
+  }
+
+  claim if succeeds {
+    every precision: Precision {
+      every sizes: List<Int> {
+        if encode_groups(layout, matrices, precision, sizes) returns rival {
+          if 8 * rival.report.size <= bit_limit { result.loss.lost <= rival.loss.lost }
+        }
+      }
+    }
+  }
+
+  claim if succeeds {
+    adaptive.is_best(result.loss.lost, layout, matrices, bit_limit)
+  }
+
+  // It refuses just as `encode` does, and then no uneven report would have fitted either.
+  claim (fails BadMatrices(_)) == not encoder.are_valid(layout, matrices)
+  spec shortest = report_bits(layout, Setting { precision: 1, grouping: :by_64 })
+  claim succeeds == (encoder.are_valid(layout, matrices) and shortest <= bit_limit)
+  claim if fails NoRoom(problem) { problem.bits_needed == shortest }
+
+  claim never panics
+  claim terminates
+
   adaptive.encode_adaptive(layout, matrices, bit_limit)
+}
+
+// A larger limit never costs signal.
+pub proof fn more_bits_lose_no_more(layout: Layout, matrices: [Complex], fewer: Int, more: Int) {
+  require fewer <= more
+
+  claim if encode_adaptive(layout, matrices, fewer) returns tight {
+    encode_adaptive(layout, matrices, more).loss.lost <= tight.loss.lost
+  }
 }
 
 // Makes the uneven report whose groups have these numbers of active frequencies, lowest first,
@@ -131,6 +179,26 @@ pub fn encode_groups(
   precision: Precision,
   group_sizes: [Int],
 ) -> AdaptiveFeedback fails BadMatrices | BadSizes {
+  claim (fails BadMatrices(_)) == not encoder.are_valid(layout, matrices)
+  claim succeeds
+    == (encoder.are_valid(layout, matrices)
+      and any map: List<Bool> { maps.gives_sizes(layout, map, group_sizes) })
+  claim if succeeds {
+    result.kind == :uneven and result.precision == precision and result.group_sizes == group_sizes
+  }
+
+  claim if succeeds { adaptive.describes_report(layout, result) }
+  claim if succeeds { decode(layout, result.report) == result.matrices }
+  claim if succeeds { adaptive.has_true_loss(layout, matrices, result) }
+
+  // No uneven report is shorter than the one that `NoRoom` tells of.
+  claim if succeeds {
+    8 * result.report.size >= report_bits(layout, Setting { precision: 1, grouping: :by_64 })
+  }
+
+  claim never panics
+  claim terminates
+
   adaptive.encode_groups(layout, matrices, precision, group_sizes)
 }
 

@@ -4,20 +4,41 @@
 // keeps it, it has the very same angles and loss.
 
 import ./fixed_point { Lane, lanes }
-import ./layout { Layout }
-import ./loss { group_losses }
-import ./matrices { Complex, rotations_size }
-import ./rotations { Rotations }
+import ./layout { Group, Layout, Shape, max_frequencies }
+import ./loss { group_loss, group_losses, lane_loses_truly, most_group_loss, true_loss }
+import ./matrices { Complex, are_expanded, group_rotations, rotations_size }
+import ./rotations { Rotations, have_small_tilts, rotations_in }
 import ./setting { Precision, max_precision }
-import ./sharing { Batch, are_in_range, make_batch }
+import ./sharing { Batch, are_gathered, are_in_range, make_batch }
 import ./tree { Tree }
+
+part proofs/candidates
 
 // A list for each precision, from 1 up, with what each of the tree's groups would lose.
 internal fn all_losses(layout: Layout, matrices: [Complex], tree: Tree) -> List<List<Size>> {
+  proved require are_in_range(layout, matrices) and tree.is_for(layout)
+
+  claim result.size == max_precision
+  claim every i in 0..max_precision {
+    result[i].size >= tree.groups.size and are_losses(result[i], layout, matrices, tree, i + 1)
+  }
+
   var losses = List.filled(max_precision, List<Size>())
   for index in 0..tree.groups.size.ceil_div(lanes) {
+    invariant losses.size == max_precision and every i in 0..max_precision {
+      losses[i].size == index * lanes and are_losses(losses[i], layout, matrices, tree, i + 1)
+    }
+
     batch = tree_batch(layout, matrices, tree, index)
-    for i in 0..max_precision { losses[i].extend(group_losses(batch, i + 1)) }
+    prove batch_of(layout, matrices, tree, index) == batch
+    for i in 0..max_precision {
+      invariant losses.size == max_precision and every j in 0..max_precision {
+        losses[j].size == (index + Int(j < i)) * lanes
+          and are_losses(losses[j], layout, matrices, tree, j + 1)
+      }
+
+      losses[i].extend(group_losses(batch, i + 1))
+    }
   }
 
   losses
@@ -34,10 +55,28 @@ internal fn code_groups(
   kept: [Size],
   precision: Precision,
 ) -> (List<Rotations>, Int) {
-  per_group = layout.shape.rotation_count()
+  require kept.size <= max_frequencies
+  proved require are_in_range(layout, matrices) and tree.is_for(layout)
+  proved require every node in kept { node < tree.groups.size }
+
+  claim result.0.size == rotations_size(layout.shape, kept.size) and have_small_tilts(result.0)
+  claim are_copied(layout, matrices, tree, kept, result.0, kept.size)
+  claim result.1 == kept.sum(node => node_loss(layout, matrices, tree, precision, node))
+
   var batches: List<Coded?> = List.filled(tree.groups.size.ceil_div(lanes), none)
   var rotations = List.filled(rotations_size(layout.shape, kept.size), Rotations {}), lost = 0
   for at, node in kept {
+    invariant every i, each in batches {
+      if each is some(made) {
+        is_coding(made, batch_of(layout, matrices, tree, i), layout.shape, precision)
+      }
+    }
+
+    invariant have_small_tilts(rotations)
+      and are_copied(layout, matrices, tree, kept, rotations, at)
+    invariant lost == kept[..at].sum(each => node_loss(layout, matrices, tree, precision, each))
+      and 0 <= lost <= at * most_group_loss
+
     index = node / lanes
     if batches[index] is none {
       batch = tree_batch(layout, matrices, tree, index)
@@ -45,7 +84,7 @@ internal fn code_groups(
     }
 
     coded = batches[index] else panic("the batch has been made")
-    copy_lane(coded.rotations, node % lanes, edit rotations, at / lanes * per_group, at % lanes)
+    copy_lane(coded.rotations, node % lanes, edit rotations, at)
     lost += coded.losses[node % lanes]
   }
 
@@ -54,21 +93,51 @@ internal fn code_groups(
 
 fn tree_batch(layout: Layout, matrices: [Complex], tree: Tree, index: Size) -> Batch {
   require index < tree.groups.size.ceil_div(lanes)
+  proved require are_in_range(layout, matrices) and tree.is_for(layout)
 
   make_batch(layout, matrices, tree.groups[index * lanes..].first_items(lanes))
 }
 
-fn copy_lane(
-  source: [Rotations],
-  source_lane: Lane,
-  edit rotations: [Rotations],
-  first: Size,
-  lane: Lane,
-) {
-  require first + source.size <= rotations.size
+// Gives the group at `at` in a report the angles in one lane of `source`.
+fn copy_lane(source: [Rotations], lane: Lane, edit rotations: [Rotations], at: Size) {
+  require (at / lanes + 1) * source.size <= rotations.size
+  proved require have_small_tilts(source) and have_small_tilts(rotations)
 
+  claim have_small_tilts(rotations) and has_angles(rotations, at, source, lane)
+  claim is_changed_only_at(old rotations, rotations, at / lanes * source.size, at % lanes)
+
+  first = at / lanes * source.size
   for n, rotation in source {
-    rotations[first + n].phase[lane] = rotation.phase[source_lane]
-    rotations[first + n].tilt[lane] = rotation.tilt[source_lane]
+    rotations[first + n].phase[at % lanes] = rotation.phase[lane]
+    rotations[first + n].tilt[at % lanes] = rotation.tilt[lane]
+  }
+}
+
+// The rest of this file is only for claims.
+
+// What one of the tree's groups loses.
+internal spec fn node_loss(
+  layout: Layout,
+  matrices: [Complex],
+  tree: Tree,
+  precision: Precision,
+  node: Int,
+) -> Int {
+  if batch_of(layout, matrices, tree, node / lanes) is some(batch) {
+    group_loss(batch, precision, node % lanes, batch.member_count)
+  } else {
+    0
+  }
+}
+
+internal spec fn are_losses(
+  losses: [Size],
+  layout: Layout,
+  matrices: [Complex],
+  tree: Tree,
+  precision: Precision,
+) -> Bool {
+  every node, lost in losses {
+    lost == node_loss(layout, matrices, tree, precision, node) and lost <= most_group_loss
   }
 }

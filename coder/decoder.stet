@@ -1,7 +1,7 @@
 // What the transmitter does with a report.
 
 import ./layout { Group, Layout, Shape }
-import ./maps { groups_of }
+import ./maps { groups_of, maps_cover_the_band }
 import ./matrices { Complex, direction, expand, has_matrix }
 import ./model { decoded_columns_are_orthonormal, ideal_dot }
 import ./report {
@@ -14,11 +14,13 @@ import ./vectors { dot }
 
 pub fn decode(layout: Layout, report: [u8]) -> List<Complex> fails BadReport {
   claim succeeds == is_well_formed(layout, report)
+  claim if succeeds { result.size == layout.entry_count() }
   claim if succeeds { follows_report(layout, report, result) }
   claim if succeeds { are_within_tolerance(layout, result) }
 
   if uneven_precision(report) is some(precision) {
     (groups, format) = read_map(layout, precision, report)
+    proof maps_cover_the_band(layout, bits_after_header(report, format.map_bits))
     return read_matrices(layout, groups, format, report)
   }
 

@@ -8,7 +8,9 @@ import ./loss {
   true_loss_is_small, whole_loss,
 }
 import ./matrices { Complex, direction, group_rotations, one }
-import ./report { even_format, is_well_formed, pack, packed_rotations_are_reported, report_size }
+import ./report {
+  even_format, is_report_for, is_well_formed, pack, packed_rotations_are_reported, report_size,
+}
 import ./model
 import ./rotations { Rotations, have_small_tilts, rotations_in }
 import ./search { choose }
@@ -123,6 +125,23 @@ pub spec fn has_true_loss(layout: Layout, matrices: [Complex], answer: Feedback)
 
 pub fn encode(layout: Layout, matrices: [Complex], bit_limit: Int) -> Feedback
     fails BadMatrices | NoRoom {
+  claim if succeeds {
+    is_report_for(layout, result.setting, result.report)
+      and 8 * result.report.size <= bit_limit
+      and has_true_loss(layout, matrices, result)
+      and decode(layout, result.report) == result.matrices
+  }
+
+  claim if succeeds {
+    result.loss.lost == whole_loss(layout, matrices, result.setting) and every other: Setting {
+      if 8 * report_size(layout, other) <= bit_limit {
+        result.loss.lost <= whole_loss(layout, matrices, other)
+      }
+    }
+  }
+
+  claim succeeds == (are_valid(layout, matrices) and 8 * report_size(layout, shortest) <= bit_limit)
+
   possible = possible_power(layout, matrices)
   proof valid_matrices_are_in_range(layout, matrices)
   proof shortest_is_shortest(layout)
@@ -154,6 +173,9 @@ fn feedback(
     and are_first_batches(batches, layout, ideal, setting.grouping)
 
   claim result.loss.lost == true_loss(layout.shape, ideal, result.matrices, layout.frequencies.size)
+  claim result.setting == setting and result.loss.lost == lost and result.loss.possible == possible
+  claim is_report_for(layout, setting, result.report)
+    and decode(layout, result.report) == result.matrices
 
   rotations = all_rotations(layout.shape, batches)
   report = pack(layout, setting, rotations)

@@ -114,7 +114,7 @@ internal data Group { start: Size, end: Size } where start < end
 internal fn Group.size(self) -> Size { @end - @start }
 
 internal fn Layout.groups(self, grouping: Grouping) -> [Group] {
-  claim is_division(result, @frequencies, grouping)
+  claim is_division(result, @frequencies, grouping) and @is_covered_by(result)
 
   @groupings[Int(grouping)]
 }
@@ -130,11 +130,9 @@ internal spec fn Layout.is_covered_by(self, groups: [Group]) -> Bool {
 }
 
 internal spec fn Layout.has_group(self, group: Group) -> Bool {
-  group.end <= @frequencies.size
-    and group.size() <= 64
-    and every position in group.start..group.end {
-      0 <= @frequencies[position] - @frequencies[group.start] < 64
-    }
+  group.end <= @frequencies.size and group.size() <= 64 and every a in group.start..group.end {
+    every b in group.start..group.end { @frequencies[b] - @frequencies[a] < 64 }
+  }
 }
 
 // Each group begins at the first frequency that's left, and takes all that are near enough to it.

@@ -87,11 +87,23 @@ fn add_batch_loss(batch: Batch, precision: Precision, so_far: Int, limit: Int?) 
   lost
 }
 
+// More than a group of 64 frequencies can lose.
+internal const most_group_loss = 1 << 42
+
 // The power that each of a batch's groups loses.
 internal simd fn group_losses(batch: Batch, precision: Precision) -> [Size; lanes] {
+  claim every k in 0..lanes {
+    result[k] == group_loss(batch, precision, k, batch.member_count)
+      and result[k] <= most_group_loss
+  }
+
   decoded = decoded_matrices(batch, precision)
   var lost: [Size; lanes] = [0; lanes]
   for member in 0..batch.member_count {
+    invariant every k in 0..lanes {
+      lost[k] == group_loss(batch, precision, k, member) and lost[k] <= member << 36
+    }
+
     missed = member_misses(batch, member, decoded, precision)
     for k in 0..lanes { lost[k] += missed[k] >> 24 }
   }

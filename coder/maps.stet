@@ -5,6 +5,8 @@
 
 import ./layout { Group, Layout }
 
+part proofs/maps
+
 // The lower half takes the odd frequency.
 internal fn halves(group: Group) -> (Group, Group) {
   require group.size() > 1
@@ -56,13 +58,25 @@ BadSizes is Shown {
 
 // Returns the map whose groups have these sizes. Halves are always smaller, so there's only one.
 internal fn map_for(layout: Layout, sizes: [Int]) -> List<Bool> fails BadSizes {
+  claim if succeeds { gives_sizes(layout, result, sizes) }
+  claim every map: List<Bool> {
+    if gives_sizes(layout, map, sizes) { succeeds and result == map }
+  }
+
   var cutting = Cutting.new(layout)
   while cutting.next() is some(group) {
+    invariant cutting.follows(layout) and is_forced(layout, sizes, cutting.map)
+    invariant sizes_of(cutting.kept).is_prefix_of(sizes)
+    decreases 2 * layout.frequencies.size - cutting.map.size
+
+    proof maps_are_short(layout, cutting.map)
+    proof next_bit_is_forced(layout, sizes, cutting)
     size = sizes.get(cutting.kept.size) else fail :too_few
     if not (1 <= size <= group.size()) { fail :no_such_group(cutting.kept.size) }
     cutting.add(is_cut: size < group.size())
   }
 
+  proof next_bit_is_forced(layout, sizes, cutting)
   if cutting.kept.size < sizes.size { fail :too_many }
   cutting.map
 }
@@ -73,6 +87,12 @@ internal fn map_for(layout: Layout, sizes: [Int]) -> List<Bool> fails BadSizes {
 pub spec fn is_map(layout: Layout, map: [Bool]) -> Bool {
   progress(layout, map) is some(done) and done.waiting.is_empty()
 }
+
+pub spec fn gives_sizes(layout: Layout, map: [Bool], sizes: [Int]) -> Bool {
+  is_map(layout, map) and sizes_of(groups_of(layout, map)) == sizes
+}
+
+internal spec fn sizes_of(groups: [Group]) -> [Int] { groups.map(group => group.end - group.start) }
 
 // The groups that a map keeps, lowest first.
 internal spec fn groups_of(layout: Layout, map: [Bool]) -> [Group] {

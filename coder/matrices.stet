@@ -1,7 +1,7 @@
 // Matrices in the form that callers give and get.
 
 import ./fixed_point { Complexes, Lane, lanes }
-import ./layout { Group, Layout, Shape }
+import ./layout { Group, Layout, Shape, max_frequencies }
 import ./model { Rotation, built_column_is_short, decoded_column, longest, shortened }
 import ./rotations { Rotations, column_in, lane_has_rotations, rebuild, rotations_in }
 import ./setting { Precision }
@@ -97,6 +97,7 @@ internal simd fn expand(
   precision: Precision,
   rotations: [Rotations],
 ) -> List<Complex> {
+  require groups.size <= max_frequencies
   require rotations.size == rotations_size(layout.shape, groups.size)
   proved require layout.is_covered_by(groups)
 
@@ -152,6 +153,8 @@ inline fn share(edit matrices: [Complex], group: Group, built: [Entries], lane: 
 // The length of a list that has the rotations of the first 16 groups, one group in each lane, then
 // those of the next 16, and so on.
 internal fn rotations_size(shape: Shape, group_count: Size) -> Size {
+  require group_count <= max_frequencies
+
   group_count.ceil_div(lanes) * shape.rotation_count()
 }
 

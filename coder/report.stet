@@ -95,7 +95,7 @@ fn setting_of(header: u8) -> Setting? {
 // and so on.
 internal fn pack(layout: Layout, setting: Setting, rotations: [Rotations]) -> List<u8> {
   spec format = even_format(layout, setting)
-  require rotations.size == rotations_size(layout.shape, layout.groups(setting.grouping).size)
+  proved require rotations.size == rotations_size(layout.shape, format.group_count)
   proved require have_small_tilts(rotations)
 
   claim is_report_for(layout, setting, result)
@@ -104,15 +104,16 @@ internal fn pack(layout: Layout, setting: Setting, rotations: [Rotations]) -> Li
   pack_fields(even_format(layout, setting), header_of(setting), [], rotations)
 }
 
-internal fn pack_uneven(
-  shape: Shape,
-  precision: Precision,
-  map: [Bool],
-  group_count: Size,
-  rotations: [Rotations],
-) -> List<u8> {
-  format = Format { shape, precision, group_count, map_bits: map.size }
-  pack_fields(format, u8(precision + 16 * uneven_code), map, rotations)
+internal fn pack_uneven(format: Format, map: [Bool], rotations: [Rotations]) -> List<u8> {
+  require map.size == format.map_bits
+  require rotations.size == rotations_size(format.shape, format.group_count)
+  proved require have_small_tilts(rotations)
+
+  claim result.size == format.size() and result[0] == format.precision + 16 * 7
+  claim bits_after_header(result, map.size) == map
+  claim are_packed(result, rotations, format, format.group_count, 0)
+
+  pack_fields(format, u8(format.precision + 16 * uneven_code), map, rotations)
 }
 
 fn pack_fields(format: Format, header: u8, map: [Bool], rotations: [Rotations]) -> List<u8> {
@@ -120,7 +121,7 @@ fn pack_fields(format: Format, header: u8, map: [Bool], rotations: [Rotations]) 
   require rotations.size == rotations_size(format.shape, format.group_count)
   proved require have_small_tilts(rotations)
 
-  claim result.size == format.size() and result[0] == header
+  claim result.size == format.size() and result[0] == header and has_map(result, map)
   claim are_packed(result, rotations, format, format.group_count, 0)
 
   size = format.size()
@@ -135,12 +136,16 @@ fn pack_fields(format: Format, header: u8, map: [Bool], rotations: [Rotations]) 
   var bit: Size = header_bits + map.size, pending = u32(report[bit / 8])
   for group in 0..format.group_count {
     invariant bit == first_bit(format, group, 0) and is_pending(report, bit, pending)
-    invariant report[0] == header and are_packed(report, rotations, format, group, 0)
+    invariant report[0] == header
+      and has_map(report, map)
+      and are_packed(report, rotations, format, group, 0)
 
     (first, lane) = (group / lanes * per_group, group % lanes)
     for n, rotation in rotations[first..first + per_group] {
       invariant bit == first_bit(format, group, n) and is_pending(report, bit, pending)
-      invariant report[0] == header and are_packed(report, rotations, format, group, n)
+      invariant report[0] == header
+        and has_map(report, map)
+        and are_packed(report, rotations, format, group, n)
 
       proof rotation_is_inside(format, group, n)
       spec before = report
@@ -160,10 +165,19 @@ fn pack_fields(format: Format, header: u8, map: [Bool], rotations: [Rotations]) 
 // The bytes after the header have to be zeros.
 fn write_map(edit report: [u8], map: [Bool]) {
   require (header_bits + map.size) / 8 < report.size
+  proved require is_blank_from(report, header_bits)
+
+  claim report[0] == (old report)[0] and has_map(report, map)
+  claim is_blank_from(report, header_bits + map.size)
 
   for i, is_cut in map {
+    invariant report[0] == (old report)[0] and has_map(report, map[..i])
+    invariant is_blank_from(report, header_bits + i)
+
     bit = header_bits + i
+    spec before = report
     report[bit / 8] |= u8(is_cut) << (bit % 8)
+    proof one_more_bit_is_set(before, report, bit, is_cut)
   }
 }
 
@@ -267,8 +281,25 @@ internal fn uneven_precision(report: [u8]) -> Precision? {
 // Returns an uneven report's groups and format, once it's known to be of the right size for them.
 internal fn read_map(layout: Layout, precision: Precision, report: [u8]) -> (List<Group>, Format)
     fails BadReport {
+  proved require report.size > 0 and report[0] == precision + 16 * 7
+
+  claim if succeeds {
+    is_uneven_report(layout, result.1, report)
+      and result.0 == groups_of(layout, bits_after_header(report, result.1.map_bits))
+  }
+
+  // A report can only be read in one way.
+  claim every other: Format {
+    if is_uneven_report(layout, other, report) { succeeds and result.1 == other }
+  }
+
   var cutting = Cutting.new(layout)
   while cutting.next() is some(group) {
+    invariant is_read_from(cutting, layout, report)
+    decreases 2 * layout.frequencies.size - cutting.map.size
+
+    proof maps.maps_are_short(layout, cutting.map)
+    proof reading_leads_on(cutting, layout, report)
     bit = header_bits + cutting.map.size
     byte = report.get(bit / 8) else fail :map_runs_out
     is_cut = (byte >> (bit % 8)) % 2 == 1
@@ -276,6 +307,8 @@ internal fn read_map(layout: Layout, precision: Precision, report: [u8]) -> (Lis
     cutting.add(is_cut)
   }
 
+  proof maps.maps_are_short(layout, cutting.map)
+  proof reading_leads_on(cutting, layout, report)
   format = Format {
     shape: layout.shape,
     precision,

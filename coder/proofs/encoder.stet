@@ -2,7 +2,7 @@
 
 part of encoder
 
-proof fn valid_matrices_are_in_range(layout: Layout, matrices: [Complex]) {
+internal proof fn valid_matrices_are_in_range(layout: Layout, matrices: [Complex]) {
   require are_valid(layout, matrices)
 
   claim are_in_range(layout, matrices)
@@ -30,7 +30,7 @@ proof fn powers_agree(entries: [Complex], numbers: [vectors.Number], count: Size
   if count > 0 { powers_agree(entries, numbers, count - 1) }
 }
 
-proof fn decoded_matrices_are_in_range(layout: Layout, matrices: [Complex]) {
+internal proof fn decoded_matrices_are_in_range(layout: Layout, matrices: [Complex]) {
   require matrices.size == layout.entry_count(), decoder.are_within_tolerance(layout, matrices)
 
   claim are_in_range(layout, matrices)

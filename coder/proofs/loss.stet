@@ -99,7 +99,7 @@ spec fn start_of(groups: [Group], index: Int) -> Int {
   if groups.get(index) is some(group) { group.start } else { groups.last()?.end else 0 }
 }
 
-spec fn has_lane(
+internal spec fn has_lane(
   actual: [Complex],
   batch: Batch,
   precision: Precision,
@@ -112,7 +112,7 @@ spec fn has_lane(
 }
 
 // What one lane's first `count` members lose.
-spec fn group_loss(batch: Batch, precision: Precision, k: Int, count: Int) -> Int {
+internal spec fn group_loss(batch: Batch, precision: Precision, k: Int, count: Int) -> Int {
   range_list(0, count).sum(member => lane_loss(batch, precision, member, k))
 }
 
@@ -154,20 +154,43 @@ proof fn batch_loses_truly(
   if count > 0 {
     k = count - 1
     batch_loses_truly(batch, precision, ideal, actual, groups, k)
-    prove every member in 0..batch.member_count {
-      lane_loss(batch, precision, member, k)
-        == if k < groups.size and member < groups[k].size() {
-          frequency_loss(batch.shape, ideal, actual, member_position(groups[k], member))
-        } else {
-          0
-        }
-    } by {
-      member_loses_truly(batch, precision, ideal, actual, groups, member, k)
+    lane_loses_truly(batch, precision, ideal, actual, groups, k)
+  }
+}
+
+// One lane loses what its group's frequencies do, wherever the other lanes' groups are.
+internal proof fn lane_loses_truly(
+  batch: Batch,
+  precision: Precision,
+  ideal: [Complex],
+  actual: [Complex],
+  groups: [Group],
+  k: Lane,
+) {
+  require are_gathered(batch.members, batch.member_count, batch.shape, ideal, groups)
+  require k >= groups.size or has_lane(actual, batch, precision, groups[k], k)
+
+  claim group_loss(batch, precision, k, batch.member_count)
+    == if k < groups.size {
+      true_loss(batch.shape, ideal, actual, groups[k].end)
+        - true_loss(batch.shape, ideal, actual, groups[k].start)
+    } else {
+      0
     }
 
-    if k < groups.size {
-      group_loses_truly(batch, precision, ideal, actual, groups[k], k, batch.member_count)
-    }
+  prove every member in 0..batch.member_count {
+    lane_loss(batch, precision, member, k)
+      == if k < groups.size and member < groups[k].size() {
+        frequency_loss(batch.shape, ideal, actual, member_position(groups[k], member))
+      } else {
+        0
+      }
+  } by {
+    member_loses_truly(batch, precision, ideal, actual, groups, member, k)
+  }
+
+  if k < groups.size {
+    group_loses_truly(batch, precision, ideal, actual, groups[k], k, batch.member_count)
   }
 }
 

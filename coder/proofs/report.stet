@@ -144,3 +144,50 @@ proof fn one_more_is_unpacked(
 
   claim are_packed(report, after, format, count, more + 1)
 }
+
+spec fn has_map(report: [u8], map: [Bool]) -> Bool {
+  every i, is_cut in map { bit_at(report, 8 + i) == Int(is_cut) }
+}
+
+spec fn is_blank_from(bytes: [u8], bit: Size) -> Bool {
+  bit / 8 < bytes.size
+    and bytes[bit / 8] < 1 << (bit % 8)
+    and every i in bit / 8 + 1..bytes.size { bytes[i] == 0 }
+}
+
+proof fn one_more_bit_is_set(before: [u8], after: [u8], bit: Size, is_set: Bool) {
+  require is_blank_from(before, bit), (bit + 1) / 8 < before.size
+  require after == before.with_item_at(bit / 8, before[bit / 8] | (u8(is_set) << (bit % 8)))
+
+  claim have_same_bits(before, after, bit) and bit_at(after, bit) == Int(is_set)
+  claim is_blank_from(after, bit + 1)
+}
+
+// Whether the cutting has followed the report's bits, and hasn't gone past the end of any map
+// there.
+spec fn is_read_from(cutting: Cutting, layout: Layout, report: [u8]) -> Bool {
+  cutting.follows(layout)
+    and cutting.map == bits_after_header(report, cutting.map.size)
+    and every format: Format {
+      if is_uneven_report(layout, format, report) { cutting.map.size <= format.map_bits }
+    }
+}
+
+proof fn reading_leads_on(cutting: Cutting, layout: Layout, report: [u8]) {
+  require is_read_from(cutting, layout, report)
+
+  claim every format: Format {
+    if is_uneven_report(layout, format, report) {
+      if cutting.waiting.last() is some(next) {
+        cutting.map.size < format.map_bits <= 8 * report.size - 8
+          and (next.size() > 1 or bit_at(report, 8 + cutting.map.size) == 0)
+      } else {
+        cutting.map.size == format.map_bits and cutting.kept.size == format.group_count
+      }
+    }
+  } by {
+    map = bits_after_header(report, format.map_bits)
+    maps.first_bits_lead_on(layout, map, cutting.map.size)
+    prove map[..cutting.map.size] == cutting.map
+  }
+}
