@@ -79,7 +79,6 @@ fn best_uneven(layout: Layout, matrices: [Complex], tree: Tree, bit_limit: Int) 
   losses = all_losses(layout, matrices, tree)
   var winner: Trial? = none
   for precision in 1..max_precision + 1 {
-    invariant if winner is some(trial) { is_sound(trial, layout, matrices, bit_limit) }
     invariant every tried in 1..precision {
       is_unbeaten(winner, layout, matrices, tried, bit_limit)
     }

@@ -65,7 +65,6 @@ fn group_tables(tree: Tree, losses: [Size]) -> List<List<Int>> {
 
   var tables = List.filled(tree.groups.size, List<Int>())
   for node in reverse 0..tree.groups.size {
-    invariant tables.size == tree.groups.size
     invariant every done in node..tree.groups.size { has_table(tree, losses, tables, done) }
 
     var table: List<Int> = [losses[node]]
@@ -113,11 +112,6 @@ simd fn combined(lower: [Int], upper: [Int], size: Size) -> List<Int> {
     }
 
     improve(edit least, i, lower[i], upper)
-  }
-
-  prove every cuts in 0..size { is_least(least[cuts], lower, upper, cuts) } by {
-    i = min(cuts, lower.size - 1)
-    prove least[cuts] <= lower[i] + upper[cuts - i]
   }
 
   least
@@ -175,7 +169,6 @@ fn root_shares(
 
   var shares = List.filled(tree.root_count, Share { node: 0, cuts: 0 }), left = cuts
   for n in reverse 0..tree.root_count {
-    invariant are_shares(shares[n..], tree.roots()[n..], tables)
     invariant left < tails[n].size and cuts_in(shares[n..]) + left == cuts
     invariant shares_loss(tables, shares[n..]) + tails[n][left] == tails[tree.root_count][cuts]
 

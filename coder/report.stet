@@ -171,9 +171,6 @@ fn write_map(edit report: [u8], map: [Bool]) {
   claim is_blank_from(report, header_bits + map.size)
 
   for i, is_cut in map {
-    invariant report[0] == (old report)[0] and has_map(report, map[..i])
-    invariant is_blank_from(report, header_bits + i)
-
     bit = header_bits + i
     spec before = report
     report[bit / 8] |= u8(is_cut) << (bit % 8)

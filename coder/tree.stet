@@ -57,7 +57,6 @@ internal fn Tree.kept_by(self, map: [Bool]) -> List<Size> {
     invariant @walk(map[..at]) is some(walk) and walk.kept == kept and walk.waiting == waiting
 
     proof first_bits_walk(self, map, at + 1)
-    prove map[..at + 1][..at] == map[..at]
     node = waiting.pop() else panic("a map has no bits to spare")
     if is_cut { waiting.extend([@lowers[node] + 1, @lowers[node]]) } else { kept.push(node) }
   }

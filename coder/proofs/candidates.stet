@@ -108,7 +108,6 @@ internal proof fn groups_lose_truly(
     groups_lose_truly(layout, ideal, actual, tree, kept, groups, rotations, precision, at)
     if batch_of(layout, ideal, tree, node / lanes) is some(batch) {
       own = tree.groups[node / lanes * lanes..].first_items(lanes)
-      prove own[node % lanes] == groups[at]
       angles_are_rotations(rotations, at, batch, node % lanes, precision)
       lane_loses_truly(batch, precision, ideal, actual, own, node % lanes)
     }

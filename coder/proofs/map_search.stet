@@ -137,16 +137,7 @@ proof fn tails_are_least(
     and tails[n][cuts_in(shares[..n])] <= shares_loss(tables, shares[..n])
 
   if n > 0 {
-    share = shares[n - 1]
-    prove shares[..n] == shares[..n - 1] + [share]
     tails_are_least(tree, tables, tails, most_cuts, shares, n - 1)
-    prove is_tail(tails[n], tables[share.node], tails[n - 1], most_cuts)
-    prove is_least(
-      tails[n][cuts_in(shares[..n])],
-      tables[share.node],
-      tails[n - 1],
-      cuts_in(shares[..n]),
-    )
   }
 }
 
@@ -170,7 +161,6 @@ proof fn no_map_is_better(
   claim 0 <= cuts < tails[tree.root_count].size and tails[tree.root_count][cuts] <= lost
 
   if bits.size == 0 {
-    prove shares[..tree.root_count] == shares
     tails_are_least(tree, tables, tails, most_cuts, shares, tree.root_count)
   } else if tree.walk(bits[..bits.size - 1]) is some(before) {
     (earlier, node) = (bits[..bits.size - 1], before.waiting[before.waiting.size - 1])
@@ -178,7 +168,6 @@ proof fn no_map_is_better(
     if bits[bits.size - 1] {
       (rest, upper, lower) =
         (shares[..shares.size - 2], shares[shares.size - 2], shares[shares.size - 1])
-      prove shares == rest + [upper, lower]
       prove has_table(tree, losses, tables, lower.node)
         and has_table(tree, losses, tables, upper.node)
       whole = Share { node, cuts: lower.cuts + upper.cuts + 1 }

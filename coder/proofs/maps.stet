@@ -31,14 +31,7 @@ spec fn start_of_first(groups: [Group], n: Int, top: Int) -> Int {
 proof fn progress_is_tiled(layout: Layout, bits: [Bool]) {
   claim if progress(layout, bits) is some(done) { is_tiled(layout, done.kept, done.waiting) }
 
-  if bits.size > 0 {
-    progress_is_tiled(layout, bits[..bits.size - 1])
-  } else {
-    roots = layout.groups(:by_64)
-    prove every i in 0..roots.size {
-      roots[roots.size - 1 - i].start + i < layout.frequencies.size
-    }
-  }
+  if bits.size > 0 { progress_is_tiled(layout, bits[..bits.size - 1]) }
 }
 
 // Each cut adds a group and two bits, and there are never more groups than frequencies.
@@ -81,12 +74,7 @@ internal proof fn first_bits_lead_on(layout: Layout, map: [Bool], n: Int) {
 
   claim progress(layout, map[..n]) is some(done) and leads_on(layout, map, n, done)
 
-  if n < map.size {
-    first_bits_lead_on(layout, map, n + 1)
-    prove map[..n + 1][..n] == map[..n]
-  } else {
-    prove map[..n] == map
-  }
+  if n < map.size { first_bits_lead_on(layout, map, n + 1) }
 }
 
 // Whether every map that gives these sizes begins with the bits so far.
@@ -108,6 +96,5 @@ proof fn next_bit_is_forced(layout: Layout, sizes: [Int], cutting: Cutting) {
     }
   } by {
     first_bits_lead_on(layout, map, cutting.map.size)
-    prove map[..cutting.map.size] == cutting.map
   }
 }

@@ -22,6 +22,7 @@ proof fn roots_are_few(layout: Layout) {
 
   claim roots.size <= max_roots and family_size(roots) <= 128 * max_roots
 
+  // Each begins at least 64 above the one before it, and there are only 65,536 numbers.
   prove every i in 0..roots.size {
     layout.frequencies[roots[i].start] >= layout.frequencies[0] + 64 * i
   }
@@ -71,10 +72,5 @@ proof fn first_bits_walk(tree: Tree, map: [Bool], n: Int) {
 
   claim tree.walk(map[..n]) is not none
 
-  if n < map.size {
-    first_bits_walk(tree, map, n + 1)
-    prove map[..n + 1][..n] == map[..n]
-  } else {
-    prove map[..n] == map
-  }
+  if n < map.size { first_bits_walk(tree, map, n + 1) }
 }
