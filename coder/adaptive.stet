@@ -1,6 +1,8 @@
 // What the receiver does with its matrices, if it may send an uneven report.
 
-import ./candidates { all_losses, are_losses, code_groups, groups_lose_truly, node_loss }
+import ./candidates {
+  all_losses, are_all_losses, are_losses, code_groups, groups_lose_truly, node_loss,
+}
 import ./decoder { decode, follow_groups }
 import ./encoder {
   BadMatrices, Feedback, NoRoom, are_valid, decoded_matrices_are_in_range, encode, possible_power,
@@ -53,7 +55,10 @@ pub fn encode_adaptive(layout: Layout, matrices: [Complex], bit_limit: Int) -> A
   even = encode(layout, matrices, bit_limit)
   proof valid_matrices_are_in_range(layout, matrices)
   tree = Tree.new(layout)
-  if best_uneven(layout, matrices, tree, bit_limit) is some(trial)
+  losses = all_losses(layout, matrices, tree)
+
+  // An even report wins if it loses the same and is no longer.
+  if best_uneven(layout, proof_only(matrices), tree, losses, bit_limit) is some(trial)
       and (trial.best.lost, trial.report_size) < (even.loss.lost, even.report.size) {
     return uneven_feedback(
       layout, matrices, tree, trial.precision, trial.best.map, even.loss.possible,
@@ -65,32 +70,32 @@ pub fn encode_adaptive(layout: Layout, matrices: [Complex], bit_limit: Int) -> A
 
 data Trial { precision: Precision, best: BestMap, report_size: Int }
 
+// A tie goes to the shorter report, then to fewer groups, and then to the lower precision.
 fn Trial.rank(self) -> (Int, Int, Size, Precision) {
   (@best.lost, @report_size, @best.cuts, @precision)
 }
 
-// Returns none if no uneven report fits.
-fn best_uneven(layout: Layout, matrices: [Complex], tree: Tree, bit_limit: Int) -> Trial? {
-  proved require are_in_range(layout, matrices) and made_tree(layout) == tree
+// `losses` has a list for each precision. Returns none if no uneven report fits.
+fn best_uneven(
+  layout: Layout,
+  matrices: ProofOnly<[Complex]>,
+  tree: Tree,
+  losses: [List<Size>],
+  bit_limit: Int,
+) -> Trial? {
+  proved require made_tree(layout) == tree and are_all_losses(losses, layout, matrices, tree)
 
   claim if result is some(trial) { is_sound(trial, layout, matrices, bit_limit) }
   claim every precision: Precision { is_unbeaten(result, layout, matrices, precision, bit_limit) }
 
-  losses = all_losses(layout, matrices, tree)
   var winner: Trial? = none
   for precision in 1..max_precision + 1 {
     invariant every tried in 1..precision {
       is_unbeaten(winner, layout, matrices, tried, bit_limit)
     }
 
-    trial = try_precision(
-      layout,
-      proof_only(matrices),
-      tree,
-      precision,
-      losses[precision - 1],
-      bit_limit,
-    ) else continue
+    trial = try_precision(layout, matrices, tree, precision, losses[precision - 1], bit_limit)
+      else continue
     if winner is some(rival) and rival.rank() <= trial.rank() { continue }
     winner = trial
   }

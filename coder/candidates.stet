@@ -18,10 +18,7 @@ part proofs/candidates
 internal fn all_losses(layout: Layout, matrices: [Complex], tree: Tree) -> List<List<Size>> {
   proved require are_in_range(layout, matrices) and tree.is_for(layout)
 
-  claim result.size == max_precision
-  claim every i in 0..max_precision {
-    result[i].size >= tree.groups.size and are_losses(result[i], layout, matrices, tree, i + 1)
-  }
+  claim are_all_losses(result, layout, matrices, tree)
 
   var losses = List.filled(max_precision, List<Size>())
   for index in 0..tree.groups.size.ceil_div(lanes) {
@@ -139,5 +136,16 @@ internal spec fn are_losses(
 ) -> Bool {
   every node, lost in losses {
     lost == node_loss(layout, matrices, tree, precision, node) and lost <= most_group_loss
+  }
+}
+
+internal spec fn are_all_losses(
+  losses: [List<Size>],
+  layout: Layout,
+  matrices: [Complex],
+  tree: Tree,
+) -> Bool {
+  losses.size == max_precision and every i in 0..max_precision {
+    losses[i].size >= tree.groups.size and are_losses(losses[i], layout, matrices, tree, i + 1)
   }
 }
