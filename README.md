@@ -34,18 +34,51 @@ fn main() {
 true
 ```
 
+`encode` makes an *even* report, in which one width serves the whole band. `encode_adaptive` takes longer, but also tries every *uneven* report, whose groups are halved only where that pays. In the demo's room, that halves the loss at 3,000 bits.
+
+```stet
+import radio/steering { Complex, Layout }
+
+fn main() {
+  // The direction is the same across the band, except at its highest frequency.
+  layout = Layout.new(antennas: 2, streams: 1, frequencies: List.filled_by(64, i => i16(i)))
+  var matrices = List<Complex>()
+  for _ in 0..63 { matrices.extend([Complex { re: steering.one }, Complex {}]) }
+  matrices.extend([Complex {}, Complex { re: steering.one }])
+
+  best = steering.encode_adaptive(layout, matrices, bit_limit: 152)
+  Console.print("{best.report.size} bytes: {best.kind}, precision {best.precision}")
+  Console.print("groups of {best.group_sizes}, {best.loss.decibels().to_fixed(5)} dB lost")
+
+  // The same groups, more coarsely.
+  coarse = steering.encode_groups(layout, matrices, precision: 3, group_sizes: best.group_sizes)
+  Console.print("{coarse.report.size} bytes, {coarse.loss.decibels().to_fixed(3)} dB lost")
+  Console.print("{steering.decode(layout, coarse.report) == coarse.matrices}")
+}
+```
+```text
+19 bytes: uneven, precision 8
+groups of [32, 16, 8, 4, 2, 1, 1], 0.00004 dB lost
+10 bytes, 0.042 dB lost
+true
+```
+
 | Call | What it does | It fails with |
 |-|-|-|
 | `Layout.new(antennas, streams, frequencies)` | Describes the link. List the active frequencies' numbers in rising order, and keep the layout for later reports. | `BadLayout` |
-| `encode(layout, matrices, bit_limit)` | Makes the report for the setting that loses the least, of those that fit. | `BadMatrices`, or `NoRoom` with the bits that would do |
-| `encode_with(layout, matrices, setting)` | Makes the report for one setting. | `BadMatrices` |
-| `decode(layout, report)` | Returns a matrix for each active frequency. | `BadReport` |
+| `encode(layout, matrices, bit_limit)` | Makes the even report for the setting that loses the least, of those that fit. | `BadMatrices`, or `NoRoom` with the bits that would do |
+| `encode_with(layout, matrices, setting)` | Makes the even report for one setting. | `BadMatrices` |
+| `encode_adaptive(layout, matrices, bit_limit)` | Makes the report that loses the least, of all the even and uneven ones that fit. | The same as `encode` |
+| `encode_groups(layout, matrices, precision, group_sizes)` | Makes the uneven report whose groups have these numbers of active frequencies, lowest first. | `BadMatrices`, or `BadSizes` if no map gives them |
+| `decode(layout, report)` | Returns a matrix for each active frequency, from a report of either kind. | `BadReport` |
 | `report_bits(layout, setting)` | Says how long a setting's reports are. | |
 
 - **Settings.** There are 56: tilts of 1 to 8 bits, with phases of two bits more, in groups that are 1, 2, 4, 8, 16, 32 or 64 frequencies wide.
+- **Uneven reports.** They have the same precisions. `encode_adaptive` and `encode_groups` return the `report`, its `kind` (`:even(grouping)` or `:uneven`), `precision` and `group_sizes`, the other end's `matrices` and the `loss`.
 - **Input.** Each column's squared length has to be within 1/16 of 1.
 - **Tolerance.** A decoded column's squared length is within `tolerance`, which is 0.006, of 1. Its inner product with another column is within 0.006 of 0.
 - **Loss.** `loss.fraction()` is the share of the power that misses the given directions, over all streams and frequencies. It counts both sharing and rounding.
+- **Phases.** A column's phase makes no difference, except where rounding its entries carries an angle or a choice over an edge. The edges are those of an angle's steps, the length at which an entry counts as silent, and the choices of a group's typical member and of the best report. At 1 to 3 bits, up to 2 in 100 random matrices of 4 × 2 change their report within 8 turns, and 10 to 35 in 100 of 8 × 8. The most that we've seen one frequency's loss move is 1.1 dB, with a faint antenna and 1-bit tilts. That's a measurement, and not a proved bound.
 
 demo/main.stet codes a made-up room under ever tighter limits. Build it with `stet build demo/main.stet -o tmp/demo`, and run tmp/demo.
 
@@ -55,38 +88,47 @@ Fields are packed from the lowest bit of each byte, and the last byte is padded 
 | Bits | Field |
 |-|-|
 | 4 | The precision p, from 1 to 8 |
-| 4 | The base-2 logarithm of the groups' width, from 0 to 6 |
-| p + 2, then p | A phase and a tilt, for each group, each column `i`, and each row `j` below row `i` |
+| 4 | The base-2 logarithm of the groups' width, from 0 to 6, or 7 in an uneven report |
+| 1 each | The map, only in an uneven report |
+| p + 2, then p | A phase and a tilt, for each group from the lowest, each column `i`, and each row `j` below row `i` |
 
-A group begins at the lowest active frequency that's left, and takes all that are less than the width above it. The code c stands for the angle (c + ½) π / 2^(p + 1). To decode a group, start with the first columns of the identity matrix, and apply its rotations from the last to the first:
+In an even report, a group begins at the lowest active frequency that's left, and takes all that are less than the width above it.
+
+An uneven report's map starts from those groups for width 64, lowest first. Each group has one bit: 0 keeps it, and 1 cuts it in two by its count of active frequencies, with the odd one in the lower half. After a 1 come all of the lower half's bits, and then the upper half's. A group of one frequency has its bit too, which must be 0. The kept groups' angles follow at once. For example, frequencies 0 to 4 and 100 start as groups of 5 and 1, and the map 1, 0, 0, 0 makes those 3, 2 and 1. With 2 antennas, 1 stream, precision 1 and every code 0, that report is 71 01 00 in hexadecimal.
+
+The code c stands for the angle (c + ½) π / 2^(p + 1). To decode a group, start with the first columns of the identity matrix, and apply its rotations from the last to the first:
 
     row i, row j = cos(tilt) row i − sin(tilt) row j,  e^(√−1 phase) (sin(tilt) row i + cos(tilt) row j)
 
 ## What's proved
-These hold for every layout, matrix and report, unless memory runs out. The claims are in steering.stet and coder/layout.stet, and their lemmas in coder/proofs/.
-- **The limit.** A report fits its bit limit, padding included. `encode` refuses only the wrong number of entries, a column that's too long or short, and a limit that no setting fits. `NoRoom` gives the least limit that would do.
-- **Groups.** Every active frequency is in exactly one group, and the groups are as described above. `decode` gives each frequency the matrix that its own group's bits describe, by the whole-number arithmetic in coder/model.stet.
+These hold for every layout, matrix and report, unless memory runs out. The claims are in steering.stet, coder/layout.stet and coder/proofs/maps.stet, and their lemmas in coder/proofs/.
+- **The limit.** A report fits its bit limit, map and padding included. `encode` and `encode_adaptive` refuse only the wrong number of entries, a column that's too long or short, and a limit that no report of either kind fits. `NoRoom` gives the least limit that would do.
+- **Groups.** Every active frequency is in exactly one group, whose members are less than 64 apart. Even groups are as described above, and uneven ones are those that the map gives, by the rule in coder/maps.stet. `decode` gives each frequency the matrix that its own group's bits describe, by the whole-number arithmetic in coder/model.stet.
+- **What you're told.** The kind, precision and group sizes that come with a report are those that its own bits give. `encode_groups` accepts exactly valid matrices with sizes that some map gives, and sends those sizes.
 - **The tolerance.** Whatever report `decode` accepts, each column's squared length is within 0.006 of 1, and its inner product with another is within 0.006 of 0.
 - **The loss.** The matrices that you're given with a report are those that `decode` gets from it, and the loss is theirs. In units of 2^-32, `loss.lost` adds up |v|² |w|² − |v·w|² for each given column v and returned column w, rounded down at each frequency. `loss.possible` adds up |v|².
-- **The choice.** `encode_with` makes one report for each of the 56 settings. Of those that fit, `encode` returns one that loses the least. Other angles, which the coder doesn't try, might lose less.
-- **Reports.** `decode` accepts exactly those whose header names a setting, and whose length is what `report_bits` gives for it.
-- **No crashes.** No call panics, and `encode`, `encode_with` and `decode` always end. Your own code can still panic if it builds a `Setting` with a precision that isn't 1 to 8, so check a number from outside with `Precision.of`.
+- **The choice.** `encode_with` makes one report for each of the 56 settings. Of those that fit, `encode` returns one that loses the least. `encode_groups` makes one for each precision and map, and `encode_adaptive` loses no more than any report of either call that fits. A larger limit never makes it lose more. Other angles, which the coder doesn't try, might lose less.
+- **Reports.** `decode` accepts exactly those whose header names a setting, and whose length is what `report_bits` gives for it, and those with an uneven header, a whole map that cuts no single frequency, and just the length that it needs.
+- **No crashes.** No call panics, and those that encode and decode always end. Your own code can still panic if it builds a `Setting`, or calls `encode_groups`, with a precision that isn't 1 to 8, so check a number from outside with `Precision.of`.
 - **No overflow.** Only angles wrap around, as they're meant to.
 
 ## What's only tested
 Most of these are compared with a plain version in floating point (tests/plain.tests), on bands of up to 1,992 frequencies.
 - That the encoder finds good angles. A group's matrix is a weighted mean of its members, which does about as well as any member's own matrix or better, wherever the odd ones are (tests/sharing.tests). A slip there would cost signal, though the loss would still be told truly.
-- That the decoder's arithmetic and its table of widths follow the format above. Decoded entries are within 0.0003 of the formula's.
-- That a column's phase seldom makes a difference (tests/phases.tests). Silent antennas and multiples of 22.5°, as in real matrices, keep their codes at any phase. Another angle can be so near the edge of a step that a turn carries it over, and NOTES.md says how often.
-- That a report has no spare bytes and is padded with zeros, which setting wins a tie, which column or size a refusal names, and the floating-point division in `fraction` and `decibels`.
+- That a group's angles come from its own members alone, and so are the same in either kind of report (tests/encode_groups.tests).
+- That the decoder's arithmetic, its table of widths and the point at which a group is halved follow the format above. Decoded entries are within 0.0003 of the formula's.
+- That a column's phase seldom makes a difference (tests/phases.tests). Silent antennas and multiples of 22.5°, as in real matrices, keep their codes at any phase. Another angle can be so near the edge of a step that a turn carries it over, as "Phases" says above.
+- That a report has no spare bytes and is padded with zeros, which report wins a tie, which reason, column or size a refusal names, and the floating-point division in `fraction` and `decibels`.
 
 ## Speed
-The coder works on 16 groups side by side, and drops a setting once it has lost more than the best one so far. These times are from demo/bench.stet, on one core with AVX-512. With only AVX2, both take up to three times as long. A group that its middle member serves poorly costs more, as each member is then compared with every other.
+The coder works on 16 groups side by side, and drops a setting once it has lost more than the best one so far. These times are from demo/bench.stet, on one core with AVX-512. With only AVX2, `encode` and `decode` take up to three times as long. A group that its middle member serves poorly costs more, as each member is then compared with every other.
 
-| Antennas × streams | Frequencies | Bit limit | `encode` | `decode` |
-|-|-:|-:|-:|-:|
-| 2 × 1 | 52 | 256 | 10 µs | 0.3 µs |
-| 4 × 2 | 242 | 3,000 | 39 µs | 1.4 µs |
-| 4 × 2 | 996 | 100,000 | 170 µs | 29 µs |
-| 8 × 8 | 1,992 | 90,000 | 1.7 ms | 79 µs |
-| 8 × 8 | 65,536, the most | 40,000,000 | 83 ms | 20 ms |
+| Antennas × streams | Frequencies | Bit limit | `encode` | `decode` | `encode_adaptive` | `encode_groups` | `decode`, uneven |
+|-|-:|-:|-:|-:|-:|-:|-:|
+| 2 × 1 | 52 | 256 | 9 µs | 0.2 µs | 47 µs | 5 µs | 0.5 µs |
+| 4 × 2 | 242 | 3,000 | 35 µs | 1.3 µs | 270 µs | 17 µs | 2 µs |
+| 4 × 2 | 996 | 100,000 | 150 µs | 27 µs | 1.7 ms | 140 µs | 37 µs |
+| 8 × 8 | 1,992 | 90,000 | 1.5 ms | 71 µs | 13 ms | 1.4 ms | 67 µs |
+| 8 × 8 | 65,536, the most | 40,000,000 | 75 ms | 17 ms | 4.9 s | 64 ms | 17 ms |
+
+The last two columns are for the groups that `encode_adaptive` chose. It measures every group that a map could keep, at every precision, and then shares out the cuts by dynamic programming. That step's time and memory grow with the number of frequencies times the cuts that the limit allows. So the largest layout takes 0.4 s at its least limit, and up to 5.4 s and 320 MB once there's room for every cut.

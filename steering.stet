@@ -146,6 +146,7 @@ pub fn encode_adaptive(layout: Layout, matrices: [Complex], bit_limit: Int) -> A
     }
   }
 
+  // The same, said of maps, and the report is itself one of those that fit.
   claim if succeeds {
     adaptive.is_best(result.loss.lost, layout, matrices, bit_limit)
   }
