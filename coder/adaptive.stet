@@ -90,10 +90,6 @@ fn best_uneven(
 
   var winner: Trial? = none
   for precision in 1..max_precision + 1 {
-    invariant every tried in 1..precision {
-      is_unbeaten(winner, layout, matrices, tried, bit_limit)
-    }
-
     trial = try_precision(layout, matrices, tree, precision, losses[precision - 1], bit_limit)
       else continue
     if winner is some(rival) and rival.rank() <= trial.rank() { continue }

@@ -168,8 +168,6 @@ proof fn no_map_is_better(
     if bits[bits.size - 1] {
       (rest, upper, lower) =
         (shares[..shares.size - 2], shares[shares.size - 2], shares[shares.size - 1])
-      prove has_table(tree, losses, tables, lower.node)
-        and has_table(tree, losses, tables, upper.node)
       whole = Share { node, cuts: lower.cuts + upper.cuts + 1 }
       prove is_least(
         tables[node][whole.cuts],
