@@ -1,11 +1,12 @@
 // What the receiver does with its matrices, if it may send an uneven report.
 
+import ./blanks { Filling, fill_blanks }
 import ./candidates {
   all_losses, are_all_losses, are_losses, code_groups, groups_lose_truly, node_loss,
 }
 import ./decoder { decode, follow_groups }
 import ./encoder {
-  BadMatrices, Feedback, NoRoom, are_valid, decoded_matrices_are_in_range, encode, possible_power,
+  BadMatrices, Feedback, NoRoom, are_valid, decoded_matrices_are_in_range, encode, prepare,
   total_power, valid_matrices_are_in_range,
 }
 import ./layout { Layout }
@@ -55,13 +56,14 @@ pub fn encode_adaptive(layout: Layout, matrices: [Complex], bit_limit: Int) -> A
   even = encode(layout, matrices, bit_limit)
   proof valid_matrices_are_in_range(layout, matrices)
   tree = Tree.new(layout)
-  losses = all_losses(layout, matrices, tree)
+  filling = fill_blanks(layout, matrices)
+  losses = all_losses(layout, matrices, filling, tree)
 
   // An even report wins if it loses the same and is no longer.
   if best_uneven(layout, proof_only(matrices), tree, losses, bit_limit) is some(trial)
       and (trial.best.lost, trial.report_size) < (even.loss.lost, even.report.size) {
     return uneven_feedback(
-      layout, matrices, tree, trial.precision, trial.best.map, even.loss.possible,
+      layout, matrices, filling, tree, trial.precision, trial.best.map, even.loss.possible,
     )
   }
 
@@ -161,16 +163,17 @@ pub fn encode_groups(
     }
   }
 
-  possible = possible_power(layout, matrices)
+  (filling, possible) = prepare(layout, matrices)
   proof valid_matrices_are_in_range(layout, matrices)
   map = map_for(layout, group_sizes)
   proof no_map_is_shorter(layout, precision, map)
-  uneven_feedback(layout, matrices, Tree.new(layout), precision, map, possible)
+  uneven_feedback(layout, matrices, filling, Tree.new(layout), precision, map, possible)
 }
 
 fn uneven_feedback(
   layout: Layout,
   ideal: [Complex],
+  filling: Filling,
   tree: Tree,
   precision: Precision,
   map: [Bool],
@@ -193,7 +196,7 @@ fn uneven_feedback(
   proof maps_are_short(layout, map)
   proof maps_cover_the_band(layout, map)
   kept = tree.kept_by(map)
-  (rotations, lost) = code_groups(layout, ideal, tree, kept, precision)
+  (rotations, lost) = code_groups(layout, ideal, filling, tree, kept, precision)
   format = Format { shape: layout.shape, precision, group_count: kept.size, map_bits: map.size }
   report = pack_uneven(format, map, rotations)
   prove is_uneven_report(layout, format, report)

@@ -60,6 +60,18 @@ fn distance(layout: Layout, position: Size, other: Size?) -> Int {
   (Int(layout.frequencies[at]) - layout.frequencies[position]).abs()
 }
 
+// Whether the matrix at this position is a blank that has been filled.
+internal fn was_filled(
+  shape: Shape,
+  matrices: [Complex],
+  filling: Filling,
+  position: Size,
+) -> Bool {
+  filling is :filled(filled)
+    and is_blank(shape, matrices, position)
+    and not is_blank(shape, filled, position)
+}
+
 fn is_blank(shape: Shape, matrices: [Complex], position: Size) -> Bool {
   matrix_at(shape, matrices, position).all(entry => entry == Complex {})
 }

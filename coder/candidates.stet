@@ -3,6 +3,7 @@
 // A group is always coded in the same batch, that of its neighbors in the tree. So whichever map
 // keeps it, it has the very same angles and loss.
 
+import ./blanks { Filling, fill_blanks }
 import ./fixed_point { Lane, lanes }
 import ./layout { Group, Layout, Shape, max_frequencies }
 import ./loss { group_loss, group_losses, lane_loses_truly, most_group_loss, true_loss }
@@ -15,7 +16,12 @@ import ./tree { Tree }
 part proofs/candidates
 
 // A list for each precision, from 1 up, with what each of the tree's groups would lose.
-internal fn all_losses(layout: Layout, matrices: [Complex], tree: Tree) -> List<List<Size>> {
+internal fn all_losses(
+  layout: Layout,
+  matrices: [Complex],
+  filling: Filling,
+  tree: Tree,
+) -> List<List<Size>> {
   proved require are_in_range(layout, matrices) and tree.is_for(layout)
 
   claim are_all_losses(result, layout, matrices, tree)
@@ -26,7 +32,7 @@ internal fn all_losses(layout: Layout, matrices: [Complex], tree: Tree) -> List<
       losses[i].size == index * lanes and are_losses(losses[i], layout, matrices, tree, i + 1)
     }
 
-    batch = tree_batch(layout, matrices, tree, index)
+    batch = tree_batch(layout, matrices, filling, tree, index)
     prove batch_of(layout, matrices, tree, index) == batch
     for i in 0..max_precision {
       invariant losses.size == max_precision and every j in 0..max_precision {
@@ -48,6 +54,7 @@ data Coded { rotations: List<Rotations>, losses: [Size; lanes] }
 internal fn code_groups(
   layout: Layout,
   matrices: [Complex],
+  filling: Filling,
   tree: Tree,
   kept: [Size],
   precision: Precision,
@@ -76,7 +83,7 @@ internal fn code_groups(
 
     index = node / lanes
     if batches[index] is none {
-      batch = tree_batch(layout, matrices, tree, index)
+      batch = tree_batch(layout, matrices, filling, tree, index)
       batches[index] = Coded { rotations: batch.rotations, losses: group_losses(batch, precision) }
     }
 
@@ -88,11 +95,17 @@ internal fn code_groups(
   (rotations, lost)
 }
 
-fn tree_batch(layout: Layout, matrices: [Complex], tree: Tree, index: Size) -> Batch {
+fn tree_batch(
+  layout: Layout,
+  matrices: [Complex],
+  filling: Filling,
+  tree: Tree,
+  index: Size,
+) -> Batch {
   require index < tree.groups.size.ceil_div(lanes)
   proved require are_in_range(layout, matrices) and tree.is_for(layout)
 
-  make_batch(layout, matrices, tree.groups[index * lanes..].first_items(lanes))
+  make_batch(layout, matrices, filling, tree.groups[index * lanes..].first_items(lanes))
 }
 
 // Gives the group at `at` in a report the angles in one lane of `source`.

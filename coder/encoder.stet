@@ -1,5 +1,6 @@
 // What the receiver does with its matrices.
 
+import ./blanks { Filling, fill_blanks, was_filled }
 import ./decoder { decode, follow_groups }
 import ./fixed_point { lanes }
 import ./layout { Frequency, Layout, Shape, widest_groups_are_fewest }
@@ -82,10 +83,10 @@ spec fn column_power(matrices: [Complex], antennas: Size, column: Size) -> Int {
 // The sum of the entries' squared lengths, with 28 bits after the point.
 pub spec fn total_power(entries: [Complex]) -> Int { entries.sum(x => x.re * x.re + x.im * x.im) }
 
-// Checks the matrices, and returns the power that they'd deliver, with 32 bits after the point.
-internal fn possible_power(layout: Layout, matrices: [Complex]) -> Size fails BadMatrices {
+// Checks the matrices, and returns their filling and the power that they'd deliver.
+internal fn prepare(layout: Layout, matrices: [Complex]) -> (Filling, Size) fails BadMatrices {
   claim succeeds == are_valid(layout, matrices)
-  claim if succeeds { result == 16 * total_power(matrices) and result > 0 }
+  claim if succeeds { result.1 == 16 * total_power(matrices) and result.1 > 0 }
 
   if matrices.size != layout.entry_count() {
     fail :wrong_entry_count(WrongEntryCount {
@@ -93,6 +94,18 @@ internal fn possible_power(layout: Layout, matrices: [Complex]) -> Size fails Ba
       found: matrices.size,
     })
   }
+
+  filling = fill_blanks(layout, matrices)
+  possible = possible_power(layout, matrices, filling)
+  (filling, possible)
+}
+
+// It has 32 bits after the point. A column has to be of unit length, or in a blank that was filled.
+fn possible_power(layout: Layout, matrices: [Complex], filling: Filling) -> Size fails BadMatrices {
+  require matrices.size == layout.entry_count()
+
+  claim succeeds == are_valid(layout, matrices)
+  claim if succeeds { result == 16 * total_power(matrices) and result > 0 }
 
   (antennas, streams) = (layout.shape.antennas, layout.shape.streams)
   var total: Size = 0
@@ -106,7 +119,8 @@ internal fn possible_power(layout: Layout, matrices: [Complex]) -> Size fails Ba
     }
 
     prove power == column_power(matrices, antennas, column)
-    if (power - unit_power).abs() > power_margin {
+    if (power - unit_power).abs() > power_margin
+        and not was_filled(layout.shape, matrices, filling, column / streams) {
       frequency = layout.frequencies[column / streams]
       fail :not_unit_length(Direction { frequency, stream: column % streams })
     }
@@ -142,20 +156,21 @@ pub fn encode(layout: Layout, matrices: [Complex], bit_limit: Int) -> Feedback
 
   claim succeeds == (are_valid(layout, matrices) and 8 * report_size(layout, shortest) <= bit_limit)
 
-  possible = possible_power(layout, matrices)
+  (filling, possible) = prepare(layout, matrices)
   proof valid_matrices_are_in_range(layout, matrices)
   proof shortest_is_shortest(layout)
-  choice = choose(layout, matrices, bit_limit)
+  choice = choose(layout, matrices, filling, bit_limit)
     else fail NoRoom { bit_limit, bits_needed: 8 * report_size(layout, shortest) }
   feedback(layout, matrices, choice.trial.setting, choice.batches, choice.trial.lost, possible)
 }
 
 pub fn encode_with(layout: Layout, matrices: [Complex], setting: Setting) -> Feedback
     fails BadMatrices {
-  possible = possible_power(layout, matrices)
+  (filling, possible) = prepare(layout, matrices)
   proof valid_matrices_are_in_range(layout, matrices)
   var batches = List<Batch>()
-  lost = lost_power(layout, matrices, setting, edit batches) else panic("there was no limit")
+  lost =
+    lost_power(layout, matrices, filling, setting, edit batches) else panic("there was no limit")
   feedback(layout, matrices, setting, batches, lost, possible)
 }
 

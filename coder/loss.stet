@@ -4,6 +4,7 @@
 // up the difference. It's worked out exactly from the entries, so it's never negative, and a
 // direction that's a little too long gains nothing by it.
 
+import ./blanks { Filling, fill_blanks }
 import ./fixed_point { Complexes, Lane, lanes }
 import ./layout { Group, Layout, Shape }
 import ./matrices { Complex, Entries, are_built, build_entries, column_of, direction, has_matrix }
@@ -18,7 +19,8 @@ import ./vectors { Number, dot, power }
 
 part proofs/loss
 
-// Both powers are summed over every stream and active frequency, and have 32 bits after the point.
+// Both powers are summed over every stream and measured frequency, and have 32 bits after the
+// point.
 pub data Loss { lost: Size, possible: Size } where possible > 0
 
 // The share of the power that's lost, from 0 to 1. `possible` takes a decoded direction's length as
@@ -34,6 +36,7 @@ pub fn Loss.decibels(self) -> F64 { 10.0 * (1.0 / (1.0 - @fraction())).log10() }
 internal fn lost_power(
   layout: Layout,
   matrices: [Complex],
+  filling: Filling,
   setting: Setting,
   edit batches: List<Batch>,
   limit: Int? = none,
@@ -55,7 +58,8 @@ internal fn lost_power(
     invariant lost == batches_loss(layout, matrices, setting, index) and 0 <= lost <= index << 46
 
     if index == batches.size {
-      batches.push(make_batch(layout, matrices, batch_groups(layout, setting.grouping, index)))
+      groups = batch_groups(layout, setting.grouping, index)
+      batches.push(make_batch(layout, matrices, filling, groups))
     }
 
     lost = try add_batch_loss(batches[index], setting.precision, lost, limit)
@@ -299,5 +303,5 @@ fn made_batch(layout: Layout, matrices: [Complex], grouping: Grouping, index: Si
   require index < batch_count(layout, grouping)
   proved require are_in_range(layout, matrices)
 
-  make_batch(layout, matrices, batch_groups(layout, grouping, index))
+  make_batch(layout, matrices, fill_blanks(layout, matrices), batch_groups(layout, grouping, index))
 }

@@ -1,5 +1,6 @@
 // Chooses the setting that loses the least, of those that fit.
 
+import ./blanks { Filling }
 import ./layout { Layout }
 import ./loss { are_first_batches, lost_power, whole_loss }
 import ./matrices { Complex }
@@ -30,7 +31,12 @@ fn promising_first(layout: Layout, bit_limit: Int) -> List<Grouping> {
 }
 
 // Returns none if no setting fits.
-internal fn choose(layout: Layout, matrices: [Complex], bit_limit: Int) -> Choice? {
+internal fn choose(
+  layout: Layout,
+  matrices: [Complex],
+  filling: Filling,
+  bit_limit: Int,
+) -> Choice? {
   proved require are_in_range(layout, matrices)
 
   claim if result is some(choice) {
@@ -57,7 +63,7 @@ internal fn choose(layout: Layout, matrices: [Complex], bit_limit: Int) -> Choic
     }
 
     before = best
-    batches = try_grouping(layout, matrices, bit_limit, grouping, edit best)
+    batches = try_grouping(layout, matrices, filling, bit_limit, grouping, edit best)
     if best != before { best_batches = batches }
   }
 
@@ -69,6 +75,7 @@ internal fn choose(layout: Layout, matrices: [Complex], bit_limit: Int) -> Choic
 fn try_grouping(
   layout: Layout,
   matrices: [Complex],
+  filling: Filling,
   bit_limit: Int,
   grouping: Grouping,
   edit best: Trial?,
@@ -102,7 +109,7 @@ fn try_grouping(
     if not fits(layout, setting, bit_limit) { continue }
 
     // Most trials fall behind the best one within a few frequencies, and stop there.
-    lost = lost_power(layout, matrices, setting, edit batches, best?.lost) else continue
+    lost = lost_power(layout, matrices, filling, setting, edit batches, best?.lost) else continue
     trial = Trial { setting, lost, report_size: report_size(layout, setting) }
     if best is some(rival) and rival.rank() <= trial.rank() { continue }
     best = trial

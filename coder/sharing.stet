@@ -1,5 +1,6 @@
 // Finds the one matrix that stands for each group of frequencies.
 
+import ./blanks { Filling }
 import ./fixed_point { Complexes, Lane, Reals, lanes, round_product, working_one }
 import ./layout { Group, Layout, Shape }
 import ./matrices { Complex, Entries, column_of, direction, packed, parts, unpacked }
@@ -15,7 +16,8 @@ part proofs/sharing, proofs/average
 internal type Batch {
   internal readonly shape: Shape,
   // A matrix for each member of the groups, with the middle one first. A lane that has run out of
-  // members holds zeros, which add nothing to any sum.
+  // members holds zeros, which add nothing to any sum. So does a blank, which keeps it out of the
+  // loss.
   internal readonly members: List<Entries>,
   internal readonly member_count: Size,
   // The rotations of the matrices that the groups share, before rounding.
@@ -35,7 +37,12 @@ internal fn batch_groups(layout: Layout, grouping: Grouping, index: Size) -> [Gr
   layout.groups(grouping)[index * lanes..].first_items(lanes)
 }
 
-internal fn make_batch(layout: Layout, matrices: [Complex], groups: [Group]) -> Batch {
+internal fn make_batch(
+  layout: Layout,
+  matrices: [Complex],
+  filling: Filling,
+  groups: [Group],
+) -> Batch {
   require 1 <= groups.size <= lanes
   proved require are_in_range(layout, matrices)
     and every group in groups { layout.has_group(group) }
@@ -49,11 +56,30 @@ internal fn make_batch(layout: Layout, matrices: [Complex], groups: [Group]) -> 
 
   members = gather(shape, matrices, groups, member_count)
   proof gathered_columns_are_short(members, member_count, layout, matrices, groups)
+
+  // The angles are found with the blanks filled, but the loss is measured without them.
+  rotations = match filling {
+    :no_blanks => shared_rotations(shape, members, member_count, groups)
+    :filled(filled) => {
+      filled_members = gather(shape, filled, groups, member_count)
+      shared_rotations(shape, filled_members, member_count, groups)
+    }
+  }
+
+  Batch { shape, members, member_count, rotations }
+}
+
+fn shared_rotations(
+  shape: Shape,
+  members: [Entries],
+  member_count: Size,
+  groups: [Group],
+) -> List<Rotations> {
   typical = typical_matrices(shape, members, member_count, groups)
   var mean = average(shape, members, member_count, groups, typical)
   var rotations = List.filled(shape.rotation_count(), Rotations {})
   decompose(shape, edit mean, edit rotations)
-  Batch { shape, members, member_count, rotations }
+  rotations
 }
 
 fn gather(shape: Shape, matrices: [Complex], groups: [Group], member_count: Size) -> List<Entries> {

@@ -7,7 +7,7 @@ fn made_batch(layout: Layout, matrices: [Complex], tree: Tree, index: Size) -> B
   require index < tree.groups.size.ceil_div(lanes)
   proved require are_in_range(layout, matrices) and tree.is_for(layout)
 
-  tree_batch(layout, matrices, tree, index)
+  tree_batch(layout, matrices, fill_blanks(layout, matrices), tree, index)
 }
 
 spec fn batch_of(layout: Layout, matrices: [Complex], tree: Tree, index: Int) -> Batch? {

@@ -1,0 +1,108 @@
+import steering {
+  Complex, Direction, Frequency, Layout, NoRoom, Setting, decode, encode, encode_adaptive,
+  encode_groups, encode_with, one,
+}
+import ./plain
+
+// Columns for 2 antennas.
+type Column = [Complex; 2]
+
+const first: Column = [Complex { re: one }, Complex {}]
+const second: Column = [Complex {}, Complex { re: one }]
+const slanted: Column = [Complex { re: 9830 }, Complex { re: 13_107 }]
+const faint: Column = [Complex { re: 1 }, Complex {}]
+const blank: Column = [Complex {}, Complex {}]
+
+const coarse = Setting { precision: 1, grouping: :by_1 }
+
+fn entries(columns: [Column]) -> List<Complex> { columns.flat_map(column => copy column[..]) }
+fn one_stream(frequencies: [Frequency]) -> Layout { Layout.new(2, 1, frequencies) }
+
+// Each of the four calls has to name this stream and frequency.
+fn expect_refusal(layout: Layout, columns: [Column], stream: Size, frequency: Frequency) {
+  (matrices, named) = (entries(columns), Direction { frequency, stream })
+  sizes = plain.even_sizes(layout.frequencies, 64)
+  expect encode(layout, matrices, 1000) fails :not_unit_length(found) and found == named
+  expect encode_with(layout, matrices, coarse) fails :not_unit_length(found) and found == named
+  expect encode_adaptive(layout, matrices, 1000) fails :not_unit_length(found) and found == named
+  expect encode_groups(layout, matrices, 1, sizes) fails :not_unit_length(found) and found == named
+}
+
+test "each blank is filled from the nearer side" {
+  feedback = encode_with(one_stream([0, 1, 2, 3]), entries([first, blank, blank, second]), coarse)
+  expect feedback.report == [0x01, 0x00, 0x88] and feedback.loss.decibels().to_fixed(3) == "0.688"
+}
+
+test "nearness goes by the frequencies' numbers, and a tie to the lower" {
+  matrices = entries([first, blank, second])
+  expect encode_with(one_stream([0, 1, 2]), matrices, coarse).report == [0x01, 0x00, 0x08]
+  expect encode_with(one_stream([0, 5, 6]), matrices, coarse).report == [0x01, 0x80, 0x08]
+}
+
+test "blanks are left out of the loss, where copies would count" {
+  (layout, setting) = (one_stream([0, 1, 2, 3]), Setting { precision: 2, grouping: :by_1 })
+  blanked = encode_with(layout, entries([first, slanted, blank, blank]), setting)
+  copied = encode_with(layout, entries([first, slanted, slanted, slanted]), setting)
+  expect blanked.report == [0x02, 0x00, 0x08, 0x82] and copied.report == blanked.report
+  expect blanked.loss.decibels().to_fixed(3) == "0.109"
+  expect copied.loss.decibels().to_fixed(3) == "0.079"
+}
+
+test "blanks at the band's ends are filled in given groups, and get matrices too" {
+  layout = one_stream([0, 1, 2, 3])
+  feedback = encode_groups(layout, entries([blank, second, first, blank]), 1, [2, 2])
+  expect feedback.report == [0x71, 0x41, 0x00] and feedback.loss.decibels().to_fixed(3) == "0.688"
+  expect feedback.matrices.size == 4 * 2 and feedback.matrices == decode(layout, feedback.report)
+}
+
+test "both searches take a run of blanks" {
+  layout = one_stream(List.filled_by(64, i => i16(i)))
+  matrices = entries(List.filled_by(64, i => if 10 <= i <= 19 {
+    blank
+  } else if i == 63 {
+    second
+  } else {
+    first
+  }))
+
+  even = encode(layout, matrices, 152)
+  expect even.report == [0x68, 0, 0, 0] and even.loss.decibels().to_fixed(3) == "0.081"
+
+  best = encode_adaptive(layout, matrices, 152)
+  expect best.precision == 8 and best.group_sizes == [32, 16, 8, 4, 2, 1, 1]
+  expect best.loss.decibels().to_fixed(5) == "0.00004"
+
+  expect encode(layout, matrices, 15) fails NoRoom { bits_needed: 16, .. }
+  expect encode_adaptive(layout, matrices, 15) fails NoRoom { bits_needed: 16, .. }
+}
+
+test "a band with nothing measured is refused" {
+  expect_refusal(one_stream([3, 4, 5]), [blank, blank, blank], stream: 0, frequency: 3)
+}
+
+test "a matrix that's nearly zero isn't a blank" {
+  expect_refusal(one_stream([0, 1, 2]), [blank, first, faint], stream: 0, frequency: 2)
+}
+
+test "nor is one that has a column of zeros" {
+  layout = Layout.new(2, 2, [0, 1])
+  expect_refusal(layout, [first, second, blank, second], stream: 0, frequency: 1)
+  expect_refusal(layout, [first, second, first, blank], stream: 1, frequency: 1)
+}
+
+test "a bad matrix is named, and not the blank that it would have filled" {
+  expect_refusal(one_stream([0, 1, 2]), [blank, faint, first], stream: 0, frequency: 1)
+}
+
+test "a blank is filled from 63 away, but not from 64, which isn't a neighbor" {
+  feedback = encode_with(one_stream([-63, 0, 63]), entries([blank, second, blank]), coarse)
+  expect feedback.report == [0x01, 0x88, 0x08]
+  expect_refusal(one_stream([-64, 0, 63]), [blank, second, blank], stream: 0, frequency: -64)
+  expect_refusal(one_stream([0, 63, 64]), [second, blank, blank], stream: 0, frequency: 64)
+}
+
+test "of a blank that can't be filled and a bad matrix, the lower is named" {
+  layout = one_stream([0, 100, 200])
+  expect_refusal(layout, [first, blank, faint], stream: 0, frequency: 100)
+  expect_refusal(layout, [faint, blank, first], stream: 0, frequency: 0)
+}
