@@ -1,8 +1,13 @@
+import random
 import steering {
-  Complex, Direction, Frequency, Layout, NoRoom, Setting, decode, encode, encode_adaptive,
+  Shape, Complex, Direction, Frequency, Layout, NoRoom, Setting, decode, encode, encode_adaptive,
   encode_groups, encode_with, one,
 }
 import ./plain
+import ./samples {
+  any_cuts, any_layout, any_matrices, band, mixed_matrices, to_fixed, to_plain, with_any_blanks,
+  with_fillable_blanks,
+}
 
 // Columns for 2 antennas.
 type Column = [Complex; 2]
@@ -105,4 +110,79 @@ test "of a blank that can't be filled and a bad matrix, the lower is named" {
   layout = one_stream([0, 100, 200])
   expect_refusal(layout, [first, blank, faint], stream: 0, frequency: 100)
   expect_refusal(layout, [faint, blank, first], stream: 0, frequency: 0)
+}
+
+test "the searches spend no bits on blanks" {
+  // The blank is filled from frequency 64, and is the odd one out in the group below that.
+  layout = one_stream([0, 60, 63, 64])
+  blanked = entries([first, first, blank, second])
+  expect encode(layout, blanked, 1000).setting.grouping == :by_64
+  expect encode_adaptive(layout, blanked, 1000).group_sizes == [3, 1]
+
+  copied = entries([first, first, second, second])
+  expect encode(layout, copied, 1000).setting.grouping == :by_2
+  expect encode_adaptive(layout, copied, 1000).group_sizes == [1, 1, 2]
+}
+
+test "the report is that of copying by hand, and the loss that of the measured frequencies" (
+  seed: u32,
+  shape: Shape,
+  setting: Setting,
+  count: u8,
+) {
+  var rng = random.new(seed)
+  layout = any_layout(edit rng, shape, 1 + Int(count) % 150)
+  whole = to_fixed(mixed_matrices(edit rng, shape, layout.frequencies.size))
+  matrices = with_fillable_blanks(edit rng, layout, whole)
+  given = to_plain(layout, matrices)
+  copied = to_fixed(layout.frequencies.map(frequency => {
+    given[plain.nearest_measured(layout.frequencies, given, frequency) else panic("out of reach")]
+  }))
+
+  (even, even_copied) =
+    (encode_with(layout, matrices, setting), encode_with(layout, copied, setting))
+  expect even.report == even_copied.report and even.matrices == even_copied.matrices
+  expected = plain.loss(given, to_plain(layout, even.matrices))
+  expect (even.loss.fraction() - expected).abs() <= expected / 1000.0 + 1.0e-9
+
+  sizes = any_cuts(edit rng, layout).sizes
+  uneven = encode_groups(layout, matrices, setting.precision, sizes)
+  uneven_copied = encode_groups(layout, copied, setting.precision, sizes)
+  expect uneven.report == uneven_copied.report and uneven.matrices == uneven_copied.matrices
+  expected_uneven = plain.loss(given, to_plain(layout, uneven.matrices))
+  expect (uneven.loss.fraction() - expected_uneven).abs() <= expected_uneven / 1000.0 + 1.0e-9
+}
+
+test "in groups of one, the loss is exactly that of a layout without the blanks" (
+  seed: u32,
+  shape: Shape,
+  count: u8,
+) {
+  var rng = random.new(seed)
+  layout = any_layout(edit rng, shape, 1 + Int(count) % 80)
+  matrices = with_fillable_blanks(edit rng, layout, any_matrices(edit rng, layout, 10.0))
+  measured = to_plain(layout, matrices).filter(matrix => not plain.is_blank(matrix))
+  without =
+    encode_with(band(shape.antennas, shape.streams, measured.size), to_fixed(measured), coarse)
+  expect encode_with(layout, matrices, coarse).loss == without.loss
+}
+
+test "just the blanks with no measured neighbor are refused, and the lowest is named" (
+  seed: u32,
+  shape: Shape,
+  count: u8,
+) {
+  var rng = random.new(seed)
+  layout = any_layout(edit rng, shape, 1 + Int(count) % 150)
+  matrices = with_any_blanks(edit rng, layout, any_matrices(edit rng, layout, 0.02))
+  given = to_plain(layout, matrices)
+  stranded = layout.frequencies.first_where(
+    frequency => plain.nearest_measured(layout.frequencies, given, frequency) is none
+  )
+  if stranded is some(frequency) {
+    expect encode_with(layout, matrices, coarse) fails :not_unit_length(found)
+      and found == Direction { frequency, stream: 0 }
+  } else {
+    expect encode_with(layout, matrices, coarse).matrices.size == matrices.size
+  }
 }

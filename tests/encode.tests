@@ -3,7 +3,7 @@ import steering {
   Complex, Feedback, Grouping, Layout, NoRoom, Setting, Shape, decode, encode, encode_with, one,
 }
 import ./plain
-import ./samples { any_layout, any_matrices, band, to_plain }
+import ./samples { any_layout, any_matrices, band, to_plain, with_fillable_blanks }
 
 // Encodes with every setting, in full.
 fn every_feedback(layout: Layout, matrices: [Complex]) -> List<Feedback> {
@@ -28,6 +28,18 @@ test "it chooses as a plain search of every setting does" (
   var rng = random.new(seed)
   layout = any_layout(edit rng, shape, 1 + Int(count) % 50)
   matrices = any_matrices(edit rng, layout, [0.0, 0.01, 0.1, 10.0][Int(drift)])
+  expect_plain_choices(edit rng, layout, matrices)
+}
+
+test "it does so with blanks too" (seed: u32, shape: Shape, count: u8, drift: Drift) {
+  var rng = random.new(seed)
+  layout = any_layout(edit rng, shape, 1 + Int(count) % 50)
+  matrices = any_matrices(edit rng, layout, [0.0, 0.01, 0.1, 10.0][Int(drift)])
+  blanked = with_fillable_blanks(edit rng, layout, matrices)
+  expect_plain_choices(edit rng, layout, blanked)
+}
+
+fn expect_plain_choices(edit rng: random.Rng, layout: Layout, matrices: [Complex]) {
   all = every_feedback(layout, matrices)
 
   // The limits are at a report's very length, and a bit short of it.

@@ -4,7 +4,10 @@ import steering {
   encode_adaptive, encode_groups, encode_with, one,
 }
 import ./plain
-import ./samples { any_layout, any_matrices, band, every_sizes, mixed_matrices, to_fixed, to_plain }
+import ./samples {
+  any_layout, any_matrices, band, every_sizes, mixed_matrices, to_fixed, to_plain,
+  with_fillable_blanks,
+}
 
 // For 2 antennas and 1 stream. The column is (0, 1) at the `odd` positions, and (1, 0) elsewhere.
 fn odd_ones_out(count: Size, odd: [Int]) -> List<Complex> {
@@ -154,13 +157,31 @@ test "it chooses as a plain search of every report does" (
   shape: Shape,
   channel: Channel,
 ) {
-  var rng = random.new(seed), frequencies: List<Frequency> = [-50]
+  var rng = random.new(seed)
+  layout = any_short_layout(edit rng, shape)
+  matrices = any_channel(edit rng, layout, channel)
+  expect_plain_choices(edit rng, layout, matrices)
+}
+
+test "it does so with blanks too" (seed: u32, shape: Shape, channel: Channel) {
+  var rng = random.new(seed)
+  layout = any_short_layout(edit rng, shape)
+  matrices = any_channel(edit rng, layout, channel)
+  blanked = with_fillable_blanks(edit rng, layout, matrices)
+  expect_plain_choices(edit rng, layout, blanked)
+}
+
+// It has few enough maps to try them all.
+fn any_short_layout(edit rng: random.Rng, shape: Shape) -> Layout {
+  var frequencies: List<Frequency> = [-50]
   for i in 0..rng.below(8) {
     frequencies.push(frequencies[i] + i16([1, 1, 1, 3, 40][rng.below(5)]))
   }
 
-  layout = Layout.new(shape.antennas, shape.streams, frequencies)
-  matrices = any_channel(edit rng, layout, channel)
+  Layout.new(shape.antennas, shape.streams, frequencies)
+}
+
+fn expect_plain_choices(edit rng: random.Rng, layout: Layout, matrices: [Complex]) {
   all = every_feedback(layout, matrices)
 
   // The limits are at a report's very length, and a bit short of it.

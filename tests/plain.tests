@@ -176,14 +176,24 @@ pub fn read_bits(bytes: [u8], edit at: Int, count: Int) -> Int {
   number
 }
 
-// The mean loss, over every column of every matrix.
+pub fn is_blank(matrix: Matrix) -> Bool { matrix.all(column => column.all(x => x.length() == 0.0)) }
+
+// The position of the measured frequency that's nearest to this one, if that's a neighbor.
+pub fn nearest_measured(frequencies: [i16], matrices: [Matrix], frequency: Int) -> Int? {
+  measured = List.filled_by(matrices.size, i => Int(i)).filter(i => not is_blank(matrices[i]))
+  nearest = try measured.min_by(i => ((frequencies[i] - frequency).abs(), frequencies[i]))
+  if (frequencies[nearest] - frequency).abs() < 64 { nearest } else { none }
+}
+
+// The mean loss, over every column of every matrix that was measured.
 pub fn loss(ideal: [Matrix], actual: [Matrix]) -> F64 {
   var total = 0.0
   for i, matrix in ideal {
+    if is_blank(matrix) { continue }
     for j, column in matrix { total += column_loss(column, actual[i][j]) }
   }
 
-  total / F64(ideal.size * ideal[0].size)
+  total / F64(ideal.count(matrix => not is_blank(matrix)) * ideal[0].size)
 }
 
 // The matrix that each frequency should share with its group, before any rounding, as long as the

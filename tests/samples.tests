@@ -144,3 +144,32 @@ pub fn with_any_phases(edit rng: random.Rng, matrix: Matrix) -> Matrix {
     column.map(x => x.times(phase))
   })
 }
+
+// Blanks out runs of frequencies, from a few of them to nearly all. Some may be out of reach.
+pub fn with_any_blanks(edit rng: random.Rng, layout: Layout, matrices: [Complex]) -> List<Complex> {
+  (share, change) = ([0.1, 0.5, 0.9][rng.below(3)], [0.05, 0.3, 1.0][rng.below(3)])
+  var entries = List<Complex>(), is_blank = rng.chance(share)
+  for matrix in matrices.chunks(layout.shape.entry_count()) {
+    if is_blank { entries.grow_by(matrix.size, Complex {}) } else { entries.extend(matrix) }
+    if rng.chance(change) { is_blank = rng.chance(share) }
+  }
+
+  entries
+}
+
+// The same, but a frequency keeps its matrix if its blank couldn't be filled.
+pub fn with_fillable_blanks(
+  edit rng: random.Rng,
+  layout: Layout,
+  matrices: [Complex],
+) -> List<Complex> {
+  whole = to_plain(layout, matrices)
+  var blanked = to_plain(layout, with_any_blanks(edit rng, layout, matrices))
+  for i, frequency in layout.frequencies {
+    if plain.nearest_measured(layout.frequencies, blanked, frequency) is none {
+      blanked[i] = whole[i]
+    }
+  }
+
+  to_fixed(blanked)
+}
