@@ -175,6 +175,15 @@ pub proof fn more_bits_lose_no_more(layout: Layout, matrices: [Complex], fewer: 
   }
 }
 
+// A blank adds nothing to either power in the loss, whatever matrix the other end gets for it.
+pub proof fn blanks_add_no_loss(layout: Layout, matrices: [Complex], sent: [Complex]) {
+  require matrices.size == layout.entry_count()
+
+  claim encoder.counts_only_measured(layout.shape, matrices, sent, layout.frequencies.size)
+
+  encoder.blanks_add_nothing(layout.shape, matrices, sent, layout.frequencies.size)
+}
+
 // Makes the uneven report whose groups have these numbers of active frequencies, lowest first,
 // however long that is.
 pub fn encode_groups(

@@ -181,6 +181,7 @@ fn uneven_feedback(
 ) -> AdaptiveFeedback {
   require possible > 0
   proved require are_in_range(layout, ideal) and made_tree(layout) == tree and is_map(layout, map)
+  proved require filling.is_for(layout, ideal)
 
   claim result.kind == :uneven
     and result.precision == precision

@@ -23,6 +23,7 @@ internal fn all_losses(
   tree: Tree,
 ) -> List<List<Size>> {
   proved require are_in_range(layout, matrices) and tree.is_for(layout)
+  proved require filling.is_for(layout, matrices)
 
   claim are_all_losses(result, layout, matrices, tree)
 
@@ -61,6 +62,7 @@ internal fn code_groups(
 ) -> (List<Rotations>, Int) {
   require kept.size <= max_frequencies
   proved require are_in_range(layout, matrices) and tree.is_for(layout)
+  proved require filling.is_for(layout, matrices)
   proved require every node in kept { node < tree.groups.size }
 
   claim result.0.size == rotations_size(layout.shape, kept.size) and have_small_tilts(result.0)
@@ -104,6 +106,7 @@ fn tree_batch(
 ) -> Batch {
   require index < tree.groups.size.ceil_div(lanes)
   proved require are_in_range(layout, matrices) and tree.is_for(layout)
+  proved require filling.is_for(layout, matrices)
 
   make_batch(layout, matrices, filling, tree.groups[index * lanes..].first_items(lanes))
 }

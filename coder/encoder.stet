@@ -1,12 +1,15 @@
 // What the receiver does with its matrices.
 
-import ./blanks { Filling, fill_blanks, was_filled }
+import ./blanks {
+  Filling, direction_is_in_entries, entries_at, fill_blanks, has_measured_neighbor, is_measured,
+  was_filled,
+}
 import ./decoder { decode, follow_groups }
 import ./fixed_point { lanes }
 import ./layout { Frequency, Layout, Shape, widest_groups_are_fewest }
 import ./loss {
-  Loss, are_first_batches, batches_lose_truly, follow_batches, lost_power, true_loss,
-  true_loss_is_small, whole_loss,
+  Loss, are_first_batches, batches_lose_truly, follow_batches, frequency_loss, lost_power,
+  true_loss, true_loss_is_small, whole_loss,
 }
 import ./matrices { Complex, direction, group_rotations, one }
 import ./report {
@@ -66,11 +69,21 @@ const unit_power = Int(one) * Int(one)
 const power_margin = unit_power / 16
 
 // Whether there's a whole matrix for each frequency, and each column's squared length is within
-// 1/16 of 1.
+// 1/16 of 1, unless it's in a blank that has a measured neighbor.
 pub spec fn are_valid(layout: Layout, matrices: [Complex]) -> Bool {
   (antennas, columns) = (layout.shape.antennas, layout.frequencies.size * layout.shape.streams)
-  matrices.size == columns * antennas and every column in 0..columns {
-    15 << 24 <= column_power(matrices, antennas, column) <= 17 << 24
+  matrices.size == columns * antennas
+    and every column in 0..columns { is_valid_column(layout, matrices, column) }
+}
+
+spec fn is_valid_column(layout: Layout, matrices: [Complex], column: Size) -> Bool {
+  require (column + 1) * layout.shape.antennas <= matrices.size
+
+  position = column / layout.shape.streams
+  if is_measured(layout.shape, matrices, position) {
+    15 << 24 <= column_power(matrices, layout.shape.antennas, column) <= 17 << 24
+  } else {
+    has_measured_neighbor(layout, matrices, position)
   }
 }
 
@@ -87,6 +100,7 @@ pub spec fn total_power(entries: [Complex]) -> Int { entries.sum(x => x.re * x.r
 internal fn prepare(layout: Layout, matrices: [Complex]) -> (Filling, Size) fails BadMatrices {
   claim succeeds == are_valid(layout, matrices)
   claim if succeeds { result.1 == 16 * total_power(matrices) and result.1 > 0 }
+  claim if succeeds { result.0.is_for(layout, matrices) }
 
   if matrices.size != layout.entry_count() {
     fail :wrong_entry_count(WrongEntryCount {
@@ -103,6 +117,7 @@ internal fn prepare(layout: Layout, matrices: [Complex]) -> (Filling, Size) fail
 // It has 32 bits after the point. A column has to be of unit length, or in a blank that was filled.
 fn possible_power(layout: Layout, matrices: [Complex], filling: Filling) -> Size fails BadMatrices {
   require matrices.size == layout.entry_count()
+  proved require filling.is_for(layout, matrices)
 
   claim succeeds == are_valid(layout, matrices)
   claim if succeeds { result == 16 * total_power(matrices) and result > 0 }
@@ -110,8 +125,10 @@ fn possible_power(layout: Layout, matrices: [Complex], filling: Filling) -> Size
   (antennas, streams) = (layout.shape.antennas, layout.shape.streams)
   var total: Size = 0
   for column in 0..layout.frequencies.size * streams {
-    invariant total == 16 * total_power(matrices[..column * antennas])
-      and column << 31 <= total <= column << 33
+    invariant total == 16 * total_power(matrices[..column * antennas]) and total <= column << 33
+    invariant every done in 0..column { is_valid_column(layout, matrices, done) }
+    invariant total > 0
+      or every done in 0..column { not is_measured(layout.shape, matrices, done / streams) }
 
     var power = 0
     for x in matrices[column * antennas..][..antennas] {
@@ -119,8 +136,9 @@ fn possible_power(layout: Layout, matrices: [Complex], filling: Filling) -> Size
     }
 
     prove power == column_power(matrices, antennas, column)
+    proof blank_has_no_power(layout, matrices, column)
     if (power - unit_power).abs() > power_margin
-        and not was_filled(layout.shape, matrices, filling, column / streams) {
+        and not was_filled(layout, matrices, filling, column / streams) {
       frequency = layout.frequencies[column / streams]
       fail :not_unit_length(Direction { frequency, stream: column % streams })
     }
@@ -128,6 +146,21 @@ fn possible_power(layout: Layout, matrices: [Complex], filling: Filling) -> Size
     total += power << 4
   }
 
+  prove if total == 0 {
+    every position in 0..layout.frequencies.size {
+      not is_measured(layout.shape, matrices, position)
+    }
+  } by {
+    prove every position in 0..layout.frequencies.size {
+      not is_measured(layout.shape, matrices, position)
+    } by {
+      index_splits(position, 0, streams)
+      mul_monotonic(position + 1, layout.frequencies.size, streams)
+      prove not is_measured(layout.shape, matrices, position * streams / streams)
+    }
+  }
+
+  prove is_valid_column(layout, matrices, 0)
   total
 }
 
@@ -135,6 +168,23 @@ fn possible_power(layout: Layout, matrices: [Complex], filling: Filling) -> Size
 pub spec fn has_true_loss(layout: Layout, matrices: [Complex], answer: Feedback) -> Bool {
   answer.loss.lost == true_loss(layout.shape, matrices, answer.matrices, layout.frequencies.size)
     and answer.loss.possible == 16 * total_power(matrices)
+}
+
+// Whether the powers that `has_true_loss` adds up, over the first `count` frequencies, are those of
+// the measured ones alone.
+pub spec fn counts_only_measured(
+  shape: Shape,
+  ideal: [Complex],
+  actual: [Complex],
+  count: Size,
+) -> Bool {
+  require count * shape.entry_count() <= ideal.size
+
+  measured = range_list(0, count).filter(position => is_measured(shape, ideal, position))
+  true_loss(shape, ideal, actual, count)
+      == measured.sum(position => frequency_loss(shape, ideal, actual, position))
+    and total_power(ideal[..count * shape.entry_count()])
+      == measured.sum(position => total_power(entries_at(shape, ideal, position)))
 }
 
 pub fn encode(layout: Layout, matrices: [Complex], bit_limit: Int) -> Feedback

@@ -41,7 +41,7 @@ internal fn lost_power(
   edit batches: List<Batch>,
   limit: Int? = none,
 ) -> Int? {
-  proved require are_in_range(layout, matrices)
+  proved require are_in_range(layout, matrices) and filling.is_for(layout, matrices)
   proved require are_first_batches(batches, layout, matrices, setting.grouping)
 
   spec whole = whole_loss(layout, matrices, setting)
@@ -216,7 +216,12 @@ spec fn missed_at(
 }
 
 // What's lost at one frequency, rounded down to 32 bits after the point.
-spec fn frequency_loss(shape: Shape, ideal: [Complex], actual: [Complex], position: Int) -> Int {
+internal spec fn frequency_loss(
+  shape: Shape,
+  ideal: [Complex],
+  actual: [Complex],
+  position: Int,
+) -> Int {
   missed_at(shape, ideal, actual, position, shape.streams) >> 24
 }
 

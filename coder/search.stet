@@ -37,7 +37,7 @@ internal fn choose(
   filling: Filling,
   bit_limit: Int,
 ) -> Choice? {
-  proved require are_in_range(layout, matrices)
+  proved require are_in_range(layout, matrices) and filling.is_for(layout, matrices)
 
   claim if result is some(choice) {
     is_sound(choice.trial, layout, matrices, bit_limit) and every other: Setting {
@@ -80,7 +80,7 @@ fn try_grouping(
   grouping: Grouping,
   edit best: Trial?,
 ) -> List<Batch> {
-  proved require are_in_range(layout, matrices)
+  proved require are_in_range(layout, matrices) and filling.is_for(layout, matrices)
 
   claim if old best is some(before) { is_at_most(best, before.lost) }
   claim best == old best

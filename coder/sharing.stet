@@ -1,6 +1,6 @@
 // Finds the one matrix that stands for each group of frequencies.
 
-import ./blanks { Filling }
+import ./blanks { Filling, filling_is_in_range }
 import ./fixed_point { Complexes, Lane, Reals, lanes, round_product, working_one }
 import ./layout { Group, Layout, Shape }
 import ./matrices { Complex, Entries, column_of, direction, packed, parts, unpacked }
@@ -45,6 +45,7 @@ internal fn make_batch(
 ) -> Batch {
   require 1 <= groups.size <= lanes
   proved require are_in_range(layout, matrices)
+    and filling.is_for(layout, matrices)
     and every group in groups { layout.has_group(group) }
 
   claim result.shape == layout.shape
@@ -61,7 +62,9 @@ internal fn make_batch(
   rotations = match filling {
     :no_blanks => shared_rotations(shape, members, member_count, groups)
     :filled(filled) => {
+      proof filling_is_in_range(layout, matrices, filling)
       filled_members = gather(shape, filled, groups, member_count)
+      proof gathered_columns_are_short(filled_members, member_count, layout, filled, groups)
       shared_rotations(shape, filled_members, member_count, groups)
     }
   }
@@ -75,6 +78,13 @@ fn shared_rotations(
   member_count: Size,
   groups: [Group],
 ) -> List<Rotations> {
+  require groups.size <= lanes, 1 <= member_count <= 64
+  require members.size == member_count * shape.entry_count()
+  proved require have_short_columns(members, shape)
+    and are_padded(members, member_count, shape, groups)
+
+  claim result.size == shape.rotation_count() and have_small_tilts(result)
+
   typical = typical_matrices(shape, members, member_count, groups)
   var mean = average(shape, members, member_count, groups, typical)
   var rotations = List.filled(shape.rotation_count(), Rotations {})

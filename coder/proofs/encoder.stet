@@ -15,8 +15,50 @@ internal proof fn valid_matrices_are_in_range(layout: Layout, matrices: [Complex
   } by {
     column = position * shape.streams + stream
     entries = matrices[column * shape.antennas..][..shape.antennas]
+    blank_has_no_power(layout, matrices, column)
+    prove is_valid_column(layout, matrices, column)
     prove column_power(matrices, shape.antennas, column) <= 17 << 24
     powers_agree(entries, direction(matrices, shape, position, stream), shape.antennas)
+  }
+}
+
+proof fn blank_has_no_power(layout: Layout, matrices: [Complex], column: Size) {
+  spec shape = layout.shape
+
+  require matrices.size == layout.entry_count(), column < layout.frequencies.size * shape.streams
+
+  claim (column + 1) * shape.antennas <= matrices.size
+  claim is_measured(shape, matrices, column / shape.streams)
+    or column_power(matrices, shape.antennas, column) == 0
+
+  (position, stream) = (column / shape.streams, column % shape.streams)
+  mul_monotonic(position + 1, layout.frequencies.size, shape.entry_count())
+  mul_monotonic(stream + 1, shape.streams, shape.antennas)
+  entries = matrices[column * shape.antennas..][..shape.antennas]
+  prove every row, entry in entries {
+    entry == entries_at(shape, matrices, position)[stream * shape.antennas + row]
+  }
+}
+
+pub proof fn blanks_add_nothing(shape: Shape, ideal: [Complex], actual: [Complex], count: Size) {
+  require count * shape.entry_count() <= ideal.size
+
+  claim counts_only_measured(shape, ideal, actual, count)
+
+  if count > 0 {
+    (position, size) = (count - 1, shape.entry_count())
+    blanks_add_nothing(shape, ideal, actual, position)
+    prove ideal[..count * size] == ideal[..position * size] + entries_at(shape, ideal, position)
+    if not is_measured(shape, ideal, position) {
+      prove total_power(entries_at(shape, ideal, position)) == 0
+      prove every stream in 0..shape.streams {
+        direction(ideal, shape, position, stream) == sharing.silence(shape)
+      } by {
+        direction_is_in_entries(shape, ideal, position, stream)
+      }
+
+      loss.silence_loses_nothing(shape, ideal, actual, position)
+    }
   }
 }
 

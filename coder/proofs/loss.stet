@@ -305,3 +305,29 @@ proof fn streams_miss_little(
     )
   }
 }
+
+internal proof fn silence_loses_nothing(
+  shape: Shape,
+  ideal: [Complex],
+  actual: [Complex],
+  position: Int,
+) {
+  require every stream in 0..shape.streams {
+    direction(ideal, shape, position, stream) == silence(shape)
+  }
+
+  claim frequency_loss(shape, ideal, actual, position) == 0
+
+  prove every stream in 0..shape.streams {
+    missed_power(
+      direction(ideal, shape, position, stream),
+      direction(actual, shape, position, stream),
+    ) == 0
+  } by {
+    vectors.dot_with_zeros(
+      silence(shape),
+      direction(actual, shape, position, stream),
+      shape.antennas,
+    )
+  }
+}
