@@ -39,6 +39,7 @@ internal fn fill_blanks(layout: Layout, matrices: [Complex]) -> Filling {
 
   var filled = List<Complex>()
   for position, source in find_sources(layout, matrices) {
+    // Each matrix is copied from the given ones, so a guess never fills another blank.
     invariant are_filled(filled, layout, matrices, position)
 
     spec before = filled

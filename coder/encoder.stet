@@ -11,7 +11,7 @@ import ./loss {
   Loss, are_first_batches, batches_lose_truly, follow_batches, frequency_loss, lost_power,
   true_loss, true_loss_is_small, whole_loss,
 }
-import ./matrices { Complex, direction, group_rotations, one }
+import ./matrices { Complex, are_expanded, direction, group_rotations, one }
 import ./report {
   even_format, is_report_for, is_well_formed, pack, packed_rotations_are_reported, report_size,
 }
@@ -146,21 +146,13 @@ fn possible_power(layout: Layout, matrices: [Complex], filling: Filling) -> Size
     total += power << 4
   }
 
-  prove if total == 0 {
-    every position in 0..layout.frequencies.size {
-      not is_measured(layout.shape, matrices, position)
-    }
+  // Some frequency was measured, or the first blank couldn't have been filled.
+  prove every position in 0..layout.frequencies.size {
+    total > 0 or not is_measured(layout.shape, matrices, position)
   } by {
-    prove every position in 0..layout.frequencies.size {
-      not is_measured(layout.shape, matrices, position)
-    } by {
-      index_splits(position, 0, streams)
-      mul_monotonic(position + 1, layout.frequencies.size, streams)
-      prove not is_measured(layout.shape, matrices, position * streams / streams)
-    }
+    index_splits(position, 0, streams)
   }
 
-  prove is_valid_column(layout, matrices, 0)
   total
 }
 
@@ -252,6 +244,8 @@ fn feedback(
   proof packed_rotations_are_reported(report, rotations, even_format(layout, setting), groups.size)
   prove follow_batches(matrices, layout.shape, groups, batches, setting.precision) by {
     joined_rotations_are_batches(rotations, layout.shape, batches, setting.precision)
+    prove groups.size <= batches.size * lanes
+    prove are_expanded(matrices, layout.shape, groups, rotations, setting.precision, groups.size)
   }
 
   proof batches_lose_truly(layout, ideal, matrices, setting, batches, batches.size)

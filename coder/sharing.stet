@@ -64,7 +64,6 @@ internal fn make_batch(
     :filled(filled) => {
       proof filling_is_in_range(layout, matrices, filling)
       filled_members = gather(shape, filled, groups, member_count)
-      proof gathered_columns_are_short(filled_members, member_count, layout, filled, groups)
       shared_rotations(shape, filled_members, member_count, groups)
     }
   }

@@ -44,11 +44,7 @@ proof fn one_more_is_filled(
   claim are_filled(after, layout, matrices, position + 1)
 
   shape = layout.shape
-  prove every i in 0..position { entries_at(shape, after, i) == entries_at(shape, before, i) } by {
-    mul_monotonic(i + 1, position, shape.entry_count())
-  }
-
-  prove entries_at(shape, after, position) == entries_at(shape, matrices, source else position)
+  prove every i in 0..position { entries_at(shape, after, i) == entries_at(shape, before, i) }
 }
 
 internal proof fn filling_is_in_range(layout: Layout, matrices: [Complex], filling: Filling) {
@@ -70,7 +66,6 @@ internal proof fn filling_is_in_range(layout: Layout, matrices: [Complex], filli
         }
       } by {
         direction_is_in_entries(layout.shape, filled, position, stream)
-        direction_is_in_entries(layout.shape, matrices, source, stream)
       }
     }
   }
@@ -86,6 +81,4 @@ internal proof fn direction_is_in_entries(
 
   claim direction(matrices, shape, position, stream)
     == direction(entries_at(shape, matrices, position), shape, 0, stream)
-
-  mul_monotonic(stream + 1, shape.streams, shape.antennas)
 }

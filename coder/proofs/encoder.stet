@@ -15,9 +15,7 @@ internal proof fn valid_matrices_are_in_range(layout: Layout, matrices: [Complex
   } by {
     column = position * shape.streams + stream
     entries = matrices[column * shape.antennas..][..shape.antennas]
-    blank_has_no_power(layout, matrices, column)
     prove is_valid_column(layout, matrices, column)
-    prove column_power(matrices, shape.antennas, column) <= 17 << 24
     powers_agree(entries, direction(matrices, shape, position, stream), shape.antennas)
   }
 }
@@ -30,14 +28,6 @@ proof fn blank_has_no_power(layout: Layout, matrices: [Complex], column: Size) {
   claim (column + 1) * shape.antennas <= matrices.size
   claim is_measured(shape, matrices, column / shape.streams)
     or column_power(matrices, shape.antennas, column) == 0
-
-  (position, stream) = (column / shape.streams, column % shape.streams)
-  mul_monotonic(position + 1, layout.frequencies.size, shape.entry_count())
-  mul_monotonic(stream + 1, shape.streams, shape.antennas)
-  entries = matrices[column * shape.antennas..][..shape.antennas]
-  prove every row, entry in entries {
-    entry == entries_at(shape, matrices, position)[stream * shape.antennas + row]
-  }
 }
 
 pub proof fn blanks_add_nothing(shape: Shape, ideal: [Complex], actual: [Complex], count: Size) {

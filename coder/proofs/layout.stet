@@ -23,15 +23,5 @@ proof fn wide_groups_stay_ahead(layout: Layout, grouping: Grouping, index: Size)
 internal proof fn frequencies_rise(layout: Layout) {
   claim every b in 0..layout.frequencies.size {
     every a in 0..b { layout.frequencies[a] < layout.frequencies[b] }
-  } by {
-    earlier_is_lower(layout, a, b)
   }
-}
-
-proof fn earlier_is_lower(layout: Layout, a: Size, b: Size) {
-  require a < b < layout.frequencies.size
-
-  claim layout.frequencies[a] < layout.frequencies[b]
-
-  if a + 1 < b { earlier_is_lower(layout, a, b - 1) }
 }
