@@ -75,12 +75,41 @@ true
 
 - **Settings.** There are 56: tilts of 1 to 8 bits, with phases of two bits more, in groups that are 1, 2, 4, 8, 16, 32 or 64 frequencies wide.
 - **Uneven reports.** They have the same precisions. `encode_adaptive` and `encode_groups` return the `report`, its `kind` (`:even(grouping)` or `:uneven`), `precision` and `group_sizes`, the other end's `matrices` and the `loss`.
-- **Input.** Each column's squared length has to be within 1/16 of 1.
+- **Input.** Each column's squared length has to be within 1/16 of 1, unless its whole matrix is a blank (see below).
 - **Tolerance.** A decoded column's squared length is within `tolerance`, which is 0.006, of 1. Its inner product with another column is within 0.006 of 0.
-- **Loss.** `loss.fraction()` is the share of the power that misses the given directions, over all streams and frequencies. It counts both sharing and rounding.
+- **Loss.** `loss.fraction()` is the share of the power that misses the given directions, over all streams and measured frequencies. It counts both sharing and rounding.
 - **Phases.** A column's phase makes no difference, except where rounding its entries carries an angle or a choice over an edge. The edges are those of an angle's steps, the length at which an entry counts as silent, and the choices of a group's typical member and of the best report. At 1 to 3 bits, up to 2 in 100 random matrices of 4 × 2 change their report within 8 turns, and 10 to 35 in 100 of 8 × 8. The most that we've seen one frequency's loss move is 1.1 dB, with a faint antenna and 1-bit tilts. That's a measurement, and not a proved bound.
 
 demo/main.stet codes a made-up room under ever tighter limits. Build it with `stet build demo/main.stet -o tmp/demo`, and run tmp/demo.
+
+## Blanks
+If a frequency wasn't measured, give it a *blank*: a matrix whose entries are all exactly zero. All four encoding calls take blanks. The report doesn't mark them, and the other end still gets a matrix for every active frequency.
+
+```stet
+import radio/steering { Complex, Layout, Setting }
+
+fn main() {
+  layout = Layout.new(antennas: 2, streams: 1, frequencies: [0, 1, 2, 3])
+  matrices = [
+    Complex { re: steering.one }, Complex {},
+    Complex { re: 9830 }, Complex { re: 13_107 },
+    Complex {}, Complex {},  // Interference covers frequencies 2 and 3.
+    Complex {}, Complex {},
+  ]
+
+  feedback = steering.encode_with(layout, matrices, Setting { precision: 2, grouping: :by_1 })
+  Console.print("{feedback.matrices[6..8] == feedback.matrices[2..4]}")
+  Console.print("{feedback.loss.decibels().to_fixed(3)} dB lost at frequencies 0 and 1")
+}
+```
+```text
+true
+0.109 dB lost at frequencies 0 and 1
+```
+
+- **Filling.** A blank is filled with the matrix of the nearest measured frequency, going by their numbers, or of the lower of two that are equally near. For a given setting or given groups, the report and the other end's matrices are those that you'd get by copying that matrix there yourself.
+- **Loss.** Blanks are left out of both the power lost and the power possible. `encode` and `encode_adaptive` choose by that loss, so they may choose another report than they would for your own copies.
+- **Refusals.** Only neighbors share a matrix, so a blank can't be filled unless a measured frequency is less than 64 away. Otherwise it's refused with `BadMatrices`, which names stream 0 at that frequency. A matrix that's only nearly zero, or has zeros in just some of its columns, isn't a blank, and is refused too.
 
 ## The report
 Fields are packed from the lowest bit of each byte, and the last byte is padded with zeros.
@@ -101,12 +130,13 @@ The code c stands for the angle (c + ½) π / 2^(p + 1). To decode a group, star
     row i, row j = cos(tilt) row i − sin(tilt) row j,  e^(√−1 phase) (sin(tilt) row i + cos(tilt) row j)
 
 ## What's proved
-These hold for every layout, matrix and report, unless memory runs out. The claims are in steering.stet, coder/layout.stet and coder/proofs/maps.stet, and their lemmas in coder/proofs/.
-- **The limit.** A report fits its bit limit, map and padding included. `encode` and `encode_adaptive` refuse only the wrong number of entries, a column that's too long or short, and a limit that no report of either kind fits. `NoRoom` gives the least limit that would do.
+These hold for every layout, matrix and report, unless memory runs out. The claims are in steering.stet, coder/blanks.stet, coder/layout.stet and coder/proofs/maps.stet, and their lemmas in coder/proofs/.
+- **The limit.** A report fits its bit limit, map and padding included. `encode` and `encode_adaptive` refuse only the wrong number of entries, a measured column that's too long or short, a blank with no measured frequency less than 64 away, and a limit that no report of either kind fits. `NoRoom` gives the least limit that would do.
 - **Groups.** Every active frequency is in exactly one group, whose members are less than 64 apart. Even groups are as described above, and uneven ones are those that the map gives, by the rule in coder/maps.stet. `decode` gives each frequency the matrix that its own group's bits describe, by the whole-number arithmetic in coder/model.stet.
 - **What you're told.** The kind, precision and group sizes that come with a report are those that its own bits give. `encode_groups` accepts exactly valid matrices with sizes that some map gives, and sends those sizes.
 - **The tolerance.** Whatever report `decode` accepts, each column's squared length is within 0.006 of 1, and its inner product with another is within 0.006 of 0.
 - **The loss.** The matrices that you're given with a report are those that `decode` gets from it, and the loss is theirs. In units of 2^-32, `loss.lost` adds up |v|² |w|² − |v·w|² for each given column v and returned column w, rounded down at each frequency. `loss.possible` adds up |v|².
+- **Blanks.** A blank adds nothing to `loss.lost` or `loss.possible`. The step that fills blanks gives each the matrix of its nearest measured neighbor, or the lower of two, and changes no measured matrix. That the angles are then found from those matrices is only tested.
 - **The choice.** `encode_with` makes one report for each of the 56 settings. Of those that fit, `encode` returns one that loses the least. `encode_groups` makes one for each precision and map, and `encode_adaptive` loses no more than any report of either call that fits. A larger limit never makes it lose more. Other angles, which the coder doesn't try, might lose less.
 - **Reports.** `decode` accepts exactly those whose header names a setting, and whose length is what `report_bits` gives for it, and those with an uneven header, a whole map that cuts no single frequency, and just the length that it needs.
 - **No crashes.** No call panics, and those that encode and decode always end. Your own code can still panic if it builds a `Setting`, or calls `encode_groups`, with a precision that isn't 1 to 8, so check a number from outside with `Precision.of`.
@@ -116,12 +146,13 @@ These hold for every layout, matrix and report, unless memory runs out. The clai
 Most of these are compared with a plain version in floating point (tests/plain.tests), on bands of up to 1,992 frequencies.
 - That the encoder finds good angles. A group's matrix is a weighted mean of its members, which does about as well as any member's own matrix or better, wherever the odd ones are (tests/sharing.tests). A slip there would cost signal, though the loss would still be told truly.
 - That a group's angles come from its own members alone, and so are the same in either kind of report (tests/encode_groups.tests).
+- That blanks give the same report as copies made by hand (tests/blanks.tests).
 - That the decoder's arithmetic, its table of widths and the point at which a group is halved follow the format above. Decoded entries are within 0.0003 of the formula's.
 - That a column's phase seldom makes a difference (tests/phases.tests). Silent antennas and multiples of 22.5°, as in real matrices, keep their codes at any phase. Another angle can be so near the edge of a step that a turn carries it over, as "Phases" says above.
 - That a report has no spare bytes and is padded with zeros, which report wins a tie, which reason, column or size a refusal names, and the floating-point division in `fraction` and `decibels`.
 
 ## Speed
-The coder works on 16 groups side by side, and drops a setting once it has lost more than the best one so far. These times are from demo/bench.stet, on one core with AVX-512. With only AVX2, `encode` and `decode` take up to three times as long. A group that its middle member serves poorly costs more, as each member is then compared with every other.
+The coder works on 16 groups side by side, and drops a setting once it has lost more than the best one so far. These times are from demo/bench.stet, on one core with AVX-512. With only AVX2, `encode` and `decode` take up to three times as long. A group that its middle member serves poorly costs more, as each member is then compared with every other. A band with blanks is copied and read twice: eight of them add about a quarter to `encode`'s time for 4 × 2 and 242 frequencies, and the largest layout took 200 ms with nearly all of it blank.
 
 | Antennas × streams | Frequencies | Bit limit | `encode` | `decode` | `encode_adaptive` | `encode_groups` | `decode`, uneven |
 |-|-:|-:|-:|-:|-:|-:|-:|
