@@ -18,11 +18,12 @@ const reach = Grouping.by_64.width
 internal fn fill_blanks(layout: Layout, matrices: [Complex]) -> Filling {
   require matrices.size == layout.entry_count()
 
-  claim match result {
-    :no_blanks => every position in 0..layout.frequencies.size {
-      is_measured(layout.shape, matrices, position)
-    }
-    :filled(filled) => are_filled(filled, layout, matrices, layout.frequencies.size)
+  claim (result is :no_blanks) == every position in 0..layout.frequencies.size {
+    is_measured(layout.shape, matrices, position)
+  }
+
+  claim if result is :filled(filled) {
+    are_filled(filled, layout, matrices, layout.frequencies.size)
   }
 
   // No measurement is replaced by a guess.

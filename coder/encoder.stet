@@ -96,7 +96,8 @@ spec fn column_power(matrices: [Complex], antennas: Size, column: Size) -> Int {
 // The sum of the entries' squared lengths, with 28 bits after the point.
 pub spec fn total_power(entries: [Complex]) -> Int { entries.sum(x => x.re * x.re + x.im * x.im) }
 
-// Checks the matrices, and returns their filling and the power that they'd deliver.
+// Checks the matrices, and returns their filling and the power that they'd deliver, with 32 bits
+// after the point.
 internal fn prepare(layout: Layout, matrices: [Complex]) -> (Filling, Size) fails BadMatrices {
   claim succeeds == are_valid(layout, matrices)
   claim if succeeds { result.1 == 16 * total_power(matrices) and result.1 > 0 }
@@ -109,26 +110,16 @@ internal fn prepare(layout: Layout, matrices: [Complex]) -> (Filling, Size) fail
     })
   }
 
-  filling = fill_blanks(layout, matrices)
-  possible = possible_power(layout, matrices, filling)
-  (filling, possible)
-}
-
-// It has 32 bits after the point. A column has to be of unit length, or in a blank that was filled.
-fn possible_power(layout: Layout, matrices: [Complex], filling: Filling) -> Size fails BadMatrices {
-  require matrices.size == layout.entry_count()
-  proved require filling.is_for(layout, matrices)
-
-  claim succeeds == are_valid(layout, matrices)
-  claim if succeeds { result == 16 * total_power(matrices) and result > 0 }
-
   (antennas, streams) = (layout.shape.antennas, layout.shape.streams)
-  var total: Size = 0
+  var filling = Filling.no_blanks, total: Size = 0
   for column in 0..layout.frequencies.size * streams {
     invariant total == 16 * total_power(matrices[..column * antennas]) and total <= column << 33
     invariant every done in 0..column { is_valid_column(layout, matrices, done) }
     invariant total > 0
       or every done in 0..column { not is_measured(layout.shape, matrices, done / streams) }
+    invariant filling.is_for(layout, matrices)
+      or (filling is :no_blanks
+        and every done in 0..column { is_measured(layout.shape, matrices, done / streams) })
 
     var power = 0
     for x in matrices[column * antennas..][..antennas] {
@@ -137,23 +128,31 @@ fn possible_power(layout: Layout, matrices: [Complex], filling: Filling) -> Size
 
     prove power == column_power(matrices, antennas, column)
     proof blank_has_no_power(layout, matrices, column)
-    if (power - unit_power).abs() > power_margin
-        and not was_filled(layout, matrices, filling, column / streams) {
-      frequency = layout.frequencies[column / streams]
-      fail :not_unit_length(Direction { frequency, stream: column % streams })
+    if (power - unit_power).abs() > power_margin {
+      // Blanks aren't looked for until now, so a band that has none pays nothing for them.
+      if filling is :no_blanks { filling = fill_blanks(layout, matrices) }
+      if not was_filled(layout, matrices, filling, column / streams) {
+        frequency = layout.frequencies[column / streams]
+        fail :not_unit_length(Direction { frequency, stream: column % streams })
+      }
     }
 
     total += power << 4
   }
 
-  // Some frequency was measured, or the first blank couldn't have been filled.
+  // What holds for every column holds for every frequency.
   prove every position in 0..layout.frequencies.size {
-    total > 0 or not is_measured(layout.shape, matrices, position)
+    if is_measured(layout.shape, matrices, position) {
+      total > 0
+    } else {
+      filling.is_for(layout, matrices)
+    }
   } by {
     index_splits(position, 0, streams)
   }
 
-  total
+  proof blanks.no_blanks_need_no_filling(layout, matrices)
+  (filling, total)
 }
 
 // Whether the loss is that of steering with the feedback's matrices in place of the given ones.
