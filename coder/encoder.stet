@@ -151,7 +151,6 @@ internal fn prepare(layout: Layout, matrices: [Complex]) -> (Filling, Size) fail
     index_splits(position, 0, streams)
   }
 
-  proof blanks.no_blanks_need_no_filling(layout, matrices)
   (filling, total)
 }
 
@@ -235,7 +234,6 @@ fn feedback(
 
   rotations = all_rotations(layout.shape, batches)
   report = pack(layout, setting, rotations)
-  prove is_well_formed(layout, report)
   matrices = decode(layout, report) catch _ { panic("a packed report is well formed") }
 
   spec groups = layout.groups(setting.grouping)

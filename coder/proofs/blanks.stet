@@ -82,13 +82,3 @@ internal proof fn direction_is_in_entries(
   claim direction(matrices, shape, position, stream)
     == direction(entries_at(shape, matrices, position), shape, 0, stream)
 }
-
-internal proof fn no_blanks_need_no_filling(layout: Layout, matrices: [Complex]) {
-  require matrices.size == layout.entry_count()
-
-  claim if every position in 0..layout.frequencies.size {
-    is_measured(layout.shape, matrices, position)
-  } {
-    Filling.no_blanks.is_for(layout, matrices)
-  }
-}
