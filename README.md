@@ -131,16 +131,19 @@ The code c stands for the angle (c + ½) π / 2^(p + 1). To decode a group, star
 
 ## What's proved
 These hold for every layout, matrix and report, unless memory runs out. The claims are in steering.stet, coder/blanks.stet, coder/layout.stet and coder/proofs/maps.stet, and their lemmas in coder/proofs/.
-- **The limit.** A report fits its bit limit, map and padding included. `encode` and `encode_adaptive` refuse only the wrong number of entries, a measured column that's too long or short, a blank with no measured frequency less than 64 away, and a limit that no report of either kind fits. `NoRoom` gives the least limit that would do.
+- **The limit.** A report fits its bit limit, map and padding included. You're refused for lack of room only if no report of either kind fits, and `NoRoom` then gives the least limit that would do.
+- **Refusals.** Matrices are refused for just three reasons: the wrong number of entries, a measured column that's too long or short, or a blank with no measured frequency less than 64 away. `encode_groups` also refuses sizes that no map gives.
 - **Groups.** Every active frequency is in exactly one group, whose members are less than 64 apart. Even groups are as described above, and uneven ones are those that the map gives, by the rule in coder/maps.stet. `decode` gives each frequency the matrix that its own group's bits describe, by the whole-number arithmetic in coder/model.stet.
-- **What you're told.** The kind, precision and group sizes that come with a report are those that its own bits give. `encode_groups` accepts exactly valid matrices with sizes that some map gives, and sends those sizes.
+- **What you're told.** The kind, precision and group sizes that come with a report are those that its own bits give. `encode_groups` sends the sizes that you ask for.
 - **The tolerance.** Whatever report `decode` accepts, each column's squared length is within 0.006 of 1, and its inner product with another is within 0.006 of 0.
 - **The loss.** The matrices that you're given with a report are those that `decode` gets from it, and the loss is theirs. In units of 2^-32, `loss.lost` adds up |v|² |w|² − |v·w|² for each given column v and returned column w, rounded down at each frequency. `loss.possible` adds up |v|².
 - **Blanks.** A blank adds nothing to `loss.lost` or `loss.possible`. The step that fills blanks gives each the matrix of its nearest measured neighbor, or the lower of two, and changes no measured matrix. That the angles are then found from those matrices is only tested.
-- **The choice.** `encode_with` makes one report for each of the 56 settings. Of those that fit, `encode` returns one that loses the least. `encode_groups` makes one for each precision and map, and `encode_adaptive` loses no more than any report of either call that fits. A larger limit never makes it lose more. Other angles, which the coder doesn't try, might lose less.
-- **Reports.** `decode` accepts exactly those whose header names a setting, and whose length is what `report_bits` gives for it, and those with an uneven header, a whole map that cuts no single frequency, and just the length that it needs.
+- **The choice.** `encode` loses no more than any of `encode_with`'s 56 reports that fits. `encode_adaptive` loses no more than any report that fits from `encode_with` or `encode_groups`. A larger limit never makes either lose more. Other angles, which the coder doesn't try, might lose less.
+- **Reports.** `decode` accepts every well-formed report, and no other. An even one has a header that names a setting, and the length that `report_bits` gives. An uneven one has its header, a whole map that cuts no single frequency, and just the length that its groups need.
 - **No crashes.** No call panics, and those that encode and decode always end. Your own code can still panic if it builds a `Setting`, or calls `encode_groups`, with a precision that isn't 1 to 8, so check a number from outside with `Precision.of`.
 - **No overflow.** Only angles wrap around, as they're meant to.
+
+None of these bounds the signal at a blank, since the loss and the choice count only measured frequencies. A blank may be steered by another matrix than the one that filled it, as it shares with its group. And the limit of 64 holds for filling and for grouping separately, so through a blank, a frequency can be steered by a matrix that was measured 64 or more away.
 
 ## What's only tested
 Most of these are compared with a plain version in floating point (tests/plain.tests), on bands of up to 1,992 frequencies.
