@@ -26,3 +26,22 @@ The first three have 2 antennas and 1 stream, with A for (1, 0) and B for (0, 1)
 - **The loss says nothing of the signal at a blank.** In 40 rooms with 4 × 2, 242 frequencies and 3,000 bits, `encode` told of 0.003 dB on average. The whole band lost the same with 8 blanks in a row, but 0.037 dB with 60.
 - **A turn can cost far more than the 1.1 dB that README.md has seen,** at the edge between two typical members. Give three frequencies the columns (0, 5,180, 15,544), (16,384, 0, 0) and (0, 16,384, 0), at precision 8 and width 4. Turning the first by 1° takes the middle one's loss from 0 to 55 dB, and the group's from 4.77 to 3.85 dB. I had to aim for that edge. In 34,000 groups from rooms, a turn moved a group's loss by 0.39 dB at most.
 - **A group's mean can do worse than one member's own matrix,** by 1.4 dB for four 5 × 4 matrices that I searched for. In those rooms it was 0.19 dB at most.
+
+## 2027-01-09, of 12f3318
+The code is that of the last review, so I tried what that one left. I called the package from outside.
+- 3,000 calls gave the same answers with AVX-512, without it, in a development build and in JavaScript. The 2,000 with no blanks gave those of 448e08f, from before the ticket, and the times for two layouts were the same within this machine's noise.
+- In small bands, both searches broke 15,519 ties as NOTES.md says. All four calls named the right column in 2,726 bands with bad matrices or blanks. In 2,500 groups, the matrix was the mean that NOTES.md describes.
+- A project that added the package got the same answers from 200 tasks that shared a layout as from one.
+- I also tried noisy rooms with true singular vectors, 8-bit receivers, faint antennas, columns near both limits of length, and regular matrices in other orders.
+- On the largest layout, `encode_adaptive` took 5.4 s and 314 MB, as README.md says, so the last review's 10 s was probably the machine. It took 7.1 s with the matrices shuffled. Nothing panicked.
+
+### Bug
+The last review's bug, about 0.0003, is still open too.
+1. **In a later column, an exact multiple of 22.5° can take the step below, depending on a column's phase.** NOTES.md says that an angle within 0.09° of one takes the step above, and README.md that such angles "keep their codes at any phase". Take 6 antennas, 6 streams and one frequency, with the Fourier columns c = 2, 0, 4, 1, 3, 5, in that order. Antenna a has e^(√−1 × 60° × a × c) / √6, times 16,384 and rounded. At precision 1 and width 1, or from either search with 72 bits, the report is 01 5a 20 e5 03 56 02 0c 0a, which loses 2.14 dB. Turn the first column by 30° before rounding, and the report should be the same. It ends in 0b 0a instead, and loses 2.72 dB. The phase for column 3 and row 4 has gone from code 4 to code 3, though for the rounded entries it's 180.0006°, and both of its entries are 0.58 long. At precision 2 the loss goes from 0.52 to 0.66 dB. It's told truly each time.
+   - It needs no turn. With 5 antennas and the Fourier columns 0, 4, 2, 3, the last phase is 90.003°, and at precision 1 it's sent as code 1, not 2.
+   - Of the 720 orders of the 6 × 6 matrix, 30 changed their report within 8 turns. So did 6 of 3,000 real Hadamard matrices of 8 × 8, with their rows and columns shuffled. Tilts do it too: in an 8 × 7 Hadamard matrix, one of 45° changed its code.
+
+### For the owner
+- **Other angles can lose far less in a report of the same length.** README.md says only that they might lose less. For the 8 × 8 identity at 120 bits, the coder loses 7.9 dB, while `decode` gets matrices that lose 2.1 dB from 01 00 00 00 40 44 44 44 43 43 44 34 43 35 42. For the 4 × 2 identity at 32 bits, it's 2.6 dB against 1.5 dB, from 01 00 30 03. On random matrices at 1, 2 and 4 bits, trying other codes for one rotation at a time saved about 20% of the loss for 4 × 2, and 40% for 8 × 8. The format wouldn't have to change.
+- **A repeated column can take all the signal from a good stream after it.** With 4 antennas, let streams 0 and 1 both use only antenna 0, and stream 2 only antenna 3. With 1,000 bits, stream 2 gets 0.004% of its power, though it's perpendicular to both, and the loss is 4.8 dB. If it uses antenna 1 or 2 instead, it keeps its signal, and the loss is 1.8 dB. NOTES.md lets later streams give way, and the loss shows it.
+- **If every member of a group is odd in some stream, the typical one's oddity goes to them all.** Take the 8 × 8 identity at frequencies 0 to 63, with streams 0 and 1 swapped in the first 16, streams 2 and 3 in the next 16, and so on. At precision 8 and width 64 that loses 2.04 dB, where the identity would lose 1.25 dB. In 60 noisy rooms, a group of 64 lost at most 0.15 dB more than with each stream's best direction, made perpendicular.
