@@ -1,7 +1,7 @@
 import random
 import steering {
-  Shape, Complex, Direction, Frequency, Layout, NoRoom, Setting, decode, encode, encode_adaptive,
-  encode_groups, encode_with, one,
+  Shape, BadMatrices, Complex, Direction, Frequency, Layout, NoRoom, Setting, decode, encode,
+  encode_adaptive, encode_groups, encode_with, one,
 }
 import ./plain
 import ./samples {
@@ -79,6 +79,13 @@ test "both searches take a run of blanks" {
 
   expect encode(layout, matrices, 15) fails NoRoom { bits_needed: 16, .. }
   expect encode_adaptive(layout, matrices, 15) fails NoRoom { bits_needed: 16, .. }
+}
+
+test "a long run of blanks is refused for what it is" {
+  layout = one_stream(List.filled_by(242, i => i16(i)))
+  matrices = entries(List.filled_by(242, i => if i < 64 { blank } else { first }))
+  expect encode(layout, matrices, 1000) fails BadMatrices(problem)
+    and "{problem}" == "frequency 0 is blank, and no measured frequency is less than 64 away"
 }
 
 test "a band with nothing measured is refused" {
