@@ -83,6 +83,7 @@ pub fn encode(layout: Layout, matrices: [Complex], bit_limit: Int) -> Feedback
   }
 
   claim (fails BadMatrices(_)) == not encoder.are_valid(layout, matrices)
+  claim if fails BadMatrices(problem) { encoder.is_true_refusal(layout, matrices, problem) }
   claim if fails NoRoom(_) {
     every other: Setting { report_bits(layout, other) > bit_limit }
   }
@@ -103,6 +104,7 @@ pub fn encode(layout: Layout, matrices: [Complex], bit_limit: Int) -> Feedback
 pub fn encode_with(layout: Layout, matrices: [Complex], setting: Setting) -> Feedback
     fails BadMatrices {
   claim succeeds == encoder.are_valid(layout, matrices)
+  claim if fails BadMatrices(problem) { encoder.is_true_refusal(layout, matrices, problem) }
   claim if succeeds {
     8 * result.report.size == report_bits(layout, setting)
       and result.loss.lost == loss.whole_loss(layout, matrices, setting)
@@ -156,6 +158,7 @@ pub fn encode_adaptive(layout: Layout, matrices: [Complex], bit_limit: Int) -> A
 
   // It refuses just as `encode` does, and then no uneven report would have fitted either.
   claim (fails BadMatrices(_)) == not encoder.are_valid(layout, matrices)
+  claim if fails BadMatrices(problem) { encoder.is_true_refusal(layout, matrices, problem) }
   spec shortest = report_bits(layout, Setting { precision: 1, grouping: :by_64 })
   claim succeeds == (encoder.are_valid(layout, matrices) and shortest <= bit_limit)
   claim if fails NoRoom(problem) { problem.bits_needed == shortest }
@@ -193,6 +196,7 @@ pub fn encode_groups(
   group_sizes: [Int],
 ) -> AdaptiveFeedback fails BadMatrices | BadSizes {
   claim (fails BadMatrices(_)) == not encoder.are_valid(layout, matrices)
+  claim if fails BadMatrices(problem) { encoder.is_true_refusal(layout, matrices, problem) }
   claim succeeds
     == (encoder.are_valid(layout, matrices)
       and any map: List<Bool> { maps.gives_sizes(layout, map, group_sizes) })

@@ -33,7 +33,10 @@ pub data Feedback {
   loss: Loss,
 }
 
-pub type BadMatrices = wrong_entry_count(WrongEntryCount) | not_unit_length(Direction)
+pub type BadMatrices =
+  | wrong_entry_count(WrongEntryCount)
+  | not_unit_length(Direction)
+  | no_measured_neighbor(Frequency)
 
 pub data WrongEntryCount { expected: Size, found: Size }
 
@@ -46,6 +49,8 @@ BadMatrices is Shown {
       :wrong_entry_count(count) => "the layout needs {count.expected} entries, not {count.found}"
       :not_unit_length(column) =>
         "stream {column.stream} at frequency {column.frequency} isn't of unit length"
+      :no_measured_neighbor(frequency) =>
+        "frequency {frequency} is blank, and no measured frequency is less than 64 away"
     }
   }
 }
@@ -87,6 +92,29 @@ spec fn is_valid_column(layout: Layout, matrices: [Complex], column: Size) -> Bo
   }
 }
 
+// Whether a refusal names the first thing that's wrong with the matrices, and says what that is.
+pub spec fn is_true_refusal(layout: Layout, matrices: [Complex], problem: BadMatrices) -> Bool {
+  if matrices.size != layout.entry_count() {
+    return problem is :wrong_entry_count(count)
+      and count.expected == layout.entry_count()
+      and count.found == matrices.size
+  }
+
+  streams = layout.shape.streams
+  any column in 0..layout.frequencies.size * streams {
+    frequency = layout.frequencies[column / streams]
+    (every earlier in 0..column { is_valid_column(layout, matrices, earlier) })
+      and not is_valid_column(layout, matrices, column)
+      and if is_measured(layout.shape, matrices, column / streams) {
+        problem is :not_unit_length(named)
+          and named.frequency == frequency
+          and named.stream == column % streams
+      } else {
+        problem is :no_measured_neighbor(named) and named == frequency
+      }
+  }
+}
+
 spec fn column_power(matrices: [Complex], antennas: Size, column: Size) -> Int {
   require (column + 1) * antennas <= matrices.size
 
@@ -100,6 +128,7 @@ pub spec fn total_power(entries: [Complex]) -> Int { entries.sum(x => x.re * x.r
 // after the point.
 internal fn prepare(layout: Layout, matrices: [Complex]) -> (Filling, Size) fails BadMatrices {
   claim succeeds == are_valid(layout, matrices)
+  claim if fails BadMatrices(problem) { is_true_refusal(layout, matrices, problem) }
   claim if succeeds { result.1 == 16 * total_power(matrices) and result.1 > 0 }
   claim if succeeds { result.0.is_for(layout, matrices) }
 
