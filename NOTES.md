@@ -1,7 +1,7 @@
 # Notes
 
 ## Open questions
-- **May a blank be filled from 64 or more away?** The ticket for blanks sets no limit on the distance, but rule 2 lets a frequency share a matrix only with its neighbors, which are less than 64 apart. So for now such a blank can't be filled, and is refused. Filling it would steer by a distant frequency's matrix, and the loss wouldn't show it. To allow that, rule 2 needs an exception.
+None.
 
 ## Rules that must always hold
 These hold for even and uneven reports alike.
@@ -25,5 +25,5 @@ These hold for even and uneven reports alike.
 - An angle that's within 0.09° of a multiple of 22.5° counts as that multiple. For an entry shorter than 1/4, that reach grows as the entry shrinks, to 5.6° at 1/256. If the multiple is the edge of a step, it takes the step above.
 - Streams count alike in the loss, however weak they are. A column counts in proportion to its squared length.
 - Bad matrices are reported before a limit that's too small, or sizes that no map gives.
-- A refusal names the first column that's of the wrong length, or is in a blank that can't be filled. Any matrix that isn't a blank counts as measured, so a bad one is named itself, and not the blanks that it would have filled.
+- A refusal names the first column that's of the wrong length, or the first blank that can't be filled, whichever is lower. Any matrix that isn't a blank counts as measured, so a bad one is named itself, and not the blanks that it would have filled.
 - A report's padding bits are ignored, but a spare byte is refused. The radio's frame supplies the checksum, so here a flipped bit, or another layout whose reports are as long, can give wrong directions.

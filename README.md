@@ -109,7 +109,7 @@ true
 
 - **Filling.** A blank is filled with the matrix of the nearest measured frequency, going by their numbers, or of the lower of two that are equally near. For a given setting or given groups, the report and the other end's matrices are those that you'd get by copying that matrix there yourself.
 - **Loss.** Blanks are left out of both the power lost and the power possible. `encode` and `encode_adaptive` choose by that loss, so they may choose another report than they would for your own copies.
-- **Refusals.** Only neighbors share a matrix, so a blank can't be filled unless a measured frequency is less than 64 away. Otherwise it's refused with `BadMatrices`, which names stream 0 at that frequency. A matrix that's only nearly zero, or has zeros in just some of its columns, isn't a blank, and is refused too.
+- **Refusals.** Only neighbors share a matrix, so a blank can't be filled unless a measured frequency is less than 64 away. Otherwise it's refused with the `BadMatrices` reason `:no_measured_neighbor(frequency)`. A matrix that's only nearly zero, or has zeros in just some of its columns, isn't a blank, and is refused as `:not_unit_length`.
 
 ## The report
 Fields are packed from the lowest bit of each byte, and the last byte is padded with zeros.
@@ -132,7 +132,7 @@ The code c stands for the angle (c + ½) π / 2^(p + 1). To decode a group, star
 ## What's proved
 These hold for every layout, matrix and report, unless memory runs out. The claims are in steering.stet, coder/blanks.stet, coder/layout.stet and coder/proofs/maps.stet, and their lemmas in coder/proofs/.
 - **The limit.** A report fits its bit limit, map and padding included. You're refused for lack of room only if no report of either kind fits, and `NoRoom` then gives the least limit that would do.
-- **Refusals.** Matrices are refused for just three reasons: the wrong number of entries, a measured column that's too long or short, or a blank with no measured frequency less than 64 away. `encode_groups` also refuses sizes that no map gives.
+- **Refusals.** Matrices are refused for just three reasons: the wrong number of entries, a measured column that's too long or short, or a blank with no measured frequency less than 64 away. The refusal names the first offender, and gives its own reason. `encode_groups` also refuses sizes that no map gives.
 - **Groups.** Every active frequency is in exactly one group, whose members are less than 64 apart. Even groups are as described above, and uneven ones are those that the map gives, by the rule in coder/maps.stet. `decode` gives each frequency the matrix that its own group's bits describe, by the whole-number arithmetic in coder/model.stet.
 - **What you're told.** The kind, precision and group sizes that come with a report are those that its own bits give. `encode_groups` sends the sizes that you ask for.
 - **The tolerance.** Whatever report `decode` accepts, each column's squared length is within 0.006 of 1, and its inner product with another is within 0.006 of 0.
@@ -152,7 +152,7 @@ Most of these are compared with a plain version in floating point (tests/plain.t
 - That blanks give the same report as copies made by hand (tests/blanks.tests).
 - That the decoder's arithmetic, its table of widths and the point at which a group is halved follow the format above. Decoded entries are within 0.0003 of the formula's.
 - That a column's phase seldom makes a difference (tests/phases.tests). Silent antennas and multiples of 22.5°, as in real matrices, keep their codes at any phase. Another angle can be so near the edge of a step that a turn carries it over, as "Phases" says above.
-- That a report has no spare bytes and is padded with zeros, which report wins a tie, which reason, column or size a refusal names, and the floating-point division in `fraction` and `decibels`.
+- That a report has no spare bytes and is padded with zeros, which report wins a tie, which reason or size is named when a layout, a report or group sizes are refused, and the floating-point division in `fraction` and `decibels`.
 
 ## Speed
 The coder works on 16 groups side by side, and drops a setting once it has lost more than the best one so far. These times are from demo/bench.stet, on one core with AVX-512. With only AVX2, `encode` and `decode` take up to three times as long. A group that its middle member serves poorly costs more, as each member is then compared with every other. A band with blanks is copied and read twice: eight of them add about a quarter to `encode`'s time for 4 × 2 and 242 frequencies, and the largest layout took 200 ms with nearly all of it blank.

@@ -121,7 +121,7 @@ internal fn was_filled(
     and not is_blank(shape, filled, position)
 }
 
-fn is_blank(shape: Shape, matrices: [Complex], position: Size) -> Bool {
+internal fn is_blank(shape: Shape, matrices: [Complex], position: Size) -> Bool {
   require (position + 1) * shape.entry_count() <= matrices.size
 
   claim result == not is_measured(shape, matrices, position)

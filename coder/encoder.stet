@@ -1,8 +1,8 @@
 // What the receiver does with its matrices.
 
 import ./blanks {
-  Filling, direction_is_in_entries, entries_at, fill_blanks, has_measured_neighbor, is_measured,
-  was_filled,
+  Filling, direction_is_in_entries, entries_at, fill_blanks, has_measured_neighbor, is_blank,
+  is_measured, was_filled,
 }
 import ./decoder { decode, follow_groups }
 import ./fixed_point { lanes }
@@ -158,11 +158,16 @@ internal fn prepare(layout: Layout, matrices: [Complex]) -> (Filling, Size) fail
     prove power == column_power(matrices, antennas, column)
     proof blank_has_no_power(layout, matrices, column)
     if (power - unit_power).abs() > power_margin {
+      (position, stream) = (column / streams, column % streams)
+      frequency = layout.frequencies[position]
+      if not is_blank(layout.shape, matrices, position) {
+        fail :not_unit_length(Direction { frequency, stream })
+      }
+
       // Blanks aren't looked for until now, so a band that has none pays nothing for them.
       if filling is :no_blanks { filling = fill_blanks(layout, matrices) }
-      if not was_filled(layout, matrices, filling, column / streams) {
-        frequency = layout.frequencies[column / streams]
-        fail :not_unit_length(Direction { frequency, stream: column % streams })
+      if not was_filled(layout, matrices, filling, position) {
+        fail :no_measured_neighbor(frequency)
       }
     }
 

@@ -23,14 +23,17 @@ const coarse = Setting { precision: 1, grouping: :by_1 }
 fn entries(columns: [Column]) -> List<Complex> { columns.flat_map(column => copy column[..]) }
 fn one_stream(frequencies: [Frequency]) -> Layout { Layout.new(2, 1, frequencies) }
 
-// Each of the four calls has to name this stream and frequency.
-fn expect_refusal(layout: Layout, columns: [Column], stream: Size, frequency: Frequency) {
-  (matrices, named) = (entries(columns), Direction { frequency, stream })
-  sizes = plain.even_sizes(layout.frequencies, 64)
-  expect encode(layout, matrices, 1000) fails :not_unit_length(found) and found == named
-  expect encode_with(layout, matrices, coarse) fails :not_unit_length(found) and found == named
-  expect encode_adaptive(layout, matrices, 1000) fails :not_unit_length(found) and found == named
-  expect encode_groups(layout, matrices, 1, sizes) fails :not_unit_length(found) and found == named
+// Each of the four calls has to give this reason.
+fn expect_refusal(layout: Layout, columns: [Column], reason: BadMatrices) {
+  (matrices, sizes) = (entries(columns), plain.even_sizes(layout.frequencies, 64))
+  expect encode(layout, matrices, 1000) fails BadMatrices(found) and found == reason
+  expect encode_with(layout, matrices, coarse) fails BadMatrices(found) and found == reason
+  expect encode_adaptive(layout, matrices, 1000) fails BadMatrices(found) and found == reason
+  expect encode_groups(layout, matrices, 1, sizes) fails BadMatrices(found) and found == reason
+}
+
+fn bad_length(stream: Size, frequency: Frequency) -> BadMatrices {
+  :not_unit_length(Direction { frequency, stream })
 }
 
 test "each blank is filled from the nearer side" {
@@ -83,40 +86,41 @@ test "both searches take a run of blanks" {
 
 test "a long run of blanks is refused for what it is" {
   layout = one_stream(List.filled_by(242, i => i16(i)))
-  matrices = entries(List.filled_by(242, i => if i < 64 { blank } else { first }))
-  expect encode(layout, matrices, 1000) fails BadMatrices(problem)
+  columns = List.filled_by(242, i => if i < 64 { blank } else { first })
+  expect_refusal(layout, columns, :no_measured_neighbor(0))
+  expect encode(layout, entries(columns), 1000) fails BadMatrices(problem)
     and "{problem}" == "frequency 0 is blank, and no measured frequency is less than 64 away"
 }
 
 test "a band with nothing measured is refused" {
-  expect_refusal(one_stream([3, 4, 5]), [blank, blank, blank], stream: 0, frequency: 3)
+  expect_refusal(one_stream([3, 4, 5]), [blank, blank, blank], :no_measured_neighbor(3))
 }
 
 test "a matrix that's nearly zero isn't a blank" {
-  expect_refusal(one_stream([0, 1, 2]), [blank, first, faint], stream: 0, frequency: 2)
+  expect_refusal(one_stream([0, 1, 2]), [blank, first, faint], bad_length(stream: 0, frequency: 2))
 }
 
 test "nor is one that has a column of zeros" {
   layout = Layout.new(2, 2, [0, 1])
-  expect_refusal(layout, [first, second, blank, second], stream: 0, frequency: 1)
-  expect_refusal(layout, [first, second, first, blank], stream: 1, frequency: 1)
+  expect_refusal(layout, [first, second, blank, second], bad_length(stream: 0, frequency: 1))
+  expect_refusal(layout, [first, second, first, blank], bad_length(stream: 1, frequency: 1))
 }
 
 test "a bad matrix is named, and not the blank that it would have filled" {
-  expect_refusal(one_stream([0, 1, 2]), [blank, faint, first], stream: 0, frequency: 1)
+  expect_refusal(one_stream([0, 1, 2]), [blank, faint, first], bad_length(stream: 0, frequency: 1))
 }
 
 test "a blank is filled from 63 away, but not from 64, which isn't a neighbor" {
   feedback = encode_with(one_stream([-63, 0, 63]), entries([blank, second, blank]), coarse)
   expect feedback.report == [0x01, 0x88, 0x08]
-  expect_refusal(one_stream([-64, 0, 63]), [blank, second, blank], stream: 0, frequency: -64)
-  expect_refusal(one_stream([0, 63, 64]), [second, blank, blank], stream: 0, frequency: 64)
+  expect_refusal(one_stream([-64, 0, 63]), [blank, second, blank], :no_measured_neighbor(-64))
+  expect_refusal(one_stream([0, 63, 64]), [second, blank, blank], :no_measured_neighbor(64))
 }
 
 test "of a blank that can't be filled and a bad matrix, the lower is named" {
   layout = one_stream([0, 100, 200])
-  expect_refusal(layout, [first, blank, faint], stream: 0, frequency: 100)
-  expect_refusal(layout, [faint, blank, first], stream: 0, frequency: 0)
+  expect_refusal(layout, [first, blank, faint], :no_measured_neighbor(100))
+  expect_refusal(layout, [faint, blank, first], bad_length(stream: 0, frequency: 0))
 }
 
 test "the searches spend no bits on blanks" {
@@ -187,8 +191,8 @@ test "just the blanks with no measured neighbor are refused, and the lowest is n
     frequency => plain.nearest_measured(layout.frequencies, given, frequency) is none
   )
   if stranded is some(frequency) {
-    expect encode_with(layout, matrices, coarse) fails :not_unit_length(found)
-      and found == Direction { frequency, stream: 0 }
+    expect encode_with(layout, matrices, coarse) fails :no_measured_neighbor(found)
+      and found == frequency
   } else {
     expect encode_with(layout, matrices, coarse).matrices.size == matrices.size
   }

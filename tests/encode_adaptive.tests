@@ -59,9 +59,8 @@ test "it refuses as the even search does" {
   expect with_odd_end(bit_limit) fails NoRoom { bits_needed: 16, .. }
   expect with_odd_end(16).report.size == 2
   expect encode_adaptive(band(2, 1, 1), [], bit_limit) fails :wrong_entry_count(_)
-  expect encode_adaptive(band(2, 1, 1), [Complex {}, Complex {}], bit_limit) fails :not_unit_length(
-    _
-  )
+  blank = [Complex {}, Complex {}]
+  expect encode_adaptive(band(2, 1, 1), blank, bit_limit) fails :no_measured_neighbor(0)
 }
 
 test "the groups close in on where two streams change places" {

@@ -34,7 +34,7 @@ test "sizes that no map gives are refused" {
 test "bad matrices are reported before bad sizes" {
   layout = band(2, 1, 1)
   expect encode_groups(layout, [], 1, [2]) fails :wrong_entry_count(_)
-  expect encode_groups(layout, [Complex {}, Complex {}], 1, []) fails :not_unit_length(_)
+  expect encode_groups(layout, [Complex {}, Complex {}], 1, []) fails :no_measured_neighbor(0)
 }
 
 test "of all the ways to divide a band, just those that a map gives are accepted" {
