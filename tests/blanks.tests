@@ -84,6 +84,34 @@ test "both searches take a run of blanks" {
   expect encode_adaptive(layout, matrices, 15) fails NoRoom { bits_needed: 16, .. }
 }
 
+test "blanks don't outvote the measurements in their group" {
+  layout = one_stream(List.filled_by(64, i => i16(i)))
+  matrices =
+    entries(List.filled_by(64, i => if i < 10 { first } else if i == 10 { second } else { blank }))
+  (even, best) = (encode(layout, matrices, 16), encode_adaptive(layout, matrices, 16))
+  expect even.report == [0x63, 0x00] and even.loss.decibels().to_fixed(3) == "0.452"
+  expect best.report == even.report and best.loss == even.loss
+
+  fine = encode_with(layout, matrices, Setting { precision: 8, grouping: :by_64 })
+  expect fine.report == [0x68, 0, 0, 0] and fine.loss.decibels().to_fixed(3) == "0.414"
+}
+
+test "blanks don't carry a distant matrix to a measured frequency" {
+  (layout, matrices) =
+    (one_stream([-10, 0, 60, 61, 123]), entries([first, first, blank, blank, second]))
+  feedback = encode_with(layout, matrices, Setting { precision: 8, grouping: :by_64 })
+  expect feedback.report == [0x68, 0, 0, 0, 0xf0, 0x0f]
+  expect feedback.loss.decibels().to_fixed(5) == "0.00004"
+}
+
+test "a group of only blanks gets the angles of the matrices that fill them" {
+  layout = one_stream(List.filled_by(9, i => i16(i)))
+  matrices = entries([first, blank, blank, blank, blank, blank, blank, blank, slanted])
+  feedback = encode_with(layout, matrices, Setting { precision: 2, grouping: :by_4 })
+  expect feedback.report == [0x22, 0x00, 0x08, 0x02]
+    and feedback.loss.decibels().to_fixed(3) == "0.109"
+}
+
 test "a long run of blanks is refused for what it is" {
   layout = one_stream(List.filled_by(242, i => i16(i)))
   columns = List.filled_by(242, i => if i < 64 { blank } else { first })
