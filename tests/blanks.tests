@@ -1,9 +1,9 @@
 import random
 import steering {
-  Shape, BadMatrices, Complex, Direction, Frequency, Layout, NoRoom, Setting, decode, encode,
-  encode_adaptive, encode_groups, encode_with, one,
+  Shape, BadMatrices, Complex, Direction, Frequency, Layout, NoRoom, Precision, Setting, decode,
+  encode, encode_adaptive, encode_groups, encode_with, one,
 }
-import ./plain
+import ./plain { Matrix }
 import ./samples {
   any_cuts, any_layout, any_matrices, band, mixed_matrices, to_fixed, to_plain, with_any_blanks,
   with_fillable_blanks,
@@ -163,7 +163,35 @@ test "the searches spend no bits on blanks" {
   expect encode_adaptive(layout, copied, 1000).group_sizes == [1, 1, 2]
 }
 
-test "the report is that of copying by hand, and the loss that of the measured frequencies" (
+// What the other end gets if each group is coded alone, with no blanks: from its measured members,
+// or if it has none, from the matrices that fill them.
+fn coded_without_blanks(
+  layout: Layout,
+  given: [Matrix],
+  precision: Precision,
+  sizes: [Int],
+) -> List<Complex> {
+  var all = List<Complex>(), start = 0
+  for size in sizes {
+    var members = given[start..][..size].filter(matrix => not plain.is_blank(matrix))
+    if members.is_empty() {
+      members = layout.frequencies[start..][..size].map(frequency => {
+        given[
+          plain.nearest_measured(layout.frequencies, given, frequency) else panic("out of reach")
+        ]
+      })
+    }
+
+    alone = band(layout.shape.antennas, layout.shape.streams, members.size)
+    coded = encode_with(alone, to_fixed(members), Setting { precision, grouping: :by_64 })
+    for _ in 0..size { all.extend(coded.matrices[..layout.shape.entry_count()]) }
+    start += size
+  }
+
+  all
+}
+
+test "a group's angles are those of its measured members, and so is the loss" (
   seed: u32,
   shape: Shape,
   setting: Setting,
@@ -174,22 +202,51 @@ test "the report is that of copying by hand, and the loss that of the measured f
   whole = to_fixed(mixed_matrices(edit rng, shape, layout.frequencies.size))
   matrices = with_fillable_blanks(edit rng, layout, whole)
   given = to_plain(layout, matrices)
-  copied = to_fixed(layout.frequencies.map(frequency => {
-    given[plain.nearest_measured(layout.frequencies, given, frequency) else panic("out of reach")]
-  }))
 
-  (even, even_copied) =
-    (encode_with(layout, matrices, setting), encode_with(layout, copied, setting))
-  expect even.report == even_copied.report and even.matrices == even_copied.matrices
+  even = encode_with(layout, matrices, setting)
+  even_sizes = plain.even_sizes(layout.frequencies, setting.grouping.width)
+  expect even.matrices == coded_without_blanks(layout, given, setting.precision, even_sizes)
   expected = plain.loss(given, to_plain(layout, even.matrices))
   expect (even.loss.fraction() - expected).abs() <= expected / 1000.0 + 1.0e-9
 
   sizes = any_cuts(edit rng, layout).sizes
   uneven = encode_groups(layout, matrices, setting.precision, sizes)
-  uneven_copied = encode_groups(layout, copied, setting.precision, sizes)
-  expect uneven.report == uneven_copied.report and uneven.matrices == uneven_copied.matrices
+  expect uneven.matrices == coded_without_blanks(layout, given, setting.precision, sizes)
   expected_uneven = plain.loss(given, to_plain(layout, uneven.matrices))
   expect (uneven.loss.fraction() - expected_uneven).abs() <= expected_uneven / 1000.0 + 1.0e-9
+
+  best = encode_adaptive(layout, matrices, 8 * even.report.size)
+  expect best.matrices == coded_without_blanks(layout, given, best.precision, best.group_sizes)
+}
+
+test "a measurement steers no other that's 64 or more away, and no blank that's over 126" (
+  seed: u32,
+) {
+  var rng = random.new(seed)
+  layout = any_layout(edit rng, Shape { antennas: 2, streams: 1 }, 100)
+  matrices = with_fillable_blanks(edit rng, layout, any_matrices(edit rng, layout, 10.0))
+  (given, others) = (to_plain(layout, matrices), any_matrices(edit rng, layout, 10.0))
+  setting = Setting { precision: 8, grouping: if rng.chance(0.5) { :by_32 } else { :by_64 } }
+  before = encode_with(layout, matrices, setting).matrices
+  for source, matrix in given {
+    if plain.is_blank(matrix) { continue }
+    changed = matrices[..2 * source] + others[2 * source..][..2] + matrices[2 * source + 2..]
+    after = encode_with(layout, changed, setting).matrices
+    for i, frequency in layout.frequencies {
+      if (frequency - layout.frequencies[source]).abs()
+          > if plain.is_blank(given[i]) { 126 } else { 63 } {
+        expect after[2 * i..][..2] == before[2 * i..][..2]
+      }
+    }
+  }
+}
+
+test "a group of only blanks can be steered from 126 away" {
+  // The blanks are a group, which is lined up with the upper one, and that's filled from 127.
+  layout = one_stream([-63, 0, 1, 64, 127])
+  matrices = entries([first, first, blank, blank, second])
+  sent = encode_with(layout, matrices, Setting { precision: 8, grouping: :by_64 }).matrices
+  expect sent[4..6] == sent[8..10]
 }
 
 test "in groups of one, the loss is exactly that of a layout without the blanks" (
