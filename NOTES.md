@@ -6,19 +6,19 @@ None.
 ## Rules that must always hold
 These hold for even and uneven reports alike.
 1. A report is never longer than my bit limit, with its map and padding counted, and I'm refused only if no report fits.
-2. Each of my active frequencies gets exactly one matrix, and shares it only with its neighbors. So a blank is only filled from less than 64 away.
+2. Each of my active frequencies gets exactly one matrix, and shares it only with its neighbors. So a measured frequency is steered only by measurements less than 64 away, and a blank is only filled from less than 64 away. The exception is a group of only blanks, whose guess may draw on a measurement up to 126 away.
 3. Whatever report arrives, the directions that I steer with are perpendicular and of unit length, within the stated tolerance.
 4. No tested report that fits would have lost less of my signal, so a larger limit never costs me any. `encode` tests the 56 even reports, and `encode_adaptive` every uneven one too.
 5. The groups, the matrices and the loss that I'm told of are those that the other end gets from the report.
 6. A column's phase makes no difference to my signal, except where rounding its entries carries an angle or a choice over an edge.
 7. Bad matrices, sizes that no map gives and malformed reports are refused, and never crash my driver.
 8. A blank, which is a matrix of zeros, adds nothing to the loss that I'm told: neither to the power lost nor to the power possible.
-9. For a given setting or given groups, the report and the other end's matrices are those that I'd get by filling each blank myself, with the matrix of the nearest measured frequency, or the lower of two.
+9. In a group with a measurement, blanks make no difference to the angles: it gets exactly those of a group of just its measured members. A group of only blanks gets those of the matrices that fill them, each from the nearest measured frequency, or the lower of two.
 
 ## Other rules
 - If two reports lose the same, the shorter one wins, and then an even one. Between even ones, the narrower groups win, and then the lower precision. Between uneven ones, fewer groups win, and then the lower precision.
 - If two maps still tie, the cuts go as low in the band as they can. The lowest group of width 64 gets as many of them as it can, then the next, and so on. Within a group that's cut, the lower half gets as many as it can.
-- A group's matrix is a mean of its own members alone, so the same members and precision give the same angles in either kind of report. A blank is a member like any other, with the matrix that fills it, even if that comes from another group. Each column is lined up in phase with a typical member's, and counts in proportion to its overlap with that one.
+- A group's matrix is a mean of its own members alone, so the same members and precision give the same angles in either kind of report. Here and below, blanks only count as members in a group that has nothing else. Each column is lined up in phase with a typical member's, and counts in proportion to its overlap with that one.
 - The typical member is the middle one, or the upper of two. But if the group has three members or more, and that one would deliver under 59% of some stream, it's the member that would deliver the most in all. A near tie goes to the one that was tried first, starting with the middle one.
 - Columns that aren't perpendicular are accepted. Earlier streams keep their directions, later ones give way, and the loss counts the difference.
 - An entry that's shorter than 1/256 counts as silent, and is sent with a phase of 0. Phases are measured from a column's first entry that isn't silent.

@@ -107,8 +107,9 @@ true
 0.109 dB lost at frequencies 0 and 1
 ```
 
-- **Filling.** A blank is filled with the matrix of the nearest measured frequency, going by their numbers, or of the lower of two that are equally near. For a given setting or given groups, the report and the other end's matrices are those that you'd get by copying that matrix there yourself.
-- **Loss.** Blanks are left out of both the power lost and the power possible. `encode` and `encode_adaptive` choose by that loss, so they may choose another report than they would for your own copies.
+- **Groups with a measurement.** Blanks make no difference to the angles: the group gets exactly those that a group of just its measured members would. So a measured frequency is steered only by measurements less than 64 away.
+- **Groups of only blanks.** Each blank is filled with the matrix of the nearest measured frequency, going by their numbers, or of the lower of two that are equally near. The group gets the angles of those matrices. That's a guess, and it may draw on a measurement up to 126 away: 63 across the group, and 63 more to fill a blank.
+- **Loss.** Blanks are left out of both the power lost and the power possible, and `encode` and `encode_adaptive` choose by that loss.
 - **Refusals.** Only neighbors share a matrix, so a blank can't be filled unless a measured frequency is less than 64 away. Otherwise it's refused with the `BadMatrices` reason `:no_measured_neighbor(frequency)`. A matrix that's only nearly zero, or has zeros in just some of its columns, isn't a blank, and is refused as `:not_unit_length`.
 
 ## The report
@@ -137,19 +138,19 @@ These hold for every layout, matrix and report, unless memory runs out. The clai
 - **What you're told.** The kind, precision and group sizes that come with a report are those that its own bits give. `encode_groups` sends the sizes that you ask for.
 - **The tolerance.** Whatever report `decode` accepts, each column's squared length is within 0.006 of 1, and its inner product with another is within 0.006 of 0.
 - **The loss.** The matrices that you're given with a report are those that `decode` gets from it, and the loss is theirs. In units of 2^-32, `loss.lost` adds up |v|² |w|² − |v·w|² for each given column v and returned column w, rounded down at each frequency. `loss.possible` adds up |v|².
-- **Blanks.** A blank adds nothing to `loss.lost` or `loss.possible`. The step that fills blanks gives each the matrix of its nearest measured neighbor, or the lower of two, and changes no measured matrix. That the angles are then found from those matrices is only tested.
+- **Blanks.** A blank adds nothing to `loss.lost` or `loss.possible`. The step that picks a group's matrices picks just its measured members, or if it has none, each blank's nearest measured neighbor, or the lower of two. None of those is over 63 from a measured member, or over 126 from a blank. That the angles are then found from those matrices is only tested.
 - **The choice.** `encode` loses no more than any of `encode_with`'s 56 reports that fits. `encode_adaptive` loses no more than any report that fits from `encode_with` or `encode_groups`. A larger limit never makes either lose more. Other angles, which the coder doesn't try, might lose less.
 - **Reports.** `decode` accepts every well-formed report, and no other. An even one has a header that names a setting, and the length that `report_bits` gives. An uneven one has its header, a whole map that cuts no single frequency, and just the length that its groups need.
 - **No crashes.** No call panics, and those that encode and decode always end. Your own code can still panic if it builds a `Setting`, or calls `encode_groups`, with a precision that isn't 1 to 8, so check a number from outside with `Precision.of`.
 - **No overflow.** Only angles wrap around, as they're meant to.
 
-None of these bounds the signal at a blank, since the loss and the choice count only measured frequencies. A blank may be steered by another matrix than the one that filled it, as it shares with its group. And the limit of 64 holds for filling and for grouping separately, so through a blank, a frequency can be steered by a matrix that was measured 64 or more away.
+None of these bounds the signal at a blank, since the loss and the choice count only measured frequencies. A blank shares with its group, so it may be steered by another matrix than its nearest neighbor's.
 
 ## What's only tested
 Most of these are compared with a plain version in floating point (tests/plain.tests), on bands of up to 1,992 frequencies.
 - That the encoder finds good angles. A group's matrix is a weighted mean of its members, which does about as well as any member's own matrix or better, wherever the odd ones are (tests/sharing.tests). A slip there would cost signal, though the loss would still be told truly.
 - That a group's angles come from its own members alone, and so are the same in either kind of report (tests/encode_groups.tests).
-- That blanks give the same report as copies made by hand (tests/blanks.tests).
+- That a group with blanks gets the same angles as its measured members would alone, or if it has none, as copies made by hand (tests/blanks.tests).
 - That the decoder's arithmetic, its table of widths and the point at which a group is halved follow the format above. Decoded entries are within 0.0003 of the formula's.
 - That a column's phase seldom makes a difference (tests/phases.tests). Silent antennas and multiples of 22.5°, as in real matrices, keep their codes at any phase. Another angle can be so near the edge of a step that a turn carries it over, as "Phases" says above.
 - That a report has no spare bytes and is padded with zeros, which report wins a tie, which reason or size is named when a layout, a report or group sizes are refused, and the floating-point division in `fraction` and `decibels`.

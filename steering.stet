@@ -58,8 +58,8 @@ pub fn report_bits(layout: Layout, setting: Setting) -> Size {
 // Makes a report with the setting that loses the least, of those that fit in `bit_limit` bits.
 // `matrices` has a matrix for each active frequency, in order, each stored a column at a time.
 // Here and in the other encoding calls, a matrix of zeros is a blank: its frequency wasn't
-// measured. It's filled from the nearest one that was, which has to be less than 64 away, and is
-// left out of the loss.
+// measured. It needs a measured one less than 64 away. It's left out of the loss, and out of its
+// group's angles too, unless the group has only blanks, which are then filled from the nearest.
 pub fn encode(layout: Layout, matrices: [Complex], bit_limit: Int) -> Feedback
     fails BadMatrices | NoRoom {
   claim if succeeds { 8 * result.report.size <= bit_limit }

@@ -1,20 +1,18 @@
-// Fills in the matrices of frequencies that weren't measured.
+// Says whose matrices a group's angles come from, when some frequencies weren't measured.
 
-import ./layout { Layout, Shape, frequencies_rise }
+import ./layout { Group, Layout, Shape, frequencies_rise }
 import ./matrices { Complex, direction }
 import ./setting { Grouping }
-import ./sharing { are_in_range }
-import ./vectors
 
 part proofs/blanks
 
-// A copy of the matrices with their blanks filled, which is only made if there are any.
-internal type Filling = no_blanks | filled(List<Complex>)
+// If there are any blanks, this has the position of the matrix that fills each frequency.
+internal type Filling = no_blanks | sources(List<Size?>)
 
 // Only neighbors may share a matrix, so a blank is filled from less than this far away.
 const reach = Grouping.by_64.width
 
-// A blank that has no measured neighbor stays blank.
+// A blank that has no measured neighbor gets no source.
 internal fn fill_blanks(layout: Layout, matrices: [Complex]) -> Filling {
   require matrices.size == layout.entry_count()
 
@@ -22,34 +20,67 @@ internal fn fill_blanks(layout: Layout, matrices: [Complex]) -> Filling {
     is_measured(layout.shape, matrices, position)
   }
 
-  claim if result is :filled(filled) {
-    are_filled(filled, layout, matrices, layout.frequencies.size)
-  }
-
-  // No measurement is replaced by a guess.
-  claim if result is :filled(filled) {
-    every position in 0..layout.frequencies.size {
-      if is_measured(layout.shape, matrices, position) {
-        entries_at(layout.shape, filled, position) == entries_at(layout.shape, matrices, position)
-      }
-    }
-  }
+  claim if result is :sources(sources) { are_sources(sources, layout, matrices) }
 
   (shape, count) = (layout.shape, layout.frequencies.size)
   if every position in 0..count { not is_blank(shape, matrices, position) } { return :no_blanks }
+  :sources(find_sources(layout, matrices))
+}
 
-  var filled = List<Complex>()
-  for position, source in find_sources(layout, matrices) {
-    // Each matrix is copied from the given ones, so a guess never fills another blank.
-    invariant are_filled(filled, layout, matrices, position)
+// The positions of the matrices that a group's angles are found from. Those are its measured
+// members', so a guess never outvotes a measurement. If it has none, they're its blanks' sources.
+internal fn voters(
+  layout: Layout,
+  matrices: ProofOnly<[Complex]>,
+  sources: [Size?],
+  group: Group,
+) -> List<Size> {
+  proved require are_sources(sources, layout, matrices) and layout.has_group(group)
 
-    spec before = filled
-    filled.extend(matrix_at(shape, matrices, source else position))
-    proof one_more_is_filled(before, filled, layout, matrices, position, source)
+  spec measured =
+    range_list(group.start, group.end).filter(at => is_measured(layout.shape, matrices, at))
+  claim if measured.size > 0 {
+    result == measured
+  } else {
+    result.size == group.size() and every i, voter in result {
+      if sources[group.start + i] is some(source) { voter == source }
+    }
   }
 
-  proof frequencies_rise(layout)
-  :filled(filled)
+  claim 1 <= result.size <= group.size()
+    and every voter in result { voter < layout.frequencies.size }
+
+  // No frequency is steered from far away, and a measured one only by its neighbors.
+  claim every voter in result {
+    every member in group.start..group.end {
+      gap(layout, member, voter)
+        <= if is_measured(layout.shape, matrices, member) { 63 } else { 126 }
+    }
+  }
+
+  var found = List<Size>()
+  for position in group.start..group.end {
+    invariant found
+      == range_list(group.start, position).filter(at => is_measured(layout.shape, matrices, at))
+
+    proof only_measured_is_own_source(layout, matrices, position, sources[position])
+    if sources[position] == position { found.push(position) }
+  }
+
+  if not found.is_empty() { return found }
+
+  prove every member in group.start..group.end { not is_measured(layout.shape, matrices, member) }
+  for position in group.start..group.end {
+    invariant found.size == position - group.start and every i, voter in found {
+      voter < layout.frequencies.size
+        and gap(layout, group.start + i, voter) < 64
+        and if sources[group.start + i] is some(source) { voter == source }
+    }
+
+    found.push(sources[position] else position)
+  }
+
+  found
 }
 
 // For each frequency, the position of the nearest measured one that's within reach. That's its own,
@@ -57,8 +88,7 @@ internal fn fill_blanks(layout: Layout, matrices: [Complex]) -> Filling {
 fn find_sources(layout: Layout, matrices: [Complex]) -> List<Size?> {
   require matrices.size == layout.entry_count()
 
-  claim result.size == layout.frequencies.size
-  claim every position, source in result { is_source(layout, matrices, position, source) }
+  claim are_sources(result, layout, matrices)
 
   var sources = List<Size?>(), below: Size? = none, above = next_measured(layout, matrices, 0)
   for position in 0..layout.frequencies.size {
@@ -101,26 +131,6 @@ fn distance(layout: Layout, position: Size, other: Size?) -> Int {
   (Int(layout.frequencies[at]) - layout.frequencies[position]).abs()
 }
 
-// Whether the matrix at this position is a blank that has been filled.
-internal fn was_filled(
-  layout: Layout,
-  matrices: [Complex],
-  filling: Filling,
-  position: Size,
-) -> Bool {
-  require position < layout.frequencies.size
-  proved require filling.is_for(layout, matrices)
-
-  claim result
-    == (not is_measured(layout.shape, matrices, position)
-      and has_measured_neighbor(layout, matrices, position))
-
-  shape = layout.shape
-  filling is :filled(filled)
-    and is_blank(shape, matrices, position)
-    and not is_blank(shape, filled, position)
-}
-
 internal fn is_blank(shape: Shape, matrices: [Complex], position: Size) -> Bool {
   require (position + 1) * shape.entry_count() <= matrices.size
 
@@ -129,7 +139,7 @@ internal fn is_blank(shape: Shape, matrices: [Complex], position: Size) -> Bool 
   matrix_at(shape, matrices, position).all(entry => entry == Complex {})
 }
 
-fn matrix_at(shape: Shape, matrices: [Complex], position: Size) -> [Complex] {
+internal fn matrix_at(shape: Shape, matrices: [Complex], position: Size) -> [Complex] {
   require (position + 1) * shape.entry_count() <= matrices.size
 
   matrices[position * shape.entry_count()..][..shape.entry_count()]
@@ -178,13 +188,7 @@ spec fn is_source(layout: Layout, matrices: [Complex], position: Int, source: Si
     }
 }
 
-// Whether each of the first `count` frequencies has its source's matrix, or its own if it has none.
-spec fn are_filled(filled: [Complex], layout: Layout, matrices: [Complex], count: Int) -> Bool {
-  filled.size == count * layout.shape.entry_count() and every position in 0..count {
-    any source: Size? {
-      is_source(layout, matrices, position, source)
-        and entries_at(layout.shape, filled, position)
-          == entries_at(layout.shape, matrices, if source is some(at) { at } else { position })
-    }
-  }
+internal spec fn are_sources(sources: [Size?], layout: Layout, matrices: [Complex]) -> Bool {
+  sources.size == layout.frequencies.size
+    and every position, source in sources { is_source(layout, matrices, position, source) }
 }

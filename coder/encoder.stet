@@ -2,7 +2,7 @@
 
 import ./blanks {
   Filling, direction_is_in_entries, entries_at, fill_blanks, has_measured_neighbor, is_blank,
-  is_measured, was_filled,
+  is_measured,
 }
 import ./decoder { decode, follow_groups }
 import ./fixed_point { lanes }
@@ -166,7 +166,7 @@ internal fn prepare(layout: Layout, matrices: [Complex]) -> (Filling, Size) fail
 
       // Blanks aren't looked for until now, so a band that has none pays nothing for them.
       if filling is :no_blanks { filling = fill_blanks(layout, matrices) }
-      if not was_filled(layout, matrices, filling, position) {
+      if filling is :sources(sources) and sources[position] is none {
         fail :no_measured_neighbor(frequency)
       }
     }

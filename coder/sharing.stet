@@ -1,6 +1,6 @@
 // Finds the one matrix that stands for each group of frequencies.
 
-import ./blanks { Filling, filling_is_in_range }
+import ./blanks { Filling, are_sources, direction_is_in_entries, entries_at, matrix_at, voters }
 import ./fixed_point { Complexes, Lane, Reals, lanes, round_product, working_one }
 import ./layout { Group, Layout, Shape }
 import ./matrices { Complex, Entries, column_of, direction, packed, parts, unpacked }
@@ -56,19 +56,61 @@ internal fn make_batch(
   for group in groups { member_count = max(member_count, group.size()) }
 
   members = gather(shape, matrices, groups, member_count)
-  proof gathered_columns_are_short(members, member_count, layout, matrices, groups)
+  proof gathered_columns_are_short(members, member_count, shape, matrices, groups)
 
-  // The angles are found with the blanks filled, but the loss is measured without them.
   rotations = match filling {
     :no_blanks => shared_rotations(shape, members, member_count, groups)
-    :filled(filled) => {
-      proof filling_is_in_range(layout, matrices, filling)
-      filled_members = gather(shape, filled, groups, member_count)
-      shared_rotations(shape, filled_members, member_count, groups)
+    :sources(sources) => {
+      (voting, voting_groups) = without_blanks(layout, matrices, sources, groups)
+      voting_members = gather(shape, voting, voting_groups, member_count)
+      proof gathered_columns_are_short(voting_members, member_count, shape, voting, voting_groups)
+      shared_rotations(shape, voting_members, member_count, voting_groups)
     }
   }
 
   Batch { shape, members, member_count, rotations }
+}
+
+// Makes a band that has just the groups' voters, and returns its matrices and its groups.
+fn without_blanks(
+  layout: Layout,
+  matrices: [Complex],
+  sources: [Size?],
+  groups: [Group],
+) -> (List<Complex>, List<Group>) {
+  require groups.size <= lanes
+  proved require are_in_range(layout, matrices)
+    and are_sources(sources, layout, matrices)
+    and every group in groups { layout.has_group(group) }
+
+  spec count = result.0.size / layout.shape.entry_count()
+  claim are_short_matrices(result.0, layout.shape, count)
+  claim result.1.size == groups.size
+    and every i, group in result.1 { group.size() <= groups[i].size() and group.end <= count }
+
+  var positions = List<Size>(), voting_groups = List<Group>()
+  for done, group in groups {
+    invariant positions.size <= 64 * done
+      and every position in positions { position < layout.frequencies.size }
+    invariant voting_groups.size == done and every i, each in voting_groups {
+      each.size() <= groups[i].size() and each.end <= positions.size
+    }
+
+    start = positions.size
+    positions.append(voters(layout, proof_only(matrices), sources, group))
+    voting_groups.push(Group { start, end: positions.size })
+  }
+
+  var voting = List<Complex>()
+  for done, position in positions {
+    invariant are_short_matrices(voting, layout.shape, done)
+
+    spec before = voting
+    voting.extend(matrix_at(layout.shape, matrices, position))
+    proof one_more_is_short(before, voting, done, layout, matrices, position)
+  }
+
+  (voting, voting_groups)
 }
 
 fn shared_rotations(
@@ -363,9 +405,13 @@ internal const most_power = 17 << 24
 
 // Whether there's a matrix for each frequency, and no column is too long for the arithmetic.
 internal spec fn are_in_range(layout: Layout, matrices: [Complex]) -> Bool {
-  matrices.size == layout.entry_count() and every position in 0..layout.frequencies.size {
-    every stream in 0..layout.shape.streams {
-      power(direction(matrices, layout.shape, position, stream)) <= most_power
+  are_short_matrices(matrices, layout.shape, layout.frequencies.size)
+}
+
+spec fn are_short_matrices(matrices: [Complex], shape: Shape, count: Int) -> Bool {
+  matrices.size == count * shape.entry_count() and every position in 0..count {
+    every stream in 0..shape.streams {
+      power(direction(matrices, shape, position, stream)) <= most_power
     }
   }
 }

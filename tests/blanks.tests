@@ -152,7 +152,7 @@ test "of a blank that can't be filled and a bad matrix, the lower is named" {
 }
 
 test "the searches spend no bits on blanks" {
-  // The blank is filled from frequency 64, and is the odd one out in the group below that.
+  // The blank is filled from frequency 64, and would be the odd one out in the group below.
   layout = one_stream([0, 60, 63, 64])
   blanked = entries([first, first, blank, second])
   expect encode(layout, blanked, 1000).setting.grouping == :by_64

@@ -1,4 +1,4 @@
-// Why each blank gets its nearest measured neighbor's matrix, which is as good an input as any.
+// Why each blank gets its nearest measured neighbor's matrix.
 
 part of blanks
 
@@ -29,46 +29,17 @@ spec fn is_first_from(layout: Layout, matrices: [Complex], start: Int, found: Si
     }
 }
 
-proof fn one_more_is_filled(
-  before: [Complex],
-  after: [Complex],
+proof fn only_measured_is_own_source(
   layout: Layout,
   matrices: [Complex],
   position: Size,
   source: Size?,
 ) {
-  require matrices.size == layout.entry_count(), is_source(layout, matrices, position, source)
-  require are_filled(before, layout, matrices, position)
-  require after == before + entries_at(layout.shape, matrices, source else position)
+  require is_source(layout, matrices, position, source)
 
-  claim are_filled(after, layout, matrices, position + 1)
+  claim (source == position) == is_measured(layout.shape, matrices, position)
 
-  shape = layout.shape
-  prove every i in 0..position { entries_at(shape, after, i) == entries_at(shape, before, i) }
-}
-
-internal proof fn filling_is_in_range(layout: Layout, matrices: [Complex], filling: Filling) {
-  require are_in_range(layout, matrices), filling.is_for(layout, matrices)
-
-  claim if filling is :filled(filled) { are_in_range(layout, filled) }
-
-  if filling is :filled(filled) {
-    prove every position in 0..layout.frequencies.size {
-      every stream in 0..layout.shape.streams {
-        vectors.power(direction(filled, layout.shape, position, stream)) <= sharing.most_power
-      }
-    } by {
-      prove every source in 0..layout.frequencies.size {
-        if entries_at(layout.shape, filled, position)
-            == entries_at(layout.shape, matrices, source) {
-          direction(filled, layout.shape, position, stream)
-            == direction(matrices, layout.shape, source, stream)
-        }
-      } by {
-        direction_is_in_entries(layout.shape, filled, position, stream)
-      }
-    }
-  }
+  frequencies_rise(layout)
 }
 
 internal proof fn direction_is_in_entries(

@@ -64,20 +64,51 @@ proof fn one_more_is_gathered(
   }
 }
 
+proof fn one_more_is_short(
+  before: [Complex],
+  after: [Complex],
+  count: Size,
+  layout: Layout,
+  matrices: [Complex],
+  source: Size,
+) {
+  spec shape = layout.shape
+
+  require are_short_matrices(before, shape, count), are_in_range(layout, matrices)
+  require source < layout.frequencies.size, after == before + entries_at(shape, matrices, source)
+
+  claim are_short_matrices(after, shape, count + 1)
+
+  prove every position in 0..count + 1 {
+    every stream in 0..shape.streams {
+      power(direction(after, shape, position, stream)) <= most_power
+    }
+  } by {
+    direction_is_in_entries(shape, after, position, stream)
+    if position < count {
+      prove entries_at(shape, after, position) == entries_at(shape, before, position)
+      direction_is_in_entries(shape, before, position, stream)
+    } else {
+      prove entries_at(shape, after, position) == entries_at(shape, matrices, source)
+      direction_is_in_entries(shape, matrices, source, stream)
+    }
+  }
+}
+
 proof fn gathered_columns_are_short(
   members: [Entries],
   member_count: Size,
-  layout: Layout,
+  shape: Shape,
   matrices: [Complex],
   groups: [Group],
 ) {
-  require are_gathered(members, member_count, layout.shape, matrices, groups),
-    are_in_range(layout, matrices)
-  require every group in groups { group.end <= layout.frequencies.size }
+  spec count = matrices.size / shape.entry_count()
 
-  claim have_short_columns(members, layout.shape)
+  require are_gathered(members, member_count, shape, matrices, groups)
+  require are_short_matrices(matrices, shape, count), every group in groups { group.end <= count }
 
-  shape = layout.shape
+  claim have_short_columns(members, shape)
+
   vectors.dot_with_zeros(silence(shape), silence(shape), shape.antennas)
   prove every column in 0..member_count * shape.streams {
     every k in 0..lanes { power(column_of(members, shape, column, k)) <= most_power }
