@@ -8,6 +8,15 @@ fn worst_error(layout: Layout, report: [u8]) -> F64 {
   errors.max() else panic("a layout has a frequency")
 }
 
+// README.md's bound on how far a decoded entry is from the formula's.
+const formula_bound = 0.0003
+
+// How far the furthest entry is, for 8 antennas, 8 streams and one frequency.
+fn formula_error(report: [u8]) -> F64 {
+  layout = Layout.new(8, 8, [0])
+  plain.distance(to_plain(layout, decode(layout, report))[0], plain.decode(8, 8, [0], report)[0])
+}
+
 test "the tolerance is the one that README.md states" { expect tolerance == 0.006 }
 
 test "a report, worked by hand" {
@@ -63,6 +72,17 @@ test "a search for the worst report stays within the tolerance" {
   }
 
   expect worst < tolerance / 4.0
+}
+
+test "a report whose roundings pile up is within the bound of the formula" {
+  report: List<u8> = [
+    0x04, 0xc9, 0xfb, 0xff, 0x3f, 0xef, 0x70, 0xdf, 0xf9, 0x7f, 0xf2, 0xc9, 0x6b, 0x20, 0x7d, 0x19,
+    0x29, 0x24, 0x9f, 0x3c, 0x62, 0x8f, 0xb7, 0x90, 0xbc, 0xf0, 0xc9, 0x1b, 0x9c, 0x7c, 0xf2, 0xc9,
+    0x27, 0x9f, 0x7c, 0xf2,
+  ]
+
+  expect formula_error(report).to_fixed(5) == "0.00049"
+  expect formula_error(report) < formula_bound
 }
 
 test "a report that's cut short, or made for another layout, is refused" {
