@@ -57,6 +57,7 @@ test "directions stay within the tolerance when one rotation is repeated" {
     }
 
     expect worst_error(layout, report) < tolerance / 4.0
+    expect formula_error(report) < formula_bound
   }
 }
 
@@ -72,6 +73,25 @@ test "a search for the worst report stays within the tolerance" {
   }
 
   expect worst < tolerance / 4.0
+}
+
+// With the steepest tilts, each rotation hands a column's largest entry on whole, errors and all.
+test "a search from the steepest tilts stays within the bound of the formula" {
+  precision: Precision = each(1..=8)
+  var rng = random.new(precision), report = List.filled(1 + 7 * (precision + 1), u8(0xff))
+  report[0] = u8(precision)
+  var worst = 0.0
+  for _ in 0..3000 {
+    var changed = copy report
+    for _ in 0..2 {
+      changed[1 + rng.below(report.size - 1)] ^= u8(1) << rng.below(8)
+    }
+
+    error = formula_error(changed)
+    if error >= worst { (report, worst) = (changed, error) }
+  }
+
+  expect worst < formula_bound
 }
 
 test "a report whose roundings pile up is within the bound of the formula" {
