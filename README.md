@@ -151,7 +151,8 @@ Most of these are compared with a plain version in floating point (tests/plain.t
 - That the encoder finds good angles. A group's matrix is a weighted mean of its members, which does about as well as any member's own matrix or better, wherever the odd ones are (tests/sharing.tests). A slip there would cost signal, though the loss would still be told truly.
 - That a group's angles come from its own members alone, and so are the same in either kind of report (tests/encode_groups.tests).
 - That a group with blanks gets the same angles as its measured members would alone, or if it has none, as copies made by hand (tests/blanks.tests).
-- That the decoder's arithmetic, its table of widths and the point at which a group is halved follow the format above. Decoded entries are within 0.0003 of the formula's.
+- That the decoder's arithmetic, its table of widths and the point at which a group is halved follow the format above.
+- That each decoded entry is within 0.003 of the formula's. That bound adds up the worst case of every rounding, by hand, and is checked on random reports and on searches for hard ones (tests/decode.tests). Random reports are nearly always within 0.0003, and the furthest that any search has found is 0.0005.
 - That a column's phase seldom makes a difference (tests/phases.tests). Silent antennas and multiples of 22.5°, as in real matrices, keep their codes at any phase. Another angle can be so near the edge of a step that a turn carries it over, as "Phases" says above.
 - That a report has no spare bytes and is padded with zeros, which report wins a tie, which reason or size is named when a layout, a report or group sizes are refused, and the floating-point division in `fraction` and `decibels`.
 

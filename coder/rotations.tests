@@ -71,7 +71,7 @@ test "rebuilding agrees with the plain version" (seed: u32, shape: Shape, precis
     plain.Rotation { phase: middle(r.phase[0], step), tilt: middle(r.tilt[0], step) }
   })
 
-  expect plain.distance(built, plain.rebuild(shape.antennas, shape.streams, angles)) < 0.0003
+  expect plain.distance(built, plain.rebuild(shape.antennas, shape.streams, angles)) < 0.0004
 }
 
 fn middle(angle: u32, step: F64) -> F64 { ((radians(angle) / step).floor() + 0.5) * step }

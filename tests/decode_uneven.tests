@@ -44,7 +44,7 @@ test "any uneven report decodes as the plain version says" (
   expected = plain.decode(shape.antennas, shape.streams, layout.frequencies, report)
   expect found.size == layout.frequencies.size
   for i, matrix in found {
-    expect plain.distance(matrix, expected[i]) < 0.0003
+    expect plain.distance(matrix, expected[i]) < 0.0004
     expect plain.orthonormal_error(matrix) < 0.001
   }
 }
