@@ -2,7 +2,7 @@
 
 import math { tau }
 import random
-import steering { Grouping, Layout, Precision, Setting, Shape, encode_with }
+import steering { Feedback, Grouping, Layout, Precision, Setting, Shape, encode_with }
 import ./plain { Matrix, Number }
 import ./samples { any_matrices, band, to_fixed, to_plain, with_any_phases }
 
@@ -86,6 +86,39 @@ test "so does a Hadamard matrix" {
   })
 
   expect reports_when_turned(plain.orthonormal(matrix), each(1..=2)).size == 1
+}
+
+fn fourier_column(antennas: Size, number: Int) -> plain.Column {
+  List.filled_by(antennas, i => {
+    plain.phase(tau * F64(i * number) / F64(antennas)).scaled(1.0 / F64(antennas).sqrt())
+  })
+}
+
+// The coarsest report of these Fourier columns, with one of them turned.
+fn fourier_feedback(antennas: Size, numbers: [Int], stream: Size, degrees: Int) -> Feedback {
+  var matrix = numbers.map(number => fourier_column(antennas, number))
+  matrix[stream] = matrix[stream].map(x => x.times(plain.phase(F64(degrees).to_radians())))
+  encode_with(Layout.new(antennas, numbers.size, [0]), to_fixed([matrix]), Setting {
+    precision: 1,
+    grouping: :by_1,
+  })
+}
+
+test "a phase of 180 degrees in a later column keeps its code, whichever column is turned" {
+  stream = each(0..6)
+  for degrees in 0..360 {
+    feedback = fourier_feedback(6, [2, 0, 4, 1, 3, 5], stream, degrees)
+    expect feedback.report == [0x01, 0x5a, 0x20, 0xe5, 0x03, 0x56, 0x02, 0x0c, 0x0a]
+    expect feedback.loss.decibels().to_fixed(2) == "2.14"
+  }
+}
+
+test "so does a last phase of 90 degrees" {
+  stream = each(0..4)
+  for degrees in 0..360 {
+    expect fourier_feedback(5, [0, 4, 2, 3], stream, degrees).report
+      == [0x01, 0x08, 0x00, 0x5e, 0x44, 0xa0]
+  }
 }
 
 // A rotation in a report with 8-bit tilts, where 22.5 degrees is 64.
