@@ -169,6 +169,62 @@ test "so does such a tilt" (seed: u32, count: u8) {
   expect codes_sent(edit rng, [entries], 1 + Int(count) % 64)[0].tilt == 64 * sixteenths
 }
 
+// A Fourier matrix, or a real or complex Hadamard matrix, with its columns and perhaps its rows in
+// any order.
+fn any_regular_matrix(edit rng: random.Rng) -> Matrix {
+  // Each is a product of Fourier matrices of these sizes.
+  kinds: List<List<Size>> = [[2], [3], [4], [5], [6], [7], [8], [2, 2], [2, 2, 2], [2, 4]]
+  var matrix: Matrix = [[Number { re: 1.0 }]]
+  for size in kinds[rng.below(kinds.size)] {
+    matrix = matrix.flat_map(entries => List.filled_by(size, number => {
+      entries.flat_map(x => fourier_column(size, number).map(y => x.times(y)))
+    }))
+  }
+
+  var rows = List.filled_by(matrix.size, i => i)
+  if rng.chance(0.5) { rng.shuffle(edit rows) }
+  rng.shuffle(edit matrix)
+  matrix.map(entries => rows.map(row => entries[row]))
+}
+
+// How many times 22.5 degrees an angle is, if that's a whole number.
+fn exact_sixteenths(radians: F64) -> Int? {
+  sixteenths = 16.0 * radians / tau
+  if (sixteenths - sixteenths.round()).abs() > 1.0e-9 { return none }
+  (try sixteenths.round().to_int()).floor_mod(16)
+}
+
+fn expect_steps_above(edit rng: random.Rng, matrix: Matrix, copies: Size) {
+  sent = codes_sent(edit rng, matrix, copies)
+  for i, rotation in plain.decompose(matrix) {
+    if exact_sixteenths(rotation.phase) is some(n) { expect sent[i].phase == 64 * n }
+
+    // A right angle has no step above it.
+    if exact_sixteenths(rotation.tilt) is some(n) { expect sent[i].tilt == min(64 * n, 255) }
+  }
+}
+
+test "so does every multiple in a Fourier or Hadamard matrix, in any order" (seed: u32, count: u8) {
+  var rng = random.new(seed)
+  for _ in 0..10 {
+    matrix = any_regular_matrix(edit rng)
+    expect_steps_above(edit rng, matrix, 1)
+    expect_steps_above(edit rng, matrix[..1 + rng.below(matrix.size)], 1 + Int(count) % 64)
+  }
+}
+
+// These orders leave an entry only 0.022 long, whose noise is passed on to the later columns.
+test "so it does after a weak entry" {
+  (numbers, rows) = each(
+    ([5, 2, 0, 4, 6, 3, 1], [3, 0, 2, 5, 6, 4, 1]),
+    ([5, 2, 0, 1, 6, 4, 3], [0, 3, 1, 5, 4, 2, 6]),
+    ([6, 3, 1, 4, 5, 2, 0], [4, 0, 5, 2, 1, 6, 3]),
+  )
+  matrix = numbers.map(number => rows.map(row => fourier_column(7, number)[row]))
+  var rng = random.new(11)
+  for _ in 0..300 { expect_steps_above(edit rng, matrix, 1) }
+}
+
 test "every phase of a real matrix is sent as none or half a turn" (
   seed: u32,
   shape: Shape,

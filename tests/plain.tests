@@ -95,6 +95,36 @@ pub fn rebuild(antennas: Size, streams: Size, rotations: [Rotation]) -> Matrix {
   })
 }
 
+// The rotations that `rebuild` makes these perpendicular columns from, but for their phases.
+pub fn decompose(matrix: Matrix) -> List<Rotation> {
+  var columns = copy matrix, rotations = List<Rotation>()
+  for pivot in 0..columns.size {
+    for row in pivot + 1..columns[0].size {
+      rotation = rotation_of(columns[pivot][pivot], columns[pivot][row])
+      (cos, sin) = (rotation.tilt.cos(), rotation.tilt.sin())
+      for edit column in columns {
+        (upper, lower) = (column[pivot], column[row].times(phase(-rotation.phase)))
+        column[pivot] = upper.scaled(cos).plus(lower.scaled(sin))
+        column[row] = upper.scaled(-sin).plus(lower.scaled(cos))
+      }
+
+      rotations.push(rotation)
+    }
+  }
+
+  rotations
+}
+
+// A silent entry has no phase, and two of them have the steepest tilt.
+fn rotation_of(upper: Number, lower: Number) -> Rotation {
+  if upper.length() < 1.0 / 256.0 { return Rotation { phase: 0.0, tilt: pi / 2.0 } }
+  if lower.length() < 1.0 / 256.0 { return Rotation { phase: 0.0, tilt: 0.0 } }
+  Rotation {
+    phase: lower.im.atan2(lower.re) - upper.im.atan2(upper.re),
+    tilt: lower.length().atan2(upper.length()),
+  }
+}
+
 // The largest distance between an entry of one matrix and the same entry of the other.
 pub fn distance(a: Matrix, b: Matrix) -> F64 {
   var worst = 0.0
