@@ -22,7 +22,8 @@ These hold for even and uneven reports alike.
 - The typical member is the middle one, or the upper of two. But if the group has three members or more, and that one would deliver under 59% of some stream, it's the member that would deliver the most in all. A near tie goes to the one that was tried first, starting with the middle one.
 - Columns that aren't perpendicular are accepted. Earlier streams keep their directions, later ones give way, and the loss counts the difference.
 - An entry that's shorter than 1/256 counts as silent, and is sent with a phase of 0. Phases are measured from a column's first entry that isn't silent.
-- An angle that's within 0.09° of a multiple of 22.5° counts as that multiple. For an entry shorter than 1/4, that reach grows as the entry shrinks, to 5.6° at 1/256. If the multiple is the edge of a step, it takes the step above.
+- In the first column, an angle that's within 0.09° of a multiple of 22.5° counts as that multiple. For an entry shorter than 1/4, that reach grows as the entry shrinks, to 5.6° at 1/256. If the multiple is the edge of a step, it takes the step above.
+- In a later column, the angle is found once the earlier rotations are undone, and has their noise too. So the reach there is 0.24°. It grows to 0.48° as the shortest entry so far shrinks from 1/16 to 1/32, and for a shorter entry's own angles to 2.25° at 1/256.
 - Streams count alike in the loss, however weak they are. A column counts in proportion to its squared length.
 - Bad matrices are reported before a limit that's too small, or sizes that no map gives.
 - A refusal names the first column that's of the wrong length, or the first blank that can't be filled, whichever is lower. Any matrix that isn't a blank counts as measured, so a bad one is named itself, and not the blanks that it would have filled.

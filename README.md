@@ -79,6 +79,7 @@ true
 - **Tolerance.** A decoded column's squared length is within `tolerance`, which is 0.006, of 1. Its inner product with another column is within 0.006 of 0.
 - **Loss.** `loss.fraction()` is the share of the power that misses the given directions, over all streams and measured frequencies. It counts both sharing and rounding.
 - **Phases.** A column's phase makes no difference, except where rounding its entries carries an angle or a choice over an edge. The edges are those of an angle's steps, the length at which an entry counts as silent, and the choices of a group's typical member and of the best report. At 1 to 3 bits, up to 2 in 100 random matrices of 4 × 2 change their report within 8 turns, and 10 to 35 in 100 of 8 × 8. The most that we've seen one frequency's loss move is 1.1 dB, with a faint antenna and 1-bit tilts. That's a measurement, and not a proved bound.
+- **Regular matrices.** Real, Fourier and Hadamard matrices have angles that are exact multiples of 22.5°, which are edges of steps. Such an angle takes the step above, in every column and at any phase, because the coder counts one that it finds nearby as the multiple. That reach is 0.09° in the first column. In later ones, whose angles also have the noise of the earlier rotations, it's 0.24°. It's wider still where entries are weak (NOTES.md). Their other angles can be near an edge, like any matrix's.
 
 demo/main.stet codes a made-up room under ever tighter limits. Build it with `stet build demo/main.stet -o tmp/demo`, and run tmp/demo.
 
@@ -153,7 +154,7 @@ Most of these are compared with a plain version in floating point (tests/plain.t
 - That a group with blanks gets the same angles as its measured members would alone, or if it has none, as copies made by hand (tests/blanks.tests).
 - That the decoder's arithmetic, its table of widths and the point at which a group is halved follow the format above.
 - That each decoded entry is within 0.003 of the formula's. That bound adds up the worst case of every rounding, by hand, and is checked on random reports and on searches for hard ones (tests/decode.tests). Random reports are nearly always within 0.0003, and the furthest that any search has found is 0.0005.
-- That a column's phase seldom makes a difference (tests/phases.tests). Silent antennas and multiples of 22.5°, as in real matrices, keep their codes at any phase. Another angle can be so near the edge of a step that a turn carries it over, as "Phases" says above.
+- That a column's phase seldom makes a difference (tests/phases.tests). Silent antennas and multiples of 22.5° keep their codes at any phase, in real matrices and in Fourier and Hadamard matrices with their rows and columns in any order. Rounding the entries can still defeat that after a very weak entry: in a simulation, it did for 1 in 20 million 7 × 7 and 8 × 8 Fourier matrices with shuffled rows. Another angle can be so near the edge of a step that a turn carries it over, as "Phases" says above.
 - That a report has no spare bytes and is padded with zeros, which report wins a tie, which reason or size is named when a layout, a report or group sizes are refused, and the floating-point division in `fraction` and `decibels`.
 
 ## Speed

@@ -35,7 +35,7 @@ internal const longest_point = 60_000
 internal inline fn turn(x: i32, y: i32, cos: i32, sin: i32) -> (i32, i32) {
   spec point = Number { re: x, im: y }
   spec angle = Number { re: cos, im: sin }
-  proved require point.is_within(longest_point) and is_turn(angle)
+  proved require point.is_within(longest_point) and is_near_turn(angle)
 
   claim Number { re: result.0, im: result.1 } == phased(point, angle)
 
@@ -124,8 +124,37 @@ internal inline fn turns(angles: Angles) -> Turns {
   Turns { cos, sin }
 }
 
-// After this many steps an angle is within 2^-13 radians, a fiftieth of a report's finest step.
-const cordic_steps = 14
+// Returns the cosines and sines of the angles themselves. The table's nearest can be 0.044 degrees
+// away, so this goes the rest of the way along its tangent.
+internal inline fn fine_turns(angles: Angles) -> Turns {
+  claim every k in 0..lanes { is_near_turn(result.lane(k)) }
+
+  coarse = turns(angles)
+  var cos: Reals = [0; lanes], sin: Reals = [0; lanes]
+  for k in 0..lanes {
+    invariant every j in 0..k { is_near_turn(Number { re: cos[j], im: sin[j] }) }
+
+    // In radians, with 25 bits after the point, as 201 / 32 is very nearly tau.
+    rest = ((i32.wrap(angles[k] <<% (table_bits + 2)) >> (table_bits + 2)) *% 201) >> 12
+    (cos[k], sin[k]) = nudged(coarse.cos[k], coarse.sin[k], rest)
+  }
+
+  Turns { cos, sin }
+}
+
+inline fn nudged(cos: i32, sin: i32, radians: i32) -> (i32, i32) {
+  proved require is_turn(Number { re: cos, im: sin }) and -25_728 <= radians <= 25_728
+
+  claim result.0 == cos - ((sin * radians + (1 << 24)) >> 25)
+    and result.1 == sin + ((cos * radians + (1 << 24)) >> 25)
+  claim is_near_turn(Number { re: result.0, im: result.1 })
+
+  proof nudge_stays_near(cos, sin, radians)
+  (cos -% ((sin *% radians +% (1 << 24)) >> 25), sin +% ((cos *% radians +% (1 << 24)) >> 25))
+}
+
+// After this many steps an angle is within 2^-15 radians, which is as close as the parts are.
+const cordic_steps = 16
 
 const cordic_angles = make_cordic_angles() else panic("an angle is out of range")
 

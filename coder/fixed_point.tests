@@ -34,6 +34,12 @@ test "every cosine and sine in the table is correctly rounded" {
   }
 }
 
+test "a fine turn is within a unit of the true one, at any angle" (angle: u32) {
+  found = fine_turns([angle; lanes])
+  expect (F64(found.cos[0]) - radians(angle).cos() * 32_768.0).abs() <= 1.02
+  expect (F64(found.sin[0]) - radians(angle).sin() * 32_768.0).abs() <= 1.02
+}
+
 test "an angle just short of a whole turn rounds to none" {
   found = turns([u32.max_value(); lanes])
   expect found.cos[0] == working_one and found.sin[0] == 0

@@ -6,8 +6,8 @@
 // phase for each column, which makes no difference to the steering and is dropped.
 
 import ./fixed_point {
-  Angles, Complexes, Lane, Polars, Turns, is_length_for, lanes, longest_point, most_added, polars,
-  quarter_turn, nearest_step, turn, turn_at, turns, working_one,
+  Angles, Complexes, Lane, Polars, Reals, Turns, fine_turns, is_length_for, is_near_turn, lanes,
+  longest_point, most_added, polars, quarter_turn, nearest_step, turn, turn_at, turns, working_one,
 }
 import ./layout { Shape }
 import ./model {
@@ -40,7 +40,7 @@ internal simd fn decompose(shape: Shape, edit matrix: [Complexes], edit rotation
 
   claim have_small_tilts(rotations)
 
-  var next: Size = 0
+  var next: Size = 0, weakest: Reals = [working_one; lanes]
   for pivot in 0..min(shape.streams, shape.antennas - 1) {
     invariant 2 * next == pivot * (2 * shape.antennas - pivot - 1) and next <= 7 * pivot
 
@@ -48,6 +48,7 @@ internal simd fn decompose(shape: Shape, edit matrix: [Complexes], edit rotation
     proof pivot_entries_fit(matrix, shape, pivot, pivot)
     top = audible_polars(matrix[column + pivot])
     var gathered = top.length, reference = copy top.angle, loudest = copy top.length
+    reach = if pivot == 0 { snap_reach } else { later_snap_reach }
     spec first = matrix
     for row in pivot + 1..shape.antennas {
       // Each rotation that's undone may lengthen the later columns a little, by rounding.
@@ -68,8 +69,9 @@ internal simd fn decompose(shape: Shape, edit matrix: [Complexes], edit rotation
       for k in 0..lanes {
         // A silent entry has no phase, so phases are measured from the first that isn't silent.
         weaker = min(entry.length[k], loudest[k])
-        phase = if weaker == 0 { 0 } else { snapped(entry.angle[k] -% reference[k], weaker) }
+        phase = if weaker == 0 { 0 } else { snapped(entry.angle[k] -% reference[k], weaker, reach) }
         found.phase[k] = phase
+        weakest[k] = if weaker == 0 { weakest[k] } else { min(weakest[k], weaker) }
 
         // The louder side keeps its angle, and the weaker one takes the error of the snap.
         reference[k] = if entry.length[k] > loudest[k] {
@@ -81,20 +83,20 @@ internal simd fn decompose(shape: Shape, edit matrix: [Complexes], edit rotation
         loudest[k] = max(loudest[k], entry.length[k])
 
         // CORDIC may land just outside the quarter turn, or anywhere if both lengths are 0.
-        tilt = snapped(both.angle[k], both.length[k])
+        tilt = snapped(both.angle[k], both.length[k], reach)
         found.tilt[k] = u32.wrap(i32.wrap(tilt).clamp(0, i32(quarter_turn - 1)))
       }
 
       gathered = both.length
-      rotations[next] = found
+      rotations[next] = if pivot == 0 { found } else { settled(found, weakest) }
       if pivot + 1 < shape.streams {
         unrotate_rows(
           shape,
           edit matrix,
           pivot,
           row,
-          turns(found.phase),
-          turns(found.tilt),
+          fine_turns(found.phase),
+          fine_turns(found.tilt),
           proof_only(next),
         )
       }
@@ -117,8 +119,8 @@ inline fn unrotate_rows(
   require matrix.size == shape.entry_count(), pivot < row < shape.antennas, pivot < shape.streams
   proved require have_grown_by(matrix, shape, done)
     and done < 56
-    and are_turns(phase)
-    and are_turns(tilt)
+    and are_near_turns(phase)
+    and are_near_turns(tilt)
 
   claim have_grown_by(matrix, shape, done + 1)
   claim every k in 0..lanes {
@@ -187,14 +189,39 @@ const snap_reach: i32 = 1 << 20
 // A snap then moves the point by 0.0004 at most.
 const steady_length = working_one / 4
 
+// Moving an angle that isn't really a multiple throws off the angles after it, which may be. A
+// regular matrix has such near misses in its later columns, so there the reach is shorter.
+const later_snap_reach = snap_reach * 2 / 5
+
 // `length` is that of the point whose angle this is.
-inline fn snapped(angle: u32, length: i32) -> u32 {
+inline fn snapped(angle: u32, length: i32, reach: i32) -> u32 {
   raised = angle +% quarter_turn / 8
   multiple = raised & ~(quarter_turn / 4 - 1)
   offset = i32(raised % (quarter_turn / 4)) - i32(quarter_turn / 8)
   moved = i32(offset.abs()) / steady_length * length.clamp(0, steady_length)
-  if moved < snap_reach { multiple } else { angle }
+  if moved < reach { multiple } else { angle }
 }
+
+// A later column's angles also have the noise of every rotation that was undone before them, most
+// of all one that was found from a weak entry. So they're sent as a multiple from 0.24 degrees
+// away, or up to twice that as the `weakest` entry so far shrinks from 1/16 to 1/32. That's just
+// for the report: the rotation is undone as it was found, so nothing after it is thrown off.
+inline fn settled(found: Rotations, weakest: Reals) -> Rotations {
+  claim every k in 0..lanes { result.tilt[k] < quarter_turn }
+
+  var sent = Rotations {}
+  for k in 0..lanes {
+    length = weakest[k].clamp(working_one / 32, working_one / 16)
+    sent.phase[k] = snapped(found.phase[k], length, settling_reach)
+    sent.tilt[k] = min(snapped(found.tilt[k], length, settling_reach), quarter_turn - 1)
+  }
+
+  sent
+}
+
+// That's 0.06 degrees at the steady length, and so 0.24 at 1/16. It's chosen to be clear of the
+// angles that Fourier matrices have just short of a multiple.
+const settling_reach: i32 = (1 << 32) / 6000
 
 // Rounds the rotations to `precision`, and builds the matrix that they then describe.
 internal simd fn rebuild(
@@ -359,8 +386,8 @@ inline fn unrotated(
   tilt: Turns,
 ) -> (Complexes, Complexes) {
   proved require are_short_pairs(upper, lower, longest_grown)
-    and are_turns(phase)
-    and are_turns(tilt)
+    and are_near_turns(phase)
+    and are_near_turns(tilt)
 
   claim every k in 0..lanes {
     result.0.lane(k).power() + result.1.lane(k).power()

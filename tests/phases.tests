@@ -225,6 +225,29 @@ test "so it does after a weak entry" {
   for _ in 0..300 { expect_steps_above(edit rng, matrix, 1) }
 }
 
+// The other angles are far from any multiple, and leave no entry shorter than 1/10.
+test "in a later column, 0.09 degrees short of a multiple is within reach, and 0.45 isn't" (
+  seed: u32,
+  shape: Shape,
+) {
+  var rng = random.new(seed)
+  later = shape.rotation_count() - (shape.antennas - 1)
+  if later == 0 { return }
+
+  (at, is_tilt) = (shape.antennas - 1 + rng.below(later), rng.chance(0.5))
+  var rotations = List.filled_by(shape.rotation_count(), _ => plain.Rotation {
+    phase: (22.5 * F64(rng.below(16)) + 1.0 + 20.0 * rng.float()).to_radians(),
+    tilt: (25.0 + 7.0 * rng.float()).to_radians(),
+  })
+
+  for (short, code) in [(0.09, 64), (0.45, 62)] {
+    angle = (22.5 - short).to_radians()
+    if is_tilt { rotations[at].tilt = angle } else { rotations[at].phase = angle }
+    sent = codes_sent(edit rng, plain.rebuild(shape.antennas, shape.streams, rotations), 1)[at]
+    expect (if is_tilt { sent.tilt } else { sent.phase }) == code
+  }
+}
+
 test "every phase of a real matrix is sent as none or half a turn" (
   seed: u32,
   shape: Shape,

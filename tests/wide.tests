@@ -50,7 +50,11 @@ test "the search's loss on a wide band is what the other end suffers" {
   layout = band(4, 2, 242)
   matrices = any_matrices(edit rng, layout, 0.05)
   feedback = encode(layout, matrices, each(100, 1000, 8000, 30_000))
-  received = plain.decode(4, 2, layout.frequencies, feedback.report)
+  received = to_plain(layout, decode(layout, feedback.report))
+  for i, matrix in plain.decode(4, 2, layout.frequencies, feedback.report) {
+    expect plain.distance(received[i], matrix) < 0.0003
+  }
+
   expected = plain.loss(to_plain(layout, matrices), received)
-  expect (feedback.loss.fraction() - expected).abs() <= expected / 1000.0 + 1.0e-8
+  expect (feedback.loss.fraction() - expected).abs() <= expected / 1000.0
 }

@@ -15,6 +15,10 @@ spec fn have_grown_by(matrix: [Complexes], shape: Shape, count: Int) -> Bool {
   }
 }
 
+spec fn are_near_turns(found: Turns) -> Bool {
+  every k in 0..lanes { is_near_turn(found.lane(k)) }
+}
+
 // Whether `length` is at most a little more than that of a column's first `count` entries.
 spec fn is_gathered(length: Int, column: [Number], count: Int) -> Bool {
   length * length <= vectors.dot_of_first(column, column, count).re + 2 * most_added * count
@@ -57,8 +61,8 @@ proof fn replacing_pair_moves_power(
 
 proof fn undoing_adds_little(upper: Number, lower: Number, phase: Number, tilt: Number) {
   require upper.power() + lower.power() <= longest_grown * longest_grown,
-    is_turn(phase),
-    is_turn(tilt)
+    is_near_turn(phase),
+    is_near_turn(tilt)
 
   spec swapped = Number { re: lower.im, im: lower.re }
   spec turned = phased(swapped, phase)

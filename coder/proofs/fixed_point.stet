@@ -5,24 +5,55 @@ part of fixed_point
 // The most that a turn or a measurement adds to a squared length, which is 0.001.
 internal const most_added = 1 << 20
 
+// Like `is_turn`, but with room for one more rounding.
+internal spec fn is_near_turn(angle: Number) -> Bool {
+  (angle.power() - (1 << 30)).abs() <= 1 << 17
+}
+
+proof fn nudge_stays_near(cos: Int, sin: Int, radians: Int) {
+  require is_turn(Number { re: cos, im: sin }), -25_728 <= radians <= 25_728
+
+  spec dx = (sin * radians + (1 << 24)) >> 25
+  spec dy = (cos * radians + (1 << 24)) >> 25
+  claim Number { re: cos, im: sin }.has_parts_within(32_768)
+  claim is_near_turn(Number { re: cos - dx, im: sin + dy })
+
+  prove Number { re: cos, im: sin }.has_parts_within(32_768)
+  prove Number { re: dx, im: dy }.has_parts_within(26)
+
+  // The nudge is perpendicular to the turn, but for its rounding.
+  (x_error, y_error) = ((dx << 25) - sin * radians, (dy << 25) - cos * radians)
+  prove Number { re: x_error, im: y_error }.has_parts_within(1 << 24)
+  prove (sin * dy - cos * dx) << 25 == sin * y_error - cos * x_error
+  product_is_small(sin, y_error, 32_768, 1 << 24)
+  product_is_small(cos, x_error, 32_768, 1 << 24)
+  prove (sin * dy - cos * dx).abs() <= 32_768
+}
+
+proof fn product_is_small(a: Int, b: Int, most_a: Int, most_b: Int) {
+  require -most_a <= a <= most_a, -most_b <= b <= most_b
+
+  claim -most_a * most_b <= a * b <= most_a * most_b
+}
+
 proof fn turned_point_fits(point: Number, angle: Number) {
-  require point.is_within(longest_point), is_turn(angle)
+  require point.is_within(longest_point), is_near_turn(angle)
 
-  claim point.times(angle).has_parts_within(longest_point * 32_769)
+  claim point.times(angle).has_parts_within(longest_point * 32_770)
 
-  product_is_within(point, angle, longest_point, 32_769)
+  product_is_within(point, angle, longest_point, 32_770)
 }
 
 internal proof fn turn_adds_little(point: Number, angle: Number) {
-  require point.is_within(longest_point), is_turn(angle)
+  require point.is_within(longest_point), is_near_turn(angle)
 
   claim phased(point, angle).power() <= point.power() + most_added
 
   exact = point.times(angle)
   turned_point_fits(point, angle)
   prove exact.power() == point.power() * angle.power()
-  nearby_square(phased(point, angle).re << 15, exact.re, 1 << 14, longest_point * 32_769)
-  nearby_square(phased(point, angle).im << 15, exact.im, 1 << 14, longest_point * 32_769)
+  nearby_square(phased(point, angle).re << 15, exact.re, 1 << 14, longest_point * 32_770)
+  nearby_square(phased(point, angle).im << 15, exact.im, 1 << 14, longest_point * 32_770)
 }
 
 proof fn nearby_square(near: Int, x: Int, distance: Int, most: Int) {
