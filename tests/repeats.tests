@@ -1,8 +1,9 @@
 // A stream that's perpendicular to all the others keeps its signal, even if they repeat each other.
 
-import steering { Layout, Setting, encode_with }
+import random
+import steering { Layout, Setting, Shape, encode_with }
 import ./plain { Column, Matrix, Number }
-import ./samples { to_fixed, to_plain }
+import ./samples { band, to_fixed, to_plain, with_any_phases }
 
 const finest = Setting { precision: 8, grouping: :by_1 }
 
@@ -29,4 +30,107 @@ test "a repeated column takes nothing from a later stream, whichever antenna tha
 test "nor does one that's repeated at another phase" {
   first = real([0.5, 0.5, 0.5, 0.5])
   expect_only_the_repeat_lost([first, turned(first, 40.0), real([0.5, -0.5, 0.5, -0.5])])
+}
+
+// What's sent for one group that has these members.
+fn sent_for(members: [Matrix]) -> Matrix {
+  layout = band(members[0][0].size, members[0].size, members.size)
+  feedback = encode_with(layout, to_fixed(members), Setting { precision: 8, grouping: :by_64 })
+  to_plain(layout, feedback.matrices)[0]
+}
+
+// Perpendicular directions, which may each use one antenna, alone or with faint others.
+fn any_basis(edit rng: random.Rng, antennas: Size) -> Matrix {
+  scatter = Number { re: [0.0, 0.002, 100.0][rng.below(3)] }
+  var basis = plain.noise(edit rng, antennas, antennas)
+  for i in 0..antennas {
+    basis[i] = plain.added(real(List.filled_by(antennas, j => F64(Int(i == j)))), scatter, basis[i])
+  }
+
+  rng.shuffle(edit basis)
+  plain.orthonormal(basis)
+}
+
+// A mix of the directions, or just one of them.
+fn any_mix(edit rng: random.Rng, directions: [Column]) -> Column {
+  if rng.chance(0.5) { return directions[rng.below(directions.size)] }
+  var sum = directions[0].map(_ => Number { re: 0.0 })
+  for direction in directions {
+    sum = plain.added(sum, Number { re: rng.normal(), im: rng.normal() }, direction)
+  }
+
+  plain.orthonormal([sum])[0]
+}
+
+test "a stream that's perpendicular to the others keeps its direction, however nearly they repeat" (
+  seed: u32,
+  shape: Shape,
+  count: u8,
+) {
+  var rng = random.new(seed), matrix = List<Column>(), used = List<Column>(), kept = List<Size>()
+  for stream, fresh in any_basis(edit rng, shape.antennas)[..shape.streams] {
+    if stream == 0 or rng.chance(0.3) { kept.push(stream) }
+    if stream > 0 and kept.has(stream) {
+      matrix.push(fresh)
+    } else if stream == 0 {
+      matrix.push(fresh)
+      used.push(fresh)
+    } else {
+      // It's new by anything from nothing to a half, or by just more than a repeat.
+      novelty = [0.0, 0.07, 0.5 * 1000.0.pow(-rng.float())][rng.below(3)]
+      old_part = if rng.chance(0.5) { used[used.size - 1] } else { any_mix(edit rng, used) }
+      matrix.push(plain.orthonormal([plain.added(old_part, Number { re: novelty }, fresh)])[0])
+      if novelty > 0.0 { used.push(fresh) }
+    }
+  }
+
+  matrix = matrix.map(column => {
+    length = [0.97, 1.0, 1.03][rng.below(3)]
+    column.map(x => x.scaled(length))
+  })
+
+  copies = if rng.chance(0.5) { 1 } else { 1 + Int(count) % 64 }
+  sent = sent_for(List.filled_by(copies, _ => with_any_phases(edit rng, matrix)))
+  for stream in kept {
+    expect plain.column_loss(matrix[stream], sent[stream]) < 0.0005
+  }
+}
+
+test "in a group that drifts, the other streams get what they would without the repeats" (
+  seed: u32,
+  shape: Shape,
+  count: u8,
+) {
+  var rng = random.new(seed)
+  (antennas, streams) = (shape.antennas, shape.streams)
+
+  // Each stream is a new direction, or a mix of those before it, in the same way at each frequency.
+  var recipes = List<Column>(), fresh = List<Column>(), originals = List<Size>()
+  for stream in 0..streams {
+    if stream > 0 and rng.chance(0.4) {
+      recipes.push(any_mix(edit rng, fresh))
+    } else {
+      recipes.push(real(List.filled_by(antennas, i => F64(Int(i == stream)))))
+      fresh.push(recipes[stream])
+      originals.push(stream)
+    }
+  }
+
+  // The middle member is the one that the others stray from, so it serves them well.
+  (middle, size) = (any_basis(edit rng, antennas), 1 + Int(count) % 16)
+  members = List.filled_by(size, member => {
+    drift = Number { re: if member == size / 2 { 0.0 } else { 0.2 / F64(antennas).sqrt() } }
+    change = plain.noise(edit rng, antennas, antennas)
+    basis =
+      plain.orthonormal(List.filled_by(antennas, i => plain.added(middle[i], drift, change[i])))
+    with_any_phases(edit rng, recipes.map(recipe => {
+      var column = recipe.map(_ => Number { re: 0.0 })
+      for i, share in recipe { column = plain.added(column, share, basis[i]) }
+      column
+    }))
+  })
+
+  sent = sent_for(members)
+  without = sent_for(members.map(matrix => originals.map(stream => matrix[stream])))
+  for i, stream in originals { expect plain.column_loss(without[i], sent[stream]) < 0.001 }
 }
