@@ -76,6 +76,7 @@ true
 - **Settings.** There are 56: tilts of 1 to 8 bits, with phases of two bits more, in groups that are 1, 2, 4, 8, 16, 32 or 64 frequencies wide.
 - **Uneven reports.** They have the same precisions. `encode_adaptive` and `encode_groups` return the `report`, its `kind` (`:even(grouping)` or `:uneven`), `precision` and `group_sizes`, the other end's `matrices` and the `loss`.
 - **Input.** Each column's squared length has to be within 1/16 of 1, unless its whole matrix is a blank (see below).
+- **Repeats.** Columns needn't be perpendicular. Earlier streams keep their directions, and later ones give way. But a column that repeats an earlier one, at any phase, or is only a mix of earlier ones, gives way to the later streams too, and is sent in a direction that none of them uses. A column counts as a repeat if less than 1/16 of its length lies outside the earlier streams' directions, which is an angle of 3.6°. So a stream that's perpendicular to all the others loses only what rounding and sharing cost it.
 - **Tolerance.** A decoded column's squared length is within `tolerance`, which is 0.006, of 1. Its inner product with another column is within 0.006 of 0.
 - **Loss.** `loss.fraction()` is the share of the power that misses the given directions, over all streams and measured frequencies. It counts both sharing and rounding.
 - **Phases.** A column's phase makes no difference, except where rounding its entries carries an angle or a choice over an edge. The edges are those of an angle's steps, the length at which an entry counts as silent, and the choices of a group's typical member and of the best report. At 1 to 3 bits, up to 2 in 100 random matrices of 4 × 2 change their report within 8 turns, and 10 to 35 in 100 of 8 × 8. The most that we've seen one frequency's loss move is 1.1 dB, with a faint antenna and 1-bit tilts. That's a measurement, and not a proved bound.
@@ -150,6 +151,7 @@ None of these bounds the signal at a blank, since the loss and the choice count 
 ## What's only tested
 Most of these are compared with a plain version in floating point (tests/plain.tests), on bands of up to 1,992 frequencies.
 - That the encoder finds good angles. A group's matrix is a weighted mean of its members, which does about as well as any member's own matrix or better, wherever the odd ones are (tests/sharing.tests). A slip there would cost signal, though the loss would still be told truly.
+- That repeats, mixes and near repeats take nothing from a perpendicular stream, alone or in a group (tests/repeats.tests).
 - That a group's angles come from its own members alone, and so are the same in either kind of report (tests/encode_groups.tests).
 - That a group with blanks gets the same angles as its measured members would alone, or if it has none, as copies made by hand (tests/blanks.tests).
 - That the decoder's arithmetic, its table of widths and the point at which a group is halved follow the format above.

@@ -33,7 +33,8 @@ internal spec fn have_small_tilts(rotations: [Rotations]) -> Bool {
 internal const longest_mean = 52_000
 
 // Finds the rotations of `matrix`, which is used up. Its columns needn't be of unit length or
-// perpendicular: the rotations describe what the Gram-Schmidt process would make of them.
+// perpendicular: the rotations describe what the Gram-Schmidt process would make of them. A column
+// that repeats earlier ones gets an arbitrary direction, so see `set_repeats_aside`.
 internal simd fn decompose(shape: Shape, edit matrix: [Complexes], edit rotations: [Rotations]) {
   require matrix.size == shape.entry_count(), rotations.size == shape.rotation_count()
   proved require have_small_tilts(rotations) and are_short(matrix, shape, longest_mean)

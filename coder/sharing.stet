@@ -5,6 +5,7 @@ import ./fixed_point { Complexes, Lane, Reals, lanes, round_product, working_one
 import ./layout { Group, Layout, Shape }
 import ./matrices { Complex, Entries, column_of, direction, packed, parts, unpacked }
 import ./model { shortened }
+import ./repeats { set_repeats_aside }
 import ./rotations { Rotations, are_short, column_in, decompose, have_small_tilts, longest_mean }
 import ./setting { Grouping }
 import ./typical { typical_matrices }
@@ -128,6 +129,7 @@ fn shared_rotations(
 
   typical = typical_matrices(shape, members, member_count, groups)
   var mean = average(shape, members, member_count, groups, typical)
+  set_repeats_aside(shape, typical, edit mean)
   var rotations = List.filled(shape.rotation_count(), Rotations {})
   decompose(shape, edit mean, edit rotations)
   rotations

@@ -39,6 +39,44 @@ fn sent_for(members: [Matrix]) -> Matrix {
   to_plain(layout, feedback.matrices)[0]
 }
 
+test "a column is a repeat if less than 1/16 of it is new, and only then gives way to a later one" {
+  novelty = each(0.06, 0.065)
+  near = real([(1.0 - novelty * novelty).sqrt(), novelty, 0.0, 0.0])
+  matrix = [real([1.0, 0.0, 0.0, 0.0]), near, real([0.0, 0.8, 0.6, 0.0])]
+  expected = if novelty < 0.0625 { matrix[2] } else { real([0.0, 0.0, 1.0, 0.0]) }
+  expect plain.column_loss(expected, sent_for([copy matrix[..]])[2]) < 0.001
+}
+
+test "a stream that's itself repeated keeps its direction too" {
+  (first, last) = (real([1.0, 0.0, 0.0, 0.0]), real([0.0, 0.0, 0.0, 1.0]))
+  sent = sent_for([[first, first, last, last]])
+  expect plain.column_loss(first, sent[0]) < 0.001 and plain.column_loss(last, sent[2]) < 0.001
+}
+
+test "columns that only repeat in a group's mean take nothing either" {
+  (first, last) = (real([1.0, 0.0, 0.0, 0.0]), real([0.0, 0.0, 0.0, 1.0]))
+  sent = sent_for([0.1, -0.1].map(side => [first, real([0.995, side, 0.0, 0.0]), last]))
+  expect plain.column_loss(last, sent[2]) < 0.001
+}
+
+test "the direction that a repeat gets doesn't depend on the columns' phases" {
+  first = real([0.5, 0.5, 0.5, 0.5])
+  matrix: Matrix = [first, first, real([0.5, -0.5, 0.5, -0.5])]
+  var rng = random.new(each(0..32))
+  expect sent_for([with_any_phases(edit rng, matrix)]) == sent_for([matrix])
+}
+
+test "with no repeats, later columns still give way to earlier ones" (seed: u32, shape: Shape) {
+  var rng = random.new(seed), matrix = List<Column>()
+  basis = plain.orthonormal(plain.noise(edit rng, shape.antennas, shape.streams))
+  for stream, fresh in basis {
+    old_part = if stream == 0 { fresh } else { any_mix(edit rng, basis[..stream]) }
+    matrix.push(plain.orthonormal([plain.added(fresh, Number { re: rng.float() }, old_part)])[0])
+  }
+
+  expect plain.loss([basis], [sent_for([matrix])]) < 0.0002
+}
+
 // Perpendicular directions, which may each use one antenna, alone or with faint others.
 fn any_basis(edit rng: random.Rng, antennas: Size) -> Matrix {
   scatter = Number { re: [0.0, 0.002, 100.0][rng.below(3)] }
@@ -91,8 +129,11 @@ test "a stream that's perpendicular to the others keeps its direction, however n
 
   copies = if rng.chance(0.5) { 1 } else { 1 + Int(count) % 64 }
   sent = sent_for(List.filled_by(copies, _ => with_any_phases(edit rng, matrix)))
+
+  // With no repeats at all, rounding has cost a stream of an 8 x 8 matrix up to 0.00085.
+  rounding = 0.00005 * F64(shape.rotation_count() + 1)
   for stream in kept {
-    expect plain.column_loss(matrix[stream], sent[stream]) < 0.0005
+    expect plain.column_loss(matrix[stream], sent[stream]) < rounding
   }
 }
 

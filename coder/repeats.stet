@@ -1,0 +1,242 @@
+// Keeps a column that repeats earlier ones from taking the signal of a stream after it.
+//
+// `decompose` gives each stream what's left of its column once the earlier streams' directions are
+// taken out. A repeat has only noise left, which may point along a later stream. So it's first
+// given a direction that no other stream wants. That's seldom needed, and is done a lane at a time.
+
+import ./directions { Column, Entry, Unit, have_parts_within, power_of }
+import ./fixed_point { Complexes, Lane, Reals, lanes, working_one }
+import ./layout { Shape, max_antennas }
+import ./matrices { Entries, parts }
+import ./rotations { are_short, column_in, longest_mean }
+import ./vectors { Number, dot_of_first, power }
+
+part proofs/repeats
+
+// A column is a repeat if less than this is left of it, once the others' directions are taken out.
+const least_left = u16(working_one / 16)
+
+// Two columns are perpendicular if their inner product is less than this, as rounding leaves it.
+const most_overlap = Int(working_one) / 2048
+
+// The order in which streams get their directions. A stream that's perpendicular to all the others
+// takes nothing by going first, but is kept from the noise that nearly repeated columns magnify.
+type Rank = perpendicular | ordinary | repeat
+
+// Replaces any columns of the groups' `mean` that could take from a later stream.
+internal fn set_repeats_aside(shape: Shape, typical: [Entries], edit mean: [Complexes]) {
+  require typical.size == shape.entry_count(), mean.size == shape.entry_count()
+  proved require are_short(mean, shape, longest_mean)
+
+  claim are_short(mean, shape, longest_mean)
+
+  // It takes a column, its repeat and a stream after them.
+  if shape.streams < 3 { return }
+
+  proof parts_are_small(mean, shape)
+  suspects = find_suspects(shape, mean)
+  for k in 0..lanes {
+    invariant are_short(mean, shape, longest_mean)
+
+    if not suspects[k] { continue }
+    proof parts_are_small(mean, shape)
+    (columns, guides) = lane_columns(shape, mean, typical, k)
+    for stream, column in harmless_columns(shape, columns, rank_streams(columns, guides)) {
+      invariant are_short(mean, shape, longest_mean)
+
+      put_column(shape, edit mean, stream, k, column)
+    }
+  }
+}
+
+// Which lanes have two columns that overlap by more than 1/8. In the others, every column has over
+// a third of its length left, so none is anywhere near a repeat.
+simd fn find_suspects(shape: Shape, mean: [Complexes]) -> [Bool; lanes] {
+  require mean.size == shape.entry_count()
+  proved require have_small_parts(mean)
+
+  var suspects = [false; lanes], powers = [[i32(0); lanes]; max_antennas]
+  for stream in 0..shape.streams {
+    column = mean[stream * shape.antennas..][..shape.antennas]
+    powers[stream] = rough_products(column, column).re
+    for earlier in 0..stream {
+      overlap = rough_products(mean[earlier * shape.antennas..][..shape.antennas], column)
+      for k in 0..lanes {
+        shared = Int(overlap.re[k]) * overlap.re[k] + Int(overlap.im[k]) * overlap.im[k]
+        possible = Int(powers[earlier][k]) * powers[stream][k]
+        suspects[k] = suspects[k] or shared > possible >> 6
+      }
+    }
+  }
+
+  suspects
+}
+
+// The inner product of two columns, from parts that have only 12 bits after the point.
+inline fn rough_products(a: [Complexes], b: [Complexes]) -> Complexes {
+  require a.size == b.size, a.size <= max_antennas
+  proved require have_small_parts(a) and have_small_parts(b)
+
+  claim every k in 0..lanes { result.lane(k).has_parts_within(1 << 30) }
+
+  var re: Reals = [0; lanes], im: Reals = [0; lanes]
+  for i in 0..a.size {
+    invariant every k in 0..lanes { Number { re: re[k], im: im[k] }.has_parts_within(i << 27) }
+
+    for k in 0..lanes {
+      invariant every j in 0..lanes {
+        Number { re: re[j], im: im[j] }.has_parts_within((i + Int(j < k)) << 27)
+      }
+
+      re[k] = re[k] +% (rough(a[i].re[k], b[i].re[k]) +% rough(a[i].im[k], b[i].im[k]))
+      im[k] = im[k] +% (rough(a[i].re[k], b[i].im[k]) -% rough(a[i].im[k], b[i].re[k]))
+    }
+  }
+
+  Complexes { re, im }
+}
+
+inline fn rough(a: i32, b: i32) -> i32 {
+  proved require -longest_mean <= a <= longest_mean and -longest_mean <= b <= longest_mean
+
+  claim result == (a >> 3) * (b >> 3) and -(1 << 26) <= result <= 1 << 26
+
+  (a >> 3) *% (b >> 3)
+}
+
+// One lane's columns, of the mean and of the typical member.
+fn lane_columns(
+  shape: Shape,
+  mean: [Complexes],
+  typical: [Entries],
+  k: Lane,
+) -> (List<Unit>, List<Unit>) {
+  require typical.size == shape.entry_count(), mean.size == shape.entry_count()
+  proved require have_small_parts(mean)
+
+  claim result.0.size == shape.streams and result.1.size == shape.streams
+
+  var columns = List<Unit>(), guides = List<Unit>()
+  for stream in 0..shape.streams {
+    var column: Column = [Entry {}; max_antennas], guide: Column = [Entry {}; max_antennas]
+    for row in 0..shape.antennas {
+      invariant have_parts_within(column, longest_mean) and have_parts_within(guide, longest_mean)
+
+      at = stream * shape.antennas + row
+      column[row] = Entry { re: mean[at].re[k], im: mean[at].im[k] }
+      (re, im) = parts(typical[at][k])
+      guide[row] = Entry { re, im }
+    }
+
+    columns.push(Unit.along(column))
+    guides.push(Unit.along(guide))
+  }
+
+  (columns, guides)
+}
+
+fn put_column(shape: Shape, edit mean: [Complexes], stream: Size, k: Lane, column: Unit) {
+  require mean.size == shape.entry_count(), stream < shape.streams
+  proved require are_short(mean, shape, longest_mean)
+
+  claim are_short(mean, shape, longest_mean)
+
+  start = stream * shape.antennas
+  for row in 0..shape.antennas {
+    invariant is_put(old mean, mean, start, k, column.entries[..row])
+
+    mean[start + row].re[k] = column.entries[row].re
+    mean[start + row].im[k] = column.entries[row].im
+  }
+
+  proof put_column_is_short(old mean, mean, shape, stream, k, column)
+}
+
+// Returns new columns for the streams before the last one that's at risk.
+fn harmless_columns(shape: Shape, columns: [Unit], ranks: [Rank]) -> List<Unit> {
+  require columns.size == shape.streams, ranks.size == shape.streams
+
+  claim result.size <= shape.streams
+
+  var directions: List<Unit?> = List.filled(shape.streams, none)
+  for rank in Rank.all {
+    for stream, column in columns {
+      if ranks[stream] == rank {
+        directions[stream] = column.direction_left(directions, least_left)
+      }
+    }
+  }
+
+  var last_at_risk: Size = 0, is_after_repeat = false
+  for stream, rank in ranks {
+    if rank == :repeat or directions[stream] is none {
+      is_after_repeat = true
+    } else if rank == :perpendicular or is_after_repeat {
+      last_at_risk = stream
+    }
+  }
+
+  var harmless = List<Unit>()
+  for stream in 0..last_at_risk {
+    direction = directions[stream] else spare_direction(shape, directions)
+    directions[stream] = direction
+    harmless.push(direction)
+  }
+
+  harmless
+}
+
+// The repeats are looked for in `guides`, the typical member's columns, as a mean of mixes needn't
+// be a mix of the means. One that's only in the mean shows when nothing is left of it.
+fn rank_streams(columns: [Unit], guides: [Unit]) -> List<Rank> {
+  require columns.size == guides.size, guides.size <= max_antennas
+
+  claim result.size == columns.size
+
+  var ranks = List<Rank>(), taken = List<Unit?>()
+  for stream, guide in guides {
+    left = guide.direction_left(taken, least_left)
+    ranks.push(
+      if is_perpendicular(columns, stream) {
+        :perpendicular
+      } else if left is none {
+        :repeat
+      } else {
+        :ordinary
+      }
+    )
+    taken.push(left)
+  }
+
+  ranks
+}
+
+fn is_perpendicular(columns: [Unit], stream: Size) -> Bool {
+  require stream < columns.size
+
+  every other in 0..columns.size {
+    other == stream or columns[other].overlap(columns[stream]).power() < most_overlap * most_overlap
+  }
+}
+
+// What's left of the last antenna that has enough left. Fewer directions are taken than there are
+// antennas, so if none of the others has, the first one does.
+fn spare_direction(shape: Shape, taken: [Unit?]) -> Unit {
+  require taken.size <= max_antennas
+
+  for antenna in reverse 1..shape.antennas {
+    if only_antenna(antenna).direction_left(taken, least_left) is some(direction) {
+      return direction
+    }
+  }
+
+  Unit.along(only_antenna(0).remainder(taken))
+}
+
+fn only_antenna(antenna: Size) -> Unit {
+  require antenna < max_antennas
+
+  var column: Column = [Entry {}; max_antennas]
+  column[antenna] = Entry { re: working_one }
+  Unit.along(column)
+}
