@@ -24,7 +24,12 @@ const most_overlap = Int(working_one) / 2048
 type Rank = perpendicular | ordinary | repeat
 
 // Replaces any columns of the groups' `mean` that could take from a later stream.
-internal fn set_repeats_aside(shape: Shape, typical: [Entries], edit mean: [Complexes]) {
+internal fn set_repeats_aside(
+  shape: Shape,
+  members: [Entries],
+  typical: [Entries],
+  edit mean: [Complexes],
+) {
   require typical.size == shape.entry_count(), mean.size == shape.entry_count()
   proved require are_short(mean, shape, longest_mean)
 
@@ -34,11 +39,15 @@ internal fn set_repeats_aside(shape: Shape, typical: [Entries], edit mean: [Comp
   if shape.streams < 3 { return }
 
   proof parts_are_small(mean, shape)
-  suspects = find_suspects(shape, mean)
+  in_mean = find_overlaps(shape, mean)
+  if not in_mean.has(true) { return }
+
+  // Sharing alone makes a mean's columns overlap, wherever the band changes quickly.
+  in_members = find_members_overlaps(shape, members)
   for k in 0..lanes {
     invariant are_short(mean, shape, longest_mean)
 
-    if not suspects[k] { continue }
+    if not (in_mean[k] and in_members[k]) { continue }
     proof parts_are_small(mean, shape)
     (columns, guides) = lane_columns(shape, mean, typical, k)
     for stream, column in harmless_columns(shape, columns, rank_streams(columns, guides)) {
@@ -51,25 +60,53 @@ internal fn set_repeats_aside(shape: Shape, typical: [Entries], edit mean: [Comp
 
 // Which lanes have two columns that overlap by more than 1/8. In the others, every column has over
 // a third of its length left, so none is anywhere near a repeat.
-simd fn find_suspects(shape: Shape, mean: [Complexes]) -> [Bool; lanes] {
-  require mean.size == shape.entry_count()
-  proved require have_small_parts(mean)
+simd fn find_overlaps(shape: Shape, matrix: [Complexes]) -> [Bool; lanes] {
+  require matrix.size == shape.entry_count()
+  proved require have_small_parts(matrix)
 
-  var suspects = [false; lanes], powers = [[i32(0); lanes]; max_antennas]
+  var found = [false; lanes], powers = [[i32(0); lanes]; max_antennas]
   for stream in 0..shape.streams {
-    column = mean[stream * shape.antennas..][..shape.antennas]
+    column = matrix[stream * shape.antennas..][..shape.antennas]
     powers[stream] = rough_products(column, column).re
     for earlier in 0..stream {
-      overlap = rough_products(mean[earlier * shape.antennas..][..shape.antennas], column)
+      overlap = rough_products(matrix[earlier * shape.antennas..][..shape.antennas], column)
       for k in 0..lanes {
         shared = Int(overlap.re[k]) * overlap.re[k] + Int(overlap.im[k]) * overlap.im[k]
         possible = Int(powers[earlier][k]) * powers[stream][k]
-        suspects[k] = suspects[k] or shared > possible >> 6
+        found[k] = found[k] or shared > possible >> 6
       }
     }
   }
 
-  suspects
+  found
+}
+
+// The same, for any of each lane's members.
+simd fn find_members_overlaps(shape: Shape, members: [Entries]) -> [Bool; lanes] {
+  size = shape.entry_count()
+  var found = [false; lanes], matrix = List.filled(size, Complexes {})
+  for member in 0..members.size / size {
+    invariant have_small_parts(matrix)
+
+    for i, entries in members[member * size..][..size] {
+      invariant have_small_parts(matrix)
+
+      matrix[i] = widened(entries)
+    }
+
+    overlaps = find_overlaps(shape, matrix)
+    for k in 0..lanes { found[k] = found[k] or overlaps[k] }
+  }
+
+  found
+}
+
+inline fn widened(entries: Entries) -> Complexes {
+  claim every k in 0..lanes { result.lane(k).has_parts_within(1 << 15) }
+
+  var wide = Complexes {}
+  for k in 0..lanes { (wide.re[k], wide.im[k]) = parts(entries[k]) }
+  wide
 }
 
 // The inner product of two columns, from parts that have only 12 bits after the point.

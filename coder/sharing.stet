@@ -129,7 +129,7 @@ fn shared_rotations(
 
   typical = typical_matrices(shape, members, member_count, groups)
   var mean = average(shape, members, member_count, groups, typical)
-  set_repeats_aside(shape, typical, edit mean)
+  set_repeats_aside(shape, members, typical, edit mean)
   var rotations = List.filled(shape.rotation_count(), Rotations {})
   decompose(shape, edit mean, edit rotations)
   rotations

@@ -59,6 +59,19 @@ test "columns that only repeat in a group's mean take nothing either" {
   expect plain.column_loss(last, sent[2]) < 0.001
 }
 
+test "nor do repeats in every member but the typical one" {
+  // The others' first three columns are in one plane, and each is 35 degrees from the middle one's.
+  var rng = random.new(each(0..32))
+  basis = any_basis(edit rng, 4)
+  flat = List.filled_by(3, i => {
+    others = plain.added(basis[(i + 1) % 3], Number { re: 1.0 }, basis[(i + 2) % 3])
+    plain.orthonormal([plain.added(basis[i], Number { re: -0.5 }, others)])[0]
+  })
+
+  members = List.filled_by(64, i => if i == 32 { basis } else { flat + [basis[3]] })
+  expect plain.column_loss(basis[3], sent_for(members)[3]) < 0.0002
+}
+
 test "the direction that a repeat gets doesn't depend on the columns' phases" {
   first = real([0.5, 0.5, 0.5, 0.5])
   matrix: Matrix = [first, first, real([0.5, -0.5, 0.5, -0.5])]
