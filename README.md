@@ -160,7 +160,7 @@ Most of these are compared with a plain version in floating point (tests/plain.t
 - That a report has no spare bytes and is padded with zeros, which report wins a tie, which reason or size is named when a layout, a report or group sizes are refused, and the floating-point division in `fraction` and `decibels`.
 
 ## Speed
-The coder works on 16 groups side by side, and drops a setting once it has lost more than the best one so far. These times are from demo/bench.stet, on one core with AVX-512. With only AVX2, `encode` and `decode` take up to three times as long. A group that its middle member serves poorly costs more, as each member is then compared with every other. A band with blanks is copied and read twice: eight of them add about a quarter to `encode`'s time for 4 × 2 and 242 frequencies, and the largest layout took 200 ms with nearly all of it blank.
+The coder works on 16 groups side by side, and drops a setting once it has lost more than the best one so far. These times are from demo/bench.stet, on one core with AVX-512. With only AVX2, `encode` and `decode` take up to three times as long. A group that its middle member serves poorly costs more, as each member is then compared with every other. A band with blanks is read twice: eight of them add about a third to `encode`'s time for 4 × 2 and 242 frequencies, and the largest layout took 210 ms with nearly all of it blank. Groups whose members' columns overlap by more than 1/8 are checked for repeats one at a time: with repeats at every frequency of the largest layout, `encode` took 1.8 s and `encode_adaptive` 10 s.
 
 | Antennas × streams | Frequencies | Bit limit | `encode` | `decode` | `encode_adaptive` | `encode_groups` | `decode`, uneven |
 |-|-:|-:|-:|-:|-:|-:|-:|
