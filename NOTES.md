@@ -22,7 +22,7 @@ These hold for even and uneven reports alike.
 - A group's matrix is a mean of its own members alone, so the same members and precision give the same angles in either kind of report. Here and below, blanks only count as members in a group that has nothing else. Each column is lined up in phase with a typical member's, and counts in proportion to its overlap with that one.
 - The typical member is the middle one, or the upper of two. But if the group has three members or more, and that one would deliver under 59% of some stream, it's the member that would deliver the most in all. A near tie goes to the one that was tried first, starting with the middle one.
 - Columns that aren't perpendicular are accepted. Earlier streams keep their directions, later ones give way, and the loss counts the difference. But a repeat, which has less than 1/16 of its length outside the earlier streams' directions, gives way to every stream that isn't one.
-- In a group, a stream is a repeat if it's one in the typical member or in the mean, unless no member has two columns that overlap by more than 1/8. It keeps what the others leave of its mean, if that's 1/16 or more. Otherwise, if a later stream needs protecting, it gets what's left of the highest antenna that has that much free.
+- In a group, a stream is a repeat if it's one in the typical member or in the mean, unless no member has two columns that overlap by more than 1/8. It keeps what the others leave of its mean, if that's 1/16 or more. Otherwise, if a stream that isn't a repeat comes after it, it gets what they leave of the highest antenna that has that much free.
 - An entry that's shorter than 1/256 counts as silent, and is sent with a phase of 0. Phases are measured from a column's first entry that isn't silent.
 - In the first column, an angle that's within 0.09° of a multiple of 22.5° counts as that multiple. For an entry shorter than 1/4, that reach grows as the entry shrinks, to 5.6° at 1/256. If the multiple is the edge of a step, it takes the step above.
 - In a later column, the angle is found once the earlier rotations are undone, and has their noise too. So the reach there is 0.24°. It grows to 0.48° as the shortest entry so far shrinks from 1/16 to 1/32, and for a shorter entry's own angles to 2.25° at 1/256.

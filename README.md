@@ -79,7 +79,7 @@ true
 - **Repeats.** Columns needn't be perpendicular. Earlier streams keep their directions, and later ones give way. But a column that repeats an earlier one, at any phase, or is only a mix of earlier ones, gives way to the later streams too, and is sent in a direction that none of them uses. A column counts as a repeat if less than 1/16 of its length lies outside the earlier streams' directions, which is an angle of 3.6°. So a stream that's perpendicular to all the others loses only what rounding and sharing cost it.
 - **Tolerance.** A decoded column's squared length is within `tolerance`, which is 0.006, of 1. Its inner product with another column is within 0.006 of 0.
 - **Loss.** `loss.fraction()` is the share of the power that misses the given directions, over all streams and measured frequencies. It counts both sharing and rounding.
-- **Phases.** A column's phase makes no difference, except where rounding its entries carries an angle or a choice over an edge. The edges are those of an angle's steps, the length at which an entry counts as silent, and the choices of a group's typical member and of the best report. At 1 to 3 bits, up to 2 in 100 random matrices of 4 × 2 change their report within 8 turns, and 10 to 35 in 100 of 8 × 8. The most that we've seen one frequency's loss move is 1.1 dB, with a faint antenna and 1-bit tilts. That's a measurement, and not a proved bound.
+- **Phases.** A column's phase makes no difference, except where rounding its entries carries an angle or a choice over an edge. The edges are those of an angle's steps, the length at which an entry counts as silent, and the choices of a group's typical member and of the best report. At 1 to 3 bits, up to 1 in 100 random matrices of 4 × 2 change their report within 8 turns, and 4 to 13 in 100 of 8 × 8. The most that we've seen a step's edge move one frequency's loss is 1.1 dB, with a faint antenna and 1-bit tilts. That's a measurement, and not a proved bound, and the edge between two typical members can move it far more.
 - **Regular matrices.** Real, Fourier and Hadamard matrices have angles that are exact multiples of 22.5°, which are edges of steps. Such an angle takes the step above, in every column and at any phase, because the coder counts one that it finds nearby as the multiple. That reach is 0.09° in the first column. In later ones, whose angles also have the noise of the earlier rotations, it's 0.24°. It's wider still where entries are weak (NOTES.md). Their other angles can be near an edge, like any matrix's.
 
 demo/main.stet codes a made-up room under ever tighter limits. Build it with `stet build demo/main.stet -o tmp/demo`, and run tmp/demo.
