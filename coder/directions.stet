@@ -11,7 +11,7 @@ internal data Entry { re: i32 = 0, im: i32 = 0 }
 // It's padded with zeros.
 internal type Column = [Entry; max_antennas]
 
-// A column of unit length, or a little less.
+// A column of unit length, but for rounding, which never makes it longer.
 internal type Unit { internal readonly entries: Column }
   claim have_parts_within(@entries, working_one) and power_of(@entries) <= 1 << 30
 
@@ -24,7 +24,6 @@ internal fn Unit.along(column: Column) -> Unit {
   length = root_above(power(column))
   var entries: Column = [Entry {}; max_antennas]
   for i, x in column {
-    invariant have_parts_within(entries, working_one)
     invariant power_of(entries[..i]) * (length * length) <= power_of(column[..i]) << 30
 
     proof part_is_within(column, i, length)
@@ -125,8 +124,6 @@ internal fn Unit.remainder(self, taken: [Unit?]) -> Column {
     direction = each else continue
     share = direction.overlap(self)
     for i, x in direction.entries {
-      invariant every j, y in rest { y.is_within(working_one + ((done + Int(j < i)) << 20)) }
-
       part = product(x, share)
       rest[i] = Entry { re: rest[i].re - part.re, im: rest[i].im - part.im }
     }

@@ -132,8 +132,6 @@ internal inline fn fine_turns(angles: Angles) -> Turns {
   coarse = turns(angles)
   var cos: Reals = [0; lanes], sin: Reals = [0; lanes]
   for k in 0..lanes {
-    invariant every j in 0..k { is_near_turn(Number { re: cos[j], im: sin[j] }) }
-
     // In radians, with 25 bits after the point, as 201 / 32 is very nearly tau.
     rest = ((i32.wrap(angles[k] <<% (table_bits + 2)) >> (table_bits + 2)) *% 201) >> 12
     (cos[k], sin[k]) = nudged(coarse.cos[k], coarse.sin[k], rest)

@@ -48,11 +48,8 @@ internal fn set_repeats_aside(
     invariant are_short(mean, shape, longest_mean)
 
     if not (in_mean[k] and in_members[k]) { continue }
-    proof parts_are_small(mean, shape)
     (columns, guides) = lane_columns(shape, mean, typical, k)
     for stream, column in harmless_columns(shape, columns, rank_streams(columns, guides)) {
-      invariant are_short(mean, shape, longest_mean)
-
       put_column(shape, edit mean, stream, k, column)
     }
   }
@@ -88,11 +85,7 @@ simd fn find_members_overlaps(shape: Shape, members: [Entries]) -> [Bool; lanes]
   for member in 0..members.size / size {
     invariant have_small_parts(matrix)
 
-    for i, entries in members[member * size..][..size] {
-      invariant have_small_parts(matrix)
-
-      matrix[i] = widened(entries)
-    }
+    for i, entries in members[member * size..][..size] { matrix[i] = widened(entries) }
 
     overlaps = find_overlaps(shape, matrix)
     for k in 0..lanes { found[k] = found[k] or overlaps[k] }
@@ -121,10 +114,6 @@ inline fn rough_products(a: [Complexes], b: [Complexes]) -> Complexes {
     invariant every k in 0..lanes { Number { re: re[k], im: im[k] }.has_parts_within(i << 27) }
 
     for k in 0..lanes {
-      invariant every j in 0..lanes {
-        Number { re: re[j], im: im[j] }.has_parts_within((i + Int(j < k)) << 27)
-      }
-
       re[k] = re[k] +% (rough(a[i].re[k], b[i].re[k]) +% rough(a[i].im[k], b[i].im[k]))
       im[k] = im[k] +% (rough(a[i].re[k], b[i].im[k]) -% rough(a[i].im[k], b[i].re[k]))
     }
@@ -157,8 +146,6 @@ fn lane_columns(
   for stream in 0..shape.streams {
     var column: Column = [Entry {}; max_antennas], guide: Column = [Entry {}; max_antennas]
     for row in 0..shape.antennas {
-      invariant have_parts_within(column, longest_mean) and have_parts_within(guide, longest_mean)
-
       at = stream * shape.antennas + row
       column[row] = Entry { re: mean[at].re[k], im: mean[at].im[k] }
       (re, im) = parts(typical[at][k])
@@ -180,8 +167,6 @@ fn put_column(shape: Shape, edit mean: [Complexes], stream: Size, k: Lane, colum
 
   start = stream * shape.antennas
   for row in 0..shape.antennas {
-    invariant is_put(old mean, mean, start, k, column.entries[..row])
-
     mean[start + row].re[k] = column.entries[row].re
     mean[start + row].im[k] = column.entries[row].im
   }

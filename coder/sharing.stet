@@ -64,7 +64,6 @@ internal fn make_batch(
     :sources(sources) => {
       (voting, voting_groups) = without_blanks(layout, matrices, sources, groups)
       voting_members = gather(shape, voting, voting_groups, member_count)
-      proof gathered_columns_are_short(voting_members, member_count, shape, voting, voting_groups)
       shared_rotations(shape, voting_members, member_count, voting_groups)
     }
   }
@@ -104,6 +103,7 @@ fn without_blanks(
 
   var voting = List<Complex>()
   for done, position in positions {
+    // Each is a copy of a given matrix, so it's as fit for the arithmetic as those are.
     invariant are_short_matrices(voting, layout.shape, done)
 
     spec before = voting

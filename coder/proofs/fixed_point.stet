@@ -18,16 +18,10 @@ proof fn nudge_stays_near(cos: Int, sin: Int, radians: Int) {
   claim Number { re: cos, im: sin }.has_parts_within(32_768)
   claim is_near_turn(Number { re: cos - dx, im: sin + dy })
 
-  prove Number { re: cos, im: sin }.has_parts_within(32_768)
-  prove Number { re: dx, im: dy }.has_parts_within(26)
-
   // The nudge is perpendicular to the turn, but for its rounding.
   (x_error, y_error) = ((dx << 25) - sin * radians, (dy << 25) - cos * radians)
-  prove Number { re: x_error, im: y_error }.has_parts_within(1 << 24)
-  prove (sin * dy - cos * dx) << 25 == sin * y_error - cos * x_error
   product_is_small(sin, y_error, 32_768, 1 << 24)
   product_is_small(cos, x_error, 32_768, 1 << 24)
-  prove (sin * dy - cos * dx).abs() <= 32_768
 }
 
 proof fn product_is_small(a: Int, b: Int, most_a: Int, most_b: Int) {

@@ -62,7 +62,6 @@ proof fn put_column_is_short(
   } by {
     if s == stream and k == lane {
       powers_agree(column.entries, column_in(after, shape, s, k), shape.antennas)
-      prove power_of(column.entries[..shape.antennas]) <= power_of(column.entries)
     } else {
       prove column_in(after, shape, s, k) == column_in(before, shape, s, k)
     }

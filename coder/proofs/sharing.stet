@@ -89,7 +89,6 @@ proof fn one_more_is_short(
       prove entries_at(shape, after, position) == entries_at(shape, before, position)
       direction_is_in_entries(shape, before, position, stream)
     } else {
-      prove entries_at(shape, after, position) == entries_at(shape, matrices, source)
       direction_is_in_entries(shape, matrices, source, stream)
     }
   }
