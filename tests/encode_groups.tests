@@ -117,3 +117,13 @@ test "the groups of an even report give its matrices and its loss" {
   )
   expect uneven.matrices == even.matrices and uneven.loss == even.loss
 }
+
+test "the lowest and the highest frequency have a group each, in either kind of report" {
+  layout = Layout.new(2, 1, [-32_768, 32_767])
+  matrices = [Complex { re: one }, Complex {}, Complex {}, Complex { re: one }]
+  even = encode_with(layout, matrices, Setting { precision: 1, grouping: :by_64 })
+  expect even.report == [0x61, 0x80] and even.loss.decibels().to_fixed(3) == "0.688"
+
+  uneven = encode_groups(layout, matrices, 1, [1, 1])
+  expect uneven.report == [0x71, 0x00, 0x02] and uneven.loss.decibels().to_fixed(3) == "0.688"
+}

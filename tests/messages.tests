@@ -1,5 +1,6 @@
 import steering {
-  BadLayout, BadMatrices, BadReport, BadSizes, Direction, WrongEntryCount, WrongSize,
+  BadLayout, BadMatrices, BadReport, BadSizes, Direction, Layout, WrongEntryCount, WrongSize,
+  decode,
 }
 
 test "a refusal says what was wrong" {
@@ -20,4 +21,12 @@ test "a refusal says what was wrong" {
   expect "{BadSizes.too_few}" == "the sizes end before the frequencies do"
   expect "{BadSizes.too_many}" == "the sizes go on after the last frequency"
   expect "{BadSizes.no_such_group(2)}" == "no map gives the size at position 2"
+}
+
+test "a layout with too many streams or no frequencies, and an empty report, are refused in words" {
+  expect Layout.new(3, 4, [0]) fails BadLayout(problem)
+    and "{problem}" == "there must be from 1 stream to one for each antenna, not 4"
+  expect Layout.new(2, 1, []) fails BadLayout(problem) and "{problem}" == "no frequency is active"
+  expect decode(Layout.new(2, 1, [0]), []) fails BadReport(problem)
+    and "{problem}" == "the report is empty"
 }

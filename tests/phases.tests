@@ -2,7 +2,7 @@
 
 import math { tau }
 import random
-import steering { Feedback, Grouping, Layout, Precision, Setting, Shape, encode_with }
+import steering { Complex, Feedback, Grouping, Layout, Precision, Setting, Shape, encode_with, one }
 import ./plain { Matrix, Number }
 import ./samples { any_matrices, band, to_fixed, to_plain, with_any_phases }
 
@@ -298,4 +298,19 @@ test "a faint entry costs next to nothing, whether or not it counts as silent" {
   })
 
   expect feedback.loss.fraction() < 6.0e-5
+}
+
+// The report for one frequency, whose column has 2 antennas.
+fn report_of(upper: Complex, lower: Complex, precision: Precision) -> List<u8> {
+  encode_with(Layout.new(2, 1, [0]), [upper, lower], Setting { precision, grouping: :by_1 }).report
+}
+
+test "an entry just shorter than 1/256 is sent with no phase, and one just longer with its own" {
+  expect report_of(Complex { re: one }, Complex { im: 63 }, 8) == [0x08, 0x00, 0x00, 0x00]
+  expect report_of(Complex { re: one }, Complex { im: 65 }, 8) == [0x08, 0x00, 0x01, 0x00]
+}
+
+test "in the first column, 0.08 degrees short of a multiple is within reach, and 0.12 isn't" {
+  expect report_of(Complex { re: 9830 }, Complex { re: 18, im: 13_107 }, 1) == [0x01, 0x0a]
+  expect report_of(Complex { re: 9830 }, Complex { re: 27, im: 13_107 }, 1) == [0x01, 0x09]
 }

@@ -1,7 +1,7 @@
 // A stream that's perpendicular to all the others keeps its signal, even if they repeat each other.
 
 import random
-import steering { Layout, Setting, Shape, encode_with }
+import steering { Complex, Layout, Setting, Shape, encode_groups, encode_with }
 import ./plain { Column, Matrix, Number }
 import ./samples { band, to_fixed, to_plain, with_any_phases }
 
@@ -25,6 +25,28 @@ fn expect_only_the_repeat_lost(matrix: Matrix) {
 test "a repeated column takes nothing from a later stream, whichever antenna that uses" {
   (first, antenna) = (real([1.0, 0.0, 0.0, 0.0]), each(1..4))
   expect_only_the_repeat_lost([first, first, real(List.filled_by(4, i => F64(Int(i == antenna))))])
+}
+
+test "a repeat is sent on the highest antenna that no other stream uses" {
+  (first, layout) = (real([1.0, 0.0, 0.0, 0.0]), Layout.new(4, 3, [0]))
+  low = encode_with(layout, to_fixed([[first, first, real([0.0, 1.0, 0.0, 0.0])]]), finest)
+  expect low.report == [0x08, 0, 0, 0, 0, 0, 0, 0, 0, 0xff, 0x00, 0xfc, 0x03, 0x00, 0x00]
+  expect to_plain(layout, low.matrices)[0][1][3].length() > 0.999
+
+  high = encode_with(layout, to_fixed([[first, first, real([0.0, 0.0, 0.0, 1.0])]]), finest)
+  expect high.report == [0x08, 0, 0, 0, 0, 0, 0, 0, 0, 0xff, 0x00, 0x00, 0x00, 0xf0, 0x0f]
+  expect to_plain(layout, high.matrices)[0][1][2].length() > 0.999
+}
+
+test "a repeat among blanks is sent as it would be alone, with the same loss" {
+  first = real([1.0, 0.0, 0.0, 0.0])
+  matrix = to_fixed([[first, first, real([0.0, 0.0, 0.0, 1.0])]])
+  blank = List.filled(matrix.size, Complex {})
+  alone = encode_with(Layout.new(4, 3, [0]), matrix, finest)
+  among = encode_groups(Layout.new(4, 3, [0, 1, 2, 3]), blank + matrix + blank + blank, 8, [2, 2])
+  expect among.report.size == 29
+  expect among.matrices == alone.matrices + alone.matrices + alone.matrices + alone.matrices
+  expect among.loss == alone.loss and among.loss.decibels().to_fixed(2) == "1.76"
 }
 
 test "nor does one that's repeated at another phase" {

@@ -1,7 +1,7 @@
 // A group's matrix should serve the whole group, wherever its odd members are.
 
 import random
-import steering { Complex, Grouping, Setting, Shape, encode, encode_with, one }
+import steering { Complex, Grouping, Layout, Setting, Shape, encode, encode_with, one }
 import ./plain { Matrix, Number }
 import ./samples { band, mixed_matrices, to_fixed, to_plain, with_any_phases }
 
@@ -49,6 +49,18 @@ test "a middle member that serves well enough is kept, even beside a group whose
   decoded = to_plain(layout, feedback.matrices)
   expect plain.loss([plain.shared(layout.frequencies, ideal, 4)[0]], decoded) < 1.0e-4
   expect plain.loss([ideal[4]], decoded[4..]) < 1.0e-4
+}
+
+// The report for a group of three, whose outer members use only the first antenna.
+fn report_around(middle: [Complex]) -> List<u8> {
+  outer: List<Complex> = [Complex { re: one }, Complex {}]
+  setting = Setting { precision: 8, grouping: :by_4 }
+  encode_with(Layout.new(2, 1, [0, 1, 2]), outer + middle + outer, setting).report
+}
+
+test "a middle member that would deliver 61% is the typical one, but not one with 57%" {
+  expect report_around([Complex { re: 10_531 }, Complex { re: 12_551 }]) == [0x28, 0x00, 0xf4, 0x00]
+  expect report_around([Complex { re: 9860 }, Complex { re: 13_085 }]) == [0x28, 0x00, 0x80, 0x00]
 }
 
 // A mean can do a little worse than a member, as its later columns give way to the earlier ones.
