@@ -15,6 +15,7 @@ import ./model {
   rotated_column, tilted_lower, tilted_upper, unit_column,
 }
 import ./setting { Precision, phase_bits }
+import ./snapping { Snapper }
 import ./vectors { Number, parts_are_within, power, power_grows, product_is_within, zero }
 
 part proofs/rotations, proofs/decompose
@@ -41,15 +42,14 @@ internal simd fn decompose(shape: Shape, edit matrix: [Complexes], edit rotation
 
   claim have_small_tilts(rotations)
 
-  var next: Size = 0, weakest: Reals = [working_one; lanes]
+  var next: Size = 0, snapper = Snapper.new()
   for pivot in 0..min(shape.streams, shape.antennas - 1) {
     invariant 2 * next == pivot * (2 * shape.antennas - pivot - 1) and next <= 7 * pivot
 
     column = pivot * shape.antennas
     proof pivot_entries_fit(matrix, shape, pivot, pivot)
     top = audible_polars(matrix[column + pivot])
-    var gathered = top.length, reference = copy top.angle, loudest = copy top.length
-    reach = if pivot == 0 { snap_reach } else { later_snap_reach }
+    var gathered = top.length, reference = Reference { angle: top.angle, loudest: top.length }
     spec first = matrix
     for row in pivot + 1..shape.antennas {
       // Each rotation that's undone may lengthen the later columns a little, by rounding.
@@ -65,46 +65,69 @@ internal simd fn decompose(shape: Shape, edit matrix: [Complexes], edit rotation
       proof pivot_entries_fit(matrix, shape, pivot, row)
       entry = audible_polars(matrix[column + row])
       both = polars(gathered, entry.length)
+      gathered = both.length
 
-      var found = Rotations {}
-      for k in 0..lanes {
-        // A silent entry has no phase, so phases are measured from the first that isn't silent.
-        weaker = min(entry.length[k], loudest[k])
-        phase = if weaker == 0 { 0 } else { snapped(entry.angle[k] -% reference[k], weaker, reach) }
-        found.phase[k] = phase
-        weakest[k] = if weaker == 0 { weakest[k] } else { min(weakest[k], weaker) }
-
-        // The louder side keeps its angle, and the weaker one takes the error of the snap.
-        reference[k] = if entry.length[k] > loudest[k] {
-          entry.angle[k] -% phase
-        } else {
-          reference[k]
-        }
-
-        loudest[k] = max(loudest[k], entry.length[k])
-
-        // CORDIC may land just outside the quarter turn, or anywhere if both lengths are 0.
-        tilt = snapped(both.angle[k], both.length[k], reach)
-        found.tilt[k] = u32.wrap(i32.wrap(tilt).clamp(0, i32(quarter_turn - 1)))
+      phase = reference.measure_phases(entry, edit snapper)
+      tilt = as_tilts(snapper.for_undoing(both.angle, both.length))
+      rotations[next] = Rotations {
+        phase: snapper.for_report(phase),
+        tilt: as_tilts(snapper.for_report(tilt)),
       }
 
-      gathered = both.length
-      rotations[next] = if pivot == 0 { found } else { settled(found, weakest) }
       if pivot + 1 < shape.streams {
         unrotate_rows(
           shape,
           edit matrix,
           pivot,
           row,
-          fine_turns(found.phase),
-          fine_turns(found.tilt),
+          fine_turns(phase),
+          fine_turns(tilt),
           proof_only(next),
         )
       }
 
       next += 1
     }
+
+    snapper.next_column()
   }
+}
+
+// The angle that a column's phases are measured from, and the length of its loudest entry so far.
+data Reference { angle: Angles, loudest: Reals }
+
+// Returns the phases of a column's next entry. A silent entry has none, so they're measured from
+// the first that isn't silent.
+inline fn Reference.measure_phases(edit self, entry: Polars, edit snapper: Snapper) -> Angles {
+  var phases: Angles = [0; lanes], weaker: Reals = [0; lanes]
+  for k in 0..lanes {
+    weaker[k] = min(entry.length[k], @loudest[k])
+    phases[k] = if weaker[k] == 0 { 0 } else { entry.angle[k] -% @angle[k] }
+  }
+
+  snapper.note_entries(weaker)
+  phases = snapper.for_undoing(phases, weaker)
+
+  // The louder side keeps its angle, and the weaker one takes the error of the snap.
+  for k in 0..lanes {
+    @angle[k] = if entry.length[k] > @loudest[k] { entry.angle[k] -% phases[k] } else { @angle[k] }
+    @loudest[k] = max(@loudest[k], entry.length[k])
+  }
+
+  phases
+}
+
+// A tilt has to be less than a quarter turn. A snap may land on one, and CORDIC just outside, or
+// anywhere if both lengths are 0.
+inline fn as_tilts(angles: Angles) -> Angles {
+  claim every k in 0..lanes { result[k] < quarter_turn }
+
+  var tilts: Angles = [0; lanes]
+  for k in 0..lanes {
+    tilts[k] = u32.wrap(i32.wrap(angles[k]).clamp(0, i32(quarter_turn - 1)))
+  }
+
+  tilts
 }
 
 // Undoes a rotation in the columns after the pivot's. `done` rotations were undone before it.
@@ -180,49 +203,6 @@ inline fn audible_polars(entries: Complexes) -> Polars {
 
   found
 }
-
-// Regular matrices, such as real ones and Fourier's, have angles that are multiples of 22.5
-// degrees. Those are on the edge of a step, where rounding noise would choose the side. So an angle
-// that's within 0.09 degrees of one is moved onto it.
-const snap_reach: i32 = 1 << 20
-
-// The same noise turns a shorter point further, so below this length the reach grows in proportion.
-// A snap then moves the point by 0.0004 at most.
-const steady_length = working_one / 4
-
-// Moving an angle that isn't really a multiple throws off the angles after it, which may be. A
-// regular matrix has such near misses in its later columns, so there the reach is shorter.
-const later_snap_reach = snap_reach * 2 / 5
-
-// `length` is that of the point whose angle this is.
-inline fn snapped(angle: u32, length: i32, reach: i32) -> u32 {
-  raised = angle +% quarter_turn / 8
-  multiple = raised & ~(quarter_turn / 4 - 1)
-  offset = i32(raised % (quarter_turn / 4)) - i32(quarter_turn / 8)
-  moved = i32(offset.abs()) / steady_length * length.clamp(0, steady_length)
-  if moved < reach { multiple } else { angle }
-}
-
-// A later column's angles also have the noise of every rotation that was undone before them, most
-// of all one that was found from a weak entry. So they're sent as a multiple from 0.24 degrees
-// away, or up to twice that as the `weakest` entry so far shrinks from 1/16 to 1/32. That's just
-// for the report: the rotation is undone as it was found, so nothing after it is thrown off.
-inline fn settled(found: Rotations, weakest: Reals) -> Rotations {
-  claim every k in 0..lanes { result.tilt[k] < quarter_turn }
-
-  var sent = Rotations {}
-  for k in 0..lanes {
-    length = weakest[k].clamp(working_one / 32, working_one / 16)
-    sent.phase[k] = snapped(found.phase[k], length, settling_reach)
-    sent.tilt[k] = min(snapped(found.tilt[k], length, settling_reach), quarter_turn - 1)
-  }
-
-  sent
-}
-
-// That's 0.06 degrees at the steady length, and so 0.24 at 1/16. It's chosen to be clear of the
-// angles that Fourier matrices have just short of a multiple.
-const settling_reach: i32 = (1 << 32) / 6000
 
 // Rounds the rotations to `precision`, and builds the matrix that they then describe.
 internal simd fn rebuild(
