@@ -1,7 +1,7 @@
 // Says whose matrices a group's angles come from, when some frequencies weren't measured.
 
 import ./layout { Group, Layout, Shape, frequencies_rise }
-import ./matrices { Complex, direction }
+import ./matrices { Complex, column_at }
 import ./setting { Grouping }
 
 part proofs/blanks
@@ -10,7 +10,7 @@ part proofs/blanks
 internal type Filling = no_blanks | sources(List<Size?>)
 
 // Only neighbors may share a matrix, so a blank is filled from less than this far away.
-const reach = Grouping.by_64.width
+const too_far = Grouping.by_64.width
 
 // A blank that has no measured neighbor gets no source.
 internal fn fill_blanks(layout: Layout, matrices: [Complex]) -> Filling {
@@ -83,8 +83,8 @@ internal fn voters(
   found
 }
 
-// For each frequency, the position of the nearest measured one that's within reach. That's its own,
-// unless it's a blank.
+// For each frequency, the position of the nearest measured one, if that's a neighbor. That's its
+// own, unless it's a blank.
 fn find_sources(layout: Layout, matrices: [Complex]) -> List<Size?> {
   require matrices.size == layout.entry_count()
 
@@ -103,7 +103,7 @@ fn find_sources(layout: Layout, matrices: [Complex]) -> List<Size?> {
 
     proof frequencies_rise(layout)
     (down, up) = (distance(layout, position, below), distance(layout, position, above))
-    sources.push(if min(down, up) >= reach { none } else if down <= up { below } else { above })
+    sources.push(if min(down, up) >= too_far { none } else if down <= up { below } else { above })
   }
 
   sources
@@ -122,12 +122,12 @@ fn next_measured(layout: Layout, matrices: [Complex], start: Size) -> Size? {
   none
 }
 
-// How far apart two frequencies' numbers are. One that isn't there is out of reach.
+// How far apart two frequencies' numbers are. One that isn't there is too far.
 fn distance(layout: Layout, position: Size, other: Size?) -> Int {
   require position < layout.frequencies.size
   proved require if other is some(at) { at < layout.frequencies.size }
 
-  at = other else return reach
+  at = other else return too_far
   (Int(layout.frequencies[at]) - layout.frequencies[position]).abs()
 }
 

@@ -2,7 +2,7 @@
 
 import ./layout { Group, Layout, Shape }
 import ./maps { groups_of, maps_cover_the_band }
-import ./matrices { Complex, direction, expand, has_matrix }
+import ./matrices { Complex, column_at, expand, has_matrix }
 import ./model { decoded_columns_are_orthonormal, ideal_dot }
 import ./report {
   BadReport, Format, even_format, is_report_for, is_well_formed, packed_rotations_are_reported,
@@ -90,7 +90,7 @@ pub spec fn are_within_tolerance(layout: Layout, matrices: [Complex]) -> Bool {
 spec fn is_within_tolerance(matrices: [Complex], shape: Shape, position: Int) -> Bool {
   every a in 0..shape.streams {
     every b in 0..shape.streams {
-      dot(direction(matrices, shape, position, a), direction(matrices, shape, position, b))
+      dot(column_at(matrices, shape, position, a), column_at(matrices, shape, position, b))
         .minus(ideal_dot(a, b, 28))
         .is_within((1 << 28) * 6 / 1000)
     }
@@ -137,7 +137,7 @@ proof fn matrix_is_within_tolerance(
 
   prove every a in 0..shape.streams {
     every b in 0..shape.streams {
-      dot(direction(matrices, shape, position, a), direction(matrices, shape, position, b))
+      dot(column_at(matrices, shape, position, a), column_at(matrices, shape, position, b))
         .minus(ideal_dot(a, b, 28))
         .is_within((1 << 28) * 6 / 1000)
     }

@@ -1,7 +1,7 @@
 // What the receiver does with its matrices.
 
 import ./blanks {
-  Filling, direction_is_in_entries, entries_at, fill_blanks, has_measured_neighbor, is_blank,
+  Filling, column_is_in_entries, entries_at, fill_blanks, has_measured_neighbor, is_blank,
   is_measured,
 }
 import ./decoder { decode, follow_groups }
@@ -11,7 +11,7 @@ import ./loss {
   Loss, are_first_batches, batches_lose_truly, follow_batches, frequency_loss, lost_power,
   true_loss, true_loss_is_small, whole_loss,
 }
-import ./matrices { Complex, are_expanded, direction, group_rotations, one }
+import ./matrices { Complex, are_expanded, column_at, group_rotations, one }
 import ./report {
   even_format, is_report_for, is_well_formed, pack, packed_rotations_are_reported, report_size,
 }

@@ -7,12 +7,12 @@
 import ./blanks { Filling, fill_blanks }
 import ./fixed_point { Complexes, Lane, lanes }
 import ./layout { Group, Layout, Shape }
-import ./matrices { Complex, Entries, are_built, build_entries, column_of, direction, has_matrix }
+import ./matrices { Complex, Entries, are_built, build_entries, column_of, column_at, has_matrix }
 import ./model { decoded_column }
 import ./rotations { rotations_in }
 import ./setting { Grouping, Precision, Setting }
 import ./sharing {
-  Batch, are_gathered, are_in_range, batch_count, batch_groups, inner_products, is_short,
+  Batch, are_gathered, are_in_range, batch_count, batch_groups, inner_products, is_short_column,
   make_batch, member_column, member_position, most_power, numbers_in, silence, slice_is_column,
 }
 import ./vectors { Number, dot, power }
@@ -177,7 +177,7 @@ inline fn member_misses(
 
 inline fn missed_powers(v: [Entries], w: [Entries]) -> [Int; lanes] {
   require v.size == w.size
-  proved require is_short(v) and is_short(w)
+  proved require is_short_column(v) and is_short_column(w)
 
   claim every k in 0..lanes {
     result[k] == missed_power(numbers_in(v, k), numbers_in(w, k)) and 0 <= result[k] <= 1 << 57
@@ -209,8 +209,8 @@ spec fn missed_at(
 ) -> Int {
   range_list(0, count).sum(stream => {
     missed_power(
-      direction(ideal, shape, position, stream),
-      direction(actual, shape, position, stream),
+      column_at(ideal, shape, position, stream),
+      column_at(actual, shape, position, stream),
     )
   })
 }

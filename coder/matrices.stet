@@ -2,7 +2,7 @@
 
 import ./fixed_point { Complexes, Lane, lanes }
 import ./layout { Group, Layout, Shape, max_frequencies }
-import ./model { Rotation, built_column_is_short, decoded_column, longest, shortened }
+import ./model { Rotation, built_column_is_short, decoded_column, longest, rounded }
 import ./rotations { Rotations, column_in, lane_has_rotations, rebuild, rotations_in }
 import ./setting { Precision }
 import ./vectors { Number, parts_are_within, power_grows, zero }
@@ -43,9 +43,7 @@ internal inline fn parts(word: u32) -> (i32, i32) {
 inline fn narrowed(working: Complexes) -> Entries {
   proved require every k in 0..lanes { working.lane(k).has_parts_within(longest) }
 
-  claim every k in 0..lanes {
-    unpacked(result[k]).number() == shortened(working.lane(k), 1)
-  }
+  claim every k in 0..lanes { unpacked(result[k]).number() == rounded(working.lane(k), 1) }
 
   var entries: Entries = [0; lanes]
   for k in 0..lanes { entries[k] = narrowed_entry(working.re[k], working.im[k]) }
@@ -77,7 +75,7 @@ internal inline fn build_entries(
   for i in 0..built.size {
     invariant every j in 0..i {
       every k in 0..lanes {
-        unpacked(built[j][k]).number() == shortened(working[j].lane(k), 1)
+        unpacked(built[j][k]).number() == rounded(working[j].lane(k), 1)
       }
     }
 
@@ -162,8 +160,8 @@ internal fn rotations_size(shape: Shape, group_count: Size) -> Size {
 
 internal spec fn Complex.number(self) -> Number { Number { re: @re, im: @im } }
 
-// The direction of one stream, at the active frequency that has this position.
-pub spec fn direction(matrices: [Complex], shape: Shape, position: Int, stream: Int) -> [Number] {
+// The column of one stream, at the active frequency that has this position.
+pub spec fn column_at(matrices: [Complex], shape: Shape, position: Int, stream: Int) -> [Number] {
   claim result.size == shape.antennas
 
   range_list(0, shape.antennas).map(row => {
@@ -180,7 +178,7 @@ pub spec fn has_matrix(
   rotations: [Rotation],
 ) -> Bool {
   every stream in 0..shape.streams {
-    direction(matrices, shape, position, stream)
+    column_at(matrices, shape, position, stream)
       == decoded_column(shape.antennas, stream, rotations)
   }
 }

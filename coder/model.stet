@@ -24,7 +24,7 @@ pub spec fn are_rotations(rotations: [Rotation]) -> Bool {
 }
 
 // Drops the lowest `bits` of each part, and rounds halves up.
-pub spec fn shortened(x: Number, bits: Int) -> Number {
+pub spec fn rounded(x: Number, bits: Int) -> Number {
   require bits == 1 or bits == 15
 
   half = if bits == 1 { 1 } else { 1 << 14 }
@@ -32,14 +32,14 @@ pub spec fn shortened(x: Number, bits: Int) -> Number {
 }
 
 pub spec fn tilted_upper(upper: Number, lower: Number, tilt: Number) -> Number {
-  shortened(upper.scaled(tilt.re).minus(lower.scaled(tilt.im)), 15)
+  rounded(upper.scaled(tilt.re).minus(lower.scaled(tilt.im)), 15)
 }
 
 pub spec fn tilted_lower(upper: Number, lower: Number, tilt: Number) -> Number {
-  shortened(upper.scaled(tilt.im).plus(lower.scaled(tilt.re)), 15)
+  rounded(upper.scaled(tilt.im).plus(lower.scaled(tilt.re)), 15)
 }
 
-pub spec fn phased(x: Number, phase: Number) -> Number { shortened(x.times(phase), 15) }
+pub spec fn phased(x: Number, phase: Number) -> Number { rounded(x.times(phase), 15) }
 
 pub spec fn tilted(column: [Number], pivot: Int, row: Int, tilt: Number) -> [Number] {
   claim result.size == column.size
@@ -93,7 +93,7 @@ pub spec fn built_column(
 pub spec fn decoded_column(antennas: Size, stream: Int, rotations: [Rotation]) -> [Number] {
   claim result.size == antennas
 
-  built_column(antennas, stream, rotations, 0, 1).map(x => shortened(x, 1))
+  built_column(antennas, stream, rotations, 0, 1).map(x => rounded(x, 1))
 }
 
 // The inner product of two columns of the identity matrix.

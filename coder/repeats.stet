@@ -4,11 +4,11 @@
 // taken out. A repeat has only noise left, which may point along a later stream. So it's first
 // given a direction that no other stream wants. That's seldom needed, and is done a lane at a time.
 
-import ./directions { Column, Entry, Unit, have_parts_within, power_of }
+import ./gram_schmidt { Column, Component, Unit, have_parts_within, power_of }
 import ./fixed_point { Complexes, Lane, Reals, lanes, working_one }
 import ./layout { Shape, max_antennas }
 import ./matrices { Entries, parts }
-import ./rotations { are_short, column_in, longest_mean }
+import ./rotations { has_columns_within, column_in, longest_mean }
 import ./vectors { Number, dot_of_first, power }
 
 part proofs/repeats
@@ -31,9 +31,9 @@ internal fn set_repeats_aside(
   edit mean: [Complexes],
 ) {
   require typical.size == shape.entry_count(), mean.size == shape.entry_count()
-  proved require are_short(mean, shape, longest_mean)
+  proved require has_columns_within(mean, shape, longest_mean)
 
-  claim are_short(mean, shape, longest_mean)
+  claim has_columns_within(mean, shape, longest_mean)
 
   // It takes a column, its repeat and a stream after them.
   if shape.streams < 3 { return }
@@ -45,7 +45,7 @@ internal fn set_repeats_aside(
   // Sharing alone makes a mean's columns overlap, wherever the band changes quickly.
   in_members = find_members_overlaps(shape, members)
   for k in 0..lanes {
-    invariant are_short(mean, shape, longest_mean)
+    invariant has_columns_within(mean, shape, longest_mean)
 
     if not (in_mean[k] and in_members[k]) { continue }
     (columns, guides) = lane_columns(shape, mean, typical, k)
@@ -144,12 +144,12 @@ fn lane_columns(
 
   var columns = List<Unit>(), guides = List<Unit>()
   for stream in 0..shape.streams {
-    var column: Column = [Entry {}; max_antennas], guide: Column = [Entry {}; max_antennas]
+    var column: Column = [Component {}; max_antennas], guide: Column = [Component {}; max_antennas]
     for row in 0..shape.antennas {
       at = stream * shape.antennas + row
-      column[row] = Entry { re: mean[at].re[k], im: mean[at].im[k] }
+      column[row] = Component { re: mean[at].re[k], im: mean[at].im[k] }
       (re, im) = parts(typical[at][k])
-      guide[row] = Entry { re, im }
+      guide[row] = Component { re, im }
     }
 
     columns.push(Unit.along(column))
@@ -161,9 +161,9 @@ fn lane_columns(
 
 fn put_column(shape: Shape, edit mean: [Complexes], stream: Size, k: Lane, column: Unit) {
   require mean.size == shape.entry_count(), stream < shape.streams
-  proved require are_short(mean, shape, longest_mean)
+  proved require has_columns_within(mean, shape, longest_mean)
 
-  claim are_short(mean, shape, longest_mean)
+  claim has_columns_within(mean, shape, longest_mean)
 
   start = stream * shape.antennas
   for row in 0..shape.antennas {
@@ -258,7 +258,7 @@ fn spare_direction(shape: Shape, taken: [Unit?]) -> Unit {
 fn only_antenna(antenna: Size) -> Unit {
   require antenna < max_antennas
 
-  var column: Column = [Entry {}; max_antennas]
-  column[antenna] = Entry { re: working_one }
+  var column: Column = [Component {}; max_antennas]
+  column[antenna] = Component { re: working_one }
   Unit.along(column)
 }

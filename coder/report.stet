@@ -165,10 +165,10 @@ fn pack_fields(format: Format, header: u8, map: [Bool], rotations: [Rotations]) 
 // The bytes after the header have to be zeros.
 fn write_map(edit report: [u8], map: [Bool]) {
   require (header_bits + map.size) / 8 < report.size
-  proved require is_blank_from(report, header_bits)
+  proved require is_zero_from(report, header_bits)
 
   claim report[0] == (old report)[0] and has_map(report, map)
-  claim is_blank_from(report, header_bits + map.size)
+  claim is_zero_from(report, header_bits + map.size)
 
   for i, is_cut in map {
     bit = header_bits + i

@@ -38,7 +38,7 @@ internal const longest_mean = 52_000
 // that repeats earlier ones gets an arbitrary direction, so see `set_repeats_aside`.
 internal simd fn decompose(shape: Shape, edit matrix: [Complexes], edit rotations: [Rotations]) {
   require matrix.size == shape.entry_count(), rotations.size == shape.rotation_count()
-  proved require have_small_tilts(rotations) and are_short(matrix, shape, longest_mean)
+  proved require have_small_tilts(rotations) and has_columns_within(matrix, shape, longest_mean)
 
   claim have_small_tilts(rotations)
 
@@ -161,7 +161,7 @@ inline fn unrotate_rows(
 
     (upper, lower) = (stream * shape.antennas + pivot, stream * shape.antennas + row)
     spec before = matrix
-    proof pairs_are_short(matrix, shape, stream, pivot, row, longest_grown)
+    proof pairs_are_within(matrix, shape, stream, pivot, row, longest_grown)
     (a, b) = unrotated(matrix[upper], matrix[lower], phase, tilt)
     matrix[upper] = a
     proof write_changes_one_column(before, matrix, shape, stream, pivot)
@@ -285,7 +285,7 @@ inline fn rotate_rows(
   tilt: Turns,
 ) {
   require matrix.size == shape.entry_count(), pivot < row < shape.antennas, pivot < shape.streams
-  proved require are_short(matrix, shape, longest) and are_turns(phase) and are_turns(tilt)
+  proved require has_columns_within(matrix, shape, longest) and are_turns(phase) and are_turns(tilt)
 
   claim are_rotated(old matrix, matrix, shape, pivot, row, phase, tilt, shape.streams)
 
@@ -294,8 +294,8 @@ inline fn rotate_rows(
 
     (upper, lower) = (stream * shape.antennas + pivot, stream * shape.antennas + row)
     spec before = matrix
-    prove are_short_pairs(matrix[upper], matrix[lower], longest) by {
-      pairs_are_short(matrix, shape, stream, pivot, row, longest)
+    prove are_pairs_within(matrix[upper], matrix[lower], longest) by {
+      pairs_are_within(matrix, shape, stream, pivot, row, longest)
     }
 
     (a, b) = rotated(matrix[upper], matrix[lower], phase, tilt)
@@ -334,7 +334,7 @@ inline fn rotated(
   phase: Turns,
   tilt: Turns,
 ) -> (Complexes, Complexes) {
-  proved require are_short_pairs(upper, lower, longest) and are_turns(phase) and are_turns(tilt)
+  proved require are_pairs_within(upper, lower, longest) and are_turns(phase) and are_turns(tilt)
 
   claim every k in 0..lanes {
     result.0.lane(k) == tilted_upper(upper.lane(k), lower.lane(k), tilt.lane(k))
@@ -366,7 +366,7 @@ inline fn unrotated(
   phase: Turns,
   tilt: Turns,
 ) -> (Complexes, Complexes) {
-  proved require are_short_pairs(upper, lower, longest_grown)
+  proved require are_pairs_within(upper, lower, longest_grown)
     and are_near_turns(phase)
     and are_near_turns(tilt)
 

@@ -1,12 +1,14 @@
 // Finds the one matrix that stands for each group of frequencies.
 
-import ./blanks { Filling, are_sources, direction_is_in_entries, entries_at, matrix_at, voters }
+import ./blanks { Filling, are_sources, column_is_in_entries, entries_at, matrix_at, voters }
 import ./fixed_point { Complexes, Lane, Reals, lanes, round_product, working_one }
 import ./layout { Group, Layout, Shape }
-import ./matrices { Complex, Entries, column_of, direction, packed, parts, unpacked }
-import ./model { shortened }
+import ./matrices { Complex, Entries, column_of, column_at, packed, parts, unpacked }
+import ./model { rounded }
 import ./repeats { set_repeats_aside }
-import ./rotations { Rotations, are_short, column_in, decompose, have_small_tilts, longest_mean }
+import ./rotations {
+  Rotations, has_columns_within, column_in, decompose, have_small_tilts, longest_mean,
+}
 import ./setting { Grouping }
 import ./typical { typical_matrices }
 import ./vectors { Number, dot, dot_of_first, power, zero }
@@ -25,7 +27,7 @@ internal type Batch {
   internal readonly rotations: List<Rotations>,
 }
   claim @member_count <= 64 and @members.size == @member_count * @shape.entry_count()
-  claim have_short_columns(@members, @shape)
+  claim are_short_columns(@members, @shape)
   claim @rotations.size == @shape.rotation_count() and have_small_tilts(@rotations)
 
 internal fn batch_count(layout: Layout, grouping: Grouping) -> Size {
@@ -122,7 +124,7 @@ fn shared_rotations(
 ) -> List<Rotations> {
   require groups.size <= lanes, 1 <= member_count <= 64
   require members.size == member_count * shape.entry_count()
-  proved require have_short_columns(members, shape)
+  proved require are_short_columns(members, shape)
     and are_padded(members, member_count, shape, groups)
 
   claim result.size == shape.rotation_count() and have_small_tilts(result)
@@ -191,11 +193,11 @@ simd fn average(
     member_count <= 64,
     members.size == member_count * shape.entry_count(),
     typical.size == shape.entry_count()
-  proved require have_short_columns(members, shape)
-    and have_short_columns(typical, shape)
+  proved require are_short_columns(members, shape)
+    and are_short_columns(typical, shape)
     and are_padded(members, member_count, shape, groups)
 
-  claim result.size == shape.entry_count() and are_short(result, shape, longest_mean)
+  claim result.size == shape.entry_count() and has_columns_within(result, shape, longest_mean)
 
   // Each term is divided by its group's size, so that a sum stays near 1.
   var portion: Reals = [0; lanes]
@@ -208,12 +210,12 @@ simd fn average(
   }
 
   var mean = List.filled(shape.entry_count(), Complexes {})
-  proof zeros_are_within_reach(mean, shape, groups)
+  proof zeros_are_bounded(mean, shape, groups)
   for member in 0..member_count {
-    invariant are_within_reach(mean, shape, groups, member, 0)
+    invariant are_sums_bounded(mean, shape, groups, member, 0)
 
     for stream in 0..shape.streams {
-      invariant are_within_reach(mean, shape, groups, member, stream)
+      invariant are_sums_bounded(mean, shape, groups, member, stream)
 
       proof member_is_short(members, member_count, shape, member, stream)
       proof member_is_short(typical, 1, shape, 0, stream)
@@ -225,9 +227,9 @@ simd fn average(
       prove every k in 0..lanes {
         power(
           plus_weighted(column_in(mean, shape, stream, k), numbers_in(column, k), weight.lane(k))
-        ) <= square(reach(groups, k, member + 1))
+        ) <= square(longest_sum_after(groups, k, member + 1))
       } by {
-        term_is_within_reach(
+        term_keeps_sum_bounded(
           column_in(mean, shape, stream, k),
           numbers_in(column, k),
           numbers_in(guide, k),
@@ -246,13 +248,13 @@ simd fn average(
   for i in 0..mean.size {
     invariant every j in 0..mean.size {
       if j < i {
-        every k in 0..lanes { mean[j].lane(k) == shortened(sums[j].lane(k).scaled(2), 15) }
+        every k in 0..lanes { mean[j].lane(k) == rounded(sums[j].lane(k).scaled(2), 15) }
       } else {
         mean[j] == sums[j]
       }
     }
 
-    mean[i] = shortened_sum(mean[i])
+    mean[i] = rounded_sum(mean[i])
   }
 
   proof means_are_short(sums, mean, shape)
@@ -262,8 +264,8 @@ simd fn average(
 // A column's inner product with `guide`, times `portion`, with 15 bits after the point.
 inline fn weights(column: [Entries], guide: [Entries], portion: Reals) -> Complexes {
   require column.size == guide.size
-  proved require is_short(column)
-    and is_short(guide)
+  proved require is_short_column(column)
+    and is_short_column(guide)
     and every k in 0..lanes { 0 <= portion[k] <= working_one }
 
   claim every k in 0..lanes {
@@ -356,10 +358,10 @@ inline fn with_term(sum: Complexes, entries: Entries, weight: Complexes) -> Comp
 }
 
 // From 29 bits after the point to 15.
-inline fn shortened_sum(sum: Complexes) -> Complexes {
+inline fn rounded_sum(sum: Complexes) -> Complexes {
   proved require every k in 0..lanes { sum.lane(k).has_parts_within(longest_sum) }
 
-  claim every k in 0..lanes { result.lane(k) == shortened(sum.lane(k).scaled(2), 15) }
+  claim every k in 0..lanes { result.lane(k) == rounded(sum.lane(k).scaled(2), 15) }
 
   var mean = Complexes {}
   for k in 0..lanes {
@@ -373,7 +375,7 @@ inline fn shortened_sum(sum: Complexes) -> Complexes {
 // The exact inner product of two columns, with `a` conjugated. It has 28 bits after the point.
 internal inline fn inner_products(a: [Entries], b: [Entries]) -> Complexes {
   require a.size == b.size
-  proved require is_short(a) and is_short(b)
+  proved require is_short_column(a) and is_short_column(b)
 
   claim every k in 0..lanes { result.lane(k) == dot(numbers_in(a, k), numbers_in(b, k)) }
 
@@ -402,7 +404,8 @@ internal inline fn inner_products(a: [Entries], b: [Entries]) -> Complexes {
 
 // The rest of this file is only for claims.
 
-// The largest squared length that a column may have, with 28 bits after the point.
+// A column is short if its squared length is at most this, with 28 bits after the point. Every
+// given or decoded one is.
 internal const most_power = 17 << 24
 
 // Whether there's a matrix for each frequency, and no column is too long for the arithmetic.
@@ -413,7 +416,7 @@ internal spec fn are_in_range(layout: Layout, matrices: [Complex]) -> Bool {
 spec fn are_short_matrices(matrices: [Complex], shape: Shape, count: Int) -> Bool {
   matrices.size == count * shape.entry_count() and every position in 0..count {
     every stream in 0..shape.streams {
-      power(direction(matrices, shape, position, stream)) <= most_power
+      power(column_at(matrices, shape, position, stream)) <= most_power
     }
   }
 }
@@ -422,11 +425,11 @@ internal spec fn numbers_in(column: [Entries], k: Lane) -> [Number] {
   column.map(words => unpacked(words[k]).number())
 }
 
-internal spec fn is_short(column: [Entries]) -> Bool {
+internal spec fn is_short_column(column: [Entries]) -> Bool {
   every k in 0..lanes { power(numbers_in(column, k)) <= most_power }
 }
 
-internal spec fn have_short_columns(entries: [Entries], shape: Shape) -> Bool {
+internal spec fn are_short_columns(entries: [Entries], shape: Shape) -> Bool {
   every column in 0..entries.size / shape.antennas {
     every k in 0..lanes { power(column_of(entries, shape, column, k)) <= most_power }
   }
@@ -465,7 +468,7 @@ spec fn are_gathered_up_to(
           == if (k < lane or (k == lane and member < more))
               and k < groups.size
               and member < groups[k].size() {
-                direction(matrices, shape, member_position(groups[k], member), stream)
+                column_at(matrices, shape, member_position(groups[k], member), stream)
               } else {
                 silence(shape)
               }

@@ -7,7 +7,7 @@ import ./fixed_point { Reals, lanes }
 import ./layout { Group, Shape }
 import ./matrices { Entries, column_of }
 import ./sharing {
-  have_short_columns, inner_products, is_short, member_column, member_is_short, most_power,
+  are_short_columns, inner_products, is_short_column, member_column, member_is_short, most_power,
   numbers_in,
 }
 import ./vectors { power }
@@ -34,10 +34,10 @@ internal fn typical_matrices(
 ) -> List<Entries> {
   require groups.size <= lanes, 1 <= member_count <= 64
   require members.size == member_count * shape.entry_count()
-  proved require have_short_columns(members, shape)
+  proved require are_short_columns(members, shape)
     and every group in groups { group.size() <= member_count }
 
-  claim result.size == shape.entry_count() and have_short_columns(result, shape)
+  claim result.size == shape.entry_count() and are_short_columns(result, shape)
 
   size = shape.entry_count()
   if member_count <= 2 { return copy members[..size] }
@@ -74,7 +74,7 @@ simd fn typical_members(
 ) -> [Size; lanes] {
   require groups.size <= lanes, 1 <= member_count <= 64
   require members.size == member_count * shape.entry_count()
-  proved require have_short_columns(members, shape)
+  proved require are_short_columns(members, shape)
     and every group in groups { group.size() <= member_count }
 
   claim every member in result { member < member_count }
@@ -107,7 +107,7 @@ data Service { total: Reals, weakest: Reals }
 
 inline fn service(shape: Shape, members: [Entries], member_count: Size, sender: Size) -> Service {
   require sender < member_count <= 64, members.size == member_count * shape.entry_count()
-  proved require have_short_columns(members, shape)
+  proved require are_short_columns(members, shape)
 
   claim every k in 0..lanes { result.total[k] >= 0 }
 
@@ -138,7 +138,7 @@ inline fn service(shape: Shape, members: [Entries], member_count: Size, sender: 
 
 inline fn delivered_powers(ideal: [Entries], sent: [Entries]) -> Reals {
   require ideal.size == sent.size
-  proved require is_short(ideal) and is_short(sent)
+  proved require is_short_column(ideal) and is_short_column(sent)
 
   claim every k in 0..lanes { 0 <= result[k] <= most_delivered }
 

@@ -176,9 +176,7 @@ fn coded_without_blanks(
     var members = given[start..][..size].filter(matrix => not plain.is_blank(matrix))
     if members.is_empty() {
       members = layout.frequencies[start..][..size].map(frequency => {
-        given[
-          plain.nearest_measured(layout.frequencies, given, frequency) else panic("out of reach")
-        ]
+        given[plain.nearest_measured(layout.frequencies, given, frequency) else panic("too far")]
       })
     }
 

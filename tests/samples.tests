@@ -145,7 +145,8 @@ pub fn with_any_phases(edit rng: random.Rng, matrix: Matrix) -> Matrix {
   })
 }
 
-// Blanks out runs of frequencies, from a few of them to nearly all. Some may be out of reach.
+// Blanks out runs of frequencies, from a few of them to nearly all. Some may have no measured
+// neighbor.
 pub fn with_any_blanks(edit rng: random.Rng, layout: Layout, matrices: [Complex]) -> List<Complex> {
   (share, change) = ([0.1, 0.5, 0.9][rng.below(3)], [0.05, 0.3, 1.0][rng.below(3)])
   var entries = List<Complex>(), is_blank = rng.chance(share)

@@ -30,13 +30,13 @@ spec fn portion_of(groups: [Group], k: Lane) -> Int {
 }
 
 spec fn weight_of(overlap: Number, portion: Int) -> Number {
-  shortened(Number { re: overlap.re >> 13, im: overlap.im >> 13 }.scaled(portion), 15)
+  rounded(Number { re: overlap.re >> 13, im: overlap.im >> 13 }.scaled(portion), 15)
 }
 
 spec fn longest_weight(portion: Int) -> Int { 49 * portion / 32 }
 
 // The longest that a lane's sum can be after `count` members.
-spec fn reach(groups: [Group], k: Lane, count: Size) -> Int {
+spec fn longest_sum_after(groups: [Group], k: Lane, count: Size) -> Int {
   opaque
 
   claim 0 <= result <= longest_sum
@@ -47,7 +47,7 @@ spec fn reach(groups: [Group], k: Lane, count: Size) -> Int {
 }
 
 // The sums have `count` members in them, and one more in their first `more` columns.
-spec fn are_within_reach(
+spec fn are_sums_bounded(
   sums: [Complexes],
   shape: Shape,
   groups: [Group],
@@ -57,7 +57,7 @@ spec fn are_within_reach(
   count <= 64 and every stream in 0..shape.streams {
     every k in 0..lanes {
       power(column_in(sums, shape, stream, k))
-        <= square(reach(groups, k, if stream < more { count + 1 } else { count }))
+        <= square(longest_sum_after(groups, k, if stream < more { count + 1 } else { count }))
     }
   }
 }
@@ -110,10 +110,10 @@ proof fn one_column_is_added(
   }
 }
 
-proof fn zeros_are_within_reach(sums: [Complexes], shape: Shape, groups: [Group]) {
+proof fn zeros_are_bounded(sums: [Complexes], shape: Shape, groups: [Group]) {
   require every sum in sums { sum == Complexes {} }
 
-  claim are_within_reach(sums, shape, groups, 0, 0)
+  claim are_sums_bounded(sums, shape, groups, 0, 0)
 
   prove every stream in 0..shape.streams {
     every k in 0..lanes { power(column_in(sums, shape, stream, k)) == 0 }
@@ -133,12 +133,12 @@ internal proof fn member_is_short(
   member: Size,
   stream: Size,
 ) {
-  require members.size == member_count * shape.entry_count(), have_short_columns(members, shape)
+  require members.size == member_count * shape.entry_count(), are_short_columns(members, shape)
   require member < member_count, stream < shape.streams
 
   spec column = member * shape.streams + stream
   claim (column + 1) * shape.antennas <= members.size
-  claim is_short(members[column * shape.antennas..][..shape.antennas])
+  claim is_short_column(members[column * shape.antennas..][..shape.antennas])
   claim every k in 0..lanes {
     numbers_in(members[column * shape.antennas..][..shape.antennas], k)
       == member_column(members, shape, member, stream, k)
@@ -147,7 +147,7 @@ internal proof fn member_is_short(
   slice_is_column(members, shape, column)
 }
 
-proof fn term_is_within_reach(
+proof fn term_keeps_sum_bounded(
   sum: [Number],
   column: [Number],
   guide: [Number],
@@ -156,19 +156,25 @@ proof fn term_is_within_reach(
   member: Size,
 ) {
   require sum.size == column.size == guide.size, member < 64, size_of(groups, k) <= 64
-  require power(sum) <= square(reach(groups, k, member)),
+  require power(sum) <= square(longest_sum_after(groups, k, member)),
     max(power(column), power(guide)) <= most_power
   require member < size_of(groups, k) or every x in column { x == zero() }
 
   claim power(plus_weighted(sum, column, weight_of(dot(column, guide), portion_of(groups, k))))
-    <= square(reach(groups, k, member + 1))
+    <= square(longest_sum_after(groups, k, member + 1))
 
   portion = portion_of(groups, k)
   weight = weight_of(dot(column, guide), portion)
   if member < size_of(groups, k) {
     vectors.partial_dot_is_small(column, guide, column.size)
     weight_is_short(dot(column, guide), portion)
-    weighted_sum_is_short(sum, column, weight, reach(groups, k, member), longest_weight(portion))
+    weighted_sum_is_short(
+      sum,
+      column,
+      weight,
+      longest_sum_after(groups, k, member),
+      longest_weight(portion),
+    )
   } else {
     prove plus_weighted(sum, column, weight) == sum
   }
@@ -219,9 +225,9 @@ proof fn power_of_weighted_sum(sum: [Number], column: [Number], weight: Number, 
 }
 
 proof fn sums_are_short(sums: [Complexes], shape: Shape, groups: [Group], count: Size) {
-  require sums.size == shape.entry_count(), are_within_reach(sums, shape, groups, count, 0)
+  require sums.size == shape.entry_count(), are_sums_bounded(sums, shape, groups, count, 0)
 
-  claim are_short(sums, shape, longest_sum)
+  claim has_columns_within(sums, shape, longest_sum)
   claim every i in 0..sums.size {
     every k in 0..lanes { sums[i].lane(k).has_parts_within(longest_sum) }
   }
@@ -235,12 +241,13 @@ proof fn sums_are_short(sums: [Complexes], shape: Shape, groups: [Group], count:
 }
 
 proof fn means_are_short(sums: [Complexes], means: [Complexes], shape: Shape) {
-  require sums.size == means.size == shape.entry_count(), are_short(sums, shape, longest_sum)
+  require sums.size == means.size == shape.entry_count(),
+    has_columns_within(sums, shape, longest_sum)
   require every i in 0..sums.size {
-    every k in 0..lanes { means[i].lane(k) == shortened(sums[i].lane(k).scaled(2), 15) }
+    every k in 0..lanes { means[i].lane(k) == rounded(sums[i].lane(k).scaled(2), 15) }
   }
 
-  claim are_short(means, shape, longest_mean)
+  claim has_columns_within(means, shape, longest_mean)
 
   prove every stream in 0..shape.streams {
     every k in 0..lanes {

@@ -42,7 +42,7 @@ proof fn only_measured_is_own_source(
   frequencies_rise(layout)
 }
 
-internal proof fn direction_is_in_entries(
+internal proof fn column_is_in_entries(
   shape: Shape,
   matrices: [Complex],
   position: Size,
@@ -50,6 +50,6 @@ internal proof fn direction_is_in_entries(
 ) {
   require (position + 1) * shape.entry_count() <= matrices.size, stream < shape.streams
 
-  claim direction(matrices, shape, position, stream)
-    == direction(entries_at(shape, matrices, position), shape, 0, stream)
+  claim column_at(matrices, shape, position, stream)
+    == column_at(entries_at(shape, matrices, position), shape, 0, stream)
 }

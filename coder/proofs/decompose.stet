@@ -26,7 +26,7 @@ spec fn is_gathered(length: Int, column: [Number], count: Int) -> Bool {
 
 proof fn pivot_entries_fit(matrix: [Complexes], shape: Shape, pivot: Size, row: Size) {
   require matrix.size == shape.entry_count(), pivot < shape.streams, row < shape.antennas
-  require are_short(matrix, shape, longest_grown)
+  require has_columns_within(matrix, shape, longest_grown)
 
   spec entry = matrix[pivot * shape.antennas + row]
   claim every k in 0..lanes {

@@ -10,13 +10,13 @@ internal proof fn valid_matrices_are_in_range(layout: Layout, matrices: [Complex
   shape = layout.shape
   prove every position in 0..layout.frequencies.size {
     every stream in 0..shape.streams {
-      vectors.power(direction(matrices, shape, position, stream)) <= 17 << 24
+      vectors.power(column_at(matrices, shape, position, stream)) <= 17 << 24
     }
   } by {
     column = position * shape.streams + stream
     entries = matrices[column * shape.antennas..][..shape.antennas]
     prove is_valid_column(layout, matrices, column)
-    powers_agree(entries, direction(matrices, shape, position, stream), shape.antennas)
+    powers_agree(entries, column_at(matrices, shape, position, stream), shape.antennas)
   }
 }
 
@@ -42,9 +42,9 @@ pub proof fn blanks_add_nothing(shape: Shape, ideal: [Complex], actual: [Complex
     if not is_measured(shape, ideal, position) {
       prove total_power(entries_at(shape, ideal, position)) == 0
       prove every stream in 0..shape.streams {
-        direction(ideal, shape, position, stream) == sharing.silence(shape)
+        column_at(ideal, shape, position, stream) == sharing.silence(shape)
       } by {
-        direction_is_in_entries(shape, ideal, position, stream)
+        column_is_in_entries(shape, ideal, position, stream)
       }
 
       loss.silence_loses_nothing(shape, ideal, actual, position)
@@ -69,10 +69,10 @@ internal proof fn decoded_matrices_are_in_range(layout: Layout, matrices: [Compl
 
   prove every position in 0..layout.frequencies.size {
     every stream in 0..layout.shape.streams {
-      vectors.power(direction(matrices, layout.shape, position, stream)) <= 17 << 24
+      vectors.power(column_at(matrices, layout.shape, position, stream)) <= 17 << 24
     }
   } by {
-    column = direction(matrices, layout.shape, position, stream)
+    column = column_at(matrices, layout.shape, position, stream)
     vectors.parts_are_within(
       dot(column, column).minus(model.ideal_dot(stream, stream, 28)),
       (1 << 28) * 6 / 1000,

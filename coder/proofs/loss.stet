@@ -26,8 +26,8 @@ proof fn columns_are_short(
   spec column = member * shape.streams + stream
   claim (column + 1) * shape.antennas <= batch.members.size
     and (stream + 1) * shape.antennas <= decoded.size
-  claim is_short(batch.members[column * shape.antennas..][..shape.antennas])
-  claim is_short(decoded[stream * shape.antennas..][..shape.antennas])
+  claim is_short_column(batch.members[column * shape.antennas..][..shape.antennas])
+  claim is_short_column(decoded[stream * shape.antennas..][..shape.antennas])
   claim every k in 0..lanes {
     stream_miss(batch, precision, member, k, stream) == missed_power(
       numbers_in(batch.members[column * shape.antennas..][..shape.antennas], k),
@@ -219,8 +219,8 @@ proof fn member_loses_truly(
     position = member_position(groups[k], member)
     prove every stream in 0..shape.streams {
       stream_miss(batch, precision, member, k, stream) == missed_power(
-        direction(ideal, shape, position, stream),
-        direction(actual, shape, position, stream),
+        column_at(ideal, shape, position, stream),
+        column_at(actual, shape, position, stream),
       )
     }
   } else {
@@ -300,8 +300,8 @@ proof fn streams_miss_little(
   if count > 0 {
     streams_miss_little(layout, ideal, actual, position, count - 1)
     missed_power_is_small(
-      direction(ideal, shape, position, count - 1),
-      direction(actual, shape, position, count - 1),
+      column_at(ideal, shape, position, count - 1),
+      column_at(actual, shape, position, count - 1),
     )
   }
 }
@@ -313,20 +313,20 @@ internal proof fn silence_loses_nothing(
   position: Int,
 ) {
   require every stream in 0..shape.streams {
-    direction(ideal, shape, position, stream) == silence(shape)
+    column_at(ideal, shape, position, stream) == silence(shape)
   }
 
   claim frequency_loss(shape, ideal, actual, position) == 0
 
   prove every stream in 0..shape.streams {
     missed_power(
-      direction(ideal, shape, position, stream),
-      direction(actual, shape, position, stream),
+      column_at(ideal, shape, position, stream),
+      column_at(actual, shape, position, stream),
     ) == 0
   } by {
     vectors.dot_with_zeros(
       silence(shape),
-      direction(actual, shape, position, stream),
+      column_at(actual, shape, position, stream),
       shape.antennas,
     )
   }

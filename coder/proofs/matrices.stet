@@ -69,13 +69,13 @@ proof fn one_more_is_expanded(
   group = groups[index]
   prove every position in 0..group.start {
     every stream in 0..shape.streams {
-      direction(after, shape, position, stream) == direction(before, shape, position, stream)
+      column_at(after, shape, position, stream) == column_at(before, shape, position, stream)
     }
   }
 
   prove every position in group.start..group.end {
     every stream in 0..shape.streams {
-      direction(after, shape, position, stream) == column_of(built, shape, stream, index % lanes)
+      column_at(after, shape, position, stream) == column_of(built, shape, stream, index % lanes)
     }
   }
 }

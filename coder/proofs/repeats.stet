@@ -9,7 +9,7 @@ spec fn have_small_parts(entries: [Complexes]) -> Bool {
 }
 
 proof fn parts_are_small(mean: [Complexes], shape: Shape) {
-  require mean.size == shape.entry_count(), are_short(mean, shape, longest_mean)
+  require mean.size == shape.entry_count(), has_columns_within(mean, shape, longest_mean)
 
   claim have_small_parts(mean)
 
@@ -27,7 +27,7 @@ spec fn is_put(
   after: [Complexes],
   start: Int,
   lane: Lane,
-  entries: [Entry],
+  entries: [Component],
 ) -> Bool {
   after.size == before.size and every i in 0..after.size {
     every k in 0..lanes {
@@ -50,10 +50,10 @@ proof fn put_column_is_short(
   column: Unit,
 ) {
   require before.size == shape.entry_count(), stream < shape.streams
-  require are_short(before, shape, longest_mean)
+  require has_columns_within(before, shape, longest_mean)
   require is_put(before, after, stream * shape.antennas, lane, column.entries[..shape.antennas])
 
-  claim are_short(after, shape, longest_mean)
+  claim has_columns_within(after, shape, longest_mean)
 
   prove every s in 0..shape.streams {
     every k in 0..lanes {
@@ -68,7 +68,7 @@ proof fn put_column_is_short(
   }
 }
 
-proof fn powers_agree(entries: [Entry], numbers: [Number], count: Size) {
+proof fn powers_agree(entries: [Component], numbers: [Number], count: Size) {
   require count <= numbers.size <= entries.size
   require every i, number in numbers { number.re == entries[i].re and number.im == entries[i].im }
 

@@ -149,18 +149,18 @@ spec fn has_map(report: [u8], map: [Bool]) -> Bool {
   every i, is_cut in map { bit_at(report, 8 + i) == Int(is_cut) }
 }
 
-spec fn is_blank_from(bytes: [u8], bit: Size) -> Bool {
+spec fn is_zero_from(bytes: [u8], bit: Size) -> Bool {
   bit / 8 < bytes.size
     and bytes[bit / 8] < 1 << (bit % 8)
     and every i in bit / 8 + 1..bytes.size { bytes[i] == 0 }
 }
 
 proof fn one_more_bit_is_set(before: [u8], after: [u8], bit: Size, is_set: Bool) {
-  require is_blank_from(before, bit), (bit + 1) / 8 < before.size
+  require is_zero_from(before, bit), (bit + 1) / 8 < before.size
   require after == before.with_item_at(bit / 8, before[bit / 8] | (u8(is_set) << (bit % 8)))
 
   claim have_same_bits(before, after, bit) and bit_at(after, bit) == Int(is_set)
-  claim is_blank_from(after, bit + 1)
+  claim is_zero_from(after, bit + 1)
 }
 
 // Whether the cutting has followed the report's bits, and hasn't gone past the end of any map

@@ -6,13 +6,14 @@ spec fn are_turns(found: Turns) -> Bool {
   every k in 0..lanes { is_turn(found.lane(k)) }
 }
 
-internal spec fn are_short(matrix: [Complexes], shape: Shape, most: Int) -> Bool {
+// Whether no column is longer than `most`.
+internal spec fn has_columns_within(matrix: [Complexes], shape: Shape, most: Int) -> Bool {
   every stream in 0..shape.streams {
     every k in 0..lanes { power(column_in(matrix, shape, stream, k)) <= most * most }
   }
 }
 
-spec fn are_short_pairs(upper: Complexes, lower: Complexes, most: Int) -> Bool {
+spec fn are_pairs_within(upper: Complexes, lower: Complexes, most: Int) -> Bool {
   every k in 0..lanes { upper.lane(k).power() + lower.lane(k).power() <= most * most }
 }
 
@@ -97,7 +98,7 @@ proof fn write_changes_one_column(
   }
 }
 
-proof fn pairs_are_short(
+proof fn pairs_are_within(
   matrix: [Complexes],
   shape: Shape,
   stream: Int,
@@ -110,7 +111,7 @@ proof fn pairs_are_short(
     0 <= pivot < row < shape.antennas
   require every k in 0..lanes { power(column_in(matrix, shape, stream, k)) <= most * most }
 
-  claim are_short_pairs(
+  claim are_pairs_within(
     matrix[stream * shape.antennas + pivot],
     matrix[stream * shape.antennas + row],
     most,
@@ -152,7 +153,7 @@ proof fn built_matrix_is_short(
 ) {
   require rest.size <= 28, is_built_from(matrix, shape, rest, precision, pivot, row)
 
-  claim are_short(matrix, shape, longest)
+  claim has_columns_within(matrix, shape, longest)
 
   prove every stream in 0..shape.streams {
     every k in 0..lanes {

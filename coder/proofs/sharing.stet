@@ -50,7 +50,7 @@ proof fn one_more_is_gathered(
       every stream in 0..shape.streams {
         member_column(after, shape, member, stream, k)
           == if k == lane and member == more {
-            direction(matrices, shape, position, stream)
+            column_at(matrices, shape, position, stream)
           } else {
             member_column(before, shape, member, stream, k)
           }
@@ -81,15 +81,15 @@ proof fn one_more_is_short(
 
   prove every position in 0..count + 1 {
     every stream in 0..shape.streams {
-      power(direction(after, shape, position, stream)) <= most_power
+      power(column_at(after, shape, position, stream)) <= most_power
     }
   } by {
-    direction_is_in_entries(shape, after, position, stream)
+    column_is_in_entries(shape, after, position, stream)
     if position < count {
       prove entries_at(shape, after, position) == entries_at(shape, before, position)
-      direction_is_in_entries(shape, before, position, stream)
+      column_is_in_entries(shape, before, position, stream)
     } else {
-      direction_is_in_entries(shape, matrices, source, stream)
+      column_is_in_entries(shape, matrices, source, stream)
     }
   }
 }
@@ -106,7 +106,7 @@ proof fn gathered_columns_are_short(
   require are_gathered(members, member_count, shape, matrices, groups)
   require are_short_matrices(matrices, shape, count), every group in groups { group.end <= count }
 
-  claim have_short_columns(members, shape)
+  claim are_short_columns(members, shape)
 
   vectors.dot_with_zeros(silence(shape), silence(shape), shape.antennas)
   prove every column in 0..member_count * shape.streams {

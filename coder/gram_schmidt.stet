@@ -3,13 +3,13 @@
 import ./fixed_point { working_one }
 import ./layout { max_antennas }
 
-part proofs/directions
+part proofs/gram_schmidt
 
-// With 15 bits after the point.
-internal data Entry { re: i32 = 0, im: i32 = 0 }
+// One antenna's share of a column, with 15 bits after the point.
+internal data Component { re: i32 = 0, im: i32 = 0 }
 
 // It's padded with zeros.
-internal type Column = [Entry; max_antennas]
+internal type Column = [Component; max_antennas]
 
 // A column of unit length, but for rounding, which never makes it longer.
 internal type Unit { internal readonly entries: Column }
@@ -22,12 +22,12 @@ internal fn Unit.along(column: Column) -> Unit {
   proved require have_parts_within(column, largest_part)
 
   length = root_above(power(column))
-  var entries: Column = [Entry {}; max_antennas]
+  var entries: Column = [Component {}; max_antennas]
   for i, x in column {
     invariant power_of(entries[..i]) * (length * length) <= power_of(column[..i]) << 30
 
     proof part_is_within(column, i, length)
-    entries[i] = Entry { re: scaled(x.re, length), im: scaled(x.im, length) }
+    entries[i] = Component { re: scaled(x.re, length), im: scaled(x.im, length) }
   }
 
   Unit { entries }
@@ -76,7 +76,7 @@ fn power(column: Column) -> Int {
   total
 }
 
-internal fn Entry.power(self) -> Int {
+internal fn Component.power(self) -> Int {
   proved require @is_within(largest_part)
 
   claim result == @re * @re + @im * @im and 0 <= result <= 1 << 49
@@ -85,7 +85,7 @@ internal fn Entry.power(self) -> Int {
 }
 
 // The inner product, with `self` conjugated.
-internal fn Unit.overlap(self, other: Unit) -> Entry {
+internal fn Unit.overlap(self, other: Unit) -> Component {
   claim result.is_within(1 << 19)
 
   var re = 0, im = 0
@@ -97,7 +97,7 @@ internal fn Unit.overlap(self, other: Unit) -> Entry {
     im += Int(x.re) * y.im - Int(x.im) * y.re
   }
 
-  Entry { re: shortened(re), im: shortened(im) }
+  Component { re: rounded(re), im: rounded(im) }
 }
 
 // The direction of what's left once those that are `taken` are taken out, or none if that's
@@ -125,26 +125,26 @@ internal fn Unit.remainder(self, taken: [Unit?]) -> Column {
     share = direction.overlap(self)
     for i, x in direction.entries {
       part = product(x, share)
-      rest[i] = Entry { re: rest[i].re - part.re, im: rest[i].im - part.im }
+      rest[i] = Component { re: rest[i].re - part.re, im: rest[i].im - part.im }
     }
   }
 
   rest
 }
 
-fn product(x: Entry, share: Entry) -> Entry {
+fn product(x: Component, share: Component) -> Component {
   proved require x.is_within(working_one) and share.is_within(1 << 19)
 
   claim result.is_within(1 << 20)
 
-  Entry {
-    re: shortened(Int(x.re) * share.re - Int(x.im) * share.im),
-    im: shortened(Int(x.re) * share.im + Int(x.im) * share.re),
+  Component {
+    re: rounded(Int(x.re) * share.re - Int(x.im) * share.im),
+    im: rounded(Int(x.re) * share.im + Int(x.im) * share.re),
   }
 }
 
 // From 30 bits after the point to 15.
-fn shortened(wide: Int) -> i32 {
+fn rounded(wide: Int) -> i32 {
   proved require wide.abs() <= 1 << 35
 
   i32((wide + (1 << 14)) >> 15)
