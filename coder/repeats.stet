@@ -8,6 +8,7 @@ import ./gram_schmidt { Column, Component, Unit, have_parts_within, power_of }
 import ./fixed_point { Complexes, Lane, Reals, lanes, working_one }
 import ./layout { Shape, max_antennas }
 import ./matrices { Entries, parts }
+import ./overlaps { have_small_parts, overlaps_in_mean, overlaps_in_members }
 import ./rotations { has_columns_within, column_in, longest_mean }
 import ./vectors { Number, dot_of_first, power }
 
@@ -39,11 +40,11 @@ internal fn set_repeats_aside(
   if shape.streams < 3 { return }
 
   proof parts_are_small(mean, shape)
-  in_mean = find_overlaps(shape, mean)
+  in_mean = overlaps_in_mean(shape, mean)
   if not in_mean.has(true) { return }
 
   // Sharing alone makes a mean's columns overlap, wherever the band changes quickly.
-  in_members = find_members_overlaps(shape, members)
+  in_members = overlaps_in_members(shape, members)
   for k in 0..lanes {
     invariant has_columns_within(mean, shape, longest_mean)
 
@@ -53,81 +54,6 @@ internal fn set_repeats_aside(
       put_column(shape, edit mean, stream, k, column)
     }
   }
-}
-
-// Which lanes have two columns that overlap by more than 1/8. In the others, every column has over
-// a third of its length left, so none is anywhere near a repeat.
-simd fn find_overlaps(shape: Shape, matrix: [Complexes]) -> [Bool; lanes] {
-  require matrix.size == shape.entry_count()
-  proved require have_small_parts(matrix)
-
-  var found = [false; lanes], powers = [[i32(0); lanes]; max_antennas]
-  for stream in 0..shape.streams {
-    column = matrix[stream * shape.antennas..][..shape.antennas]
-    powers[stream] = rough_products(column, column).re
-    for earlier in 0..stream {
-      overlap = rough_products(matrix[earlier * shape.antennas..][..shape.antennas], column)
-      for k in 0..lanes {
-        shared = Int(overlap.re[k]) * overlap.re[k] + Int(overlap.im[k]) * overlap.im[k]
-        possible = Int(powers[earlier][k]) * powers[stream][k]
-        found[k] = found[k] or shared > possible >> 6
-      }
-    }
-  }
-
-  found
-}
-
-// The same, for any of each lane's members.
-simd fn find_members_overlaps(shape: Shape, members: [Entries]) -> [Bool; lanes] {
-  size = shape.entry_count()
-  var found = [false; lanes], matrix = List.filled(size, Complexes {})
-  for member in 0..members.size / size {
-    invariant have_small_parts(matrix)
-
-    for i, entries in members[member * size..][..size] { matrix[i] = widened(entries) }
-
-    overlaps = find_overlaps(shape, matrix)
-    for k in 0..lanes { found[k] = found[k] or overlaps[k] }
-  }
-
-  found
-}
-
-inline fn widened(entries: Entries) -> Complexes {
-  claim every k in 0..lanes { result.lane(k).has_parts_within(1 << 15) }
-
-  var wide = Complexes {}
-  for k in 0..lanes { (wide.re[k], wide.im[k]) = parts(entries[k]) }
-  wide
-}
-
-// The inner product of two columns, from parts that have only 12 bits after the point.
-inline fn rough_products(a: [Complexes], b: [Complexes]) -> Complexes {
-  require a.size == b.size, a.size <= max_antennas
-  proved require have_small_parts(a) and have_small_parts(b)
-
-  claim every k in 0..lanes { result.lane(k).has_parts_within(1 << 30) }
-
-  var re: Reals = [0; lanes], im: Reals = [0; lanes]
-  for i in 0..a.size {
-    invariant every k in 0..lanes { Number { re: re[k], im: im[k] }.has_parts_within(i << 27) }
-
-    for k in 0..lanes {
-      re[k] = re[k] +% (rough(a[i].re[k], b[i].re[k]) +% rough(a[i].im[k], b[i].im[k]))
-      im[k] = im[k] +% (rough(a[i].re[k], b[i].im[k]) -% rough(a[i].im[k], b[i].re[k]))
-    }
-  }
-
-  Complexes { re, im }
-}
-
-inline fn rough(a: i32, b: i32) -> i32 {
-  proved require -longest_mean <= a <= longest_mean and -longest_mean <= b <= longest_mean
-
-  claim result == (a >> 3) * (b >> 3) and -(1 << 26) <= result <= 1 << 26
-
-  (a >> 3) *% (b >> 3)
 }
 
 // One lane's columns, of the mean and of the typical member.
@@ -174,13 +100,31 @@ fn put_column(shape: Shape, edit mean: [Complexes], stream: Size, k: Lane, colum
   proof put_column_is_short(old mean, mean, shape, stream, k, column)
 }
 
-// Returns new columns for the streams before the last one that's at risk.
+// Returns new columns for the streams before the last one that's at risk. They're perpendicular to
+// each other and to that one's direction, so `decompose` takes nothing from it for them.
 fn harmless_columns(shape: Shape, columns: [Unit], ranks: [Rank]) -> List<Unit> {
   require columns.size == shape.streams, ranks.size == shape.streams
 
   claim result.size <= shape.streams
 
-  var directions: List<Unit?> = List.filled(shape.streams, none)
+  var directions = directions_by_rank(columns, ranks), harmless = List<Unit>()
+  for stream in 0..last_at_risk(ranks, directions) {
+    direction = directions[stream] else spare_direction(shape, directions)
+    directions[stream] = direction
+    harmless.push(direction)
+  }
+
+  harmless
+}
+
+// Each stream in order of rank gets what the ones before it leave of its column, or none if that's
+// too little.
+fn directions_by_rank(columns: [Unit], ranks: [Rank]) -> List<Unit?> {
+  require ranks.size == columns.size, columns.size <= max_antennas
+
+  claim result.size == columns.size
+
+  var directions: List<Unit?> = List.filled(columns.size, none)
   for rank in Rank.all {
     for stream, column in columns {
       if ranks[stream] == rank {
@@ -189,23 +133,28 @@ fn harmless_columns(shape: Shape, columns: [Unit], ranks: [Rank]) -> List<Unit> 
     }
   }
 
-  var last_at_risk: Size = 0, is_after_repeat = false
+  directions
+}
+
+// The last stream that could lose signal to the columns before it, or 0 if none could. A stream
+// that isn't a repeat is at risk if it comes after one, or if it's perpendicular, since near
+// repeats before it magnify their noise. A column only takes from later ones, so from this stream
+// on, the mean can be left as it is.
+fn last_at_risk(ranks: [Rank], directions: [Unit?]) -> Size {
+  require directions.size == ranks.size
+
+  claim result <= ranks.size
+
+  var last: Size = 0, is_after_repeat = false
   for stream, rank in ranks {
     if rank == :repeat or directions[stream] is none {
       is_after_repeat = true
     } else if rank == :perpendicular or is_after_repeat {
-      last_at_risk = stream
+      last = stream
     }
   }
 
-  var harmless = List<Unit>()
-  for stream in 0..last_at_risk {
-    direction = directions[stream] else spare_direction(shape, directions)
-    directions[stream] = direction
-    harmless.push(direction)
-  }
-
-  harmless
+  last
 }
 
 // The repeats are looked for in `guides`, the typical member's columns, as a mean of mixes needn't

@@ -2,12 +2,6 @@
 
 part of repeats
 
-spec fn have_small_parts(entries: [Complexes]) -> Bool {
-  every entry in entries {
-    every k in 0..lanes { entry.lane(k).has_parts_within(longest_mean) }
-  }
-}
-
 proof fn parts_are_small(mean: [Complexes], shape: Shape) {
   require mean.size == shape.entry_count(), has_columns_within(mean, shape, longest_mean)
 
