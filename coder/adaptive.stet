@@ -4,6 +4,7 @@ import ./blanks { Filling, fill_blanks }
 import ./candidates {
   all_losses, are_all_losses, are_losses, code_groups, groups_lose_truly, node_loss,
 }
+import ./columns { are_in_range }
 import ./decoder { decode, follow_groups }
 import ./encoder {
   BadMatrices, Feedback, NoRoom, are_valid, decoded_matrices_are_in_range, encode, prepare,
@@ -21,7 +22,6 @@ import ./report {
   packed_rotations_are_reported, report_size, uneven_bits,
 }
 import ./setting { Grouping, Precision, Setting, max_precision }
-import ./sharing { are_in_range }
 import ./tree { Tree, maps_agree }
 
 part proofs/adaptive

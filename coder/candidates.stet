@@ -4,13 +4,14 @@
 // keeps it, it has the very same angles and loss.
 
 import ./blanks { Filling, fill_blanks }
+import ./columns { are_in_range }
 import ./fixed_point { Lane, lanes }
 import ./layout { Group, Layout, Shape, max_frequencies }
 import ./loss { group_loss, group_losses, lane_loses_truly, most_group_loss, true_loss }
 import ./matrices { Complex, are_expanded, group_rotations, rotations_size }
 import ./rotations { Rotations, have_small_tilts, rotations_in }
 import ./setting { Precision, max_precision }
-import ./sharing { Batch, are_gathered, are_in_range, make_batch }
+import ./sharing { Batch, make_batch }
 import ./tree { Tree }
 
 part proofs/candidates

@@ -4,6 +4,7 @@ import ./blanks {
   Filling, column_is_in_entries, entries_at, fill_blanks, has_measured_neighbor, is_blank,
   is_measured,
 }
+import ./columns { are_in_range, silence }
 import ./decoder { decode, follow_groups }
 import ./fixed_point { lanes }
 import ./layout { Frequency, Layout, Shape, widest_groups_are_fewest }
@@ -12,14 +13,12 @@ import ./loss {
   true_loss, true_loss_is_small, whole_loss,
 }
 import ./matrices { Complex, are_expanded, column_at, group_rotations, one }
-import ./report {
-  even_format, is_report_for, is_well_formed, pack, packed_rotations_are_reported, report_size,
-}
 import ./model
+import ./report { even_format, is_report_for, pack, packed_rotations_are_reported, report_size }
 import ./rotations { Rotations, have_small_tilts, rotations_in }
 import ./search { choose }
 import ./setting { Precision, Setting }
-import ./sharing { Batch, are_in_range, batch_count }
+import ./sharing { Batch, batch_count }
 import ./vectors { dot, dot_of_first }
 
 part proofs/encoder

@@ -5,16 +5,17 @@
 // direction that's a little too long gains nothing by it.
 
 import ./blanks { Filling, fill_blanks }
+import ./columns {
+  are_in_range, inner_products, is_short_column, most_power, numbers_in, silence, slice_is_column,
+}
 import ./fixed_point { Complexes, Lane, lanes }
 import ./layout { Group, Layout, Shape }
-import ./matrices { Complex, Entries, are_built, build_entries, column_of, column_at, has_matrix }
+import ./matrices { Complex, Entries, are_built, build_entries, column_at, column_of, has_matrix }
+import ./members { are_gathered, member_column, member_position }
 import ./model { decoded_column }
 import ./rotations { rotations_in }
 import ./setting { Grouping, Precision, Setting }
-import ./sharing {
-  Batch, are_gathered, are_in_range, batch_count, batch_groups, inner_products, is_short_column,
-  make_batch, member_column, member_position, most_power, numbers_in, silence, slice_is_column,
-}
+import ./sharing { Batch, batch_count, batch_groups, make_batch }
 import ./vectors { Number, dot, power }
 
 part proofs/loss

@@ -1,12 +1,13 @@
 // Chooses the setting that loses the least, of those that fit.
 
 import ./blanks { Filling }
+import ./columns { are_in_range }
 import ./layout { Layout }
 import ./loss { are_first_batches, lost_power, whole_loss }
 import ./matrices { Complex }
 import ./report { report_size }
 import ./setting { Grouping, Precision, Setting, max_precision }
-import ./sharing { Batch, are_in_range, batch_count }
+import ./sharing { Batch, batch_count }
 
 internal data Trial { setting: Setting, lost: Int, report_size: Size }
 

@@ -1,13 +1,20 @@
 // Finds the one matrix that stands for each group of frequencies.
 
 import ./blanks { Filling, are_sources, column_is_in_entries, entries_at, matrix_at, voters }
+import ./columns {
+  are_in_range, are_short_columns, are_short_matrices, inner_products, is_short_column, most_power,
+  numbers_in,
+}
 import ./fixed_point { Complexes, Lane, Reals, lanes, round_product, working_one }
 import ./layout { Group, Layout, Shape }
-import ./matrices { Complex, Entries, column_of, column_at, packed, parts, unpacked }
+import ./matrices { Complex, Entries, column_at, parts, unpacked }
+import ./members {
+  are_gathered, are_padded, gather, gathered_columns_are_short, member_is_short, size_of,
+}
 import ./model { rounded }
 import ./repeats { set_repeats_aside }
 import ./rotations {
-  Rotations, has_columns_within, column_in, decompose, have_small_tilts, longest_mean,
+  Rotations, column_in, decompose, has_columns_within, have_small_tilts, longest_mean,
 }
 import ./setting { Grouping }
 import ./typical { typical_matrices }
@@ -135,48 +142,6 @@ fn shared_rotations(
   var rotations = List.filled(shape.rotation_count(), Rotations {})
   decompose(shape, edit mean, edit rotations)
   rotations
-}
-
-fn gather(shape: Shape, matrices: [Complex], groups: [Group], member_count: Size) -> List<Entries> {
-  require groups.size <= lanes, member_count <= 64
-  proved require every group in groups {
-    group.size() <= member_count and group.end * shape.entry_count() <= matrices.size
-  }
-
-  claim are_gathered(result, member_count, shape, matrices, groups)
-
-  size = shape.entry_count()
-  var members = List.filled(member_count * size, [u32(0); lanes])
-  for lane, group in groups {
-    invariant are_gathered_up_to(members, member_count, shape, matrices, groups, lane, 0)
-
-    for member in 0..group.size() {
-      spec before = members
-      position = member_position(group, member)
-      copy_to_lane(edit members, member * size, lane, matrices[position * size..][..size])
-      proof one_more_is_gathered(
-        before, members, member_count, shape, matrices, groups, lane, member,
-      )
-    }
-  }
-
-  members
-}
-
-// The middle member and the first one change places.
-internal inline fn member_position(group: Group, member: Size) -> Size {
-  require member < group.size()
-
-  middle = group.size() / 2
-  group.start + if member == 0 { middle } else if member == middle { 0 } else { member }
-}
-
-inline fn copy_to_lane(edit members: [Entries], first: Size, lane: Lane, matrix: [Complex]) {
-  require first + matrix.size <= members.size
-
-  claim is_copied(old members, members, first, lane, matrix)
-
-  for i, entry in matrix { members[first + i][lane] = packed(entry) }
 }
 
 // Averages each column over a group's members. Their phases are arbitrary and would cancel, so each
@@ -372,117 +337,4 @@ inline fn rounded_sum(sum: Complexes) -> Complexes {
   mean
 }
 
-// The exact inner product of two columns, with `a` conjugated. It has 28 bits after the point.
-internal inline fn inner_products(a: [Entries], b: [Entries]) -> Complexes {
-  require a.size == b.size
-  proved require is_short_column(a) and is_short_column(b)
-
-  claim every k in 0..lanes { result.lane(k) == dot(numbers_in(a, k), numbers_in(b, k)) }
-
-  var re: Reals = [0; lanes], im: Reals = [0; lanes]
-  for i in 0..a.size {
-    invariant every k in 0..lanes {
-      Number { re: re[k], im: im[k] } == dot_of_first(numbers_in(a, k), numbers_in(b, k), i)
-    }
-
-    for k in 0..lanes {
-      invariant every j in 0..lanes {
-        Number { re: re[j], im: im[j] }
-          == dot_of_first(numbers_in(a, j), numbers_in(b, j), if j < k { i + 1 } else { i })
-      }
-
-      proof vectors.partial_dot_is_small(numbers_in(a, k), numbers_in(b, k), i + 1)
-      (a_re, a_im) = parts(a[i][k])
-      (b_re, b_im) = parts(b[i][k])
-      re[k] = re[k] +% (a_re *% b_re +% a_im *% b_im)
-      im[k] = im[k] +% (a_re *% b_im -% a_im *% b_re)
-    }
-  }
-
-  Complexes { re, im }
-}
-
 // The rest of this file is only for claims.
-
-// A column is short if its squared length is at most this, with 28 bits after the point. Every
-// given or decoded one is.
-internal const most_power = 17 << 24
-
-// Whether there's a matrix for each frequency, and no column is too long for the arithmetic.
-internal spec fn are_in_range(layout: Layout, matrices: [Complex]) -> Bool {
-  are_short_matrices(matrices, layout.shape, layout.frequencies.size)
-}
-
-spec fn are_short_matrices(matrices: [Complex], shape: Shape, count: Int) -> Bool {
-  matrices.size == count * shape.entry_count() and every position in 0..count {
-    every stream in 0..shape.streams {
-      power(column_at(matrices, shape, position, stream)) <= most_power
-    }
-  }
-}
-
-internal spec fn numbers_in(column: [Entries], k: Lane) -> [Number] {
-  column.map(words => unpacked(words[k]).number())
-}
-
-internal spec fn is_short_column(column: [Entries]) -> Bool {
-  every k in 0..lanes { power(numbers_in(column, k)) <= most_power }
-}
-
-internal spec fn are_short_columns(entries: [Entries], shape: Shape) -> Bool {
-  every column in 0..entries.size / shape.antennas {
-    every k in 0..lanes { power(column_of(entries, shape, column, k)) <= most_power }
-  }
-}
-
-internal spec fn silence(shape: Shape) -> [Number] {
-  range_list(0, shape.antennas).map(_ => zero())
-}
-
-// Whether each lane has its group's matrices, and then zeros.
-internal spec fn are_gathered(
-  members: [Entries],
-  member_count: Size,
-  shape: Shape,
-  matrices: [Complex],
-  groups: [Group],
-) -> Bool {
-  (every group in groups { group.size() <= member_count })
-    and are_gathered_up_to(members, member_count, shape, matrices, groups, groups.size, 0)
-}
-
-// The same, for the lanes before `lane`, and the first `more` members in that one.
-spec fn are_gathered_up_to(
-  members: [Entries],
-  member_count: Size,
-  shape: Shape,
-  matrices: [Complex],
-  groups: [Group],
-  lane: Int,
-  more: Int,
-) -> Bool {
-  members.size == member_count * shape.entry_count() and every k in 0..lanes {
-    every member in 0..member_count {
-      every stream in 0..shape.streams {
-        member_column(members, shape, member, stream, k)
-          == if (k < lane or (k == lane and member < more))
-              and k < groups.size
-              and member < groups[k].size() {
-                column_at(matrices, shape, member_position(groups[k], member), stream)
-              } else {
-                silence(shape)
-              }
-      }
-    }
-  }
-}
-
-internal spec fn member_column(
-  members: [Entries],
-  shape: Shape,
-  member: Int,
-  stream: Int,
-  k: Lane,
-) -> [Number] {
-  column_of(members, shape, member * shape.streams + stream, k)
-}

@@ -3,13 +3,11 @@
 // That's the middle one, as long as it serves the group well. If it's the odd one out, the others
 // have nothing in common with it to line up by, and the group would be steered its way.
 
+import ./columns { are_short_columns, inner_products, is_short_column, most_power, numbers_in }
 import ./fixed_point { Reals, lanes }
 import ./layout { Group, Shape }
 import ./matrices { Entries, column_of }
-import ./sharing {
-  are_short_columns, inner_products, is_short_column, member_column, member_is_short, most_power,
-  numbers_in,
-}
+import ./members { member_column, member_is_short }
 import ./vectors { power }
 
 // Powers have 16 bits after the point here, and 1 is all of one stream at one frequency.

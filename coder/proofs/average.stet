@@ -8,21 +8,6 @@ const longest_sum = 49 * 1024 * longest_member
 
 spec fn square(x: Int) -> Int { x * x }
 
-// Whether a lane holds zeros once it has run out of members.
-spec fn are_padded(members: [Entries], member_count: Size, shape: Shape, groups: [Group]) -> Bool {
-  (every group in groups { group.size() <= member_count }) and every k in 0..lanes {
-    every member in size_of(groups, k)..member_count {
-      every stream in 0..shape.streams {
-        member_column(members, shape, member, stream, k) == silence(shape)
-      }
-    }
-  }
-}
-
-spec fn size_of(groups: [Group], k: Lane) -> Int {
-  if k < groups.size { groups[k].end - groups[k].start } else { 0 }
-}
-
 spec fn portion_of(groups: [Group], k: Lane) -> Int {
   claim 0 <= result <= working_one
 
@@ -124,27 +109,6 @@ proof fn zeros_are_bounded(sums: [Complexes], shape: Shape, groups: [Group]) {
       shape.antennas,
     )
   }
-}
-
-internal proof fn member_is_short(
-  members: [Entries],
-  member_count: Size,
-  shape: Shape,
-  member: Size,
-  stream: Size,
-) {
-  require members.size == member_count * shape.entry_count(), are_short_columns(members, shape)
-  require member < member_count, stream < shape.streams
-
-  spec column = member * shape.streams + stream
-  claim (column + 1) * shape.antennas <= members.size
-  claim is_short_column(members[column * shape.antennas..][..shape.antennas])
-  claim every k in 0..lanes {
-    numbers_in(members[column * shape.antennas..][..shape.antennas], k)
-      == member_column(members, shape, member, stream, k)
-  }
-
-  slice_is_column(members, shape, column)
 }
 
 proof fn term_keeps_sum_bounded(

@@ -42,7 +42,7 @@ pub proof fn blanks_add_nothing(shape: Shape, ideal: [Complex], actual: [Complex
     if not is_measured(shape, ideal, position) {
       prove total_power(entries_at(shape, ideal, position)) == 0
       prove every stream in 0..shape.streams {
-        column_at(ideal, shape, position, stream) == sharing.silence(shape)
+        column_at(ideal, shape, position, stream) == silence(shape)
       } by {
         column_is_in_entries(shape, ideal, position, stream)
       }
