@@ -1,6 +1,6 @@
-// Says whose matrices a group's angles come from, when some frequencies weren't measured.
+// Finds the measured matrix that fills each blank, which is a frequency that wasn't measured.
 
-import ./layout { Group, Layout, Shape, frequencies_rise }
+import ./layout { Layout, Shape, frequencies_rise }
 import ./matrices { Complex, column_at }
 import ./setting { Grouping }
 
@@ -25,62 +25,6 @@ internal fn fill_blanks(layout: Layout, matrices: [Complex]) -> Filling {
   (shape, count) = (layout.shape, layout.frequencies.size)
   if every position in 0..count { not is_blank(shape, matrices, position) } { return :no_blanks }
   :sources(find_sources(layout, matrices))
-}
-
-// The positions of the matrices that a group's angles are found from. Those are its measured
-// members', so a guess never outvotes a measurement. If it has none, they're its blanks' sources.
-internal fn voters(
-  layout: Layout,
-  matrices: ProofOnly<[Complex]>,
-  sources: [Size?],
-  group: Group,
-) -> List<Size> {
-  proved require are_sources(sources, layout, matrices) and layout.has_group(group)
-
-  spec measured =
-    range_list(group.start, group.end).filter(at => is_measured(layout.shape, matrices, at))
-  claim if measured.size > 0 {
-    result == measured
-  } else {
-    result.size == group.size() and every i, voter in result {
-      if sources[group.start + i] is some(source) { voter == source }
-    }
-  }
-
-  claim 1 <= result.size <= group.size()
-    and every voter in result { voter < layout.frequencies.size }
-
-  // No frequency is steered from far away, and a measured one only by its neighbors.
-  claim every voter in result {
-    every member in group.start..group.end {
-      gap(layout, member, voter)
-        <= if is_measured(layout.shape, matrices, member) { 63 } else { 126 }
-    }
-  }
-
-  var found = List<Size>()
-  for position in group.start..group.end {
-    invariant found
-      == range_list(group.start, position).filter(at => is_measured(layout.shape, matrices, at))
-
-    proof only_measured_is_own_source(layout, matrices, position, sources[position])
-    if sources[position] == position { found.push(position) }
-  }
-
-  if not found.is_empty() { return found }
-
-  prove every member in group.start..group.end { not is_measured(layout.shape, matrices, member) }
-  for position in group.start..group.end {
-    invariant found.size == position - group.start and every i, voter in found {
-      voter < layout.frequencies.size
-        and gap(layout, group.start + i, voter) < 64
-        and if sources[group.start + i] is some(source) { voter == source }
-    }
-
-    found.push(sources[position] else position)
-  }
-
-  found
 }
 
 // For each frequency, the position of the nearest measured one, if that's a neighbor. That's its
@@ -156,7 +100,7 @@ pub spec fn is_measured(shape: Shape, matrices: [Complex], position: Int) -> Boo
   any entry in entries_at(shape, matrices, position) { entry.re != 0 or entry.im != 0 }
 }
 
-spec fn gap(layout: Layout, a: Size, b: Size) -> Int {
+internal spec fn gap(layout: Layout, a: Size, b: Size) -> Int {
   require a < layout.frequencies.size, b < layout.frequencies.size
 
   (Int(layout.frequencies[a]) - layout.frequencies[b]).abs()
@@ -169,7 +113,12 @@ internal spec fn has_measured_neighbor(layout: Layout, matrices: [Complex], posi
 }
 
 // Whether `source` is the nearest measured neighbor, and the lower of two, or none if there's none.
-spec fn is_source(layout: Layout, matrices: [Complex], position: Int, source: Size?) -> Bool {
+internal spec fn is_source(
+  layout: Layout,
+  matrices: [Complex],
+  position: Int,
+  source: Size?,
+) -> Bool {
   count = layout.frequencies.size
   0 <= position < count
     and if source is some(nearest) {

@@ -3,6 +3,7 @@
 // A group is always coded in the same batch, that of its neighbors in the tree. So whichever map
 // keeps it, it has the very same angles and loss.
 
+import ./batches { Batch, make_batch }
 import ./blanks { Filling, fill_blanks }
 import ./columns { are_in_range }
 import ./fixed_point { Lane, lanes }
@@ -11,7 +12,6 @@ import ./loss { group_loss, group_losses, lane_loses_truly, most_group_loss, tru
 import ./matrices { Complex, are_expanded, group_rotations, rotations_size }
 import ./rotations { Rotations, have_small_tilts, rotations_in }
 import ./setting { Precision, max_precision }
-import ./sharing { Batch, make_batch }
 import ./tree { Tree }
 
 part proofs/candidates

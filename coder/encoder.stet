@@ -1,5 +1,6 @@
 // What the receiver does with its matrices.
 
+import ./batches { Batch, batch_count }
 import ./blanks {
   Filling, column_is_in_entries, entries_at, fill_blanks, has_measured_neighbor, is_blank,
   is_measured,
@@ -18,7 +19,6 @@ import ./report { even_format, is_report_for, pack, packed_rotations_are_reporte
 import ./rotations { Rotations, have_small_tilts, rotations_in }
 import ./search { choose }
 import ./setting { Precision, Setting }
-import ./sharing { Batch, batch_count }
 import ./vectors { dot, dot_of_first }
 
 part proofs/encoder

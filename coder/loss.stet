@@ -4,6 +4,7 @@
 // up the difference. It's worked out exactly from the entries, so it's never negative, and a
 // direction that's a little too long gains nothing by it.
 
+import ./batches { Batch, batch_count, batch_groups, make_batch }
 import ./blanks { Filling, fill_blanks }
 import ./columns {
   are_in_range, inner_products, is_short_column, most_power, numbers_in, silence, slice_is_column,
@@ -15,7 +16,6 @@ import ./members { are_gathered, member_column, member_position }
 import ./model { decoded_column }
 import ./rotations { rotations_in }
 import ./setting { Grouping, Precision, Setting }
-import ./sharing { Batch, batch_count, batch_groups, make_batch }
 import ./vectors { Number, dot, power }
 
 part proofs/loss

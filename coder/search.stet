@@ -1,5 +1,6 @@
 // Chooses the setting that loses the least, of those that fit.
 
+import ./batches { Batch, batch_count }
 import ./blanks { Filling }
 import ./columns { are_in_range }
 import ./layout { Layout }
@@ -7,7 +8,6 @@ import ./loss { are_first_batches, lost_power, whole_loss }
 import ./matrices { Complex }
 import ./report { report_size }
 import ./setting { Grouping, Precision, Setting, max_precision }
-import ./sharing { Batch, batch_count }
 
 internal data Trial { setting: Setting, lost: Int, report_size: Size }
 

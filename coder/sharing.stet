@@ -1,129 +1,17 @@
 // Finds the one matrix that stands for each group of frequencies.
 
-import ./blanks { Filling, are_sources, column_is_in_entries, entries_at, matrix_at, voters }
-import ./columns {
-  are_in_range, are_short_columns, are_short_matrices, inner_products, is_short_column, most_power,
-  numbers_in,
-}
-import ./fixed_point { Complexes, Lane, Reals, lanes, round_product, working_one }
-import ./layout { Group, Layout, Shape }
-import ./matrices { Complex, Entries, column_at, parts, unpacked }
-import ./members {
-  are_gathered, are_padded, gather, gathered_columns_are_short, member_is_short, size_of,
-}
-import ./model { rounded }
+import ./average { average }
+import ./columns { are_short_columns }
+import ./fixed_point { lanes }
+import ./layout { Group, Shape }
+import ./matrices { Entries }
+import ./members { are_padded }
 import ./repeats { set_repeats_aside }
-import ./rotations {
-  Rotations, column_in, decompose, has_columns_within, have_small_tilts, longest_mean,
-}
-import ./setting { Grouping }
+import ./rotations { Rotations, decompose, have_small_tilts }
 import ./typical { typical_matrices }
-import ./vectors { Number, dot, dot_of_first, power, zero }
 
-part proofs/sharing, proofs/average
-
-// Up to 16 groups, one in each lane.
-internal type Batch {
-  internal readonly shape: Shape,
-  // A matrix for each member of the groups, with the middle one first. A lane that has run out of
-  // members holds zeros, which add nothing to any sum. So does a blank, which keeps it out of the
-  // loss.
-  internal readonly members: List<Entries>,
-  internal readonly member_count: Size,
-  // The rotations of the matrices that the groups share, before rounding.
-  internal readonly rotations: List<Rotations>,
-}
-  claim @member_count <= 64 and @members.size == @member_count * @shape.entry_count()
-  claim are_short_columns(@members, @shape)
-  claim @rotations.size == @shape.rotation_count() and have_small_tilts(@rotations)
-
-internal fn batch_count(layout: Layout, grouping: Grouping) -> Size {
-  layout.groups(grouping).size.ceil_div(lanes)
-}
-
-internal fn batch_groups(layout: Layout, grouping: Grouping, index: Size) -> [Group] {
-  require index < batch_count(layout, grouping)
-
-  layout.groups(grouping)[index * lanes..].first_items(lanes)
-}
-
-internal fn make_batch(
-  layout: Layout,
-  matrices: [Complex],
-  filling: Filling,
-  groups: [Group],
-) -> Batch {
-  require 1 <= groups.size <= lanes
-  proved require are_in_range(layout, matrices)
-    and filling.is_for(layout, matrices)
-    and every group in groups { layout.has_group(group) }
-
-  claim result.shape == layout.shape
-  claim are_gathered(result.members, result.member_count, layout.shape, matrices, groups)
-
-  shape = layout.shape
-  var member_count: Size = 0
-  for group in groups { member_count = max(member_count, group.size()) }
-
-  members = gather(shape, matrices, groups, member_count)
-  proof gathered_columns_are_short(members, member_count, shape, matrices, groups)
-
-  rotations = match filling {
-    :no_blanks => shared_rotations(shape, members, member_count, groups)
-    :sources(sources) => {
-      (voting, voting_groups) = without_blanks(layout, matrices, sources, groups)
-      voting_members = gather(shape, voting, voting_groups, member_count)
-      shared_rotations(shape, voting_members, member_count, voting_groups)
-    }
-  }
-
-  Batch { shape, members, member_count, rotations }
-}
-
-// Makes a band that has just the groups' voters, and returns its matrices and its groups.
-fn without_blanks(
-  layout: Layout,
-  matrices: [Complex],
-  sources: [Size?],
-  groups: [Group],
-) -> (List<Complex>, List<Group>) {
-  require groups.size <= lanes
-  proved require are_in_range(layout, matrices)
-    and are_sources(sources, layout, matrices)
-    and every group in groups { layout.has_group(group) }
-
-  spec count = result.0.size / layout.shape.entry_count()
-  claim are_short_matrices(result.0, layout.shape, count)
-  claim result.1.size == groups.size
-    and every i, group in result.1 { group.size() <= groups[i].size() and group.end <= count }
-
-  var positions = List<Size>(), voting_groups = List<Group>()
-  for done, group in groups {
-    invariant positions.size <= 64 * done
-      and every position in positions { position < layout.frequencies.size }
-    invariant voting_groups.size == done and every i, each in voting_groups {
-      each.size() <= groups[i].size() and each.end <= positions.size
-    }
-
-    start = positions.size
-    positions.append(voters(layout, proof_only(matrices), sources, group))
-    voting_groups.push(Group { start, end: positions.size })
-  }
-
-  var voting = List<Complex>()
-  for done, position in positions {
-    // Each is a copy of a given matrix, so it's as fit for the arithmetic as those are.
-    invariant are_short_matrices(voting, layout.shape, done)
-
-    spec before = voting
-    voting.extend(matrix_at(layout.shape, matrices, position))
-    proof one_more_is_short(before, voting, done, layout, matrices, position)
-  }
-
-  (voting, voting_groups)
-}
-
-fn shared_rotations(
+// Returns its rotations, before rounding, for one group in each lane.
+internal fn shared_rotations(
   shape: Shape,
   members: [Entries],
   member_count: Size,
@@ -143,198 +31,3 @@ fn shared_rotations(
   decompose(shape, edit mean, edit rotations)
   rotations
 }
-
-// Averages each column over a group's members. Their phases are arbitrary and would cancel, so each
-// is first multiplied by its inner product with the typical member's column, which lines it up with
-// that one. This is a step of the power method, toward the direction that loses the least.
-simd fn average(
-  shape: Shape,
-  members: [Entries],
-  member_count: Size,
-  groups: [Group],
-  typical: [Entries],
-) -> List<Complexes> {
-  require groups.size <= lanes,
-    member_count <= 64,
-    members.size == member_count * shape.entry_count(),
-    typical.size == shape.entry_count()
-  proved require are_short_columns(members, shape)
-    and are_short_columns(typical, shape)
-    and are_padded(members, member_count, shape, groups)
-
-  claim result.size == shape.entry_count() and has_columns_within(result, shape, longest_mean)
-
-  // Each term is divided by its group's size, so that a sum stays near 1.
-  var portion: Reals = [0; lanes]
-  for lane, group in groups {
-    invariant every k in 0..lanes {
-      portion[k] == if k < lane { portion_of(groups, k) } else { 0 }
-    }
-
-    portion[lane] = working_one / i32(group.size())
-  }
-
-  var mean = List.filled(shape.entry_count(), Complexes {})
-  proof zeros_are_bounded(mean, shape, groups)
-  for member in 0..member_count {
-    invariant are_sums_bounded(mean, shape, groups, member, 0)
-
-    for stream in 0..shape.streams {
-      invariant are_sums_bounded(mean, shape, groups, member, stream)
-
-      proof member_is_short(members, member_count, shape, member, stream)
-      proof member_is_short(typical, 1, shape, 0, stream)
-      column = members[(member * shape.streams + stream) * shape.antennas..][..shape.antennas]
-      guide = typical[stream * shape.antennas..][..shape.antennas]
-      weight = weights(column, guide, portion)
-
-      spec before = mean
-      prove every k in 0..lanes {
-        power(
-          plus_weighted(column_in(mean, shape, stream, k), numbers_in(column, k), weight.lane(k))
-        ) <= square(longest_sum_after(groups, k, member + 1))
-      } by {
-        term_keeps_sum_bounded(
-          column_in(mean, shape, stream, k),
-          numbers_in(column, k),
-          numbers_in(guide, k),
-          groups,
-          k,
-          member,
-        )
-      }
-
-      add_weighted(shape, edit mean, stream, column, weight)
-    }
-  }
-
-  spec sums = mean
-  proof sums_are_short(sums, shape, groups, member_count)
-  for i in 0..mean.size {
-    invariant every j in 0..mean.size {
-      if j < i {
-        every k in 0..lanes { mean[j].lane(k) == rounded(sums[j].lane(k).scaled(2), 15) }
-      } else {
-        mean[j] == sums[j]
-      }
-    }
-
-    mean[i] = rounded_sum(mean[i])
-  }
-
-  proof means_are_short(sums, mean, shape)
-  mean
-}
-
-// A column's inner product with `guide`, times `portion`, with 15 bits after the point.
-inline fn weights(column: [Entries], guide: [Entries], portion: Reals) -> Complexes {
-  require column.size == guide.size
-  proved require is_short_column(column)
-    and is_short_column(guide)
-    and every k in 0..lanes { 0 <= portion[k] <= working_one }
-
-  claim every k in 0..lanes {
-    result.lane(k) == weight_of(dot(numbers_in(column, k), numbers_in(guide, k)), portion[k])
-  }
-
-  overlap = inner_products(column, guide)
-  var weight = Complexes {}
-  for k in 0..lanes {
-    proof vectors.partial_dot_is_small(numbers_in(column, k), numbers_in(guide, k), column.size)
-    weight.re[k] = part_of_weight(overlap.re[k], portion[k])
-    weight.im[k] = part_of_weight(overlap.im[k], portion[k])
-  }
-
-  weight
-}
-
-inline fn part_of_weight(overlap: i32, portion: i32) -> i32 {
-  proved require -most_power <= overlap <= most_power and 0 <= portion <= working_one
-
-  claim result == ((overlap >> 13) * portion + (1 << 14)) >> 15
-
-  round_product((overlap >> 13) *% portion)
-}
-
-// Adds `weight` times `column` to one column of `sums`, which has 29 bits after the point.
-inline fn add_weighted(
-  shape: Shape,
-  edit sums: [Complexes],
-  stream: Size,
-  column: [Entries],
-  weight: Complexes,
-) {
-  require sums.size == shape.entry_count(), stream < shape.streams, column.size == shape.antennas
-  proved require every k in 0..lanes {
-    power(plus_weighted(column_in(sums, shape, stream, k), numbers_in(column, k), weight.lane(k)))
-      <= square(longest_sum)
-  }
-
-  claim every s in 0..shape.streams {
-    every k in 0..lanes {
-      column_in(sums, shape, s, k)
-        == if s == stream {
-          plus_weighted(column_in(old sums, shape, s, k), numbers_in(column, k), weight.lane(k))
-        } else {
-          column_in(old sums, shape, s, k)
-        }
-    }
-  }
-
-  start = stream * shape.antennas
-  for i, entries in column {
-    prove every k in 0..lanes {
-      sums[start + i].lane(k)
-        .plus(unpacked(entries[k]).number().times(weight.lane(k)))
-        .has_parts_within(longest_sum)
-    } by {
-      vectors.entries_are_within(
-        plus_weighted(column_in(old sums, shape, stream, k), numbers_in(column, k), weight.lane(k)),
-        i,
-        longest_sum,
-      )
-    }
-
-    sums[start + i] = with_term(sums[start + i], entries, weight)
-  }
-
-  proof one_column_is_added(old sums, sums, shape, stream, column, weight)
-}
-
-inline fn with_term(sum: Complexes, entries: Entries, weight: Complexes) -> Complexes {
-  proved require every k in 0..lanes {
-    sum.lane(k)
-      .plus(unpacked(entries[k]).number().times(weight.lane(k)))
-      .has_parts_within(longest_sum)
-  }
-
-  claim every k in 0..lanes {
-    result.lane(k) == sum.lane(k).plus(unpacked(entries[k]).number().times(weight.lane(k)))
-  }
-
-  var total = Complexes {}
-  for k in 0..lanes {
-    (re, im) = parts(entries[k])
-    total.re[k] = sum.re[k] +% re *% weight.re[k] -% im *% weight.im[k]
-    total.im[k] = sum.im[k] +% re *% weight.im[k] +% im *% weight.re[k]
-  }
-
-  total
-}
-
-// From 29 bits after the point to 15.
-inline fn rounded_sum(sum: Complexes) -> Complexes {
-  proved require every k in 0..lanes { sum.lane(k).has_parts_within(longest_sum) }
-
-  claim every k in 0..lanes { result.lane(k) == rounded(sum.lane(k).scaled(2), 15) }
-
-  var mean = Complexes {}
-  for k in 0..lanes {
-    mean.re[k] = round_product(sum.re[k] *% 2)
-    mean.im[k] = round_product(sum.im[k] *% 2)
-  }
-
-  mean
-}
-
-// The rest of this file is only for claims.

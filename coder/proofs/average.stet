@@ -1,6 +1,6 @@
 // Why none of the sums wraps as a group's mean is found.
 
-part of sharing
+part of average
 
 // The longest that a member's column can be, with 14 bits after the point, and a sum's, with 29.
 const longest_member = 16_889

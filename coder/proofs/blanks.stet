@@ -29,7 +29,7 @@ spec fn is_first_from(layout: Layout, matrices: [Complex], start: Int, found: Si
     }
 }
 
-proof fn only_measured_is_own_source(
+internal proof fn only_measured_is_own_source(
   layout: Layout,
   matrices: [Complex],
   position: Size,
