@@ -6,6 +6,7 @@ pub module
 must not panic
 
 import ./coder/adaptive
+import ./coder/bands { Band }
 import ./coder/decoder
 import ./coder/encoder
 import ./coder/layout
@@ -36,9 +37,9 @@ pub type Grouping = setting.Grouping
 // Failures, and their details.
 pub type BadLayout = layout.BadLayout
 pub type NoRoom = encoder.NoRoom
-pub type BadMatrices = encoder.BadMatrices
-pub type WrongEntryCount = encoder.WrongEntryCount
-pub type Direction = encoder.Direction
+pub type BadMatrices = bands.BadMatrices
+pub type WrongEntryCount = bands.WrongEntryCount
+pub type Direction = bands.Direction
 pub type BadSizes = maps.BadSizes
 pub type BadReport = reports.BadReport
 pub type WrongSize = reports.WrongSize
@@ -82,8 +83,8 @@ pub fn encode(layout: Layout, matrices: [Complex], bit_limit: Int) -> Feedback
     if encode_with(layout, matrices, result.setting) returns same { same == result }
   }
 
-  claim (fails BadMatrices(_)) == not encoder.are_valid(layout, matrices)
-  claim if fails BadMatrices(problem) { encoder.is_true_refusal(layout, matrices, problem) }
+  claim (fails BadMatrices(_)) == not bands.are_valid(layout, matrices)
+  claim if fails BadMatrices(problem) { bands.is_true_refusal(layout, matrices, problem) }
   claim if fails NoRoom(_) {
     every other: Setting { report_bits(layout, other) > bit_limit }
   }
@@ -97,17 +98,19 @@ pub fn encode(layout: Layout, matrices: [Complex], bit_limit: Int) -> Feedback
   claim never panics
   claim terminates
 
-  encoder.encode(layout, matrices, bit_limit)
+  encoder.encode(Band.new(layout, matrices), bit_limit)
 }
 
 // Makes a report with the given setting, however long that is.
 pub fn encode_with(layout: Layout, matrices: [Complex], setting: Setting) -> Feedback
     fails BadMatrices {
-  claim succeeds == encoder.are_valid(layout, matrices)
-  claim if fails BadMatrices(problem) { encoder.is_true_refusal(layout, matrices, problem) }
+  claim succeeds == bands.are_valid(layout, matrices)
+  claim if fails BadMatrices(problem) { bands.is_true_refusal(layout, matrices, problem) }
   claim if succeeds {
     8 * result.report.size == report_bits(layout, setting)
-      and result.loss.lost == loss.whole_loss(layout, matrices, setting)
+      and if Band.new(layout, matrices) returns band {
+        result.loss.lost == loss.whole_loss(band, setting)
+      }
   }
 
   claim if succeeds {
@@ -118,7 +121,7 @@ pub fn encode_with(layout: Layout, matrices: [Complex], setting: Setting) -> Fee
   claim never panics
   claim terminates
 
-  encoder.encode_with(layout, matrices, setting)
+  encoder.encode_with(Band.new(layout, matrices), setting)
 }
 
 // Makes the report that loses the least, of all the even and uneven ones that fit in `bit_limit`
@@ -153,20 +156,22 @@ pub fn encode_adaptive(layout: Layout, matrices: [Complex], bit_limit: Int) -> A
 
   // The same, said of maps, and the report is itself one of those that fit.
   claim if succeeds {
-    adaptive.is_best(result.loss.lost, layout, matrices, bit_limit)
+    if Band.new(layout, matrices) returns band {
+      adaptive.is_best(result.loss.lost, band, bit_limit)
+    }
   }
 
   // It refuses just as `encode` does, and then no uneven report would have fitted either.
-  claim (fails BadMatrices(_)) == not encoder.are_valid(layout, matrices)
-  claim if fails BadMatrices(problem) { encoder.is_true_refusal(layout, matrices, problem) }
+  claim (fails BadMatrices(_)) == not bands.are_valid(layout, matrices)
+  claim if fails BadMatrices(problem) { bands.is_true_refusal(layout, matrices, problem) }
   spec shortest = report_bits(layout, Setting { precision: 1, grouping: :by_64 })
-  claim succeeds == (encoder.are_valid(layout, matrices) and shortest <= bit_limit)
+  claim succeeds == (bands.are_valid(layout, matrices) and shortest <= bit_limit)
   claim if fails NoRoom(problem) { problem.bits_needed == shortest }
 
   claim never panics
   claim terminates
 
-  adaptive.encode_adaptive(layout, matrices, bit_limit)
+  adaptive.encode_adaptive(Band.new(layout, matrices), bit_limit)
 }
 
 // A larger limit never costs signal.
@@ -195,10 +200,10 @@ pub fn encode_groups(
   precision: Precision,
   group_sizes: [Int],
 ) -> AdaptiveFeedback fails BadMatrices | BadSizes {
-  claim (fails BadMatrices(_)) == not encoder.are_valid(layout, matrices)
-  claim if fails BadMatrices(problem) { encoder.is_true_refusal(layout, matrices, problem) }
+  claim (fails BadMatrices(_)) == not bands.are_valid(layout, matrices)
+  claim if fails BadMatrices(problem) { bands.is_true_refusal(layout, matrices, problem) }
   claim succeeds
-    == (encoder.are_valid(layout, matrices)
+    == (bands.are_valid(layout, matrices)
       and any map: List<Bool> { maps.gives_sizes(layout, map, group_sizes) })
   claim if succeeds {
     result.kind == :uneven and result.precision == precision and result.group_sizes == group_sizes
@@ -216,7 +221,7 @@ pub fn encode_groups(
   claim never panics
   claim terminates
 
-  adaptive.encode_groups(layout, matrices, precision, group_sizes)
+  adaptive.encode_groups(Band.new(layout, matrices), precision, group_sizes)
 }
 
 // Takes a report of either kind, and returns a matrix for each active frequency, in order. Each is

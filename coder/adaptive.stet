@@ -1,15 +1,11 @@
 // What the receiver does with its matrices, if it may send an uneven report.
 
-import ./blanks { Filling, fill_blanks }
+import ./bands { Band, total_power }
 import ./candidates {
   all_losses, are_all_losses, are_losses, code_groups, groups_lose_truly, node_loss,
 }
-import ./columns { are_in_range }
 import ./decoder { decode, follow_groups }
-import ./encoder {
-  BadMatrices, Feedback, NoRoom, are_valid, decoded_matrices_are_in_range, encode, prepare,
-  total_power, valid_matrices_are_in_range,
-}
+import ./encoder { Feedback, NoRoom, decoded_matrices_are_short, encode }
 import ./layout { Layout }
 import ./loss { Loss, true_loss, true_loss_is_small, whole_loss }
 import ./map_search { BestMap, best_map, nodes_loss }
@@ -40,34 +36,28 @@ pub data AdaptiveFeedback {
   loss: Loss,
 }
 
-pub fn encode_adaptive(layout: Layout, matrices: [Complex], bit_limit: Int) -> AdaptiveFeedback
-    fails BadMatrices | NoRoom {
+pub fn encode_adaptive(band: Band, bit_limit: Int) -> AdaptiveFeedback fails NoRoom {
   claim if succeeds {
-    are_valid(layout, matrices)
-      and 8 * result.report.size <= bit_limit
-      and describes_report(layout, result)
-      and has_true_loss(layout, matrices, result)
-      and decode(layout, result.report) == result.matrices
+    8 * result.report.size <= bit_limit
+      and describes_report(band.layout, result)
+      and has_true_loss(band.layout, band.matrices, result)
+      and decode(band.layout, result.report) == result.matrices
   }
 
-  claim if succeeds { is_best(result.loss.lost, layout, matrices, bit_limit) }
+  claim if succeeds { is_best(result.loss.lost, band, bit_limit) }
 
   // The shortest report is an even one, so if no even one fits, nothing does.
-  even = encode(layout, matrices, bit_limit)
-  proof valid_matrices_are_in_range(layout, matrices)
-  tree = Tree.new(layout)
-  filling = fill_blanks(layout, matrices)
-  losses = all_losses(layout, matrices, filling, tree)
+  even = encode(band, bit_limit)
+  tree = Tree.new(band.layout)
+  losses = all_losses(band, tree)
 
   // An even report wins if it loses the same and is no longer.
-  if best_uneven(layout, proof_only(matrices), tree, losses, bit_limit) is some(trial)
+  if best_uneven(band, tree, losses, bit_limit) is some(trial)
       and (trial.best.lost, trial.report_size) < (even.loss.lost, even.report.size) {
-    return uneven_feedback(
-      layout, matrices, filling, tree, trial.precision, trial.best.map, even.loss.possible,
-    )
+    return uneven_feedback(band, tree, trial.precision, trial.best.map)
   }
 
-  even_feedback(layout, even)
+  even_feedback(band.layout, even)
 }
 
 data Trial { precision: Precision, best: BestMap, report_size: Int }
@@ -78,22 +68,15 @@ fn Trial.rank(self) -> (Int, Int, Size, Precision) {
 }
 
 // `losses` has a list for each precision. Returns none if no uneven report fits.
-fn best_uneven(
-  layout: Layout,
-  matrices: ProofOnly<[Complex]>,
-  tree: Tree,
-  losses: [List<Size>],
-  bit_limit: Int,
-) -> Trial? {
-  proved require made_tree(layout) == tree and are_all_losses(losses, layout, matrices, tree)
+fn best_uneven(band: Band, tree: Tree, losses: [List<Size>], bit_limit: Int) -> Trial? {
+  proved require made_tree(band.layout) == tree and are_all_losses(losses, band, tree)
 
-  claim if result is some(trial) { is_sound(trial, layout, matrices, bit_limit) }
-  claim every precision: Precision { is_unbeaten(result, layout, matrices, precision, bit_limit) }
+  claim if result is some(trial) { is_sound(trial, band, bit_limit) }
+  claim every precision: Precision { is_unbeaten(result, band, precision, bit_limit) }
 
   var winner: Trial? = none
   for precision in 1..max_precision + 1 {
-    trial = try_precision(layout, matrices, tree, precision, losses[precision - 1], bit_limit)
-      else continue
+    trial = try_precision(band, tree, precision, losses[precision - 1], bit_limit) else continue
     if winner is some(rival) and rival.rank() <= trial.rank() { continue }
     winner = trial
   }
@@ -102,39 +85,38 @@ fn best_uneven(
 }
 
 fn try_precision(
-  layout: Layout,
-  matrices: ProofOnly<[Complex]>,
+  band: Band,
   tree: Tree,
   precision: Precision,
   losses: [Size],
   bit_limit: Int,
 ) -> Trial? {
   require losses.size >= tree.groups.size
-  proved require made_tree(layout) == tree and are_losses(losses, layout, matrices, tree, precision)
+  proved require made_tree(band.layout) == tree and are_losses(losses, band, tree, precision)
 
-  claim if result is some(trial) { is_sound(trial, layout, matrices, bit_limit) }
-  claim is_unbeaten(result, layout, matrices, precision, bit_limit)
+  claim if result is some(trial) { is_sound(trial, band, bit_limit) }
+  claim is_unbeaten(result, band, precision, bit_limit)
 
   prove every map: List<Bool> {
-    tree.is_map(map) == is_map(layout, map)
-      and if is_map(layout, map) {
-        nodes_loss(losses, tree.nodes_of(map)) == map_loss(layout, matrices, precision, map)
-          and tree.nodes_of(map).size <= layout.frequencies.size
-          and map_fits(layout, precision, map, bit_limit)
-            == (most_cuts(layout, precision, bit_limit) is some(most)
+    tree.is_map(map) == is_map(band.layout, map)
+      and if is_map(band.layout, map) {
+        nodes_loss(losses, tree.nodes_of(map)) == map_loss(band, precision, map)
+          and tree.nodes_of(map).size <= band.layout.frequencies.size
+          and map_fits(band.layout, precision, map, bit_limit)
+            == (most_cuts(band.layout, precision, bit_limit) is some(most)
               and tree.nodes_of(map).size <= tree.root_count + most)
       }
   } by {
-    maps_agree(tree, layout, map)
-    losses_add_up(layout, matrices, tree, precision, losses, map)
-    if is_map(layout, map) {
-      maps_are_short(layout, map)
-      cuts_decide_fit(layout, precision, map, bit_limit)
+    maps_agree(tree, band.layout, map)
+    losses_add_up(band, tree, precision, losses, map)
+    if is_map(band.layout, map) {
+      maps_are_short(band.layout, map)
+      cuts_decide_fit(band.layout, precision, map, bit_limit)
     }
   }
 
-  best = best_map(tree, losses, try most_cuts(layout, precision, bit_limit))
-  Trial { precision, best, report_size: uneven_bits(layout, precision, best.cuts).ceil_div(8) }
+  best = best_map(tree, losses, try most_cuts(band.layout, precision, bit_limit))
+  Trial { precision, best, report_size: uneven_bits(band.layout, precision, best.cuts).ceil_div(8) }
 }
 
 fn even_feedback(layout: Layout, take even: Feedback) -> AdaptiveFeedback {
@@ -149,67 +131,56 @@ fn even_feedback(layout: Layout, take even: Feedback) -> AdaptiveFeedback {
   }
 }
 
-pub fn encode_groups(
-  layout: Layout,
-  matrices: [Complex],
-  precision: Precision,
-  group_sizes: [Int],
-) -> AdaptiveFeedback fails BadMatrices | BadSizes {
+pub fn encode_groups(band: Band, precision: Precision, group_sizes: [Int]) -> AdaptiveFeedback
+    fails BadSizes {
   claim if succeeds {
     any map: List<Bool> {
-      gives_sizes(layout, map, group_sizes)
-        and result.report.size == map_report_size(layout, precision, map)
-        and result.loss.lost == map_loss(layout, matrices, precision, map)
+      gives_sizes(band.layout, map, group_sizes)
+        and result.report.size == map_report_size(band.layout, precision, map)
+        and result.loss.lost == map_loss(band, precision, map)
     }
   }
 
-  (filling, possible) = prepare(layout, matrices)
-  proof valid_matrices_are_in_range(layout, matrices)
-  map = map_for(layout, group_sizes)
-  proof no_map_is_shorter(layout, precision, map)
-  uneven_feedback(layout, matrices, filling, Tree.new(layout), precision, map, possible)
+  map = map_for(band.layout, group_sizes)
+  proof no_map_is_shorter(band.layout, precision, map)
+  uneven_feedback(band, Tree.new(band.layout), precision, map)
 }
 
-fn uneven_feedback(
-  layout: Layout,
-  ideal: [Complex],
-  filling: Filling,
-  tree: Tree,
-  precision: Precision,
-  map: [Bool],
-  possible: Size,
-) -> AdaptiveFeedback {
-  require possible > 0
-  proved require are_in_range(layout, ideal) and made_tree(layout) == tree and is_map(layout, map)
-  proved require filling.is_for(layout, ideal)
+fn uneven_feedback(band: Band, tree: Tree, precision: Precision, map: [Bool]) -> AdaptiveFeedback {
+  proved require made_tree(band.layout) == tree and is_map(band.layout, map)
 
   claim result.kind == :uneven
     and result.precision == precision
-    and result.loss.possible == possible
-  claim gives_sizes(layout, map, result.group_sizes) and describes_report(layout, result)
-  claim result.report.size == map_report_size(layout, precision, map)
-  claim result.loss.lost == map_loss(layout, ideal, precision, map)
-  claim result.loss.lost == true_loss(layout.shape, ideal, result.matrices, layout.frequencies.size)
-  claim decode(layout, result.report) == result.matrices
+    and result.loss.possible == band.power
+  claim gives_sizes(band.layout, map, result.group_sizes) and describes_report(band.layout, result)
+  claim result.report.size == map_report_size(band.layout, precision, map)
+  claim result.loss.lost == map_loss(band, precision, map)
+  claim result.loss.lost
+    == true_loss(band.layout.shape, band.matrices, result.matrices, band.layout.frequencies.size)
+  claim decode(band.layout, result.report) == result.matrices
 
-  spec groups = groups_of(layout, map)
-  proof maps_agree(tree, layout, map)
-  proof maps_are_short(layout, map)
-  proof maps_cover_the_band(layout, map)
+  spec groups = groups_of(band.layout, map)
+  proof maps_agree(tree, band.layout, map)
+  proof maps_are_short(band.layout, map)
+  proof maps_cover_the_band(band.layout, map)
   kept = tree.kept_by(map)
-  (rotations, lost) = code_groups(layout, ideal, filling, tree, kept, precision)
-  format = Format { shape: layout.shape, precision, group_count: kept.size, map_bits: map.size }
+  (rotations, lost) = code_groups(band, tree, kept, precision)
+  format = Format {
+    shape: band.layout.shape,
+    precision,
+    group_count: kept.size,
+    map_bits: map.size,
+  }
+
   report = pack_uneven(format, map, rotations)
-  prove is_uneven_report(layout, format, report)
-  matrices = decode(layout, report) catch _ { panic("a packed report is well formed") }
+  prove is_uneven_report(band.layout, format, report)
+  matrices = decode(band.layout, report) catch _ { panic("a packed report is well formed") }
 
   prove follow_groups(matrices, groups, report, format)
   proof packed_rotations_are_reported(report, rotations, format, kept.size)
-  proof groups_lose_truly(
-    layout, ideal, matrices, tree, kept, groups, rotations, precision, kept.size,
-  )
-  proof decoded_matrices_are_in_range(layout, matrices)
-  proof true_loss_is_small(layout, ideal, matrices)
+  proof groups_lose_truly(band, matrices, tree, kept, groups, rotations, precision, kept.size)
+  proof decoded_matrices_are_short(band.layout, matrices)
+  proof true_loss_is_small(band.layout, band.matrices, matrices)
   group_sizes = List.filled_by(kept.size, at => Int(tree.groups[kept[at]].size()))
   AdaptiveFeedback {
     report,
@@ -217,7 +188,7 @@ fn uneven_feedback(
     precision,
     group_sizes,
     matrices,
-    loss: Loss { lost, possible },
+    loss: Loss { lost, possible: band.power },
   }
 }
 
@@ -250,22 +221,17 @@ pub spec fn has_true_loss(layout: Layout, matrices: [Complex], answer: AdaptiveF
 }
 
 // Whether some report that fits loses just this, and none loses less.
-pub spec fn is_best(lost: Int, layout: Layout, matrices: [Complex], bit_limit: Int) -> Bool {
+pub spec fn is_best(lost: Int, band: Band, bit_limit: Int) -> Bool {
   ((any setting: Setting {
-    8 * report_size(layout, setting) <= bit_limit and lost == whole_loss(layout, matrices, setting)
-  })
-      or any trial: Trial {
-        is_sound(trial, layout, matrices, bit_limit) and lost == trial.best.lost
-      })
+    8 * report_size(band.layout, setting) <= bit_limit and lost == whole_loss(band, setting)
+  }) or any trial: Trial { is_sound(trial, band, bit_limit) and lost == trial.best.lost })
     and (every setting: Setting {
-      if 8 * report_size(layout, setting) <= bit_limit {
-        lost <= whole_loss(layout, matrices, setting)
-      }
+      if 8 * report_size(band.layout, setting) <= bit_limit { lost <= whole_loss(band, setting) }
     })
     and every precision: Precision {
       every map: List<Bool> {
-        if map_fits(layout, precision, map, bit_limit) {
-          lost <= map_loss(layout, matrices, precision, map)
+        if map_fits(band.layout, precision, map, bit_limit) {
+          lost <= map_loss(band, precision, map)
         }
       }
     }

@@ -1,5 +1,7 @@
 // Real matrices hardly ever lose exactly the same at two precisions, so these losses are made up.
 
+import ./matrices { one }
+
 // At `precision`, the groups that have these numbers lose nothing.
 data Lossless { precision: Precision, nodes: List<Size> }
 
@@ -12,7 +14,8 @@ fn winner_of(a: Lossless, b: Lossless) -> Precision? {
     for node in lossless.nodes { losses[lossless.precision - 1][node] = 0 }
   }
 
-  best_uneven(layout, proof_only(List<Complex>()[..]), tree, losses, 1000)?.precision
+  matrices = List.filled_by(16, i => Complex { re: if i % 2 == 0 { one } else { 0 } })
+  best_uneven(Band.new(layout, matrices), tree, losses, 1000)?.precision
 }
 
 fn two_groups(precision: Precision) -> Lossless { Lossless { precision, nodes: [1, 2] } }

@@ -1,10 +1,10 @@
 // Keeps what the coder needs of 16 groups, so that it can measure them at any precision.
 
-import ./blanks { Filling }
-import ./columns { are_in_range, are_short_columns }
+import ./bands { Band }
+import ./columns { are_short_columns }
 import ./fixed_point { lanes }
 import ./layout { Group, Layout, Shape }
-import ./matrices { Complex, Entries }
+import ./matrices { Entries }
 import ./members { are_gathered, gather, gathered_columns_are_short }
 import ./rotations { Rotations, have_small_tilts }
 import ./setting { Grouping }
@@ -36,34 +36,26 @@ internal fn batch_groups(layout: Layout, grouping: Grouping, index: Size) -> [Gr
   layout.groups(grouping)[index * lanes..].first_items(lanes)
 }
 
-internal fn make_batch(
-  layout: Layout,
-  matrices: [Complex],
-  filling: Filling,
-  groups: [Group],
-) -> Batch {
+internal fn make_batch(band: Band, groups: [Group]) -> Batch {
   require 1 <= groups.size <= lanes
-  proved require are_in_range(layout, matrices)
-    and filling.is_for(layout, matrices)
-    and every group in groups { layout.has_group(group) }
+  proved require every group in groups { band.layout.has_group(group) }
 
-  claim result.shape == layout.shape
-  claim are_gathered(result.members, result.member_count, layout.shape, matrices, groups)
+  claim result.shape == band.layout.shape
+  claim are_gathered(result.members, result.member_count, result.shape, band.matrices, groups)
 
-  shape = layout.shape
+  (shape, matrices) = (band.layout.shape, band.matrices)
   var member_count: Size = 0
   for group in groups { member_count = max(member_count, group.size()) }
 
   members = gather(shape, matrices, groups, member_count)
   proof gathered_columns_are_short(members, member_count, shape, matrices, groups)
 
-  rotations = match filling {
-    :no_blanks => shared_rotations(shape, members, member_count, groups)
-    :sources(sources) => {
-      (voting, voting_groups) = without_blanks(layout, matrices, sources, groups)
-      voting_members = gather(shape, voting, voting_groups, member_count)
-      shared_rotations(shape, voting_members, member_count, voting_groups)
-    }
+  rotations = if band.has_blanks() {
+    voting = without_blanks(band, groups)
+    voting_members = gather(shape, voting.matrices, voting.groups, member_count)
+    shared_rotations(shape, voting_members, member_count, voting.groups)
+  } else {
+    shared_rotations(shape, members, member_count, groups)
   }
 
   Batch { shape, members, member_count, rotations }

@@ -6,30 +6,12 @@ import ./setting { Grouping }
 
 part proofs/blanks
 
-// If there are any blanks, this has the position of the matrix that fills each frequency.
-internal type Filling = no_blanks | sources(List<Size?>)
-
 // Only neighbors may share a matrix, so a blank is filled from less than this far away.
 const too_far = Grouping.by_64.width
 
-// A blank that has no measured neighbor gets no source.
-internal fn fill_blanks(layout: Layout, matrices: [Complex]) -> Filling {
-  require matrices.size == layout.entry_count()
-
-  claim (result is :no_blanks) == every position in 0..layout.frequencies.size {
-    is_measured(layout.shape, matrices, position)
-  }
-
-  claim if result is :sources(sources) { are_sources(sources, layout, matrices) }
-
-  (shape, count) = (layout.shape, layout.frequencies.size)
-  if every position in 0..count { not is_blank(shape, matrices, position) } { return :no_blanks }
-  :sources(find_sources(layout, matrices))
-}
-
 // For each frequency, the position of the nearest measured one, if that's a neighbor. That's its
-// own, unless it's a blank.
-fn find_sources(layout: Layout, matrices: [Complex]) -> List<Size?> {
+// own, unless it's a blank. A blank that has no measured neighbor gets none.
+internal fn find_sources(layout: Layout, matrices: [Complex]) -> List<Size?> {
   require matrices.size == layout.entry_count()
 
   claim are_sources(result, layout, matrices)

@@ -1,7 +1,7 @@
 // Inner products of 16 packed columns at a time, and the bound on length that keeps them exact.
 
 import ./fixed_point { Complexes, Lane, Reals, lanes }
-import ./layout { Layout, Shape }
+import ./layout { Shape }
 import ./matrices { Complex, Entries, column_at, column_of, parts, unpacked }
 import ./vectors { Number, dot, dot_of_first, power, zero }
 
@@ -40,11 +40,6 @@ internal inline fn inner_products(a: [Entries], b: [Entries]) -> Complexes {
 // A column is short if its squared length is at most this, with 28 bits after the point. Every
 // given or decoded one is.
 internal const most_power = 17 << 24
-
-// Whether there's a matrix for each frequency, and no column is too long for the arithmetic.
-internal spec fn are_in_range(layout: Layout, matrices: [Complex]) -> Bool {
-  are_short_matrices(matrices, layout.shape, layout.frequencies.size)
-}
 
 internal spec fn are_short_matrices(matrices: [Complex], shape: Shape, count: Int) -> Bool {
   matrices.size == count * shape.entry_count() and every position in 0..count {

@@ -4,10 +4,11 @@
 // up the difference. It's worked out exactly from the entries, so it's never negative, and a
 // direction that's a little too long gains nothing by it.
 
+import ./bands { Band }
 import ./batches { Batch, batch_count, batch_groups, make_batch }
-import ./blanks { Filling, fill_blanks }
 import ./columns {
-  are_in_range, inner_products, is_short_column, most_power, numbers_in, silence, slice_is_column,
+  are_short_matrices, inner_products, is_short_column, most_power, numbers_in, silence,
+  slice_is_column,
 }
 import ./fixed_point { Complexes, Lane, lanes }
 import ./layout { Group, Layout, Shape }
@@ -35,32 +36,29 @@ pub fn Loss.decibels(self) -> F64 { 10.0 * (1.0 / (1.0 - @fraction())).log10() }
 // `limit`. `batches` has those that were made so far for the setting's grouping, and gets any more
 // that are needed, so none is made twice, or made for nothing.
 internal fn lost_power(
-  layout: Layout,
-  matrices: [Complex],
-  filling: Filling,
+  band: Band,
   setting: Setting,
   edit batches: List<Batch>,
   limit: Int? = none,
 ) -> Int? {
-  proved require are_in_range(layout, matrices) and filling.is_for(layout, matrices)
-  proved require are_first_batches(batches, layout, matrices, setting.grouping)
+  proved require are_first_batches(batches, band, setting.grouping)
 
-  spec whole = whole_loss(layout, matrices, setting)
-  claim are_first_batches(batches, layout, matrices, setting.grouping)
+  spec whole = whole_loss(band, setting)
+  claim are_first_batches(batches, band, setting.grouping)
   claim if result is some(lost) { lost == whole } else { limit is some(most) and whole > most }
-  claim batches.size == max(old batches.size, batch_count(layout, setting.grouping))
+  claim batches.size == max(old batches.size, batch_count(band.layout, setting.grouping))
     or (result is none
-      and old batches.size <= batches.size <= batch_count(layout, setting.grouping))
+      and old batches.size <= batches.size <= batch_count(band.layout, setting.grouping))
 
   var lost = 0
-  for index in 0..batch_count(layout, setting.grouping) {
+  for index in 0..batch_count(band.layout, setting.grouping) {
     invariant batches.size == max(old batches.size, index)
-    invariant are_first_batches(batches, layout, matrices, setting.grouping)
-    invariant lost == batches_loss(layout, matrices, setting, index) and 0 <= lost <= index << 46
+    invariant are_first_batches(batches, band, setting.grouping)
+    invariant lost == batches_loss(band, setting, index) and 0 <= lost <= index << 46
 
     if index == batches.size {
-      groups = batch_groups(layout, setting.grouping, index)
-      batches.push(make_batch(layout, matrices, filling, groups))
+      groups = batch_groups(band.layout, setting.grouping, index)
+      batches.push(make_batch(band, groups))
     }
 
     lost = try add_batch_loss(batches[index], setting.precision, lost, limit)
@@ -232,13 +230,13 @@ pub spec fn true_loss(shape: Shape, ideal: [Complex], actual: [Complex], count: 
 }
 
 // What a setting loses, if every batch is made afresh and measured to its end.
-pub spec fn whole_loss(layout: Layout, matrices: [Complex], setting: Setting) -> Int {
-  batches_loss(layout, matrices, setting, batch_count(layout, setting.grouping))
+pub spec fn whole_loss(band: Band, setting: Setting) -> Int {
+  batches_loss(band, setting, batch_count(band.layout, setting.grouping))
 }
 
-spec fn batches_loss(layout: Layout, matrices: [Complex], setting: Setting, count: Int) -> Int {
+spec fn batches_loss(band: Band, setting: Setting, count: Int) -> Int {
   range_list(0, count).sum(index => {
-    if known_batch(layout, matrices, setting.grouping, index) is some(batch) {
+    if known_batch(band, setting.grouping, index) is some(batch) {
       batch_loss(batch, setting.precision)
     } else {
       0
@@ -287,27 +285,21 @@ spec fn stream_miss(batch: Batch, precision: Precision, member: Int, k: Lane, st
   missed_power(v, w)
 }
 
-internal spec fn are_first_batches(
-  batches: [Batch],
-  layout: Layout,
-  matrices: [Complex],
-  grouping: Grouping,
-) -> Bool {
-  every index, batch in batches { known_batch(layout, matrices, grouping, index) == batch }
+internal spec fn are_first_batches(batches: [Batch], band: Band, grouping: Grouping) -> Bool {
+  every index, batch in batches { known_batch(band, grouping, index) == batch }
 }
 
-spec fn known_batch(layout: Layout, matrices: [Complex], grouping: Grouping, index: Int) -> Batch? {
-  if are_in_range(layout, matrices) and 0 <= index < batch_count(layout, grouping) {
-    made_batch(layout, matrices, grouping, index)
+spec fn known_batch(band: Band, grouping: Grouping, index: Int) -> Batch? {
+  if 0 <= index < batch_count(band.layout, grouping) {
+    made_batch(band, grouping, index)
   } else {
     none
   }
 }
 
 // To a proof, this is none if the call doesn't return.
-fn made_batch(layout: Layout, matrices: [Complex], grouping: Grouping, index: Size) -> Batch? {
-  require index < batch_count(layout, grouping)
-  proved require are_in_range(layout, matrices)
+fn made_batch(band: Band, grouping: Grouping, index: Size) -> Batch? {
+  require index < batch_count(band.layout, grouping)
 
-  make_batch(layout, matrices, fill_blanks(layout, matrices), batch_groups(layout, grouping, index))
+  make_batch(band, batch_groups(band.layout, grouping, index))
 }

@@ -1,11 +1,9 @@
 // Chooses the setting that loses the least, of those that fit.
 
+import ./bands { Band }
 import ./batches { Batch, batch_count }
-import ./blanks { Filling }
-import ./columns { are_in_range }
 import ./layout { Layout }
 import ./loss { are_first_batches, lost_power, whole_loss }
-import ./matrices { Complex }
 import ./report { report_size }
 import ./setting { Grouping, Precision, Setting, max_precision }
 
@@ -32,39 +30,32 @@ fn promising_first(layout: Layout, bit_limit: Int) -> List<Grouping> {
 }
 
 // Returns none if no setting fits.
-internal fn choose(
-  layout: Layout,
-  matrices: [Complex],
-  filling: Filling,
-  bit_limit: Int,
-) -> Choice? {
-  proved require are_in_range(layout, matrices) and filling.is_for(layout, matrices)
-
+internal fn choose(band: Band, bit_limit: Int) -> Choice? {
   claim if result is some(choice) {
-    is_sound(choice.trial, layout, matrices, bit_limit) and every other: Setting {
-      if fits(layout, other, bit_limit) { choice.trial.lost <= whole_loss(layout, matrices, other) }
+    is_sound(choice.trial, band, bit_limit) and every other: Setting {
+      if fits(band.layout, other, bit_limit) { choice.trial.lost <= whole_loss(band, other) }
     }
   }
 
   claim if result is some(choice) {
-    has_all_batches(choice.batches, layout, matrices, choice.trial.setting.grouping)
+    has_all_batches(choice.batches, band, choice.trial.setting.grouping)
   }
 
   claim if result is none {
-    every other: Setting { not fits(layout, other, bit_limit) }
+    every other: Setting { not fits(band.layout, other, bit_limit) }
   }
 
   var best: Trial? = none, best_batches = List<Batch>()
-  order = promising_first(layout, bit_limit)
+  order = promising_first(band.layout, bit_limit)
   for done, grouping in order {
     invariant every other: Setting {
-      if order[..done].has(other.grouping) and fits(layout, other, bit_limit) {
-        is_at_most(best, whole_loss(layout, matrices, other))
+      if order[..done].has(other.grouping) and fits(band.layout, other, bit_limit) {
+        is_at_most(best, whole_loss(band, other))
       }
     }
 
     before = best
-    batches = try_grouping(layout, matrices, filling, bit_limit, grouping, edit best)
+    batches = try_grouping(band, bit_limit, grouping, edit best)
     if best != before { best_batches = batches }
   }
 
@@ -73,45 +64,36 @@ internal fn choose(
 
 // Updates `best`, and returns the batches that were made. A finer setting nearly always loses less,
 // but its steps can happen to miss where a coarser one's don't, so each one that fits is tried.
-fn try_grouping(
-  layout: Layout,
-  matrices: [Complex],
-  filling: Filling,
-  bit_limit: Int,
-  grouping: Grouping,
-  edit best: Trial?,
-) -> List<Batch> {
-  proved require are_in_range(layout, matrices) and filling.is_for(layout, matrices)
-
+fn try_grouping(band: Band, bit_limit: Int, grouping: Grouping, edit best: Trial?) -> List<Batch> {
   claim if old best is some(before) { is_at_most(best, before.lost) }
   claim best == old best
     or (best is some(trial)
-      and is_sound(trial, layout, matrices, bit_limit)
+      and is_sound(trial, band, bit_limit)
       and trial.setting.grouping == grouping
-      and has_all_batches(result, layout, matrices, grouping))
+      and has_all_batches(result, band, grouping))
   claim every other: Setting {
-    if other.grouping == grouping and fits(layout, other, bit_limit) {
-      is_at_most(best, whole_loss(layout, matrices, other))
+    if other.grouping == grouping and fits(band.layout, other, bit_limit) {
+      is_at_most(best, whole_loss(band, other))
     }
   }
 
   var batches = List<Batch>()
   for precision in reverse 1..max_precision + 1 {
-    invariant batches.size <= batch_count(layout, grouping)
+    invariant batches.size <= batch_count(band.layout, grouping)
     invariant every other: Setting {
       if other.grouping == grouping
           and other.precision >= precision
-          and fits(layout, other, bit_limit) {
-        is_at_most(best, whole_loss(layout, matrices, other))
+          and fits(band.layout, other, bit_limit) {
+        is_at_most(best, whole_loss(band, other))
       }
     }
 
     setting = Setting { precision, grouping }
-    if not fits(layout, setting, bit_limit) { continue }
+    if not fits(band.layout, setting, bit_limit) { continue }
 
     // Most trials fall behind the best one within a few frequencies, and stop there.
-    lost = lost_power(layout, matrices, filling, setting, edit batches, best?.lost) else continue
-    trial = Trial { setting, lost, report_size: report_size(layout, setting) }
+    lost = lost_power(band, setting, edit batches, best?.lost) else continue
+    trial = Trial { setting, lost, report_size: report_size(band.layout, setting) }
     if best is some(rival) and rival.rank() <= trial.rank() { continue }
     best = trial
   }
@@ -126,19 +108,12 @@ fn fits(layout: Layout, setting: Setting, bit_limit: Int) -> Bool {
 // The rest of this file is only for the proofs.
 
 // Whether a trial's setting fits, and loses what the trial says.
-spec fn is_sound(trial: Trial, layout: Layout, matrices: [Complex], bit_limit: Int) -> Bool {
-  fits(layout, trial.setting, bit_limit)
-    and trial.lost == whole_loss(layout, matrices, trial.setting)
+spec fn is_sound(trial: Trial, band: Band, bit_limit: Int) -> Bool {
+  fits(band.layout, trial.setting, bit_limit) and trial.lost == whole_loss(band, trial.setting)
 }
 
 spec fn is_at_most(best: Trial?, lost: Int) -> Bool { best is some(trial) and trial.lost <= lost }
 
-spec fn has_all_batches(
-  batches: [Batch],
-  layout: Layout,
-  matrices: [Complex],
-  grouping: Grouping,
-) -> Bool {
-  batches.size == batch_count(layout, grouping)
-    and are_first_batches(batches, layout, matrices, grouping)
+spec fn has_all_batches(batches: [Batch], band: Band, grouping: Grouping) -> Bool {
+  batches.size == batch_count(band.layout, grouping) and are_first_batches(batches, band, grouping)
 }

@@ -1,10 +1,11 @@
 // Says whose matrices a group's angles come from, when some frequencies weren't measured.
 
+import ./bands { Band }
 import ./blanks {
-  are_sources, column_is_in_entries, entries_at, gap, is_measured, matrix_at,
+  column_is_in_entries, entries_at, gap, is_measured, is_source, matrix_at,
   only_measured_is_own_source,
 }
-import ./columns { are_in_range, are_short_matrices, most_power }
+import ./columns { are_short_matrices, most_power }
 import ./fixed_point { lanes }
 import ./layout { Group, Layout }
 import ./matrices { Complex, column_at }
@@ -12,22 +13,18 @@ import ./vectors { power }
 
 // The positions of the matrices that a group's angles are found from. Those are its measured
 // members', so a guess never outvotes a measurement. If it has none, they're its blanks' sources.
-fn voters(
-  layout: Layout,
-  matrices: ProofOnly<[Complex]>,
-  sources: [Size?],
-  group: Group,
-) -> List<Size> {
-  proved require are_sources(sources, layout, matrices) and layout.has_group(group)
+fn voters(band: Band, group: Group) -> List<Size> {
+  spec layout = band.layout
+  spec matrices = band.matrices
+  proved require layout.has_group(group)
 
   spec measured =
     range_list(group.start, group.end).filter(at => is_measured(layout.shape, matrices, at))
   claim if measured.size > 0 {
     result == measured
   } else {
-    result.size == group.size() and every i, voter in result {
-      if sources[group.start + i] is some(source) { voter == source }
-    }
+    result.size == group.size()
+      and every i, voter in result { is_source(layout, matrices, group.start + i, voter) }
   }
 
   claim 1 <= result.size <= group.size()
@@ -46,43 +43,37 @@ fn voters(
     invariant found
       == range_list(group.start, position).filter(at => is_measured(layout.shape, matrices, at))
 
-    proof only_measured_is_own_source(layout, matrices, position, sources[position])
-    if sources[position] == position { found.push(position) }
+    source = band.source_of(position)
+    proof only_measured_is_own_source(layout, matrices, position, source)
+    if source == position { found.push(position) }
   }
 
   if not found.is_empty() { return found }
 
   prove every member in group.start..group.end { not is_measured(layout.shape, matrices, member) }
   for position in group.start..group.end {
-    invariant found.size == position - group.start and every i, voter in found {
-      voter < layout.frequencies.size
-        and gap(layout, group.start + i, voter) < 64
-        and if sources[group.start + i] is some(source) { voter == source }
-    }
+    invariant found.size == position - group.start
+      and every i, voter in found { is_source(layout, matrices, group.start + i, voter) }
 
-    found.push(sources[position] else position)
+    found.push(band.source_of(position))
   }
 
   found
 }
 
-// Makes a band that has just the groups' voters, and returns its matrices and its groups.
-internal fn without_blanks(
-  layout: Layout,
-  matrices: [Complex],
-  sources: [Size?],
-  groups: [Group],
-) -> (List<Complex>, List<Group>) {
+// The matrices of some groups' voters, and where each group's are among them.
+internal data Voting { matrices: List<Complex>, groups: List<Group> }
+
+internal fn without_blanks(band: Band, groups: [Group]) -> Voting {
   require groups.size <= lanes
-  proved require are_in_range(layout, matrices)
-    and are_sources(sources, layout, matrices)
-    and every group in groups { layout.has_group(group) }
+  proved require every group in groups { band.layout.has_group(group) }
 
-  spec count = result.0.size / layout.shape.entry_count()
-  claim are_short_matrices(result.0, layout.shape, count)
-  claim result.1.size == groups.size
-    and every i, group in result.1 { group.size() <= groups[i].size() and group.end <= count }
+  spec count = result.matrices.size / band.layout.shape.entry_count()
+  claim are_short_matrices(result.matrices, band.layout.shape, count)
+  claim result.groups.size == groups.size
+    and every i, group in result.groups { group.size() <= groups[i].size() and group.end <= count }
 
+  (layout, matrices) = (band.layout, band.matrices)
   var positions = List<Size>(), voting_groups = List<Group>()
   for done, group in groups {
     invariant positions.size <= 64 * done
@@ -92,7 +83,7 @@ internal fn without_blanks(
     }
 
     start = positions.size
-    positions.append(voters(layout, proof_only(matrices), sources, group))
+    positions.append(voters(band, group))
     voting_groups.push(Group { start, end: positions.size })
   }
 
@@ -106,7 +97,7 @@ internal fn without_blanks(
     proof one_more_is_short(before, voting, done, layout, matrices, position)
   }
 
-  (voting, voting_groups)
+  Voting { matrices: voting, groups: voting_groups }
 }
 
 // The rest of this file is only for the proofs.
@@ -121,7 +112,8 @@ proof fn one_more_is_short(
 ) {
   spec shape = layout.shape
 
-  require are_short_matrices(before, shape, count), are_in_range(layout, matrices)
+  require are_short_matrices(before, shape, count)
+  require are_short_matrices(matrices, shape, layout.frequencies.size)
   require source < layout.frequencies.size, after == before + entries_at(shape, matrices, source)
 
   claim are_short_matrices(after, shape, count + 1)

@@ -6,14 +6,9 @@ part of adaptive
 fn made_tree(layout: Layout) -> Tree? { Tree.new(layout) }
 
 // What the uneven report with this precision and map loses.
-internal spec fn map_loss(
-  layout: Layout,
-  matrices: [Complex],
-  precision: Precision,
-  map: [Bool],
-) -> Int {
-  tree = made_tree(layout) else return 0
-  tree.nodes_of(map).sum(node => node_loss(layout, matrices, tree, precision, node))
+internal spec fn map_loss(band: Band, precision: Precision, map: [Bool]) -> Int {
+  tree = made_tree(band.layout) else return 0
+  tree.nodes_of(map).sum(node => node_loss(band, tree, precision, node))
 }
 
 // Its bytes.
@@ -31,22 +26,16 @@ internal spec fn map_fits(
   is_map(layout, map) and 8 * map_report_size(layout, precision, map) <= bit_limit
 }
 
-spec fn is_sound(trial: Trial, layout: Layout, matrices: [Complex], bit_limit: Int) -> Bool {
-  map_fits(layout, trial.precision, trial.best.map, bit_limit)
-    and trial.best.lost == map_loss(layout, matrices, trial.precision, trial.best.map)
+spec fn is_sound(trial: Trial, band: Band, bit_limit: Int) -> Bool {
+  map_fits(band.layout, trial.precision, trial.best.map, bit_limit)
+    and trial.best.lost == map_loss(band, trial.precision, trial.best.map)
 }
 
 // Whether no map that fits at this precision loses less than `trial`.
-spec fn is_unbeaten(
-  trial: Trial?,
-  layout: Layout,
-  matrices: [Complex],
-  precision: Precision,
-  bit_limit: Int,
-) -> Bool {
+spec fn is_unbeaten(trial: Trial?, band: Band, precision: Precision, bit_limit: Int) -> Bool {
   every map: List<Bool> {
-    if map_fits(layout, precision, map, bit_limit) {
-      trial is some(winner) and winner.best.lost <= map_loss(layout, matrices, precision, map)
+    if map_fits(band.layout, precision, map, bit_limit) {
+      trial is some(winner) and winner.best.lost <= map_loss(band, precision, map)
     }
   }
 }
@@ -66,18 +55,11 @@ proof fn cuts_decide_fit(layout: Layout, precision: Precision, map: [Bool], bit_
   prove if spare >= 0 { (cuts * per_cut <= spare) == (cuts <= spare / per_cut) }
 }
 
-proof fn losses_add_up(
-  layout: Layout,
-  matrices: [Complex],
-  tree: Tree,
-  precision: Precision,
-  losses: [Size],
-  map: [Bool],
-) {
-  require made_tree(layout) == tree, losses.size >= tree.groups.size
-  require are_losses(losses, layout, matrices, tree, precision)
+proof fn losses_add_up(band: Band, tree: Tree, precision: Precision, losses: [Size], map: [Bool]) {
+  require made_tree(band.layout) == tree, losses.size >= tree.groups.size
+  require are_losses(losses, band, tree, precision)
 
-  claim nodes_loss(losses, tree.nodes_of(map)) == map_loss(layout, matrices, precision, map)
+  claim nodes_loss(losses, tree.nodes_of(map)) == map_loss(band, precision, map)
 }
 
 internal proof fn no_map_is_shorter(layout: Layout, precision: Precision, map: [Bool]) {
@@ -89,18 +71,9 @@ internal proof fn no_map_is_shorter(layout: Layout, precision: Precision, map: [
   maps_are_short(layout, map)
 }
 
-proof fn more_bits_are_better(
-  layout: Layout,
-  matrices: [Complex],
-  fewer: Int,
-  more: Int,
-  tight: Int,
-  loose: Int,
-) {
-  require fewer <= more,
-    is_best(tight, layout, matrices, fewer),
-    is_best(loose, layout, matrices, more)
+proof fn more_bits_are_better(band: Band, fewer: Int, more: Int, tight: Int, loose: Int) {
+  require fewer <= more, is_best(tight, band, fewer), is_best(loose, band, more)
 
-  about is_best(tight, layout, matrices, fewer), is_best(loose, layout, matrices, more)
+  about is_best(tight, band, fewer), is_best(loose, band, more)
   claim loose <= tight
 }

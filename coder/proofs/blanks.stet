@@ -2,17 +2,6 @@
 
 part of blanks
 
-// To a proof, this is none if the call doesn't return.
-fn made_filling(layout: Layout, matrices: [Complex]) -> Filling? {
-  require matrices.size == layout.entry_count()
-
-  fill_blanks(layout, matrices)
-}
-
-internal spec fn Filling.is_for(self, layout: Layout, matrices: [Complex]) -> Bool {
-  matrices.size == layout.entry_count() and made_filling(layout, matrices) == self
-}
-
 spec fn is_last_before(layout: Layout, matrices: [Complex], end: Int, found: Size?) -> Bool {
   (if found is some(at) { at < end and is_measured(layout.shape, matrices, at) })
     and every position in 0..end {

@@ -3,18 +3,16 @@
 part of candidates
 
 // To a proof, this is none if the call doesn't return.
-fn made_batch(layout: Layout, matrices: [Complex], tree: Tree, index: Size) -> Batch? {
+fn made_batch(band: Band, tree: Tree, index: Size) -> Batch? {
   require index < tree.groups.size.ceil_div(lanes)
-  proved require are_in_range(layout, matrices) and tree.is_for(layout)
+  proved require tree.is_for(band.layout)
 
-  tree_batch(layout, matrices, fill_blanks(layout, matrices), tree, index)
+  tree_batch(band, tree, index)
 }
 
-spec fn batch_of(layout: Layout, matrices: [Complex], tree: Tree, index: Int) -> Batch? {
-  if are_in_range(layout, matrices)
-      and tree.is_for(layout)
-      and 0 <= index < tree.groups.size.ceil_div(lanes) {
-    made_batch(layout, matrices, tree, index)
+spec fn batch_of(band: Band, tree: Tree, index: Int) -> Batch? {
+  if tree.is_for(band.layout) and 0 <= index < tree.groups.size.ceil_div(lanes) {
+    made_batch(band, tree, index)
   } else {
     none
   }
@@ -56,16 +54,15 @@ spec fn is_changed_only_at(
 
 // Whether the first `count` of the `kept` groups have their own batches' angles.
 internal spec fn are_copied(
-  layout: Layout,
-  matrices: [Complex],
+  band: Band,
   tree: Tree,
   kept: [Size],
   rotations: [Rotations],
   count: Int,
 ) -> Bool {
   count <= kept.size and every at in 0..count {
-    batch_of(layout, matrices, tree, kept[at] / lanes) is some(batch)
-      and batch.shape == layout.shape
+    batch_of(band, tree, kept[at] / lanes) is some(batch)
+      and batch.shape == band.layout.shape
       and has_angles(rotations, at, batch.rotations, kept[at] % lanes)
   }
 }
@@ -86,8 +83,7 @@ proof fn angles_are_rotations(
 }
 
 internal proof fn groups_lose_truly(
-  layout: Layout,
-  ideal: [Complex],
+  band: Band,
   actual: [Complex],
   tree: Tree,
   kept: [Size],
@@ -96,20 +92,24 @@ internal proof fn groups_lose_truly(
   precision: Precision,
   count: Int,
 ) {
-  require tree.names(kept, groups), layout.is_covered_by(groups), 0 <= count <= kept.size
-  require are_copied(layout, ideal, tree, kept, rotations, kept.size)
-  require are_expanded(actual, layout.shape, groups, rotations, precision, groups.size)
+  require tree.names(kept, groups), band.layout.is_covered_by(groups), 0 <= count <= kept.size
+  require are_copied(band, tree, kept, rotations, kept.size)
+  require are_expanded(actual, band.layout.shape, groups, rotations, precision, groups.size)
 
-  claim kept[..count].sum(node => node_loss(layout, ideal, tree, precision, node))
-    == true_loss(layout.shape, ideal, actual, if count == 0 { 0 } else { groups[count - 1].end })
+  claim kept[..count].sum(node => node_loss(band, tree, precision, node)) == true_loss(
+    band.layout.shape,
+    band.matrices,
+    actual,
+    if count == 0 { 0 } else { groups[count - 1].end },
+  )
 
   if count > 0 {
     (at, node) = (count - 1, kept[count - 1])
-    groups_lose_truly(layout, ideal, actual, tree, kept, groups, rotations, precision, at)
-    if batch_of(layout, ideal, tree, node / lanes) is some(batch) {
+    groups_lose_truly(band, actual, tree, kept, groups, rotations, precision, at)
+    if batch_of(band, tree, node / lanes) is some(batch) {
       own = tree.groups[node / lanes * lanes..].first_items(lanes)
       angles_are_rotations(rotations, at, batch, node % lanes, precision)
-      lane_loses_truly(batch, precision, ideal, actual, own, node % lanes)
+      lane_loses_truly(batch, precision, band.matrices, actual, own, node % lanes)
     }
   }
 }

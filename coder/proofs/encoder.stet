@@ -1,34 +1,6 @@
-// How the checked input, the batches and the report fit together.
+// How the blanks, the batches and the report fit together.
 
 part of encoder
-
-internal proof fn valid_matrices_are_in_range(layout: Layout, matrices: [Complex]) {
-  require are_valid(layout, matrices)
-
-  claim are_in_range(layout, matrices)
-
-  shape = layout.shape
-  prove every position in 0..layout.frequencies.size {
-    every stream in 0..shape.streams {
-      vectors.power(column_at(matrices, shape, position, stream)) <= 17 << 24
-    }
-  } by {
-    column = position * shape.streams + stream
-    entries = matrices[column * shape.antennas..][..shape.antennas]
-    prove is_valid_column(layout, matrices, column)
-    powers_agree(entries, column_at(matrices, shape, position, stream), shape.antennas)
-  }
-}
-
-proof fn blank_has_no_power(layout: Layout, matrices: [Complex], column: Size) {
-  spec shape = layout.shape
-
-  require matrices.size == layout.entry_count(), column < layout.frequencies.size * shape.streams
-
-  claim (column + 1) * shape.antennas <= matrices.size
-  claim is_measured(shape, matrices, column / shape.streams)
-    or column_power(matrices, shape.antennas, column) == 0
-}
 
 pub proof fn blanks_add_nothing(shape: Shape, ideal: [Complex], actual: [Complex], count: Size) {
   require count * shape.entry_count() <= ideal.size
@@ -52,20 +24,10 @@ pub proof fn blanks_add_nothing(shape: Shape, ideal: [Complex], actual: [Complex
   }
 }
 
-proof fn powers_agree(entries: [Complex], numbers: [vectors.Number], count: Size) {
-  require count <= entries.size,
-    entries.size == numbers.size,
-    every i, entry in entries { numbers[i] == entry.number() }
-
-  claim total_power(entries[..count]) == dot_of_first(numbers, numbers, count).re
-
-  if count > 0 { powers_agree(entries, numbers, count - 1) }
-}
-
-internal proof fn decoded_matrices_are_in_range(layout: Layout, matrices: [Complex]) {
+internal proof fn decoded_matrices_are_short(layout: Layout, matrices: [Complex]) {
   require matrices.size == layout.entry_count(), decoder.are_within_tolerance(layout, matrices)
 
-  claim are_in_range(layout, matrices)
+  claim are_short_matrices(matrices, layout.shape, layout.frequencies.size)
 
   prove every position in 0..layout.frequencies.size {
     every stream in 0..layout.shape.streams {

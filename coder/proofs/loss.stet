@@ -63,33 +63,32 @@ internal spec fn follow_batches(
 
 // The first `count` batches lose what their frequencies do.
 internal proof fn batches_lose_truly(
-  layout: Layout,
-  ideal: [Complex],
+  band: Band,
   actual: [Complex],
   setting: Setting,
   batches: [Batch],
   count: Size,
 ) {
-  spec groups = layout.groups(setting.grouping)
+  spec groups = band.layout.groups(setting.grouping)
 
-  require count <= batches.size, are_first_batches(batches, layout, ideal, setting.grouping)
-  require follow_batches(actual, layout.shape, groups, batches, setting.precision)
+  require count <= batches.size, are_first_batches(batches, band, setting.grouping)
+  require follow_batches(actual, band.layout.shape, groups, batches, setting.precision)
 
-  claim batches_loss(layout, ideal, setting, count)
-    == true_loss(layout.shape, ideal, actual, start_of(groups, count * lanes))
+  claim batches_loss(band, setting, count)
+    == true_loss(band.layout.shape, band.matrices, actual, start_of(groups, count * lanes))
 
   if count > 0 {
     (index, batch) = (count - 1, batches[count - 1])
-    batches_lose_truly(layout, ideal, actual, setting, batches, index)
-    prove known_batch(layout, ideal, setting.grouping, index) == batch
-    own = batch_groups(layout, setting.grouping, index)
+    batches_lose_truly(band, actual, setting, batches, index)
+    prove known_batch(band, setting.grouping, index) == batch
+    own = batch_groups(band.layout, setting.grouping, index)
     prove every k, group in own {
       group == groups[index * lanes + k] and has_lane(actual, batch, setting.precision, group, k)
     } by {
       index_splits(index, k, lanes)
     }
 
-    batch_loses_truly(batch, setting.precision, ideal, actual, own, lanes)
+    batch_loses_truly(batch, setting.precision, band.matrices, actual, own, lanes)
     members_and_lanes_swap(batch, setting.precision)
   }
 }
@@ -271,7 +270,8 @@ proof fn group_loses_truly(
 
 // So the loss fits in a Size.
 internal proof fn true_loss_is_small(layout: Layout, ideal: [Complex], actual: [Complex]) {
-  require are_in_range(layout, ideal), are_in_range(layout, actual)
+  require are_short_matrices(ideal, layout.shape, layout.frequencies.size)
+  require are_short_matrices(actual, layout.shape, layout.frequencies.size)
 
   claim 0 <= true_loss(layout.shape, ideal, actual, layout.frequencies.size) <= 1 << 52
 
@@ -292,7 +292,8 @@ proof fn streams_miss_little(
 ) {
   spec shape = layout.shape
 
-  require are_in_range(layout, ideal), are_in_range(layout, actual)
+  require are_short_matrices(ideal, layout.shape, layout.frequencies.size)
+  require are_short_matrices(actual, layout.shape, layout.frequencies.size)
   require position < layout.frequencies.size, count <= shape.streams
 
   claim 0 <= missed_at(shape, ideal, actual, position, count) <= count << 57

@@ -1,0 +1,70 @@
+// Why a band that passes its checks is fit for the arithmetic.
+
+part of bands
+
+// Whether every frequency has a source, which is its own if there are no `sources`.
+spec fn are_filled(sources: List<Size?>?, layout: Layout, matrices: [Complex]) -> Bool {
+  if sources is some(found) {
+    are_sources(found, layout, matrices) and every source in found { source is not none }
+  } else {
+    every position in 0..layout.frequencies.size { is_measured(layout.shape, matrices, position) }
+  }
+}
+
+spec fn is_unit_column(layout: Layout, matrices: [Complex], column: Int) -> Bool {
+  0 <= column
+    and (column + 1) * layout.shape.antennas <= matrices.size
+    and 15 << 24 <= column_power(matrices, layout.shape.antennas, column) <= 17 << 24
+}
+
+spec fn Measured.is_true_of(self, layout: Layout, matrices: [Complex]) -> Bool {
+  @count * layout.shape.antennas <= matrices.size
+    and @power == 16 * total_power(matrices[..@count * layout.shape.antennas])
+    and @power <= @count << 33
+}
+
+// Whether the columns so far are valid, and the next isn't of unit length.
+spec fn Measured.is_stop_in(self, layout: Layout, matrices: [Complex]) -> Bool {
+  @is_true_of(layout, matrices)
+    and (every column in 0..@count { is_valid_column(layout, matrices, column) })
+    and not is_unit_column(layout, matrices, @count)
+}
+
+proof fn valid_matrices_are_fit(layout: Layout, matrices: [Complex]) {
+  require are_valid(layout, matrices)
+
+  claim are_short_matrices(matrices, layout.shape, layout.frequencies.size)
+  claim total_power(matrices) > 0
+
+  shape = layout.shape
+  prove every position in 0..layout.frequencies.size {
+    every stream in 0..shape.streams {
+      vectors.power(column_at(matrices, shape, position, stream)) <= 17 << 24
+    }
+  } by {
+    column = position * shape.streams + stream
+    entries = matrices[column * shape.antennas..][..shape.antennas]
+    prove is_valid_column(layout, matrices, column)
+    powers_agree(entries, column_at(matrices, shape, position, stream), shape.antennas)
+  }
+}
+
+proof fn blank_has_no_power(layout: Layout, matrices: [Complex], column: Size) {
+  spec shape = layout.shape
+
+  require matrices.size == layout.entry_count(), column < layout.frequencies.size * shape.streams
+
+  claim (column + 1) * shape.antennas <= matrices.size
+  claim is_measured(shape, matrices, column / shape.streams)
+    or column_power(matrices, shape.antennas, column) == 0
+}
+
+proof fn powers_agree(entries: [Complex], numbers: [vectors.Number], count: Size) {
+  require count <= entries.size,
+    entries.size == numbers.size,
+    every i, entry in entries { numbers[i] == entry.number() }
+
+  claim total_power(entries[..count]) == dot_of_first(numbers, numbers, count).re
+
+  if count > 0 { powers_agree(entries, numbers, count - 1) }
+}
