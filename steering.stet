@@ -28,7 +28,7 @@ pub type Frequencies = layout.Frequencies
 pub type Complex = matrices.Complex
 pub type Feedback = encoder.Feedback
 pub type AdaptiveFeedback = adaptive.AdaptiveFeedback
-pub type Kind = adaptive.Kind
+pub type Kind = setting.Kind
 pub type Loss = loss.Loss
 pub type Setting = setting.Setting
 pub type Precision = setting.Precision

@@ -14,15 +14,13 @@ import ./maps {
 }
 import ./matrices { Complex }
 import ./report {
-  Format, bits_after_header, is_report_for, is_uneven_report, most_cuts, pack_uneven,
+  Format, bits_after_header, is_report_for, is_uneven_report, most_cuts, pack,
   packed_rotations_are_reported, report_size, uneven_bits,
 }
-import ./setting { Grouping, Precision, Setting, max_precision }
+import ./setting { Kind, Precision, Setting, max_precision }
 import ./tree { Tree, maps_agree }
 
 part proofs/adaptive
-
-pub type Kind = even(Grouping) | uneven
 
 pub data AdaptiveFeedback {
   report: List<u8>,
@@ -172,7 +170,7 @@ fn uneven_feedback(band: Band, tree: Tree, precision: Precision, map: [Bool]) ->
     map_bits: map.size,
   }
 
-  report = pack_uneven(format, map, rotations)
+  report = pack(:uneven, format, map, rotations)
   prove is_uneven_report(band.layout, format, report)
   matrices = decode(band.layout, report) catch _ { panic("a packed report is well formed") }
 

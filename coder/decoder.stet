@@ -5,9 +5,8 @@ import ./maps { groups_of, maps_cover_the_band }
 import ./matrices { Complex, column_at, expand, has_matrix }
 import ./model { decoded_columns_are_orthonormal, ideal_dot }
 import ./report {
-  BadReport, Format, even_format, is_report_for, is_well_formed, packed_rotations_are_reported,
-  read_header, reported_rotations, unpack, bits_after_header, is_uneven_report, read_map,
-  uneven_precision,
+  BadReport, Format, bits_after_header, check_size, even_format, is_report_for, is_uneven_report,
+  is_well_formed, packed_rotations_are_reported, read_header, read_map, reported_rotations, unpack,
 }
 import ./setting { Setting }
 import ./vectors { dot }
@@ -18,14 +17,19 @@ pub fn decode(layout: Layout, report: [u8]) -> List<Complex> fails BadReport {
   claim if succeeds { follows_report(layout, report, result) }
   claim if succeeds { are_within_tolerance(layout, result) }
 
-  if uneven_precision(report) is some(precision) {
-    (groups, format) = read_map(layout, precision, report)
-    proof maps_cover_the_band(layout, bits_after_header(report, format.map_bits))
-    return read_matrices(layout, groups, format, report)
+  header = read_header(report)
+  match header.kind {
+    :even(grouping) => {
+      format = even_format(layout, Setting { precision: header.precision, grouping })
+      check_size(format, report)
+      read_matrices(layout, layout.groups(grouping), format, report)
+    }
+    :uneven => {
+      (groups, format) = read_map(layout, header.precision, report)
+      proof maps_cover_the_band(layout, bits_after_header(report, format.map_bits))
+      read_matrices(layout, groups, format, report)
+    }
   }
-
-  setting = read_header(layout, report)
-  read_matrices(layout, layout.groups(setting.grouping), even_format(layout, setting), report)
 }
 
 fn read_matrices(layout: Layout, groups: [Group], format: Format, report: [u8]) -> List<Complex> {

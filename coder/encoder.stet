@@ -108,7 +108,7 @@ fn feedback(band: Band, setting: Setting, batches: [Batch], lost: Int) -> Feedba
     and decode(band.layout, result.report) == result.matrices
 
   rotations = all_rotations(band.layout.shape, batches)
-  report = pack(band.layout, setting, rotations)
+  report = pack(:even(setting.grouping), even_format(band.layout, setting), [], rotations)
   matrices = decode(band.layout, report) catch _ { panic("a packed report is well formed") }
 
   spec groups = band.layout.groups(setting.grouping)

@@ -16,7 +16,7 @@ import ./maps { Cutting, groups_of, is_map }
 import ./matrices { group_rotations, rotations_size }
 import ./model { Rotation }
 import ./rotations { Rotations, code_of, dropped_bits, have_small_tilts, named_turn }
-import ./setting { Grouping, Precision, Setting, phase_bits, rotation_bits }
+import ./setting { Grouping, Kind, Precision, Setting, phase_bits, rotation_bits }
 
 part proofs/report
 
@@ -47,6 +47,23 @@ const header_bits = 8
 
 // What an uneven report has in the width's field.
 const uneven_code = 7
+
+internal data Header { precision: Precision, kind: Kind }
+
+fn Header.byte(self) -> u8 {
+  width_code = match @kind {
+    :even(grouping) => Int(grouping)
+    :uneven => uneven_code
+  }
+
+  u8(@precision + 16 * width_code)
+}
+
+fn Header.from_byte(byte: u8) -> Header? {
+  precision = try Precision.of(byte % 16)
+  if byte / 16 == uneven_code { return Header { precision, kind: :uneven } }
+  Header { precision, kind: :even(try Grouping.all.get(byte / 16)) }
+}
 
 // All that decides where each angle is in a report.
 internal data Format { shape: Shape, precision: Precision, group_count: Size, map_bits: Size = 0 }
@@ -84,46 +101,18 @@ fn group_bits(shape: Shape, precision: Precision) -> Size {
   shape.rotation_count() * rotation_bits(precision)
 }
 
-fn header_of(setting: Setting) -> u8 { u8(setting.precision + 16 * Int(setting.grouping)) }
-
-fn setting_of(header: u8) -> Setting? {
-  precision = try Precision.of(header % 16)
-  Setting { precision, grouping: try Grouping.all.get(header / 16) }
-}
-
-// `rotations` has those of the first 16 groups, one group in each lane, then those of the next 16,
-// and so on.
-internal fn pack(layout: Layout, setting: Setting, rotations: [Rotations]) -> List<u8> {
-  spec format = even_format(layout, setting)
-  proved require rotations.size == rotations_size(layout.shape, format.group_count)
-  proved require have_small_tilts(rotations)
-
-  claim is_report_for(layout, setting, result)
-  claim are_packed(result, rotations, format, format.group_count, 0)
-
-  pack_fields(even_format(layout, setting), header_of(setting), [], rotations)
-}
-
-internal fn pack_uneven(format: Format, map: [Bool], rotations: [Rotations]) -> List<u8> {
+// An even report's map is empty. `rotations` has those of the first 16 groups, one group in each
+// lane, then those of the next 16, and so on.
+internal fn pack(kind: Kind, format: Format, map: [Bool], rotations: [Rotations]) -> List<u8> {
   require map.size == format.map_bits
   require rotations.size == rotations_size(format.shape, format.group_count)
   proved require have_small_tilts(rotations)
 
-  claim result.size == format.size() and result[0] == format.precision + 16 * 7
+  claim result.size == format.size() and result[0] == format.precision + 16 * width_field(kind)
   claim bits_after_header(result, map.size) == map
   claim are_packed(result, rotations, format, format.group_count, 0)
 
-  pack_fields(format, u8(format.precision + 16 * uneven_code), map, rotations)
-}
-
-fn pack_fields(format: Format, header: u8, map: [Bool], rotations: [Rotations]) -> List<u8> {
-  require map.size == format.map_bits
-  require rotations.size == rotations_size(format.shape, format.group_count)
-  proved require have_small_tilts(rotations)
-
-  claim result.size == format.size() and result[0] == header and has_map(result, map)
-  claim are_packed(result, rotations, format, format.group_count, 0)
-
+  header = Header { precision: format.precision, kind }.byte()
   size = format.size()
   per_group = format.shape.rotation_count()
   precision = format.precision
@@ -217,6 +206,10 @@ inline fn joined(pending: u32, used: Size, phase: u32, tilt: u32, precision: Pre
   pending | ((phase | (tilt << phase_bits(precision))) << used)
 }
 
+internal spec fn width_field(kind: Kind) -> Int {
+  if kind is :even(grouping) { Int(grouping) } else { 7 }
+}
+
 // Whether a report names a setting, or a precision and a map, and is as long as those need.
 pub spec fn is_well_formed(layout: Layout, report: [u8]) -> Bool {
   (any setting: Setting { is_report_for(layout, setting, report) })
@@ -258,21 +251,19 @@ spec fn first_bit(format: Format, group: Int, n: Int) -> Int {
   8 + format.map_bits + (group * format.shape.rotation_count() + n) * (2 * format.precision + 2)
 }
 
-// Returns an even report's setting, once it's known to be of the right size for it.
-internal fn read_header(layout: Layout, report: [u8]) -> Setting fails BadReport {
-  claim succeeds == any setting: Setting { is_report_for(layout, setting, report) }
-  claim if succeeds { is_report_for(layout, result, report) }
+internal fn read_header(report: [u8]) -> Header fails BadReport {
+  claim if succeeds {
+    report.size > 0 and report[0] == result.precision + 16 * width_field(result.kind)
+  }
 
-  header = report.first() else fail :empty
-  setting = setting_of(header) else fail :unknown_setting(header)
-  check_size(even_format(layout, setting), report)
-  setting
-}
+  claim every other: Header {
+    if report.size > 0 and report[0] == other.precision + 16 * width_field(other.kind) {
+      succeeds and result == other
+    }
+  }
 
-// Returns none unless the header is that of an uneven report.
-internal fn uneven_precision(report: [u8]) -> Precision? {
-  header = try report.first()
-  if header / 16 == uneven_code { Precision.of(header % 16) } else { none }
+  byte = report.first() else fail :empty
+  Header.from_byte(byte) else fail :unknown_setting(byte)
 }
 
 // Returns an uneven report's groups and format, once it's known to be of the right size for them.
@@ -318,7 +309,7 @@ internal fn read_map(layout: Layout, precision: Precision, report: [u8]) -> (Lis
 }
 
 // Spare bytes are refused too, as they suggest that the sender has another layout.
-fn check_size(format: Format, report: [u8]) fails BadReport {
+internal fn check_size(format: Format, report: [u8]) fails BadReport {
   expected = format.size()
   if report.size != expected { fail :wrong_size(WrongSize { expected, found: report.size }) }
 }

@@ -1,4 +1,5 @@
 import random
+import ./decoder { decode }
 import ./layout { Shape }
 
 fn band(shape: Shape, count: Size) -> Layout {
@@ -7,11 +8,15 @@ fn band(shape: Shape, count: Size) -> Layout {
 
 const two_by_one = Shape { antennas: 2, streams: 1 }
 
+fn pack_even(layout: Layout, setting: Setting, rotations: [Rotations]) -> List<u8> {
+  pack(:even(setting.grouping), even_format(layout, setting), [], rotations)
+}
+
 test "the format, worked by hand" {
   var rotations = Rotations {}
   (rotations.phase[0], rotations.tilt[0]) = (0b1001 << 28, 0b10 << 28)
   (rotations.phase[1], rotations.tilt[1]) = (u32.max_value(), 0b01 << 28)
-  report = pack(band(two_by_one, 8), Setting { precision: 2, grouping: :by_4 }, [rotations])
+  report = pack_even(band(two_by_one, 8), Setting { precision: 2, grouping: :by_4 }, [rotations])
   expect report == [0x22, 0b11_10_1001, 0b0000_01_11]
 }
 
@@ -39,17 +44,23 @@ test "unpacking undoes packing" (seed: u32, shape: Shape, setting: Setting, coun
     }
   }
 
-  report = pack(layout, setting, rotations)
-  expect read_header(layout, report) == setting
+  report = pack_even(layout, setting, rotations)
+  expect read_header(report)
+    == Header { precision: setting.precision, kind: :even(setting.grouping) }
+  expect report.size == report_size(layout, setting)
   expect unpack(even_format(layout, setting), report) == rotations
+}
+
+test "a header of either kind is read as it was written" (header: Header) {
+  expect read_header([header.byte()]) == header
 }
 
 test "a malformed report is refused" {
   layout = band(two_by_one, 8)
-  expect read_header(layout, []) fails :empty
-  expect read_header(layout, [0x20, 0, 0]) fails :unknown_setting(0x20)
-  expect read_header(layout, [0x29, 0, 0]) fails :unknown_setting(0x29)
-  expect read_header(layout, [0x82, 0, 0]) fails :unknown_setting(0x82)
-  expect read_header(layout, [0x22, 0]) fails :wrong_size(WrongSize { expected: 3, found: 2 })
-  expect read_header(layout, [0x22, 0, 0, 0]) fails :wrong_size(WrongSize { expected: 3, found: 4 })
+  expect decode(layout, []) fails :empty
+  expect decode(layout, [0x20, 0, 0]) fails :unknown_setting(0x20)
+  expect decode(layout, [0x29, 0, 0]) fails :unknown_setting(0x29)
+  expect decode(layout, [0x82, 0, 0]) fails :unknown_setting(0x82)
+  expect decode(layout, [0x22, 0]) fails :wrong_size(WrongSize { expected: 3, found: 2 })
+  expect decode(layout, [0x22, 0, 0, 0]) fails :wrong_size(WrongSize { expected: 3, found: 4 })
 }

@@ -17,6 +17,9 @@ pub table Grouping | width: Size {
   by_64            | 64
 }
 
+// In an even report, one width serves the whole band. An uneven one has a map of its groups.
+pub type Kind = even(Grouping) | uneven
+
 pub data Setting { precision: Precision, grouping: Grouping }
 
 Setting is Shown {
