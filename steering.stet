@@ -67,7 +67,9 @@ pub fn encode(layout: Layout, matrices: [Complex], bit_limit: Int) -> Feedback
   claim if succeeds { decode(layout, result.report) == result.matrices }
 
   // The loss is that of the returned matrices.
-  claim if succeeds { encoder.has_true_loss(layout, matrices, result) }
+  claim if succeeds {
+    loss.is_true_loss(result.loss, layout, matrices, result.matrices)
+  }
 
   // No setting that fits loses less.
   claim if succeeds {
@@ -117,7 +119,10 @@ pub fn encode_with(layout: Layout, matrices: [Complex], setting: Setting) -> Fee
     result.setting == setting and decode(layout, result.report) == result.matrices
   }
 
-  claim if succeeds { encoder.has_true_loss(layout, matrices, result) }
+  claim if succeeds {
+    loss.is_true_loss(result.loss, layout, matrices, result.matrices)
+  }
+
   claim never panics
   claim terminates
 
@@ -130,7 +135,9 @@ pub fn encode_adaptive(layout: Layout, matrices: [Complex], bit_limit: Int) -> A
     fails BadMatrices | NoRoom {
   claim if succeeds { 8 * result.report.size <= bit_limit }
   claim if succeeds { decode(layout, result.report) == result.matrices }
-  claim if succeeds { adaptive.has_true_loss(layout, matrices, result) }
+  claim if succeeds {
+    loss.is_true_loss(result.loss, layout, matrices, result.matrices)
+  }
 
   // The kind, the precision and the groups are those that the other end reads from the report.
   claim if succeeds { adaptive.describes_report(layout, result) }
@@ -211,7 +218,9 @@ pub fn encode_groups(
 
   claim if succeeds { adaptive.describes_report(layout, result) }
   claim if succeeds { decode(layout, result.report) == result.matrices }
-  claim if succeeds { adaptive.has_true_loss(layout, matrices, result) }
+  claim if succeeds {
+    loss.is_true_loss(result.loss, layout, matrices, result.matrices)
+  }
 
   // No uneven report is shorter than the one that `NoRoom` tells of.
   claim if succeeds {

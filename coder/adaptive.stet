@@ -1,22 +1,22 @@
 // What the receiver does with its matrices, if it may send an uneven report.
 
-import ./bands { Band, total_power }
+import ./bands { Band }
 import ./candidates {
-  all_losses, are_all_losses, are_losses, code_groups, groups_lose_truly, node_loss,
+  all_losses, are_all_losses, are_losses, code_groups, kept_groups_lose_truly, node_loss,
 }
-import ./decoder { decode, follow_groups }
-import ./encoder { Feedback, NoRoom, decoded_matrices_are_short, encode }
+import ./decoder { decode }
+import ./encoder { Feedback, NoRoom, encode }
 import ./layout { Layout }
-import ./loss { Loss, true_loss, true_loss_is_small, whole_loss }
+import ./loss { Loss, is_true_loss, whole_loss }
 import ./map_search { BestMap, best_map, nodes_loss }
 import ./maps {
   BadSizes, gives_sizes, groups_of, is_map, map_for, maps_are_short, maps_cover_the_band, sizes_of,
 }
 import ./matrices { Complex }
 import ./report {
-  Format, bits_after_header, is_report_for, is_uneven_report, most_cuts, pack,
-  packed_rotations_are_reported, report_size, uneven_bits,
+  Format, bits_after_header, is_report_for, is_uneven_report, most_cuts, report_size, uneven_bits,
 }
+import ./sending { send }
 import ./setting { Kind, Precision, Setting, max_precision }
 import ./tree { Tree, maps_agree }
 
@@ -38,7 +38,7 @@ pub fn encode_adaptive(band: Band, bit_limit: Int) -> AdaptiveFeedback fails NoR
   claim if succeeds {
     8 * result.report.size <= bit_limit
       and describes_report(band.layout, result)
-      and has_true_loss(band.layout, band.matrices, result)
+      and is_true_loss(result.loss, band.layout, band.matrices, result.matrices)
       and decode(band.layout, result.report) == result.matrices
   }
 
@@ -147,46 +147,29 @@ pub fn encode_groups(band: Band, precision: Precision, group_sizes: [Int]) -> Ad
 fn uneven_feedback(band: Band, tree: Tree, precision: Precision, map: [Bool]) -> AdaptiveFeedback {
   proved require made_tree(band.layout) == tree and is_map(band.layout, map)
 
-  claim result.kind == :uneven
-    and result.precision == precision
-    and result.loss.possible == band.power
+  claim result.kind == :uneven and result.precision == precision
   claim gives_sizes(band.layout, map, result.group_sizes) and describes_report(band.layout, result)
   claim result.report.size == map_report_size(band.layout, precision, map)
   claim result.loss.lost == map_loss(band, precision, map)
-  claim result.loss.lost
-    == true_loss(band.layout.shape, band.matrices, result.matrices, band.layout.frequencies.size)
+  claim is_true_loss(result.loss, band.layout, band.matrices, result.matrices)
   claim decode(band.layout, result.report) == result.matrices
 
-  spec groups = groups_of(band.layout, map)
-  proof maps_agree(tree, band.layout, map)
-  proof maps_are_short(band.layout, map)
-  proof maps_cover_the_band(band.layout, map)
+  layout = band.layout
+  proof maps_agree(tree, layout, map)
+  proof maps_are_short(layout, map)
+  proof maps_cover_the_band(layout, map)
   kept = tree.kept_by(map)
   (rotations, lost) = code_groups(band, tree, kept, precision)
-  format = Format {
-    shape: band.layout.shape,
-    precision,
-    group_count: kept.size,
-    map_bits: map.size,
-  }
-
-  report = pack(:uneven, format, map, rotations)
-  prove is_uneven_report(band.layout, format, report)
-  matrices = decode(band.layout, report) catch _ { panic("a packed report is well formed") }
-
-  prove follow_groups(matrices, groups, report, format)
-  proof packed_rotations_are_reported(report, rotations, format, kept.size)
-  proof groups_lose_truly(band, matrices, tree, kept, groups, rotations, precision, kept.size)
-  proof decoded_matrices_are_short(band.layout, matrices)
-  proof true_loss_is_small(band.layout, band.matrices, matrices)
-  group_sizes = List.filled_by(kept.size, at => Int(tree.groups[kept[at]].size()))
+  proof kept_groups_lose_truly(band, tree, kept, groups_of(layout, map), rotations, precision)
+  format = Format { shape: layout.shape, precision, group_count: kept.size, map_bits: map.size }
+  sent = send(band, :uneven, format, map, rotations, lost)
   AdaptiveFeedback {
-    report,
+    report: sent.report,
     kind: :uneven,
     precision,
-    group_sizes,
-    matrices,
-    loss: Loss { lost, possible: band.power },
+    group_sizes: List.filled_by(kept.size, at => Int(tree.groups[kept[at]].size())),
+    matrices: sent.matrices,
+    loss: sent.loss,
   }
 }
 
@@ -210,12 +193,6 @@ pub spec fn describes_report(layout: Layout, answer: AdaptiveFeedback) -> Bool {
         )
     }
   }
-}
-
-// Whether the loss is that of steering with the feedback's matrices in place of the given ones.
-pub spec fn has_true_loss(layout: Layout, matrices: [Complex], answer: AdaptiveFeedback) -> Bool {
-  answer.loss.lost == true_loss(layout.shape, matrices, answer.matrices, layout.frequencies.size)
-    and answer.loss.possible == 16 * total_power(matrices)
 }
 
 // Whether some report that fits loses just this, and none loses less.

@@ -10,6 +10,7 @@ import ./layout { Group, Shape, max_frequencies }
 import ./loss { group_loss, group_losses, lane_loses_truly, most_group_loss, true_loss }
 import ./matrices { Complex, are_expanded, group_rotations, rotations_size }
 import ./rotations { Rotations, have_small_tilts, rotations_in }
+import ./sending { is_lost_by }
 import ./setting { Precision, max_precision }
 import ./tree { Tree }
 

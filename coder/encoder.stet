@@ -3,21 +3,20 @@
 import ./bands { Band, total_power }
 import ./batches { Batch, batch_count }
 import ./blanks { column_is_in_entries, entries_at, is_measured }
-import ./columns { are_short_matrices, silence }
-import ./decoder { decode, follow_groups }
+import ./columns { silence }
+import ./decoder { decode }
 import ./fixed_point { lanes }
 import ./layout { Layout, Shape, widest_groups_are_fewest }
 import ./loss {
-  Loss, are_first_batches, batches_lose_truly, follow_batches, frequency_loss, lost_power,
-  true_loss, true_loss_is_small, whole_loss,
+  Loss, are_first_batches, batches_lose_truly, follow_batches, frequency_loss, is_true_loss,
+  lost_power, true_loss, whole_loss,
 }
 import ./matrices { Complex, are_expanded, column_at, group_rotations }
-import ./model
-import ./report { even_format, is_report_for, pack, packed_rotations_are_reported, report_size }
+import ./report { even_format, is_report_for, report_size }
 import ./rotations { Rotations, have_small_tilts, rotations_in }
 import ./search { choose }
+import ./sending { is_lost_by, send }
 import ./setting { Precision, Setting }
-import ./vectors { dot }
 
 part proofs/encoder
 
@@ -41,13 +40,7 @@ NoRoom is Shown {
 
 const shortest = Setting { precision: 1, grouping: :by_64 }
 
-// Whether the loss is that of steering with the feedback's matrices in place of the given ones.
-pub spec fn has_true_loss(layout: Layout, matrices: [Complex], answer: Feedback) -> Bool {
-  answer.loss.lost == true_loss(layout.shape, matrices, answer.matrices, layout.frequencies.size)
-    and answer.loss.possible == 16 * total_power(matrices)
-}
-
-// Whether the powers that `has_true_loss` adds up, over the first `count` frequencies, are those of
+// Whether the powers that `is_true_loss` adds up, over the first `count` frequencies, are those of
 // the measured ones alone.
 pub spec fn counts_only_measured(
   shape: Shape,
@@ -68,7 +61,7 @@ pub fn encode(band: Band, bit_limit: Int) -> Feedback fails NoRoom {
   claim if succeeds {
     is_report_for(band.layout, result.setting, result.report)
       and 8 * result.report.size <= bit_limit
-      and has_true_loss(band.layout, band.matrices, result)
+      and is_true_loss(result.loss, band.layout, band.matrices, result.matrices)
       and decode(band.layout, result.report) == result.matrices
   }
 
@@ -99,38 +92,15 @@ fn feedback(band: Band, setting: Setting, batches: [Batch], lost: Int) -> Feedba
   proved require batches.size == batch_count(band.layout, setting.grouping)
     and are_first_batches(batches, band, setting.grouping)
 
-  claim result.loss.lost
-    == true_loss(band.layout.shape, band.matrices, result.matrices, band.layout.frequencies.size)
-  claim result.setting == setting
-    and result.loss.lost == lost
-    and result.loss.possible == band.power
+  claim result.setting == setting and result.loss.lost == lost
+  claim is_true_loss(result.loss, band.layout, band.matrices, result.matrices)
   claim is_report_for(band.layout, setting, result.report)
     and decode(band.layout, result.report) == result.matrices
 
   rotations = all_rotations(band.layout.shape, batches)
-  report = pack(:even(setting.grouping), even_format(band.layout, setting), [], rotations)
-  matrices = decode(band.layout, report) catch _ { panic("a packed report is well formed") }
-
-  spec groups = band.layout.groups(setting.grouping)
-  prove follow_groups(matrices, groups, report, even_format(band.layout, setting))
-  proof packed_rotations_are_reported(
-    report,
-    rotations,
-    even_format(band.layout, setting),
-    groups.size,
-  )
-  prove follow_batches(matrices, band.layout.shape, groups, batches, setting.precision) by {
-    joined_rotations_are_batches(rotations, band.layout.shape, batches, setting.precision)
-    prove groups.size <= batches.size * lanes
-    prove are_expanded(
-      matrices, band.layout.shape, groups, rotations, setting.precision, groups.size,
-    )
-  }
-
-  proof batches_lose_truly(band, matrices, setting, batches, batches.size)
-  proof decoded_matrices_are_short(band.layout, matrices)
-  proof true_loss_is_small(band.layout, band.matrices, matrices)
-  Feedback { report, setting, matrices, loss: Loss { lost, possible: band.power } }
+  proof joined_batches_lose_truly(band, setting, batches, rotations)
+  sent = send(band, :even(setting.grouping), even_format(band.layout, setting), [], rotations, lost)
+  Feedback { report: sent.report, setting, matrices: sent.matrices, loss: sent.loss }
 }
 
 fn all_rotations(shape: Shape, batches: [Batch]) -> List<Rotations> {

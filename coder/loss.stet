@@ -4,7 +4,7 @@
 // up the difference. It's worked out exactly from the entries, so it's never negative, and a
 // direction that's a little too long gains nothing by it.
 
-import ./bands { Band }
+import ./bands { Band, total_power }
 import ./batches { Batch, batch_count, batch_groups, make_batch }
 import ./columns {
   are_short_matrices, inner_products, is_short_column, most_power, numbers_in, silence,
@@ -227,6 +227,12 @@ internal spec fn frequency_loss(
 // What's lost at the first `count` frequencies by steering with `actual` in place of `ideal`.
 pub spec fn true_loss(shape: Shape, ideal: [Complex], actual: [Complex], count: Int) -> Int {
   range_list(0, count).sum(position => frequency_loss(shape, ideal, actual, position))
+}
+
+// Whether `loss` is that of steering with `actual` in place of `ideal`.
+pub spec fn is_true_loss(loss: Loss, layout: Layout, ideal: [Complex], actual: [Complex]) -> Bool {
+  loss.lost == true_loss(layout.shape, ideal, actual, layout.frequencies.size)
+    and loss.possible == 16 * total_power(ideal)
 }
 
 // What a setting loses, if every batch is made afresh and measured to its end.

@@ -82,7 +82,34 @@ proof fn angles_are_rotations(
   prove rotations.get(at / lanes * batch.rotations.size + batch.rotations.size - 1) is not none
 }
 
-internal proof fn groups_lose_truly(
+internal proof fn kept_groups_lose_truly(
+  band: Band,
+  tree: Tree,
+  kept: [Size],
+  groups: [Group],
+  rotations: [Rotations],
+  precision: Precision,
+) {
+  spec shape = band.layout.shape
+  spec lost = kept.sum(node => node_loss(band, tree, precision, node))
+
+  require tree.names(kept, groups), band.layout.is_covered_by(groups)
+  require are_copied(band, tree, kept, rotations, kept.size)
+
+  claim is_lost_by(lost, band, groups, rotations, precision)
+
+  prove every actual: List<Complex> {
+    if are_expanded(actual, shape, groups, rotations, precision, groups.size) {
+      lost == true_loss(shape, band.matrices, actual, band.layout.frequencies.size)
+    }
+  } by {
+    if are_expanded(actual, shape, groups, rotations, precision, groups.size) {
+      groups_lose_truly(band, actual, tree, kept, groups, rotations, precision, kept.size)
+    }
+  }
+}
+
+proof fn groups_lose_truly(
   band: Band,
   actual: [Complex],
   tree: Tree,

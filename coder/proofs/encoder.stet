@@ -24,24 +24,6 @@ pub proof fn blanks_add_nothing(shape: Shape, ideal: [Complex], actual: [Complex
   }
 }
 
-internal proof fn decoded_matrices_are_short(layout: Layout, matrices: [Complex]) {
-  require matrices.size == layout.entry_count(), decoder.are_within_tolerance(layout, matrices)
-
-  claim are_short_matrices(matrices, layout.shape, layout.frequencies.size)
-
-  prove every position in 0..layout.frequencies.size {
-    every stream in 0..layout.shape.streams {
-      vectors.power(column_at(matrices, layout.shape, position, stream)) <= 17 << 24
-    }
-  } by {
-    column = column_at(matrices, layout.shape, position, stream)
-    vectors.parts_are_within(
-      dot(column, column).minus(model.ideal_dot(stream, stream, 28)),
-      (1 << 28) * 6 / 1000,
-    )
-  }
-}
-
 spec fn are_joined(rotations: [Rotations], shape: Shape, batches: [Batch]) -> Bool {
   per_group = shape.rotation_count()
   rotations.size == batches.size * per_group and every index, batch in batches {
@@ -61,6 +43,35 @@ proof fn joined_rotations_are_batches(
   claim every group in 0..batches.size * lanes {
     group_rotations(rotations, shape, precision, group)
       == rotations_in(batches[group / lanes].rotations, precision, group % lanes)
+  }
+}
+
+proof fn joined_batches_lose_truly(
+  band: Band,
+  setting: Setting,
+  batches: [Batch],
+  rotations: [Rotations],
+) {
+  spec shape = band.layout.shape
+  spec groups = band.layout.groups(setting.grouping)
+
+  require batches.size == batch_count(band.layout, setting.grouping)
+  require are_first_batches(batches, band, setting.grouping), are_joined(rotations, shape, batches)
+
+  claim is_lost_by(whole_loss(band, setting), band, groups, rotations, setting.precision)
+
+  joined_rotations_are_batches(rotations, shape, batches, setting.precision)
+  prove groups.size <= batches.size * lanes
+  prove every actual: List<Complex> {
+    if are_expanded(actual, shape, groups, rotations, setting.precision, groups.size) {
+      whole_loss(band, setting)
+        == true_loss(shape, band.matrices, actual, band.layout.frequencies.size)
+    }
+  } by {
+    if are_expanded(actual, shape, groups, rotations, setting.precision, groups.size) {
+      prove follow_batches(actual, shape, groups, batches, setting.precision)
+      batches_lose_truly(band, actual, setting, batches, batches.size)
+    }
   }
 }
 
