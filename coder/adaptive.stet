@@ -58,21 +58,22 @@ pub fn encode_adaptive(band: Band, bit_limit: Int) -> AdaptiveFeedback fails NoR
   even_feedback(band.layout, even)
 }
 
-data Trial { precision: Precision, best: BestMap, report_size: Int }
+// What the best uneven report of one precision comes to.
+data MapTrial { precision: Precision, best: BestMap, report_size: Int }
 
 // A tie goes to the shorter report, then to fewer groups, and then to the lower precision.
-fn Trial.rank(self) -> (Int, Int, Size, Precision) {
+fn MapTrial.rank(self) -> (Int, Int, Size, Precision) {
   (@best.lost, @report_size, @best.cuts, @precision)
 }
 
 // `losses` has a list for each precision. Returns none if no uneven report fits.
-fn best_uneven(band: Band, tree: Tree, losses: [List<Size>], bit_limit: Int) -> Trial? {
+fn best_uneven(band: Band, tree: Tree, losses: [List<Size>], bit_limit: Int) -> MapTrial? {
   proved require made_tree(band.layout) == tree and are_all_losses(losses, band, tree)
 
-  claim if result is some(trial) { is_sound(trial, band, bit_limit) }
+  claim if result is some(trial) { is_true_of_map(trial, band, bit_limit) }
   claim every precision: Precision { is_unbeaten(result, band, precision, bit_limit) }
 
-  var winner: Trial? = none
+  var winner: MapTrial? = none
   for precision in 1..max_precision + 1 {
     trial = try_precision(band, tree, precision, losses[precision - 1], bit_limit) else continue
     if winner is some(rival) and rival.rank() <= trial.rank() { continue }
@@ -88,11 +89,11 @@ fn try_precision(
   precision: Precision,
   losses: [Size],
   bit_limit: Int,
-) -> Trial? {
+) -> MapTrial? {
   require losses.size >= tree.groups.size
   proved require made_tree(band.layout) == tree and are_losses(losses, band, tree, precision)
 
-  claim if result is some(trial) { is_sound(trial, band, bit_limit) }
+  claim if result is some(trial) { is_true_of_map(trial, band, bit_limit) }
   claim is_unbeaten(result, band, precision, bit_limit)
 
   prove every map: List<Bool> {
@@ -114,7 +115,11 @@ fn try_precision(
   }
 
   best = best_map(tree, losses, try most_cuts(band.layout, precision, bit_limit))
-  Trial { precision, best, report_size: uneven_bits(band.layout, precision, best.cuts).ceil_div(8) }
+  MapTrial {
+    precision,
+    best,
+    report_size: uneven_bits(band.layout, precision, best.cuts).ceil_div(8),
+  }
 }
 
 fn even_feedback(layout: Layout, take even: Feedback) -> AdaptiveFeedback {
@@ -199,7 +204,10 @@ pub spec fn describes_report(layout: Layout, answer: AdaptiveFeedback) -> Bool {
 pub spec fn is_best(lost: Int, band: Band, bit_limit: Int) -> Bool {
   ((any setting: Setting {
     8 * report_size(band.layout, setting) <= bit_limit and lost == whole_loss(band, setting)
-  }) or any trial: Trial { is_sound(trial, band, bit_limit) and lost == trial.best.lost })
+  })
+      or any trial: MapTrial {
+        is_true_of_map(trial, band, bit_limit) and lost == trial.best.lost
+      })
     and (every setting: Setting {
       if 8 * report_size(band.layout, setting) <= bit_limit { lost <= whole_loss(band, setting) }
     })

@@ -7,13 +7,14 @@ import ./loss { are_first_batches, lost_power, whole_loss }
 import ./report { report_size }
 import ./setting { Grouping, Precision, Setting, max_precision }
 
-internal data Trial { setting: Setting, lost: Int, report_size: Size }
+// What the even report of one setting comes to.
+internal data SettingTrial { setting: Setting, lost: Int, report_size: Size }
 
 // A trial, and the batches that it was made on.
-internal data Choice { trial: Trial, batches: List<Batch> }
+internal data Choice { trial: SettingTrial, batches: List<Batch> }
 
 // A tie goes to the shorter report. The rest only makes the order of the trials irrelevant.
-fn Trial.rank(self) -> (Int, Size, Size, Precision) {
+fn SettingTrial.rank(self) -> (Int, Size, Size, Precision) {
   (@lost, @report_size, @setting.grouping.width, @setting.precision)
 }
 
@@ -32,7 +33,7 @@ fn promising_first(layout: Layout, bit_limit: Int) -> List<Grouping> {
 // Returns none if no setting fits.
 internal fn choose(band: Band, bit_limit: Int) -> Choice? {
   claim if result is some(choice) {
-    is_sound(choice.trial, band, bit_limit) and every other: Setting {
+    is_true_of_setting(choice.trial, band, bit_limit) and every other: Setting {
       if fits(band.layout, other, bit_limit) { choice.trial.lost <= whole_loss(band, other) }
     }
   }
@@ -45,7 +46,7 @@ internal fn choose(band: Band, bit_limit: Int) -> Choice? {
     every other: Setting { not fits(band.layout, other, bit_limit) }
   }
 
-  var best: Trial? = none, best_batches = List<Batch>()
+  var best: SettingTrial? = none, best_batches = List<Batch>()
   order = promising_first(band.layout, bit_limit)
   for done, grouping in order {
     invariant every other: Setting {
@@ -64,11 +65,16 @@ internal fn choose(band: Band, bit_limit: Int) -> Choice? {
 
 // Updates `best`, and returns the batches that were made. A finer setting nearly always loses less,
 // but its steps can happen to miss where a coarser one's don't, so each one that fits is tried.
-fn try_grouping(band: Band, bit_limit: Int, grouping: Grouping, edit best: Trial?) -> List<Batch> {
+fn try_grouping(
+  band: Band,
+  bit_limit: Int,
+  grouping: Grouping,
+  edit best: SettingTrial?,
+) -> List<Batch> {
   claim if old best is some(before) { is_at_most(best, before.lost) }
   claim best == old best
     or (best is some(trial)
-      and is_sound(trial, band, bit_limit)
+      and is_true_of_setting(trial, band, bit_limit)
       and trial.setting.grouping == grouping
       and has_all_batches(result, band, grouping))
   claim every other: Setting {
@@ -93,7 +99,7 @@ fn try_grouping(band: Band, bit_limit: Int, grouping: Grouping, edit best: Trial
 
     // Most trials fall behind the best one within a few frequencies, and stop there.
     lost = lost_power(band, setting, edit batches, best?.lost) else continue
-    trial = Trial { setting, lost, report_size: report_size(band.layout, setting) }
+    trial = SettingTrial { setting, lost, report_size: report_size(band.layout, setting) }
     if best is some(rival) and rival.rank() <= trial.rank() { continue }
     best = trial
   }
@@ -108,11 +114,13 @@ fn fits(layout: Layout, setting: Setting, bit_limit: Int) -> Bool {
 // The rest of this file is only for the proofs.
 
 // Whether a trial's setting fits, and loses what the trial says.
-spec fn is_sound(trial: Trial, band: Band, bit_limit: Int) -> Bool {
+spec fn is_true_of_setting(trial: SettingTrial, band: Band, bit_limit: Int) -> Bool {
   fits(band.layout, trial.setting, bit_limit) and trial.lost == whole_loss(band, trial.setting)
 }
 
-spec fn is_at_most(best: Trial?, lost: Int) -> Bool { best is some(trial) and trial.lost <= lost }
+spec fn is_at_most(best: SettingTrial?, lost: Int) -> Bool {
+  best is some(trial) and trial.lost <= lost
+}
 
 spec fn has_all_batches(batches: [Batch], band: Band, grouping: Grouping) -> Bool {
   batches.size == batch_count(band.layout, grouping) and are_first_batches(batches, band, grouping)

@@ -26,13 +26,14 @@ internal spec fn map_fits(
   is_map(layout, map) and 8 * map_report_size(layout, precision, map) <= bit_limit
 }
 
-spec fn is_sound(trial: Trial, band: Band, bit_limit: Int) -> Bool {
+// Whether a trial's map fits, and loses what the trial says.
+spec fn is_true_of_map(trial: MapTrial, band: Band, bit_limit: Int) -> Bool {
   map_fits(band.layout, trial.precision, trial.best.map, bit_limit)
     and trial.best.lost == map_loss(band, trial.precision, trial.best.map)
 }
 
 // Whether no map that fits at this precision loses less than `trial`.
-spec fn is_unbeaten(trial: Trial?, band: Band, precision: Precision, bit_limit: Int) -> Bool {
+spec fn is_unbeaten(trial: MapTrial?, band: Band, precision: Precision, bit_limit: Int) -> Bool {
   every map: List<Bool> {
     if map_fits(band.layout, precision, map, bit_limit) {
       trial is some(winner) and winner.best.lost <= map_loss(band, precision, map)
