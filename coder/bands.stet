@@ -4,7 +4,7 @@ import ./blanks {
   are_sources, find_sources, has_measured_neighbor, is_blank, is_measured, is_source,
 }
 import ./columns { are_short_matrices }
-import ./layout { Frequency, Layout }
+import ./layout { Frequency, Layout, max_antennas, max_frequencies }
 import ./matrices { Complex, column_at, one }
 import ./vectors { dot_of_first }
 
@@ -68,6 +68,7 @@ pub fn Band.new(layout: Layout, matrices: [Complex]) -> Band fails BadMatrices {
   measured = measure_on(layout, matrices, Measured {})
   if measured.count < column_count(layout) { return band_with_blanks(layout, matrices, measured) }
 
+  proof unit_columns_are_measured(layout, matrices)
   proof valid_matrices_are_fit(layout, matrices)
   Band { layout, matrices, power: measured.power, sources: none }
 }
@@ -89,12 +90,13 @@ internal fn Band.source_of(self, position: Size) -> Size {
 
 // How many columns have been measured, and their power, with 32 bits after the point.
 data Measured { count: Size = 0, power: Size = 0 }
+  where count <= max_frequencies * max_antennas and power <= count << 33
 
 fn column_count(layout: Layout) -> Size { layout.frequencies.size * layout.shape.streams }
 
 // Goes on to the end, or stops before a column that isn't of unit length.
 fn measure_on(layout: Layout, matrices: [Complex], so_far: Measured) -> Measured {
-  require matrices.size == layout.entry_count()
+  require matrices.size == layout.entry_count(), so_far.count <= column_count(layout)
   proved require so_far.is_true_of(layout, matrices)
 
   claim result.is_true_of(layout, matrices) and result.count >= so_far.count
@@ -104,7 +106,8 @@ fn measure_on(layout: Layout, matrices: [Complex], so_far: Measured) -> Measured
   antennas = layout.shape.antennas
   var total = so_far.power
   for column in so_far.count..column_count(layout) {
-    invariant Measured { count: column, power: total }.is_true_of(layout, matrices)
+    invariant total <= column << 33
+    invariant total == 16 * total_power(matrices[..column * antennas])
     invariant every done in so_far.count..column { is_unit_column(layout, matrices, done) }
 
     var power = 0
@@ -148,6 +151,7 @@ fn band_with_blanks(layout: Layout, matrices: [Complex], first_stop: Measured) -
     measured = measure_on(layout, matrices, Measured { ..measured, count: measured.count + 1 })
   }
 
+  proof valid_frequencies_have_neighbors(layout, matrices)
   proof valid_matrices_are_fit(layout, matrices)
   Band { layout, matrices, power: measured.power, sources }
 }

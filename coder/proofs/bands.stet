@@ -20,7 +20,6 @@ spec fn is_unit_column(layout: Layout, matrices: [Complex], column: Int) -> Bool
 spec fn Measured.is_true_of(self, layout: Layout, matrices: [Complex]) -> Bool {
   @count * layout.shape.antennas <= matrices.size
     and @power == 16 * total_power(matrices[..@count * layout.shape.antennas])
-    and @power <= @count << 33
 }
 
 // Whether the columns so far are valid, and the next isn't of unit length.
@@ -30,12 +29,66 @@ spec fn Measured.is_stop_in(self, layout: Layout, matrices: [Complex]) -> Bool {
     and not is_unit_column(layout, matrices, @count)
 }
 
+proof fn unit_columns_are_measured(layout: Layout, matrices: [Complex]) {
+  require matrices.size == layout.entry_count()
+  require every column in 0..column_count(layout) { is_unit_column(layout, matrices, column) }
+
+  claim are_valid(layout, matrices) and are_filled(none, layout, matrices)
+
+  streams = layout.shape.streams
+  prove every column in 0..column_count(layout) {
+    is_measured(layout.shape, matrices, column / streams)
+  } by {
+    blank_has_no_power(layout, matrices, column)
+  }
+
+  prove every position in 0..layout.frequencies.size {
+    is_measured(layout.shape, matrices, position)
+  } by {
+    index_splits(position, 0, streams)
+  }
+}
+
+proof fn valid_frequencies_have_neighbors(layout: Layout, matrices: [Complex]) {
+  require are_valid(layout, matrices)
+
+  claim every position in 0..layout.frequencies.size {
+    has_measured_neighbor(layout, matrices, position)
+  } by {
+    index_splits(position, 0, layout.shape.streams)
+    prove is_valid_column(layout, matrices, position * layout.shape.streams)
+  }
+}
+
+// A valid band has a measured frequency, whose first column has some power.
+proof fn valid_matrices_have_power(layout: Layout, matrices: [Complex]) {
+  require are_valid(layout, matrices)
+
+  claim total_power(matrices) > 0
+
+  shape = layout.shape
+  valid_frequencies_have_neighbors(layout, matrices)
+  prove has_measured_neighbor(layout, matrices, 0)
+  prove every position in 0..layout.frequencies.size {
+    if is_measured(shape, matrices, position) { total_power(matrices) > 0 }
+  } by {
+    (column, first) = (position * shape.streams, position * shape.streams * shape.antennas)
+    index_splits(position, 0, shape.streams)
+    prove is_valid_column(layout, matrices, column)
+    prove matrices
+      == matrices[..first]
+        + matrices[first..][..shape.antennas]
+        + matrices[first + shape.antennas..]
+  }
+}
+
 proof fn valid_matrices_are_fit(layout: Layout, matrices: [Complex]) {
   require are_valid(layout, matrices)
 
   claim are_short_matrices(matrices, layout.shape, layout.frequencies.size)
   claim total_power(matrices) > 0
 
+  valid_matrices_have_power(layout, matrices)
   shape = layout.shape
   prove every position in 0..layout.frequencies.size {
     every stream in 0..shape.streams {
