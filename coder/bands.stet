@@ -64,13 +64,13 @@ pub fn Band.new(layout: Layout, matrices: [Complex]) -> Band fails BadMatrices {
     fail :wrong_entry_count(WrongEntryCount { expected, found: matrices.size })
   }
 
-  // A blank stops the measuring too, so a band that has none pays nothing for them.
-  measured = measure_on(layout, matrices, Measured {})
-  if measured.count < column_count(layout) { return band_with_blanks(layout, matrices, measured) }
+  // A blank stops the scan too, so a band that has none pays nothing for them.
+  scan = scan_on(layout, matrices, Scan {})
+  if scan.count < column_count(layout) { return band_with_blanks(layout, matrices, scan) }
 
   proof unit_columns_are_measured(layout, matrices)
   proof valid_matrices_are_fit(layout, matrices)
-  Band { layout, matrices, power: measured.power, sources: none }
+  Band { layout, matrices, power: scan.power, sources: none }
 }
 
 internal fn Band.has_blanks(self) -> Bool { @sources is not none }
@@ -88,14 +88,15 @@ internal fn Band.source_of(self, position: Size) -> Size {
   }
 }
 
-// How many columns have been measured, and their power, with 32 bits after the point.
-data Measured { count: Size = 0, power: Size = 0 }
+// How many columns have been read, and their power, with 32 bits after the point.
+data Scan { count: Size = 0, power: Size = 0 }
   where count <= max_frequencies * max_antennas and power <= count << 33
 
 fn column_count(layout: Layout) -> Size { layout.frequencies.size * layout.shape.streams }
 
-// Goes on to the end, or stops before a column that isn't of unit length.
-fn measure_on(layout: Layout, matrices: [Complex], so_far: Measured) -> Measured {
+// Goes on to the end, or stops before a column that isn't of unit length. The same reading gives
+// the power, as a second pass for that would slow `encode_with` by up to 6%.
+fn scan_on(layout: Layout, matrices: [Complex], so_far: Scan) -> Scan {
   require matrices.size == layout.entry_count(), so_far.count <= column_count(layout)
   proved require so_far.is_true_of(layout, matrices)
 
@@ -116,15 +117,15 @@ fn measure_on(layout: Layout, matrices: [Complex], so_far: Measured) -> Measured
     }
 
     prove power == column_power(matrices, antennas, column)
-    if (power - unit_power).abs() > power_margin { return Measured { count: column, power: total } }
+    if (power - unit_power).abs() > power_margin { return Scan { count: column, power: total } }
     total += power << 4
   }
 
-  Measured { count: column_count(layout), power: total }
+  Scan { count: column_count(layout), power: total }
 }
 
-// Wherever the measuring stops, there has to be a blank that can be filled.
-fn band_with_blanks(layout: Layout, matrices: [Complex], first_stop: Measured) -> Band
+// Wherever the scan stops, there has to be a blank that can be filled.
+fn band_with_blanks(layout: Layout, matrices: [Complex], first_stop: Scan) -> Band
     fails BadMatrices {
   require matrices.size == layout.entry_count(), first_stop.count < column_count(layout)
   proved require first_stop.is_stop_in(layout, matrices)
@@ -138,22 +139,22 @@ fn band_with_blanks(layout: Layout, matrices: [Complex], first_stop: Measured) -
   // Matrices in the wrong scale are refused before any source is looked for.
   check_is_blank(layout, matrices, first_stop.count)
   sources = find_sources(layout, matrices)
-  var measured = first_stop
-  while measured.count < column_count(layout) {
-    invariant measured.is_stop_in(layout, matrices)
-    decreases column_count(layout) - measured.count
+  var scan = first_stop
+  while scan.count < column_count(layout) {
+    invariant scan.is_stop_in(layout, matrices)
+    decreases column_count(layout) - scan.count
 
-    position = measured.count / layout.shape.streams
-    check_is_blank(layout, matrices, measured.count)
+    position = scan.count / layout.shape.streams
+    check_is_blank(layout, matrices, scan.count)
     if sources[position] is none { fail :no_measured_neighbor(layout.frequencies[position]) }
 
-    proof blank_has_no_power(layout, matrices, measured.count)
-    measured = measure_on(layout, matrices, Measured { ..measured, count: measured.count + 1 })
+    proof blank_has_no_power(layout, matrices, scan.count)
+    scan = scan_on(layout, matrices, Scan { ..scan, count: scan.count + 1 })
   }
 
   proof valid_frequencies_have_neighbors(layout, matrices)
   proof valid_matrices_are_fit(layout, matrices)
-  Band { layout, matrices, power: measured.power, sources }
+  Band { layout, matrices, power: scan.power, sources }
 }
 
 fn check_is_blank(layout: Layout, matrices: [Complex], column: Size) fails BadMatrices {

@@ -17,13 +17,13 @@ spec fn is_unit_column(layout: Layout, matrices: [Complex], column: Int) -> Bool
     and 15 << 24 <= column_power(matrices, layout.shape.antennas, column) <= 17 << 24
 }
 
-spec fn Measured.is_true_of(self, layout: Layout, matrices: [Complex]) -> Bool {
+spec fn Scan.is_true_of(self, layout: Layout, matrices: [Complex]) -> Bool {
   @count * layout.shape.antennas <= matrices.size
     and @power == 16 * total_power(matrices[..@count * layout.shape.antennas])
 }
 
 // Whether the columns so far are valid, and the next isn't of unit length.
-spec fn Measured.is_stop_in(self, layout: Layout, matrices: [Complex]) -> Bool {
+spec fn Scan.is_stop_in(self, layout: Layout, matrices: [Complex]) -> Bool {
   @is_true_of(layout, matrices)
     and (every column in 0..@count { is_valid_column(layout, matrices, column) })
     and not is_unit_column(layout, matrices, @count)
