@@ -1,5 +1,6 @@
 import math { pi, tau }
 import random
+import ../tests/checks { rare_formula_error }
 import ../tests/plain { Matrix }
 
 // Takes the matrix apart, and has the plain version build it again, with no rounding of the angles.
@@ -71,7 +72,8 @@ test "rebuilding agrees with the plain version" (seed: u32, shape: Shape, precis
     plain.Rotation { phase: middle(r.phase[0], step), tilt: middle(r.tilt[0], step) }
   })
 
-  expect plain.distance(built, plain.rebuild(shape.antennas, shape.streams, angles)) < 0.0004
+  expect plain.distance(built, plain.rebuild(shape.antennas, shape.streams, angles))
+    < rare_formula_error
 }
 
 fn middle(angle: u32, step: F64) -> F64 { ((radians(angle) / step).floor() + 0.5) * step }

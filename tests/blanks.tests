@@ -3,6 +3,7 @@ import steering {
   Shape, BadMatrices, Complex, Direction, Frequency, Layout, NoRoom, Precision, Setting, decode,
   encode, encode_adaptive, encode_groups, encode_with, one,
 }
+import ./checks { expect_true_loss }
 import ./plain { Matrix }
 import ./samples {
   any_cuts, any_layout, any_matrices, band, mixed_matrices, to_fixed, to_plain, with_any_blanks,
@@ -204,14 +205,12 @@ test "a group's angles are those of its measured members, and so is the loss" (
   even = encode_with(layout, matrices, setting)
   even_sizes = plain.even_sizes(layout.frequencies, setting.grouping.width)
   expect even.matrices == coded_without_blanks(layout, given, setting.precision, even_sizes)
-  expected = plain.loss(given, to_plain(layout, even.matrices))
-  expect (even.loss.fraction() - expected).abs() <= expected / 1000.0 + 1.0e-9
+  expect_true_loss(layout, matrices, even.matrices, even.loss)
 
   sizes = any_cuts(edit rng, layout).sizes
   uneven = encode_groups(layout, matrices, setting.precision, sizes)
   expect uneven.matrices == coded_without_blanks(layout, given, setting.precision, sizes)
-  expected_uneven = plain.loss(given, to_plain(layout, uneven.matrices))
-  expect (uneven.loss.fraction() - expected_uneven).abs() <= expected_uneven / 1000.0 + 1.0e-9
+  expect_true_loss(layout, matrices, uneven.matrices, uneven.loss)
 
   best = encode_adaptive(layout, matrices, 8 * even.report.size)
   expect best.matrices == coded_without_blanks(layout, given, best.precision, best.group_sizes)

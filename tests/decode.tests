@@ -1,5 +1,6 @@
 import random
 import steering { Complex, Layout, Precision, Setting, Shape, decode, tolerance }
+import ./checks { expect_plain_matrices, formula_bound, rare_formula_error }
 import ./plain
 import ./samples { any_layout, any_report, to_plain }
 
@@ -7,12 +8,6 @@ fn worst_error(layout: Layout, report: [u8]) -> F64 {
   errors = to_plain(layout, decode(layout, report)).map(matrix => plain.orthonormal_error(matrix))
   errors.max() else panic("a layout has a frequency")
 }
-
-// README.md's bound on how far a decoded entry is from the formula's. In units of 2^-15, a rotation
-// moves a column by at most 0.71 for each of its two turns from the table, 1 for rounding the
-// tilt's four parts, and 0.71 for rounding the phase's two. Later rotations keep that error's
-// length. So 28 of them, and 1.42 for dropping the last bit, come to 90 at most, which is 0.0028.
-const formula_bound = 0.003
 
 // How far the furthest entry is, for 8 antennas, 8 streams and one frequency.
 fn formula_error(report: [u8]) -> F64 {
@@ -37,14 +32,7 @@ test "any report decodes as the plain version says" (
 ) {
   var rng = random.new(seed)
   layout = any_layout(edit rng, shape, 1 + Int(count) % 80)
-  report = any_report(edit rng, layout, setting)
-  found = to_plain(layout, decode(layout, report))
-  expected = plain.decode(shape.antennas, shape.streams, layout.frequencies, report)
-  expect found.size == layout.frequencies.size
-  for i, matrix in found {
-    expect plain.distance(matrix, expected[i]) < 0.0004
-    expect plain.orthonormal_error(matrix) < 0.001
-  }
+  expect_plain_matrices(layout, any_report(edit rng, layout, setting), rare_formula_error)
 }
 
 // The errors of 28 rotations are likeliest to pile up when they all have the same angles.

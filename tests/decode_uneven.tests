@@ -1,5 +1,6 @@
 import random
 import steering { Layout, Precision, Shape, WrongSize, decode, tolerance }
+import ./checks { expect_plain_matrices, rare_formula_error }
 import ./plain { Matrix, Number }
 import ./samples { any_layout, any_uneven_report, to_plain }
 
@@ -39,14 +40,7 @@ test "any uneven report decodes as the plain version says" (
 ) {
   var rng = random.new(seed)
   layout = any_layout(edit rng, shape, 1 + Int(count) % 150)
-  report = any_uneven_report(edit rng, layout, precision)
-  found = to_plain(layout, decode(layout, report))
-  expected = plain.decode(shape.antennas, shape.streams, layout.frequencies, report)
-  expect found.size == layout.frequencies.size
-  for i, matrix in found {
-    expect plain.distance(matrix, expected[i]) < 0.0004
-    expect plain.orthonormal_error(matrix) < 0.001
-  }
+  expect_plain_matrices(layout, any_uneven_report(edit rng, layout, precision), rare_formula_error)
 }
 
 test "one that's cut short, or has a spare byte, is refused" (

@@ -1,21 +1,8 @@
 import random
-import steering {
-  Complex, Feedback, Grouping, Layout, NoRoom, Setting, Shape, decode, encode, encode_with, one,
-}
+import steering { Complex, Layout, NoRoom, Setting, Shape, decode, encode, encode_with, one }
+import ./checks { as_adaptive, every_even_feedback, expect_plain_choices }
 import ./plain
 import ./samples { any_layout, any_matrices, band, to_plain, with_fillable_blanks }
-
-// Encodes with every setting, in full.
-fn every_feedback(layout: Layout, matrices: [Complex]) -> List<Feedback> {
-  var all = List<Feedback>()
-  for grouping in Grouping.all {
-    for precision in 1..=8 {
-      all.push(encode_with(layout, matrices, Setting { precision, grouping }))
-    }
-  }
-
-  all
-}
 
 type Drift = still | slow | fast | wild
 
@@ -28,7 +15,7 @@ test "it chooses as a plain search of every setting does" (
   var rng = random.new(seed)
   layout = any_layout(edit rng, shape, 1 + Int(count) % 50)
   matrices = any_matrices(edit rng, layout, [0.0, 0.01, 0.1, 10.0][Int(drift)])
-  expect_plain_choices(edit rng, layout, matrices)
+  expect_best_even(edit rng, layout, matrices)
 }
 
 test "it does so with blanks too" (seed: u32, shape: Shape, count: u8, drift: Drift) {
@@ -36,22 +23,13 @@ test "it does so with blanks too" (seed: u32, shape: Shape, count: u8, drift: Dr
   layout = any_layout(edit rng, shape, 1 + Int(count) % 50)
   matrices = any_matrices(edit rng, layout, [0.0, 0.01, 0.1, 10.0][Int(drift)])
   blanked = with_fillable_blanks(edit rng, layout, matrices)
-  expect_plain_choices(edit rng, layout, blanked)
+  expect_best_even(edit rng, layout, blanked)
 }
 
-fn expect_plain_choices(edit rng: random.Rng, layout: Layout, matrices: [Complex]) {
-  all = every_feedback(layout, matrices)
-
-  // The limits are at a report's very length, and a bit short of it.
-  for _ in 0..4 {
-    bit_limit = 8 * all[rng.below(all.size)].report.size - rng.below(2)
-    fitting = all.filter(feedback => 8 * feedback.report.size <= bit_limit)
-    if fitting.min_by(feedback => (feedback.loss.lost, feedback.report.size)) is some(best) {
-      expect encode(layout, matrices, bit_limit) == best
-    } else {
-      expect encode(layout, matrices, bit_limit) fails NoRoom { .. }
-    }
-  }
+fn expect_best_even(edit rng: random.Rng, layout: Layout, matrices: [Complex]) {
+  expect_plain_choices(edit rng, every_even_feedback(layout, matrices), bit_limit => {
+    as_adaptive(layout, encode(layout, matrices, bit_limit))
+  })
 }
 
 test "no report that fits loses less, as the plain version decodes and measures it" {
@@ -59,7 +37,7 @@ test "no report that fits loses less, as the plain version decodes and measures 
   layout = band(3, 2, 52)
   matrices = any_matrices(edit rng, layout, 0.03)
   ideal = to_plain(layout, matrices)
-  true_loss = every_feedback(layout, matrices).map(feedback => {
+  true_loss = every_even_feedback(layout, matrices).map(feedback => {
     (
       8 * feedback.report.size,
       plain.loss(ideal, plain.decode(3, 2, layout.frequencies, feedback.report)),

@@ -1,8 +1,9 @@
 import random
 import steering {
-  AdaptiveFeedback, Complex, Frequency, Grouping, Layout, NoRoom, Setting, Shape, decode, encode,
-  encode_adaptive, encode_groups, encode_with, one,
+  AdaptiveFeedback, Complex, Frequency, Layout, NoRoom, Shape, decode, encode, encode_adaptive,
+  encode_groups, one,
 }
+import ./checks { every_even_feedback, expect_plain_choices, expect_true_loss }
 import ./plain
 import ./samples {
   any_layout, any_matrices, band, every_sizes, mixed_matrices, to_fixed, to_plain,
@@ -80,21 +81,7 @@ test "the groups close in on where two streams change places" {
 
 // Every report that there is, in the order in which they win ties of loss and length.
 fn every_feedback(layout: Layout, matrices: [Complex]) -> List<AdaptiveFeedback> {
-  var even = List<AdaptiveFeedback>(), uneven = List<AdaptiveFeedback>()
-  for grouping in Grouping.all {
-    for precision in 1..=8 {
-      feedback = encode_with(layout, matrices, Setting { precision, grouping })
-      even.push(AdaptiveFeedback {
-        report: feedback.report,
-        kind: :even(grouping),
-        precision,
-        group_sizes: plain.even_sizes(layout.frequencies, grouping.width),
-        matrices: feedback.matrices,
-        loss: feedback.loss,
-      })
-    }
-  }
-
+  var uneven = List<AdaptiveFeedback>()
   for sizes in every_sizes(layout) {
     for precision in 1..=8 {
       uneven.push(encode_groups(layout, matrices, precision, sizes))
@@ -105,7 +92,7 @@ fn every_feedback(layout: Layout, matrices: [Complex]) -> List<AdaptiveFeedback>
     (feedback.group_sizes.size, feedback.precision, low_cuts_first(layout, feedback.group_sizes))
   })
 
-  even + uneven
+  every_even_feedback(layout, matrices) + uneven
 }
 
 // Minus the number of groups within each group of width 64, and then within its halves.
@@ -159,7 +146,7 @@ test "it chooses as a plain search of every report does" (
   var rng = random.new(seed)
   layout = any_short_layout(edit rng, shape)
   matrices = any_channel(edit rng, layout, channel)
-  expect_plain_choices(edit rng, layout, matrices)
+  expect_best_of_all(edit rng, layout, matrices)
 }
 
 test "it does so with blanks too" (seed: u32, shape: Shape, channel: Channel) {
@@ -167,7 +154,7 @@ test "it does so with blanks too" (seed: u32, shape: Shape, channel: Channel) {
   layout = any_short_layout(edit rng, shape)
   matrices = any_channel(edit rng, layout, channel)
   blanked = with_fillable_blanks(edit rng, layout, matrices)
-  expect_plain_choices(edit rng, layout, blanked)
+  expect_best_of_all(edit rng, layout, blanked)
 }
 
 // It has few enough maps to try them all.
@@ -180,19 +167,10 @@ fn any_short_layout(edit rng: random.Rng, shape: Shape) -> Layout {
   Layout.new(shape.antennas, shape.streams, frequencies)
 }
 
-fn expect_plain_choices(edit rng: random.Rng, layout: Layout, matrices: [Complex]) {
-  all = every_feedback(layout, matrices)
-
-  // The limits are at a report's very length, and a bit short of it.
-  for _ in 0..8 {
-    bit_limit = 8 * all[rng.below(all.size)].report.size - rng.below(2)
-    fitting = all.filter(feedback => 8 * feedback.report.size <= bit_limit)
-    if fitting.min_by(feedback => (feedback.loss.lost, feedback.report.size)) is some(best) {
-      expect encode_adaptive(layout, matrices, bit_limit) == best
-    } else {
-      expect encode_adaptive(layout, matrices, bit_limit) fails NoRoom { .. }
-    }
-  }
+fn expect_best_of_all(edit rng: random.Rng, layout: Layout, matrices: [Complex]) {
+  expect_plain_choices(edit rng, every_feedback(layout, matrices), bit_limit => {
+    encode_adaptive(layout, matrices, bit_limit)
+  })
 }
 
 test "on a wide band, a larger limit never costs signal, and the other end gets what's told" {
@@ -208,7 +186,6 @@ test "on a wide band, a larger limit never costs signal, and the other end gets 
     var at = 0
     expect plain.read_sizes(layout.frequencies, feedback.report, edit at) == feedback.group_sizes
     expect decode(layout, feedback.report) == feedback.matrices
-    expected = plain.loss(to_plain(layout, matrices), to_plain(layout, feedback.matrices))
-    expect (feedback.loss.fraction() - expected).abs() <= expected / 1000.0 + 1.0e-9
+    expect_true_loss(layout, matrices, feedback.matrices, feedback.loss)
   }
 }

@@ -2,6 +2,7 @@ import random
 import steering {
   Complex, Grouping, Layout, Precision, Setting, Shape, decode, encode_groups, encode_with, one,
 }
+import ./checks { expect_true_loss }
 import ./plain
 import ./samples {
   any_cuts, any_layout, any_matrices, band, every_sizes, mixed_matrices, to_fixed, to_plain,
@@ -75,8 +76,7 @@ test "the groups, matrices and loss are those that the other end gets" (
   expect 0 <= padding < 8 and plain.read_bits(report, edit at, padding) == 0
 
   expect feedback.matrices == decode(layout, report)
-  expected = plain.loss(to_plain(layout, matrices), to_plain(layout, feedback.matrices))
-  expect (feedback.loss.fraction() - expected).abs() <= expected / 1000.0 + 1.0e-9
+  expect_true_loss(layout, matrices, feedback.matrices, feedback.loss)
 }
 
 // Odd members make the coder look for a typical one, which mustn't reach the groups beside it.

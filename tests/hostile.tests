@@ -2,6 +2,7 @@
 
 import random
 import steering { Complex, Layout, Setting, Shape, decode, encode, report_bits, tolerance }
+import ./checks { expect_true_loss }
 import ./plain { Number }
 import ./samples { any_layout, to_fixed, to_plain }
 
@@ -34,20 +35,9 @@ test "awkward matrices still give a sound report" (
   layout = any_layout(edit rng, shape, 1 + Int(count) % 70)
   matrices = awkward_matrices(edit rng, layout)
   feedback = encode(layout, matrices, report_bits(layout, setting))
-  (ideal, decoded) = (to_plain(layout, matrices), to_plain(layout, feedback.matrices))
+  decoded = to_plain(layout, feedback.matrices)
   expect decoded.all(matrix => plain.orthonormal_error(matrix) < tolerance)
-
-  // Each column counts in proportion to its squared length.
-  var lost = 0.0, possible = 0.0
-  for i, matrix in ideal {
-    for stream, column in matrix {
-      power = plain.dot(column, column).re
-      lost += power * plain.column_loss(column, decoded[i][stream])
-      possible += power
-    }
-  }
-
-  expect (feedback.loss.fraction() - lost / possible).abs() <= lost / possible / 1000.0 + 1.0e-9
+  expect_true_loss(layout, matrices, feedback.matrices, feedback.loss)
 }
 
 test "any bytes are refused or give sound directions" (shape: Shape, header: u8, body: List<u8>) {

@@ -1,5 +1,6 @@
 import random
 import steering { Complex, Layout, Loss, Setting, Shape, encode_with, one }
+import ./checks { expect_true_loss }
 import ./plain
 import ./samples { any_layout, any_matrices, band, to_plain }
 
@@ -29,8 +30,7 @@ test "the loss is that of the returned matrices" (
   layout = any_layout(edit rng, shape, 1 + Int(count) % 80)
   matrices = any_matrices(edit rng, layout, [0.0, 0.02, 10.0][Int(drift)])
   feedback = encode_with(layout, matrices, setting)
-  expected = plain.loss(to_plain(layout, matrices), to_plain(layout, feedback.matrices))
-  expect (feedback.loss.fraction() - expected).abs() <= expected / 1000.0 + 1.0e-9
+  expect_true_loss(layout, matrices, feedback.matrices, feedback.loss)
 }
 
 test "each bit of precision divides the loss by about four" {
@@ -54,5 +54,6 @@ test "columns at the longest length, all alike or all perpendicular, overflow no
 
   feedback = encode_with(layout, matrices, Setting { precision: 8, grouping: :by_64 })
   expected = plain.loss(to_plain(layout, matrices), to_plain(layout, feedback.matrices))
-  expect (feedback.loss.fraction() - expected).abs() < 0.001 and (expected - 0.875).abs() < 0.001
+  expect (expected - 0.875).abs() < 0.001
+  expect_true_loss(layout, matrices, feedback.matrices, feedback.loss)
 }

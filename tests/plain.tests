@@ -215,15 +215,19 @@ pub fn nearest_measured(frequencies: [i16], matrices: [Matrix], frequency: Int) 
   if (frequencies[nearest] - frequency).abs() < 64 { nearest } else { none }
 }
 
-// The mean loss, over every column of every matrix that was measured.
+// The share of all the power that's lost. Each column counts in proportion to its squared length.
 pub fn loss(ideal: [Matrix], actual: [Matrix]) -> F64 {
-  var total = 0.0
+  var lost = 0.0, possible = 0.0
   for i, matrix in ideal {
     if is_blank(matrix) { continue }
-    for j, column in matrix { total += column_loss(column, actual[i][j]) }
+    for j, column in matrix {
+      power = dot(column, column).re
+      lost += power * column_loss(column, actual[i][j])
+      possible += power
+    }
   }
 
-  total / F64(ideal.count(matrix => not is_blank(matrix)) * ideal[0].size)
+  lost / possible
 }
 
 // The matrix that each frequency should share with its group, before any rounding, as long as the

@@ -3,6 +3,7 @@
 
 import random
 import steering { Grouping, Layout, Setting, Shape, decode, encode, encode_with }
+import ./checks { expect_plain_matrices, expect_true_loss, usual_formula_error }
 import ./plain
 import ./samples { any_layout, any_matrices, any_report, band, to_plain }
 
@@ -23,11 +24,7 @@ test "each frequency of a wide band gets its own group's matrix" {
   var rng = random.new(7)
   layout = any_wide_layout(edit rng)
   setting = Setting { precision: each(1, 8), grouping: each(Grouping.all) }
-  report = any_report(edit rng, layout, setting)
-  found = to_plain(layout, decode(layout, report))
-  expected = plain.decode(layout.shape.antennas, layout.shape.streams, layout.frequencies, report)
-  expect found.size == expected.size
-  for i, matrix in found { expect plain.distance(matrix, expected[i]) < 0.0003 }
+  expect_plain_matrices(layout, any_report(edit rng, layout, setting), usual_formula_error)
 }
 
 test "each group of a wide band is coded from its own members, and its loss is counted" {
@@ -41,8 +38,7 @@ test "each group of a wide band is coded from its own members, and its loss is c
     expect plain.loss([shared], [decoded[i]]) < 1.0e-4
   }
 
-  expected = plain.loss(ideal, decoded)
-  expect (feedback.loss.fraction() - expected).abs() <= expected / 1000.0
+  expect_true_loss(layout, matrices, feedback.matrices, feedback.loss, slack: 0.0)
 }
 
 test "the search's loss on a wide band is what the other end suffers" {
@@ -50,11 +46,6 @@ test "the search's loss on a wide band is what the other end suffers" {
   layout = band(4, 2, 242)
   matrices = any_matrices(edit rng, layout, 0.05)
   feedback = encode(layout, matrices, each(100, 1000, 8000, 30_000))
-  received = to_plain(layout, decode(layout, feedback.report))
-  for i, matrix in plain.decode(4, 2, layout.frequencies, feedback.report) {
-    expect plain.distance(received[i], matrix) < 0.0003
-  }
-
-  expected = plain.loss(to_plain(layout, matrices), received)
-  expect (feedback.loss.fraction() - expected).abs() <= expected / 1000.0
+  expect_plain_matrices(layout, feedback.report, usual_formula_error)
+  expect_true_loss(layout, matrices, decode(layout, feedback.report), feedback.loss, slack: 0.0)
 }
