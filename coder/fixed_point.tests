@@ -1,6 +1,6 @@
-type Part = i32 where -36_000 <= it <= 36_000
+import ../tests/samples { radians }
 
-fn radians(angle: u32) -> F64 { F64(angle) / F64(1 << 32) * tau }
+type Part = i32 where -36_000 <= it <= 36_000
 
 fn whole(x: F64) -> Int { nearest(x) else panic("not a number") }
 

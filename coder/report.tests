@@ -1,12 +1,7 @@
 import random
+import ../tests/samples { band }
 import ./decoder { decode }
 import ./layout { Shape }
-
-fn band(shape: Shape, count: Size) -> Layout {
-  Layout.new(shape.antennas, shape.streams, List.filled_by(count, i => i16(i)))
-}
-
-const two_by_one = Shape { antennas: 2, streams: 1 }
 
 fn pack_even(layout: Layout, setting: Setting, rotations: [Rotations]) -> List<u8> {
   pack(:even(setting.grouping), even_format(layout, setting), [], rotations)
@@ -16,12 +11,12 @@ test "the format, worked by hand" {
   var rotations = Rotations {}
   (rotations.phase[0], rotations.tilt[0]) = (0b1001 << 28, 0b10 << 28)
   (rotations.phase[1], rotations.tilt[1]) = (u32.max_value(), 0b01 << 28)
-  report = pack_even(band(two_by_one, 8), Setting { precision: 2, grouping: :by_4 }, [rotations])
+  report = pack_even(band(2, 1, 8), Setting { precision: 2, grouping: :by_4 }, [rotations])
   expect report == [0x22, 0b11_10_1001, 0b0000_01_11]
 }
 
 test "a report's size" {
-  layout = band(Shape { antennas: 4, streams: 2 }, 242)
+  layout = band(4, 2, 242)
 
   // 61 * 5 * 10 bits
   expect report_size(layout, Setting { precision: 4, grouping: :by_4 }) == 1 + 382
@@ -31,7 +26,7 @@ test "a report's size" {
 }
 
 test "unpacking undoes packing" (seed: u32, shape: Shape, setting: Setting, count: u8) {
-  layout = band(shape, Int(count) + 1)
+  layout = band(shape.antennas, shape.streams, Int(count) + 1)
   group_count = layout.groups(setting.grouping).size
   var rng = random.new(seed)
   var rotations = List.filled(group_count.ceil_div(lanes) * shape.rotation_count(), Rotations {})
@@ -56,7 +51,7 @@ test "a header of either kind is read as it was written" (header: Header) {
 }
 
 test "a malformed report is refused" {
-  layout = band(two_by_one, 8)
+  layout = band(2, 1, 8)
   expect decode(layout, []) fails :empty
   expect decode(layout, [0x20, 0, 0]) fails :unknown_setting(0x20)
   expect decode(layout, [0x29, 0, 0]) fails :unknown_setting(0x29)

@@ -1,13 +1,17 @@
-import math { pi, tau }
+import math { pi }
 import random
 import ../tests/checks { rare_formula_error }
 import ../tests/plain { Matrix }
+import ../tests/samples { fixed, radians }
 
 // Takes the matrix apart, and has the plain version build it again, with no rounding of the angles.
 fn round_trip(matrix: Matrix) -> Matrix {
   shape = Shape { antennas: matrix[0].size, streams: matrix.size }
   var entries = matrix.flat_map(column => {
-    column.map(x => Complexes { re: [fixed(x.re); lanes], im: [fixed(x.im); lanes] })
+    column.map(x => {
+      (re, im) = (i32(fixed(x.re, 32_768)), i32(fixed(x.im, 32_768)))
+      Complexes { re: [re; lanes], im: [im; lanes] }
+    })
   })
 
   var rotations = List.filled(shape.rotation_count(), Rotations {})
@@ -15,12 +19,6 @@ fn round_trip(matrix: Matrix) -> Matrix {
   angles =
     rotations.map(r => plain.Rotation { phase: radians(r.phase[0]), tilt: radians(r.tilt[0]) })
   plain.rebuild(shape.antennas, shape.streams, angles)
-}
-
-fn radians(angle: u32) -> F64 { F64(angle) / F64(1 << 32) * tau }
-
-fn fixed(x: F64) -> i32 {
-  i32((x * 32_768.0).round().to_int() else panic("not a number"))
 }
 
 fn same_directions(a: Matrix, b: Matrix) -> Bool {

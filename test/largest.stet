@@ -1,12 +1,10 @@
 // Runs the largest layout that there is: 8 antennas, 8 streams and every frequency.
 
-import steering { Layout }
-import ../demo/room
-import ./checks { check_report }
+import steering
+import ./common { check_report, largest_room }
 
 fn main() {
-  layout = Layout.new(8, 8, List.filled_by(1 << 16, i => i16(i - (1 << 15))))
-  matrices = room.measure(layout, seed: 1)
+  (layout, matrices) = largest_room()
 
   // From the shortest report to the longest, with the most that each may lose, in decibels.
   for (bit_limit, most_loss) in [(114_696, 2.1), (2_000_000, 0.04), (33_030_152, 0.00014)] {

@@ -1,13 +1,11 @@
 // Runs the largest layout with only one frequency in 127 measured, so that blanks are filled from
 // as far away as they may be.
 
-import steering { Complex, Layout, Setting }
-import ../demo/room
-import ./checks { check_report }
+import steering { Complex, Setting }
+import ./common { check_report, largest_room }
 
 fn main() {
-  layout = Layout.new(8, 8, List.filled_by(1 << 16, i => i16(i - (1 << 15))))
-  whole = room.measure(layout, seed: 1)
+  (layout, whole) = largest_room()
   var blanked = List<Complex>(), copied = List<Complex>()
   for position in 0..1 << 16 {
     source = (position + 63) / 127 * 127

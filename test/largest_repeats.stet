@@ -1,13 +1,11 @@
 // Runs the largest layout with every stream but the last repeating the first, so that each group
 // has the most repeats to set aside.
 
-import steering { Layout, Setting }
-import ../demo/room
-import ./checks { check_report }
+import steering { Setting }
+import ./common { check_report, largest_room }
 
 fn main() {
-  layout = Layout.new(8, 8, List.filled_by(1 << 16, i => i16(i - (1 << 15))))
-  whole = room.measure(layout, seed: 1)
+  (layout, whole) = largest_room()
   matrices =
     List.filled_by(whole.size, i => whole[if i % 64 < 56 { i / 64 * 64 + i % 8 } else { i }])
   feedback = steering.encode_with(layout, matrices, Setting { precision: 8, grouping: :by_2 })

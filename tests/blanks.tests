@@ -1,13 +1,13 @@
 import random
 import steering {
-  Shape, BadMatrices, Complex, Direction, Frequency, Layout, NoRoom, Precision, Setting, decode,
+  BadMatrices, Complex, Direction, Frequency, Layout, NoRoom, Precision, Setting, Shape, decode,
   encode, encode_adaptive, encode_groups, encode_with, one,
 }
 import ./checks { expect_true_loss }
 import ./plain { Matrix }
 import ./samples {
-  any_cuts, any_layout, any_matrices, band, mixed_matrices, to_fixed, to_plain, with_any_blanks,
-  with_fillable_blanks,
+  any_cuts, any_layout, any_matrices, band, coded_alone, mixed_matrices, to_fixed, to_plain,
+  with_any_blanks, with_fillable_blanks,
 }
 
 // Columns for 2 antennas.
@@ -181,8 +181,7 @@ fn coded_without_blanks(
       })
     }
 
-    alone = band(layout.shape.antennas, layout.shape.streams, members.size)
-    coded = encode_with(alone, to_fixed(members), Setting { precision, grouping: :by_64 })
+    coded = coded_alone(members, precision)
     for _ in 0..size { all.extend(coded.matrices[..layout.shape.entry_count()]) }
     start += size
   }

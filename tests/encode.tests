@@ -2,9 +2,7 @@ import random
 import steering { Complex, Layout, NoRoom, Setting, Shape, decode, encode, encode_with, one }
 import ./checks { as_adaptive, every_even_feedback, expect_plain_choices }
 import ./plain
-import ./samples { any_layout, any_matrices, band, to_plain, with_fillable_blanks }
-
-type Drift = still | slow | fast | wild
+import ./samples { Drift, any_layout, any_matrices, band, to_plain, with_fillable_blanks }
 
 test "it chooses as a plain search of every setting does" (
   seed: u32,
@@ -14,14 +12,14 @@ test "it chooses as a plain search of every setting does" (
 ) {
   var rng = random.new(seed)
   layout = any_layout(edit rng, shape, 1 + Int(count) % 50)
-  matrices = any_matrices(edit rng, layout, [0.0, 0.01, 0.1, 10.0][Int(drift)])
+  matrices = any_matrices(edit rng, layout, drift.step)
   expect_best_even(edit rng, layout, matrices)
 }
 
 test "it does so with blanks too" (seed: u32, shape: Shape, count: u8, drift: Drift) {
   var rng = random.new(seed)
   layout = any_layout(edit rng, shape, 1 + Int(count) % 50)
-  matrices = any_matrices(edit rng, layout, [0.0, 0.01, 0.1, 10.0][Int(drift)])
+  matrices = any_matrices(edit rng, layout, drift.step)
   blanked = with_fillable_blanks(edit rng, layout, matrices)
   expect_best_even(edit rng, layout, blanked)
 }

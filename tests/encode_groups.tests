@@ -5,7 +5,8 @@ import steering {
 import ./checks { expect_true_loss }
 import ./plain
 import ./samples {
-  any_cuts, any_layout, any_matrices, band, every_sizes, mixed_matrices, to_fixed, to_plain,
+  Drift, any_cuts, any_layout, any_matrices, band, coded_alone, every_sizes, mixed_matrices,
+  to_fixed,
 }
 
 fn first_antenna(layout: Layout) -> List<Complex> {
@@ -59,10 +60,11 @@ test "the groups, matrices and loss are those that the other end gets" (
   shape: Shape,
   precision: Precision,
   count: u8,
+  drift: Drift,
 ) {
   var rng = random.new(seed)
   layout = any_layout(edit rng, shape, 1 + Int(count) % 150)
-  matrices = any_matrices(edit rng, layout, [0.0, 0.02, 10.0][rng.below(3)])
+  matrices = any_matrices(edit rng, layout, drift.step)
   cuts = any_cuts(edit rng, layout)
   feedback = encode_groups(layout, matrices, precision, cuts.sizes)
   report = feedback.report
@@ -88,18 +90,14 @@ test "each group has the matrix and the loss of an even report of its members al
 ) {
   var rng = random.new(seed)
   layout = any_layout(edit rng, shape, 1 + Int(count) % 150)
-  matrices = to_fixed(mixed_matrices(edit rng, shape, layout.frequencies.size))
-  feedback = encode_groups(layout, matrices, precision, any_cuts(edit rng, layout).sizes)
+  given = mixed_matrices(edit rng, shape, layout.frequencies.size)
+  feedback = encode_groups(layout, to_fixed(given), precision, any_cuts(edit rng, layout).sizes)
   var start = 0, lost = 0
   for size in feedback.group_sizes {
-    end = start + size * shape.entry_count()
-    alone = encode_with(band(shape.antennas, shape.streams, size), matrices[start..end], Setting {
-      precision,
-      grouping: :by_64,
-    })
-
-    expect feedback.matrices[start..end] == alone.matrices
-    (start, lost) = (end, lost + alone.loss.lost)
+    alone = coded_alone(given[start..][..size], precision)
+    expect feedback.matrices[start * shape.entry_count()..][..size * shape.entry_count()]
+      == alone.matrices
+    (start, lost) = (start + size, lost + alone.loss.lost)
   }
 
   expect feedback.loss.lost == lost

@@ -4,9 +4,7 @@ import steering {
   report_bits,
 }
 import ./plain
-import ./samples { any_layout, any_matrices, band, to_fixed, to_plain, with_any_phases }
-
-const finest = Setting { precision: 8, grouping: :by_1 }
+import ./samples { any_layout, any_matrices, band, finest, to_fixed, to_plain, with_any_phases }
 
 test "a report, worked by hand" {
   // The second entry is 104 degrees ahead of the first, and the tilt is 39 degrees.

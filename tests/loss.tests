@@ -2,7 +2,7 @@ import random
 import steering { Complex, Layout, Loss, Setting, Shape, encode_with, one }
 import ./checks { expect_true_loss }
 import ./plain
-import ./samples { any_layout, any_matrices, band, to_plain }
+import ./samples { Drift, any_layout, any_matrices, band, to_plain }
 
 test "a loss, worked by hand" {
   // The smallest tilt that one bit can name is 22.5 degrees, whose squared sine is 0.14645.
@@ -17,8 +17,6 @@ test "decibels" {
   expect Loss { lost: 9, possible: 8 }.decibels() == F64.infinity()
 }
 
-type Drift = still | slow | wild
-
 test "the loss is that of the returned matrices" (
   seed: u32,
   shape: Shape,
@@ -28,7 +26,7 @@ test "the loss is that of the returned matrices" (
 ) {
   var rng = random.new(seed)
   layout = any_layout(edit rng, shape, 1 + Int(count) % 80)
-  matrices = any_matrices(edit rng, layout, [0.0, 0.02, 10.0][Int(drift)])
+  matrices = any_matrices(edit rng, layout, drift.step)
   feedback = encode_with(layout, matrices, setting)
   expect_true_loss(layout, matrices, feedback.matrices, feedback.loss)
 }

@@ -4,7 +4,7 @@ import math { tau }
 import random
 import steering { Complex, Feedback, Grouping, Layout, Precision, Setting, Shape, encode_with, one }
 import ./plain { Matrix, Number }
-import ./samples { any_matrices, band, to_fixed, to_plain, with_any_phases }
+import ./samples { any_matrices, band, coded_alone, finest, to_fixed, to_plain, with_any_phases }
 
 // The different reports that a matrix gives as its columns are turned through 64 phases, each
 // column at its own speed.
@@ -13,8 +13,7 @@ fn reports_when_turned(matrix: Matrix, precision: Precision) -> Set<List<u8>> {
   var reports = Set<List<u8>>()
   for step in 0..64 {
     turned = List.filled_by(matrix.size, stream => {
-      phase = plain.phase(tau * F64(step * (2 * stream + 1)) / 64.0)
-      matrix[stream].map(x => x.times(phase))
+      plain.turned(matrix[stream], tau * F64(step * (2 * stream + 1)) / 64.0)
     })
 
     reports.add(
@@ -46,7 +45,7 @@ test "so does a real column, whose phases are all on the edge of a step" {
 test "so does a real column with a weak entry, whose angle is less certain" {
   real = column([(0.02, 0.0), (0.6, 0.0), (0.8, 0.0)])
   degrees = each(0..90)
-  turned = real.map(x => x.times(plain.phase(F64(degrees).to_radians())))
+  turned = plain.turned(real, F64(degrees).to_radians())
   (layout, setting) = (Layout.new(3, 1, [0]), Setting { precision: 1, grouping: :by_1 })
   expect encode_with(layout, to_fixed([[turned]]), setting).report
     == encode_with(layout, to_fixed([[real]]), setting).report
@@ -97,7 +96,7 @@ fn fourier_column(antennas: Size, number: Int) -> plain.Column {
 // The coarsest report of these Fourier columns, with one of them turned.
 fn fourier_feedback(antennas: Size, numbers: [Int], stream: Size, degrees: Int) -> Feedback {
   var matrix = numbers.map(number => fourier_column(antennas, number))
-  matrix[stream] = matrix[stream].map(x => x.times(plain.phase(F64(degrees).to_radians())))
+  matrix[stream] = plain.turned(matrix[stream], F64(degrees).to_radians())
   encode_with(Layout.new(antennas, numbers.size, [0]), to_fixed([matrix]), Setting {
     precision: 1,
     grouping: :by_1,
@@ -126,11 +125,9 @@ data Codes { phase: Int, tilt: Int }
 
 // What's sent for a group of copies of one matrix, each with any phases of its own.
 fn codes_sent(edit rng: random.Rng, matrix: Matrix, copies: Size) -> List<Codes> {
-  layout = band(matrix[0].size, matrix.size, copies)
-  matrices = to_fixed(List.filled_by(copies, _ => with_any_phases(edit rng, matrix)))
-  report = encode_with(layout, matrices, Setting { precision: 8, grouping: :by_64 }).report
+  report = coded_alone(List.filled_by(copies, _ => with_any_phases(edit rng, matrix))).report
   var at = 8
-  List.filled_by(layout.shape.rotation_count(), _ => {
+  List.filled_by(Shape { antennas: matrix[0].size, streams: matrix.size }.rotation_count(), _ => {
     phase = plain.read_bits(report, edit at, 10)
     Codes { phase, tilt: plain.read_bits(report, edit at, 8) }
   })
@@ -292,11 +289,7 @@ test "a faint entry costs next to nothing, whether or not it counts as silent" {
     3,
     i => plain.phase(F64(2 * i + 1)).scaled(if i == antenna { faint } else { 0.707 }),
   )
-  feedback = encode_with(Layout.new(3, 1, [0]), to_fixed([[entries]]), Setting {
-    precision: 8,
-    grouping: :by_1,
-  })
-
+  feedback = encode_with(Layout.new(3, 1, [0]), to_fixed([[entries]]), finest)
   expect feedback.loss.fraction() < 6.0e-5
 }
 

@@ -34,6 +34,8 @@ pub fn added(a: Column, factor: Number, b: Column) -> Column {
   List.filled_by(a.size, i => a[i].plus(factor.times(b[i])))
 }
 
+pub fn turned(column: Column, radians: F64) -> Column { column.map(x => x.times(phase(radians))) }
+
 // The Gram-Schmidt process.
 pub fn orthonormal(matrix: Matrix) -> Matrix {
   var done = List<Column>()

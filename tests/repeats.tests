@@ -1,17 +1,11 @@
 // A stream that's perpendicular to all the others keeps its signal, even if they repeat each other.
 
 import random
-import steering { Complex, Layout, Setting, Shape, encode_groups, encode_with }
+import steering { Complex, Layout, Shape, encode_groups, encode_with }
 import ./plain { Column, Matrix, Number }
-import ./samples { band, to_fixed, to_plain, with_any_phases }
-
-const finest = Setting { precision: 8, grouping: :by_1 }
+import ./samples { finest, sent_for, to_fixed, to_plain, with_any_phases }
 
 fn real(entries: [F64]) -> Column { entries.map(re => Number { re }) }
-
-fn turned(column: Column, degrees: F64) -> Column {
-  column.map(x => x.times(plain.phase(degrees.to_radians())))
-}
 
 fn expect_only_the_repeat_lost(matrix: Matrix) {
   layout = Layout.new(4, 3, [0])
@@ -51,14 +45,11 @@ test "a repeat among blanks is sent as it would be alone, with the same loss" {
 
 test "nor does one that's repeated at another phase" {
   first = real([0.5, 0.5, 0.5, 0.5])
-  expect_only_the_repeat_lost([first, turned(first, 40.0), real([0.5, -0.5, 0.5, -0.5])])
-}
-
-// What's sent for one group that has these members.
-fn sent_for(members: [Matrix]) -> Matrix {
-  layout = band(members[0][0].size, members[0].size, members.size)
-  feedback = encode_with(layout, to_fixed(members), Setting { precision: 8, grouping: :by_64 })
-  to_plain(layout, feedback.matrices)[0]
+  expect_only_the_repeat_lost([
+    first,
+    plain.turned(first, 40.0.to_radians()),
+    real([0.5, -0.5, 0.5, -0.5]),
+  ])
 }
 
 test "a column is a repeat if less than 1/16 of it is new, and only then gives way to a later one" {

@@ -1,8 +1,22 @@
 // Inputs for the tests, and conversions to and from the plain version's numbers.
 
+import math { tau }
 import random
-import steering { Complex, Frequency, Layout, Precision, Setting, Shape, report_bits }
+import steering {
+  Complex, Feedback, Frequency, Layout, Precision, Setting, Shape, encode_with, report_bits,
+}
 import ./plain { Matrix, Number }
+
+pub const finest = Setting { precision: 8, grouping: :by_1 }
+
+// How far directions wander from one frequency to the next.
+pub table Drift | step: F64 {
+  still         | 0.0
+  slow          | 0.01
+  steady        | 0.02
+  fast          | 0.1
+  wild          | 10.0
+}
 
 // Runs of neighbors, with a few gaps of up to 80 between them.
 pub fn any_layout(edit rng: random.Rng, shape: Shape, count: Size) -> Layout {
@@ -89,15 +103,28 @@ pub fn to_plain(layout: Layout, entries: [Complex]) -> List<Matrix> {
 
 pub fn to_fixed(matrices: [Matrix]) -> List<Complex> {
   numbers = matrices.flat_map(matrix => matrix.flat_map(column => copy column))
-  numbers.map(x => Complex { re: fixed(x.re), im: fixed(x.im) })
+  numbers.map(x => Complex { re: i16(fixed(x.re, 16_384)), im: i16(fixed(x.im, 16_384)) })
 }
 
-fn fixed(x: F64) -> i16 {
-  i16((x * 16_384.0).round().to_int() else panic("not a number"))
-}
+// The nearest number of units, where `one` of them make 1.
+pub fn fixed(x: F64, one: Int) -> Int { (x * F64(one)).round().to_int() else panic("not a number") }
+
+// For an angle in which a whole turn is 2^32.
+pub fn radians(angle: u32) -> F64 { F64(angle) / F64(1 << 32) * tau }
 
 pub fn band(antennas: Int, streams: Int, count: Size) -> Layout {
   Layout.new(antennas, streams, List.filled_by(count, i => i16(i - count / 2)))
+}
+
+// Codes up to 64 members as one group, in a band that has nothing else.
+pub fn coded_alone(members: [Matrix], precision: Precision = 8) -> Feedback {
+  layout = band(members[0][0].size, members[0].size, members.size)
+  encode_with(layout, to_fixed(members), Setting { precision, grouping: :by_64 })
+}
+
+// The matrix that's sent for such a group.
+pub fn sent_for(members: [Matrix]) -> Matrix {
+  to_plain(band(members[0][0].size, members[0].size, 1), coded_alone(members).matrices)[0]
 }
 
 // Directions that wander by about `drift` from one frequency to the next, with arbitrary phases.
@@ -139,10 +166,7 @@ pub fn mixed_matrices(edit rng: random.Rng, shape: Shape, count: Size) -> List<M
 }
 
 pub fn with_any_phases(edit rng: random.Rng, matrix: Matrix) -> Matrix {
-  matrix.map(column => {
-    phase = plain.phase(7.0 * rng.float())
-    column.map(x => x.times(phase))
-  })
+  matrix.map(column => plain.turned(column, 7.0 * rng.float()))
 }
 
 // Blanks out runs of frequencies, from a few of them to nearly all. Some may have no measured

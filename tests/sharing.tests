@@ -3,7 +3,7 @@
 import random
 import steering { Complex, Grouping, Layout, Setting, Shape, encode, encode_with, one }
 import ./plain { Matrix, Number }
-import ./samples { band, mixed_matrices, to_fixed, to_plain, with_any_phases }
+import ./samples { band, mixed_matrices, sent_for, to_fixed, to_plain, with_any_phases }
 
 test "one odd frequency costs only its own share of the signal" {
   (usual, odd) =
@@ -29,12 +29,10 @@ test "if two members would serve equally well, the columns' phases don't choose 
   first = [Number { re: 0.6 }, Number { re: 0.8 }, Number { re: 0.0 }]
   odd = [Number { re: 0.0 }, Number { re: 0.0 }, Number { re: 1.0 }]
   last = [Number { re: 0.96 }, Number { re: -0.28 }, Number { re: 0.0 }]
-  layout = band(3, 1, 3)
   var rng = random.new(each(0..32))
   turned = [first, odd, last].map(column => with_any_phases(edit rng, [copy column[..]]))
-  feedback = encode_with(layout, to_fixed(turned), Setting { precision: 8, grouping: :by_4 })
   expected = plain.added(first, plain.dot(last, first), last)
-  expect plain.column_loss(expected, to_plain(layout, feedback.matrices)[0][0]) < 1.0e-4
+  expect plain.column_loss(expected, sent_for(turned)[0]) < 1.0e-4
 }
 
 test "a middle member that serves well enough is kept, even beside a group whose middle doesn't" {

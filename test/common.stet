@@ -1,6 +1,14 @@
-// What the scripts ask of every report, for 8 antennas.
+// What the scripts share: the largest layout, and what they ask of every report for it.
 
 import steering { Complex, Layout, Loss }
+import ../demo/room
+
+// 8 antennas, 8 streams and every frequency, with a room's matrices for them.
+pub fn largest_room() -> (Layout, List<Complex>) {
+  layout = Layout.new(8, 8, List.filled_by(1 << 16, i => i16(i - (1 << 15))))
+  matrices = room.measure(layout, seed: 1)
+  (layout, matrices)
+}
 
 pub fn check_report(
   layout: Layout,
