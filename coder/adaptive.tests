@@ -25,10 +25,10 @@ test "of two uneven reports that lose the same, the shorter wins, though it has 
   expect winner_of(three_groups(1), two_groups(6)) == 1  // 4 bytes, and 5.
 }
 
-test "if they're as long, fewer groups win, though their precision is higher" {
+test "of two uneven reports as long and as good, fewer groups win, at a higher precision" {
   expect winner_of(three_groups(1), two_groups(3)) == 3  // 4 bytes each.
 }
 
-test "if they have as many groups too, the lower precision wins" {
+test "of two uneven reports that tie in loss, length and groups, the lower precision wins" {
   expect winner_of(two_groups(1), two_groups(2)) == 1  // 3 bytes each.
 }

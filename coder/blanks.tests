@@ -13,7 +13,7 @@ test "a blank takes the nearest measured matrix, by the frequencies' numbers" {
   expect sources_of([0, 1, 2, 3], [0, 1, 2, 0]) == [1, 1, 2, 2]
 }
 
-test "of two that are equally near, it takes the lower" {
+test "of two measured matrices that are equally near, a blank takes the lower" {
   expect sources_of([-1, 0, 1], [1, 0, 2]) == [0, 0, 2]
 }
 

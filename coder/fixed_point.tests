@@ -15,7 +15,7 @@ test "a length and an angle lead back to their point" (x: Part, y: Part) {
   if F64(x).hypot(F64(y)) <= 1.1 * F64(working_one) { expect polar_error(x, y) < 5.0 }
 }
 
-test "so they do all around the circle, from no length to the longest" {
+test "lengths and angles lead back to their points all around the circle, at any length" {
   for length in [0.0, 1.0, 100.0, 32_768.0, 36_045.0] {
     for degrees in 0..360 {
       angle = F64(degrees).to_radians()

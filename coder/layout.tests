@@ -13,7 +13,7 @@ test "a layout that makes no sense is refused" {
   expect Layout.new(4, 2, [1, 3, 2]) fails :out_of_order(2)
 }
 
-test "groups, worked by hand" {
+test "a layout has the groups that were worked by hand" {
   expect grouped([-2, -1, 1, 2], :by_1) == [[-2], [-1], [1], [2]]
   expect grouped([-2, -1, 1, 2], :by_2) == [[-2, -1], [1, 2]]
   expect grouped([-2, -1, 1, 2], :by_4) == [[-2, -1, 1], [2]]

@@ -34,7 +34,9 @@ fn candidates_within(tree: Tree, losses: [Size], node: Size) -> List<Candidate> 
 }
 
 // With few different losses there are many ties, and cuts that make things worse.
-test "it finds the map that a plain search of every map does, whatever the losses" (seed: u32) {
+test "best_map finds the map that a plain search of every map does, whatever the losses" (
+  seed: u32,
+) {
   var rng = random.new(seed), frequencies = List<Frequency>()
   root_count = rng.between(1, 4)
   for root in 0..root_count {

@@ -7,7 +7,7 @@ fn pack_even(layout: Layout, setting: Setting, rotations: [Rotations]) -> List<u
   pack(:even(setting.grouping), even_format(layout, setting), [], rotations)
 }
 
-test "the format, worked by hand" {
+test "rotations are packed into the bytes that were worked by hand" {
   var rotations = Rotations {}
   (rotations.phase[0], rotations.tilt[0]) = (0b1001 << 28, 0b10 << 28)
   (rotations.phase[1], rotations.tilt[1]) = (u32.max_value(), 0b01 << 28)
@@ -15,7 +15,7 @@ test "the format, worked by hand" {
   expect report == [0x22, 0b11_10_1001, 0b0000_01_11]
 }
 
-test "a report's size" {
+test "a report's size is its header and its groups' angles, in whole bytes" {
   layout = band(4, 2, 242)
 
   // 61 * 5 * 10 bits

@@ -31,7 +31,10 @@ test "a matrix's rotations give its directions back" (seed: u32, shape: Shape) {
   expect same_directions(matrix, round_trip(matrix))
 }
 
-test "so they do when most entries are zero, and have no phase" (seed: u32, shape: Shape) {
+test "rotations give the directions back when most entries are zero, and have no phase" (
+  seed: u32,
+  shape: Shape,
+) {
   var rng = random.new(seed), order = List.filled_by(shape.antennas, i => i)
   rng.shuffle(edit order)
   matrix = order[..shape.streams].map(chosen => {
@@ -76,7 +79,7 @@ test "rebuilding agrees with the plain version" (seed: u32, shape: Shape, precis
 
 fn middle(angle: u32, step: F64) -> F64 { ((radians(angle) / step).floor() + 0.5) * step }
 
-test "the number of rotations" {
+test "a matrix has a rotation for each entry below its diagonal" {
   expect Shape { antennas: 2, streams: 1 }.rotation_count() == 1
   expect Shape { antennas: 2, streams: 2 }.rotation_count() == 1
   expect Shape { antennas: 4, streams: 2 }.rotation_count() == 5

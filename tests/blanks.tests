@@ -129,7 +129,7 @@ test "a matrix that's nearly zero isn't a blank" {
   expect_refusal(one_stream([0, 1, 2]), [blank, first, faint], bad_length(stream: 0, frequency: 2))
 }
 
-test "nor is one that has a column of zeros" {
+test "a matrix with just one column of zeros isn't a blank" {
   layout = Layout.new(2, 2, [0, 1])
   expect_refusal(layout, [first, second, blank, second], bad_length(stream: 0, frequency: 1))
   expect_refusal(layout, [first, second, first, blank], bad_length(stream: 1, frequency: 1))

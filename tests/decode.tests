@@ -17,7 +17,7 @@ fn formula_error(report: [u8]) -> F64 {
 
 test "the tolerance is the one that README.md states" { expect tolerance == 0.006 }
 
-test "a report, worked by hand" {
+test "an even report decodes to the matrices that were worked by hand" {
   // The phase is 2.5 eighths of a turn, and the tilt is half of one.
   column = [Complex { re: 15_137 }, Complex { re: -2399, im: 5793 }]
   expect decode(Layout.new(2, 1, [5, 6]), [0x11, 0b0_010])

@@ -4,7 +4,7 @@ import ./checks { expect_plain_matrices, rare_formula_error }
 import ./plain { Matrix, Number }
 import ./samples { any_layout, any_uneven_report, to_plain }
 
-test "an uneven report, worked by hand, with any padding" {
+test "an uneven report decodes to the matrices that were worked by hand, with any padding" {
   layout = Layout.new(2, 1, [0, 1])
   found = to_plain(layout, decode(layout, [0x71, 0x01, each(u8(0x04), 0xfc)]))
   expected: List<Matrix> = [
@@ -43,7 +43,7 @@ test "any uneven report decodes as the plain version says" (
   expect_plain_matrices(layout, any_uneven_report(edit rng, layout, precision), rare_formula_error)
 }
 
-test "one that's cut short, or has a spare byte, is refused" (
+test "an uneven report that's cut short, or has a spare byte, is refused" (
   seed: u32,
   precision: Precision,
   count: u8,
@@ -64,7 +64,7 @@ test "one that's cut short, or has a spare byte, is refused" (
   expect decode(layout, concat([report, [0]])) fails :wrong_size(_)
 }
 
-test "one with a flipped bit is refused or gives sound directions" (
+test "an uneven report with a flipped bit is refused or gives sound directions" (
   seed: u32,
   precision: Precision,
 ) {

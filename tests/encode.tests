@@ -4,7 +4,7 @@ import ./checks { as_adaptive, every_even_feedback, expect_plain_choices }
 import ./plain
 import ./samples { Drift, any_layout, any_matrices, band, to_plain, with_fillable_blanks }
 
-test "it chooses as a plain search of every setting does" (
+test "encode chooses as a plain search of every setting does" (
   seed: u32,
   shape: Shape,
   count: u8,
@@ -16,7 +16,12 @@ test "it chooses as a plain search of every setting does" (
   expect_best_even(edit rng, layout, matrices)
 }
 
-test "it does so with blanks too" (seed: u32, shape: Shape, count: u8, drift: Drift) {
+test "encode chooses as a plain search does in a band with blanks" (
+  seed: u32,
+  shape: Shape,
+  count: u8,
+  drift: Drift,
+) {
   var rng = random.new(seed)
   layout = any_layout(edit rng, shape, 1 + Int(count) % 50)
   matrices = any_matrices(edit rng, layout, drift.step)

@@ -31,14 +31,14 @@ test "one odd frequency gets a group of its own, and spare bits aren't spent" {
   expect feedback.loss.decibels().to_fixed(5) == "0.00004"
 }
 
-test "an even report can't do that as briefly" {
+test "an even report needs far more bits to serve one odd frequency" {
   (layout, matrices) = (Layout.new(2, 1, List.filled_by(64, i => i16(i))), odd_ones_out(64, [63]))
   (short, long) = (encode(layout, matrices, 152), encode(layout, matrices, 2000))
   expect short.report == [0x68, 0, 0, 0] and short.loss.decibels().to_fixed(3) == "0.068"
   expect 8 * long.report.size == 1160 and long.loss == with_odd_end(2000).loss
 }
 
-test "a tighter limit keeps those groups, at a lower precision" {
+test "under a tighter limit, one odd frequency keeps its group, at a lower precision" {
   (fine, coarse) = (with_odd_end(151), with_odd_end(80))
   expect fine.group_sizes == [32, 16, 8, 4, 2, 1, 1] and coarse.group_sizes == fine.group_sizes
   expect fine.precision == 7 and 8 * fine.report.size == 136
@@ -55,7 +55,7 @@ test "an even report wins a tie" {
   expect rival.report.size == 4 and rival.loss == feedback.loss
 }
 
-test "it refuses as the even search does" {
+test "encode_adaptive refuses a small limit or bad matrices as encode does" {
   bit_limit = each(Int.min_value(), -1, 0, 15)
   expect with_odd_end(bit_limit) fails NoRoom { bits_needed: 16, .. }
   expect with_odd_end(16).report.size == 2
@@ -138,7 +138,7 @@ fn any_channel(edit rng: random.Rng, layout: Layout, channel: Channel) -> List<C
   }
 }
 
-test "it chooses as a plain search of every report does" (
+test "encode_adaptive chooses as a plain search of every report does" (
   seed: u32,
   shape: Shape,
   channel: Channel,
@@ -149,7 +149,11 @@ test "it chooses as a plain search of every report does" (
   expect_best_of_all(edit rng, layout, matrices)
 }
 
-test "it does so with blanks too" (seed: u32, shape: Shape, channel: Channel) {
+test "encode_adaptive chooses as a plain search does in a band with blanks" (
+  seed: u32,
+  shape: Shape,
+  channel: Channel,
+) {
   var rng = random.new(seed)
   layout = any_short_layout(edit rng, shape)
   matrices = any_channel(edit rng, layout, channel)

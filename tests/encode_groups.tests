@@ -13,7 +13,7 @@ fn first_antenna(layout: Layout) -> List<Complex> {
   List.filled_by(layout.entry_count(), i => Complex { re: if i % 2 == 0 { one } else { 0 } })
 }
 
-test "uneven reports, worked by hand" {
+test "given groups make the uneven reports that were worked by hand" {
   layout = Layout.new(2, 1, [0, 1, 2, 3, 4, 100])
   expect encode_groups(layout, first_antenna(layout), 1, [3, 2, 1]).report == [0x71, 0x01, 0x00]
   expect encode_groups(layout, first_antenna(layout), 1, [5, 1]).report == [0x71, 0x00, 0x00]

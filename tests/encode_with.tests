@@ -6,7 +6,7 @@ import steering {
 import ./plain
 import ./samples { any_layout, any_matrices, band, finest, to_fixed, to_plain, with_any_phases }
 
-test "a report, worked by hand" {
+test "a column makes the even report that was worked by hand" {
   // The second entry is 104 degrees ahead of the first, and the tilt is 39 degrees.
   column = [Complex { im: 12_733 }, Complex { re: -10_005, im: -2494 }]
   feedback = encode_with(Layout.new(2, 1, [0]), column, Setting { precision: 2, grouping: :by_1 })

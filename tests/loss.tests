@@ -4,14 +4,14 @@ import ./checks { expect_true_loss }
 import ./plain
 import ./samples { Drift, any_layout, any_matrices, band, to_plain }
 
-test "a loss, worked by hand" {
+test "a one-bit tilt loses what was worked by hand" {
   // The smallest tilt that one bit can name is 22.5 degrees, whose squared sine is 0.14645.
   setting = Setting { precision: 1, grouping: :by_1 }
   loss = encode_with(Layout.new(2, 1, [0]), [Complex { re: one }, Complex {}], setting).loss
   expect loss.fraction().to_fixed(3) == "0.146" and loss.decibels().to_fixed(2) == "0.69"
 }
 
-test "decibels" {
+test "losing nothing is 0 dB, half is 3.01 dB, and everything is infinite" {
   expect Loss { lost: 0, possible: 8 }.decibels().to_fixed(2) == "0.00"
   expect Loss { lost: 4, possible: 8 }.decibels().to_fixed(2) == "3.01"
   expect Loss { lost: 9, possible: 8 }.decibels() == F64.infinity()

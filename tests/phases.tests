@@ -26,23 +26,23 @@ fn reports_when_turned(matrix: Matrix, precision: Precision) -> Set<List<u8>> {
 
 fn column(parts: [(F64, F64)]) -> plain.Column { parts.map(((re, im)) => Number { re, im }) }
 
-test "a column whose first antenna is silent gives one report" {
+test "a column whose first antenna is silent gives one report at any phase" {
   silent = column([(0.0, 0.0), (0.5, 0.0), (0.3, 0.4), (0.7, 0.1)])
   expect reports_when_turned([silent], each(1..=8)).size == 1
 }
 
-test "so does one with any antennas silent" {
+test "a column with any antennas silent gives one report at any phase" {
   (entries, heard) = (column([(0.2, -0.9), (0.5, 0.1), (-0.3, 0.4), (0.7, 0.6)]), each(1..16))
   matrix = [List.filled_by(4, i => entries[i].scaled(F64((heard >> i) & 1)))]
   expect reports_when_turned(plain.orthonormal(matrix), each(1..=3)).size == 1
 }
 
-test "so does a real column, whose phases are all on the edge of a step" {
+test "a real column, whose phases are all on the edge of a step, gives one report at any phase" {
   real = column([(0.6, 0.0), (0.48, 0.0), (-0.64, 0.0)])
   expect reports_when_turned([real], each(1..=8)).size == 1
 }
 
-test "so does a real column with a weak entry, whose angle is less certain" {
+test "a real column with a weak entry gives one report at any phase" {
   real = column([(0.02, 0.0), (0.6, 0.0), (0.8, 0.0)])
   degrees = each(0..90)
   turned = plain.turned(real, F64(degrees).to_radians())
@@ -51,7 +51,7 @@ test "so does a real column with a weak entry, whose angle is less certain" {
     == encode_with(layout, to_fixed([[real]]), setting).report
 }
 
-test "so does a matrix that gives each stream its own antennas" {
+test "a matrix with an antenna for each stream gives one report at any phases" {
   antennas = each(2..=8)
   shift = each(0..antennas)
   matrix = List.filled_by(antennas, stream => {
@@ -62,14 +62,14 @@ test "so does a matrix that gives each stream its own antennas" {
 }
 
 // Such an entry isn't exactly zero by then, since undoing a rotation rounds.
-test "so does a column with an entry that's only silent once the first column is undone" {
+test "an entry that's only silent once the first column is undone gives one report at any phase" {
   first: List<(F64, F64)> = [(0.4, 0.5), (2.1, 0.7), (4.4, 0.3)]
   second: List<(F64, F64)> = [(1.0, each(0.0, tau / 4.0)), (5.0, each(0.0, 0.6))]
   rotations = (first + second).map(((phase, tilt)) => plain.Rotation { phase, tilt })
   expect reports_when_turned(plain.rebuild(4, 2, rotations), each(1..=3)).size == 1
 }
 
-test "so does a Fourier matrix" {
+test "a Fourier matrix gives one report at any phases" {
   antennas = each(2..=8)
   matrix = List.filled_by(each(1..=antennas), stream => {
     List.filled_by(antennas, i => plain.phase(tau * F64(i * stream) / F64(antennas)))
@@ -78,7 +78,7 @@ test "so does a Fourier matrix" {
   expect reports_when_turned(plain.orthonormal(matrix), each(1..=2)).size == 1
 }
 
-test "so does a Hadamard matrix" {
+test "a Hadamard matrix gives one report at any phases" {
   antennas = each(2, 4, 8)
   matrix = List.filled_by(antennas, stream => {
     List.filled_by(antennas, i => Number { re: F64(1 - 2 * (u8(i & stream).count_ones() % 2)) })
@@ -112,7 +112,7 @@ test "a phase of 180 degrees in a later column keeps its code, whichever column 
   }
 }
 
-test "so does a last phase of 90 degrees" {
+test "a last phase of 90 degrees keeps its code, whichever column is turned" {
   stream = each(0..4)
   for degrees in 0..360 {
     expect fourier_feedback(5, [0, 4, 2, 3], stream, degrees).report
@@ -155,7 +155,10 @@ test "a phase that's a multiple of 22.5 degrees takes the step above, however we
   expect sent.map(codes => codes.phase) == sixteenths[1..].map(n => 64 * n)
 }
 
-test "so does such a tilt" (seed: u32, count: u8) {
+test "a tilt that's a multiple of 22.5 degrees takes the step above, however weak the entries" (
+  seed: u32,
+  count: u8,
+) {
   var rng = random.new(seed)
   (sixteenths, length) = (rng.between(1, 3), max(any_length(edit rng), 0.012))
   tilt = tau * F64(sixteenths) / 16.0
@@ -201,7 +204,10 @@ fn expect_steps_above(edit rng: random.Rng, matrix: Matrix, copies: Size) {
   }
 }
 
-test "so does every multiple in a Fourier or Hadamard matrix, in any order" (seed: u32, count: u8) {
+test "every multiple in a Fourier or Hadamard matrix takes the step above, in any order" (
+  seed: u32,
+  count: u8,
+) {
   var rng = random.new(seed)
   for _ in 0..10 {
     matrix = any_regular_matrix(edit rng)
@@ -211,7 +217,7 @@ test "so does every multiple in a Fourier or Hadamard matrix, in any order" (see
 }
 
 // These orders leave an entry only 0.022 long, whose noise is passed on to the later columns.
-test "so it does after a weak entry" {
+test "a Fourier matrix's multiples take the step above after a weak entry" {
   (numbers, rows) = each(
     ([5, 2, 0, 4, 6, 3, 1], [3, 0, 2, 5, 6, 4, 1]),
     ([5, 2, 0, 1, 6, 4, 3], [0, 3, 1, 5, 4, 2, 6]),
@@ -261,7 +267,7 @@ test "every phase of a real matrix is sent as none or half a turn" (
 
 // Turning a column rounds its entries anew, which can still carry an angle over the edge of a step.
 // At these precisions, that's a chance of about one in a thousand for each angle.
-test "hardly any matrix with a silent antenna changes, alone or in a group" {
+test "a turn changes hardly any matrix with a silent antenna, alone or in a group" {
   var rng = random.new(10), changed = 0
   layout = band(4, 2, 8)
   setting = Setting { precision: each(1..=3), grouping: each(Grouping.by_1, :by_8) }

@@ -43,7 +43,7 @@ test "a repeat among blanks is sent as it would be alone, with the same loss" {
   expect among.loss == alone.loss and among.loss.decibels().to_fixed(2) == "1.76"
 }
 
-test "nor does one that's repeated at another phase" {
+test "a column that's repeated at another phase takes nothing from a later stream" {
   first = real([0.5, 0.5, 0.5, 0.5])
   expect_only_the_repeat_lost([
     first,
@@ -60,19 +60,19 @@ test "a column is a repeat if less than 1/16 of it is new, and only then gives w
   expect plain.column_loss(expected, sent_for([copy matrix[..]])[2]) < 0.001
 }
 
-test "a stream that's itself repeated keeps its direction too" {
+test "a stream after a repeat keeps its direction, though it's itself repeated" {
   (first, last) = (real([1.0, 0.0, 0.0, 0.0]), real([0.0, 0.0, 0.0, 1.0]))
   sent = sent_for([[first, first, last, last]])
   expect plain.column_loss(first, sent[0]) < 0.001 and plain.column_loss(last, sent[2]) < 0.001
 }
 
-test "columns that only repeat in a group's mean take nothing either" {
+test "columns that only repeat in a group's mean take nothing from a later stream" {
   (first, last) = (real([1.0, 0.0, 0.0, 0.0]), real([0.0, 0.0, 0.0, 1.0]))
   sent = sent_for([0.1, -0.1].map(side => [first, real([0.995, side, 0.0, 0.0]), last]))
   expect plain.column_loss(last, sent[2]) < 0.001
 }
 
-test "nor do repeats in every member but the typical one" {
+test "repeats in every member but the typical one take nothing from a later stream" {
   // The others' first three columns are in one plane, and each is 35 degrees from the middle one's.
   var rng = random.new(each(0..32))
   basis = any_basis(edit rng, 4)

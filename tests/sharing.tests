@@ -15,7 +15,7 @@ test "one odd frequency costs only its own share of the signal" {
   expect feedback.loss.decibels().to_fixed(2) == "0.07"
 }
 
-test "so does one whose streams have changed places, under a tight limit" {
+test "a frequency whose streams change places costs only its own share, under a tight limit" {
   odd_position = each(31, 32)
   matrices = List.filled_by(64 * 8, i => {
     (position, stream, antenna) = (i / 8, i / 4 % 2, i % 4)
