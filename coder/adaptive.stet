@@ -5,7 +5,7 @@ import ./candidates {
   all_losses, are_all_losses, are_losses, code_groups, kept_groups_lose_truly, node_loss,
 }
 import ./decoder { decode }
-import ./encoder { Feedback, NoRoom, encode }
+import ./encoder { Feedback, NoRoom, encode, shortest }
 import ./layout { Layout }
 import ./loss { Loss, is_true_loss, whole_loss }
 import ./map_search { BestMap, best_map, nodes_loss }
@@ -43,6 +43,7 @@ pub fn encode_adaptive(band: Band, bit_limit: Int) -> AdaptiveFeedback fails NoR
   }
 
   claim if succeeds { is_best(result.loss.lost, band, bit_limit) }
+  claim succeeds == (8 * report_size(band.layout, shortest) <= bit_limit)
 
   // The shortest report is an even one, so if no even one fits, nothing does.
   even = encode(band, bit_limit)

@@ -100,7 +100,8 @@ fn scan_on(layout: Layout, matrices: [Complex], so_far: Scan) -> Scan {
   require matrices.size == layout.entry_count(), so_far.count <= column_count(layout)
   proved require so_far.is_true_of(layout, matrices)
 
-  claim result.is_true_of(layout, matrices) and result.count >= so_far.count
+  claim result.count >= so_far.count
+  claim result.is_true_of(layout, matrices)
   claim every column in so_far.count..result.count { is_unit_column(layout, matrices, column) }
   claim not is_unit_column(layout, matrices, result.count)
 

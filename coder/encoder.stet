@@ -38,7 +38,7 @@ NoRoom is Shown {
   }
 }
 
-const shortest = Setting { precision: 1, grouping: :by_64 }
+internal const shortest = Setting { precision: 1, grouping: :by_64 }
 
 // Whether the powers that `is_true_loss` adds up, over the first `count` frequencies, are those of
 // the measured ones alone.
@@ -71,6 +71,10 @@ pub fn encode(band: Band, bit_limit: Int) -> Feedback fails NoRoom {
         result.loss.lost <= whole_loss(band, other)
       }
     }
+  }
+
+  claim if succeeds {
+    if encode_with(band, result.setting) returns same { same == result }
   }
 
   claim succeeds == (8 * report_size(band.layout, shortest) <= bit_limit)
