@@ -19,15 +19,15 @@ pub fn decode(layout: Layout, report: [u8]) -> List<Complex> fails BadReport {
 
   header = read_header(report)
   match header.kind {
-    :even(grouping) => {
-      format = even_format(layout, Setting { precision: header.precision, grouping })
-      check_size(format, report)
-      read_matrices(layout, layout.groups(grouping), format, report)
-    }
     :uneven => {
       (groups, format) = read_map(layout, header.precision, report)
       proof maps_cover_the_band(layout, bits_after_header(report, format.map_bits))
       read_matrices(layout, groups, format, report)
+    }
+    :even(grouping) => {
+      format = even_format(layout, Setting { precision: header.precision, grouping })
+      check_size(format, report)
+      read_matrices(layout, layout.groups(grouping), format, report)
     }
   }
 }
