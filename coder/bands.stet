@@ -108,16 +108,15 @@ fn scan_on(layout: Layout, matrices: [Complex], so_far: Scan) -> Scan {
   antennas = layout.shape.antennas
   var total = so_far.power
   for column in so_far.count..column_count(layout) {
+    // This bound keeps a guard out of the loop.
     invariant total <= column << 33
     invariant total == 16 * total_power(matrices[..column * antennas])
-    invariant every done in so_far.count..column { is_unit_column(layout, matrices, done) }
 
     var power = 0
     for x in matrices[column * antennas..][..antennas] {
       power += Int(x.re) * x.re + Int(x.im) * x.im
     }
 
-    prove power == column_power(matrices, antennas, column)
     if (power - unit_power).abs() > power_margin { return Scan { count: column, power: total } }
     total += power << 4
   }

@@ -5,18 +5,17 @@ import ./batches { Batch, batch_count }
 import ./blanks { column_is_in_entries, entries_at, is_measured }
 import ./columns { silence }
 import ./decoder { decode }
-import ./fixed_point { lanes }
 import ./layout { Layout, Shape, widest_groups_are_fewest }
 import ./loss {
   Loss, are_first_batches, batches_lose_truly, follow_batches, frequency_loss, is_true_loss,
   lost_power, true_loss, whole_loss,
 }
-import ./matrices { Complex, are_expanded, column_at, group_rotations }
+import ./matrices { Complex, are_expanded, column_at }
 import ./report { even_format, is_report_for, report_size }
-import ./rotations { Rotations, have_small_tilts, rotations_in }
+import ./rotations { Rotations, have_small_tilts }
 import ./search { choose }
 import ./sending { is_lost_by, send }
-import ./setting { Precision, Setting }
+import ./setting { Setting }
 
 part proofs/encoder
 

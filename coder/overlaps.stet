@@ -20,11 +20,7 @@ internal simd fn overlaps_in_mean(shape: Shape, mean: [Complexes]) -> [Bool; lan
   proved require have_small_parts(mean)
 
   var matrix = List.filled(mean.size, Rough {})
-  for i, entry in mean {
-    invariant matrix.size == mean.size and are_small(matrix)
-
-    matrix[i] = rough_mean(entry)
-  }
+  for i, entry in mean { matrix[i] = rough_mean(entry) }
 
   find_overlaps(shape, matrix)
 }

@@ -38,8 +38,6 @@ proof fn unit_columns_are_measured(layout: Layout, matrices: [Complex]) {
   streams = layout.shape.streams
   prove every column in 0..column_count(layout) {
     is_measured(layout.shape, matrices, column / streams)
-  } by {
-    blank_has_no_power(layout, matrices, column)
   }
 
   prove every position in 0..layout.frequencies.size {
@@ -55,30 +53,23 @@ proof fn valid_frequencies_have_neighbors(layout: Layout, matrices: [Complex]) {
   claim every position in 0..layout.frequencies.size {
     has_measured_neighbor(layout, matrices, position)
   } by {
-    index_splits(position, 0, layout.shape.streams)
     prove is_valid_column(layout, matrices, position * layout.shape.streams)
   }
 }
 
-// A valid band has a measured frequency, whose first column has some power.
 proof fn valid_matrices_have_power(layout: Layout, matrices: [Complex]) {
   require are_valid(layout, matrices)
 
   claim total_power(matrices) > 0
 
-  shape = layout.shape
+  // Some frequency is measured, and its first column has some power.
   valid_frequencies_have_neighbors(layout, matrices)
-  prove has_measured_neighbor(layout, matrices, 0)
+  shape = layout.shape
   prove every position in 0..layout.frequencies.size {
     if is_measured(shape, matrices, position) { total_power(matrices) > 0 }
   } by {
-    (column, first) = (position * shape.streams, position * shape.streams * shape.antennas)
     index_splits(position, 0, shape.streams)
-    prove is_valid_column(layout, matrices, column)
-    prove matrices
-      == matrices[..first]
-        + matrices[first..][..shape.antennas]
-        + matrices[first + shape.antennas..]
+    prove is_valid_column(layout, matrices, position * shape.streams)
   }
 }
 

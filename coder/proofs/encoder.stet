@@ -32,20 +32,6 @@ spec fn are_joined(rotations: [Rotations], shape: Shape, batches: [Batch]) -> Bo
   }
 }
 
-proof fn joined_rotations_are_batches(
-  rotations: [Rotations],
-  shape: Shape,
-  batches: [Batch],
-  precision: Precision,
-) {
-  require are_joined(rotations, shape, batches)
-
-  claim every group in 0..batches.size * lanes {
-    group_rotations(rotations, shape, precision, group)
-      == rotations_in(batches[group / lanes].rotations, precision, group % lanes)
-  }
-}
-
 proof fn joined_batches_lose_truly(
   band: Band,
   setting: Setting,
@@ -60,8 +46,6 @@ proof fn joined_batches_lose_truly(
 
   claim is_lost_by(whole_loss(band, setting), band, groups, rotations, setting.precision)
 
-  joined_rotations_are_batches(rotations, shape, batches, setting.precision)
-  prove groups.size <= batches.size * lanes
   prove every actual: List<Complex> {
     if are_expanded(actual, shape, groups, rotations, setting.precision, groups.size) {
       whole_loss(band, setting)
