@@ -4,8 +4,8 @@ import ../tests/checks { rare_formula_error }
 import ../tests/plain { Matrix }
 import ../tests/samples { fixed, radians }
 
-// Takes the matrix apart, and has the plain version build it again, with no rounding of the angles.
-fn round_trip(matrix: Matrix) -> Matrix {
+// Takes the matrix apart, with no rounding of the angles.
+fn angles_of(matrix: Matrix) -> List<plain.Rotation> {
   shape = Shape { antennas: matrix[0].size, streams: matrix.size }
   var entries = matrix.flat_map(column => {
     column.map(x => {
@@ -16,19 +16,31 @@ fn round_trip(matrix: Matrix) -> Matrix {
 
   var rotations = List.filled(shape.rotation_count(), Rotations {})
   decompose(shape, edit entries, edit rotations)
-  angles =
-    rotations.map(r => plain.Rotation { phase: radians(r.phase[0]), tilt: radians(r.tilt[0]) })
-  plain.rebuild(shape.antennas, shape.streams, angles)
+  rotations.map(r => plain.Rotation { phase: radians(r.phase[0]), tilt: radians(r.tilt[0]) })
+}
+
+// The plain version builds it again.
+fn round_trip(matrix: Matrix) -> Matrix {
+  plain.rebuild(matrix[0].size, matrix.size, angles_of(matrix))
 }
 
 fn same_directions(a: Matrix, b: Matrix) -> Bool {
   every i in 0..a.size { plain.column_loss(a[i], b[i]) < 1.0e-4 }
 }
 
-test "a matrix's rotations give its directions back" (seed: u32, shape: Shape) {
+fn expect_directions_back(seed: u32, shape: Shape) {
   var rng = random.new(seed)
   matrix = plain.orthonormal(plain.noise(edit rng, shape.antennas, shape.streams))
   expect same_directions(matrix, round_trip(matrix))
+    or same_directions(plain.with_counted_angles(matrix, angles_of(matrix)), round_trip(matrix))
+}
+
+test "a matrix's rotations give its directions back" (seed: u32, shape: Shape) {
+  expect_directions_back(seed, shape)
+}
+
+test "rotations that count as multiples give back the directions of those multiples" {
+  expect_directions_back(131_104, Shape { antennas: 8, streams: 7 })
 }
 
 test "rotations give the directions back when most entries are zero, and have no phase" (

@@ -13,12 +13,7 @@ test "a column makes the even report that was worked by hand" {
   expect feedback.report == [0x02, 0b01_0100]  // Steps of 22.5 degrees.
 }
 
-test "a group shares the plain version's matrix" (
-  seed: u32,
-  shape: Shape,
-  grouping: Grouping,
-  count: u8,
-) {
+fn expect_plain_sharing(seed: u32, shape: Shape, grouping: Grouping, count: u8) {
   var rng = random.new(seed)
   layout = any_layout(edit rng, shape, 1 + Int(count) % 80)
   matrices = any_matrices(edit rng, layout, 0.02)
@@ -28,9 +23,25 @@ test "a group shares the plain version's matrix" (
   expect feedback.matrices == decode(layout, feedback.report)
 
   expected = plain.shared(layout.frequencies, to_plain(layout, matrices), grouping.width)
+  sent = plain.read_rotations(shape.antennas, shape.streams, layout.frequencies, feedback.report)
   for i, matrix in to_plain(layout, feedback.matrices) {
     expect plain.loss([expected[i]], [matrix]) < 1.0e-4
+      or plain.loss([plain.with_counted_angles(expected[i], sent[i])], [matrix]) < 1.0e-4
   }
+}
+
+test "a group shares the plain version's matrix" (
+  seed: u32,
+  shape: Shape,
+  grouping: Grouping,
+  count: u8,
+) {
+  expect_plain_sharing(seed, shape, grouping, count)
+}
+
+// At one frequency, a weak entry lets two tilts and a phase move by over 0.3 degrees each.
+test "a matrix is the plain version's once three of its angles count as multiples" {
+  expect_plain_sharing(2_480_800_319, Shape { antennas: 8, streams: 8 }, :by_1, 64)
 }
 
 test "a column's phase makes no difference" (seed: u32, shape: Shape, grouping: Grouping) {

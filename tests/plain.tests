@@ -127,6 +127,26 @@ fn rotation_of(upper: Number, lower: Number) -> Rotation {
   }
 }
 
+// A later column's angle may count as a multiple of 22.5 degrees from up to 0.48 away. This returns
+// the multiple if the angle is that near, and was `sent` in a step beside it.
+fn as_counted(angle: F64, sent: F64) -> F64 {
+  multiple = (angle / (pi / 8.0)).round() * pi / 8.0
+  is_sent_so = (sent - multiple).cos() > (pi / 512.0).cos()
+  if is_sent_so and (angle - multiple).abs() <= 0.48.to_radians() { multiple } else { angle }
+}
+
+// The matrix once its angles count as they do in the `sent` rotations.
+pub fn with_counted_angles(matrix: Matrix, sent: [Rotation]) -> Matrix {
+  antennas = matrix[0].size
+  var rotations = decompose(matrix)
+  for i in antennas - 1..rotations.size {
+    rotations[i].phase = as_counted(rotations[i].phase, sent[i].phase)
+    rotations[i].tilt = as_counted(rotations[i].tilt, sent[i].tilt)
+  }
+
+  rebuild(antennas, matrix.size, rotations)
+}
+
 // The largest distance between an entry of one matrix and the same entry of the other.
 pub fn distance(a: Matrix, b: Matrix) -> F64 {
   var worst = 0.0
@@ -170,13 +190,25 @@ fn read_cuts(size: Int, report: [u8], edit at: Int) -> List<Int> {
   lower + read_cuts(size / 2, report, edit at)
 }
 
-// Reads a report a bit at a time, as README.md describes it, and returns each frequency's matrix.
+// Returns each frequency's matrix.
 pub fn decode(antennas: Size, streams: Size, frequencies: [i16], report: [u8]) -> List<Matrix> {
+  read_rotations(antennas, streams, frequencies, report)
+    .map(rotations => { rebuild(antennas, streams, rotations) })
+}
+
+// Reads a report a bit at a time, as README.md describes it, and returns each frequency's
+// rotations.
+pub fn read_rotations(
+  antennas: Size,
+  streams: Size,
+  frequencies: [i16],
+  report: [u8],
+) -> List<List<Rotation>> {
   var at = 0
   precision = read_bits(report, edit at, 4)
   step = pi / F64(2 << precision)
 
-  var matrices = List<Matrix>()
+  var all = List<List<Rotation>>()
   sizes = read_sizes(frequencies, report, edit at)
   for size in sizes {
     var rotations = List<Rotation>()
@@ -191,11 +223,11 @@ pub fn decode(antennas: Size, streams: Size, frequencies: [i16], report: [u8]) -
       }
     }
 
-    matrices.grow_by(size, rebuild(antennas, streams, rotations))
+    all.grow_by(size, rotations)
   }
 
   if (at + 7) / 8 != report.size { panic("the report has bytes left over") }
-  matrices
+  all
 }
 
 pub fn read_bits(bytes: [u8], edit at: Int, count: Int) -> Int {
